@@ -10,7 +10,7 @@
 
 ## Rules that must always hold
 1. The sitters' beliefs always add up to exactly the same total.
-2. No candidate's weight ever falls to zero, so the truth can always recover.
+2. No candidate's weight ever falls to zero, and every knock has an effect until a word is accepted.
 3. Every update gives just what weighing each candidate separately would give.
 4. The ghost always knocks for the side of the median that the truth is on.
 5. The sitters accept a word when it's convincing enough and no sooner, going only by what they heard.

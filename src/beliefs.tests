@@ -1,0 +1,108 @@
+import random
+import ./slow { Slow, whole }
+
+type FewCandidates = Int where 2 <= it <= 100
+type Repeats = Int where 1 <= it <= 12
+
+fn Beliefs.weights(self) -> List<Int> {
+  (@low.runs + @high.runs.reversed()).flat_map(run => List.filled(run.count, run.weight))
+}
+
+fn expect_agreement(beliefs: Beliefs, model: Slow, odds: Odds) {
+  weights = beliefs.weights()
+  expect weights == model.weights
+  expect weights.sum() == whole and weights.all(weight => weight >= 1)
+  median = model.median()
+  expect beliefs.side_of(median - 1) == :low and beliefs.side_of(median) == :high
+  (start, end) = (weights.size / 3, weights.size * 3 / 4)
+  expect beliefs.weight_between(start, end) == model.weights[start..end].sum()
+  expect beliefs.convincing(odds) == model.convincing(odds)
+}
+
+// Repeating a knock drives weights down to the floor, where rounding matters most.
+test "every update agrees with the slow version" (
+  count: FewCandidates,
+  odds: Odds,
+  knocks: List<(Knock, Noise, Repeats)>,
+) {
+  var beliefs = Beliefs(count), model = Slow(count)
+  expect_agreement(beliefs, model, odds)
+  for (knock, noise, repeats) in knocks {
+    for _ in 0..repeats {
+      beliefs.update(knock, noise)
+      model.update(knock == :low, noise)
+      expect_agreement(beliefs, model, odds)
+    }
+  }
+}
+
+test "it still agrees over a thousand candidates, long after the sitters are sure" {
+  noise = each(0, 1, 10, 25, 49)
+  var beliefs = Beliefs(1024), model = Slow(1024), rng = random.new(noise)
+  for _ in 0..150 {
+    heard = channel.hear(beliefs.side_of(700), noise, edit rng)
+    beliefs.update(heard, noise)
+    model.update(heard == :low, noise)
+    expect_agreement(beliefs, model, 1000)
+  }
+}
+
+// The slow version rounds in the same way, so this checks the rule against the textbook's.
+test "an update is Bayes' rule, apart from rounding" (
+  count: FewCandidates,
+  noise: Noise,
+  knocks: List<Knock>,
+) {
+  var beliefs = Beliefs(count)
+  for knock in knocks {
+    before = beliefs.weights()
+    joint = List.filled_by(count, i => {
+      F64(before[i]) * F64(if beliefs.side_of(i) == knock { 100 - noise } else { noise })
+    })
+
+    var evidence = 0.0
+    for part in joint { evidence += part }
+
+    beliefs.update(knock, noise)
+    for i, weight in beliefs.weights() {
+      expect (F64(weight) / F64(whole) - joint[i] / evidence).abs() < 1e-13
+    }
+  }
+}
+
+test "a candidate that the median halves exactly goes to the high side" {
+  var beliefs = Beliefs(3)
+  for _ in 0..10 { beliefs.update(beliefs.side_of(1), 0) }
+  expect beliefs.weights() == [1, whole - 2, 1]
+  expect beliefs.side_of(1) == :high
+}
+
+test "a candidate with exactly half of the weight doesn't beat even odds" {
+  expect Beliefs(2).convincing(1) is none
+}
+
+test "a truth that was driven to the least weight comes back, among a trillion candidates" {
+  truth = each(0, 123_456_789_012, max_candidates - 1)
+  impostor = 555_555_555_555
+  var beliefs = Beliefs(max_candidates)
+  while beliefs.convincing(1000) is none { beliefs.update(beliefs.side_of(impostor), 10) }
+  expect beliefs.convincing(1000) == impostor
+  expect beliefs.weight_between(truth, truth + 1) == 1
+
+  while beliefs.convincing(1_000_000) is none { beliefs.update(beliefs.side_of(truth), 10) }
+  expect beliefs.convincing(1_000_000) == truth
+}
+
+// Once a whole side is at the least weight, a knock against it changes nothing. A truth that shared
+// the leader's side would then never be asked about, so the sitters must have stopped by then.
+test "the longest odds are reached before the knocks stop having an effect" {
+  leader = each(0, 1 << 39, max_candidates - 1)
+  var beliefs = Beliefs(max_candidates)
+  loop {
+    before = copy beliefs
+    beliefs.update(beliefs.side_of(leader), 10)
+    if beliefs == before { break }
+  }
+
+  expect beliefs.convincing(1_000_000) == leader
+}
