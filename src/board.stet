@@ -1,0 +1,40 @@
+// The letters that the ghost can spell with, and how words are numbered as candidates.
+
+pub const letters = " ABCDEFGHIJKLMNOPQRSTUVWXYZ.,?!'"
+pub const bits_per_letter = 5
+
+// Eight letters make 2^40 candidates, which is as many as the weights have precision for.
+pub type WordSize = Int where 1 <= it <= 8
+
+// A stretch of the message. Its letters are the digits of `number` in base 32, so the candidates
+// are in alphabetical order.
+pub data Word { size: WordSize, number: Int } where 0 <= number < word_count(size)
+
+pub data NotOnBoard { character: Char }
+
+// How many different words there are of this size.
+pub fn word_count(size: WordSize) -> Int { 1 << (bits_per_letter * size) }
+
+// Cuts a message into words of `size` letters. The last may be shorter.
+pub fn spell(message: Str, size: WordSize) -> List<Word> {
+  var digits = List<Int>()
+  for character in message.upper_ascii().chars {
+    digit = letters.bytes.find_where(letter => Char(letter) == character)
+    digits.push(digit else fail NotOnBoard { character })
+  }
+
+  digits.chunks(size).map(chunk => {
+    var number = 0
+    for digit in chunk { number = number * letters.size + digit }
+    Word { size: chunk.size, number }
+  })
+}
+
+pub fn Word.text(self) -> Text {
+  var text = ""
+  for place in reverse 0..@size {
+    text.push(letters[(@number >> (bits_per_letter * place)) % letters.size])
+  }
+
+  text
+}
