@@ -1,0 +1,30 @@
+const usual = Conditions { noise: 10, odds: 1000 }
+
+test "longer words come closer to capacity, and don't pass it" {
+  short = measure(usual, 1, 200, seed: 1)
+  long = measure(usual, 8, 200, seed: 1)
+  expect short.efficiency() < 0.85 < long.efficiency() < 1.0
+  expect long.tally.words == 200 and long.tally.letters == 1600
+}
+
+test "a seed decides the result" {
+  expect measure(usual, 2, 600, seed: 5) == measure(usual, 2, 600, seed: 5)
+  expect measure(usual, 2, 600, seed: 5) != measure(usual, 2, 600, seed: 6)
+}
+
+test "a row shows its tally" {
+  tally = Tally { words: 100, wrong_words: 3, letters: 400, knocks: 5000, misheard: 490 }
+  lines = report([Row { conditions: usual, word_size: 4, tally }])
+  expect lines == """
+    noise  word size  knocks  per letter  at capacity  efficiency  wrong words
+      10%          4   5,000       12.50         9.42       75.3%            3
+
+    Efficiency is the knocks a letter needs at capacity, over the knocks it took.
+    """
+}
+
+test "sitters who seem to beat capacity are shown to be wrong" {
+  row = measure(Conditions { noise: 30, odds: 1 }, 1, 300, seed: 1)
+  expect row.efficiency() > 1.0 and row.tally.wrong_words > 100
+  expect report([row]).contains("doesn't beat Shannon")
+}
