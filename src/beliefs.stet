@@ -56,6 +56,17 @@ pub fn Beliefs.weight_between(self, start: Int, end: Int) -> Int {
   sum
 }
 
+// How many bits the sitters have still to learn.
+pub fn Beliefs.entropy(self) -> F64 {
+  var bits = 0.0
+  @each_run(run => {
+    chance = F64(run.weight) / F64(total_weight)
+    bits -= F64(run.count) * chance * chance.log2()
+  })
+
+  bits
+}
+
 // Visits the runs in the order of their candidates.
 fn Beliefs.each_run(self, visit: fn(Run)) {
   for run in @low.runs { visit(run) }

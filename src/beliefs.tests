@@ -106,3 +106,10 @@ test "the longest odds are reached before the knocks stop having an effect" {
 
   expect beliefs.convincing(1_000_000) == leader
 }
+
+test "a knock at an even split teaches just what the channel's capacity says" (noise: Noise) {
+  var beliefs = Beliefs(1 << 20)
+  expect beliefs.entropy() == 20.0
+  beliefs.update(:high, noise)
+  expect (20.0 - beliefs.entropy() - channel.capacity(noise)).abs() < 1e-9
+}
