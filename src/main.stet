@@ -1,14 +1,27 @@
 import cli
+import tasks
 import ./beliefs { Odds }
 import ./board { WordSize }
 import ./channel { Noise }
 import ./compare
 import ./sitting { Conditions }
+import ./watch
 
 // A ghost gets a message through misheard knocks, by always knocking for the side of the sitters'
 // median belief that the truth is on.
 type Seance =
+  | watch(message: Message, WatchOptions)  // watch a message emerge, knock by knock
   | compare(CompareOptions)  // run many sittings, and compare them with the channel's capacity
+
+type Message = Text where not it.is_empty(), "can't be empty"
+
+data WatchOptions {
+  noise: Noise = 10,        // misheard knocks
+  word_size: WordSize = 4,  // letters in a word
+  odds: Odds = 1000,        // accept a word at better than N to 1
+  seed: u64?,               // repeat an earlier run
+  pause: Duration?,         // wait after each line (100ms on a terminal, and otherwise 0s)
+}
 
 data CompareOptions {
   sittings: compare.Sittings = 1000,  // random words to send for each row
@@ -19,15 +32,31 @@ data CompareOptions {
 }
 
 Seance is cli.Cli
+WatchOptions is cli.Cli { noise as "--noise PERCENT" }
 CompareOptions is cli.Cli { noise as "--noise PERCENT" }
 
 fn main() -> u8 {
   seance = cli.read<Seance>("seance") catch e { return cli.report(e) }
   match seance {
+    :watch(message, options) => run_sitting(message, options) catch e {
+      stranger: Text = "{e.character}"
+      problem: LogLine = "the board has no {stranger}, only A to Z, the space and . , ? ! '"
+      return cli.report(cli.invalid("seance", problem))
+    }
     :compare(options) => run_comparison(options)
   }
 
   0
+}
+
+fn run_sitting(message: Message, options: WatchOptions) {
+  words = board.spell(message, options.word_size)
+  conditions = Conditions { noise: options.noise, odds: options.odds }
+  pause = options.pause else if Terminal.is_terminal(:output) { 100ms } else { 0s }
+  watch.stage(words, conditions, options.seed else fresh_seed(), line => {
+    Console.print(line)
+    if pause > 0s { _ = tasks.sleep(pause) }
+  })
 }
 
 fn run_comparison(options: CompareOptions) {

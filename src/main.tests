@@ -1,4 +1,5 @@
-import server/scenarios { run_command }
+import tasks
+import server/scenarios { run_command, start_command }
 
 fn with_tool(scene: fn()) { scenarios.run(main, autostart: false, scene) }
 
@@ -33,5 +34,33 @@ test "a number that's out of range is refused" with scenarios {
       expect run.exit_code == 2 and run.stdout == ""
       expect run.stderr.contains(option.cut(' ').0)
     }
+  })
+}
+
+test "a message gets through the noise, and its printed seed repeats the sitting" with scenarios {
+  with_tool(() => {
+    first = run_command("watch hello --odds 1000000")
+    expect first.exit_code == 0 and first.stdout.contains(`The sitters wrote  "HELLO"`)
+    after_seed = first.stdout.cut_text("Seed ").1 else panic("the seed is printed")
+    expect run_command("watch hello --odds 1000000 --seed {after_seed.cut('.').0}") == first
+  })
+}
+
+test "a message that can't be spelled is refused before any knock" with scenarios {
+  with_tool(() => {
+    digit = run_command("watch room101")
+    expect digit.exit_code == 2 and digit.stdout == "" and digit.stderr.contains("has no 1")
+    empty = run_command("watch ''")
+    expect empty.exit_code == 2 and empty.stdout == "" and empty.stderr.contains("empty")
+  })
+}
+
+test "on a terminal, the knocks come one at a time" with scenarios {
+  with_tool(() => {
+    seance = start_command("watch ab --noise 0", has_terminal: true)
+    _ = tasks.sleep(1s)
+    expect 1 <= seance.terminal_output().count("]") < 10
+    expect seance.wait_for_exit(5s) == 0
+    expect seance.terminal_output().count("]") == 10
   })
 }

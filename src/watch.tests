@@ -1,0 +1,51 @@
+fn transcript(message: Str, size: WordSize, conditions: Conditions, seed: u64) -> Text {
+  var text = ""
+  stage(board.spell(message, size), conditions, seed, line => text.add("{line}\n"))
+  text
+}
+
+// K is letter 11, which is 01011 in binary.
+test "with no noise, a sitting is a binary search" {
+  expect transcript("k", 4, Conditions { noise: 0, odds: 1000 }, 3) == """
+    The lamp is turned down. The sitters mishear 0% of the knocks.
+    Words are accepted at over 1,000 to 1. Seed 3.
+    The bars show their belief about the letter in lower case. * marks a mishearing.
+
+    Word 1 of 1, one of 32 candidates
+    knock  ghost  heard  _ABCDEFGHIJKLMNOPQRSTUVWXYZ.,?!'  bits  message
+        1  low    low    ▂▂▂▂▂▂▂▂▂▂▂▂▂▂▂▂                   4.0  [_]
+        2  high   high           ▃▃▃▃▃▃▃▃                   3.0  [h]
+        3  low    low            ▄▄▄▄                       2.0  [h]
+        4  high   high             ▆▆                       1.0  [j]
+        5  high   high              █                       0.0  [k]
+    The sitters accept "K".
+
+    The table falls still.
+      The ghost meant    "K"
+      The sitters wrote  "K"
+      Wrong words        0 of 1
+      Knocks             5, with 0 misheard
+      Knocks per letter  5.00, against 5.00 at capacity
+
+    """
+}
+
+test "the summary owns up to each wrong word and misheard knock in the transcript" {
+  message = "BEWARE THE IDES"
+  lines_text = transcript(message, 1, Conditions { noise: 20, odds: 2 }, each(1, 2, 3))
+  lines = lines_text.lines()
+  wrote = lines[lines.size - 4].split('"').get(1) else panic("the message is quoted")
+  wrong = List.filled_by(message.size, i => Int(wrote[i] != message[i])).sum()
+  expect wrong > 0 and lines_text.count("WRONG") == wrong
+  expect lines.has("  Wrong words        {wrong} of 15")
+
+  knocks = lines.filter(line => line.ends_with("]"))
+  misheard = knocks.count(line => line.contains("low") and line.contains("high"))
+  expect knocks.count(line => line.contains("*")) == misheard
+  expect lines.has("  Knocks             {knocks.size}, with {misheard} misheard")
+}
+
+test "every line fits in 80 columns" {
+  text = transcript("IS THERE ANYBODY THERE?", each(1, 8), Conditions { noise: 5, odds: 1000 }, 1)
+  expect text.lines().all(line => line.char_count() <= 80)
+}
