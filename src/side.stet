@@ -11,9 +11,11 @@ pub const max_candidates = 1 << 40
 
 // A factor is a fixed-point multiplier, with this many bits after the point.
 pub const factor_bits = 56
+pub type Factor = Int where 0 <= it < 1 << factor_bits
 
 // `count` neighboring candidates, each of which has this weight.
-pub data Run { count: Int, weight: Int }
+pub data Run { count: Int where 1 <= it <= max_candidates, weight: Weight }
+type Weight = Int where 1 <= it <= total_weight
 
 pub type Side { pub readonly runs: List<Run>, pub readonly count: Int, pub readonly weight: Int }
 
@@ -37,13 +39,11 @@ pub fn Side.nearest_weight(self) -> Int {
 
 // Multiplies each weight by a factor below 1, and rounds it down, but never to 0. Neighbors that
 // come out equal are joined, which is what keeps the runs few.
-pub fn Side.shrink(edit self, factor: Int) {
-  require 0 <= factor < 1 << factor_bits
-
+pub fn Side.shrink(edit self, factor: Factor) {
   var kept = 0, sum = 0
   for at in 0..@runs.size {
     count = @runs[at].count
-    weight = max(Int((i128(@runs[at].weight) * factor) >> factor_bits), 1)
+    weight = max(scale(@runs[at].weight, factor), 1)
     sum += count * weight
     if kept > 0 and @runs[kept - 1].weight == weight {
       @runs[kept - 1].count += count
@@ -61,10 +61,11 @@ pub fn Side.shrink(edit self, factor: Int) {
 pub fn Side.grow(edit self, amount: Int) {
   require @count >= 1, 0 <= amount <= total_weight - @weight
 
-  factor = (i128(amount) << factor_bits) / @weight
+  times = amount / @weight
+  fraction: Factor = Int((i128(amount % @weight) << factor_bits) / @weight)
   var given = 0
   for edit run in @runs {
-    gain = Int((factor * run.weight) >> factor_bits)
+    gain = run.weight * times + scale(run.weight, fraction)
     run.weight += gain
     given += run.count * gain
   }
@@ -125,4 +126,9 @@ fn Side.push(edit self, run: Run) {
 
   @count += run.count
   @weight += run.count * run.weight
+}
+
+// Multiplies and rounds down, in one machine multiplication.
+fn scale(weight: Weight, factor: Factor) -> Int {
+  Int(u64(weight).mul_high(u64(factor) << (64 - factor_bits)))
 }
