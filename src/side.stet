@@ -3,6 +3,8 @@
 // A side is a stack. Its first run is the furthest from the median and its last run touches it, so
 // both sides share this code, and moving the median only visits the runs that it passes.
 
+must not panic
+
 // Weights are fixed-point probabilities, in which this stands for 1.
 pub const total_weight = 1 << 62
 
@@ -18,12 +20,25 @@ pub data Run { count: Int where 1 <= it <= max_candidates, weight: Weight }
 type Weight = Int where 1 <= it <= total_weight
 
 pub type Side { pub readonly runs: List<Run>, pub readonly count: Int, pub readonly weight: Int }
+  claim @count == count_in(@runs) and @weight == weight_in(@runs)
+  claim 0 <= @count <= max_candidates and @count <= @weight <= total_weight
+
+pub spec fn count_in(runs: [Run]) -> Int { runs.sum(run => run.count) }
+pub spec fn weight_in(runs: [Run]) -> Int { runs.sum(run => run.count * run.weight) }
+
+// The weight of one candidate, counting from the start of the runs.
+pub spec fn weight_at(runs: [Run], index: Int) -> Int {
+  last = runs.last() else return 0
+  earlier = runs[..runs.size - 1]
+  if index >= count_in(earlier) { last.weight } else { weight_at(earlier, index) }
+}
 
 pub fn Side.empty() -> Side { Side { runs: [], count: 0, weight: 0 } }
 
 // Shares the total weight among `count` candidates, as evenly as whole units allow.
 pub fn Side.even(count: Int) -> Side {
   require 1 <= count <= max_candidates
+  claim result.count == count and result.weight == total_weight
 
   var side = Side { runs: [Run { count, weight: 1 }], count, weight: count }
   side.spread(total_weight - count)
@@ -33,15 +48,42 @@ pub fn Side.even(count: Int) -> Side {
 // The weight of the candidate that's next to the median.
 pub fn Side.nearest_weight(self) -> Int {
   require @count >= 1
+  claim 1 <= result <= @weight - (@count - 1)
+  claim every run in @runs { run.weight == result or run.weight + result <= @weight }
 
   @runs[@runs.size - 1].weight
+}
+
+// The total weight of the `count` candidates that are furthest from the median.
+pub fn Side.outer_weight(self, count: Size) -> Int {
+  claim 0 <= result <= @weight
+
+  var sum = 0, left: Size = count
+  for at, run in @runs {
+    invariant 0 <= sum and sum == weight_in(@runs[..at])
+
+    prove weight_in(@runs[..at + 1]) <= @weight
+    if left <= run.count { return sum + left * run.weight }
+    sum += run.count * run.weight
+    left -= run.count
+  }
+
+  sum
 }
 
 // Multiplies each weight by a factor below 1, and rounds it down, but never to 0. Neighbors that
 // come out equal are joined, which is what keeps the runs few.
 pub fn Side.shrink(edit self, factor: Factor) {
+  claim @count == old @count and @weight <= old @weight
+
   var kept = 0, sum = 0
   for at in 0..@runs.size {
+    invariant 0 <= kept <= at and @runs.size == (old @runs).size
+    invariant @runs[at..] == (old @runs)[at..]
+    invariant count_in(@runs[..kept]) == count_in((old @runs)[..at])
+    invariant sum == weight_in(@runs[..kept])
+    invariant count_in((old @runs)[..at]) <= sum <= weight_in((old @runs)[..at])
+
     count = @runs[at].count
     weight = max(scale(@runs[at].weight, factor), 1)
     sum += count * weight
@@ -60,12 +102,21 @@ pub fn Side.shrink(edit self, factor: Factor) {
 // Adds exactly `amount` to the side, in proportion to the weights that it has.
 pub fn Side.grow(edit self, amount: Int) {
   require @count >= 1, 0 <= amount <= total_weight - @weight
+  claim @count == old @count and @weight == old @weight + amount
 
   times = amount / @weight
   fraction: Factor = Int((i128(amount % @weight) << factor_bits) / @weight)
   var given = 0
-  for edit run in @runs {
+  for at, edit run in @runs {
+    invariant @runs.size == (old @runs).size and @runs[at..] == (old @runs)[at..]
+    invariant count_in(@runs) == @count and weight_in(@runs) == @weight + given
+    invariant 0 <= given and given * @weight <= weight_in((old @runs)[..at]) * amount
+
     gain = run.weight * times + scale(run.weight, fraction)
+    proof gain_is_within_share(run.weight, old @weight, amount, fraction, gain)
+    prove (given + run.count * gain) * old @weight <= weight_in((old @runs)[..at + 1]) * amount
+    prove weight_in((old @runs)[..at + 1]) <= old @weight
+    prove 0 <= run.count * gain and given + run.count * gain <= amount
     run.weight += gain
     given += run.count * gain
   }
@@ -77,14 +128,24 @@ pub fn Side.grow(edit self, amount: Int) {
 // Adds exactly `amount` in equal parts. The odd units go one each to those nearest the median.
 fn Side.spread(edit self, amount: Int) {
   require @count >= 1, 0 <= amount <= total_weight - @weight
+  claim @count == old @count and @weight == old @weight + amount
 
   part = amount / @count
   if part > 0 {
-    for edit run in @runs { run.weight += part }
+    for at, edit run in @runs {
+      invariant @runs.size == (old @runs).size and @runs[at..] == (old @runs)[at..]
+      invariant count_in(@runs) == @count
+      invariant weight_in(@runs) == @weight + part * count_in((old @runs)[..at])
+
+      run.weight += part
+    }
   }
 
   var odd = amount % @count, at = @runs.size - 1
   while odd >= @runs[at].count {
+    invariant 0 <= at < @runs.size and 0 <= odd < count_in(@runs[..at + 1])
+    invariant count_in(@runs) == @count and weight_in(@runs) + odd == @weight + amount
+
     odd -= @runs[at].count
     @runs[at].weight += 1
     at -= 1
@@ -101,7 +162,17 @@ fn Side.spread(edit self, amount: Int) {
 // Hands candidates across the median for as long as each one brings the sides' weights closer.
 // With `on_tie`, it also hands over one that leaves them just as far apart.
 pub fn Side.give_excess(edit self, edit other: Side, on_tie: Bool) {
+  require @count + other.count <= max_candidates, @weight + other.weight <= total_weight
+  require @weight >= other.weight
+  claim @count + other.count == old @count + old other.count
+  claim @weight + other.weight == old @weight + old other.weight
+  claim not @has_excess(other.weight, on_tie) and not other.has_excess(@weight, not on_tie)
+
   while @weight > other.weight {
+    invariant @count + other.count == old @count + old other.count
+    invariant @weight + other.weight == old @weight + old other.weight
+    invariant not other.has_excess(@weight, not on_tie)
+
     last = @runs.size - 1
     run = @runs[last]
     gap = @weight - other.weight - Int(not on_tie)
@@ -117,7 +188,17 @@ pub fn Side.give_excess(edit self, edit other: Side, on_tie: Bool) {
   }
 }
 
+// Whether the candidate next to the median belongs on the other side.
+pub spec fn Side.has_excess(self, other_weight: Int, on_tie: Bool) -> Bool {
+  gap = @weight - other_weight
+  @count >= 1 and (@nearest_weight() < gap or (on_tie and @nearest_weight() == gap))
+}
+
 fn Side.push(edit self, run: Run) {
+  require @count + run.count <= max_candidates, @weight + run.count * run.weight <= total_weight
+  claim @count == old @count + run.count and @weight == old @weight + run.count * run.weight
+  claim @nearest_weight() == run.weight
+
   if @count > 0 and @nearest_weight() == run.weight {
     @runs[@runs.size - 1].count += run.count
   } else {
@@ -130,5 +211,23 @@ fn Side.push(edit self, run: Run) {
 
 // Multiplies and rounds down, in one machine multiplication.
 fn scale(weight: Weight, factor: Factor) -> Int {
+  claim result == weight * factor / (1 << factor_bits)
+  claim 0 <= result < weight
+
   Int(u64(weight).mul_high(u64(factor) << (64 - factor_bits)))
+}
+
+// Both roundings are downward, so `grow` never gives away more than it has.
+proof fn gain_is_within_share(weight: Int, whole: Int, amount: Int, fraction: Int, gain: Int) {
+  require weight >= 1, whole >= 1, amount >= 0
+  require fraction == (amount % whole) * (1 << factor_bits) / whole
+  require gain == weight * (amount / whole) + weight * fraction / (1 << factor_bits)
+  claim gain * whole <= weight * amount
+
+  prove fraction * whole <= (amount % whole) * (1 << factor_bits)
+  prove weight * fraction * whole <= weight * (amount % whole) * (1 << factor_bits)
+
+  scaled = weight * fraction / (1 << factor_bits)
+  prove scaled * (1 << factor_bits) * whole <= weight * fraction * whole
+  prove scaled * whole <= weight * (amount % whole)
 }
