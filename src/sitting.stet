@@ -27,6 +27,20 @@ pub fn send(
   edit rng: random.Rng,
   observe: fn(Turn, Beliefs),
 ) -> Outcome {
+  // The ghost never lies, and the sitters go only by what they heard.
+  claim before channel.hear(knock, _, _) {
+    last Beliefs.side_of(_, asked) returned answer and asked == truth.number and knock == answer
+  }
+
+  claim before Beliefs.update(_, knock, _) { last channel.hear returned sound and knock == sound }
+  claim last Beliefs.convincing(_, odds) returned some(chosen)
+    and odds == conditions.odds
+    and result.accepted.number == chosen
+
+  // The tally is honest.
+  claim result.tally.wrong_words == if result.accepted == truth { 0 } else { 1 }
+  claim result.tally.knocks == channel.hear.calls.size
+
   var sitters = Beliefs(board.word_count(truth.size)), knocks = 0, misheard = 0
   loop {
     meant = sitters.side_of(truth.number)
