@@ -113,6 +113,7 @@ fn reweight(edit heard: Side, edit other: Side, noise: Noise) {
   require heard.count >= 1, heard.weight + other.weight == total_weight
   claim heard.count == old heard.count and other.count == old other.count
   claim heard.weight + other.weight == total_weight and heard.weight >= old heard.weight
+  claim if old other.weight > other.count { heard.weight > old heard.weight }
 
   weight_before = other.weight
   other.shrink(doubt_factor(heard.weight, noise))

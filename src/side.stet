@@ -75,6 +75,7 @@ pub fn Side.outer_weight(self, count: Size) -> Int {
 // come out equal are joined, which is what keeps the runs few.
 pub fn Side.shrink(edit self, factor: Factor) {
   claim @count == old @count and @weight <= old @weight
+  claim if old @weight > @count { @weight < old @weight }
 
   var kept = 0, sum = 0
   for at in 0..@runs.size {
@@ -83,6 +84,7 @@ pub fn Side.shrink(edit self, factor: Factor) {
     invariant count_in(@runs[..kept]) == count_in((old @runs)[..at])
     invariant sum == weight_in(@runs[..kept])
     invariant count_in((old @runs)[..at]) <= sum <= weight_in((old @runs)[..at])
+    invariant sum < weight_in((old @runs)[..at]) or sum == count_in((old @runs)[..at])
 
     count = @runs[at].count
     weight = max(scale(@runs[at].weight, factor), 1)
