@@ -62,7 +62,6 @@ pub fn Side.outer_weight(self, count: Size) -> Int {
   for at, run in @runs {
     invariant 0 <= sum and sum == weight_in(@runs[..at])
 
-    prove weight_in(@runs[..at + 1]) <= @weight
     if left <= run.count { return sum + left * run.weight }
     sum += run.count * run.weight
     left -= run.count
@@ -110,7 +109,6 @@ pub fn Side.grow(edit self, amount: Int) {
   fraction: Factor = Int((i128(amount % @weight) << factor_bits) / @weight)
   var given = 0
   for at, edit run in @runs {
-    invariant @runs.size == (old @runs).size and @runs[at..] == (old @runs)[at..]
     invariant count_in(@runs) == @count and weight_in(@runs) == @weight + given
     invariant 0 <= given and given * @weight <= weight_in((old @runs)[..at]) * amount
 
@@ -135,7 +133,6 @@ fn Side.spread(edit self, amount: Int) {
   part = amount / @count
   if part > 0 {
     for at, edit run in @runs {
-      invariant @runs.size == (old @runs).size and @runs[at..] == (old @runs)[at..]
       invariant count_in(@runs) == @count
       invariant weight_in(@runs) == @weight + part * count_in((old @runs)[..at])
 
@@ -219,17 +216,16 @@ fn scale(weight: Weight, factor: Factor) -> Int {
   Int(u64(weight).mul_high(u64(factor) << (64 - factor_bits)))
 }
 
-// Both roundings are downward, so `grow` never gives away more than it has.
+// No gain is over its exact share, so `grow` never gives away more than it has.
 proof fn gain_is_within_share(weight: Int, whole: Int, amount: Int, fraction: Int, gain: Int) {
   require weight >= 1, whole >= 1, amount >= 0
   require fraction == (amount % whole) * (1 << factor_bits) / whole
   require gain == weight * (amount / whole) + weight * fraction / (1 << factor_bits)
   claim gain * whole <= weight * amount
 
+  // The fraction is rounded down, and then so is its product with the weight.
   prove fraction * whole <= (amount % whole) * (1 << factor_bits)
-  prove weight * fraction * whole <= weight * (amount % whole) * (1 << factor_bits)
 
   scaled = weight * fraction / (1 << factor_bits)
   prove scaled * (1 << factor_bits) * whole <= weight * fraction * whole
-  prove scaled * whole <= weight * (amount % whole)
 }
