@@ -1,6 +1,9 @@
 # Notes
 
 ## Open questions about the spec
+- **Does "a million knocks take seconds" cover a table that's almost pure noise?** It's taken not to.
+  A knock visits every run and adds up to two, and at 49% one word takes over 100,000 knocks. Such
+  noise is allowed, but a million knocks can then take most of a minute.
 - **What is a letter?** The spec gives no alphabet. It's one of 32 signs here, so that a letter is
   exactly 5 bits. A message with digits or accents is refused, and not quietly changed.
 - **Is a "word" the same as a "stretch"?** It's taken to be: a fixed number of letters, in which a
@@ -15,4 +18,15 @@
 4. The ghost always knocks for the side of the median that the truth is on.
 5. The sitters accept a word when it's convincing enough and no sooner, going only by what they heard.
 6. The report counts every knock and every wrong word.
-7. A million knocks take seconds.
+7. A million knocks take seconds, unless the table is almost pure noise (see above).
+
+## Other rules that a user would notice
+- Lower-case letters are sent as capitals, and an empty message is refused.
+- A message's last word may be short. It has fewer candidates, and isn't padded.
+- A wrong word is never sent again. Its knocks and letters count toward knocks per letter.
+- Wrong words don't change the exit code, which is 0. A bad message or option exits with 2.
+- The options and the seed decide all of the output, whatever the number of cores. Without `--seed`,
+  a new one is chosen and printed.
+- The rows of a comparison share their seed, so a row is the same whichever others are asked for.
+- Nobody is ruled out even with no noise. So with 8 letters and very long odds, a word then sometimes
+  takes a knock or two more than its 40 bits.
