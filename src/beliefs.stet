@@ -44,6 +44,9 @@ pub fn Beliefs.new(count: Int) -> Beliefs {
 
 pub fn Beliefs.count(self) -> Int { @low.count + @high.count }
 
+// All of the runs, in the candidates' order.
+pub fn Beliefs.runs(self) -> List<Run> { @low.runs + @high.runs.reversed() }
+
 pub fn Beliefs.side_of(self, candidate: Int) -> Knock {
   if candidate < @low.count { :low } else { :high }
 }

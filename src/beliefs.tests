@@ -1,11 +1,13 @@
 import random
+import ./plain/beliefs as plain
 import ./slow { Slow, whole }
 
 type FewCandidates = Int where 2 <= it <= 100
 type Repeats = Int where 1 <= it <= 12
+type CountBits = Int where 0 <= it < 40
 
 fn Beliefs.weights(self) -> List<Int> {
-  (@low.runs + @high.runs.reversed()).flat_map(run => List.filled(run.count, run.weight))
+  @runs().flat_map(run => List.filled(run.count, run.weight))
 }
 
 fn expect_agreement(beliefs: Beliefs, model: Slow, odds: Odds) {
@@ -45,6 +47,51 @@ test "it still agrees over a thousand candidates, long after the sitters are sur
     model.update(heard == :low, noise)
     expect_agreement(beliefs, model, 1000)
   }
+}
+
+// Each pair is a run's count and weight. Equal neighbors are joined, since the two versions needn't
+// join them at the same time.
+fn joined(pairs: [(Int, Int)]) -> List<(Int, Int)> {
+  pairs.chunks_by(pair => pair.1).map(equal => (equal.sum(pair => pair.0), equal[0].1))
+}
+
+fn expect_same_weights(beliefs: Beliefs, model: plain.Beliefs) {
+  expect joined(beliefs.runs().map(run => (run.count, run.weight)))
+    == joined(model.runs().map(run => (run.count, run.weight)))
+}
+
+test "every update agrees with the plain version, for any number of candidates" (
+  bits: CountBits,
+  extra: u8,
+  odds: Odds,
+  knocks: List<(Knock, Noise, Repeats)>,
+) {
+  count = (1 << bits) + 1 + Int(extra)
+  var beliefs = Beliefs(count), model = plain.Beliefs(count)
+  for (knock, noise, repeats) in knocks {
+    for _ in 0..repeats {
+      beliefs.update(knock, noise)
+      model.update(knock, noise)
+      expect_same_weights(beliefs, model)
+      expect beliefs.convincing(odds) == model.convincing(odds)
+    }
+  }
+}
+
+test "a whole sitting agrees with the plain version" {
+  noise = each(0, 1, 5, 10, 20, 30, 40)
+  count = each(1 << 5, 1 << 20, max_candidates)
+  var beliefs = Beliefs(count), model = plain.Beliefs(count), rng = random.new(noise)
+  truth = rng.below(count)
+  while model.convincing(1000) is none {
+    expect beliefs.convincing(1000) is none and beliefs.side_of(truth) == model.side_of(truth)
+    heard = channel.hear(model.side_of(truth), noise, edit rng)
+    beliefs.update(heard, noise)
+    model.update(heard, noise)
+  }
+
+  expect_same_weights(beliefs, model)
+  expect beliefs.convincing(1000) == model.convincing(1000)
 }
 
 // The slow version rounds in the same way, so this checks the rule against the textbook's.

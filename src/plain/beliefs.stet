@@ -1,0 +1,149 @@
+// The plain version of the sitters' beliefs, which is proved. The program doesn't use it. Tests
+// compare the fast version with it, among more candidates than src/slow.tests could weigh.
+import /src/channel { Knock, Noise }
+import ./side { Run, Side, factor_bits, max_candidates, total_weight }
+
+must not panic
+
+// How many times a candidate has to outweigh all the others together. Even at the least weight, the
+// others can hold one part in four million, so much longer odds might never be reached.
+pub type Odds = Int where 1 <= it <= 1_000_000
+
+// The median lies between the two sides.
+pub type Beliefs { low: Side, high: Side }
+  // The beliefs add up to the same total, and nobody is ruled out.
+  claim side.weight_in(@low.runs) + side.weight_in(@high.runs) == total_weight
+  claim every run in @low.runs + @high.runs { run.weight >= 1 }
+
+  // Each side has a candidate, and moving the median wouldn't make the split more even.
+  claim @low.count >= 1 and @high.count >= 1 and @low.count + @high.count <= max_candidates
+  claim is_balanced(@low, @high)
+
+spec fn is_balanced(low: Side, high: Side) -> Bool {
+  not low.has_excess(high.weight, on_tie: true) and not high.has_excess(low.weight, on_tie: false)
+}
+
+pub spec fn Beliefs.weight_of(self, candidate: Int) -> Int {
+  if candidate < @low.count {
+    side.weight_at(@low.runs, candidate)
+  } else {
+    side.weight_at(@high.runs, @count() - 1 - candidate)
+  }
+}
+
+spec fn beats(weight: Int, odds: Int) -> Bool { weight > (total_weight - weight) * odds }
+
+// Begins with no candidate favored, by more than one unit of rounding.
+pub fn Beliefs.new(count: Int) -> Beliefs {
+  require 2 <= count <= max_candidates
+  claim result.count() == count
+
+  var low = Side.even(count), high = Side.empty()
+  balance(edit low, edit high)
+  Beliefs { low, high }
+}
+
+pub fn Beliefs.count(self) -> Int { @low.count + @high.count }
+
+// All of the runs, in the candidates' order.
+pub fn Beliefs.runs(self) -> List<Run> { @low.runs + @high.runs.reversed() }
+
+pub fn Beliefs.side_of(self, candidate: Int) -> Knock {
+  if candidate < @low.count { :low } else { :high }
+}
+
+// Reweights the two sides by Bayes' rule, and finds the new median.
+pub fn Beliefs.update(edit self, heard: Knock, noise: Noise) {
+  claim @count() == old @count()
+
+  match heard {
+    :low => reweight(edit @low, edit @high, noise)
+    :high => reweight(edit @high, edit @low, noise)
+  }
+
+  balance(edit @low, edit @high)
+}
+
+// Returns the candidate that has more than `odds` times the weight of all the others, if one does.
+pub fn Beliefs.convincing(self, odds: Odds) -> Int? {
+  claim if result is some(word) { 0 <= word < @count() and beats(@weight_of(word), odds) }
+  claim if result is none {
+    every run in @low.runs + @high.runs { not beats(run.weight, odds) }
+  }
+
+  // Until the sitters are convinced, neither side has sunk to where it has nothing left to lose.
+  claim if result is none { @low.weight > @low.count and @high.weight > @high.count }
+
+  // It would have over half of the weight, so it can only be on the heavier side, by the median.
+  (candidate, weight) = if @low.weight > @high.weight {
+    (@low.count - 1, @low.nearest_weight())
+  } else {
+    (@low.count, @high.nearest_weight())
+  }
+
+  if weight > i128(total_weight - weight) * odds { candidate } else { none }
+}
+
+// The total weight of the candidates in `start..end`.
+pub fn Beliefs.weight_between(self, start: Int, end: Int) -> Int {
+  require 0 <= start <= end <= @count()
+
+  @weight_below(end) - @weight_below(start)
+}
+
+fn Beliefs.weight_below(self, end: Int) -> Int {
+  require 0 <= end <= @count()
+  claim 0 <= result <= total_weight
+
+  if end <= @low.count { return @low.outer_weight(end) }
+  total_weight - @high.outer_weight(@count() - end)
+}
+
+// How many bits the sitters have still to learn.
+pub fn Beliefs.entropy(self) -> F64 { entropy_in(@low.runs) + entropy_in(@high.runs) }
+
+fn entropy_in(runs: [Run]) -> F64 {
+  var bits = 0.0
+  for run in runs {
+    chance = F64(run.weight) / F64(total_weight)
+    bits -= F64(run.count) * chance * chance.log2()
+  }
+
+  bits
+}
+
+// Whatever the other side loses goes to the one that was heard, so rounding can't change the total.
+fn reweight(edit heard: Side, edit other: Side, noise: Noise) {
+  require heard.count >= 1, heard.weight + other.weight == total_weight
+  claim heard.count == old heard.count and other.count == old other.count
+  claim heard.weight + other.weight == total_weight and heard.weight >= old heard.weight
+  claim if old other.weight > other.count { heard.weight > old heard.weight }
+
+  weight_before = other.weight
+  other.shrink(doubt_factor(heard.weight, noise))
+  heard.grow(weight_before - other.weight)
+}
+
+// Bayes' multiplier for the side that wasn't heard: the chance of mishearing, divided by the chance
+// of hearing this knock at all. It's rounded down.
+fn doubt_factor(heard_weight: Int, noise: Noise) -> side.Factor {
+  require 1 <= heard_weight <= total_weight
+
+  evidence = i128(heard_weight) * (100 - noise) + i128(total_weight - heard_weight) * noise
+  Int(((i128(total_weight) * noise) << factor_bits) / evidence)
+}
+
+// The exact median usually falls inside a candidate. That candidate goes whole to the side that
+// makes the split more even, or to the high side if it makes no difference.
+fn balance(edit low: Side, edit high: Side) {
+  require 2 <= low.count + high.count <= max_candidates, low.weight + high.weight == total_weight
+  claim low.count + high.count == old low.count + old high.count
+  claim low.weight + high.weight == total_weight
+  claim low.count >= 1 and high.count >= 1 and is_balanced(low, high)
+
+  if low.weight > high.weight {
+    low.give_excess(edit high, on_tie: true)
+  } else {
+    high.give_excess(edit low, on_tie: false)
+  }
+}
