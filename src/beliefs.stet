@@ -1,8 +1,7 @@
 // What the sitters believe about the next word: a weight for each candidate, numbered from 0.
 import ./channel { Knock, Noise }
-import ./side { Run, Side, factor_bits, max_candidates, total_weight }
-
-must not panic
+import ./scaling { Factor, factor_bits }
+import ./side { Run, Side, max_candidates, total_weight }
 
 // How many times a candidate has to outweigh all the others together. Even at the least weight, the
 // others can hold one part in four million, so much longer odds might never be reached.
@@ -11,23 +10,15 @@ pub type Odds = Int where 1 <= it <= 1_000_000
 // The median lies between the two sides.
 pub type Beliefs { low: Side, high: Side }
   // The beliefs add up to the same total, and nobody is ruled out.
-  claim side.weight_in(@low.runs) + side.weight_in(@high.runs) == total_weight
-  claim every run in @low.runs + @high.runs { run.weight >= 1 }
+  tested claim side.weight_in(@low.runs()) + side.weight_in(@high.runs()) == total_weight
+  tested claim every run in @low.runs() + @high.runs() { run.weight >= 1 }
 
   // Each side has a candidate, and moving the median wouldn't make the split more even.
-  claim @low.count >= 1 and @high.count >= 1 and @low.count + @high.count <= max_candidates
-  claim is_balanced(@low, @high)
+  tested claim @low.count >= 1 and @high.count >= 1 and @low.count + @high.count <= max_candidates
+  tested claim is_balanced(@low, @high)
 
 spec fn is_balanced(low: Side, high: Side) -> Bool {
   not low.has_excess(high.weight, on_tie: true) and not high.has_excess(low.weight, on_tie: false)
-}
-
-pub spec fn Beliefs.weight_of(self, candidate: Int) -> Int {
-  if candidate < @low.count {
-    side.weight_at(@low.runs, candidate)
-  } else {
-    side.weight_at(@high.runs, @count() - 1 - candidate)
-  }
 }
 
 spec fn beats(weight: Int, odds: Int) -> Bool { weight > (total_weight - weight) * odds }
@@ -35,7 +26,7 @@ spec fn beats(weight: Int, odds: Int) -> Bool { weight > (total_weight - weight)
 // Begins with no candidate favored, by more than one unit of rounding.
 pub fn Beliefs.new(count: Int) -> Beliefs {
   require 2 <= count <= max_candidates
-  claim result.count() == count
+  tested claim result.count() == count
 
   var low = Side.even(count), high = Side.empty()
   balance(edit low, edit high)
@@ -45,15 +36,15 @@ pub fn Beliefs.new(count: Int) -> Beliefs {
 pub fn Beliefs.count(self) -> Int { @low.count + @high.count }
 
 // All of the runs, in the candidates' order.
-pub fn Beliefs.runs(self) -> List<Run> { @low.runs + @high.runs.reversed() }
+pub fn Beliefs.runs(self) -> List<Run> { @low.runs() + @high.runs().reversed() }
 
 pub fn Beliefs.side_of(self, candidate: Int) -> Knock {
   if candidate < @low.count { :low } else { :high }
 }
 
 // Reweights the two sides by Bayes' rule, and finds the new median.
-pub fn Beliefs.update(edit self, heard: Knock, noise: Noise) {
-  claim @count() == old @count()
+pub simd fn Beliefs.update(edit self, heard: Knock, noise: Noise) {
+  tested claim @count() == old @count()
 
   match heard {
     :low => reweight(edit @low, edit @high, noise)
@@ -65,13 +56,16 @@ pub fn Beliefs.update(edit self, heard: Knock, noise: Noise) {
 
 // Returns the candidate that has more than `odds` times the weight of all the others, if one does.
 pub fn Beliefs.convincing(self, odds: Odds) -> Int? {
-  claim if result is some(word) { 0 <= word < @count() and beats(@weight_of(word), odds) }
-  claim if result is none {
-    every run in @low.runs + @high.runs { not beats(run.weight, odds) }
+  tested claim if result is some(word) {
+    0 <= word < @count() and beats(@weight_between(word, word + 1), odds)
+  }
+
+  tested claim if result is none {
+    every run in @low.runs() + @high.runs() { not beats(run.weight, odds) }
   }
 
   // Until the sitters are convinced, neither side has sunk to where it has nothing left to lose.
-  claim if result is none { @low.weight > @low.count and @high.weight > @high.count }
+  tested claim if result is none { @low.weight > @low.count and @high.weight > @high.count }
 
   // It would have over half of the weight, so it can only be on the heavier side, by the median.
   (candidate, weight) = if @low.weight > @high.weight {
@@ -92,14 +86,14 @@ pub fn Beliefs.weight_between(self, start: Int, end: Int) -> Int {
 
 fn Beliefs.weight_below(self, end: Int) -> Int {
   require 0 <= end <= @count()
-  claim 0 <= result <= total_weight
+  tested claim 0 <= result <= total_weight
 
   if end <= @low.count { return @low.outer_weight(end) }
   total_weight - @high.outer_weight(@count() - end)
 }
 
 // How many bits the sitters have still to learn.
-pub fn Beliefs.entropy(self) -> F64 { entropy_in(@low.runs) + entropy_in(@high.runs) }
+pub fn Beliefs.entropy(self) -> F64 { entropy_in(@low.runs()) + entropy_in(@high.runs()) }
 
 fn entropy_in(runs: [Run]) -> F64 {
   var bits = 0.0
@@ -112,11 +106,11 @@ fn entropy_in(runs: [Run]) -> F64 {
 }
 
 // Whatever the other side loses goes to the one that was heard, so rounding can't change the total.
-fn reweight(edit heard: Side, edit other: Side, noise: Noise) {
+inline fn reweight(edit heard: Side, edit other: Side, noise: Noise) {
   require heard.count >= 1, heard.weight + other.weight == total_weight
-  claim heard.count == old heard.count and other.count == old other.count
-  claim heard.weight + other.weight == total_weight and heard.weight >= old heard.weight
-  claim if old other.weight > other.count { heard.weight > old heard.weight }
+  tested claim heard.count == old heard.count and other.count == old other.count
+  tested claim heard.weight + other.weight == total_weight and heard.weight >= old heard.weight
+  tested claim if old other.weight > other.count { heard.weight > old heard.weight }
 
   weight_before = other.weight
   other.shrink(doubt_factor(heard.weight, noise))
@@ -125,20 +119,30 @@ fn reweight(edit heard: Side, edit other: Side, noise: Noise) {
 
 // Bayes' multiplier for the side that wasn't heard: the chance of mishearing, divided by the chance
 // of hearing this knock at all. It's rounded down.
-fn doubt_factor(heard_weight: Int, noise: Noise) -> side.Factor {
+inline fn doubt_factor(heard_weight: Int, noise: Noise) -> Factor {
   require 1 <= heard_weight <= total_weight
+  tested claim result
+    == total_weight * noise * scaling.one
+      / (heard_weight * (100 - noise) + (total_weight - heard_weight) * noise)
 
-  evidence = i128(heard_weight) * (100 - noise) + i128(total_weight - heard_weight) * noise
-  Int(((i128(total_weight) * noise) << factor_bits) / evidence)
+  if noise == 0 { return 0 }
+
+  // The divisor has 69 bits, and the machine's division takes 64. Leaving out its last five bits
+  // can only make the quotient one too large, and the remainder shows whether it did.
+  lean = u64(100 - 2 * noise)
+  last_bits = (u64(heard_weight) & 31) * lean
+  divisor = (u64(noise) << 57) + (u64(heard_weight) >> 5) * lean + (last_bits >> 5)
+  (quotient, remainder) = (u64(noise) << (57 + factor_bits - 64)).div_wide(0, divisor)
+  Int(quotient) - Int((quotient * (last_bits & 31)).ceil_div(32) > remainder)
 }
 
 // The exact median usually falls inside a candidate. That candidate goes whole to the side that
 // makes the split more even, or to the high side if it makes no difference.
-fn balance(edit low: Side, edit high: Side) {
+inline fn balance(edit low: Side, edit high: Side) {
   require 2 <= low.count + high.count <= max_candidates, low.weight + high.weight == total_weight
-  claim low.count + high.count == old low.count + old high.count
-  claim low.weight + high.weight == total_weight
-  claim low.count >= 1 and high.count >= 1 and is_balanced(low, high)
+  tested claim low.count + high.count == old low.count + old high.count
+  tested claim low.weight + high.weight == total_weight
+  tested claim low.count >= 1 and high.count >= 1 and is_balanced(low, high)
 
   if low.weight > high.weight {
     low.give_excess(edit high, on_tie: true)

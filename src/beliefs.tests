@@ -55,9 +55,10 @@ fn joined(pairs: [(Int, Int)]) -> List<(Int, Int)> {
   pairs.chunks_by(pair => pair.1).map(equal => (equal.sum(pair => pair.0), equal[0].1))
 }
 
+fn Beliefs.pairs(self) -> List<(Int, Int)> { joined(@runs().map(run => (run.count, run.weight))) }
+
 fn expect_same_weights(beliefs: Beliefs, model: plain.Beliefs) {
-  expect joined(beliefs.runs().map(run => (run.count, run.weight)))
-    == joined(model.runs().map(run => (run.count, run.weight)))
+  expect beliefs.pairs() == joined(model.runs().map(run => (run.count, run.weight)))
 }
 
 test "every update agrees with the plain version, for any number of candidates" (
@@ -146,9 +147,9 @@ test "the longest odds are reached before the knocks stop having an effect" {
   leader = each(0, 1 << 39, max_candidates - 1)
   var beliefs = Beliefs(max_candidates)
   loop {
-    before = copy beliefs
+    before = beliefs.pairs()
     beliefs.update(beliefs.side_of(leader), 10)
-    if beliefs == before { break }
+    if beliefs.pairs() == before { break }
   }
 
   expect beliefs.convincing(1_000_000) == leader

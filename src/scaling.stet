@@ -1,0 +1,63 @@
+// Multiplies many weights by one fixed-point factor, a vector at a time.
+
+// A factor is a fixed-point multiplier, with this many bits after the point.
+pub const factor_bits = 56
+pub const one = 1 << factor_bits
+pub type Factor = Int where 0 <= it < one << whole_bits
+const whole_bits = 6
+
+// How many weights are in a vector.
+pub const lanes = 8
+
+// Divides and rounds down, or returns none if the answer is too large for a Factor.
+pub inline fn ratio(top: Int, bottom: Int) -> Factor? {
+  require top >= 0, bottom >= 1
+  tested claim if result is some(factor) { factor == top * one / bottom }
+
+  if top >> whole_bits >= bottom { return none }
+  (high, low) = (u64(top) >> (64 - factor_bits), u64(top) <<% factor_bits)
+  Int(high.div_wide(low, u64(bottom)).0)
+}
+
+// Multiplies and rounds down.
+//
+// Vectors only multiply 32 bits by 32, so this adds up the four products of the halves. With both
+// numbers at most 2^62, the middle sum fits in 64 bits. Only a product that doesn't fit can wrap.
+pub inline fn scale(weight: Int, factor: Factor) -> Int {
+  tested claim if 0 <= weight <= 1 << 62 and weight * factor / one <= 1 << 62 {
+    result == weight * factor / one
+  }
+
+  (weight_high, weight_low) = halves(weight)
+  (factor_high, factor_low) = halves(factor)
+  middle = weight_high * factor_low +% weight_low * factor_high +% ((weight_low * factor_low) >> 32)
+  Int.wrap(((weight_high * factor_high) <<% (64 - factor_bits)) +% (middle >> (factor_bits - 32)))
+}
+
+inline fn halves(number: Int) -> (u64, u64) {
+  (u64(u32.wrap(u64.wrap(number) >> 32)), u64(u32.wrap(number)))
+}
+
+// Replaces each weight with `change` of it, and returns the sum of the weights times their counts,
+// which has to fit. A lane whose count is 0 is padding, and its weight may be anything.
+pub inline fn reweigh(edit weights: [Int], counts: [Int], change: fn(Int) -> Int) -> Int {
+  require weights.size == counts.size, weights.size % lanes == 0
+
+  var sums = [0; lanes], at: Size = 0
+  while at + lanes <= weights.size {
+    var weight = [0; lanes], count = [0; lanes]
+    for k in 0..lanes { weight[k] = weights[at + k] }
+    for k in 0..lanes { count[k] = counts[at + k] }
+    for k in 0..lanes {
+      weight[k] = change(weight[k])
+      sums[k] = sums[k] +% count[k] *% weight[k]
+    }
+
+    for k in 0..lanes { weights[at + k] = weight[k] }
+    at += lanes
+  }
+
+  var sum = 0
+  for k in 0..lanes { sum = sum +% sums[k] }
+  sum
+}
