@@ -95,6 +95,20 @@ test "a whole sitting agrees with the plain version" {
   expect beliefs.convincing(1000) == model.convincing(1000)
 }
 
+// Each side has over a thousand runs by the end, and pools most of them.
+test "a long sitting near pure noise agrees with the plain version" {
+  set_time_limit(120s)
+  noise = each(45, 49)
+  var beliefs = Beliefs(max_candidates), model = plain.Beliefs(max_candidates)
+  var rng = random.new(noise)
+  for knock in 1..=2500 {
+    heard = channel.hear(model.side_of(600_000_000_000), noise, edit rng)
+    beliefs.update(heard, noise)
+    model.update(heard, noise)
+    if knock % 250 == 0 { expect_same_weights(beliefs, model) }
+  }
+}
+
 // The slow version rounds in the same way, so this checks the rule against the textbook's.
 test "an update is Bayes' rule, apart from rounding" (
   count: FewCandidates,

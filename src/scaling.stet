@@ -9,6 +9,9 @@ const whole_bits = 6
 // How many weights are in a vector.
 pub const lanes = 8
 
+// How many are taken at once in a long loop.
+pub const block = 4 * lanes
+
 // Divides and rounds down, or returns none if the answer is too large for a Factor.
 pub inline fn ratio(top: Int, bottom: Int) -> Factor? {
   require top >= 0, bottom >= 1
@@ -44,20 +47,60 @@ pub inline fn reweigh(edit weights: [Int], counts: [Int], change: fn(Int) -> Int
   require weights.size == counts.size, weights.size % lanes == 0
 
   var sums = [0; lanes], at: Size = 0
-  while at + lanes <= weights.size {
-    var weight = [0; lanes], count = [0; lanes]
-    for k in 0..lanes { weight[k] = weights[at + k] }
-    for k in 0..lanes { count[k] = counts[at + k] }
-    for k in 0..lanes {
-      weight[k] = change(weight[k])
-      sums[k] = sums[k] +% count[k] *% weight[k]
+
+  // The first weights are usually light, and with no high half they take half the multiplying.
+  while at + block <= weights.size and are_light(weights[at..at + block]) {
+    for row in 0..block / lanes {
+      reweigh_row(edit weights, counts, at + row * lanes, edit sums, weight => {
+        change(Int(u32.wrap(weight)))
+      })
     }
 
-    for k in 0..lanes { weights[at + k] = weight[k] }
+    at += block
+  }
+
+  while at + lanes <= weights.size {
+    reweigh_row(edit weights, counts, at, edit sums, change)
     at += lanes
   }
 
   var sum = 0
   for k in 0..lanes { sum = sum +% sums[k] }
   sum
+}
+
+inline fn are_light(weights: [Int]) -> Bool {
+  require weights.size == block
+
+  var bits = [0; lanes]
+  for row in 0..block / lanes {
+    for k in 0..lanes { bits[k] |= weights[row * lanes + k] }
+  }
+
+  var heavy: u8 = 0
+  for k in 0..lanes {
+    heavy |= if u64.wrap(bits[k]) > 0xffff_ffff { u8(1) << k } else { 0 }
+  }
+
+  heavy == 0
+}
+
+inline fn reweigh_row(
+  edit weights: [Int],
+  counts: [Int],
+  at: Size,
+  edit sums: [Int; lanes],
+  change: fn(Int) -> Int,
+) {
+  require at + lanes <= weights.size, weights.size == counts.size
+
+  var weight = [0; lanes], count = [0; lanes]
+  for k in 0..lanes { weight[k] = weights[at + k] }
+  for k in 0..lanes { count[k] = counts[at + k] }
+  for k in 0..lanes {
+    weight[k] = change(weight[k])
+    sums[k] = sums[k] +% count[k] *% weight[k]
+  }
+
+  for k in 0..lanes { weights[at + k] = weight[k] }
 }
