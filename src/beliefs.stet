@@ -21,6 +21,16 @@ spec fn is_balanced(low: Side, high: Side) -> Bool {
   not low.has_excess(high.weight, on_tie: true) and not high.has_excess(low.weight, on_tie: false)
 }
 
+pub spec fn Beliefs.weight_of(self, candidate: Int) -> Int {
+  var end = 0
+  for run in @runs() {
+    end += run.count
+    if candidate < end { return run.weight }
+  }
+
+  0
+}
+
 spec fn beats(weight: Int, odds: Int) -> Bool { weight > (total_weight - weight) * odds }
 
 // Begins with no candidate favored, by more than one unit of rounding.
@@ -54,11 +64,19 @@ pub simd fn Beliefs.update(edit self, heard: Knock, noise: Noise) {
   balance(edit @low, edit @high)
 }
 
+// The candidate by the median on the heavier side, and its weight. Any stretch of candidates that
+// has over half of the weight includes it.
+pub inline fn Beliefs.leader(self) -> (Int, Int) {
+  if @low.weight > @high.weight {
+    (@low.count - 1, @low.nearest_weight())
+  } else {
+    (@low.count, @high.nearest_weight())
+  }
+}
+
 // Returns the candidate that has more than `odds` times the weight of all the others, if one does.
 pub fn Beliefs.convincing(self, odds: Odds) -> Int? {
-  tested claim if result is some(word) {
-    0 <= word < @count() and beats(@weight_between(word, word + 1), odds)
-  }
+  tested claim if result is some(word) { 0 <= word < @count() and beats(@weight_of(word), odds) }
 
   tested claim if result is none {
     every run in @low.runs() + @high.runs() { not beats(run.weight, odds) }
@@ -67,33 +85,90 @@ pub fn Beliefs.convincing(self, odds: Odds) -> Int? {
   // Until the sitters are convinced, neither side has sunk to where it has nothing left to lose.
   tested claim if result is none { @low.weight > @low.count and @high.weight > @high.count }
 
-  // It would have over half of the weight, so it can only be on the heavier side, by the median.
-  (candidate, weight) = if @low.weight > @high.weight {
-    (@low.count - 1, @low.nearest_weight())
-  } else {
-    (@low.count, @high.nearest_weight())
-  }
-
+  (candidate, weight) = @leader()
   if weight > i128(total_weight - weight) * odds { candidate } else { none }
 }
 
-// The total weight of the candidates in `start..end`.
-pub fn Beliefs.weight_between(self, start: Int, end: Int) -> Int {
-  require 0 <= start <= end <= @count()
+// Finds the weights of 32 neighboring parts, of `1 << part_bits` candidates each, starting at the
+// candidate `first`, and returns their sum. They have to reach the median, so that only the runs
+// near it are visited.
+//
+// A change in weight from one run to the next is added to the rest of its part, and to all the
+// parts after it. The changes cancel, so those sums are meant to wrap, and each total comes out
+// exact.
+pub fn Beliefs.weigh_parts(self, first: Int, part_bits: PartBits, edit totals: [Int]) -> Int {
+  require totals.size == parts
 
-  @weight_below(end) - @weight_below(start)
+  end = parts << part_bits
+  median = @low.count - first
+  if not 0 <= median <= end { panic("the parts reach the median") }
+
+  var changes = Changes { part_bits }, position = median, at = @low.stack.size(), before = 0
+  while position > 0 {
+    at -= 1
+    (count, weight) = @low.stack.get(at)
+    changes.add(position, before -% weight)
+    (position, before) = (position - count, weight)
+  }
+
+  changes.add(0, before)
+  (position, at, before) = (median, @high.stack.size(), 0)
+  while position < end {
+    at -= 1
+    (count, weight) = @high.stack.get(at)
+    changes.add(position, weight -% before)
+    (position, before) = (position + count, weight)
+  }
+
+  var sum = 0, level = 0
+  for k in 0..parts {
+    totals[k] = changes.within[k] +% (level <<% part_bits)
+    level = level +% changes.after[k]
+    sum += totals[k]
+  }
+
+  sum
 }
 
-fn Beliefs.weight_below(self, end: Int) -> Int {
-  require 0 <= end <= @count()
-  tested claim 0 <= result <= total_weight
+pub const parts = 32
+pub type PartBits = Int where 0 <= it <= 35
 
-  if end <= @low.count { return @low.outer_weight(end) }
-  total_weight - @high.outer_weight(@count() - end)
+type Changes {
+  part_bits: PartBits,
+  within: [Int; parts + 1] = [0; parts + 1],
+  after: [Int; parts + 1] = [0; parts + 1],
+}
+
+inline fn Changes.add(edit self, position: Int, change: Int) {
+  part = position >> @part_bits
+  @within[part] = @within[part] +% change *% (((part + 1) << @part_bits) - position)
+  @after[part] = @after[part] +% change
 }
 
 // How many bits the sitters have still to learn.
 pub fn Beliefs.entropy(self) -> F64 { entropy_in(@low.runs()) + entropy_in(@high.runs()) }
+
+// The entropy to within `entropy_error`, which is many times quicker unless a side is very long.
+pub simd fn Beliefs.rough_entropy(self) -> F64 {
+  low = @low.stack.sum(rough_term) else return @entropy()
+  high = @high.stack.sum(rough_term) else return @entropy()
+  (low + high) / F64(total_weight)
+}
+
+pub const entropy_error = 0.000_02
+
+// A run's share of the entropy, times the total weight. A float's exponent is the whole part of its
+// logarithm, and the polynomial gives the rest to within 0.000015.
+inline fn rough_term(count: F64, weight: F64) -> F64 {
+  exponent = F64.from_bits((weight.bits() >> 52) | F64(1 << 52).bits()) - F64((1 << 52) + 1023)
+  x = F64.from_bits((weight.bits() & ((1 << 52) - 1)) | 1.0.bits()) - 1.0
+  var slope = 0.046_384_32
+  for coefficient in [-0.196_266_49, 0.417_592_48, -0.709_661_45, 1.441_965_44] {
+    slope = slope.mul_add(x, coefficient)
+  }
+
+  count * weight * (62.0 - slope.mul_add(x, exponent))
+}
 
 fn entropy_in(runs: [Run]) -> F64 {
   var bits = 0.0

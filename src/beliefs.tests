@@ -10,14 +10,32 @@ fn Beliefs.weights(self) -> List<Int> {
   @runs().flat_map(run => List.filled(run.count, run.weight))
 }
 
+fn Beliefs.find_weight(self, candidate: Int) -> Int? {
+  var end = 0
+  for run in @runs() {
+    end += run.count
+    if candidate < end { return run.weight }
+  }
+
+  none
+}
+
 fn expect_agreement(beliefs: Beliefs, model: Slow, odds: Odds) {
   weights = beliefs.weights()
   expect weights == model.weights
   expect weights.sum() == whole and weights.all(weight => weight >= 1)
   median = model.median()
   expect beliefs.side_of(median - 1) == :low and beliefs.side_of(median) == :high
-  (start, end) = (weights.size / 3, weights.size * 3 / 4)
-  expect beliefs.weight_between(start, end) == model.weights[start..end].sum()
+  for part_bits in [0, 1, 5] {
+    span = 1 << part_bits
+    if parts * span > weights.size { break }
+    first = (median - 11 * span).clamp(0, weights.size - parts * span)
+    covered = model.weights[first..first + parts * span]
+    var totals = List.filled(parts, 0)
+    expect beliefs.weigh_parts(first, part_bits, edit totals) == covered.sum()
+    expect totals == covered.chunks(span).map(part => part.sum())
+  }
+
   expect beliefs.convincing(odds) == model.convincing(odds)
 }
 
@@ -75,6 +93,8 @@ test "every update agrees with the plain version, for any number of candidates" 
       model.update(knock, noise)
       expect_same_weights(beliefs, model)
       expect beliefs.convincing(odds) == model.convincing(odds)
+      expect (beliefs.entropy() - model.entropy()).abs() < 1e-12
+      expect (beliefs.rough_entropy() - model.entropy()).abs() < entropy_error
     }
   }
 }
@@ -149,7 +169,7 @@ test "a truth that was driven to the least weight comes back, among a trillion c
   var beliefs = Beliefs(max_candidates)
   while beliefs.convincing(1000) is none { beliefs.update(beliefs.side_of(impostor), 10) }
   expect beliefs.convincing(1000) == impostor
-  expect beliefs.weight_between(truth, truth + 1) == 1
+  expect beliefs.find_weight(truth) == 1
 
   while beliefs.convincing(1_000_000) is none { beliefs.update(beliefs.side_of(truth), 10) }
   expect beliefs.convincing(1_000_000) == truth
@@ -174,4 +194,11 @@ test "a knock at an even split teaches just what the channel's capacity says" (n
   expect beliefs.entropy() == 20.0
   beliefs.update(:high, noise)
   expect (20.0 - beliefs.entropy() - channel.capacity(noise)).abs() < 1e-9
+}
+
+test "the rough logarithm is close enough for every weight" {
+  for step in 0..=10_000 {
+    weight = F64((1 << 40) + step * ((1 << 40) / 10_000))
+    expect (rough_term(1.0, weight) / weight - (62.0 - weight.log2())).abs() < 0.75 * entropy_error
+  }
 }

@@ -54,7 +54,8 @@ fn run_sitting(message: Message, options: WatchOptions) {
   conditions = Conditions { noise: options.noise, odds: options.odds }
   pause = options.pause else if Terminal.is_terminal(:output) { 100ms } else { 0s }
   watch.stage(words, conditions, options.seed else fresh_seed(), line => {
-    Console.print(line)
+    Stdout.write(line)
+    Stdout.write("\n")
     if pause > 0s { _ = tasks.sleep(pause) }
   })
 }

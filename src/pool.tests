@@ -54,6 +54,11 @@ test "a product that's whole, or all but whole, is rounded the right way" {
   expect_exact(List.filled_by(64, i => (1, (1 << 40) + i * 8)), [factor])
 }
 
+test "a factor with more bits than a float has is still exact" {
+  factor = each(one - one / 3, one + one / 3)
+  expect_exact(List.filled_by(2000, i => (1, (1 << 47) + i * 987_654_321)), [factor])
+}
+
 test "floats sink to the least weight, and come back" {
   falls = List<Factor>.filled(100, one - one / 10)
   expect_exact([(3, 256), (2, 1000), (1, 1 << 30)], falls + List.filled(100, one + one / 10))

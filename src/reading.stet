@@ -1,53 +1,113 @@
 // Turns beliefs over as many as a trillion words into something that fits on a line. It's only for
 // show: the sitters weigh whole words, and never commit to a letter.
-import ./beliefs { Beliefs }
-import ./board { WordSize, letters }
+import ./beliefs { Beliefs, parts }
+import ./board { WordSize, bits_per_letter, letters }
+import ./line { Line }
+import ./scaling { lanes }
 import ./side { total_weight }
 
 const likely_weight = total_weight / 10 * 9
 const bars: List<Text> = [" ", "▁", "▂", "▃", "▄", "▅", "▆", "▇", "█"]
+const packed_bars = bars.map(bar => line.pack(bar))
 
 // The board's letters, with a space that can be seen.
 pub const visible_letters: Text = letters.replace(" ", "_")
+const small_letters: Text = visible_letters.lower_ascii()
 
+// The likely start is the leader's first `likely_letters`, which never include its last.
 pub type Reading {
   size: WordSize,
-  likely_start: Text,       // This never includes the word's last letter.
-  next_weights: List<Int>,  // The weight of the words that go on from there with each letter.
+  leader: Int = 0,
+  likely_letters: Size = 0,
+  next_weights: [Int; parts] = [0; parts],  // The weight of the words that go on with each letter.
+  tenths: Int = 0,                          // The entropy, in tenths of a bit.
 }
 
-pub fn Reading.new(sitters: Beliefs, size: WordSize) -> Reading {
-  var likely_start = "", first = 0, span = board.word_count(size)
-  loop {
-    span /= letters.size
-    next_weights = List.filled_by(letters.size, i => {
-      sitters.weight_between(first + i * span, first + (i + 1) * span)
-    })
+pub fn Reading.new(size: WordSize) -> Reading { Reading { size } }
 
-    match next_weights.find_where(weight => weight > likely_weight) {
-      some(letter) if span > 1 => {
-        likely_start.push(visible_letters[letter])
-        first += letter * span
-      }
-      else => return Reading { size, likely_start, next_weights }
+// Reads the sitters' latest beliefs. The search for the likely start begins at its last length,
+// which a knock seldom changes.
+pub fn Reading.update(edit self, sitters: Beliefs) {
+  @leader = sitters.leader().0
+  loop {
+    part_bits = bits_per_letter * (@size - 1 - @likely_letters)
+    first = @leader & -(parts << part_bits)
+    weight = sitters.weigh_parts(first, part_bits, edit @next_weights)
+    if weight <= likely_weight {
+      @likely_letters -= 1
+    } else if part_bits > 0 and @next_weights[@letter_at(@likely_letters)] > likely_weight {
+      @likely_letters += 1
+    } else {
+      break
     }
   }
+
+  @tenths = entropy_in_tenths(sitters)
+}
+
+// Rounds as `to_fixed` does. The rough entropy decides, unless it's too close to call.
+inline fn entropy_in_tenths(sitters: Beliefs) -> Int {
+  rough = sitters.rough_entropy()
+  tenths = (10.0 * rough + 0.5).to_int() else panic("the entropy is from 0 to 40")
+  if (rough - F64(tenths) * 0.1).abs() < 0.05 - beliefs.entropy_error { return tenths }
+  sitters.entropy().to_fixed(1).replace(".", "").to_int() else panic("the entropy is a number")
+}
+
+fn Reading.letter_at(self, place: Int) -> Int {
+  (@leader >> (bits_per_letter * (@size - 1 - place))) & (letters.size - 1)
 }
 
 // Draws a bar for each letter. Heights go by the square root, so that a faint belief still shows.
-pub fn Reading.chart(self) -> Text {
-  @next_weights
-    .map(weight => {
-      height = (F64(weight) / F64(total_weight)).sqrt() * F64(bars.size - 1)
-      bars[height.round().to_int() else panic("a weight is between 0 and the total")]
-    })
-    .join("")
+pub simd fn Reading.add_chart(self, edit out: Line) {
+  var heights = [0; parts]
+  for least in least_weights {
+    for k in 0..parts { heights[k] += Int(@next_weights[k] >= least) }
+  }
+
+  out.add_each(parts, k => packed_bars[heights[k]])
+}
+
+// The least weight for each bar but the blank.
+const least_weights = List.filled_by(bars.size - 1, below => least_weight(below + 1))
+
+fn least_weight(height: Int) -> Int {
+  var too_light = 0, enough = total_weight
+  while enough - too_light > 1 {
+    weight = too_light + (enough - too_light) / 2
+    exact = (F64(weight) / F64(total_weight)).sqrt() * F64(bars.size - 1)
+    if exact.round() < F64(height) { too_light = weight } else { enough = weight }
+  }
+
+  enough
+}
+
+// Shows the entropy to one place, in four columns.
+pub fn Reading.add_bits(self, edit out: Line) {
+  out.add_number(@tenths / 10, width: 2)
+  out.push('.')
+  out.push(u8('0' + @tenths % 10))
 }
 
 // Shows the likely start in capitals, the favorite for the next letter in lower case, and then
 // dots.
-pub fn Reading.guess(self) -> Text {
-  favorite = @next_weights.find_max_by(weight => weight) else panic("the board has letters")
-  next = visible_letters[favorite..favorite + 1].lower_ascii()
-  "{@likely_start}{next}{"·".repeat(@size - @likely_start.size - 1)}"
+pub fn Reading.add_guess(self, edit out: Line) {
+  for place in 0..@likely_letters { out.push(visible_letters[@letter_at(place)]) }
+  out.push(small_letters[first_heaviest(@next_weights)])
+  out.add_each(@size - @likely_letters - 1, _ => dot)
 }
+
+simd fn first_heaviest(weights: [Int; parts]) -> Int {
+  var row = [0; lanes], most = 0, heaviest: u32 = 0
+  for start in 0..parts by lanes {
+    for k in 0..lanes { row[k] = max(row[k], weights[start + k]) }
+  }
+
+  for k in 0..lanes { most = max(most, row[k]) }
+  for k in 0..parts {
+    heaviest |= if weights[k] == most { u32(1) << k } else { 0 }
+  }
+
+  heaviest.trailing_zeros()
+}
+
+const dot = line.pack("·")

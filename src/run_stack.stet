@@ -49,6 +49,25 @@ pub inline fn RunStack.get(self, index: Int) -> (Int, Int) {
 // The last run's count and weight.
 pub inline fn RunStack.last(self) -> (Int, Int) { (@counts[@end - 1], @weights[@end - 1]) }
 
+// Adds up `term` of each run's count and weight, in no set order, or returns none if some are
+// pooled. `term` also gets the padding, so it has to give 0 for a count of 0 and any weight.
+pub inline fn RunStack.sum(self, term: fn(F64, F64) -> F64) -> F64? {
+  if @pool is not none { return none }
+
+  last = (@end + lanes - 1) & -lanes
+  (weights, counts) = (@weights[..last], @counts[..last])
+  var sums = [0.0; lanes], at: Size = @start & -lanes
+  while at + lanes <= last {
+    var weight = [0; lanes], count = [0; lanes]
+    for k in 0..lanes { weight[k] = weights[at + k] }
+    for k in 0..lanes { count[k] = counts[at + k] }
+    for k in 0..lanes { sums[k] += term(F64(count[k]), F64(weight[k])) }
+    at += lanes
+  }
+
+  ((sums[0] + sums[1]) + (sums[2] + sums[3])) + ((sums[4] + sums[5]) + (sums[6] + sums[7]))
+}
+
 pub inline fn RunStack.push(edit self, count: Int, weight: Int) {
   require count >= 1
 

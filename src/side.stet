@@ -15,7 +15,7 @@ pub const max_candidates = 1 << 40
 pub data Run { count: Int where 1 <= it <= max_candidates, weight: Weight }
 type Weight = Int where 1 <= it <= total_weight
 
-pub type Side { stack: RunStack, pub readonly count: Int, pub readonly weight: Int }
+pub type Side { pub readonly stack: RunStack, pub readonly count: Int, pub readonly weight: Int }
   tested claim @count == count_in(@runs()) and @weight == weight_in(@runs())
   tested claim 0 <= @count <= max_candidates and @count <= @weight <= total_weight
 
@@ -36,11 +36,19 @@ pub fn Side.even(count: Int) -> Side {
   side
 }
 
+// The runs from the furthest to the nearest, with equal neighbors joined.
 pub fn Side.runs(self) -> List<Run> {
-  List.filled_by(@stack.size(), at => {
+  var runs = List<Run>()
+  for at in 0..@stack.size() {
     (count, weight) = @stack.get(at)
-    Run { count, weight }
-  })
+    if runs.last() is some(last) and last.weight == weight {
+      runs[runs.size - 1].count += count
+    } else {
+      runs.push(Run { count, weight })
+    }
+  }
+
+  runs
 }
 
 // The weight of the candidate that's next to the median.
@@ -50,21 +58,6 @@ pub fn Side.nearest_weight(self) -> Int {
   tested claim every run in @runs() { run.weight == result or run.weight + result <= @weight }
 
   @stack.last().1
-}
-
-// The total weight of the `count` candidates that are furthest from the median.
-pub fn Side.outer_weight(self, count: Size) -> Int {
-  tested claim 0 <= result <= @weight
-
-  var sum = 0, left: Size = count
-  for at in 0..@stack.size() {
-    (run_count, weight) = @stack.get(at)
-    if left <= run_count { return sum + left * weight }
-    sum += run_count * weight
-    left -= run_count
-  }
-
-  sum
 }
 
 // Multiplies each weight by a factor below 1, and rounds it down, but never to 0.

@@ -9,17 +9,14 @@ fn side_of(pairs: [(Int, Int)]) -> Side {
   side
 }
 
-// The runs as pairs, once equal neighbors have been joined.
-fn Side.pairs(self) -> List<(Int, Int)> {
-  @runs().chunks_by(run => run.weight).map(equal => (equal.sum(run => run.count), equal[0].weight))
-}
+fn Side.pairs(self) -> List<(Int, Int)> { @runs().map(run => (run.count, run.weight)) }
 
 test "an even side has all of the weight, even if that doesn't divide" {
   expect Side.even(4).pairs() == [(4, total_weight / 4)]
   expect Side.even(3).pairs() == [(2, total_weight / 3), (1, total_weight / 3 + 1)]
 }
 
-test "shrinking rounds down, and stops at 1" {
+test "shrinking rounds down, stops at 1, and joins equal neighbors" {
   var side = side_of([(5, 1), (2, 3), (1, 8), (3, 9), (1, 100)])
   side.shrink(one_half)
   expect side.pairs() == [(7, 1), (4, 4), (1, 50)]

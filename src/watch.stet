@@ -1,7 +1,7 @@
 // Stages one sitting, with a line for each knock.
 import random
-import ./beliefs { Beliefs }
 import ./board { Word, WordSize }
+import ./line { Line }
 import ./reading { Reading }
 import ./sitting { Conditions, Outcome, Tally, Turn }
 
@@ -9,7 +9,7 @@ import ./sitting { Conditions, Outcome, Tally, Turn }
 const letters_in_view = 16
 
 // Sends the words in turn, and passes each line of the transcript to `show` as it happens.
-pub fn stage(words: [Word], conditions: Conditions, seed: u64, show: fn(Str)) {
+pub fn stage(words: [Word], conditions: Conditions, seed: u64, show: fn([u8])) {
   require not words.is_empty()
 
   show("The lamp is turned down. The sitters mishear {conditions.noise}% of the knocks.")
@@ -22,10 +22,13 @@ pub fn stage(words: [Word], conditions: Conditions, seed: u64, show: fn(Str)) {
     show("\nWord {index + 1} of {words.size}, one of {candidates} candidates")
     show("knock  ghost  heard  {reading.visible_letters}  bits  message")
 
-    var knock = 0
+    recent = received.last_bytes(letters_in_view - truth.size)
+    var knock = 0, view = Reading(truth.size), out = Line()
     outcome = sitting.send(truth, conditions, edit rng, (turn, sitters) => {
       knock += 1
-      show(knock_line(knock, turn, sitters, truth.size, received))
+      view.update(sitters)
+      draw_knock(edit out, knock, turn, view, recent)
+      show(out.bytes())
     })
 
     show(verdict(truth, outcome))
@@ -39,20 +42,23 @@ pub fn stage(words: [Word], conditions: Conditions, seed: u64, show: fn(Str)) {
   show(summary(tally, conditions))
 }
 
-fn knock_line(knock: Int, turn: Turn, sitters: Beliefs, size: WordSize, received: Str) -> Text {
-  view = Reading(sitters, size)
-  mark = if turn.heard == turn.meant { "" } else { "*" }
-  columns: List<Text> = [
-    "{knock}".pad_start(5),
-    turn.meant.name.pad_end(5),
-    "{turn.heard.name}{mark}".pad_end(5),
-    view.chart(),
-    sitters.entropy().to_fixed(1).pad_start(4),
-    "{received.last_bytes(letters_in_view - size)}[{view.guess()}]",
-  ]
-
-  columns.join("  ")
+fn draw_knock(edit out: Line, knock: Int, turn: Turn, view: Reading, recent: Str) {
+  out.clear()
+  out.add_number(knock, width: 5)
+  out.add(turn_columns[2 * Int(turn.meant) + Int(turn.heard)][..16])
+  view.add_chart(edit out)
+  out.add("  ")
+  view.add_bits(edit out)
+  out.add("  ")
+  out.add(recent)
+  out.push('[')
+  view.add_guess(edit out)
+  out.push(']')
 }
+
+const turn_columns = [
+  "  low    low    ", "  low    high*  ", "  high   low*   ", "  high   high   ",
+]
 
 fn verdict(truth: Word, outcome: Outcome) -> Text {
   accepted = "The sitters accept \"{outcome.accepted.text()}\"."

@@ -1,6 +1,6 @@
 fn transcript(message: Str, size: WordSize, conditions: Conditions, seed: u64) -> Text {
   var text = ""
-  stage(board.spell(message, size), conditions, seed, line => text.add("{line}\n"))
+  stage(board.spell(message, size), conditions, seed, line => { text.add("{line.utf8_lossy()}\n") })
   text
 }
 
