@@ -17,17 +17,20 @@ pub fn word_count(size: WordSize) -> Int { 1 << (bits_per_letter * size) }
 
 // Cuts a message into words of `size` letters. The last may be shorter.
 pub fn spell(message: Str, size: WordSize) -> List<Word> {
-  var digits = List<Int>()
-  for character in message.upper_ascii().chars {
+  var words = List<Word>(), length = 0, number = 0
+  for written in message.chars {
+    character = written.upper_ascii()
     digit = letters.bytes.find_where(letter => Char(letter) == character)
-    digits.push(digit else fail NotOnBoard { character })
+    number = number * letters.size + (digit else fail NotOnBoard { character })
+    length += 1
+    if length == size {
+      words.push(Word { size, number })
+      (length, number) = (0, 0)
+    }
   }
 
-  digits.chunks(size).map(chunk => {
-    var number = 0
-    for digit in chunk { number = number * letters.size + digit }
-    Word { size: chunk.size, number }
-  })
+  if length > 0 { words.push(Word { size: length, number }) }
+  words
 }
 
 pub fn Word.text(self) -> Text {

@@ -53,9 +53,14 @@ fn run_sitting(message: Message, options: WatchOptions) {
   words = board.spell(message, options.word_size)
   conditions = Conditions { noise: options.noise, odds: options.odds }
   pause = options.pause else if Terminal.is_terminal(:output) { 100ms } else { 0s }
-  watch.stage(words, conditions, options.seed else fresh_seed(), line => {
-    Stdout.write(line)
-    Stdout.write("\n")
+  seed = options.seed else fresh_seed()
+  if pause <= 0s and watch.suits_parallel(words, conditions) {
+    watch.print_in_parallel(words, conditions, seed)
+    return
+  }
+
+  watch.stage(words, conditions, seed, line => {
+    watch.print_line(line)
     if pause > 0s { _ = tasks.sleep(pause) }
   })
 }

@@ -46,6 +46,21 @@ test "a message gets through the noise, and its printed seed repeats the sitting
   })
 }
 
+test "a long transcript is the same on all cores as a line at a time" with scenarios {
+  set_time_limit(120s)
+  message = "IS THERE ANYBODY THERE? ".repeat(9) + "YES"
+  (words, conditions) = (board.spell(message, 5), Conditions { noise: 22, odds: 20 })
+  expect watch.suits_parallel(words, conditions)
+
+  var expected = ""
+  watch.stage(words, conditions, 3, line => expected.add("{line.utf8_lossy()}\n"))
+  expect expected.contains("WRONG")
+  with_tool(() => {
+    run = run_command("watch '{message}' --word-size 5 --noise 22 --odds 20 --seed 3")
+    expect run.exit_code == 0 and run.stdout == expected
+  })
+}
+
 test "a message that can't be spelled is refused before any knock" with scenarios {
   with_tool(() => {
     digit = run_command("watch room101")

@@ -1,4 +1,5 @@
 // Stages one sitting, with a line for each knock.
+import cores
 import random
 import ./board { Word, WordSize }
 import ./line { Line }
@@ -8,38 +9,122 @@ import ./sitting { Conditions, Outcome, Tally, Turn }
 // This many letters of the message fit on a knock's line, within 80 columns.
 const letters_in_view = 16
 
+// A core writes about this many lines at a time, which is some 60 KB.
+const knocks_per_passage = 600
+
 // Sends the words in turn, and passes each line of the transcript to `show` as it happens.
 pub fn stage(words: [Word], conditions: Conditions, seed: u64, show: fn([u8])) {
   require not words.is_empty()
 
+  introduce(conditions, seed, show)
+  var progress = Progress { rng: random.new(seed) }
+  while progress.sent < words.size { progress.narrate(words, conditions, show) }
+  progress.conclude(words, conditions, show)
+}
+
+// Whether `print_in_parallel` is worth starting, and would hold only a little text at a time. It
+// keeps whole words in memory, and near pure noise a word has 100,000 lines.
+pub fn suits_parallel(words: [Word], conditions: Conditions) -> Bool {
+  require not words.is_empty()
+
+  knocks_per_word = sitting.knocks_at_capacity(conditions.noise) * F64(words[0].size)
+  knocks_per_word < 2000.0 and knocks_per_word * F64(words.size) > 4000.0
+}
+
+// Prints the same transcript as `stage`, on all cores. Each word's mishearings follow on from the
+// last word's, so one core at a time runs ahead without drawing, to find where a passage begins.
+pub fn print_in_parallel(words: [Word], conditions: Conditions, seed: u64) {
+  require not words.is_empty()
+
+  introduce(conditions, seed, print_line)
+  (_, progress) = cores.fold_stream(
+    Progress { rng: random.new(seed) },
+    (edit ahead) => ahead.skip_passage(words, conditions),
+    :in_order,
+    initial: 0,
+    f: passage => passage.text(words, conditions),
+    add: (edit _, take text) => Stdout.write(text),
+  )
+
+  progress.conclude(words, conditions, print_line)
+}
+
+pub fn print_line(line: [u8]) {
+  Stdout.write(line)
+  Stdout.write("\n")
+}
+
+// How far a sitting has got. `received` may be only the end of what the sitters have written.
+type Progress { rng: random.Rng, sent: Size = 0, received: Text = "", tally: Tally = Tally {} }
+
+// The words from `start.sent` up to `end`, which take this many knocks.
+type Passage { start: Progress, end: Size, knocks: Int }
+
+fn Progress.record(edit self, outcome: Outcome) {
+  @sent += 1
+  @received.add(outcome.accepted.text())
+  @tally.add(outcome.tally)
+}
+
+fn Progress.skip_passage(edit self, words: [Word], conditions: Conditions) -> Passage? {
+  if @sent == words.size { return none }
+
+  start = Progress { rng: @rng, sent: @sent, received: @received.last_bytes(letters_in_view) }
+  knocks_before = @tally.knocks
+  while @sent < words.size and @tally.knocks - knocks_before < knocks_per_passage {
+    @record(sitting.send(words[@sent], conditions, edit @rng, (_, _) => {}))
+  }
+
+  Passage { start, end: @sent, knocks: @tally.knocks - knocks_before }
+}
+
+fn Passage.text(self, words: [Word], conditions: Conditions) -> List<u8> {
+  var progress = copy @start, text = List<u8>()
+  text.reserve(128 * @knocks)
+  while progress.sent < @end {
+    progress.narrate(words, conditions, line => {
+      text.extend(line)
+      text.push('\n')
+    })
+  }
+
+  text
+}
+
+fn introduce(conditions: Conditions, seed: u64, show: fn([u8])) {
   show("The lamp is turned down. The sitters mishear {conditions.noise}% of the knocks.")
   show("Words are accepted at over {conditions.odds.with_commas()} to 1. Seed {seed}.")
   show("The bars show their belief about the letter in lower case. * marks a mishearing.")
+}
 
-  var rng = random.new(seed), received = "", tally = Tally {}
-  for index, truth in words {
-    candidates = board.word_count(truth.size).with_commas()
-    show("\nWord {index + 1} of {words.size}, one of {candidates} candidates")
-    show("knock  ghost  heard  {reading.visible_letters}  bits  message")
+// Sends the next word, and shows its part of the transcript.
+fn Progress.narrate(edit self, words: [Word], conditions: Conditions, show: fn([u8])) {
+  truth = words[@sent]
+  candidates = board.word_count(truth.size).with_commas()
+  show("\nWord {@sent + 1} of {words.size}, one of {candidates} candidates")
+  show("knock  ghost  heard  {reading.visible_letters}  bits  message")
 
-    recent = received.last_bytes(letters_in_view - truth.size)
-    var knock = 0, view = Reading(truth.size), out = Line()
-    outcome = sitting.send(truth, conditions, edit rng, (turn, sitters) => {
-      knock += 1
-      view.update(sitters)
-      draw_knock(edit out, knock, turn, view, recent)
-      show(out.bytes())
-    })
+  recent = @received.last_bytes(letters_in_view - truth.size)
+  var knock = 0, view = Reading(truth.size), out = Line()
+  outcome = sitting.send(truth, conditions, edit @rng, (turn, sitters) => {
+    knock += 1
+    view.update(sitters)
+    draw_knock(edit out, knock, turn, view, recent)
+    show(out.bytes())
+  })
 
-    show(verdict(truth, outcome))
-    received.add(outcome.accepted.text())
-    tally.add(outcome.tally)
-  }
+  show(verdict(truth, outcome))
+  @record(outcome)
+}
+
+fn Progress.conclude(self, words: [Word], conditions: Conditions, show: fn([u8])) {
+  var meant = ""
+  for word in words { meant.add(word.text()) }
 
   show("\nThe table falls still.")
-  show("  The ghost meant    \"{words.map(word => word.text()).join("")}\"")
-  show("  The sitters wrote  \"{received}\"")
-  show(summary(tally, conditions))
+  show("  The ghost meant    \"{meant}\"")
+  show("  The sitters wrote  \"{@received}\"")
+  show(summary(@tally, conditions))
 }
 
 fn draw_knock(edit out: Line, knock: Int, turn: Turn, view: Reading, recent: Str) {

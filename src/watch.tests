@@ -49,3 +49,10 @@ test "every line fits in 80 columns" {
   text = transcript("IS THERE ANYBODY THERE?", each(1, 8), Conditions { noise: 5, odds: 1000 }, 1)
   expect text.lines().all(line => line.char_count() <= 80)
 }
+
+test "a short message, or a word of very many lines, isn't printed in parallel" {
+  long = board.spell("GHOST ".repeat(200), 8)
+  expect suits_parallel(long, Conditions { noise: 10, odds: 1000 })
+  expect not suits_parallel(long[..3], Conditions { noise: 10, odds: 1000 })
+  expect not suits_parallel(long, Conditions { noise: 49, odds: 1000 })
+}
