@@ -182,7 +182,6 @@ fn entropy_in(runs: [Run]) -> F64 {
 
 // Whatever the other side loses goes to the one that was heard, so rounding can't change the total.
 inline fn reweight(edit heard: Side, edit other: Side, noise: Noise) {
-  require heard.count >= 1, heard.weight + other.weight == total_weight
   tested claim heard.count == old heard.count and other.count == old other.count
   tested claim heard.weight + other.weight == total_weight and heard.weight >= old heard.weight
   tested claim if old other.weight > other.count { heard.weight > old heard.weight }
@@ -214,7 +213,6 @@ inline fn doubt_factor(heard_weight: Int, noise: Noise) -> Factor {
 // The exact median usually falls inside a candidate. That candidate goes whole to the side that
 // makes the split more even, or to the high side if it makes no difference.
 inline fn balance(edit low: Side, edit high: Side) {
-  require 2 <= low.count + high.count <= max_candidates, low.weight + high.weight == total_weight
   tested claim low.count + high.count == old low.count + old high.count
   tested claim low.weight + high.weight == total_weight
   tested claim low.count >= 1 and high.count >= 1 and is_balanced(low, high)

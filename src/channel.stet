@@ -8,8 +8,8 @@ pub type Knock = low | high
 pub type Noise = Int where 0 <= it <= 49
 
 pub fn hear(knock: Knock, noise: Noise, edit rng: random.Rng) -> Knock {
-  if rng.below(100) >= noise { return knock }
-  if knock == :low { :high } else { :low }
+  is_misheard = rng.below(100) < noise
+  Knock.all[Int(knock) ^ Int(is_misheard)]
 }
 
 // The most bits that a knock can carry reliably, by Shannon's formula.

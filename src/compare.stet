@@ -2,7 +2,8 @@
 import parallel
 import random
 import unicode
-import ./board { Word, WordSize }
+import ./batch { Ghost }
+import ./board { WordSize }
 import ./sitting { Conditions, Tally }
 
 pub type Sittings = Int where it >= 1
@@ -12,19 +13,31 @@ pub data Row { conditions: Conditions, word_size: WordSize, tally: Tally }
 // Each sitting sends one random word. It has its own generator, so that the result doesn't depend
 // on how the sittings are shared among the cores.
 pub fn measure(conditions: Conditions, word_size: WordSize, sittings: Sittings, seed: u64) -> Row {
+  batch_size = best_batch_size(conditions, word_size, sittings)
   tally = parallel.fold(
-    sittings,
+    sittings.ceil_div(batch_size),
     parts: 500,
     identity: Tally {},
     add: (edit sum, index) => {
-      var rng = random.stream(seed, index)
-      truth = Word { size: word_size, number: rng.below(board.word_count(word_size)) }
-      sum.add(sitting.send(truth, conditions, edit rng, (_, _) => {}).tally)
+      first = index * batch_size
+      var ghosts = List.filled_by(min(batch_size, sittings - first), i => {
+        var rng = random.stream(seed, first + i)
+        Ghost { truth: rng.below(board.word_count(word_size)), rng }
+      })
+
+      sum.add(batch.send(edit ghosts, word_size, conditions))
     },
     join: (edit sum, take later) => sum.add(later),
   )
 
   Row { conditions, word_size, tally }
+}
+
+// Larger batches share more knocks, but there have to be enough of them to keep the cores busy. For
+// words that take many hundreds of knocks, the few that are shared are worth less than that.
+fn best_batch_size(conditions: Conditions, word_size: WordSize, sittings: Sittings) -> Int {
+  if sitting.knocks_at_capacity(conditions.noise) * F64(word_size) > 400.0 { return 1 }
+  min(sittings.ceil_div(16), 4096)
 }
 
 const headings: List<Text> = [

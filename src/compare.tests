@@ -7,6 +7,19 @@ test "longer words come closer to capacity, and don't pass it" {
   expect long.tally.words == 200 and long.tally.letters == 1600
 }
 
+test "a row is the sum of its sittings, however they're batched" {
+  (noise, size, sittings) = each((10, 1, 1), (10, 1, 333), (0, 3, 50), (45, 1, 3))
+  conditions = Conditions { noise, odds: 20 }
+  var tally = Tally {}
+  for index in 0..sittings {
+    var rng = random.stream(4, index)
+    truth = board.Word { size, number: rng.below(board.word_count(size)) }
+    tally.add(sitting.send(truth, conditions, edit rng, (_, _) => {}).tally)
+  }
+
+  expect measure(conditions, size, sittings, seed: 4).tally == tally
+}
+
 test "a seed decides the result" {
   expect measure(usual, 2, 600, seed: 5) == measure(usual, 2, 600, seed: 5)
   expect measure(usual, 2, 600, seed: 5) != measure(usual, 2, 600, seed: 6)

@@ -1,4 +1,5 @@
 import cli
+import parallel
 import tasks
 import ./beliefs { Odds }
 import ./board { WordSize }
@@ -73,13 +74,11 @@ fn run_comparison(options: CompareOptions) {
   Console.print("Sittings in each row: {options.sittings.with_commas()}, of one random word each.")
   Console.print("Words are accepted at over {options.odds.with_commas()} to 1. Seed {seed}.\n")
 
-  var rows = List<compare.Row>()
-  for noise in noises {
-    conditions = Conditions { noise, odds: options.odds }
-    for size in sizes {
-      rows.push(compare.measure(conditions, size, options.sittings, seed))
-    }
-  }
+  // A core that runs out of rows joins in on another's sittings.
+  rows = parallel.filled_by(noises.size * sizes.size, at => {
+    conditions = Conditions { noise: noises[at / sizes.size], odds: options.odds }
+    compare.measure(conditions, sizes[at % sizes.size], options.sittings, seed)
+  })
 
   Console.print(compare.report(rows))
 }

@@ -108,8 +108,8 @@ pub inline fn Side.give_excess(edit self, edit other: Side, on_tie: Bool) {
     if weight > gap { return }
 
     // Each candidate that crosses narrows the gap by twice its weight.
-    is_last = count * weight > gap / 2
-    crossing = if is_last { (gap / weight + 1) / 2 } else { count }
+    is_last = count * weight > gap >> 1
+    crossing = if is_last { Int(u64(gap) / u64(weight) + 1) >> 1 } else { count }
 
     @stack.remove_last(crossing)
     @count -= crossing

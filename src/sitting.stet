@@ -27,6 +27,17 @@ pub fn send(
   edit rng: random.Rng,
   observe: fn(Turn, Beliefs),
 ) -> Outcome {
+  resume(Beliefs(board.word_count(truth.size)), truth, conditions, edit rng, observe)
+}
+
+// The same, for sitters who have heard some knocks already. Those aren't in the tally.
+pub fn resume(
+  take sitters: Beliefs,
+  truth: Word,
+  conditions: Conditions,
+  edit rng: random.Rng,
+  observe: fn(Turn, Beliefs),
+) -> Outcome {
   // The ghost never lies, and the sitters go only by what they heard.
   claim before channel.hear(knock, _, _) {
     last Beliefs.side_of(_, asked) returned answer and asked == truth.number and knock == answer
@@ -41,7 +52,7 @@ pub fn send(
   claim result.tally.wrong_words == if result.accepted == truth { 0 } else { 1 }
   claim result.tally.knocks == channel.hear.calls.size
 
-  var sitters = Beliefs(board.word_count(truth.size)), knocks = 0, misheard = 0
+  var knocks = 0, misheard = 0
   loop {
     meant = sitters.side_of(truth.number)
     heard = channel.hear(meant, conditions.noise, edit rng)
