@@ -121,7 +121,7 @@ test "a long sitting near pure noise agrees with the plain version" {
   noise = each(45, 49)
   var beliefs = Beliefs(max_candidates), model = plain.Beliefs(max_candidates)
   var rng = random.new(noise)
-  for knock in 1..=2500 {
+  for knock in 1..=3500 {
     heard = channel.hear(model.side_of(600_000_000_000), noise, edit rng)
     beliefs.update(heard, noise)
     model.update(heard, noise)

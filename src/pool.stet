@@ -45,8 +45,9 @@ pub fn Pool.new(edit weights: [Int], counts: [Int]) -> Pool {
   }
 
   // The table holds the latest group for each hash, and starts with an empty one. A collision only
-  // costs a second group for some weight.
-  hash_bits = max(u64(weights.size).bit_width(), 1)
+  // costs a second group for some weight, and equal weights are mostly near each other, so the
+  // table can stay small.
+  hash_bits = u64(weights.size).bit_width().clamp(1, 13)
   var latest = List.filled(1 << hash_bits, i32(pool.add_group(least_float, 0)))
   for at, edit weight in weights {
     edit slot = latest[Int((u64(weight) *% 0x9e37_79b9_7f4a_7c15) >> (64 - hash_bits))]

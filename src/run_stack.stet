@@ -27,7 +27,7 @@ pub type RunStack {
 const least_room = 2 * lanes
 
 // Fewer runs than this don't repay the time that it takes to pool them.
-const least_pooled = 512
+const least_pooled = 1024
 
 pub fn RunStack.new() -> RunStack {
   blank = List.filled(3 * least_room, 0)
@@ -191,8 +191,8 @@ fn RunStack.tidy(edit self) {
   is_long = kept >= least_pooled
   room = max(least_room, (kept.isqrt() * if is_long { 4 } else { 2 }).round_up(lanes))
   size = (kept + 2 * room).round_up(lanes)
-  @weights.grow_to(size, 0)
-  @counts.grow_to(size, 0)
+  lengthen(edit @weights, size)
+  lengthen(edit @counts, size)
   @weights.copy_items(0, room, kept)
   @counts.copy_items(0, room, kept)
   @counts[..room].fill(0)
@@ -202,6 +202,13 @@ fn RunStack.tidy(edit self) {
   @loose_count = Int.max_value()
   if is_long { @pool_middle(2 * room) }
   @most_taken = 0
+}
+
+// A list that keeps doubling leaves its old blocks in the heap, so a long one takes over a megabyte
+// at once. The pages that it doesn't touch cost nothing.
+fn lengthen(edit numbers: List<Int>, size: Size) {
+  if size > 8192 { numbers.reserve(max(140_000 - numbers.size, 0)) }
+  numbers.grow_to(size, 0)
 }
 
 // Pools the runs that aren't likely to be split or removed soon. That leaves out the last `margin`,
@@ -215,7 +222,7 @@ fn RunStack.pool_middle(edit self, margin: Size) {
 
   start = (@start + reached + reached / 4 + least_room).round_up(lanes)
   end = (@end - margin).round_down(lanes)
-  if end - start < least_pooled / 2 { return }
+  if end - start < least_pooled / 4 { return }
 
   @pool = Pool(edit @weights[start..end], @counts[start..end])
   (@pool_start, @pool_end) = (start, end)

@@ -25,7 +25,7 @@ test "the runs stay few if they keep coming out equal" {
 }
 
 // Every run has its own weight, so there's nothing to join.
-fn long_runs() -> List<(Int, Int)> { List.filled_by(900, i => (1 + i % 3, (1 << 30) + i * 1000)) }
+fn long_runs() -> List<(Int, Int)> { List.filled_by(1500, i => (1 + i % 3, (1 << 30) + i * 1000)) }
 
 fn pooled_stack() -> RunStack {
   var stack = RunStack()
@@ -79,7 +79,7 @@ test "pooled weights can outgrow what floats hold" {
   expect stack.grow_greatly(100, 1) == model.sum()
 
   stack = RunStack()
-  for i in 0..900 {
+  for i in 0..1500 {
     stack.push(1, if i == 300 { 1 << 48 } else { 1000 + i })
   }
 
