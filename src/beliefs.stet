@@ -10,6 +10,7 @@ pub type Odds = Int where 1 <= it <= 1_000_000
 // The median lies between the two sides.
 pub type Beliefs { low: Side, high: Side }
   // The beliefs add up to the same total, and nobody is ruled out.
+  claim @low.weight + @high.weight == total_weight
   tested claim side.weight_in(@low.runs()) + side.weight_in(@high.runs()) == total_weight
   tested claim every run in @low.runs() + @high.runs() { run.weight >= 1 }
 
@@ -36,7 +37,7 @@ spec fn beats(weight: Int, odds: Int) -> Bool { weight > (total_weight - weight)
 // Begins with no candidate favored, by more than one unit of rounding.
 pub fn Beliefs.new(count: Int) -> Beliefs {
   require 2 <= count <= max_candidates
-  tested claim result.count() == count
+  claim result.count() == count
 
   var low = Side.even(count), high = Side.empty()
   balance(edit low, edit high)
@@ -54,7 +55,7 @@ pub fn Beliefs.side_of(self, candidate: Int) -> Knock {
 
 // Reweights the two sides by Bayes' rule, and finds the new median.
 pub simd fn Beliefs.update(edit self, heard: Knock, noise: Noise) {
-  tested claim @count() == old @count()
+  claim @count() == old @count()
 
   match heard {
     :low => reweight(edit @low, edit @high, noise)
@@ -182,8 +183,9 @@ fn entropy_in(runs: [Run]) -> F64 {
 
 // Whatever the other side loses goes to the one that was heard, so rounding can't change the total.
 inline fn reweight(edit heard: Side, edit other: Side, noise: Noise) {
-  tested claim heard.count == old heard.count and other.count == old other.count
-  tested claim heard.weight + other.weight == total_weight and heard.weight >= old heard.weight
+  claim heard.count == old heard.count and other.count == old other.count
+  claim heard.weight + other.weight == old heard.weight + old other.weight
+  claim heard.weight >= old heard.weight
   tested claim if old other.weight > other.count { heard.weight > old heard.weight }
 
   weight_before = other.weight
@@ -213,9 +215,10 @@ inline fn doubt_factor(heard_weight: Int, noise: Noise) -> Factor {
 // The exact median usually falls inside a candidate. That candidate goes whole to the side that
 // makes the split more even, or to the high side if it makes no difference.
 inline fn balance(edit low: Side, edit high: Side) {
-  tested claim low.count + high.count == old low.count + old high.count
-  tested claim low.weight + high.weight == total_weight
-  tested claim low.count >= 1 and high.count >= 1 and is_balanced(low, high)
+  claim low.count + high.count == old low.count + old high.count
+  claim low.weight + high.weight == old low.weight + old high.weight
+  tested claim is_balanced(low, high)
+  tested claim if low.count + high.count >= 2 { low.count >= 1 and high.count >= 1 }
 
   if low.weight > high.weight {
     low.give_excess(edit high, on_tie: true)

@@ -20,7 +20,7 @@ pub type RunStack {
   most_taken: Int = 0,                 // The most that were taken back from since the last one.
 }
   tested claim @start <= @end <= @counts.size == @weights.size and @counts.size % lanes == 0
-  tested claim @counts.size >= 2 * least_room
+  claim @counts.size >= 2 * least_room
   tested claim every at in 0..@counts.size { (@counts[at] != 0) == (@start <= at < @end) }
   tested claim if @pool is none { @pool_end == 0 } else { @start < @pool_start < @pool_end < @end }
 

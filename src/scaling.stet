@@ -15,7 +15,7 @@ pub const block = 4 * lanes
 // Divides and rounds down, or returns none if the answer is too large for a Factor.
 pub inline fn ratio(top: Int, bottom: Int) -> Factor? {
   require top >= 0, bottom >= 1
-  tested claim if result is some(factor) { factor == top * one / bottom }
+  claim if result is some(factor) { factor == top * one / bottom }
 
   if top >> whole_bits >= bottom { return none }
   (high, low) = (u64(top) >> (64 - factor_bits), u64(top) <<% factor_bits)
@@ -27,7 +27,7 @@ pub inline fn ratio(top: Int, bottom: Int) -> Factor? {
 // Vectors only multiply 32 bits by 32, so this adds up the four products of the halves. With both
 // numbers at most 2^62, the middle sum fits in 64 bits. Only a product that doesn't fit can wrap.
 pub inline fn scale(weight: Int, factor: Factor) -> Int {
-  tested claim if 0 <= weight <= 1 << 62 and weight * factor / one <= 1 << 62 {
+  claim if 0 <= weight <= 1 << 62 and weight * factor / one <= 1 << 62 {
     result == weight * factor / one
   }
 

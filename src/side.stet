@@ -27,7 +27,7 @@ pub fn Side.empty() -> Side { Side { stack: RunStack(), count: 0, weight: 0 } }
 // Shares the total weight among `count` candidates, as evenly as whole units allow.
 pub fn Side.even(count: Int) -> Side {
   require 1 <= count <= max_candidates
-  tested claim result.count == count and result.weight == total_weight
+  claim result.count == count and result.weight == total_weight
 
   var side = Side.empty()
   (part, odd) = (total_weight / count, total_weight % count)
@@ -63,7 +63,8 @@ pub fn Side.nearest_weight(self) -> Int {
 // Multiplies each weight by a factor below 1, and rounds it down, but never to 0.
 pub inline fn Side.shrink(edit self, factor: Factor) {
   require factor < one
-  tested claim @count == old @count and @weight <= old @weight
+  claim @count == old @count
+  tested claim @weight <= old @weight
   tested claim if old @weight > @count { @weight < old @weight }
 
   @weight = @stack.shrink(factor)
@@ -77,7 +78,7 @@ pub inline fn Side.shrink(edit self, factor: Factor) {
 // back.
 pub inline fn Side.grow(edit self, amount: Int) {
   require @count >= 1, 0 <= amount <= total_weight - @weight
-  tested claim @count == old @count and @weight == old @weight + amount
+  claim @count == old @count and @weight == old @weight + amount
 
   goal = @weight + amount
   var reached = match scaling.ratio(goal, @weight) {
@@ -98,8 +99,8 @@ pub inline fn Side.grow(edit self, amount: Int) {
 // With `on_tie`, it also hands over one that leaves them just as far apart.
 pub inline fn Side.give_excess(edit self, edit other: Side, on_tie: Bool) {
   require @weight >= other.weight, @count >= 1
-  tested claim @count + other.count == old @count + old other.count
-  tested claim @weight + other.weight == old @weight + old other.weight
+  claim @count + other.count == old @count + old other.count
+  claim @weight + other.weight == old @weight + old other.weight
   tested claim not @has_excess(other.weight, on_tie) and not other.has_excess(@weight, not on_tie)
 
   loop {
