@@ -1,9 +1,9 @@
 # Notes
 
 ## Open questions about the spec
-- **Does "a million knocks take seconds" cover a table that's almost pure noise?** It's taken not to.
-  A knock visits every run and adds up to two, and at 49% one word takes over 100,000 knocks. Such
-  noise is allowed, but a million knocks can then take most of a minute.
+- **Does "a million knocks take seconds" cover `watch` at a table that's almost pure noise?** It's
+  taken not to. At 49% an 8-letter word takes over 100,000 knocks, and each line's `bits` visits tens
+  of thousands of runs. That's allowed, but it takes minutes. `compare` takes seconds at any noise.
 - **What is a letter?** The spec gives no alphabet. It's one of 32 signs here, so that a letter is
   exactly 5 bits. A message with digits or accents is refused, and not quietly changed.
 - **Is a "word" the same as a "stretch"?** It's taken to be: a fixed number of letters, in which a
@@ -18,7 +18,7 @@
 4. The ghost always knocks for the side of the median that the truth is on.
 5. The sitters accept a word when it's convincing enough and no sooner, going only by what they heard.
 6. The report counts every knock and every wrong word.
-7. A million knocks take seconds, unless the table is almost pure noise (see above).
+7. A million knocks take seconds, unless they're watched at almost pure noise (see above).
 
 ## Other rules that a user would notice
 - Lower-case letters are sent as capitals, and an empty message is refused.

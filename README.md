@@ -42,8 +42,20 @@ noise  word size  knocks  per letter  at capacity  efficiency  wrong words
 Each row sends 1,000 random words, and longer words come closer to capacity. With `--odds 1` the
 sitters seem to beat it, until you read the last column.
 
-On four cores, a million knocks at 8 letters a word take 0.06 s at 10% noise, 0.5 s at 40%, 2 s at
-45% and 40 to 50 s at 49%. `watch` draws a million at 10% in about 6 s.
+## Speed
+These are on four cores with AVX-512. With only AVX2 they take up to 60% longer.
+
+| Run | Knocks | Time | Memory |
+|-|-|-|-|
+| `compare --sittings 50000` | 61 million | 2.7 s | 3 MB |
+| `compare`, 8 letters, 650 sittings at 40% | 1 million | 0.11 s | 2 MB |
+| `compare`, 8 letters, 160 sittings at 45% | 1 million | 0.2 s | 3 MB |
+| `compare`, 8 letters, 7 sittings at 49% | 1 million | 2.3 s | 12 MB |
+| `watch`, 105,600 letters, 8 a word at 10%, to a file | 1 million | 0.2 s | 7 MB |
+
+The runs are reweighed eight at a time (src/run_stack.stet), and a long side keeps each different
+weight only once (src/pool.stet). Sittings that have heard the same knocks share their beliefs
+(src/batch.stet). None of that changes a single weight.
 
 ## How it decides
 - **Precision.** Weights are integers that add up to 2^62. A word has 1 to 8 letters, so there are up
@@ -57,21 +69,31 @@ On four cores, a million knocks at 8 letters a word take 0.06 s at 10% noise, 0.
   to 1. That's 1,000 by default, and at most a million.
 
 ## What's proved
+Of the program:
+- The totals that it keeps for the two sides always add up to exactly 2^62, and the counts that it
+  keeps always add up to the number of candidates. That they match the runs is only tested.
+- The ghost knocks whichever side the beliefs give for the true word, and the sitters update by the
+  knock that they heard. A word's tally has every such knock, and counts the word as wrong exactly
+  when it isn't the ghost's. That covers all of `watch`. In `compare`, it covers a sitting only from
+  where it stops sharing its beliefs with others, which some never do.
+
+Of the plain version of the beliefs in src/plain, which the program doesn't run:
 - The beliefs always add up to exactly 2^62, no candidate is dropped, and no weight is below 1.
 - Moving the median by one candidate would never make the split more even.
 - An accepted word beats the odds, and a word that beats them is never overlooked when the sitters
   check. Until then both sides have weight to lose, and reweighting moves some to the side that it
   favors.
-- The ghost knocks whichever side the beliefs give for the true word, and the sitters update by the
-  knock that they heard.
-- A word's tally has every knock, and counts the word as wrong exactly when it isn't the ghost's.
 - Updating the beliefs can't overflow or panic.
 
 ## What's only tested
+- The program's beliefs keep the plain version's rules, and agree with it weight for weight, for up
+  to 2^40 candidates. That they can't overflow or panic is only tested too.
 - Every update agrees, weight for weight, with a slow version that weighs each candidate separately
   (src/slow.tests), for up to 1,024 candidates. So do the side that a candidate is on and the knock
   at which a sitting stops. Updates are also checked against Bayes' rule in floating point.
 - A truth at the least weight recovers, and the longest odds are reached, among 2^40 candidates.
+- Sittings that share their beliefs have the same tally as they would one by one, and a transcript
+  that's drawn on all cores is the same as one that's drawn a line at a time.
 - The rate of mishearing, the capacity, spelling, the sums of tallies, all that's printed, and speed.
 
 Options' ranges and a message's letters are checked at run time.
