@@ -1,5 +1,4 @@
 // Stores runs of candidates that have equal weight, so that vectors can reweigh them all.
-import hint
 import ./pool { Pool }
 import ./scaling { Factor, block, factor_bits, lanes, scale }
 
@@ -98,7 +97,6 @@ pub inline fn RunStack.grow(edit self, factor: Factor) -> Int {
 
 // The same, for a ratio of `top` to `bottom` that's too large to be a Factor.
 pub fn RunStack.grow_greatly(edit self, top: Int, bottom: Int) -> Int {
-  hint.no_inline()
   @release_pool()
   times = top / bottom
   fraction: Factor = Int((i128(top % bottom) << factor_bits) / bottom)
@@ -182,7 +180,6 @@ inline fn move_block_down(edit numbers: [Int], less: Int) {
 
 // Joins equal neighbors, which is what keeps the runs few, and makes room at both ends.
 fn RunStack.tidy(edit self) {
-  hint.no_inline()
   @release_pool()
   kept = join_equal(edit @weights[..@end], edit @counts[..@end], @start)
 
