@@ -3,7 +3,7 @@ import random
 type Bits = Int where 0 <= it <= 56
 
 // Each pair is a run's count and weight. Pools them, scales them by each factor in turn, and checks
-// every weight against plain arithmetic. It stops at a factor that the pool can't take.
+// every weight against plain arithmetic. It stops at a factor that would make the total too large.
 fn expect_exact(take runs: List<(Int, Int)>, factors: List<Factor>) {
   var groups = runs.map(run => run.1)
   var pool = Pool(edit groups, runs.map(run => run.0))
@@ -15,21 +15,21 @@ fn expect_exact(take runs: List<(Int, Int)>, factors: List<Factor>) {
 
     var total = i128(0)
     for (count, weight) in runs { total += i128(count) * weight }
-    if total >= 1 << 62 or (factor >= one and not pool.can_grow(factor)) { return }
+    if total >= 1 << 62 { return }
 
     expect total == if factor < one { pool.shrink(factor) } else { pool.grow(factor) }
     expect groups.map(group => pool.weight_of(group)) == runs.map(run => run.1)
   }
 }
 
-test "runs of equal weight share a group, unless its count would overflow" {
+test "runs of equal weight share a group" {
   var groups: List<Int> = [5, 5, 1000, 1000, 1000, 1 << 50, 1 << 50]
   pool = Pool(edit groups, [1, 2, 3, 4, (1 << 31) - 1, 6, 7])
   expect groups[0] == groups[1] and groups[2] == groups[3] and groups[5] == groups[6]
-  expect groups[3] != groups[4] and pool.weight_of(groups[4]) == 1000
+  expect groups[3] == groups[4] and pool.weight_of(groups[4]) == 1000
 }
 
-// A factor or a weight that ends in many zeros makes whole products, which floats would get wrong.
+// A factor or a weight that ends in many zeros makes whole products, at the edge of rounding.
 test "a pool scales any weights exactly" (
   seed: u16,
   weight_bits: Bits,
@@ -54,22 +54,27 @@ test "a product that's whole, or all but whole, is rounded the right way" {
   expect_exact(List.filled_by(64, i => (1, (1 << 40) + i * 8)), [factor])
 }
 
-test "a factor with more bits than a float has is still exact" {
+test "a factor that uses all of its bits is exact" {
   factor = each(one - one / 3, one + one / 3)
   expect_exact(List.filled_by(2000, i => (1, (1 << 47) + i * 987_654_321)), [factor])
 }
 
-test "floats sink to the least weight, and come back" {
+test "weights sink to the least weight, and come back" {
   falls = List<Factor>.filled(100, one - one / 10)
   expect_exact([(3, 256), (2, 1000), (1, 1 << 30)], falls + List.filled(100, one + one / 10))
 }
 
-test "a change in the total that floats can't hold is still exact" {
+test "a large change in the total is exact" {
   expect_exact([((1 << 20) + 1, (1 << 41) + 12_345)], [one + one / 11, one - one / 11])
 }
 
-test "floats are never left to outgrow their whole numbers" {
-  var groups: List<Int> = [most_float]
-  pool = Pool(edit groups, [1])
-  expect pool.can_grow(15 * one) and not pool.can_grow(16 * one)
+test "light weights can grow heavy" {
+  expect_exact(List.filled_by(70, i => (1 + i, (1 << 30) + i)), [15 * one, 16 * one, one - 1])
+}
+
+// Each candidate rounds away all but a sliver of a unit, or gains a whole one.
+test "the total is exact with as many heavy candidates as there can be, and more" {
+  count = few + each(-2, -1, 0, 1)
+  expect_exact([(1 << 30, least_heavy), (count - (1 << 30), least_heavy)], [one / 2 - 1, one, 0])
+  expect_exact([(count, least_heavy)], [0, one])
 }

@@ -1,6 +1,6 @@
 // Stores runs of candidates that have equal weight, so that vectors can reweigh them all.
 import ./pool { Pool }
-import ./scaling { Factor, block, factor_bits, lanes, scale }
+import ./scaling { Factor, block, factor_bits, lanes, scale, scale_down }
 
 // The runs are at `start..end` of two lists of whole vectors. The rest has counts of 0, and is room
 // to add runs at either end. Equal neighbors are only joined when that room runs out.
@@ -85,12 +85,11 @@ pub inline fn RunStack.remove_last(edit self, count: Int) {
 // Scales each weight, but never to 0, and returns their new total.
 pub inline fn RunStack.shrink(edit self, factor: Factor) -> Int {
   pooled = if edit @pool is some(pool) { pool.shrink(factor) } else { 0 }
-  pooled + @reweigh(weight => max(scale(weight, factor), 1))
+  pooled + @reweigh(weight => max(scale_down(weight, factor), 1))
 }
 
 // Scales each weight, adds a unit to it, and returns their new total.
 pub inline fn RunStack.grow(edit self, factor: Factor) -> Int {
-  if @pool is some(pool) and not pool.can_grow(factor) { @release_pool() }
   pooled = if edit @pool is some(pool) { pool.grow(factor) } else { 0 }
   pooled + @reweigh(weight => scale(weight, factor) +% 1)
 }

@@ -73,7 +73,7 @@ test "a pool makes no difference, whatever reaches into it" {
   }
 }
 
-test "pooled weights can outgrow what floats hold" {
+test "pooled weights can grow many times over" {
   var stack = pooled_stack(), model = one_by_one(long_runs())
   for edit weight in model { weight = weight * 100 + 1 }
   expect stack.grow_greatly(100, 1) == model.sum()

@@ -37,6 +37,15 @@ pub inline fn scale(weight: Int, factor: Factor) -> Int {
   Int.wrap(((weight_high * factor_high) <<% (64 - factor_bits)) +% (middle >> (factor_bits - 32)))
 }
 
+// The same for a factor below 1, whose high half has room to be shifted beforehand.
+pub inline fn scale_down(weight: Int, factor: Factor) -> Int {
+  (weight_high, weight_low) = halves(weight)
+  (factor_high, factor_low) = halves(factor)
+  shifted = u64(u32.wrap(factor_high << (64 - factor_bits)))
+  middle = weight_high * factor_low +% weight_low * factor_high +% ((weight_low * factor_low) >> 32)
+  Int.wrap(weight_high * shifted +% (middle >> (factor_bits - 32)))
+}
+
 inline fn halves(number: Int) -> (u64, u64) {
   (u64(u32.wrap(u64.wrap(number) >> 32)), u64(u32.wrap(number)))
 }
@@ -51,7 +60,7 @@ pub inline fn reweigh(edit weights: [Int], counts: [Int], change: fn(Int) -> Int
   // The first weights are usually light, and with no high half they take half the multiplying.
   while at + block <= weights.size and are_light(weights[at..at + block]) {
     for row in 0..block / lanes {
-      reweigh_row(edit weights, counts, at + row * lanes, edit sums, weight => {
+      reweigh_row(edit weights, counts, at + row * lanes, edit sums, times, weight => {
         change(Int(u32.wrap(weight)))
       })
     }
@@ -60,10 +69,40 @@ pub inline fn reweigh(edit weights: [Int], counts: [Int], change: fn(Int) -> Int
   }
 
   while at + lanes <= weights.size {
-    reweigh_row(edit weights, counts, at, edit sums, change)
+    reweigh_row(edit weights, counts, at, edit sums, times, change)
     at += lanes
   }
 
+  add_up(sums)
+}
+
+// The same, but quicker, and only the low half of the sum is right.
+pub inline fn reweigh_for_low_half(
+  edit weights: [Int],
+  counts: [Int],
+  change: fn(Int) -> Int,
+) -> Int {
+  require weights.size == counts.size, weights.size % block == 0
+
+  var sums = [0; lanes], at: Size = 0
+  while at + block <= weights.size {
+    for row in 0..block / lanes {
+      reweigh_row(edit weights, counts, at + row * lanes, edit sums, times_low_halves, change)
+    }
+
+    at += block
+  }
+
+  add_up(sums)
+}
+
+inline fn times(count: Int, weight: Int) -> Int { count *% weight }
+
+inline fn times_low_halves(count: Int, weight: Int) -> Int {
+  Int.wrap(halves(count).1 * halves(weight).1)
+}
+
+inline fn add_up(sums: [Int; lanes]) -> Int {
   var sum = 0
   for k in 0..lanes { sum = sum +% sums[k] }
   sum
@@ -90,6 +129,7 @@ inline fn reweigh_row(
   counts: [Int],
   at: Size,
   edit sums: [Int; lanes],
+  term: fn(Int, Int) -> Int,
   change: fn(Int) -> Int,
 ) {
   require at + lanes <= weights.size, weights.size == counts.size
@@ -99,7 +139,7 @@ inline fn reweigh_row(
   for k in 0..lanes { count[k] = counts[at + k] }
   for k in 0..lanes {
     weight[k] = change(weight[k])
-    sums[k] = sums[k] +% count[k] *% weight[k]
+    sums[k] = sums[k] +% term(count[k], weight[k])
   }
 
   for k in 0..lanes { weights[at + k] = weight[k] }
