@@ -1,7 +1,10 @@
 // What the sitters believe about the next word: a weight for each candidate, numbered from 0.
 import ./channel { Knock, Noise }
+import ./runs
 import ./scaling { Factor, factor_bits }
-import ./side { Run, Side, max_candidates, total_weight }
+import ./side { Run, Side, in_order, max_candidates, total_weight }
+
+must not panic
 
 // How many times a candidate has to outweigh all the others together. Even at the least weight, the
 // others can hold one part in four million, so much longer odds might never be reached.
@@ -11,25 +14,40 @@ pub type Odds = Int where 1 <= it <= 1_000_000
 pub type Beliefs { low: Side, high: Side }
   // The beliefs add up to the same total, and nobody is ruled out.
   claim @low.weight + @high.weight == total_weight
-  tested claim side.weight_in(@low.runs()) + side.weight_in(@high.runs()) == total_weight
-  tested claim every run in @low.runs() + @high.runs() { run.weight >= 1 }
+  claim @weights().sum() == total_weight
+  claim every weight in @weights() { weight >= 1 }
 
   // Each side has a candidate, and moving the median wouldn't make the split more even.
-  tested claim @low.count >= 1 and @high.count >= 1 and @low.count + @high.count <= max_candidates
-  tested claim is_balanced(@low, @high)
+  claim @low.count >= 1 and @high.count >= 1 and @low.count + @high.count <= max_candidates
+  claim is_balanced(@low, @high)
 
 spec fn is_balanced(low: Side, high: Side) -> Bool {
   not low.has_excess(high.weight, on_tie: true) and not high.has_excess(low.weight, on_tie: false)
 }
 
-pub spec fn Beliefs.weight_of(self, candidate: Int) -> Int {
-  var end = 0
-  for run in @runs() {
-    end += run.count
-    if candidate < end { return run.weight }
-  }
+// Each candidate's weight, as the runs hold it.
+pub spec fn Beliefs.weights(self) -> [Int] { in_order(@low.candidates(), @high.candidates()) }
 
-  0
+// What the candidates on one side of a median weigh together.
+pub spec fn weight_on(side_heard: Knock, weights: [Int], median: Int) -> Int {
+  require 0 <= median <= weights.size
+
+  if side_heard == :low { weights[..median].sum() } else { weights[median..].sum() }
+}
+
+// Neither side has sunk to where it has nothing left to lose.
+pub spec fn Beliefs.can_learn(self) -> Bool {
+  @low.weight > @low.count and @high.weight > @high.count
+}
+
+proof fn sides_make_the_weights(low: Side, high: Side) {
+  spec weights = in_order(low.candidates(), high.candidates())
+  claim weights.size == low.count + high.count and every weight in weights { weight >= 1 }
+  claim weights[..low.count].sum() == low.weight and weights[low.count..].sum() == high.weight
+  claim weights.sum() == low.weight + high.weight
+
+  prove weights[..low.count] == low.candidates()
+    and weights[low.count..] == high.candidates().reversed()
 }
 
 spec fn beats(weight: Int, odds: Int) -> Bool { weight > (total_weight - weight) * odds }
@@ -41,33 +59,87 @@ pub fn Beliefs.new(count: Int) -> Beliefs {
 
   var low = Side.even(count), high = Side.empty()
   balance(edit low, edit high)
+  proof sides_make_the_weights(low, high)
   Beliefs { low, high }
 }
 
-pub fn Beliefs.count(self) -> Int { @low.count + @high.count }
+pub fn Beliefs.count(self) -> Int {
+  claim result == @weights().size
+
+  @low.count + @high.count
+}
+
+// How many candidates are on the low side.
+pub fn Beliefs.median(self) -> Int { @low.count }
 
 // All of the runs, in the candidates' order.
 pub fn Beliefs.runs(self) -> List<Run> { @low.runs() + @high.runs().reversed() }
 
 pub fn Beliefs.side_of(self, candidate: Int) -> Knock {
+  // A candidate is low if its own middle comes before half of the weight.
+  claim if 0 <= candidate < @count() {
+    (result == :low) == (2 * @weights()[..candidate].sum() + @weights()[candidate] < total_weight)
+  }
+
+  claim (result == :low) == (candidate < @median())
+
+  proof if 0 <= candidate < @count() { median_divides_the_weight(self, candidate) }
   if candidate < @low.count { :low } else { :high }
+}
+
+proof fn median_divides_the_weight(beliefs: Beliefs, candidate: Int) {
+  spec (weights, median) = (beliefs.weights(), beliefs.low.count)
+
+  require 0 <= candidate < weights.size
+
+  claim (candidate < median) == (2 * weights[..candidate].sum() + weights[candidate] < total_weight)
+
+  sides_make_the_weights(beliefs.low, beliefs.high)
+  prove weights[median - 1] == beliefs.low.candidates()[median - 1]
+  prove weights[median] == beliefs.high.candidates()[beliefs.high.count - 1]
+  prove weights[..median].sum() == weights[..median - 1].sum() + weights[median - 1]
+  if candidate < median - 1 {
+    runs.weights_fit(weights[candidate..median - 1])
+    prove weights[candidate] <= weights[candidate..median - 1].sum()
+  } else {
+    if candidate > median {
+      runs.weights_fit(weights[median..candidate])
+      prove weights[median] <= weights[median..candidate].sum()
+    }
+  }
 }
 
 // Reweights the two sides by Bayes' rule, and finds the new median.
 pub simd fn Beliefs.update(edit self, heard: Knock, noise: Noise) {
+  spec median = old @median()
   claim @count() == old @count()
 
+  // The side that was heard is the one that gains, as it must until the sitters are convinced.
+  claim weight_on(heard, @weights(), median) >= weight_on(heard, old @weights(), median)
+  claim if old @can_learn() {
+    weight_on(heard, @weights(), median) > weight_on(heard, old @weights(), median)
+  }
+
+  proof sides_make_the_weights(@low, @high)
   match heard {
     :low => reweight(edit @low, edit @high, noise)
     :high => reweight(edit @high, edit @low, noise)
   }
 
+  proof sides_make_the_weights(@low, @high)
   balance(edit @low, edit @high)
+  proof sides_make_the_weights(@low, @high)
 }
 
 // The candidate by the median on the heavier side, and its weight. Any stretch of candidates that
 // has over half of the weight includes it.
 pub inline fn Beliefs.leader(self) -> (Int, Int) {
+  claim 0 <= result.0 < @count() and result.1 == @weights()[result.0]
+  claim (@low.weight - @high.weight).abs() <= result.1 <= total_weight
+  claim every at, weight in @weights() { at == result.0 or 2 * weight <= total_weight }
+
+  proof runs.weights_fit(@low.candidates())
+  proof runs.weights_fit(@high.candidates())
   if @low.weight > @high.weight {
     (@low.count - 1, @low.nearest_weight())
   } else {
@@ -77,17 +149,23 @@ pub inline fn Beliefs.leader(self) -> (Int, Int) {
 
 // Returns the candidate that has more than `odds` times the weight of all the others, if one does.
 pub fn Beliefs.convincing(self, odds: Odds) -> Int? {
-  tested claim if result is some(word) { 0 <= word < @count() and beats(@weight_of(word), odds) }
-
-  tested claim if result is none {
-    every run in @low.runs() + @high.runs() { not beats(run.weight, odds) }
+  claim if result is some(word) { 0 <= word < @count() and beats(@weights()[word], odds) }
+  claim if result is none {
+    every weight in @weights() { not beats(weight, odds) }
   }
 
-  // Until the sitters are convinced, neither side has sunk to where it has nothing left to lose.
-  tested claim if result is none { @low.weight > @low.count and @high.weight > @high.count }
+  claim if result is none { @can_learn() }
 
   (candidate, weight) = @leader()
+  prove every other in @weights() { other == weight or not beats(other, odds) } by {
+    half_never_beats(other, odds)
+  }
+
   if weight > i128(total_weight - weight) * odds { candidate } else { none }
+}
+
+proof fn half_never_beats(weight: Int, odds: Odds) {
+  claim if 2 * weight <= total_weight { not beats(weight, odds) }
 }
 
 // Finds the weights of 32 neighboring parts, of `1 << part_bits` candidates each, starting at the
@@ -99,15 +177,20 @@ pub fn Beliefs.convincing(self, odds: Odds) -> Int? {
 // exact.
 pub fn Beliefs.weigh_parts(self, first: Int, part_bits: PartBits, edit totals: [Int]) -> Int {
   require totals.size == parts
+  require 0 <= first <= @median() <= first + (parts << part_bits) <= @count()
 
+  proof side.outer_runs(@low)
+  proof side.outer_runs(@high)
   end = parts << part_bits
   median = @low.count - first
-  if not 0 <= median <= end { panic("the parts reach the median") }
 
   var changes = Changes { part_bits }, position = median, at = @low.stack.size(), before = 0
   while position > 0 {
+    invariant 0 <= at <= @low.stack.size() and position == @low.outer(at).size - first
+    invariant position <= end and changes.part_bits == part_bits
+
     at -= 1
-    (count, weight) = @low.stack.get(at)
+    (count, weight) = @low.run(at)
     changes.add(position, before -% weight)
     (position, before) = (position - count, weight)
   }
@@ -115,8 +198,11 @@ pub fn Beliefs.weigh_parts(self, first: Int, part_bits: PartBits, edit totals: [
   changes.add(0, before)
   (position, at, before) = (median, @high.stack.size(), 0)
   while position < end {
+    invariant 0 <= at <= @high.stack.size() and position == @count() - @high.outer(at).size - first
+    invariant position >= 0 and changes.part_bits == part_bits
+
     at -= 1
-    (count, weight) = @high.stack.get(at)
+    (count, weight) = @high.run(at)
     changes.add(position, weight -% before)
     (position, before) = (position + count, weight)
   }
@@ -125,7 +211,7 @@ pub fn Beliefs.weigh_parts(self, first: Int, part_bits: PartBits, edit totals: [
   for k in 0..parts {
     totals[k] = changes.within[k] +% (level <<% part_bits)
     level = level +% changes.after[k]
-    sum += totals[k]
+    sum = sum +% totals[k]
   }
 
   sum
@@ -171,9 +257,9 @@ inline fn rough_term(count: F64, weight: F64) -> F64 {
   count * weight * (62.0 - slope.mul_add(x, exponent))
 }
 
-fn entropy_in(runs: [Run]) -> F64 {
+fn entropy_in(side_runs: [Run]) -> F64 {
   var bits = 0.0
-  for run in runs {
+  for run in side_runs {
     chance = F64(run.weight) / F64(total_weight)
     bits -= F64(run.count) * chance * chance.log2()
   }
@@ -183,10 +269,11 @@ fn entropy_in(runs: [Run]) -> F64 {
 
 // Whatever the other side loses goes to the one that was heard, so rounding can't change the total.
 inline fn reweight(edit heard: Side, edit other: Side, noise: Noise) {
+  proved require heard.count >= 1, heard.weight + other.weight == total_weight
   claim heard.count == old heard.count and other.count == old other.count
   claim heard.weight + other.weight == old heard.weight + old other.weight
   claim heard.weight >= old heard.weight
-  tested claim if old other.weight > other.count { heard.weight > old heard.weight }
+  claim if old other.weight > other.count { heard.weight > old heard.weight }
 
   weight_before = other.weight
   other.shrink(doubt_factor(heard.weight, noise))
@@ -197,7 +284,8 @@ inline fn reweight(edit heard: Side, edit other: Side, noise: Noise) {
 // of hearing this knock at all. It's rounded down.
 inline fn doubt_factor(heard_weight: Int, noise: Noise) -> Factor {
   require 1 <= heard_weight <= total_weight
-  tested claim result
+  claim result < scaling.one
+  claim result
     == total_weight * noise * scaling.one
       / (heard_weight * (100 - noise) + (total_weight - heard_weight) * noise)
 
@@ -209,20 +297,78 @@ inline fn doubt_factor(heard_weight: Int, noise: Noise) -> Factor {
   last_bits = (u64(heard_weight) & 31) * lean
   divisor = (u64(noise) << 57) + (u64(heard_weight) >> 5) * lean + (last_bits >> 5)
   (quotient, remainder) = (u64(noise) << (57 + factor_bits - 64)).div_wide(0, divisor)
-  Int(quotient) - Int((quotient * (last_bits & 31)).ceil_div(32) > remainder)
+  is_too_large = (quotient * (last_bits & 31)).ceil_div(32) > remainder
+
+  spec evidence = heard_weight * (100 - noise) + (total_weight - heard_weight) * noise
+  prove Int(heard_weight) == 32 * Int(u64(heard_weight) >> 5) + Int(u64(heard_weight) & 31)
+  prove evidence == 32 * Int(divisor) + Int(last_bits & 31) and evidence > total_weight * noise
+  proof short_division_is_close(
+    noise,
+    evidence,
+    Int(divisor),
+    Int(last_bits & 31),
+    Int(quotient),
+    Int(remainder),
+  )
+  Int(quotient) - Int(is_too_large)
+}
+
+proof fn short_division_is_close(
+  noise: Int,
+  evidence: Int,
+  divisor: Int,
+  dropped: Int,
+  quotient: Int,
+  remainder: Int,
+) {
+  spec top = total_weight * noise * scaling.one
+
+  require noise >= 1, evidence == 32 * divisor + dropped, 0 <= dropped < 32, divisor >= noise << 57
+  require evidence > total_weight * noise
+  require quotient >= 0, 0 <= remainder < divisor, 32 * (quotient * divisor + remainder) == top
+
+  claim top / evidence == quotient - Int(quotient * dropped > 32 * remainder)
+  claim top / evidence < scaling.one
+
+  quotient_bound(top, evidence, scaling.one)
+  prove quotient <= scaling.one
+  product_grows(quotient, dropped, scaling.one, 31)
+  left = 32 * remainder - quotient * dropped
+  prove top == quotient * evidence + left
+  if left >= 0 {
+    division_is_unique(top, evidence, quotient, left)
+  } else {
+    division_is_unique(top, evidence, quotient - 1, left + evidence)
+  }
 }
 
 // The exact median usually falls inside a candidate. That candidate goes whole to the side that
 // makes the split more even, or to the high side if it makes no difference.
 inline fn balance(edit low: Side, edit high: Side) {
+  proved require 2 <= low.count + high.count <= max_candidates,
+    low.weight + high.weight == total_weight
+  claim in_order(low.candidates(), high.candidates())
+    == in_order(old low.candidates(), old high.candidates())
   claim low.count + high.count == old low.count + old high.count
   claim low.weight + high.weight == old low.weight + old high.weight
-  tested claim is_balanced(low, high)
-  tested claim if low.count + high.count >= 2 { low.count >= 1 and high.count >= 1 }
+  claim is_balanced(low, high)
+  claim low.count >= 1 and high.count >= 1
 
   if low.weight > high.weight {
     low.give_excess(edit high, on_tie: true)
   } else {
     high.give_excess(edit low, on_tie: false)
+    proof either_order(low.candidates(), high.candidates())
+    proof either_order(old low.candidates(), old high.candidates())
   }
+
+  proof runs.weights_fit(low.candidates())
+  proof runs.weights_fit(high.candidates())
+}
+
+proof fn either_order(low: [Int], high: [Int]) {
+  claim in_order(low, high) == in_order(high, low).reversed()
+
+  reversed_join(high, low.reversed())
+  reversed_twice(low)
 }

@@ -6,7 +6,7 @@ type FewCandidates = Int where 2 <= it <= 100
 type Repeats = Int where 1 <= it <= 12
 type CountBits = Int where 0 <= it < 40
 
-fn Beliefs.weights(self) -> List<Int> {
+fn Beliefs.each_weight(self) -> List<Int> {
   @runs().flat_map(run => List.filled(run.count, run.weight))
 }
 
@@ -21,7 +21,7 @@ fn Beliefs.find_weight(self, candidate: Int) -> Int? {
 }
 
 fn expect_agreement(beliefs: Beliefs, model: Slow, odds: Odds) {
-  weights = beliefs.weights()
+  weights = beliefs.each_weight()
   expect weights == model.weights
   expect weights.sum() == whole and weights.all(weight => weight >= 1)
   median = model.median()
@@ -137,7 +137,7 @@ test "an update is Bayes' rule, apart from rounding" (
 ) {
   var beliefs = Beliefs(count)
   for knock in knocks {
-    before = beliefs.weights()
+    before = beliefs.each_weight()
     joint = List.filled_by(count, i => {
       F64(before[i]) * F64(if beliefs.side_of(i) == knock { 100 - noise } else { noise })
     })
@@ -146,7 +146,7 @@ test "an update is Bayes' rule, apart from rounding" (
     for part in joint { evidence += part }
 
     beliefs.update(knock, noise)
-    for i, weight in beliefs.weights() {
+    for i, weight in beliefs.each_weight() {
       expect (F64(weight) / F64(whole) - joint[i] / evidence).abs() < 1e-13
     }
   }
@@ -155,7 +155,7 @@ test "an update is Bayes' rule, apart from rounding" (
 test "a candidate that the median halves exactly goes to the high side" {
   var beliefs = Beliefs(3)
   for _ in 0..10 { beliefs.update(beliefs.side_of(1), 0) }
-  expect beliefs.weights() == [1, whole - 2, 1]
+  expect beliefs.each_weight() == [1, whole - 2, 1]
   expect beliefs.side_of(1) == :high
 }
 

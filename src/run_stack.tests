@@ -35,14 +35,14 @@ fn pooled_stack() -> RunStack {
   stack
 }
 
-fn RunStack.each_weight(self) -> List<Int> { one_by_one(@pairs()) }
+fn RunStack.each_weight(self) -> List<Int> { each_of(@pairs()) }
 
-fn one_by_one(runs: [(Int, Int)]) -> List<Int> {
+fn each_of(runs: [(Int, Int)]) -> List<Int> {
   runs.flat_map(((count, weight)) => List.filled(count, weight))
 }
 
 test "a pool makes no difference, whatever reaches into it" {
-  var stack = pooled_stack(), model = one_by_one(long_runs()), rng = random.new(each(1, 2, 3))
+  var stack = pooled_stack(), model = each_of(long_runs()), rng = random.new(each(1, 2, 3))
   for _ in 0..40 {
     factor = scaling.one + rng.below(scaling.one / 8)
     count = 1 + rng.below(model.size >> rng.below(6))
@@ -74,7 +74,7 @@ test "a pool makes no difference, whatever reaches into it" {
 }
 
 test "pooled weights can grow many times over" {
-  var stack = pooled_stack(), model = one_by_one(long_runs())
+  var stack = pooled_stack(), model = each_of(long_runs())
   for edit weight in model { weight = weight * 100 + 1 }
   expect stack.grow_greatly(100, 1) == model.sum()
 

@@ -2,8 +2,11 @@
 //
 // A side is a stack. Its first run is the furthest from the median and its last run touches it, so
 // both sides share this code, and moving the median only visits the runs that it passes.
-import ./run_stack { RunStack }
-import ./scaling { Factor, one }
+import ./run_stack { RunStack, runs_hold_candidates }
+import ./runs { one_by_one, repeated }
+import ./scaling { Factor, one, scaled }
+
+must not panic
 
 // Weights are fixed-point probabilities, in which this stands for 1.
 pub const total_weight = 1 << 62
@@ -16,13 +19,37 @@ pub data Run { count: Int where 1 <= it <= max_candidates, weight: Weight }
 type Weight = Int where 1 <= it <= total_weight
 
 pub type Side { pub readonly stack: RunStack, pub readonly count: Int, pub readonly weight: Int }
-  tested claim @count == count_in(@runs()) and @weight == weight_in(@runs())
-  tested claim 0 <= @count <= max_candidates and @count <= @weight <= total_weight
+  claim @count == @stack.candidates().size and @weight == @stack.candidates().sum()
+  claim 0 <= @count <= max_candidates and @count <= @weight <= total_weight
 
-pub spec fn count_in(runs: [Run]) -> Int { runs.sum(run => run.count) }
-pub spec fn weight_in(runs: [Run]) -> Int { runs.sum(run => run.count * run.weight) }
+// Each candidate's weight, from the furthest to the nearest.
+pub spec fn Side.candidates(self) -> [Int] { @stack.candidates() }
 
-pub fn Side.empty() -> Side { Side { stack: RunStack(), count: 0, weight: 0 } }
+// The candidates in the `end` furthest runs.
+pub spec fn Side.outer(self, end: Int) -> [Int] {
+  (weights, counts) = (@stack.run_weights(), @stack.run_counts())
+  if 0 <= end <= min(weights.size, counts.size) {
+    one_by_one(weights[..end], counts[..end])
+  } else {
+    []
+  }
+}
+
+pub proof fn outer_runs(side: Side) {
+  claim side.outer(0) == [] and side.outer(side.stack.size()) == side.candidates()
+
+  runs_hold_candidates(side.stack)
+  runs.padding_is_empty([], [])
+}
+
+pub spec fn count_in(some_runs: [Run]) -> Int { some_runs.sum(run => run.count) }
+pub spec fn weight_in(some_runs: [Run]) -> Int { some_runs.sum(run => run.count * run.weight) }
+
+pub fn Side.empty() -> Side {
+  claim result.count == 0 and result.weight == 0
+
+  Side { stack: RunStack(), count: 0, weight: 0 }
+}
 
 // Shares the total weight among `count` candidates, as evenly as whole units allow.
 pub fn Side.even(count: Int) -> Side {
@@ -36,27 +63,49 @@ pub fn Side.even(count: Int) -> Side {
   side
 }
 
+// A run's count and weight, counting from the furthest.
+pub inline fn Side.run(self, at: Int) -> (Int, Int) {
+  proved require 0 <= at < @stack.size()
+  claim result.0 >= 1 and 1 <= result.1 <= total_weight
+  claim @outer(at + 1).size == @outer(at).size + result.0 and @outer(at + 1).size <= @count
+  claim @outer(at + 1).sum() == @outer(at).sum() + result.0 * result.1
+
+  proof runs_hold_candidates(@stack)
+  proof runs.next_run_fits(@stack.run_weights(), @stack.run_counts(), 0, at)
+  proof runs.split_runs(@stack.run_weights(), @stack.run_counts(), 0, at + 1, @stack.size())
+  @stack.get(at)
+}
+
 // The runs from the furthest to the nearest, with equal neighbors joined.
 pub fn Side.runs(self) -> List<Run> {
-  var runs = List<Run>()
+  claim count_in(result) == @count and weight_in(result) == @weight and result.size <= @count
+
+  proof outer_runs(self)
+  var joined = List<Run>()
   for at in 0..@stack.size() {
-    (count, weight) = @stack.get(at)
-    if runs.last() is some(last) and last.weight == weight {
-      runs[runs.size - 1].count += count
+    invariant count_in(joined) == @outer(at).size and weight_in(joined) == @outer(at).sum()
+    invariant joined.size <= @outer(at).size
+    invariant if joined.last() is some(last) { last.count <= @outer(at).size }
+
+    (count, weight) = @run(at)
+    if joined.last() is some(last) and last.weight == weight {
+      joined[joined.size - 1].count += count
     } else {
-      runs.push(Run { count, weight })
+      joined.push(Run { count, weight })
     }
   }
 
-  runs
+  joined
 }
 
 // The weight of the candidate that's next to the median.
 pub fn Side.nearest_weight(self) -> Int {
   require @count >= 1
-  tested claim 1 <= result <= @weight - (@count - 1)
-  tested claim every run in @runs() { run.weight == result or run.weight + result <= @weight }
+  claim result == @candidates()[@count - 1] and 1 <= result <= @weight - (@count - 1)
+  claim every at in 0..@count - 1 { @candidates()[at] + result <= @weight }
 
+  proof runs.weights_fit(@candidates())
+  proof runs.weights_fit(@candidates()[..@count - 1])
   @stack.last().1
 }
 
@@ -64,9 +113,12 @@ pub fn Side.nearest_weight(self) -> Int {
 pub inline fn Side.shrink(edit self, factor: Factor) {
   require factor < one
   claim @count == old @count
-  tested claim @weight <= old @weight
-  tested claim if old @weight > @count { @weight < old @weight }
+  claim @candidates() == scaled(old @candidates(), factor) and @weight <= old @weight
+  claim if old @weight > @count { @weight < old @weight }
 
+  proof product_grows(@weight, factor, total_weight, one)
+  proof scaling.scaling_is_close(@candidates(), factor)
+  proof runs.weights_fit(scaled(@candidates(), factor))
   @weight = @stack.shrink(factor)
 }
 
@@ -81,30 +133,61 @@ pub inline fn Side.grow(edit self, amount: Int) {
   claim @count == old @count and @weight == old @weight + amount
 
   goal = @weight + amount
+  spec exact_factor = goal * one / @weight
+  proof growth_is_close(@candidates(), goal, exact_factor)
   var reached = match scaling.ratio(goal, @weight) {
     some(factor) => @stack.grow(factor)
     none => @stack.grow_greatly(goal, @weight)
   }
 
+  prove @stack.candidates() == scaled(old @candidates(), exact_factor)
   if reached <= goal {
     part = (goal - reached) / @count + 1
+    prove goal < reached + part * @count <= goal + @count and 1 <= part <= total_weight
     reached = @stack.add_to_each(part)
   }
 
   @stack.take_back(reached - goal)
   @weight = goal
+  proof runs.weights_fit(@stack.candidates())
+}
+
+// The factor is rounded down, so growing passes the goal by at most a unit for each candidate.
+proof fn growth_is_close(candidates: [Int], goal: Int, factor: Int) {
+  require runs.are_weights(candidates), 1 <= candidates.sum() <= goal <= total_weight
+  require factor == goal * one / candidates.sum()
+  claim factor >= one and scaling.can_scale(candidates, factor)
+  claim 1 <= scaled(candidates, factor).sum() <= goal + candidates.size
+  claim every weight in scaled(candidates, factor) { weight >= 2 }
+
+  quotient_bound(goal * one, candidates.sum(), one)
+  prove candidates.sum() * factor <= goal * one
+  scaling.scaling_is_close(candidates, factor)
+  runs.weights_fit(scaled(candidates, factor))
 }
 
 // Hands candidates across the median for as long as each one brings the sides' weights closer.
 // With `on_tie`, it also hands over one that leaves them just as far apart.
 pub inline fn Side.give_excess(edit self, edit other: Side, on_tie: Bool) {
   require @weight >= other.weight, @count >= 1
+  proved require @count + other.count <= max_candidates, @weight + other.weight <= total_weight
   claim @count + other.count == old @count + old other.count
   claim @weight + other.weight == old @weight + old other.weight
-  tested claim not @has_excess(other.weight, on_tie) and not other.has_excess(@weight, not on_tie)
+  claim not @has_excess(other.weight, on_tie) and not other.has_excess(@weight, not on_tie)
+
+  // Every candidate keeps its weight and its place.
+  claim in_order(@candidates(), other.candidates())
+    == in_order(old @candidates(), old other.candidates())
 
   loop {
+    invariant @count + other.count == old @count + old other.count
+    invariant @weight + other.weight == old @weight + old other.weight
+    invariant @weight >= other.weight and @count >= 1
+    invariant in_order(@candidates(), other.candidates())
+      == in_order(old @candidates(), old other.candidates())
+
     (count, weight) = @stack.last()
+    proof last_run_fits(@candidates(), weight, count)
     gap = @weight - other.weight - Int(not on_tie)
     if weight > gap { return }
 
@@ -112,6 +195,16 @@ pub inline fn Side.give_excess(edit self, edit other: Side, on_tie: Bool) {
     is_last = count * weight > gap >> 1
     crossing = if is_last { Int(u64(gap) / u64(weight) + 1) >> 1 } else { count }
 
+    prove 1 <= crossing <= count
+        and if is_last {
+          (2 * crossing - 1) * weight <= gap < (2 * crossing + 1) * weight
+        } else {
+          2 * crossing * weight <= gap
+        } by {
+      crossing_is_right(count, weight, gap, crossing)
+    }
+
+    proof crossing_keeps_order(@candidates(), other.candidates(), weight, count, crossing)
     @stack.remove_last(crossing)
     @count -= crossing
     @weight -= crossing * weight
@@ -120,13 +213,72 @@ pub inline fn Side.give_excess(edit self, edit other: Side, on_tie: Bool) {
   }
 }
 
+proof fn last_run_fits(candidates: [Int], weight: Int, count: Int) {
+  require runs.are_weights(candidates), 1 <= count <= candidates.size
+  require candidates[candidates.size - count..] == repeated(weight, count)
+  claim weight == candidates[candidates.size - 1]
+    and weight >= 1
+    and 0 <= count * weight <= candidates.sum()
+
+  prove candidates[candidates.size - 1] == repeated(weight, count)[count - 1]
+
+  runs.repeated_sum(weight, count)
+  runs.weights_fit(candidates[..candidates.size - count])
+}
+
+proof fn crossing_is_right(count: Int, weight: Int, gap: Int, crossing: Int) {
+  require 1 <= weight <= gap, count >= 1
+  require crossing == if count * weight > gap / 2 { (gap / weight + 1) / 2 } else { count }
+  claim 1 <= crossing <= count
+  claim if count * weight > gap / 2 {
+    (2 * crossing - 1) * weight <= gap < (2 * crossing + 1) * weight
+  }
+
+  quotient_bound(gap, weight, 2 * count)
+  quotient_bound(gap, weight, 1)
+  quotient_bound(gap, weight, 2 * crossing - 1)
+  quotient_bound(gap, weight, 2 * crossing + 1)
+}
+
+proof fn crossing_keeps_order(from: [Int], to: [Int], weight: Int, count: Int, crossing: Int) {
+  require runs.are_weights(from), 1 <= crossing <= count <= from.size
+  require from[from.size - count..] == repeated(weight, count)
+
+  spec left = from[..from.size - crossing]
+  claim in_order(left, to + repeated(weight, crossing)) == in_order(from, to)
+  claim left.sum() == from.sum() - crossing * weight and left.size <= left.sum()
+  claim if crossing < count { left[left.size - 1] == weight }
+  claim if left.size == 0 { left.sum() == 0 }
+
+  prove every at in from.size - count..from.size { from[at] == weight } by {
+    prove from[at] == repeated(weight, count)[at - (from.size - count)]
+  }
+
+  prove from == left + repeated(weight, crossing)
+  prove repeated(weight, crossing).reversed() == repeated(weight, crossing)
+  reversed_join(to, repeated(weight, crossing))
+  runs.repeated_sum(weight, crossing)
+  runs.weights_fit(left)
+}
+
+// The candidates of two sides that face each other, from one end to the other.
+pub spec fn in_order(first: [Int], second: [Int]) -> [Int] { first + second.reversed() }
+
 // Whether the candidate next to the median belongs on the other side.
 pub spec fn Side.has_excess(self, other_weight: Int, on_tie: Bool) -> Bool {
   gap = @weight - other_weight
-  @count >= 1 and (@nearest_weight() < gap or (on_tie and @nearest_weight() == gap))
+  @candidates().last() is some(nearest) and (nearest < gap or (on_tie and nearest == gap))
 }
 
 inline fn Side.push(edit self, count: Int, weight: Int) {
+  proved require count >= 1, weight >= 1
+  proved require @count + count <= max_candidates, @weight + count * weight <= total_weight
+  claim @candidates() == old @candidates() + repeated(weight, count)
+  claim @count == old @count + count and @weight == old @weight + count * weight
+  claim @candidates().last() == weight
+
+  proof runs.repeated_sum(weight, count)
+  proof mul_monotonic(1, weight, count)
   @stack.push(count, weight)
   @count += count
   @weight += count * weight
