@@ -8,6 +8,10 @@ pub type Knock = low | high
 pub type Noise = Int where 0 <= it <= 49
 
 pub fn hear(knock: Knock, noise: Noise, edit rng: random.Rng) -> Knock {
+  // One draw in a hundred decides it, whichever knock was meant.
+  claim random.Rng.below.calls.size == 1
+  claim last random.Rng.below(_, 100) returned draw and (result != knock) == (draw < noise)
+
   is_misheard = rng.below(100) < noise
   Knock.all[Int(knock) ^ Int(is_misheard)]
 }

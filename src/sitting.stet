@@ -9,6 +9,13 @@ pub data Conditions { noise: Noise, odds: Odds }
 // One knock, as the ghost meant it and as the sitters heard it.
 pub data Turn { meant: Knock, heard: Knock }
 
+// It's a function so that claims can count its answers.
+pub fn Turn.is_misheard(self) -> Bool {
+  claim result == (@heard != @meant)
+
+  @heard != @meant
+}
+
 pub data Tally {
   words: Int = 0,
   wrong_words: Int = 0,
@@ -27,6 +34,12 @@ pub fn send(
   edit rng: random.Rng,
   observe: fn(Turn, Beliefs),
 ) -> Outcome {
+  claim before resume(sitters, word, given, _, _) {
+    sitters.count() == board.word_count(truth.size) and word == truth and given == conditions
+  }
+
+  claim last resume returned outcome and result == outcome and resume.calls.size == 1
+
   resume(Beliefs(board.word_count(truth.size)), truth, conditions, edit rng, observe)
 }
 
@@ -38,12 +51,29 @@ pub fn resume(
   edit rng: random.Rng,
   observe: fn(Turn, Beliefs),
 ) -> Outcome {
-  // The ghost never lies, and the sitters go only by what they heard.
-  claim before channel.hear(knock, _, _) {
-    last Beliefs.side_of(_, asked) returned answer and asked == truth.number and knock == answer
+  // The ghost never lies, and the sitters go only by what they heard. Both have the table's noise.
+  claim before channel.hear(knock, noise, _) {
+    last Beliefs.side_of(_, asked) returned answer
+      and asked == truth.number
+      and knock == answer
+      and noise == conditions.noise
   }
 
-  claim before Beliefs.update(_, knock, _) { last channel.hear returned sound and knock == sound }
+  claim before Beliefs.update(_, knock, noise) {
+    last channel.hear returned sound and knock == sound and noise == conditions.noise
+  }
+
+  // After each knock they update once and check, and it goes on only if they aren't convinced.
+  claim before Beliefs.side_of { is_between_knocks() }
+  claim before channel.hear {
+    is_between_knocks() and Beliefs.side_of.calls.size == channel.hear.calls.size + 1
+  }
+
+  claim before Beliefs.update { channel.hear.calls.size == Beliefs.update.calls.size + 1 }
+  claim before Beliefs.convincing(_, odds) {
+    odds == conditions.odds and Beliefs.update.calls.size == Beliefs.convincing.calls.size + 1
+  }
+
   claim last Beliefs.convincing(_, odds) returned some(chosen)
     and odds == conditions.odds
     and result.accepted.number == chosen
@@ -51,15 +81,26 @@ pub fn resume(
   // The tally is honest.
   claim result.tally.wrong_words == if result.accepted == truth { 0 } else { 1 }
   claim result.tally.knocks == channel.hear.calls.size
+  claim result.tally.words == 1 and result.tally.letters == truth.size
+  claim result.tally.misheard == mishearings()
+    and Turn.is_misheard.calls.size == result.tally.knocks
+  claim before Turn.is_misheard(turn) {
+    is_latest(turn) and channel.hear.calls.size == Turn.is_misheard.calls.size + 1
+  }
 
   var knocks = 0, misheard = 0
   loop {
+    invariant is_between_knocks()
+      and knocks == channel.hear.calls.size == Beliefs.side_of.calls.size
+    invariant misheard == mishearings() and knocks == Turn.is_misheard.calls.size
+
     meant = sitters.side_of(truth.number)
     heard = channel.hear(meant, conditions.noise, edit rng)
     sitters.update(heard, conditions.noise)
     knocks += 1
-    misheard += Int(heard != meant)
-    observe(Turn { meant, heard }, sitters)
+    turn = Turn { meant, heard }
+    misheard += Int(turn.is_misheard())
+    observe(turn, sitters)
 
     if sitters.convincing(conditions.odds) is some(number) {
       wrong_words = Int(number != truth.number)
@@ -71,7 +112,28 @@ pub fn resume(
   }
 }
 
+spec fn is_between_knocks() -> Bool {
+  channel.hear.calls.size == Beliefs.update.calls.size == Beliefs.convincing.calls.size
+    and (Beliefs.convincing.calls.size == 0 or last Beliefs.convincing returned none)
+}
+
+pub spec fn is_latest(turn: Turn) -> Bool {
+  last channel.hear(meant, _, _) returned heard and turn.meant == meant and turn.heard == heard
+}
+
+pub spec fn mishearings() -> Int { Turn.is_misheard.calls.count(call => call.result == true) }
+
+pub spec fn is_sum(total: Tally, first: Tally, second: Tally) -> Bool {
+  total.words == first.words + second.words
+    and total.wrong_words == first.wrong_words + second.wrong_words
+    and total.letters == first.letters + second.letters
+    and total.knocks == first.knocks + second.knocks
+    and total.misheard == first.misheard + second.misheard
+}
+
 pub fn Tally.add(edit self, other: Tally) {
+  claim is_sum(self, old self, other)
+
   @words += other.words
   @wrong_words += other.wrong_words
   @letters += other.letters
