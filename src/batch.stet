@@ -3,40 +3,51 @@
 import random
 import ./beliefs { Beliefs }
 import ./board { Word, WordSize }
-import ./channel { Knock }
-import ./sitting { Conditions, Tally }
+import ./channel { Knock, Noise }
+import ./sitting { Conditions, Tally, Turn, mishearings }
 
-pub data Ghost { truth: Int, rng: random.Rng }
+// `heard` is how its latest knock was heard.
+pub data Ghost { truth: Int, rng: random.Rng, heard: ProofOnly<Knock> = proof_only(:low) }
 
 type Batch { size: WordSize, conditions: Conditions, tally: Tally = Tally {} }
 
 // Returns the sum of the tallies that `sitting.send` would give for these ghosts, in any order.
 pub fn send(edit ghosts: [Ghost], size: WordSize, conditions: Conditions) -> Tally {
   require not ghosts.is_empty()
+  claim counts_all(result, Tally {}, ghosts.size, size)
+  claim before Batch.knock(batch, _, _) { batch.size == size and batch.conditions == conditions }
 
   var batch = Batch { size, conditions }
   batch.knock(Beliefs(board.word_count(size)), edit ghosts)
   batch.tally
 }
 
+// Whether a tally has gained this many words, and every knock, mishearing and wrong word so far.
+spec fn counts_all(tally: Tally, earlier: Tally, words: Int, size: Int) -> Bool {
+  tally.words == earlier.words + words
+    and tally.letters == earlier.letters + words * size
+    and tally.knocks == earlier.knocks + channel.hear.calls.size
+    and tally.misheard == earlier.misheard + mishearings()
+    and tally.wrong_words == earlier.wrong_words + sitting.wrong_alone() + wrong_together()
+}
+
+spec fn wrong_together() -> Int { count_wrong.calls.sum(call => call.result else 0) }
+
 // Each ghost knocks once, and they part company by what was heard.
 fn Batch.knock(edit self, take sitters: Beliefs, edit ghosts: [Ghost]) {
+  claim @size == old @size and @conditions == old @conditions
+  claim counts_all(@tally, old @tally, (old ghosts).size, @size)
+  claim before Batch.knock { last consider returned none }
+  claim before count_wrong(_, word) { last consider returned some(accepted) and word == accepted }
+  claim before channel.hear(_, noise, _) { noise == old @conditions.noise }
+  claim before Beliefs.update(_, _, noise) { noise == old @conditions.noise }
+
   if ghosts.size == 1 {
-    truth = Word { size: @size, number: ghosts[0].truth }
-    outcome = sitting.resume(take sitters, truth, @conditions, edit ghosts[0].rng, (_, _) => {})
-    @tally.add(outcome.tally)
+    @tally.add(finish_alone(take sitters, edit ghosts[0], @size, @conditions))
     return
   }
 
-  var lows = 0, misheard = 0
-  for at in 0..ghosts.size {
-    meant = sitters.side_of(ghosts[at].truth)
-    heard = channel.hear(meant, @conditions.noise, edit ghosts[at].rng)
-    misheard += Int(heard != meant)
-    ghosts.swap(at, lows)
-    lows += Int(heard == :low)
-  }
-
+  (lows, misheard) = knock_together(sitters, edit ghosts, @conditions.noise)
   @tally.add(Tally { knocks: ghosts.size, misheard })
   if lows == 0 or lows == ghosts.size {
     @listen(take sitters, if lows == 0 { :high } else { :low }, edit ghosts)
@@ -46,13 +57,96 @@ fn Batch.knock(edit self, take sitters: Beliefs, edit ghosts: [Ghost]) {
   }
 }
 
+inline fn finish_alone(
+  take sitters: Beliefs,
+  edit ghost: Ghost,
+  size: WordSize,
+  conditions: Conditions,
+) -> Tally {
+  claim before sitting.resume(_, truth, given, _, _) {
+    truth.number == old ghost.truth and given == conditions
+  }
+
+  truth = Word { size, number: ghost.truth }
+  sitting.resume(take sitters, truth, conditions, edit ghost.rng, (_, _) => {}).tally
+}
+
+// Moves the ghosts that were heard as low to the front. Returns how many there are, and how many of
+// all the knocks were misheard.
+inline fn knock_together(sitters: Beliefs, edit ghosts: [Ghost], noise: Noise) -> (Int, Int) {
+  claim 0 <= result.0 <= ghosts.size and ghosts.size == (old ghosts).size
+  claim every at, ghost in ghosts { (ghost.heard == :low) == (at < result.0) }
+  claim channel.hear.calls.size == ghosts.size and result.1 == mishearings()
+  claim is_permutation(truths(ghosts), truths(old ghosts))
+
+  var lows = 0, misheard = 0
+  for at in 0..ghosts.size {
+    invariant 0 <= lows <= at and ghosts.size == (old ghosts).size
+    invariant every i in 0..at { (ghosts[i].heard == :low) == (i < lows) }
+    invariant channel.hear.calls.size == at and misheard == mishearings()
+    invariant is_permutation(truths(ghosts), truths(old ghosts))
+
+    spec before = truths(ghosts)
+    turn = ghosts[at].knock(sitters, noise)
+    misheard += Int(turn.is_misheard())
+    ghosts.swap(at, lows)
+    lows += Int(turn.heard == :low)
+    prove truths(ghosts) == before.swapped(at, lows - Int(turn.heard == :low))
+    proof permutation_swapped(before, at, lows - Int(turn.heard == :low))
+  }
+
+  (lows, misheard)
+}
+
+spec fn truths(ghosts: [Ghost]) -> [Int] { ghosts.map(ghost => ghost.truth) }
+
+inline fn Ghost.knock(edit self, sitters: Beliefs, noise: Noise) -> Turn {
+  // The ghost never lies.
+  claim before channel.hear(knock, rate, _) {
+    knock == sitters.side_of(old @truth) and rate == noise
+  }
+
+  claim channel.hear.calls.size == 1 and sitting.is_latest(result)
+  claim @heard == result.heard and @truth == old @truth
+
+  meant = sitters.side_of(@truth)
+  heard = channel.hear(meant, noise, edit @rng)
+  @heard = proof_only(heard)
+  Turn { meant, heard }
+}
+
 fn Batch.listen(edit self, take sitters: Beliefs, heard: Knock, edit ghosts: [Ghost]) {
-  sitters.update(heard, @conditions.noise)
-  match sitters.convincing(@conditions.odds) {
+  // Sittings only share an update if they all heard its knock.
+  proved require every ghost in ghosts { ghost.heard == heard }
+  claim @size == old @size and @conditions == old @conditions
+  claim counts_all(@tally, old @tally, (old ghosts).size, @size)
+
+  // They go on only if they aren't convinced, and are judged by the word that convinced them.
+  claim before Batch.knock { last consider returned none }
+  claim before count_wrong(_, word) { last consider returned some(accepted) and word == accepted }
+  claim before channel.hear(_, noise, _) { noise == old @conditions.noise }
+  claim before Beliefs.update(_, _, noise) { noise == old @conditions.noise }
+
+  match consider(edit sitters, heard, @conditions) {
     none => @knock(take sitters, edit ghosts)
     some(accepted) => {
-      wrong_words = ghosts.count(ghost => ghost.truth != accepted)
+      wrong_words = count_wrong(ghosts, accepted)
       @tally.add(Tally { words: ghosts.size, wrong_words, letters: ghosts.size * @size })
     }
   }
+}
+
+// Updates the beliefs, and returns the word that then convinces the sitters, if one does.
+inline fn consider(edit sitters: Beliefs, heard: Knock, conditions: Conditions) -> Int? {
+  claim before Beliefs.update(_, knock, noise) { knock == heard and noise == conditions.noise }
+  claim Beliefs.update.calls.size == 1 and result == sitters.convincing(conditions.odds)
+
+  sitters.update(heard, conditions.noise)
+  sitters.convincing(conditions.odds)
+}
+
+fn count_wrong(ghosts: [Ghost], accepted: Int) -> Int {
+  claim result == ghosts.size - truths(ghosts).count_of(accepted)
+
+  ghosts.count(ghost => ghost.truth != accepted)
 }

@@ -1,4 +1,4 @@
-type Noise = Int where 0 <= it <= 20
+type LowNoise = Int where 0 <= it <= 20
 type Odds = Int where 1 <= it <= 50
 type FewLetters = Int where 1 <= it <= 2
 
@@ -6,7 +6,7 @@ type FewLetters = Int where 1 <= it <= 2
 test "a batch's tally is that of its sittings one by one" (
   extra: u8,
   size: FewLetters,
-  noise: Noise,
+  noise: LowNoise,
   odds: Odds,
   seed: u16,
 ) {

@@ -4,6 +4,7 @@ import random
 import unicode
 import ./batch { Ghost }
 import ./board { WordSize }
+import ./channel
 import ./sitting { Conditions, Tally }
 
 pub type Sittings = Int where it >= 1
@@ -13,24 +14,91 @@ pub data Row { conditions: Conditions, word_size: WordSize, tally: Tally }
 // Each sitting sends one random word. It has its own generator, so that the result doesn't depend
 // on how the sittings are shared among the cores.
 pub fn measure(conditions: Conditions, word_size: WordSize, sittings: Sittings, seed: u64) -> Row {
+  claim result.tally.words == sittings and result.tally.letters == sittings * word_size
+  claim last add_up returned total and result.tally == total
+
   batch_size = best_batch_size(conditions, word_size, sittings)
-  tally = parallel.fold(
-    sittings.ceil_div(batch_size),
-    parts: 500,
-    identity: Tally {},
-    add: (edit sum, index) => {
-      first = index * batch_size
-      var ghosts = List.filled_by(min(batch_size, sittings - first), i => {
-        var rng = random.stream(seed, first + i)
-        Ghost { truth: rng.below(board.word_count(word_size)), rng }
-      })
+  part_size = batch_size * sittings.ceil_div(batch_size).ceil_div(most_parts)
+  parts = sittings.ceil_div(part_size)
+  tallies = parallel.filled_by(parts, part => {
+    first = part * part_size
+    run_sittings(first, min(part_size, sittings - first), batch_size, conditions, word_size, seed)
+  })
 
-      sum.add(batch.send(edit ghosts, word_size, conditions))
-    },
-    join: (edit sum, take later) => sum.add(later),
-  )
+  proof parts_cover_the_sittings(tallies, part_size, sittings, word_size)
+  Row { conditions, word_size, tally: add_up(tallies) }
+}
 
-  Row { conditions, word_size, tally }
+// The cores share out at most this many parts of a row.
+const most_parts = 500
+
+// Runs `count` sittings, numbered from `first`.
+fn run_sittings(
+  first: Int,
+  count: Int,
+  batch_size: Int,
+  conditions: Conditions,
+  word_size: WordSize,
+  seed: u64,
+) -> Tally {
+  require count >= 0, batch_size >= 1
+  claim result.words == count and result.letters == count * word_size
+  claim result.knocks == channel.hear.calls.size and result.misheard == sitting.mishearings()
+  claim result.wrong_words == wrong_in_batches()
+  claim before batch.send(_, size, given) { size == word_size and given == conditions }
+
+  var tally = Tally {}
+  while tally.words < count {
+    invariant 0 <= tally.words <= count and tally.letters == tally.words * word_size
+    invariant tally.knocks == channel.hear.calls.size and tally.misheard == sitting.mishearings()
+    invariant tally.wrong_words == wrong_in_batches()
+
+    var ghosts = List.filled_by(min(batch_size, count - tally.words), i => {
+      var rng = random.stream(seed, first + tally.words + i)
+      Ghost { truth: rng.below(board.word_count(word_size)), rng }
+    })
+
+    tally.add(batch.send(edit ghosts, word_size, conditions))
+  }
+
+  tally
+}
+
+spec fn wrong_in_batches() -> Int {
+  batch.send.calls.sum(call => if call.result is some(tally) { tally.wrong_words } else { 0 })
+}
+
+fn add_up(tallies: [Tally]) -> Tally {
+  claim result.words == tallies.sum(tally => tally.words)
+  claim result.wrong_words == tallies.sum(tally => tally.wrong_words)
+  claim result.letters == tallies.sum(tally => tally.letters)
+  claim result.knocks == tallies.sum(tally => tally.knocks)
+  claim result.misheard == tallies.sum(tally => tally.misheard)
+
+  var total = Tally {}
+  for tally in tallies { total.add(tally) }
+  total
+}
+
+proof fn parts_cover_the_sittings(tallies: [Tally], part_size: Int, sittings: Int, word_size: Int) {
+  require part_size >= 1,
+    sittings >= 0,
+    (tallies.size - 1) * part_size < sittings <= tallies.size * part_size
+  require every part, tally in tallies {
+    tally.words == min(part_size, sittings - part * part_size)
+      and tally.letters == tally.words * word_size
+  }
+
+  claim tallies.sum(tally => tally.words) == sittings
+    and tallies.sum(tally => tally.letters) == sittings * word_size
+
+  prove every end in 0..tallies.size {
+    tallies[..end].sum(tally => tally.words) == end * part_size
+  } by {
+    mul_monotonic(end, tallies.size - 1, part_size)
+  }
+
+  sum_scaled(tallies, word_size, tally => tally.words, tally => tally.letters)
 }
 
 // Larger batches share more knocks, but there have to be enough of them to keep the cores busy. For

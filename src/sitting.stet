@@ -38,6 +38,7 @@ pub fn send(
     sitters.count() == board.word_count(truth.size) and word == truth and given == conditions
   }
 
+  claim result.tally.words == 1
   claim last resume returned outcome and result == outcome and resume.calls.size == 1
 
   resume(Beliefs(board.word_count(truth.size)), truth, conditions, edit rng, observe)
@@ -129,6 +130,11 @@ pub spec fn is_sum(total: Tally, first: Tally, second: Tally) -> Bool {
     and total.letters == first.letters + second.letters
     and total.knocks == first.knocks + second.knocks
     and total.misheard == first.misheard + second.misheard
+}
+
+// The tally of words that the sitters settled alone, each in its own `resume`.
+pub spec fn wrong_alone() -> Int {
+  resume.calls.sum(call => if call.result is some(outcome) { outcome.tally.wrong_words } else { 0 })
 }
 
 pub fn Tally.add(edit self, other: Tally) {

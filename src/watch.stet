@@ -15,10 +15,19 @@ const knocks_per_passage = 600
 // Sends the words in turn, and passes each line of the transcript to `show` as it happens.
 pub fn stage(words: [Word], conditions: Conditions, seed: u64, show: fn([u8])) {
   require not words.is_empty()
+  claim before Progress.conclude(progress, _, _, _) {
+    progress.tally.words == words.size and has_gained_all(progress.tally, Tally {})
+  }
 
   introduce(conditions, seed, show)
   var progress = Progress { rng: random.new(seed) }
-  while progress.sent < words.size { progress.narrate(words, conditions, show) }
+  while progress.sent < words.size {
+    invariant progress.tally.words == progress.sent <= words.size
+      and has_gained_all(progress.tally, Tally {})
+
+    progress.narrate(words, conditions, show)
+  }
+
   progress.conclude(words, conditions, show)
 }
 
@@ -60,18 +69,40 @@ type Progress { rng: random.Rng, sent: Size = 0, received: Text = "", tally: Tal
 // The words from `start.sent` up to `end`, which take this many knocks.
 type Passage { start: Progress, end: Size, knocks: Int }
 
+// Whether a tally has gained just the tallies of the words that were sent.
+spec fn has_gained_all(tally: Tally, earlier: Tally) -> Bool {
+  sent = sitting.send.calls.map(call => if call.result is some(outcome) {
+    outcome.tally
+  } else {
+    Tally {}
+  })
+
+  tally.words == earlier.words + sitting.send.calls.size
+    and tally.wrong_words == earlier.wrong_words + sent.sum(word => word.wrong_words)
+    and tally.letters == earlier.letters + sent.sum(word => word.letters)
+    and tally.knocks == earlier.knocks + sent.sum(word => word.knocks)
+    and tally.misheard == earlier.misheard + sent.sum(word => word.misheard)
+}
+
 fn Progress.record(edit self, outcome: Outcome) {
+  claim @sent == old @sent + 1 and sitting.is_sum(@tally, old @tally, outcome.tally)
+
   @sent += 1
   @received.add(outcome.accepted.text())
   @tally.add(outcome.tally)
 }
 
 fn Progress.skip_passage(edit self, words: [Word], conditions: Conditions) -> Passage? {
+  claim has_gained_all(@tally, old @tally) and @sent == old @sent + sitting.send.calls.size
+  claim (result is none) == (old @sent == words.size)
+
   if @sent == words.size { return none }
 
   start = Progress { rng: @rng, sent: @sent, received: @received.last_bytes(letters_in_view) }
   knocks_before = @tally.knocks
   while @sent < words.size and @tally.knocks - knocks_before < knocks_per_passage {
+    invariant has_gained_all(@tally, old @tally) and @sent == old @sent + sitting.send.calls.size
+
     @record(sitting.send(words[@sent], conditions, edit @rng, (_, _) => {}))
   }
 
@@ -99,6 +130,14 @@ fn introduce(conditions: Conditions, seed: u64, show: fn([u8])) {
 
 // Sends the next word, and shows its part of the transcript.
 fn Progress.narrate(edit self, words: [Word], conditions: Conditions, show: fn([u8])) {
+  claim before sitting.send(word, given, _, _) {
+    words.get(old @sent) == word and given == conditions
+  }
+
+  claim has_gained_all(@tally, old @tally)
+    and sitting.send.calls.size == 1
+    and @sent == old @sent + 1
+
   truth = words[@sent]
   candidates = board.word_count(truth.size).with_commas()
   show("\nWord {@sent + 1} of {words.size}, one of {candidates} candidates")
