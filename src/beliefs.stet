@@ -72,6 +72,9 @@ pub fn Beliefs.count(self) -> Int {
 // How many candidates are on the low side.
 pub fn Beliefs.median(self) -> Int { @low.count }
 
+// This lets a check make sure that it has met a pool.
+pub fn Beliefs.has_pool(self) -> Bool { @low.stack.has_pool() or @high.stack.has_pool() }
+
 // All of the runs, in the candidates' order.
 pub fn Beliefs.runs(self) -> List<Run> { @low.runs() + @high.runs().reversed() }
 

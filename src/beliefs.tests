@@ -1,6 +1,6 @@
 import random
 import ./plain/beliefs as plain
-import ./slow { Slow, whole }
+import ./plain/slow { Slow, whole }
 
 type FewCandidates = Int where 2 <= it <= 100
 type Repeats = Int where 1 <= it <= 12

@@ -103,6 +103,8 @@ pub fn RunStack.new() -> RunStack {
 
 pub fn RunStack.size(self) -> Size { @end - @start }
 
+pub fn RunStack.has_pool(self) -> Bool { @pool is not none }
+
 // A run's count and weight.
 pub inline fn RunStack.get(self, index: Int) -> (Int, Int) {
   proved require 0 <= index < @size()

@@ -1,4 +1,4 @@
-import ./slow { Slow }
+import ./plain/slow { Slow }
 
 type Letter = Int where 0 <= it < 32
 
