@@ -77,13 +77,19 @@ inline fn knock_together(sitters: Beliefs, edit ghosts: [Ghost], noise: Noise) -
   claim 0 <= result.0 <= ghosts.size and ghosts.size == (old ghosts).size
   claim every at, ghost in ghosts { (ghost.heard == :low) == (at < result.0) }
   claim channel.hear.calls.size == ghosts.size and result.1 == mishearings()
+  claim Turn.is_misheard.calls.size == ghosts.size
+  claim before Turn.is_misheard(turn) {
+    sitting.is_latest(turn) and channel.hear.calls.size == Turn.is_misheard.calls.size + 1
+  }
+
   claim is_permutation(truths(ghosts), truths(old ghosts))
 
   var lows = 0, misheard = 0
   for at in 0..ghosts.size {
     invariant 0 <= lows <= at and ghosts.size == (old ghosts).size
     invariant every i in 0..at { (ghosts[i].heard == :low) == (i < lows) }
-    invariant channel.hear.calls.size == at and misheard == mishearings()
+    invariant channel.hear.calls.size == at == Turn.is_misheard.calls.size
+    invariant misheard == mishearings()
     invariant is_permutation(truths(ghosts), truths(old ghosts))
 
     spec before = truths(ghosts)
