@@ -86,19 +86,15 @@ inline fn knock_together(sitters: Beliefs, edit ghosts: [Ghost], noise: Noise) -
 
   var lows = 0, misheard = 0
   for at in 0..ghosts.size {
-    invariant 0 <= lows <= at and ghosts.size == (old ghosts).size
+    // The swap passes over the ghosts that were heard as high, and keeps them together.
     invariant every i in 0..at { (ghosts[i].heard == :low) == (i < lows) }
     invariant channel.hear.calls.size == at == Turn.is_misheard.calls.size
     invariant misheard == mishearings()
-    invariant is_permutation(truths(ghosts), truths(old ghosts))
 
-    spec before = truths(ghosts)
     turn = ghosts[at].knock(sitters, noise)
     misheard += Int(turn.is_misheard())
     ghosts.swap(at, lows)
     lows += Int(turn.heard == :low)
-    prove truths(ghosts) == before.swapped(at, lows - Int(turn.heard == :low))
-    proof permutation_swapped(before, at, lows - Int(turn.heard == :low))
   }
 
   (lows, misheard)

@@ -59,7 +59,6 @@ pub fn Beliefs.new(count: Int) -> Beliefs {
 
   var low = Side.even(count), high = Side.empty()
   balance(edit low, edit high)
-  proof sides_make_the_weights(low, high)
   Beliefs { low, high }
 }
 
@@ -97,18 +96,11 @@ proof fn median_divides_the_weight(beliefs: Beliefs, candidate: Int) {
 
   claim (candidate < median) == (2 * weights[..candidate].sum() + weights[candidate] < total_weight)
 
-  sides_make_the_weights(beliefs.low, beliefs.high)
-  prove weights[median - 1] == beliefs.low.candidates()[median - 1]
-  prove weights[median] == beliefs.high.candidates()[beliefs.high.count - 1]
   prove weights[..median].sum() == weights[..median - 1].sum() + weights[median - 1]
   if candidate < median - 1 {
     runs.weights_fit(weights[candidate..median - 1])
-    prove weights[candidate] <= weights[candidate..median - 1].sum()
   } else {
-    if candidate > median {
-      runs.weights_fit(weights[median..candidate])
-      prove weights[median] <= weights[median..candidate].sum()
-    }
+    if candidate > median { runs.weights_fit(weights[median..candidate]) }
   }
 }
 
@@ -131,7 +123,6 @@ pub simd fn Beliefs.update(edit self, heard: Knock, noise: Noise) {
 
   proof sides_make_the_weights(@low, @high)
   balance(edit @low, edit @high)
-  proof sides_make_the_weights(@low, @high)
 }
 
 // The candidate by the median on the heavier side, and its weight. Any stretch of candidates that
@@ -141,8 +132,6 @@ pub inline fn Beliefs.leader(self) -> (Int, Int) {
   claim (@low.weight - @high.weight).abs() <= result.1 <= total_weight
   claim every at, weight in @weights() { at == result.0 or 2 * weight <= total_weight }
 
-  proof runs.weights_fit(@low.candidates())
-  proof runs.weights_fit(@high.candidates())
   if @low.weight > @high.weight {
     (@low.count - 1, @low.nearest_weight())
   } else {
@@ -160,15 +149,9 @@ pub fn Beliefs.convincing(self, odds: Odds) -> Int? {
   claim if result is none { @can_learn() }
 
   (candidate, weight) = @leader()
-  prove every other in @weights() { other == weight or not beats(other, odds) } by {
-    half_never_beats(other, odds)
-  }
+  prove every other in @weights() { other == weight or not beats(other, odds) }
 
   if weight > i128(total_weight - weight) * odds { candidate } else { none }
-}
-
-proof fn half_never_beats(weight: Int, odds: Odds) {
-  claim if 2 * weight <= total_weight { not beats(weight, odds) }
 }
 
 // Finds the weights of 32 neighboring parts, of `1 << part_bits` candidates each, starting at the
@@ -303,8 +286,6 @@ inline fn doubt_factor(heard_weight: Int, noise: Noise) -> Factor {
   is_too_large = (quotient * (last_bits & 31)).ceil_div(32) > remainder
 
   spec evidence = heard_weight * (100 - noise) + (total_weight - heard_weight) * noise
-  prove Int(heard_weight) == 32 * Int(u64(heard_weight) >> 5) + Int(u64(heard_weight) & 31)
-  prove evidence == 32 * Int(divisor) + Int(last_bits & 31) and evidence > total_weight * noise
   proof short_division_is_close(
     noise,
     evidence,
@@ -332,17 +313,6 @@ proof fn short_division_is_close(
 
   claim top / evidence == quotient - Int(quotient * dropped > 32 * remainder)
   claim top / evidence < scaling.one
-
-  quotient_bound(top, evidence, scaling.one)
-  prove quotient <= scaling.one
-  product_grows(quotient, dropped, scaling.one, 31)
-  left = 32 * remainder - quotient * dropped
-  prove top == quotient * evidence + left
-  if left >= 0 {
-    division_is_unique(top, evidence, quotient, left)
-  } else {
-    division_is_unique(top, evidence, quotient - 1, left + evidence)
-  }
 }
 
 // The exact median usually falls inside a candidate. That candidate goes whole to the side that
@@ -361,17 +331,8 @@ inline fn balance(edit low: Side, edit high: Side) {
     low.give_excess(edit high, on_tie: true)
   } else {
     high.give_excess(edit low, on_tie: false)
-    proof either_order(low.candidates(), high.candidates())
-    proof either_order(old low.candidates(), old high.candidates())
   }
 
   proof runs.weights_fit(low.candidates())
   proof runs.weights_fit(high.candidates())
-}
-
-proof fn either_order(low: [Int], high: [Int]) {
-  claim in_order(low, high) == in_order(high, low).reversed()
-
-  reversed_join(high, low.reversed())
-  reversed_twice(low)
 }

@@ -49,10 +49,6 @@ fn run_sittings(
 
   var tally = Tally {}
   while tally.words < count {
-    invariant 0 <= tally.words <= count and tally.letters == tally.words * word_size
-    invariant tally.knocks == channel.hear.calls.size and tally.misheard == sitting.mishearings()
-    invariant tally.wrong_words == wrong_in_batches()
-
     var ghosts = List.filled_by(min(batch_size, count - tally.words), i => {
       var rng = random.stream(seed, first + tally.words + i)
       Ghost { truth: rng.below(board.word_count(word_size)), rng }
@@ -92,11 +88,7 @@ proof fn parts_cover_the_sittings(tallies: [Tally], part_size: Int, sittings: In
   claim tallies.sum(tally => tally.words) == sittings
     and tallies.sum(tally => tally.letters) == sittings * word_size
 
-  prove every end in 0..tallies.size {
-    tallies[..end].sum(tally => tally.words) == end * part_size
-  } by {
-    mul_monotonic(end, tallies.size - 1, part_size)
-  }
+  prove every end in 0..tallies.size { tallies[..end].sum(tally => tally.words) == end * part_size }
 
   sum_scaled(tallies, word_size, tally => tally.words, tally => tally.letters)
 }

@@ -188,7 +188,6 @@ inline fn Pool.rescale(edit self, factor: Factor, is_growing: Bool) -> Int {
 
   spec (light, heavy) = (@light, @heavy)
   proof scaling.parts_can_scale(light.candidates(), heavy.candidates(), factor)
-  proof runs.weights_fit(heavy.candidates())
   proof scaling.scaling_is_close(heavy.candidates(), factor)
   estimate = scale(@heavy_total, factor)
   low = scaling.reweigh_for_low_half(edit @heavy.weights, @heavy.counts, weight => {
@@ -198,7 +197,6 @@ inline fn Pool.rescale(edit self, factor: Factor, is_growing: Bool) -> Int {
   proof scaling.rescaling_is_exact(heavy.weights, @heavy.weights, heavy.counts, factor, is_growing)
   prove -few < scaled(heavy.candidates(), factor).sum() - estimate < few
   @heavy_total = estimate + i32.wrap(low -% estimate)
-  prove @heavy_total == scaled(heavy.candidates(), factor).sum()
 
   light_total = scaling.rescale_runs(edit @light.weights, @light.counts, factor, is_growing)
   proof scaling.scaling_runs(light.weights, @light.weights, light.counts, factor)
@@ -215,11 +213,6 @@ pub proof fn pool_stands_for_runs(
 ) {
   require pool.holds(groups, weights, counts), can_scale(one_by_one(weights, counts), factor)
   claim can_scale(pool.candidates(), factor)
-
-  candidates = one_by_one(weights, counts)
-  permutation_size(candidates, pool.candidates())
-  permutation_sum(candidates, pool.candidates(), weight => weight)
-  permutation_all(pool.candidates(), candidates, weight => weight >= 1)
 }
 
 pub proof fn scaled_pool_holds_scaled_runs(
@@ -235,12 +228,6 @@ pub proof fn scaled_pool_holds_scaled_runs(
   claim after.candidates().sum() == scaled(one_by_one(weights, counts), factor).sum()
 
   scaling.scaling_runs(weights, scaled(weights, factor), counts, factor)
-  permutation_map(
-    one_by_one(weights, counts),
-    before.candidates(),
-    weight => scaled_weight(weight, factor),
-  )
-  permutation_sum(scaled(one_by_one(weights, counts), factor), after.candidates(), weight => weight)
 }
 
 proof fn joining_a_group(weights: [Int], counts: [Int], at: Int, count: Int) {
@@ -264,15 +251,10 @@ proof fn joining_a_group(weights: [Int], counts: [Int], at: Int, count: Int) {
 proof fn adding_to_first(all: [Int], first: [Int], second: [Int], grown: [Int], more: [Int]) {
   require is_permutation(all, first + second), is_permutation(grown, first + more)
   claim is_permutation(all + more, grown + second) and grown.size == first.size + more.size
-
-  permutation_size(grown, first + more)
 }
 
 proof fn adding_to_second(all: [Int], first: [Int], second: [Int], grown: [Int], more: [Int]) {
   require is_permutation(all, first + second), is_permutation(grown, second + more)
   claim is_permutation(all + more, first + grown)
   claim grown.size == second.size + more.size and grown.sum() == second.sum() + more.sum()
-
-  permutation_size(grown, second + more)
-  permutation_sum(grown, second + more, weight => weight)
 }

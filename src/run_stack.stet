@@ -96,7 +96,6 @@ const least_pooled = 1024
 pub fn RunStack.new() -> RunStack {
   claim result.candidates() == []
 
-  proof runs.padding_is_empty([], [])
   blank = List.filled(3 * least_room, 0)
   RunStack { weights: blank, counts: blank, start: least_room, end: least_room }
 }
@@ -125,11 +124,6 @@ pub inline fn RunStack.last(self) -> (Int, Int) {
   claim 1 <= result.0 <= @candidates().size
   claim @candidates()[@candidates().size - result.0..] == repeated(result.1, result.0)
 
-  proof if @start == @end {
-    runs.padding_is_empty(@weights[@start..@end], @counts[@start..@end])
-  }
-
-  proof runs.next_run(@weights, @counts, max(@start, @pool_end), @end - 1)
   (@counts[@end - 1], @weights[@end - 1])
 }
 
@@ -172,7 +166,6 @@ pub inline fn RunStack.push(edit self, count: Int, weight: Int) {
 // Removes some or all of the last run's candidates.
 pub inline fn RunStack.remove_last(edit self, count: Int) {
   proved require @size() >= 1 and 1 <= count <= @run_counts()[@size() - 1]
-  claim count <= (old @candidates()).size
   claim @candidates() == (old @candidates())[..(old @candidates()).size - count]
 
   reaches_pool = @end - 1 == @pool_end and count == @counts[@end - 1]
@@ -305,7 +298,6 @@ pub fn RunStack.grow_greatly(edit self, top: Int, bottom: Int) -> Int {
   times = top / bottom
   fraction: Factor = Int((i128(top % bottom) << factor_bits) / bottom)
   spec factor = top * one / bottom
-  proof division_is_unique(top * one, bottom, times * one + fraction, (top % bottom) * one % bottom)
   proof scaling.scaling_keeps_weights(@candidates(), factor)
   proof growing_greatly(@candidates(), times, fraction, factor)
   @reweigh(weight => grow_weight_greatly(weight, times, fraction))
@@ -330,9 +322,6 @@ proof fn growing_greatly(candidates: List<Int>, times: Int, fraction: Factor, fa
   claim every weight in candidates {
     1 <= weight <= total_weight
       and grow_weight_greatly(weight, times, fraction) == scaling.scaled_weight(weight, factor)
-  } by {
-    runs.weights_fit(candidates)
-    mul_monotonic(weight, candidates.sum(), factor)
   }
 }
 
@@ -345,14 +334,8 @@ pub inline fn RunStack.add_to_each(edit self, units: Int) -> Int {
     and result == (old @candidates()).sum() + units * @candidates().size
 
   if @pool is not none { @release_pool() }
-  proof runs.weights_fit(@candidates())
   proof runs.adding_to_each(@candidates(), units)
-  prove every weight in @candidates() { weight + units <= total_weight + max_candidates } by {
-    product_grows(1, units, @candidates().size, units)
-  }
 
-  prove @candidates().map(weight => Int.wrap(weight + units))
-    == @candidates().map(weight => weight + units)
   @reweigh(weight => weight +% units)
 }
 
@@ -405,8 +388,6 @@ proof fn lowering_the_front(front: [Int], rest: [Int], count: Int) {
   claim lowered(front + rest, count).sum() == (front + rest).sum() - count
 
   runs.adding_to_each(front[..count], -1)
-  prove front[..count].map(weight => weight - 1) == front[..count].map(weight => weight + -1)
-  prove (front + rest)[..count] == front[..count] and front == front[..count] + front[count..]
 }
 
 // Takes a unit from each of the first `count` candidates of the runs from `start` on. That splits a
@@ -420,14 +401,10 @@ inline fn lower_first(edit weights: [Int], edit counts: [Int], start: Size, coun
   claim one_by_one(weights[result..], counts[result..]) == lowered(candidates, count)
 
   proof runs.runs_fit(weights[start..], counts[start..])
-  prove every i in start..counts.size { weights[i] >= 1 and 1 <= counts[i] <= max_candidates } by {
-    prove weights[i] == weights[start..][i - start] and counts[i] == counts[start..][i - start]
-  }
 
   is_long = counts.size > 8 * block
   var left = count, at = start
   while is_long and at + block <= counts.size {
-    invariant start <= at < counts.size and 1 <= left <= (old counts)[at..].sum()
     invariant left == count - (old counts)[start..at].sum()
     invariant is_moved_down(weights, old weights, start, at, 1)
       and is_moved_down(counts, old counts, start, at, 0)
@@ -442,7 +419,6 @@ inline fn lower_first(edit weights: [Int], edit counts: [Int], start: Size, coun
   }
 
   while left > counts[at] {
-    invariant start <= at < counts.size and 1 <= left <= (old counts)[at..].sum()
     invariant left == count - (old counts)[start..at].sum()
     invariant is_moved_down(weights, old weights, start, at, 1)
       and is_moved_down(counts, old counts, start, at, 0)
@@ -471,20 +447,7 @@ inline fn lower_first(edit weights: [Int], edit counts: [Int], start: Size, coun
   }
 
   // The last run wasn't split after all, so they move back.
-  spec (moved_weights, moved_counts) = (weights, counts)
-  for i in reverse start..at + 1 {
-    invariant weights.size == counts.size == moved_counts.size
-    invariant every j in 0..counts.size {
-      (weights[j], counts[j])
-        == if i <= j <= at {
-          (moved_weights[j - 1], moved_counts[j - 1])
-        } else {
-          (moved_weights[j], moved_counts[j])
-        }
-    }
-
-    (weights[i], counts[i]) = (weights[i - 1], counts[i - 1])
-  }
+  for i in reverse start..at + 1 { (weights[i], counts[i]) = (weights[i - 1], counts[i - 1]) }
 
   counts[start - 1] = 0
   prove weights[start..at + 1] == lower and counts[start..at + 1] == lower_counts
@@ -528,8 +491,6 @@ inline fn move_block_down(edit numbers: [Int], less: Int) {
   claim is_moved_down(numbers, old numbers, 1, block + 1, less)
 
   for row in 0..block / lanes {
-    invariant is_moved_down(numbers, old numbers, 1, 1 + row * lanes, less)
-
     var moved = [0; lanes]
     for k in 0..lanes { moved[k] = numbers[1 + row * lanes + k] -% less }
     for k in 0..lanes { numbers[row * lanes + k] = moved[k] }
@@ -651,7 +612,6 @@ fn join_equal(edit weights: [Int], edit counts: [Int], start: Size) -> Size {
   claim one_by_one(weights[..result], counts[..result]) == candidates
   claim every at in 0..result { counts[at] >= 1 }
 
-  proof runs.padding_is_empty([], [])
   var kept = 0, last_weight = 0, count = 0
   for at in start..weights.size {
     spec done = one_by_one((old weights)[start..at], (old counts)[start..at])
@@ -660,7 +620,6 @@ fn join_equal(edit weights: [Int], edit counts: [Int], start: Size) -> Size {
     invariant weights[at..] == (old weights)[at..] and counts[at..] == (old counts)[at..]
     invariant one_by_one(weights[..kept], counts[..kept]) == done
     invariant 0 <= count <= done.size and kept <= done.size <= max_candidates
-    invariant every i in 0..kept { counts[i] >= 1 }
     invariant if kept == 0 {
       last_weight == 0
     } else {

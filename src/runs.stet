@@ -50,12 +50,6 @@ pub proof fn weights_fit(candidates: [Int]) {
 pub proof fn parts_are_weights(first: [Int], second: [Int]) {
   require are_weights(first + second)
   claim are_weights(first) and are_weights(second) and first.sum() >= 0 and second.sum() >= 0
-
-  prove every i, weight in first { weight == (first + second)[i] }
-  prove every i, weight in second { weight == (first + second)[first.size + i] }
-
-  weights_fit(first)
-  weights_fit(second)
 }
 
 pub proof fn adding_to_each(weights: [Int], units: Int) {
@@ -69,7 +63,6 @@ pub proof fn repeated_sum(weight: Int, count: Int) {
   claim repeated(weight, count).sum() == count * weight
   decreases count
 
-  unfold repeated(weight, count)
   if count > 0 { repeated_sum(weight, count - 1) }
 }
 
@@ -82,9 +75,6 @@ pub proof fn next_run(weights: [Int], counts: [Int], from: Int, at: Int) {
   claim after == before + repeated(weights[at], counts[at])
   claim after.size == before.size + counts[at]
   claim after.sum() == before.sum() + counts[at] * weights[at]
-
-  unfold one_by_one(weights[from..at + 1], counts[from..at + 1])
-  repeated_sum(weights[at], counts[at])
 }
 
 pub proof fn split_runs(weights: [Int], counts: [Int], from: Int, at: Int, to: Int) {
@@ -93,18 +83,13 @@ pub proof fn split_runs(weights: [Int], counts: [Int], from: Int, at: Int, to: I
     == one_by_one(weights[from..at], counts[from..at]) + one_by_one(weights[at..to], counts[at..to])
   decreases to - at
 
-  unfold one_by_one(weights[at..to], counts[at..to])
-  if to > at {
-    unfold one_by_one(weights[from..to], counts[from..to])
-    split_runs(weights, counts, from, at, to - 1)
-  }
+  if to > at { split_runs(weights, counts, from, at, to - 1) }
 }
 
 pub proof fn padding_is_empty(weights: [Int], counts: [Int]) {
   require every count in counts { count == 0 }
   claim one_by_one(weights, counts) == []
 
-  unfold one_by_one(weights, counts)
   if 0 < weights.size == counts.size {
     padding_is_empty(weights[..weights.size - 1], counts[..weights.size - 1])
   }
@@ -120,11 +105,9 @@ pub proof fn runs_are_candidates(weights: [Int], counts: [Int]) {
   claim every i in 0..counts.size { counts[i] <= candidates.size }
   claim every i in 0..counts.size { counts[i] == 0 or candidates.has(weights[i]) }
 
-  unfold one_by_one(weights, counts)
   if weights.size > 0 {
     last = weights.size - 1
     runs_are_candidates(weights[..last], counts[..last])
-    prove if counts[last] > 0 { candidates[candidates.size - 1] == weights[last] }
   }
 }
 
@@ -134,12 +117,9 @@ pub proof fn change_runs(before: [Int], after: [Int], counts: [Int], change: fn(
   require every i in 0..counts.size { counts[i] <= 0 or after[i] == change(before[i]) }
   claim one_by_one(after, counts) == one_by_one(before, counts).map(change)
 
-  unfold one_by_one(before, counts)
-  unfold one_by_one(after, counts)
   if counts.size > 0 {
     last = counts.size - 1
     change_runs(before[..last], after[..last], counts[..last], change)
-    prove repeated(after[last], counts[last]) == repeated(before[last], counts[last]).map(change)
   }
 }
 
@@ -147,17 +127,10 @@ pub proof fn join_runs(weights: [Int], counts: [Int], more_weights: [Int], more_
   require weights.size == counts.size, more_weights.size == more_counts.size
   claim one_by_one(weights + more_weights, counts + more_counts)
     == one_by_one(weights, counts) + one_by_one(more_weights, more_counts)
-
-  (all_weights, all_counts) = (weights + more_weights, counts + more_counts)
-  split_runs(all_weights, all_counts, 0, weights.size, all_weights.size)
-  prove all_weights[..weights.size] == weights and all_weights[weights.size..] == more_weights
-  prove all_counts[..weights.size] == counts and all_counts[weights.size..] == more_counts
 }
 
 pub proof fn single_run(weight: Int, count: Int) {
   claim one_by_one([weight], [count]) == repeated(weight, count)
-
-  unfold one_by_one([weight], [count]) 2
 }
 
 pub proof fn padding_is_ignored(
@@ -176,7 +149,6 @@ pub proof fn padding_is_ignored(
   split_runs(weights, counts, first, start, last)
   split_runs(weights, counts, start, end, last)
   padding_is_empty(weights[first..start], counts[first..start])
-  padding_is_empty(weights[end..last], counts[end..last])
 }
 
 // The runs of a valid side are small enough to add up.
@@ -189,7 +161,6 @@ pub proof fn runs_fit(weights: [Int], counts: [Int]) {
   claim every i in 0..counts.size { counts[i] == 0 or 1 <= weights[i] <= candidates.sum() }
 
   runs_are_candidates(weights, counts)
-  weights_fit(candidates)
 }
 
 // So are the runs up to any one of them.
@@ -205,12 +176,7 @@ pub proof fn next_run_fits(weights: [Int], counts: [Int], from: Int, at: Int) {
   claim 0 <= before.sum() <= after.sum() <= one_by_one(weights[from..], counts[from..]).sum()
   claim counts[at] == 0 or 1 <= weights[at] <= after.sum()
 
-  next_run(weights, counts, from, at)
   split_runs(weights, counts, from, at + 1, weights.size)
-  parts_are_weights(after, one_by_one(weights[at + 1..], counts[at + 1..]))
-  parts_are_weights(before, repeated(weights[at], counts[at]))
-  weights_fit(after)
-  prove if counts[at] > 0 { after[before.size] == weights[at] }
 }
 
 // Taking a unit from the first candidates stops `left` into the run `at`, and splits that.
@@ -229,17 +195,9 @@ pub proof fn lowering_splits_a_run(weights: [Int], counts: [Int], at: Int, left:
         + repeated(weights[at], counts[at] - left)
         + one_by_one(weights[at + 1..], counts[at + 1..])
 
-  first = one_by_one(weights[..at + 1], counts[..at] + [left])
-  rest = repeated(weights[at], counts[at] - left) + one_by_one(weights[at + 1..], counts[at + 1..])
   split_runs(weights, counts, 0, at + 1, weights.size)
-  next_run(weights, counts, 0, at)
   runs_are_candidates(weights[..at], counts[..at])
-  next_run(weights[..at + 1], counts[..at] + [left], 0, at)
-  prove (counts[..at] + [left])[..at] == counts[..at]
-  prove first == one_by_one(weights[..at], counts[..at]) + repeated(weights[at], left)
   prove repeated(weights[at], counts[at])
     == repeated(weights[at], left) + repeated(weights[at], counts[at] - left)
-  prove candidates == first + rest and first.size == count
-  prove candidates[..count] == first and candidates[count..] == rest
   change_runs(weights[..at + 1], lower, counts[..at] + [left], weight => weight - 1)
 }

@@ -121,7 +121,6 @@ pub inline fn reweigh(edit weights: [Int], counts: [Int], change: fn(Int) -> Int
 
   // The first weights are usually light, and with no high half they take half the multiplying.
   while at + block <= weights.size and are_light(weights[at..at + block]) {
-    invariant at % block == 0 and is_changed_up_to(at, weights, old weights, change)
     invariant (sum_of(sums) - total_up_to(at, weights, counts)) % (1 << 64) == 0
 
     for row in 0..block / lanes {
@@ -269,8 +268,6 @@ proof fn next_row(weights: [Int], counts: [Int], at: Int) {
   claim every end in at..at + lanes {
     total_up_to(end + 1, weights, counts)
       == total_up_to(end, weights, counts) + counts[end] * weights[end]
-  } by {
-    runs.next_run(weights, counts, 0, end)
   }
 }
 
@@ -293,12 +290,6 @@ pub proof fn rescaling_is_exact(
   claim one_by_one(after, counts) == scaled(one_by_one(before, counts), factor)
 
   runs.runs_fit(before, counts)
-  total = one_by_one(before, counts).sum()
-  prove every i in 0..counts.size {
-    if counts[i] > 0 { before[i] * factor <= total * factor }
-  } by {
-    mul_monotonic(before[i], total, factor)
-  }
 
   scaling_runs(before, after, counts, factor)
 }
@@ -330,8 +321,6 @@ pub proof fn scaling_is_close(weights: [Int], factor: Int) {
     (earlier, last) = (weights[..weights.size - 1], weights[weights.size - 1])
     scaling_is_close(earlier, factor)
     prove scaled(weights, factor) == scaled(earlier, factor) + [scaled_weight(last, factor)]
-    prove weights.sum() * factor == earlier.sum() * factor + last * factor
-    prove if factor < one { 0 <= last * factor < last * one } else { last * factor >= one }
   }
 }
 
@@ -340,7 +329,6 @@ pub proof fn scaling_keeps_weights(candidates: [Int], factor: Int) {
   claim are_weights(scaled(candidates, factor)) and scaled(candidates, factor).sum() >= 0
 
   scaling_is_close(candidates, factor)
-  runs.weights_fit(scaled(candidates, factor))
 }
 
 pub proof fn parts_can_scale(first: [Int], second: [Int], factor: Int) {
@@ -353,10 +341,5 @@ pub proof fn parts_can_scale(first: [Int], second: [Int], factor: Int) {
     and second_total >= 0
     and first_total + second_total <= total_weight + max_candidates
 
-  runs.parts_are_weights(first, second)
-  mul_monotonic(first.sum(), (first + second).sum(), factor)
-  mul_monotonic(second.sum(), (first + second).sum(), factor)
   scaling_keeps_weights(first + second, factor)
-  scaling_keeps_weights(first, factor)
-  scaling_keeps_weights(second, factor)
 }

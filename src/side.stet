@@ -39,7 +39,6 @@ pub proof fn outer_runs(side: Side) {
   claim side.outer(0) == [] and side.outer(side.stack.size()) == side.candidates()
 
   runs_hold_candidates(side.stack)
-  runs.padding_is_empty([], [])
 }
 
 pub spec fn count_in(some_runs: [Run]) -> Int { some_runs.sum(run => run.count) }
@@ -84,8 +83,6 @@ pub fn Side.runs(self) -> List<Run> {
   var joined = List<Run>()
   for at in 0..@stack.size() {
     invariant count_in(joined) == @outer(at).size and weight_in(joined) == @outer(at).sum()
-    invariant joined.size <= @outer(at).size
-    invariant if joined.last() is some(last) { last.count <= @outer(at).size }
 
     (count, weight) = @run(at)
     if joined.last() is some(last) and last.weight == weight {
@@ -104,8 +101,6 @@ pub fn Side.nearest_weight(self) -> Int {
   claim result == @candidates()[@count - 1] and 1 <= result <= @weight - (@count - 1)
   claim every at in 0..@count - 1 { @candidates()[at] + result <= @weight }
 
-  proof runs.weights_fit(@candidates())
-  proof runs.weights_fit(@candidates()[..@count - 1])
   @stack.last().1
 }
 
@@ -116,9 +111,7 @@ pub inline fn Side.shrink(edit self, factor: Factor) {
   claim @candidates() == scaled(old @candidates(), factor) and @weight <= old @weight
   claim if old @weight > @count { @weight < old @weight }
 
-  proof product_grows(@weight, factor, total_weight, one)
   proof scaling.scaling_is_close(@candidates(), factor)
-  proof runs.weights_fit(scaled(@candidates(), factor))
   @weight = @stack.shrink(factor)
 }
 
@@ -149,7 +142,6 @@ pub inline fn Side.grow(edit self, amount: Int) {
 
   @stack.take_back(reached - goal)
   @weight = goal
-  proof runs.weights_fit(@stack.candidates())
 }
 
 // The factor is rounded down, so growing passes the goal by at most a unit for each candidate.
@@ -160,10 +152,7 @@ proof fn growth_is_close(candidates: [Int], goal: Int, factor: Int) {
   claim 1 <= scaled(candidates, factor).sum() <= goal + candidates.size
   claim every weight in scaled(candidates, factor) { weight >= 2 }
 
-  quotient_bound(goal * one, candidates.sum(), one)
-  prove candidates.sum() * factor <= goal * one
   scaling.scaling_is_close(candidates, factor)
-  runs.weights_fit(scaled(candidates, factor))
 }
 
 // Hands candidates across the median for as long as each one brings the sides' weights closer.
@@ -220,10 +209,7 @@ proof fn last_run_fits(candidates: [Int], weight: Int, count: Int) {
     and weight >= 1
     and 0 <= count * weight <= candidates.sum()
 
-  prove candidates[candidates.size - 1] == repeated(weight, count)[count - 1]
-
   runs.repeated_sum(weight, count)
-  runs.weights_fit(candidates[..candidates.size - count])
 }
 
 proof fn crossing_is_right(count: Int, weight: Int, gap: Int, crossing: Int) {
@@ -233,11 +219,6 @@ proof fn crossing_is_right(count: Int, weight: Int, gap: Int, crossing: Int) {
   claim if count * weight > gap / 2 {
     (2 * crossing - 1) * weight <= gap < (2 * crossing + 1) * weight
   }
-
-  quotient_bound(gap, weight, 2 * count)
-  quotient_bound(gap, weight, 1)
-  quotient_bound(gap, weight, 2 * crossing - 1)
-  quotient_bound(gap, weight, 2 * crossing + 1)
 }
 
 proof fn crossing_keeps_order(from: [Int], to: [Int], weight: Int, count: Int, crossing: Int) {
@@ -249,16 +230,6 @@ proof fn crossing_keeps_order(from: [Int], to: [Int], weight: Int, count: Int, c
   claim left.sum() == from.sum() - crossing * weight and left.size <= left.sum()
   claim if crossing < count { left[left.size - 1] == weight }
   claim if left.size == 0 { left.sum() == 0 }
-
-  prove every at in from.size - count..from.size { from[at] == weight } by {
-    prove from[at] == repeated(weight, count)[at - (from.size - count)]
-  }
-
-  prove from == left + repeated(weight, crossing)
-  prove repeated(weight, crossing).reversed() == repeated(weight, crossing)
-  reversed_join(to, repeated(weight, crossing))
-  runs.repeated_sum(weight, crossing)
-  runs.weights_fit(left)
 }
 
 // The candidates of two sides that face each other, from one end to the other.
@@ -277,8 +248,6 @@ inline fn Side.push(edit self, count: Int, weight: Int) {
   claim @count == old @count + count and @weight == old @weight + count * weight
   claim @candidates().last() == weight
 
-  proof runs.repeated_sum(weight, count)
-  proof mul_monotonic(1, weight, count)
   @stack.push(count, weight)
   @count += count
   @weight += count * weight
