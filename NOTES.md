@@ -1,6 +1,9 @@
 # Notes
 
 ## Open questions about the spec
+- **Are the proofs of rules 1 and 2 worth some speed at almost pure noise?** It's taken that they
+  are. A pool holds integers, since the prover can't show that scaling floats is exact. Floats would
+  save about a fifth of the time of `compare` at 49%, and little or none at 45% or less.
 - **Does "a million knocks take seconds" cover `watch` at a table that's almost pure noise?** It's
   taken not to. At 49% an 8-letter word takes over 100,000 knocks, and each line's `bits` visits tens
   of thousands of runs. That's allowed, but it takes minutes. `compare` takes seconds at any noise.

@@ -43,14 +43,14 @@ Each row sends 1,000 random words, and longer words come closer to capacity. Wit
 sitters seem to beat it, until you read the last column.
 
 ## Speed
-These are on four cores with AVX-512. With only AVX2 they take up to 60% longer.
+These are on four cores with AVX-512, and vary by 30% or more from day to day. AVX2 alone is slower.
 
 | Run | Knocks | Time | Memory |
 |-|-|-|-|
 | `compare --sittings 50000` | 61 million | 2.7 s | 3 MB |
 | `compare`, 8 letters, 650 sittings at 40% | 1 million | 0.11 s | 2 MB |
 | `compare`, 8 letters, 160 sittings at 45% | 1 million | 0.2 s | 3 MB |
-| `compare`, 8 letters, 7 sittings at 49% | 1 million | 2.3 s | 12 MB |
+| `compare`, 8 letters, 7 sittings at 49% | 1 million | 3.5 s | 15 MB |
 | `watch`, 105,600 letters, 8 a word at 10%, to a file | 1 million | 0.2 s | 7 MB |
 
 The runs are reweighed eight at a time (src/run_stack.stet), and a long side keeps each different
@@ -69,31 +69,54 @@ weight only once (src/pool.stet). Sittings that have heard the same knocks share
   to 1. That's 1,000 by default, and at most a million.
 
 ## What's proved
-Of the program:
-- The totals that it keeps for the two sides always add up to exactly 2^62, and the counts that it
-  keeps always add up to the number of candidates. That they match the runs is only tested.
-- The ghost knocks whichever side the beliefs give for the true word, and the sitters update by the
-  knock that they heard. A word's tally has every such knock, and counts the word as wrong exactly
-  when it isn't the ghost's. That covers all of `watch`. In `compare`, it covers a sitting only from
-  where it stops sharing its beliefs with others, which some never do.
+All of this is of the code that the program runs, vectors and pools included, for up to 2^40
+candidates. The claims speak of each candidate's own weight (src/runs.stet).
 
-Of the plain version of the beliefs in src/plain, which the program doesn't run:
-- The beliefs always add up to exactly 2^62, no candidate is dropped, and no weight is below 1.
-- Moving the median by one candidate would never make the split more even.
+The beliefs, in src/beliefs.stet:
+- The weights always add up to exactly 2^62, no candidate is dropped, and no weight is below 1.
+- A candidate is on the low side exactly when its middle comes before half of the weight. Moving the
+  median by one candidate would never make the split more even, and moving it changes no weight.
+- The side that was heard never loses weight, and gains some unless the other has none to lose. The
+  other has some for as long as the sitters aren't convinced. How much each candidate gains or loses
+  in a whole update is only tested.
 - An accepted word beats the odds, and a word that beats them is never overlooked when the sitters
-  check. Until then both sides have weight to lose, and reweighting moves some to the side that it
-  favors.
-- Updating the beliefs can't overflow or panic.
+  check.
+- Making, updating and checking the beliefs can't overflow or panic. That they finish is only tested.
+
+A sitting, in src/sitting.stet, and in src/batch.stet while it shares its beliefs with others:
+- The ghost knocks whichever side the beliefs give for the true word. A knock is misheard exactly
+  when a draw from 0 to 99 is below the noise.
+- The sitters update by the knock that they heard, with that same noise. They check after every
+  knock, and go on only if they aren't convinced. Sittings share an update only if they all heard
+  its knock. That each is handed its own copy of the beliefs when they part is only tested.
+- The tally has every word, letter, knock and mishearing. It counts a word as wrong exactly when the
+  accepted word isn't the ghost's.
+
+The totals:
+- A row of `compare` has as many words and letters as were asked for. Its tally is the sum of its
+  parts', and each part's is the sum of its batches'. That each sitting gets its own random word is
+  only tested.
+- The tally that `watch` sums up is the sum of its words' tallies. When it draws on all cores, that's
+  proved of each passage, and joining the passages is only tested.
+
+The proofs stop at those tallies, so nothing that's printed is proved. The plain version of the
+beliefs in src/plain, which only tests use, has its own proofs of the main rules.
 
 ## What's only tested
-- The program's beliefs keep the plain version's rules, and agree with it weight for weight, for up
-  to 2^40 candidates. That they can't overflow or panic is only tested too.
 - Every update agrees, weight for weight, with a slow version that weighs each candidate separately
-  (src/slow.tests), for up to 1,024 candidates. So do the side that a candidate is on and the knock
-  at which a sitting stops. Updates are also checked against Bayes' rule in floating point.
+  (src/plain/slow.stet). So do the median and the knock at which a sitting stops. That's tried on
+  random knocks among a few candidates, on whole sittings for the default word's million, and on
+  8,000 knocks at 49% among 32,768, where the sides are pooled (test/every_update.stet). Updates are
+  also checked against Bayes' rule in floating point.
+- Every update agrees with the plain version, for up to 2^40 candidates. That includes each knock of
+  a whole sitting at 49% with 4 letters, and of one at 47% with 8.
+- The built program, on one core and on four, prints the rows, the knocks' lines and the totals that
+  the plain version works out afresh (test/same_as_plain.stet). test/same_answers.sh also pins some
+  whole outputs by their checksums, which a deliberate change to the output has to replace.
 - A truth at the least weight recovers, and the longest odds are reached, among 2^40 candidates.
 - Sittings that share their beliefs have the same tally as they would one by one, and a transcript
   that's drawn on all cores is the same as one that's drawn a line at a time.
-- The rate of mishearing, the capacity, spelling, the sums of tallies, all that's printed, and speed.
+- That the draws are even, the capacity, spelling, the bars and `bits`, all that's printed, and speed.
 
-Options' ranges and a message's letters are checked at run time.
+Options' ranges and a message's letters are checked at run time. So are overflows and indexes outside
+the beliefs, as in the tallies and the drawing.
