@@ -76,9 +76,10 @@ The beliefs, in src/beliefs.stet:
 - The weights always add up to exactly 2^62, no candidate is dropped, and no weight is below 1.
 - A candidate is on the low side exactly when its middle comes before half of the weight. Moving the
   median by one candidate would never make the split more even, and moving it changes no weight.
+- Every update gives each candidate just the weight that the rule for rounding above gives it, when
+  that's worked out a candidate at a time.
 - The side that was heard never loses weight, and gains some unless the other has none to lose. The
-  other has some for as long as the sitters aren't convinced. How much each candidate gains or loses
-  in a whole update is only tested.
+  other has some for as long as the sitters aren't convinced.
 - An accepted word beats the odds, and a word that beats them is never overlooked when the sitters
   check.
 - Making, updating and checking the beliefs can't overflow or panic. That they finish is only tested.
@@ -103,7 +104,7 @@ The proofs stop at those tallies, so nothing that's printed is proved. The plain
 beliefs in src/plain, which only tests use, has its own proofs of the main rules.
 
 ## What's only tested
-- Every update agrees, weight for weight, with a slow version that weighs each candidate separately
+- Every update agrees, weight for weight, with a slow version that shares nothing with the claims
   (src/plain/slow.stet). So do the median and the knock at which a sitting stops. That's tried on
   random knocks among a few candidates, on whole sittings for the default word's million, and on
   8,000 knocks at 49% among 32,768, where the sides are pooled (test/every_update.stet). Updates are

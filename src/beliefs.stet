@@ -35,6 +35,37 @@ pub spec fn weight_on(side_heard: Knock, weights: [Int], median: Int) -> Int {
   if side_heard == :low { weights[..median].sum() } else { weights[median..].sum() }
 }
 
+// The candidates on one side of a median, from the furthest to the nearest.
+spec fn facing(knock: Knock, weights: [Int], median: Int) -> [Int] {
+  if not 0 <= median <= weights.size { return [] }
+  if knock == :low { weights[..median] } else { weights[median..].reversed() }
+}
+
+spec fn is_updated(before: [Int], after: [Int], median: Int, heard: Knock, noise: Noise) -> Bool {
+  other: Knock = if heard == :low { :high } else { :low }
+  is_reweighted(
+    facing(heard, before, median),
+    facing(other, before, median),
+    facing(heard, after, median),
+    facing(other, after, median),
+    noise,
+  )
+}
+
+// The other side shrinks by Bayes' rule, and the one that was heard grows to make up the total.
+spec fn is_reweighted(
+  heard: [Int],
+  other: [Int],
+  new_heard: [Int],
+  new_other: [Int],
+  noise: Noise,
+) -> Bool {
+  evidence = heard.sum() * (100 - noise) + (total_weight - heard.sum()) * noise
+  evidence >= 1
+    and new_other == scaling.scaled(other, total_weight * noise * scaling.one / evidence)
+    and side.is_grown(heard, new_heard, total_weight - new_other.sum())
+}
+
 // Neither side has sunk to where it has nothing left to lose.
 pub spec fn Beliefs.can_learn(self) -> Bool {
   @low.weight > @low.count and @high.weight > @high.count
@@ -45,6 +76,8 @@ proof fn sides_make_the_weights(low: Side, high: Side) {
   claim weights.size == low.count + high.count and every weight in weights { weight >= 1 }
   claim weights[..low.count].sum() == low.weight and weights[low.count..].sum() == high.weight
   claim weights.sum() == low.weight + high.weight
+  claim facing(:low, weights, low.count) == low.candidates()
+    and facing(:high, weights, low.count) == high.candidates()
 
   prove weights[..low.count] == low.candidates()
     and weights[low.count..] == high.candidates().reversed()
@@ -108,6 +141,9 @@ proof fn median_divides_the_weight(beliefs: Beliefs, candidate: Int) {
 pub simd fn Beliefs.update(edit self, heard: Knock, noise: Noise) {
   spec median = old @median()
   claim @count() == old @count()
+
+  // It's just what weighing each candidate separately would give.
+  claim is_updated(old @weights(), @weights(), median, heard, noise)
 
   // The side that was heard is the one that gains, as it must until the sitters are convinced.
   claim weight_on(heard, @weights(), median) >= weight_on(heard, old @weights(), median)
@@ -258,6 +294,13 @@ inline fn reweight(edit heard: Side, edit other: Side, noise: Noise) {
   proved require heard.count >= 1, heard.weight + other.weight == total_weight
   claim heard.count == old heard.count and other.count == old other.count
   claim heard.weight + other.weight == old heard.weight + old other.weight
+  claim is_reweighted(
+    old heard.candidates(),
+    old other.candidates(),
+    heard.candidates(),
+    other.candidates(),
+    noise,
+  )
   claim heard.weight >= old heard.weight
   claim if old other.weight > other.count { heard.weight > old heard.weight }
 

@@ -124,6 +124,7 @@ pub inline fn Side.shrink(edit self, factor: Factor) {
 pub inline fn Side.grow(edit self, amount: Int) {
   require @count >= 1, 0 <= amount <= total_weight - @weight
   claim @count == old @count and @weight == old @weight + amount
+  claim is_grown(old @candidates(), @candidates(), @weight)
 
   goal = @weight + amount
   spec exact_factor = goal * one / @weight
@@ -142,6 +143,53 @@ pub inline fn Side.grow(edit self, amount: Int) {
 
   @stack.take_back(reached - goal)
   @weight = goal
+  proof taking_back_deals_evenly(
+    old @candidates(),
+    @stack.candidates(),
+    goal,
+    exact_factor,
+    reached,
+  )
+}
+
+// Each weight is scaled toward `goal` and rounded down. What's left is dealt out evenly, and the
+// odd units go to the last candidates.
+pub spec fn is_grown(before: [Int], after: [Int], goal: Int) -> Bool {
+  opaque
+  if before.size == 0 or after.size != before.size or before.sum() < 1 { return false }
+  factor = goal * one / before.sum()
+  left = goal - before.sum(weight => weight * factor / one)
+  every at, weight in before {
+    after[at]
+      == weight * factor / one + left / before.size + Int(at >= before.size - left % before.size)
+  }
+}
+
+proof fn taking_back_deals_evenly(
+  before: [Int],
+  after: [Int],
+  goal: Int,
+  factor: Int,
+  reached: Int,
+) {
+  spec (count, total) = (before.size, scaled(before, factor).sum())
+  spec part = if total <= goal { (goal - total) / count + 1 } else { 0 }
+
+  require count >= 1, before.sum() >= 1, factor == goal * one / before.sum(), factor >= one
+  require reached == total + part * count, goal < reached <= goal + count, after.size == count
+  require every at, weight in before {
+    after[at] == weight * factor / one + 1 + part - Int(at < reached - goal)
+  }
+
+  claim is_grown(before, after, goal)
+
+  left = goal - before.sum(weight => weight * factor / one)
+  prove scaled(before, factor)
+    == before.map(weight => weight * factor / one).map(weight => weight + 1)
+  runs.adding_to_each(before.map(weight => weight * factor / one), 1)
+  prove left == goal - total + count
+  division_is_unique(left, count, part, count - (reached - goal))
+  unfold is_grown(before, after, goal)
 }
 
 // The factor is rounded down, so growing passes the goal by at most a unit for each candidate.
