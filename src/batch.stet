@@ -89,7 +89,6 @@ inline fn knock_together(sitters: Beliefs, edit ghosts: [Ghost], noise: Noise) -
     // The swap passes over the ghosts that were heard as high, and keeps them together.
     invariant every i in 0..at { (ghosts[i].heard == :low) == (i < lows) }
     invariant channel.hear.calls.size == at == Turn.is_misheard.calls.size
-    invariant misheard == mishearings()
 
     turn = ghosts[at].knock(sitters, noise)
     misheard += Int(turn.is_misheard())

@@ -130,11 +130,6 @@ proof fn median_divides_the_weight(beliefs: Beliefs, candidate: Int) {
   claim (candidate < median) == (2 * weights[..candidate].sum() + weights[candidate] < total_weight)
 
   prove weights[..median].sum() == weights[..median - 1].sum() + weights[median - 1]
-  if candidate < median - 1 {
-    runs.weights_fit(weights[candidate..median - 1])
-  } else {
-    if candidate > median { runs.weights_fit(weights[median..candidate]) }
-  }
 }
 
 // Reweights the two sides by Bayes' rule, and finds the new median.

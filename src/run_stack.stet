@@ -409,7 +409,6 @@ inline fn lower_first(edit weights: [Int], edit counts: [Int], start: Size, coun
     invariant is_moved_down(weights, old weights, start, at, 1)
       and is_moved_down(counts, old counts, start, at, 0)
 
-    prove counts[at..at + block] == (old counts)[at..at + block]
     sum = sum_of_block(counts[at..at + block])
     if left <= sum { break }
     left -= sum
@@ -442,7 +441,6 @@ inline fn lower_first(edit weights: [Int], edit counts: [Int], start: Size, coun
   prove weights[at + 1..] == (old weights)[at + 1..] and counts[at + 1..] == (old counts)[at + 1..]
   if counts[at] > 0 {
     proof runs.split_runs(weights, counts, start - 1, at + 1, counts.size)
-    proof runs.next_run(weights, counts, start - 1, at)
     return start - 1
   }
 

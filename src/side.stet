@@ -184,12 +184,7 @@ proof fn taking_back_deals_evenly(
   claim is_grown(before, after, goal)
 
   left = goal - before.sum(weight => weight * factor / one)
-  prove scaled(before, factor)
-    == before.map(weight => weight * factor / one).map(weight => weight + 1)
-  runs.adding_to_each(before.map(weight => weight * factor / one), 1)
-  prove left == goal - total + count
   division_is_unique(left, count, part, count - (reached - goal))
-  unfold is_grown(before, after, goal)
 }
 
 // The factor is rounded down, so growing passes the goal by at most a unit for each candidate.
@@ -256,8 +251,6 @@ proof fn last_run_fits(candidates: [Int], weight: Int, count: Int) {
   claim weight == candidates[candidates.size - 1]
     and weight >= 1
     and 0 <= count * weight <= candidates.sum()
-
-  runs.repeated_sum(weight, count)
 }
 
 proof fn crossing_is_right(count: Int, weight: Int, gap: Int, crossing: Int) {
