@@ -254,6 +254,9 @@ pub fn Beliefs.entropy(self) -> F64 { entropy_in(@low.runs()) + entropy_in(@high
 
 // The entropy to within `entropy_error`, which is many times quicker unless a side is very long.
 pub simd fn Beliefs.rough_entropy(self) -> F64 {
+  // It's worked out for every knock that's watched, so it mustn't copy the runs.
+  claim never allocates
+
   low = @low.stack.sum(rough_term) else return @entropy()
   high = @high.stack.sum(rough_term) else return @entropy()
   (low + high) / F64(total_weight)

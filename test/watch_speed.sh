@@ -3,7 +3,7 @@
 # one core, so that it doesn't depend on how fast or how busy the machine is.
 set -eo pipefail
 export STET_CORES=1 LC_ALL=C
-TIMEFORMAT=%U
+TIMEFORMAT='%U %S'
 most_times_slower=20
 
 check() {
@@ -14,11 +14,23 @@ check() {
 
   { time "$PROGRAM" compare --sittings "$words" $options > /dev/null; } 2> comparing
   { time "$PROGRAM" watch "$message" $options > /dev/null; } 2> watching
-  times=$(paste watching comparing | awk '{ print int($1 / $2) }')
+  times=$(paste watching comparing | awk '{ print int(($1 + $2) / ($3 + $4)) }')
   if [ "$times" -gt $most_times_slower ]; then
     echo "at $noise% with $size letters, watch takes $times times as long as compare" >&2
     exit 1
   fi
 }
 
+# These go from a few runs on a side to tens of thousands. Each has enough words to be timed.
+check 0 8 15000
+check 10 4 20000
+check 30 1 30000
+check 30 8 3000
+check 40 4 1000
+check 43 8 150
+check 45 8 50
+check 47 4 30
 check 47 8 7
+check 49 1 50
+check 49 4 2
+check 49 8 1
