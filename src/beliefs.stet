@@ -252,14 +252,12 @@ inline fn Changes.add(edit self, position: Int, change: Int) {
 // How many bits the sitters have still to learn.
 pub fn Beliefs.entropy(self) -> F64 { entropy_in(@low.runs()) + entropy_in(@high.runs()) }
 
-// The entropy to within `entropy_error`, which is many times quicker unless a side is very long.
+// The entropy to within `entropy_error`, which is many times quicker.
 pub simd fn Beliefs.rough_entropy(self) -> F64 {
   // It's worked out for every knock that's watched, so it mustn't copy the runs.
   claim never allocates
 
-  low = @low.stack.sum(rough_term) else return @entropy()
-  high = @high.stack.sum(rough_term) else return @entropy()
-  (low + high) / F64(total_weight)
+  (@low.stack.sum(rough_term) + @high.stack.sum(rough_term)) / F64(total_weight)
 }
 
 pub const entropy_error = 0.000_02

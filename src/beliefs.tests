@@ -125,7 +125,10 @@ test "a long sitting near pure noise agrees with the plain version" {
     heard = channel.hear(model.side_of(600_000_000_000), noise, edit rng)
     beliefs.update(heard, noise)
     model.update(heard, noise)
-    if knock % 250 == 0 { expect_same_weights(beliefs, model) }
+    if knock % 250 == 0 {
+      expect_same_weights(beliefs, model)
+      expect (beliefs.rough_entropy() - model.entropy()).abs() < entropy_error
+    }
   }
 }
 

@@ -162,6 +162,12 @@ pub inline fn Pool.weight_of(self, group: Group) -> Int {
   if group < 0 { @heavy.weights[~group] } else { @light.weights[group] }
 }
 
+// Adds up `term` of each group's count and weight, and of the padding's.
+pub inline fn Pool.sum(self, term: fn(F64, F64) -> F64) -> F64 {
+  scaling.sum_runs(@light.weights, @light.counts, term)
+    + scaling.sum_runs(@heavy.weights, @heavy.counts, term)
+}
+
 // Scales each weight by a factor below 1, but never to 0, and returns their new total.
 pub simd fn Pool.shrink(edit self, factor: Factor) -> Int {
   require factor < one

@@ -127,23 +127,23 @@ pub inline fn RunStack.last(self) -> (Int, Int) {
   (@counts[@end - 1], @weights[@end - 1])
 }
 
-// Adds up `term` of each run's count and weight, in no set order, or returns none if some are
-// pooled. `term` also gets the padding, so it has to give 0 for a count of 0 and any weight.
-pub inline fn RunStack.sum(self, term: fn(F64, F64) -> F64) -> F64? {
-  if @pool is not none { return none }
-
-  last = (@end + lanes - 1) & -lanes
-  (weights, counts) = (@weights[..last], @counts[..last])
-  var sums = [0.0; lanes], at: Size = @start & -lanes
-  while at + lanes <= last {
-    var weight = [0; lanes], count = [0; lanes]
-    for k in 0..lanes { weight[k] = weights[at + k] }
-    for k in 0..lanes { count[k] = counts[at + k] }
-    for k in 0..lanes { sums[k] += term(F64(count[k]), F64(weight[k])) }
-    at += lanes
+// Adds up `term` of each run's count and weight, in no set order. Runs of equal weight may be taken
+// as one, and `term` also gets the padding, so it has to be in proportion to the count.
+pub inline fn RunStack.sum(self, term: fn(F64, F64) -> F64) -> F64 {
+  var start = @start, total = 0.0
+  if @pool is some(pool) {
+    total = pool.sum(term) + @sum_loose(@start, @pool_start, term)
+    start = @pool_end
   }
 
-  ((sums[0] + sums[1]) + (sums[2] + sums[3])) + ((sums[4] + sums[5]) + (sums[6] + sums[7]))
+  total + @sum_loose(start, @end, term)
+}
+
+inline fn RunStack.sum_loose(self, start: Size, end: Size, term: fn(F64, F64) -> F64) -> F64 {
+  proved require start <= end <= @counts.size
+
+  (first, last) = whole_vectors(start, end)
+  scaling.sum_runs(@weights[first..last], @counts[first..last], term)
 }
 
 pub inline fn RunStack.push(edit self, count: Int, weight: Int) {

@@ -70,6 +70,7 @@ test "a pool makes no difference, whatever reaches into it" {
     }
 
     expect stack.each_weight() == model
+    expect stack.sum((runs_count, weight) => runs_count * weight) == F64(model.sum())
   }
 }
 

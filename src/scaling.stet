@@ -175,6 +175,22 @@ pub inline fn reweigh_for_low_half(
   add_up(sums)
 }
 
+// Adds up `term` of each count and weight, including the padding's.
+pub inline fn sum_runs(weights: [Int], counts: [Int], term: fn(F64, F64) -> F64) -> F64 {
+  require weights.size == counts.size, weights.size % lanes == 0
+
+  var sums = [0.0; lanes], at: Size = 0
+  while at + lanes <= weights.size {
+    var weight = [0; lanes], count = [0; lanes]
+    for k in 0..lanes { weight[k] = weights[at + k] }
+    for k in 0..lanes { count[k] = counts[at + k] }
+    for k in 0..lanes { sums[k] += term(F64(count[k]), F64(weight[k])) }
+    at += lanes
+  }
+
+  ((sums[0] + sums[1]) + (sums[2] + sums[3])) + ((sums[4] + sums[5]) + (sums[6] + sums[7]))
+}
+
 inline fn add_up(sums: [Int; lanes]) -> Int {
   claim (result - sum_of(sums)) % (1 << 64) == 0
 
