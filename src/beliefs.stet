@@ -188,65 +188,70 @@ pub fn Beliefs.convincing(self, odds: Odds) -> Int? {
 // Finds the weights of 32 neighboring parts, of `1 << part_bits` candidates each, starting at the
 // candidate `first`, and returns their sum. They have to reach the median, so that only the runs
 // near it are visited.
-//
-// A change in weight from one run to the next is added to the rest of its part, and to all the
-// parts after it. The changes cancel, so those sums are meant to wrap, and each total comes out
-// exact.
 pub fn Beliefs.weigh_parts(self, first: Int, part_bits: PartBits, edit totals: [Int]) -> Int {
   require totals.size == parts
   require 0 <= first <= @median() <= first + (parts << part_bits) <= @count()
 
-  proof side.outer_runs(@low)
-  proof side.outer_runs(@high)
-  end = parts << part_bits
-  median = @low.count - first
-
-  var changes = Changes { part_bits }, position = median, at = @low.stack.size(), before = 0
-  while position > 0 {
-    invariant 0 <= at <= @low.stack.size() and position == @low.outer(at).size - first
-    invariant position <= end and changes.part_bits == part_bits
-
-    at -= 1
-    (count, weight) = @low.run(at)
-    changes.add(position, before -% weight)
-    (position, before) = (position - count, weight)
+  spec span = 1 << part_bits
+  claim result == @weights()[first..first + parts * span].sum()
+  claim every k in 0..parts {
+    totals[k] == @weights()[first + k * span..first + (k + 1) * span].sum()
   }
 
-  changes.add(0, before)
-  (position, at, before) = (median, @high.stack.size(), 0)
-  while position < end {
-    invariant 0 <= at <= @high.stack.size() and position == @count() - @high.outer(at).size - first
-    invariant position >= 0 and changes.part_bits == part_bits
-
-    at -= 1
-    (count, weight) = @high.run(at)
-    changes.add(position, weight -% before)
-    (position, before) = (position + count, weight)
-  }
-
-  var sum = 0, level = 0
-  for k in 0..parts {
-    totals[k] = changes.within[k] +% (level <<% part_bits)
-    level = level +% changes.after[k]
-    sum = sum +% totals[k]
-  }
-
-  sum
+  below = @weights_below(first, 1 << part_bits)
+  for k in 0..parts { totals[k] = below[k + 1] - below[k] }
+  below[parts] - below[0]
 }
 
 pub const parts = 32
 pub type PartBits = Int where 0 <= it <= 35
 
-type Changes {
-  part_bits: PartBits,
-  within: [Int; parts + 1] = [0; parts + 1],
-  after: [Int; parts + 1] = [0; parts + 1],
+// The weight of all the candidates before each part, and before the end of the last.
+inline fn Beliefs.weights_below(self, first: Int, span: Int) -> [Int; parts + 1] {
+  proved require span >= 1, 0 <= first <= @median() <= first + parts * span <= @count()
+  claim every k in 0..=parts { is_weight_below(result[k], @weights(), first + k * span) }
+
+  lows = (@low.count - first) / span + 1
+  var below = [0; parts + 1], walk = @low.walk()
+  for k in reverse 0..lows {
+    invariant @low.has_walk(walk) and first + (k - 1) * span <= walk.count
+    invariant every i in k..lows { is_weight_below(below[i], @weights(), first + i * span) }
+
+    proof sides_give_weight_below(self, first + k * span)
+    below[k] = @low.outer_weight(first + k * span, edit walk)
+  }
+
+  walk = @high.walk()
+  for k in lows..parts + 1 {
+    invariant @high.has_walk(walk) and @count() - (first + k * span) <= walk.count
+    invariant every i in 0..k { is_weight_below(below[i], @weights(), first + i * span) }
+
+    proof sides_give_weight_below(self, first + k * span)
+    below[k] = total_weight - @high.outer_weight(@count() - (first + k * span), edit walk)
+  }
+
+  below
 }
 
-inline fn Changes.add(edit self, position: Int, change: Int) {
-  part = position >> @part_bits
-  @within[part] = @within[part] +% change *% (((part + 1) << @part_bits) - position)
-  @after[part] = @after[part] +% change
+spec fn is_weight_below(weight: Int, weights: [Int], end: Int) -> Bool {
+  0 <= end <= weights.size and weight == weights[..end].sum() and 0 <= weight <= total_weight
+}
+
+proof fn sides_give_weight_below(beliefs: Beliefs, end: Int) {
+  require 0 <= end <= beliefs.count()
+
+  spec weight = if end <= beliefs.low.count {
+    beliefs.low.candidates()[..end].sum()
+  } else {
+    total_weight - beliefs.high.candidates()[..beliefs.count() - end].sum()
+  }
+
+  claim is_weight_below(weight, beliefs.weights(), end)
+
+  prove if end <= beliefs.low.count { beliefs.weights()[..end] == beliefs.low.candidates()[..end] }
+  prove if end > beliefs.low.count {
+    beliefs.weights()[end..] == beliefs.high.candidates()[..beliefs.count() - end].reversed()
+  }
 }
 
 // How many bits the sitters have still to learn.

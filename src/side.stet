@@ -66,6 +66,7 @@ pub fn Side.even(count: Int) -> Side {
 pub inline fn Side.run(self, at: Int) -> (Int, Int) {
   proved require 0 <= at < @stack.size()
   claim result.0 >= 1 and 1 <= result.1 <= total_weight
+  claim @outer(at + 1) == @outer(at) + repeated(result.1, result.0) and @outer(at).sum() >= 0
   claim @outer(at + 1).size == @outer(at).size + result.0 and @outer(at + 1).size <= @count
   claim @outer(at + 1).sum() == @outer(at).sum() + result.0 * result.1
 
@@ -93,6 +94,69 @@ pub fn Side.runs(self) -> List<Run> {
   }
 
   joined
+}
+
+// A walk outward from the median, which has this many runs and candidates left, of this weight.
+pub type Walk { runs_left: Int, pub readonly count: Int, weight: Int }
+
+pub spec fn Side.has_walk(self, walk: Walk) -> Bool {
+  0 <= walk.runs_left <= @stack.size()
+    and walk.count == @outer(walk.runs_left).size
+    and walk.weight == @outer(walk.runs_left).sum()
+}
+
+pub inline fn Side.walk(self) -> Walk {
+  claim @has_walk(result) and result.count == @count
+
+  proof outer_runs(self)
+  Walk { runs_left: @stack.size(), count: @count, weight: @weight }
+}
+
+// The weight of the `count` furthest candidates. The walk passes every run that has none of them.
+pub inline fn Side.outer_weight(self, count: Int, edit walk: Walk) -> Int {
+  proved require @has_walk(walk), 0 <= count <= walk.count
+  claim @has_walk(walk) and count <= walk.count
+  claim count <= @count and result == @candidates()[..count].sum()
+
+  loop {
+    invariant @has_walk(walk) and count <= walk.count
+
+    proof outer_runs_come_first(self, walk.runs_left)
+    excess = walk.count - count
+    if excess == 0 { return walk.weight }
+
+    proof outer_runs(self)
+    (passed, weight) = @run(walk.runs_left - 1)
+    if excess < passed {
+      proof ending_inside_a_run(@outer(walk.runs_left - 1), weight, passed, excess)
+      return walk.weight - excess * weight
+    }
+
+    walk.runs_left -= 1
+    walk.count -= passed
+    walk.weight -= passed * weight
+  }
+}
+
+proof fn outer_runs_come_first(side: Side, end: Int) {
+  require 0 <= end <= side.stack.size()
+
+  spec outer = side.outer(end)
+  claim outer.size <= side.count and outer == side.candidates()[..outer.size]
+  claim runs.are_weights(outer)
+
+  runs_hold_candidates(side.stack)
+  runs.split_runs(side.stack.run_weights(), side.stack.run_counts(), 0, end, side.stack.size())
+}
+
+proof fn ending_inside_a_run(before: [Int], weight: Int, count: Int, excess: Int) {
+  require 0 <= excess <= count
+
+  spec all = before + repeated(weight, count)
+  claim all[..all.size - excess].sum() == all.sum() - excess * weight
+
+  prove all[all.size - excess..] == repeated(weight, excess)
+  runs.repeated_sum(weight, excess)
 }
 
 // The weight of the candidate that's next to the median.
