@@ -23,24 +23,33 @@ pub fn send(edit ghosts: [Ghost], size: WordSize, conditions: Conditions) -> Tal
 }
 
 // Whether a tally has gained this many words, and every knock, mishearing and wrong word so far.
+// Each of those words has to have been judged, whether alone or together.
 spec fn counts_all(tally: Tally, earlier: Tally, words: Int, size: Int) -> Bool {
   tally.words == earlier.words + words
+    and words == sitting.resume.calls.size + judged_together()
     and tally.letters == earlier.letters + words * size
     and tally.knocks == earlier.knocks + channel.hear.calls.size
     and tally.misheard == earlier.misheard + mishearings()
     and tally.wrong_words == earlier.wrong_words + sitting.wrong_alone() + wrong_together()
 }
 
-spec fn wrong_together() -> Int { count_wrong.calls.sum(call => call.result else 0) }
+spec fn judged_together() -> Int {
+  judge.calls.sum(call => if call.result is some(tally) { tally.words } else { 0 })
+}
+
+spec fn wrong_together() -> Int {
+  judge.calls.sum(call => if call.result is some(tally) { tally.wrong_words } else { 0 })
+}
 
 // Each ghost knocks once, and they part company by what was heard.
 fn Batch.knock(edit self, take sitters: Beliefs, edit ghosts: [Ghost]) {
   claim @size == old @size and @conditions == old @conditions
   claim counts_all(@tally, old @tally, (old ghosts).size, @size)
   claim before Batch.knock { last consider returned none }
-  claim before count_wrong(_, word) { last consider returned some(accepted) and word == accepted }
+  claim before judge(_, word, _) { last consider returned some(accepted) and word == accepted }
   claim before channel.hear(_, noise, _) { noise == old @conditions.noise }
   claim before Beliefs.update(_, _, noise) { noise == old @conditions.noise }
+  claim before Beliefs.convincing(_, odds) { odds == old @conditions.odds }
 
   if ghosts.size == 1 {
     @tally.add(finish_alone(take sitters, edit ghosts[0], @size, @conditions))
@@ -124,16 +133,14 @@ fn Batch.listen(edit self, take sitters: Beliefs, heard: Knock, edit ghosts: [Gh
 
   // They go on only if they aren't convinced, and are judged by the word that convinced them.
   claim before Batch.knock { last consider returned none }
-  claim before count_wrong(_, word) { last consider returned some(accepted) and word == accepted }
+  claim before judge(_, word, _) { last consider returned some(accepted) and word == accepted }
   claim before channel.hear(_, noise, _) { noise == old @conditions.noise }
   claim before Beliefs.update(_, _, noise) { noise == old @conditions.noise }
+  claim before Beliefs.convincing(_, odds) { odds == old @conditions.odds }
 
   match consider(edit sitters, heard, @conditions) {
     none => @knock(take sitters, edit ghosts)
-    some(accepted) => {
-      wrong_words = count_wrong(ghosts, accepted)
-      @tally.add(Tally { words: ghosts.size, wrong_words, letters: ghosts.size * @size })
-    }
+    some(accepted) => @tally.add(judge(ghosts, accepted, @size))
   }
 }
 
@@ -146,8 +153,12 @@ inline fn consider(edit sitters: Beliefs, heard: Knock, conditions: Conditions) 
   sitters.convincing(conditions.odds)
 }
 
-fn count_wrong(ghosts: [Ghost], accepted: Int) -> Int {
-  claim result == ghosts.size - truths(ghosts).count_of(accepted)
+// The tally of sittings that have all accepted one word. Their knocks aren't in it.
+fn judge(ghosts: [Ghost], accepted: Int, size: WordSize) -> Tally {
+  claim result.words == ghosts.size and result.letters == ghosts.size * size
+  claim result.knocks == 0 and result.misheard == 0
+  claim result.wrong_words == ghosts.size - truths(ghosts).count_of(accepted)
 
-  ghosts.count(ghost => ghost.truth != accepted)
+  wrong_words = ghosts.count(ghost => ghost.truth != accepted)
+  Tally { words: ghosts.size, wrong_words, letters: ghosts.size * size }
 }
