@@ -6,14 +6,15 @@ import ./board { Word, WordSize }
 import ./channel { Knock, Noise }
 import ./sitting { Conditions, Tally, Turn, mishearings }
 
-// `heard` is how its latest knock was heard.
-pub data Ghost { truth: Int, rng: random.Rng, heard: ProofOnly<Knock> = proof_only(:low) }
+// `heard` is how each of its knocks was heard.
+pub data Ghost { truth: Int, rng: random.Rng, heard: ProofOnly<List<Knock>> = proof_only([]) }
 
 type Batch { size: WordSize, conditions: Conditions, tally: Tally = Tally {} }
 
 // Returns the sum of the tallies that `sitting.send` would give for these ghosts, in any order.
 pub fn send(edit ghosts: [Ghost], size: WordSize, conditions: Conditions) -> Tally {
   require not ghosts.is_empty()
+  proved require were_heard_as(ghosts, [])
   claim counts_all(result, Tally {}, ghosts.size, size)
   claim before Batch.knock(batch, _, _) { batch.size == size and batch.conditions == conditions }
 
@@ -41,8 +42,13 @@ spec fn wrong_together() -> Int {
   judge.calls.sum(call => if call.result is some(tally) { tally.wrong_words } else { 0 })
 }
 
+spec fn were_heard_as(ghosts: [Ghost], knocks: [Knock]) -> Bool {
+  every ghost in ghosts { ghost.heard == knocks }
+}
+
 // Each ghost knocks once, and they part company by what was heard.
 fn Batch.knock(edit self, take sitters: Beliefs, edit ghosts: [Ghost]) {
+  proved require were_heard_as(ghosts, sitters.heard)
   claim @size == old @size and @conditions == old @conditions
   claim counts_all(@tally, old @tally, (old ghosts).size, @size)
   claim before Batch.knock { last consider returned none }
@@ -72,8 +78,9 @@ inline fn finish_alone(
   size: WordSize,
   conditions: Conditions,
 ) -> Tally {
-  claim before sitting.resume(_, truth, given, _, _) {
-    truth.number == old ghost.truth and given == conditions
+  proved require ghost.heard == sitters.heard
+  claim before sitting.resume(held, truth, given, _, _) {
+    held.heard == old ghost.heard and truth.number == old ghost.truth and given == conditions
   }
 
   truth = Word { size, number: ghost.truth }
@@ -83,8 +90,9 @@ inline fn finish_alone(
 // Moves the ghosts that were heard as low to the front. Returns how many there are, and how many of
 // all the knocks were misheard.
 inline fn knock_together(sitters: Beliefs, edit ghosts: [Ghost], noise: Noise) -> (Int, Int) {
+  proved require were_heard_as(ghosts, sitters.heard)
   claim 0 <= result.0 <= ghosts.size and ghosts.size == (old ghosts).size
-  claim every at, ghost in ghosts { (ghost.heard == :low) == (at < result.0) }
+  claim every at, ghost in ghosts { ghost.heard == sitters.heard + [knock_at(at, result.0)] }
   claim channel.hear.calls.size == ghosts.size and result.1 == mishearings()
   claim Turn.is_misheard.calls.size == ghosts.size
   claim before Turn.is_misheard(turn) {
@@ -96,7 +104,8 @@ inline fn knock_together(sitters: Beliefs, edit ghosts: [Ghost], noise: Noise) -
   var lows = 0, misheard = 0
   for at in 0..ghosts.size {
     // The swap passes over the ghosts that were heard as high, and keeps them together.
-    invariant every i in 0..at { (ghosts[i].heard == :low) == (i < lows) }
+    invariant every i in 0..at { ghosts[i].heard == sitters.heard + [knock_at(i, lows)] }
+    invariant every i in at..ghosts.size { ghosts[i].heard == sitters.heard }
     invariant channel.hear.calls.size == at == Turn.is_misheard.calls.size
 
     turn = ghosts[at].knock(sitters, noise)
@@ -108,26 +117,33 @@ inline fn knock_together(sitters: Beliefs, edit ghosts: [Ghost], noise: Noise) -
   (lows, misheard)
 }
 
+spec fn knock_at(place: Int, lows: Int) -> Knock {
+  if place < lows { :low } else { :high }
+}
+
 spec fn truths(ghosts: [Ghost]) -> [Int] { ghosts.map(ghost => ghost.truth) }
 
 inline fn Ghost.knock(edit self, sitters: Beliefs, noise: Noise) -> Turn {
+  // It sees the beliefs that its own knocks led to.
+  proved require @heard == sitters.heard
+
   // The ghost never lies.
   claim before channel.hear(knock, rate, _) {
     knock == sitters.side_of(old @truth) and rate == noise
   }
 
   claim channel.hear.calls.size == 1 and sitting.is_latest(result)
-  claim @heard == result.heard and @truth == old @truth
+  claim @heard == old @heard + [result.heard] and @truth == old @truth
 
   meant = sitters.side_of(@truth)
   heard = channel.hear(meant, noise, edit @rng)
-  @heard = proof_only(heard)
+  @heard = proof_only(@heard + [heard])
   Turn { meant, heard }
 }
 
 fn Batch.listen(edit self, take sitters: Beliefs, heard: Knock, edit ghosts: [Ghost]) {
   // Sittings only share an update if they all heard its knock.
-  proved require every ghost in ghosts { ghost.heard == heard }
+  proved require were_heard_as(ghosts, sitters.heard + [heard])
   claim @size == old @size and @conditions == old @conditions
   claim counts_all(@tally, old @tally, (old ghosts).size, @size)
 
@@ -147,6 +163,7 @@ fn Batch.listen(edit self, take sitters: Beliefs, heard: Knock, edit ghosts: [Gh
 // Updates the beliefs, and returns the word that then convinces the sitters, if one does.
 inline fn consider(edit sitters: Beliefs, heard: Knock, conditions: Conditions) -> Int? {
   claim before Beliefs.update(_, knock, noise) { knock == heard and noise == conditions.noise }
+  claim sitters.heard == old sitters.heard + [heard]
   claim Beliefs.update.calls.size == 1 and result == sitters.convincing(conditions.odds)
 
   sitters.update(heard, conditions.noise)

@@ -10,8 +10,8 @@ must not panic
 // others can hold one part in four million, so much longer odds might never be reached.
 pub type Odds = Int where 1 <= it <= 1_000_000
 
-// The median lies between the two sides.
-pub type Beliefs { low: Side, high: Side }
+// The median lies between the two sides. `heard` is every knock that they've been updated by.
+pub type Beliefs { low: Side, high: Side, pub readonly heard: ProofOnly<List<Knock>> }
   // The beliefs add up to the same total, and nobody is ruled out.
   claim @low.weight + @high.weight == total_weight
   claim @weights().sum() == total_weight
@@ -88,11 +88,11 @@ spec fn beats(weight: Int, odds: Int) -> Bool { weight > (total_weight - weight)
 // Begins with no candidate favored, by more than one unit of rounding.
 pub fn Beliefs.new(count: Int) -> Beliefs {
   require 2 <= count <= max_candidates
-  claim result.count() == count
+  claim result.count() == count and result.heard == []
 
   var low = Side.even(count), high = Side.empty()
   balance(edit low, edit high)
-  Beliefs { low, high }
+  Beliefs { low, high, heard: proof_only([]) }
 }
 
 pub fn Beliefs.count(self) -> Int {
@@ -135,7 +135,7 @@ proof fn median_divides_the_weight(beliefs: Beliefs, candidate: Int) {
 // Reweights the two sides by Bayes' rule, and finds the new median.
 pub simd fn Beliefs.update(edit self, heard: Knock, noise: Noise) {
   spec median = old @median()
-  claim @count() == old @count()
+  claim @count() == old @count() and @heard == old @heard + [heard]
 
   // It's just what weighing each candidate separately would give.
   claim is_updated(old @weights(), @weights(), median, heard, noise)
@@ -154,6 +154,7 @@ pub simd fn Beliefs.update(edit self, heard: Knock, noise: Noise) {
 
   proof sides_make_the_weights(@low, @high)
   balance(edit @low, edit @high)
+  @heard = proof_only(@heard + [heard])
 }
 
 // The candidate by the median on the heavier side, and its weight. Any stretch of candidates that

@@ -35,7 +35,10 @@ pub fn send(
   observe: fn(Turn, Beliefs),
 ) -> Outcome {
   claim before resume(sitters, word, given, _, _) {
-    sitters.count() == board.word_count(truth.size) and word == truth and given == conditions
+    sitters.heard == []
+      and sitters.count() == board.word_count(truth.size)
+      and word == truth
+      and given == conditions
   }
 
   claim result.tally.words == 1
@@ -63,6 +66,10 @@ pub fn resume(
   claim before Beliefs.update(_, knock, noise) {
     last channel.hear returned sound and knock == sound and noise == conditions.noise
   }
+
+  // The ghost and the sitters both go by beliefs that have had every update so far.
+  claim before Beliefs.side_of(held, _) { is_up_to_date(held, old sitters) }
+  claim before Beliefs.convincing(held, _) { is_up_to_date(held, old sitters) }
 
   // After each knock they update once and check, and it goes on only if they aren't convinced.
   claim before Beliefs.side_of { is_between_knocks() }
@@ -93,6 +100,7 @@ pub fn resume(
   loop {
     invariant is_between_knocks()
       and knocks == channel.hear.calls.size == Beliefs.side_of.calls.size
+    invariant is_up_to_date(sitters, old sitters)
     invariant misheard == mishearings() and knocks == Turn.is_misheard.calls.size
 
     meant = sitters.side_of(truth.number)
@@ -116,6 +124,10 @@ pub fn resume(
 spec fn is_between_knocks() -> Bool {
   channel.hear.calls.size == Beliefs.update.calls.size == Beliefs.convincing.calls.size
     and (Beliefs.convincing.calls.size == 0 or last Beliefs.convincing returned none)
+}
+
+spec fn is_up_to_date(sitters: Beliefs, earlier: Beliefs) -> Bool {
+  sitters.heard.size == earlier.heard.size + Beliefs.update.calls.size
 }
 
 pub spec fn is_latest(turn: Turn) -> Bool {
