@@ -16,11 +16,17 @@ pub data Row { conditions: Conditions, word_size: WordSize, tally: Tally }
 pub fn measure(conditions: Conditions, word_size: WordSize, sittings: Sittings, seed: u64) -> Row {
   claim result.tally.words == sittings and result.tally.letters == sittings * word_size
   claim last add_up returned total and result.tally == total
+  claim result.conditions == conditions and result.word_size == word_size
 
   batch_size = best_batch_size(conditions, word_size, sittings)
   part_size = batch_size * sittings.ceil_div(batch_size).ceil_div(most_parts)
   parts = sittings.ceil_div(part_size)
   tallies = parallel.filled_by(parts, part => {
+    claim before batch.send(_, size, given) { size == word_size and given == conditions }
+    claim before random.stream(given, index) {
+      is_next_stream(given, index, seed, part * part_size)
+    }
+
     first = part * part_size
     run_sittings(first, min(part_size, sittings - first), batch_size, conditions, word_size, seed)
   })
@@ -46,6 +52,8 @@ fn run_sittings(
   claim result.knocks == channel.hear.calls.size and result.misheard == sitting.mishearings()
   claim result.wrong_words == wrong_in_batches()
   claim before batch.send(_, size, given) { size == word_size and given == conditions }
+  claim before random.stream(given, index) { is_next_stream(given, index, seed, first) }
+  claim random.stream.calls.size == count
 
   var tally = Tally {}
   while tally.words < count {
@@ -58,6 +66,11 @@ fn run_sittings(
   }
 
   tally
+}
+
+// The generators are the seed's, numbered in turn from `first`.
+spec fn is_next_stream(given: i128, index: Int, seed: u64, first: Int) -> Bool {
+  given == seed and index == first + random.stream.calls.size
 }
 
 spec fn wrong_in_batches() -> Int {
