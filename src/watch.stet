@@ -15,6 +15,8 @@ const knocks_per_passage = 600
 // Sends the words in turn, and passes each line of the transcript to `show` as it happens.
 pub fn stage(words: [Word], conditions: Conditions, seed: u64, show: fn([u8])) {
   require not words.is_empty()
+  claim before sitting.send(word, given, _, _) { is_next(word, words, 0) and given == conditions }
+  claim Progress.conclude.calls.size == 1
   claim before Progress.conclude(progress, _, _, _) {
     progress.tally.words == words.size and has_gained_all(progress.tally, Tally {})
   }
@@ -69,6 +71,12 @@ type Progress { rng: random.Rng, sent: Size = 0, received: Text = "", tally: Tal
 // The words from `start.sent` up to `end`, which take this many knocks.
 type Passage { start: Progress, end: Size, knocks: Int }
 
+// Whether it's this word's turn, if `sent` words came before these calls.
+spec fn is_next(word: Word, words: [Word], sent: Int) -> Bool {
+  at = sent + sitting.send.calls.size
+  0 <= at < words.size and word == words[at]
+}
+
 // Whether a tally has gained just the tallies of the words that were sent.
 spec fn has_gained_all(tally: Tally, earlier: Tally) -> Bool {
   sent = sitting.send.calls.map(call => if call.result is some(outcome) {
@@ -86,6 +94,7 @@ spec fn has_gained_all(tally: Tally, earlier: Tally) -> Bool {
 
 fn Progress.record(edit self, outcome: Outcome) {
   claim @sent == old @sent + 1 and sitting.is_sum(@tally, old @tally, outcome.tally)
+  claim @received == old @received + outcome.accepted.text()
 
   @sent += 1
   @received.add(outcome.accepted.text())
@@ -95,6 +104,21 @@ fn Progress.record(edit self, outcome: Outcome) {
 fn Progress.skip_passage(edit self, words: [Word], conditions: Conditions) -> Passage? {
   claim has_gained_all(@tally, old @tally) and @sent == old @sent + sitting.send.calls.size
   claim (result is none) == (old @sent == words.size)
+
+  // A passage starts where the last one ended, with the generator as that left it.
+  claim if result is some(passage) {
+    passage.start.sent == old @sent
+      and identical(passage.start.rng, old @rng)
+      and passage.end == @sent
+  }
+
+  claim before sitting.send(word, given, _, _) {
+    is_next(word, words, old @sent) and given == conditions
+  }
+
+  claim before Progress.record(_, recorded) {
+    last sitting.send returned outcome and recorded == outcome
+  }
 
   if @sent == words.size { return none }
 
@@ -131,7 +155,11 @@ fn introduce(conditions: Conditions, seed: u64, show: fn([u8])) {
 // Sends the next word, and shows its part of the transcript.
 fn Progress.narrate(edit self, words: [Word], conditions: Conditions, show: fn([u8])) {
   claim before sitting.send(word, given, _, _) {
-    words.get(old @sent) == word and given == conditions
+    is_next(word, words, old @sent) and given == conditions
+  }
+
+  claim before Progress.record(_, recorded) {
+    last sitting.send returned outcome and recorded == outcome
   }
 
   claim has_gained_all(@tally, old @tally)
