@@ -89,6 +89,8 @@ spec fn beats(weight: Int, odds: Int) -> Bool { weight > (total_weight - weight)
 pub fn Beliefs.new(count: Int) -> Beliefs {
   require 2 <= count <= max_candidates
   claim result.count() == count and result.heard == []
+  claim every weight in result.weights() { 0 <= weight - total_weight / count <= 1 }
+  claim terminates
 
   var low = Side.even(count), high = Side.empty()
   balance(edit low, edit high)
@@ -136,6 +138,7 @@ proof fn median_divides_the_weight(beliefs: Beliefs, candidate: Int) {
 pub simd fn Beliefs.update(edit self, heard: Knock, noise: Noise) {
   spec median = old @median()
   claim @count() == old @count() and @heard == old @heard + [heard]
+  claim terminates
 
   // It's just what weighing each candidate separately would give.
   claim is_updated(old @weights(), @weights(), median, heard, noise)
@@ -179,6 +182,7 @@ pub fn Beliefs.convincing(self, odds: Odds) -> Int? {
   }
 
   claim if result is none { @can_learn() }
+  claim terminates
 
   (candidate, weight) = @leader()
   prove every other in @weights() { other == weight or not beats(other, odds) }

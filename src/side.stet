@@ -54,6 +54,7 @@ pub fn Side.empty() -> Side {
 pub fn Side.even(count: Int) -> Side {
   require 1 <= count <= max_candidates
   claim result.count == count and result.weight == total_weight
+  claim every weight in result.candidates() { 0 <= weight - total_weight / count <= 1 }
 
   var side = Side.empty()
   (part, odd) = (total_weight / count, total_weight % count)
