@@ -216,6 +216,7 @@ inline fn Beliefs.weights_below(self, first: Int, span: Int) -> [Int; parts + 1]
   proved require span >= 1, 0 <= first <= @median() <= first + parts * span <= @count()
   claim every k in 0..=parts { is_weight_below(result[k], @weights(), first + k * span) }
 
+  // Each loop goes outward from the median, so its walk never has to turn back.
   lows = (@low.count - first) / span + 1
   var below = [0; parts + 1], walk = @low.walk()
   for k in reverse 0..lows {

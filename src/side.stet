@@ -120,13 +120,10 @@ pub inline fn Side.outer_weight(self, count: Int, edit walk: Walk) -> Int {
   claim count <= @count and result == @candidates()[..count].sum()
 
   loop {
-    invariant @has_walk(walk) and count <= walk.count
-
     proof outer_runs_come_first(self, walk.runs_left)
     excess = walk.count - count
     if excess == 0 { return walk.weight }
 
-    proof outer_runs(self)
     (passed, weight) = @run(walk.runs_left - 1)
     if excess < passed {
       proof ending_inside_a_run(@outer(walk.runs_left - 1), weight, passed, excess)
@@ -157,7 +154,6 @@ proof fn ending_inside_a_run(before: [Int], weight: Int, count: Int, excess: Int
   claim all[..all.size - excess].sum() == all.sum() - excess * weight
 
   prove all[all.size - excess..] == repeated(weight, excess)
-  runs.repeated_sum(weight, excess)
 }
 
 // The weight of the candidate that's next to the median.

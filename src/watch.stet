@@ -125,8 +125,6 @@ fn Progress.skip_passage(edit self, words: [Word], conditions: Conditions) -> Pa
   start = Progress { rng: @rng, sent: @sent, received: @received.last_bytes(letters_in_view) }
   knocks_before = @tally.knocks
   while @sent < words.size and @tally.knocks - knocks_before < knocks_per_passage {
-    invariant has_gained_all(@tally, old @tally) and @sent == old @sent + sitting.send.calls.size
-
     @record(sitting.send(words[@sent], conditions, edit @rng, (_, _) => {}))
   }
 
