@@ -43,7 +43,8 @@ Each row sends 1,000 random words, and longer words come closer to capacity. Wit
 sitters seem to beat it, until you read the last column.
 
 ## Speed
-These are on four cores with AVX-512, and vary by 30% or more from day to day. AVX2 alone is slower.
+These are on four cores with AVX-512, and vary by 30% or more from day to day. With AVX2 alone,
+`compare` takes 30% to 70% longer.
 
 | Run | Knocks | Time | Memory |
 |-|-|-|-|
@@ -51,7 +52,9 @@ These are on four cores with AVX-512, and vary by 30% or more from day to day. A
 | `compare`, 8 letters, 650 sittings at 40% | 1 million | 0.11 s | 2 MB |
 | `compare`, 8 letters, 160 sittings at 45% | 1 million | 0.2 s | 3 MB |
 | `compare`, 8 letters, 7 sittings at 49% | 1 million | 3.5 s | 15 MB |
-| `watch`, 105,600 letters, 8 a word at 10%, to a file | 1 million | 0.2 s | 7 MB |
+| `watch`, 105,600 letters, 8 a word at 10%, to a file | 1 million | 0.3 s | 7 MB |
+| `watch`, 1,344 letters, 8 a word at 45%, to a file | 1 million | 4.5 s | 2 MB |
+| `watch`, 56 letters, 8 a word at 49%, to a file | 1 million | 70 s | 7 MB |
 
 The runs are reweighed eight at a time (src/run_stack.stet), and a long side keeps each different
 weight only once (src/pool.stet). Sittings that have heard the same knocks share their beliefs
@@ -73,6 +76,7 @@ All of this is of the code that the program runs, vectors and pools included, fo
 candidates. The claims speak of each candidate's own weight (src/runs.stet).
 
 The beliefs, in src/beliefs.stet:
+- They start even, to within one unit.
 - The weights always add up to exactly 2^62, no candidate is dropped, and no weight is below 1.
 - A candidate is on the low side exactly when its middle comes before half of the weight. Moving the
   median by one candidate would never make the split more even, and moving it changes no weight.
@@ -82,26 +86,32 @@ The beliefs, in src/beliefs.stet:
   other has some for as long as the sitters aren't convinced.
 - An accepted word beats the odds, and a word that beats them is never overlooked when the sitters
   check.
-- Making, updating and checking the beliefs can't overflow or panic. That they finish is only tested.
+- Making, updating and checking the beliefs always finish, and can't overflow or panic.
+- Each weight behind a bar is exactly the sum of a stretch of candidates. Choosing the stretches is
+  only tested.
 
 A sitting, in src/sitting.stet, and in src/batch.stet while it shares its beliefs with others:
 - The ghost knocks whichever side the beliefs give for the true word. A knock is misheard exactly
   when a draw from 0 to 99 is below the noise.
 - The sitters update by the knock that they heard, with that same noise. They check after every
-  knock, and go on only if they aren't convinced. Sittings share an update only if they all heard
-  its knock. That each is handed its own copy of the beliefs when they part is only tested.
+  knock, at the sitting's odds, and go on only if they aren't convinced.
+- While sittings share their beliefs, and when they part, each one's have been updated by just the
+  knocks that it heard.
 - The tally has every word, letter, knock and mishearing. It counts a word as wrong exactly when the
   accepted word isn't the ghost's.
 
 The totals:
 - A row of `compare` has as many words and letters as were asked for. Its tally is the sum of its
-  parts', and each part's is the sum of its batches'. That each sitting gets its own random word is
-  only tested.
-- The tally that `watch` sums up is the sum of its words' tallies. When it draws on all cores, that's
-  proved of each passage, and joining the passages is only tested.
+  parts', and each part's is the sum of its batches'. Each part is run at the row's noise, odds and
+  word size, and makes a differently numbered generator for each sitting. That a sitting's word and
+  mishearings come from its own generator is only tested.
+- `watch` sends each word in turn, and records the word that was accepted. The tally that it sums up
+  is the sum of its words' tallies. When it draws on all cores, that's proved of each passage, and
+  joining the passages is only tested.
 
-The proofs stop at those tallies, so nothing that's printed is proved. The plain version of the
-beliefs in src/plain, which only tests use, has its own proofs of the main rules.
+The proofs start after the options are read and passed on, and stop at those tallies, so nothing
+that's printed is proved. The plain version of the beliefs in src/plain, which only tests use, is
+proved to keep the total, the least weight and an even split. What its update gives is only tested.
 
 ## What's only tested
 - Every update agrees, weight for weight, with a slow version that shares nothing with the claims
@@ -117,7 +127,9 @@ beliefs in src/plain, which only tests use, has its own proofs of the main rules
 - A truth at the least weight recovers, and the longest odds are reached, among 2^40 candidates.
 - Sittings that share their beliefs have the same tally as they would one by one, and a transcript
   that's drawn on all cores is the same as one that's drawn a line at a time.
+- From 0% to 49%, `watch` takes at most 20 times the CPU that `compare` does (test/watch_speed.sh).
 - That the draws are even, the capacity, spelling, the bars and `bits`, all that's printed, and speed.
+- That a sitting ends. With noise, no number of knocks is sure to be enough.
 
 Options' ranges and a message's letters are checked at run time. So are overflows and indexes outside
 the beliefs, as in the tallies and the drawing.

@@ -1,5 +1,6 @@
 // Checks every single update against the slow and plain versions, in sittings that are too large
-// for a test. A script is built as the program is, so this also runs the real vector code.
+// for a test. `stet test` builds a script without vector instructions. To check those too, build
+// this file with `stet build`, and run it.
 import random
 import /src/beliefs { Beliefs }
 import /src/channel { Noise }

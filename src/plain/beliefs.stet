@@ -1,5 +1,5 @@
-// The plain version of the sitters' beliefs, which is proved. The program doesn't use it. Tests
-// compare the fast version with it, among more candidates than ./slow could weigh.
+// The plain version of the sitters' beliefs. The program doesn't use it. Tests compare the fast
+// version with it, among more candidates than ./slow could weigh.
 import /src/channel { Knock, Noise }
 import ./side { Run, Side, factor_bits, max_candidates, total_weight }
 
