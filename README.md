@@ -128,6 +128,7 @@ proved to keep the total, the least weight and an even split. What its update gi
 - Sittings that share their beliefs have the same tally as they would one by one, and a transcript
   that's drawn on all cores is the same as one that's drawn a line at a time.
 - From 0% to 49%, `watch` takes at most 20 times the CPU that `compare` does (test/watch_speed.sh).
+  The longest cases are in slow/watch_speed.sh, which is run by hand.
 - That the draws are even, the capacity, spelling, the bars and `bits`, all that's printed, and speed.
 - That a sitting ends. With noise, no number of knocks is sure to be enough.
 

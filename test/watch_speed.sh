@@ -21,7 +21,13 @@ check() {
   fi
 }
 
-# These go from a few runs on a side to tens of thousands. Each has enough words to be timed.
+# slow/watch_speed.sh passes in the longer cases.
+if [ $# -gt 0 ]; then
+  check "$@"
+  exit
+fi
+
+# These go from a few runs on a side to thousands. Each has enough words to be timed.
 check 0 8 15000
 check 10 4 20000
 check 30 1 30000
@@ -32,5 +38,3 @@ check 45 8 50
 check 47 4 30
 check 47 8 7
 check 49 1 50
-check 49 4 2
-check 49 8 1
