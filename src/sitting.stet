@@ -4,6 +4,10 @@ import ./beliefs { Beliefs, Odds }
 import ./board { Word }
 import ./channel { Knock, Noise }
 
+// What a ghost learns from the sitters: their beliefs, only when to go on, or nothing. This module
+// has the seeing ghost, and repeating.stet has the others.
+pub type GhostKind = seeing | prompted | blind
+
 pub data Conditions { noise: Noise, odds: Odds }
 
 // One knock, as the ghost meant it and as the sitters heard it.

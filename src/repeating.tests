@@ -1,0 +1,79 @@
+type ModerateNoise = Int where 0 <= it <= 35
+type ShortOdds = Int where 1 <= it <= 20
+
+fn settle(ghost: GhostKind, noise: Noise, odds: Int, size: WordSize) -> Code {
+  code_for(ghost, Conditions { noise, odds }, size) else panic("this ghost repeats")
+}
+
+test "each ghost has its own rule, for each size of word" {
+  expect code_for(:seeing, Conditions { noise: 10, odds: 1000 }, 4) is none
+  expect settle(:prompted, 10, 1000, 4).rule == :lead(5)
+  expect settle(:blind, 10, 1000, 4).rule == :knocks(15)
+  expect settle(:blind, 10, 1000, 1).rule == :knocks(13)
+}
+
+// K is letter 11, and the question mark is 29.
+test "with no noise, a word is its bits, most significant first" {
+  code = settle(each(:blind, :prompted), 0, 1_000_000, 3)
+  truth = board.spell("K ?", 3)[0]
+  var rng = random.new(1), bits = ""
+  outcome = send(truth, code, edit rng, bit => bits.add("{bit.count.high}"))
+  expect bits == "01011" + "00000" + "11101"
+  expect outcome == Outcome { accepted: truth, tally: Tally { words: 1, letters: 3, knocks: 15 } }
+}
+
+// The model takes its luck from a seeing ghost's sittings, and spells its bits out as text.
+test "a sitting goes as the rules say, with the luck that a seeing ghost has" (
+  size: WordSize,
+  noise: ModerateNoise,
+  odds: ShortOdds,
+  seed: u16,
+) {
+  code = settle(each(:blind, :prompted), noise, odds, size)
+  var rng = random.new(seed), bits = List<Bit>()
+  truth = Word { size, number: rng.below(board.word_count(size)) }
+  var seeing_rng = copy rng, luck = List<Bool>()
+  outcome = send(truth, code, edit rng, bit => bits.push(bit))
+  while luck.size < outcome.tally.knocks {
+    _ = sitting.send(Word { size: 1, number: 7 }, code.conditions, edit seeing_rng, (turn, _) => {
+      luck.push(turn.heard != turn.meant)
+    })
+  }
+
+  meant = truth.number.to_radix(2, 5 * size)
+  var taken = "", knocks = 0
+  for at, digit in meant.bytes {
+    var ones = 0, zeros = 0
+    while code.rule != :knocks(ones + zeros)
+        and code.rule != :lead(max(ones, zeros) - min(ones, zeros)) {
+      if (digit == '1') != luck[knocks] { ones += 1 } else { zeros += 1 }
+      knocks += 1
+    }
+
+    expect ones != zeros and bits[at].count == Count { low: zeros, high: ones }
+    taken.add(if ones > zeros { "1" } else { "0" })
+  }
+
+  expect outcome.accepted.number.to_radix(2, 5 * size) == taken
+  expect outcome.tally == Tally {
+    words: 1,
+    wrong_words: if taken == meant { 0 } else { 1 },
+    letters: size,
+    knocks,
+    misheard: luck[..knocks].count(is_misheard => is_misheard),
+  }
+}
+
+// At 20% and 4 to 1, a letter is wrong 15.6% of the time with 7 knocks, and 7.5% with a lead of 3.
+test "words are wrong as often as the true chances say, which is within the odds" {
+  (ghost, expected) = each((GhostKind.blind, 1560), (GhostKind.prompted, 746))
+  code = settle(ghost, 20, 4, 1)
+  var rng = random.new(7), wrong = 0
+  for _ in 0..10_000 {
+    truth = Word { size: 1, number: rng.below(32) }
+    wrong += send(truth, code, edit rng, _ => {}).tally.wrong_words
+  }
+
+  // This allows four standard deviations.
+  expect (wrong - expected).pow(2) < 16 * expected and wrong < 10_000 / 5
+}
