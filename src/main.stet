@@ -5,7 +5,7 @@ import ./beliefs { Odds }
 import ./board { WordSize }
 import ./channel { Noise }
 import ./compare
-import ./sitting { Conditions }
+import ./sitting { Conditions, GhostKind }
 import ./watch
 
 // A ghost gets a message through misheard knocks, by always knocking for the side of the sitters'
@@ -17,11 +17,12 @@ type Seance =
 type Message = Text where not it.is_empty(), "can't be empty"
 
 data WatchOptions {
-  noise: Noise = 10,        // misheard knocks
-  word_size: WordSize = 4,  // letters in a word
-  odds: Odds = 1000,        // accept a word at better than N to 1
-  seed: u64?,               // repeat an earlier run
-  pause: Duration?,         // wait after each line (100ms on a terminal, and otherwise 0s)
+  ghost: GhostKind = :seeing,  // what the ghost learns from the sitters
+  noise: Noise = 10,           // misheard knocks
+  word_size: WordSize = 4,     // letters in a word
+  odds: Odds = 1000,           // accept a word at better than N to 1
+  seed: u64?,                  // repeat an earlier run
+  pause: Duration?,            // wait after each line (100ms on a terminal, and otherwise 0s)
 }
 
 data CompareOptions {
@@ -33,7 +34,7 @@ data CompareOptions {
 }
 
 Seance is cli.Cli
-WatchOptions is cli.Cli { noise as "--noise PERCENT" }
+WatchOptions is cli.Cli { ghost as "--ghost", noise as "--noise PERCENT" }
 CompareOptions is cli.Cli { noise as "--noise PERCENT" }
 
 fn main() -> u8 {
@@ -55,12 +56,12 @@ fn run_sitting(message: Message, options: WatchOptions) {
   conditions = Conditions { noise: options.noise, odds: options.odds }
   pause = options.pause else if Terminal.is_terminal(:output) { 100ms } else { 0s }
   seed = options.seed else fresh_seed()
-  if pause <= 0s and watch.suits_parallel(words, conditions) {
+  if options.ghost == :seeing and pause <= 0s and watch.suits_parallel(words, conditions) {
     watch.print_in_parallel(words, conditions, seed)
     return
   }
 
-  watch.stage(words, conditions, seed, line => {
+  watch.stage(words, options.ghost, conditions, seed, line => {
     watch.print_line(line)
     if pause > 0s { _ = tasks.sleep(pause) }
   })

@@ -53,7 +53,7 @@ test "a long transcript is the same on all cores as a line at a time" with scena
   expect watch.suits_parallel(words, conditions)
 
   var expected = ""
-  watch.stage(words, conditions, 3, line => expected.add("{line.utf8_lossy()}\n"))
+  watch.stage(words, :seeing, conditions, 3, line => expected.add("{line.utf8_lossy()}\n"))
   expect expected.contains("WRONG")
   with_tool(() => {
     run = run_command("watch '{message}' --word-size 5 --noise 22 --odds 20 --seed 3")
@@ -76,6 +76,284 @@ test "on a terminal, the knocks come one at a time" with scenarios {
     _ = tasks.sleep(1s)
     expect 1 <= seance.terminal_output().count("]") < 10
     expect seance.wait_for_exit(5s) == 0
+    expect seance.terminal_output().count("]") == 10
+  })
+}
+
+test "a blind ghost's short last word has fewer knocks for each bit" with scenarios {
+  with_tool(() => {
+    run = run_command("watch 'no go' --ghost blind --noise 20 --word-size 3 --odds 2 --seed 1")
+    expect run.exit_code == 0
+    expect run.stdout == """
+      The lamp is turned down. The sitters mishear 20% of the knocks.
+      Words are accepted at over 2 to 1. Seed 1.
+      The ghost is blind, and repeats each bit. * marks a wrong bit.
+
+      Word 1 of 2, one of 32,768 candidates
+      Knocks for each bit: 9
+      bit  ghost  heard low  heard high  taken  message
+        1  low            7           2  low    [···]
+        2  high           1           8  high   [···]
+        3  high           2           7  high   [···]
+        4  high           1           8  high   [···]
+        5  low            7           2  low    [N··]
+        6  low            9           0  low    [N··]
+        7  high           0           9  high   [N··]
+        8  high           1           8  high   [N··]
+        9  high           1           8  high   [N··]
+       10  high           1           8  high   [NO·]
+       11  low            9           0  low    [NO·]
+       12  low            6           3  low    [NO·]
+       13  low            8           1  low    [NO·]
+       14  low            7           2  low    [NO·]
+       15  low            4           5  high*  [NOA]
+      The sitters accept "NOA". They are WRONG: the ghost meant "NO ".
+
+      Word 2 of 2, one of 1,024 candidates
+      Knocks for each bit: 7
+      bit  ghost  heard low  heard high  taken  message
+        1  low            4           3  low    NOA[··]
+        2  low            7           0  low    NOA[··]
+        3  high           0           7  high   NOA[··]
+        4  high           3           4  high   NOA[··]
+        5  high           2           5  high   NOA[G·]
+        6  low            6           1  low    NOA[G·]
+        7  high           1           6  high   NOA[G·]
+        8  high           3           4  high   NOA[G·]
+        9  high           1           6  high   NOA[G·]
+       10  high           1           6  high   NOA[GO]
+      The sitters accept "GO".
+
+      The table falls still.
+        The ghost meant    "NO GO"
+        The sitters wrote  "NOAGO"
+        Wrong words        1 of 2
+        Knocks             205, with 37 misheard
+        Knocks per letter  41.00, against 17.98 at capacity
+
+      """
+  })
+}
+
+test "a prompted ghost repeats a bit until one side leads" with scenarios {
+  with_tool(() => {
+    run = run_command("watch 'no go' --ghost prompted --noise 20 --word-size 3 --odds 2 --seed 6")
+    expect run.exit_code == 0
+    expect run.stdout == """
+      The lamp is turned down. The sitters mishear 20% of the knocks.
+      Words are accepted at over 2 to 1. Seed 6.
+      The ghost is prompted, and repeats each bit. * marks a wrong bit.
+
+      Word 1 of 2, one of 32,768 candidates
+      Lead for each bit: 3
+      bit  ghost  heard low  heard high  taken  message
+        1  low            3           0  low    [···]
+        2  high           3           0  low*   [···]
+        3  high           1           4  high   [···]
+        4  high           0           3  high   [···]
+        5  low           13          10  low    [F··]
+        6  low            4           1  low    [F··]
+        7  high           1           4  high   [F··]
+        8  high           0           3  high   [F··]
+        9  high           1           4  high   [F··]
+       10  high           0           3  high   [FO·]
+       11  low            5           2  low    [FO·]
+       12  low            3           0  low    [FO·]
+       13  low            3           0  low    [FO·]
+       14  low            4           1  low    [FO·]
+       15  low            3           0  low    [FO_]
+      The sitters accept "FO ". They are WRONG: the ghost meant "NO ".
+
+      Word 2 of 2, one of 1,024 candidates
+      Lead for each bit: 3
+      bit  ghost  heard low  heard high  taken  message
+        1  low            3           0  low    FO [··]
+        2  low            4           1  low    FO [··]
+        3  high           1           4  high   FO [··]
+        4  high           0           3  high   FO [··]
+        5  high           1           4  high   FO [G·]
+        6  low            3           0  low    FO [G·]
+        7  high           0           3  high   FO [G·]
+        8  high           1           4  high   FO [G·]
+        9  high           1           4  high   FO [G·]
+       10  high           0           3  high   FO [GO]
+      The sitters accept "GO".
+
+      The table falls still.
+        The ghost meant    "NO GO"
+        The sitters wrote  "FO GO"
+        Wrong words        1 of 2
+        Knocks             119, with 25 misheard
+        Knocks per letter  23.80, against 17.98 at capacity
+
+      """
+  })
+}
+
+test "a blind ghost's lines show the end of a long message" with scenarios {
+  with_tool(() => {
+    run = run_command("watch 'IS ANYBODY THERE?' --ghost blind --word-size 8 --seed 4")
+    expect run.exit_code == 0
+    expect run.stdout == """
+      The lamp is turned down. The sitters mishear 10% of the knocks.
+      Words are accepted at over 1,000 to 1. Seed 4.
+      The ghost is blind, and repeats each bit. * marks a wrong bit.
+
+      Word 1 of 3, one of 1,099,511,627,776 candidates
+      Knocks for each bit: 17
+      bit  ghost  heard low  heard high  taken  message
+        1  low           15           2  low    [········]
+        2  high           2          15  high   [········]
+        3  low           15           2  low    [········]
+        4  low           13           4  low    [········]
+        5  high           3          14  high   [I·······]
+        6  high           1          16  high   [I·······]
+        7  low           16           1  low    [I·······]
+        8  low           16           1  low    [I·······]
+        9  high           3          14  high   [I·······]
+       10  high           1          16  high   [IS······]
+       11  low           14           3  low    [IS······]
+       12  low           14           3  low    [IS······]
+       13  low           15           2  low    [IS······]
+       14  low           15           2  low    [IS······]
+       15  low           16           1  low    [IS_·····]
+       16  low           16           1  low    [IS_·····]
+       17  low           14           3  low    [IS_·····]
+       18  low           16           1  low    [IS_·····]
+       19  low           17           0  low    [IS_·····]
+       20  high           2          15  high   [IS_A····]
+       21  low           15           2  low    [IS_A····]
+       22  high           3          14  high   [IS_A····]
+       23  high           1          16  high   [IS_A····]
+       24  high           0          17  high   [IS_A····]
+       25  low           15           2  low    [IS_AN···]
+       26  high           2          15  high   [IS_AN···]
+       27  high           1          16  high   [IS_AN···]
+       28  low           13           4  low    [IS_AN···]
+       29  low           16           1  low    [IS_AN···]
+       30  high           2          15  high   [IS_ANY··]
+       31  low           14           3  low    [IS_ANY··]
+       32  low           17           0  low    [IS_ANY··]
+       33  low           14           3  low    [IS_ANY··]
+       34  high           1          16  high   [IS_ANY··]
+       35  low           16           1  low    [IS_ANYB·]
+       36  low           16           1  low    [IS_ANYB·]
+       37  high           1          16  high   [IS_ANYB·]
+       38  high           3          14  high   [IS_ANYB·]
+       39  high           1          16  high   [IS_ANYB·]
+       40  high           3          14  high   [IS_ANYBO]
+      The sitters accept "IS ANYBO".
+
+      Word 2 of 3, one of 1,099,511,627,776 candidates
+      Knocks for each bit: 17
+      bit  ghost  heard low  heard high  taken  message
+        1  low           16           1  low    IS ANYBO[········]
+        2  low           16           1  low    IS ANYBO[········]
+        3  high           3          14  high   IS ANYBO[········]
+        4  low           14           3  low    IS ANYBO[········]
+        5  low           15           2  low    IS ANYBO[D·······]
+        6  high           5          12  high   IS ANYBO[D·······]
+        7  high           2          15  high   IS ANYBO[D·······]
+        8  low           13           4  low    IS ANYBO[D·······]
+        9  low           17           0  low    IS ANYBO[D·······]
+       10  high           4          13  high   IS ANYBO[DY······]
+       11  low           17           0  low    IS ANYBO[DY······]
+       12  low           17           0  low    IS ANYBO[DY······]
+       13  low           16           1  low    IS ANYBO[DY······]
+       14  low           16           1  low    IS ANYBO[DY······]
+       15  low           15           2  low    IS ANYBO[DY_·····]
+       16  high           1          16  high   IS ANYBO[DY_·····]
+       17  low           15           2  low    IS ANYBO[DY_·····]
+       18  high           2          15  high   IS ANYBO[DY_·····]
+       19  low           15           2  low    IS ANYBO[DY_·····]
+       20  low           16           1  low    IS ANYBO[DY_T····]
+       21  low           16           1  low    IS ANYBO[DY_T····]
+       22  high           2          15  high   IS ANYBO[DY_T····]
+       23  low           16           1  low    IS ANYBO[DY_T····]
+       24  low           15           2  low    IS ANYBO[DY_T····]
+       25  low           17           0  low    IS ANYBO[DY_TH···]
+       26  low           17           0  low    IS ANYBO[DY_TH···]
+       27  low           14           3  low    IS ANYBO[DY_TH···]
+       28  high           2          15  high   IS ANYBO[DY_TH···]
+       29  low           15           2  low    IS ANYBO[DY_TH···]
+       30  high           1          16  high   IS ANYBO[DY_THE··]
+       31  high           4          13  high   IS ANYBO[DY_THE··]
+       32  low           13           4  low    IS ANYBO[DY_THE··]
+       33  low           15           2  low    IS ANYBO[DY_THE··]
+       34  high           2          15  high   IS ANYBO[DY_THE··]
+       35  low           16           1  low    IS ANYBO[DY_THER·]
+       36  low           17           0  low    IS ANYBO[DY_THER·]
+       37  low           13           4  low    IS ANYBO[DY_THER·]
+       38  high           5          12  high   IS ANYBO[DY_THER·]
+       39  low           17           0  low    IS ANYBO[DY_THER·]
+       40  high           1          16  high   IS ANYBO[DY_THERE]
+      The sitters accept "DY THERE".
+
+      Word 3 of 3, one of 32 candidates
+      Knocks for each bit: 13
+      bit  ghost  heard low  heard high  taken  message
+        1  high           2          11  high   S ANYBODY THERE[·]
+        2  high           2          11  high   S ANYBODY THERE[·]
+        3  high           0          13  high   S ANYBODY THERE[·]
+        4  low           12           1  low    S ANYBODY THERE[·]
+        5  high           0          13  high   S ANYBODY THERE[?]
+      The sitters accept "?".
+
+      The table falls still.
+        The ghost meant    "IS ANYBODY THERE?"
+        The sitters wrote  "IS ANYBODY THERE?"
+        Wrong words        0 of 3
+        Knocks             1,425, with 152 misheard
+        Knocks per letter  83.82, against 9.42 at capacity
+
+      """
+  })
+}
+
+test "a prompted ghost's counts have commas" with scenarios {
+  with_tool(() => {
+    run = run_command("watch \"'\" --ghost prompted --noise 49 --odds 1000000 --seed 2")
+    expect run.exit_code == 0
+    expect run.stdout == """
+      The lamp is turned down. The sitters mishear 49% of the knocks.
+      Words are accepted at over 1,000,000 to 1. Seed 2.
+      The ghost is prompted, and repeats each bit. * marks a wrong bit.
+
+      Word 1 of 1, one of 32 candidates
+      Lead for each bit: 386
+      bit  ghost  heard low  heard high  taken  message
+        1  high      12,559      12,945  high   [·]
+        2  high      10,722      11,108  high   [·]
+        3  high       8,375       8,761  high   [·]
+        4  high       5,536       5,922  high   [·]
+        5  high       8,758       9,144  high   [']
+      The sitters accept "'".
+
+      The table falls still.
+        The ghost meant    "'"
+        The sitters wrote  "'"
+        Wrong words        0 of 1
+        Knocks             93,830, with 45,950 misheard
+        Knocks per letter  93830.00, against 17327.52 at capacity
+
+      """
+  })
+}
+
+test "the seeing ghost is the default, and an unknown one is refused" with scenarios {
+  with_tool(() => {
+    expect run_command("watch BOO --ghost seeing --seed 1") == run_command("watch BOO --seed 1")
+    run = run_command("watch BOO --ghost deaf")
+    expect run.exit_code == 2 and run.stdout == "" and run.stderr.contains("ghost")
+  })
+}
+
+test "a repeating ghost pauses after each line" with scenarios {
+  with_tool(() => {
+    seance = start_command("watch ab --ghost blind --pause 1s", has_terminal: true)
+    _ = tasks.sleep(8500ms)
+    expect seance.terminal_output().count("]") == 3
+    expect seance.wait_for_exit(20s) == 0
     expect seance.terminal_output().count("]") == 10
   })
 }

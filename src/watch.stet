@@ -1,10 +1,11 @@
-// Stages one sitting, with a line for each knock.
+// Stages one sitting, with a line for each knock, or for each bit if the ghost repeats them.
 import cores
 import random
 import ./board { Word, WordSize }
 import ./line { Line }
 import ./reading { Reading }
-import ./sitting { Conditions, Outcome, Tally, Turn }
+import ./repeating { Bit, Code }
+import ./sitting { Conditions, GhostKind, Outcome, Tally, Turn }
 
 // This many letters of the message fit on a knock's line, within 80 columns.
 const letters_in_view = 16
@@ -13,7 +14,7 @@ const letters_in_view = 16
 const knocks_per_passage = 600
 
 // Sends the words in turn, and passes each line of the transcript to `show` as it happens.
-pub fn stage(words: [Word], conditions: Conditions, seed: u64, show: fn([u8])) {
+pub fn stage(words: [Word], ghost: GhostKind, conditions: Conditions, seed: u64, show: fn([u8])) {
   require not words.is_empty()
   claim before sitting.send(word, given, _, _) { is_next(word, words, 0) and given == conditions }
   claim Progress.conclude.calls.size == 1
@@ -21,13 +22,23 @@ pub fn stage(words: [Word], conditions: Conditions, seed: u64, show: fn([u8])) {
     progress.tally.words == words.size and has_gained_all(progress.tally, Tally {})
   }
 
-  introduce(conditions, seed, show)
+  introduce(ghost, conditions, seed, show)
   var progress = Progress { rng: random.new(seed) }
+  var code = repeating.code_for(ghost, conditions, words[0].size)
   while progress.sent < words.size {
     invariant progress.tally.words == progress.sent <= words.size
       and has_gained_all(progress.tally, Tally {})
 
-    progress.narrate(words, conditions, show)
+    // A short last word has a code of its own.
+    size = words[progress.sent].size
+    if code is some(earlier) and earlier.size != size {
+      code = repeating.code_for(ghost, conditions, size)
+    }
+
+    match code {
+      none => progress.narrate(words, conditions, show)
+      some(settled) => progress.narrate_bits(words, settled, show)
+    }
   }
 
   progress.conclude(words, conditions, show)
@@ -42,12 +53,13 @@ pub fn suits_parallel(words: [Word], conditions: Conditions) -> Bool {
   knocks_per_word < 2000.0 and knocks_per_word * F64(words.size) > 4000.0
 }
 
-// Prints the same transcript as `stage`, on all cores. Each word's mishearings follow on from the
-// last word's, so one core at a time runs ahead without drawing, to find where a passage begins.
+// Prints the same transcript as `stage` does for the seeing ghost, on all cores. Each word's
+// mishearings follow on from the last word's, so one core at a time runs ahead without drawing, to
+// find where a passage begins.
 pub fn print_in_parallel(words: [Word], conditions: Conditions, seed: u64) {
   require not words.is_empty()
 
-  introduce(conditions, seed, print_line)
+  introduce(:seeing, conditions, seed, print_line)
   (_, progress) = cores.fold_stream(
     Progress { rng: random.new(seed) },
     (edit ahead) => ahead.skip_passage(words, conditions),
@@ -144,10 +156,14 @@ fn Passage.text(self, words: [Word], conditions: Conditions) -> List<u8> {
   text
 }
 
-fn introduce(conditions: Conditions, seed: u64, show: fn([u8])) {
+fn introduce(ghost: GhostKind, conditions: Conditions, seed: u64, show: fn([u8])) {
   show("The lamp is turned down. The sitters mishear {conditions.noise}% of the knocks.")
   show("Words are accepted at over {conditions.odds.with_commas()} to 1. Seed {seed}.")
-  show("The bars show their belief about the letter in lower case. * marks a mishearing.")
+  if ghost == :seeing {
+    show("The bars show their belief about the letter in lower case. * marks a mishearing.")
+  } else {
+    show("The ghost is {ghost.name}, and repeats each bit. * marks a wrong bit.")
+  }
 }
 
 // Sends the next word, and shows its part of the transcript.
@@ -165,8 +181,7 @@ fn Progress.narrate(edit self, words: [Word], conditions: Conditions, show: fn([
     and @sent == old @sent + 1
 
   truth = words[@sent]
-  candidates = board.word_count(truth.size).with_commas()
-  show("\nWord {@sent + 1} of {words.size}, one of {candidates} candidates")
+  show(title(words, @sent))
   show("knock  ghost  heard  {reading.visible_letters}  bits  message")
 
   recent = @received.last_bytes(letters_in_view - truth.size)
@@ -180,6 +195,28 @@ fn Progress.narrate(edit self, words: [Word], conditions: Conditions, show: fn([
 
   show(verdict(truth, outcome))
   @record(outcome)
+}
+
+// The same, for a ghost that repeats each bit.
+fn Progress.narrate_bits(edit self, words: [Word], code: Code, show: fn([u8])) {
+  truth = words[@sent]
+  show(title(words, @sent))
+  match code.rule {
+    :knocks(knocks) => show("Knocks for each bit: {knocks.with_commas()}")
+    :lead(lead) => show("Lead for each bit: {lead.with_commas()}")
+  }
+
+  show("bit  ghost  heard low  heard high  taken  message")
+
+  recent = @received.last_bytes(letters_in_view - truth.size)
+  outcome = repeating.send(truth, code, edit @rng, bit => show(bit_line(bit, truth.size, recent)))
+  show(verdict(truth, outcome))
+  @record(outcome)
+}
+
+fn title(words: [Word], at: Int) -> Text {
+  candidates = board.word_count(words[at].size).with_commas()
+  "\nWord {at + 1} of {words.size}, one of {candidates} candidates"
 }
 
 fn Progress.conclude(self, words: [Word], conditions: Conditions, show: fn([u8])) {
@@ -209,6 +246,25 @@ fn draw_knock(edit out: Line, knock: Int, turn: Turn, view: Reading, recent: Str
 const turn_columns = [
   "  low    low    ", "  low    high*  ", "  high   low*   ", "  high   high   ",
 ]
+
+fn bit_line(bit: Bit, size: WordSize, recent: Str) -> Text {
+  number = "{bit.number}".pad_start(3)
+  low = bit.count.low.with_commas().pad_start(9)
+  high = bit.count.high.with_commas().pad_start(10)
+  taken = "{bit.count.taken().name}{if bit.count.taken() == bit.meant { "" } else { "*" }}"
+  message = "{recent}[{letters_so_far(bit, size)}]"
+  "{number}  {bit.meant.name.pad_end(5)}  {low}  {high}  {taken.pad_end(5)}  {message}"
+}
+
+// The letters that the sitters have finished, and a dot for each of the rest.
+fn letters_so_far(bit: Bit, size: WordSize) -> Text {
+  finished = bit.number / board.bits_per_letter
+  dots = "·".repeat(size - finished)
+  if finished == 0 { return dots }
+
+  start = Word { size: finished, number: bit.written >> (bit.number % board.bits_per_letter) }
+  start.text().replace(" ", "_") + dots
+}
 
 fn verdict(truth: Word, outcome: Outcome) -> Text {
   accepted = "The sitters accept \"{outcome.accepted.text()}\"."

@@ -1,6 +1,15 @@
-fn transcript(message: Str, size: WordSize, conditions: Conditions, seed: u64) -> Text {
+fn transcript(
+  message: Str,
+  size: WordSize,
+  conditions: Conditions,
+  seed: u64,
+  ghost: GhostKind = :seeing,
+) -> Text {
   var text = ""
-  stage(board.spell(message, size), conditions, seed, line => { text.add("{line.utf8_lossy()}\n") })
+  stage(board.spell(message, size), ghost, conditions, seed, line => {
+    text.add("{line.utf8_lossy()}\n")
+  })
+
   text
 }
 
@@ -45,8 +54,27 @@ test "the summary owns up to each wrong word and misheard knock in the transcrip
   expect lines.has("  Knocks             {knocks.size}, with {misheard} misheard")
 }
 
+test "the summary owns up to each wrong word and knock that a repeating ghost's lines show" {
+  message = "BEWARE THE IDES OF MARCH"
+  text = transcript(message, 1, Conditions { noise: 30, odds: 1 }, 1, each(:blind, :prompted))
+  var knocks = 0, misheard = 0
+  for line in text.lines().filter(line => line.ends_with("]")) {
+    [_, meant, low, high, taken, ..] = line.words().list() else panic("a bit has six columns")
+    (lows, highs) = (low.to_int() else panic("a count"), high.to_int() else panic("a count"))
+    expect taken.starts_with("low") == (lows > highs) and taken.ends_with("*") == (taken != meant)
+    knocks += lows + highs
+    misheard += if meant == "low" { highs } else { lows }
+  }
+
+  wrong = text.split_text("\nWord ").list()[1..].count(word => word.contains("*"))
+  expect wrong > 0 and text.count("WRONG") == wrong
+  expect text.contains("  Wrong words        {wrong} of 24\n")
+  expect text.contains("  Knocks             {knocks.with_commas()}, with {misheard} misheard\n")
+}
+
 test "every line fits in 80 columns" {
-  text = transcript("IS THERE ANYBODY THERE?", each(1, 8), Conditions { noise: 5, odds: 1000 }, 1)
+  conditions = Conditions { noise: 5, odds: 1000 }
+  text = transcript("IS THERE ANYBODY THERE?", each(1, 8), conditions, 1, each(GhostKind.all))
   expect text.lines().all(line => line.char_count() <= 80)
 }
 
