@@ -3,21 +3,29 @@ import parallel
 import random
 import unicode
 import ./batch { Ghost }
-import ./board { WordSize }
+import ./board { Word, WordSize }
 import ./channel
-import ./sitting { Conditions, Tally }
+import ./repeating { Code }
+import ./sitting { Conditions, GhostKind, Tally }
 
 pub type Sittings = Int where it >= 1
 
-pub data Row { conditions: Conditions, word_size: WordSize, tally: Tally }
+pub data Row { ghost: GhostKind, conditions: Conditions, word_size: WordSize, tally: Tally }
 
 // Each sitting sends one random word. It has its own generator, so that the result doesn't depend
-// on how the sittings are shared among the cores.
-pub fn measure(conditions: Conditions, word_size: WordSize, sittings: Sittings, seed: u64) -> Row {
+// on how the sittings are shared among the cores, and every kind of ghost has the same luck.
+pub fn measure(
+  ghost: GhostKind,
+  conditions: Conditions,
+  word_size: WordSize,
+  sittings: Sittings,
+  seed: u64,
+) -> Row {
   claim result.tally.words == sittings and result.tally.letters == sittings * word_size
   claim last add_up returned total and result.tally == total
-  claim result.conditions == conditions and result.word_size == word_size
+  claim result.ghost == ghost and result.conditions == conditions and result.word_size == word_size
 
+  code = repeating.code_for(ghost, conditions, word_size)
   batch_size = best_batch_size(conditions, word_size, sittings)
   part_size = batch_size * sittings.ceil_div(batch_size).ceil_div(most_parts)
   parts = sittings.ceil_div(part_size)
@@ -28,21 +36,30 @@ pub fn measure(conditions: Conditions, word_size: WordSize, sittings: Sittings, 
     }
 
     first = part * part_size
-    run_sittings(first, min(part_size, sittings - first), batch_size, conditions, word_size, seed)
+    run_sittings(
+      first,
+      min(part_size, sittings - first),
+      batch_size,
+      code,
+      conditions,
+      word_size,
+      seed,
+    )
   })
 
   proof parts_cover_the_sittings(tallies, part_size, sittings, word_size)
-  Row { conditions, word_size, tally: add_up(tallies) }
+  Row { ghost, conditions, word_size, tally: add_up(tallies) }
 }
 
 // The cores share out at most this many parts of a row.
 const most_parts = 500
 
-// Runs `count` sittings, numbered from `first`.
+// Runs `count` sittings, numbered from `first`. With no code, the ghosts are seeing ones.
 fn run_sittings(
   first: Int,
   count: Int,
   batch_size: Int,
+  code: Code?,
   conditions: Conditions,
   word_size: WordSize,
   seed: u64,
@@ -62,7 +79,20 @@ fn run_sittings(
       Ghost { truth: rng.below(board.word_count(word_size)), rng }
     })
 
-    tally.add(batch.send(edit ghosts, word_size, conditions))
+    match code {
+      none => tally.add(batch.send(edit ghosts, word_size, conditions))
+      some(settled) => tally.add(send_by_repeating(edit ghosts, settled))
+    }
+  }
+
+  tally
+}
+
+fn send_by_repeating(edit ghosts: [Ghost], code: Code) -> Tally {
+  var tally = Tally {}
+  for edit ghost in ghosts {
+    truth = Word { size: code.size, number: ghost.truth }
+    tally.add(repeating.send(truth, code, edit ghost.rng, _ => {}).tally)
   }
 
   tally
@@ -114,18 +144,25 @@ fn best_batch_size(conditions: Conditions, word_size: WordSize, sittings: Sittin
 }
 
 const headings: List<Text> = [
-  "noise", "word size", "knocks", "per letter", "at capacity", "efficiency", "wrong words",
+  "noise", "word size", "ghost", "knocks", "per letter", "at capacity", "efficiency", "wrong words",
 ]
 
-pub fn report(rows: [Row]) -> Text {
-  var text = unicode.format_table(
-    [headings] + rows.map(row => row.cells()),
-    headings.map(_ => unicode.Align.right),
-  )
+const ghost_column = 2
 
+pub fn report(rows: [Row], names_ghosts: Bool = false) -> Text {
+  var lines = [headings] + rows.map(row => row.cells())
+  if not names_ghosts {
+    for edit cells in lines { _ = cells.remove(ghost_column) }
+  }
+
+  var text = unicode.format_table(lines, lines[0].map(_ => unicode.Align.right))
   text.add("\nEfficiency is the knocks a letter needs at capacity, over the knocks it took.")
   if rows.any(row => row.efficiency() > 1.0) {
     text.add("\nOver 100% doesn't beat Shannon: it comes from wrong words, or a short run's luck.")
+  }
+
+  if rows.any(row => row.ghost != :seeing) {
+    text.add("\nRepeating is the simplest code, not the best. Feedback doesn't raise capacity.")
   }
 
   text
@@ -139,6 +176,7 @@ fn Row.cells(self) -> List<Text> {
   [
     "{@conditions.noise}%",
     "{@word_size}",
+    @ghost.name,
     @tally.knocks.with_commas(),
     @tally.knocks_per_letter().to_fixed(2),
     sitting.knocks_at_capacity(@conditions.noise).to_fixed(2),

@@ -1,8 +1,8 @@
 const usual = Conditions { noise: 10, odds: 1000 }
 
 test "longer words come closer to capacity, and don't pass it" {
-  short = measure(usual, 1, 200, seed: 1)
-  long = measure(usual, 8, 200, seed: 1)
+  short = measure(:seeing, usual, 1, 200, seed: 1)
+  long = measure(:seeing, usual, 8, 200, seed: 1)
   expect short.efficiency() < 0.85 < long.efficiency() < 1.0
   expect long.tally.words == 200 and long.tally.letters == 1600
 }
@@ -10,24 +10,29 @@ test "longer words come closer to capacity, and don't pass it" {
 test "a row is the sum of its sittings, however they're batched" {
   (noise, size, sittings) = each((10, 1, 1), (10, 1, 333), (0, 3, 50), (45, 1, 3))
   conditions = Conditions { noise, odds: 20 }
+  ghost = each(GhostKind.all)
+  code = repeating.code_for(ghost, conditions, size)
   var tally = Tally {}
   for index in 0..sittings {
     var rng = random.stream(4, index)
     truth = board.Word { size, number: rng.below(board.word_count(size)) }
-    tally.add(sitting.send(truth, conditions, edit rng, (_, _) => {}).tally)
+    match code {
+      none => tally.add(sitting.send(truth, conditions, edit rng, (_, _) => {}).tally)
+      some(settled) => tally.add(repeating.send(truth, settled, edit rng, _ => {}).tally)
+    }
   }
 
-  expect measure(conditions, size, sittings, seed: 4).tally == tally
+  expect measure(ghost, conditions, size, sittings, seed: 4).tally == tally
 }
 
 test "a seed decides the result" {
-  expect measure(usual, 2, 600, seed: 5) == measure(usual, 2, 600, seed: 5)
-  expect measure(usual, 2, 600, seed: 5) != measure(usual, 2, 600, seed: 6)
+  expect measure(:seeing, usual, 2, 600, seed: 5) == measure(:seeing, usual, 2, 600, seed: 5)
+  expect measure(:seeing, usual, 2, 600, seed: 5) != measure(:seeing, usual, 2, 600, seed: 6)
 }
 
 test "a row shows its tally" {
   tally = Tally { words: 100, wrong_words: 3, letters: 400, knocks: 5000, misheard: 490 }
-  lines = report([Row { conditions: usual, word_size: 4, tally }])
+  lines = report([Row { ghost: :seeing, conditions: usual, word_size: 4, tally }])
   expect lines == """
     noise  word size  knocks  per letter  at capacity  efficiency  wrong words
       10%          4   5,000       12.50         9.42       75.3%            3
@@ -37,7 +42,7 @@ test "a row shows its tally" {
 }
 
 test "sitters who seem to beat capacity are shown to be wrong" {
-  row = measure(Conditions { noise: 30, odds: 1 }, 1, 300, seed: 1)
+  row = measure(:seeing, Conditions { noise: 30, odds: 1 }, 1, 300, seed: 1)
   expect row.efficiency() > 1.0 and row.tally.wrong_words > 100
   expect report([row]).contains("doesn't beat Shannon")
 }

@@ -26,6 +26,7 @@ data WatchOptions {
 }
 
 data CompareOptions {
+  ghost: List<GhostKind>,             // kinds of ghost, in place of seeing
   sittings: compare.Sittings = 1000,  // random words to send for each row
   noise: List<Noise>,                 // misheard knocks, in place of 0, 5, 10, 20 and 30
   word_size: List<WordSize>,          // letters in a word, in place of 1, 4 and 8
@@ -35,7 +36,7 @@ data CompareOptions {
 
 Seance is cli.Cli
 WatchOptions is cli.Cli { ghost as "--ghost", noise as "--noise PERCENT" }
-CompareOptions is cli.Cli { noise as "--noise PERCENT" }
+CompareOptions is cli.Cli { ghost as "--ghost", noise as "--noise PERCENT" }
 
 fn main() -> u8 {
   seance = cli.read<Seance>("seance") catch e { return cli.report(e) }
@@ -71,17 +72,19 @@ fn run_comparison(options: CompareOptions) {
   seed = options.seed else fresh_seed()
   noises: List<Noise> = if options.noise.is_empty() { [0, 5, 10, 20, 30] } else { options.noise }
   sizes: List<WordSize> = if options.word_size.is_empty() { [1, 4, 8] } else { options.word_size }
+  ghosts: List<GhostKind> = if options.ghost.is_empty() { [:seeing] } else { options.ghost }
 
   Console.print("Sittings in each row: {options.sittings.with_commas()}, of one random word each.")
   Console.print("Words are accepted at over {options.odds.with_commas()} to 1. Seed {seed}.\n")
 
   // A core that runs out of rows joins in on another's sittings.
-  rows = parallel.filled_by(noises.size * sizes.size, at => {
-    conditions = Conditions { noise: noises[at / sizes.size], odds: options.odds }
-    compare.measure(conditions, sizes[at % sizes.size], options.sittings, seed)
+  rows = parallel.filled_by(noises.size * sizes.size * ghosts.size, at => {
+    (pair, ghost) = (at / ghosts.size, ghosts[at % ghosts.size])
+    conditions = Conditions { noise: noises[pair / sizes.size], odds: options.odds }
+    compare.measure(ghost, conditions, sizes[pair % sizes.size], options.sittings, seed)
   })
 
-  Console.print(compare.report(rows))
+  Console.print(compare.report(rows, names_ghosts: not options.ghost.is_empty()))
 }
 
 // It's short, so that it's easy to type again.

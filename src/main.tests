@@ -343,8 +343,10 @@ test "a prompted ghost's counts have commas" with scenarios {
 test "the seeing ghost is the default, and an unknown one is refused" with scenarios {
   with_tool(() => {
     expect run_command("watch BOO --ghost seeing --seed 1") == run_command("watch BOO --seed 1")
-    run = run_command("watch BOO --ghost deaf")
-    expect run.exit_code == 2 and run.stdout == "" and run.stderr.contains("ghost")
+    for command in ["watch BOO --ghost deaf", "compare --ghost blind --ghost deaf"] {
+      run = run_command(command)
+      expect run.exit_code == 2 and run.stdout == "" and run.stderr.contains("ghost")
+    }
   })
 }
 
@@ -355,5 +357,106 @@ test "a repeating ghost pauses after each line" with scenarios {
     expect seance.terminal_output().count("]") == 3
     expect seance.wait_for_exit(20s) == 0
     expect seance.terminal_output().count("]") == 10
+  })
+}
+
+test "each noise and word size has a row for each ghost" with scenarios {
+  with_tool(() => {
+    run = run_command("compare --noise 10 --ghost seeing --ghost prompted --ghost blind --seed 1")
+    expect run.exit_code == 0
+    expect run.stdout == """
+      Sittings in each row: 1,000, of one random word each.
+      Words are accepted at over 1,000 to 1. Seed 1.
+
+      noise  word size     ghost   knocks  per letter  at capacity  efficiency  wrong words
+        10%          1    seeing   15,287       15.29         9.42       61.6%            0
+        10%          1  prompted   25,150       25.15         9.42       37.4%            0
+        10%          1     blind   65,000       65.00         9.42       14.5%            0
+        10%          4    seeing   43,850       10.96         9.42       85.9%            1
+        10%          4  prompted  125,300       31.32         9.42       30.1%            1
+        10%          4     blind  300,000       75.00         9.42       12.6%            0
+        10%          8    seeing   81,934       10.24         9.42       91.9%            1
+        10%          8  prompted  249,866       31.23         9.42       30.1%            1
+        10%          8     blind  680,000       85.00         9.42       11.1%            0
+
+      Efficiency is the knocks a letter needs at capacity, over the knocks it took.
+      Repeating is the simplest code, not the best. Feedback doesn't raise capacity.
+
+      """
+  })
+}
+
+test "ghosts come in the order given, and the note on repeating comes last" with scenarios {
+  with_tool(() => {
+    run = run_command(
+      "compare --noise 0 --noise 30 --word-size 2 --odds 1 --sittings 200 --ghost blind --ghost seeing --ghost prompted --seed 7"
+    )
+    expect run.exit_code == 0
+    expect run.stdout == """
+      Sittings in each row: 200, of one random word each.
+      Words are accepted at over 1 to 1. Seed 7.
+
+      noise  word size     ghost  knocks  per letter  at capacity  efficiency  wrong words
+         0%          2     blind   2,000        5.00         5.00      100.0%            0
+         0%          2    seeing   2,000        5.00         5.00      100.0%            0
+         0%          2  prompted   2,000        5.00         5.00      100.0%            0
+        30%          2     blind  26,000       65.00        42.12       64.8%           94
+        30%          2    seeing  11,192       27.98        42.12      150.5%           94
+        30%          2  prompted  18,774       46.94        42.12       89.7%           53
+
+      Efficiency is the knocks a letter needs at capacity, over the knocks it took.
+      Over 100% doesn't beat Shannon: it comes from wrong words, or a short run's luck.
+      Repeating is the simplest code, not the best. Feedback doesn't raise capacity.
+
+      """
+  })
+}
+
+test "repeating ghosts get through the worst noise at the longest odds" with scenarios {
+  with_tool(() => {
+    run = run_command(
+      "compare --noise 49 --word-size 8 --odds 1000000 --sittings 1 --ghost blind --ghost prompted --seed 3"
+    )
+    expect run.exit_code == 0
+    expect run.stdout == """
+      Sittings in each row: 1, of one random word each.
+      Words are accepted at over 1,000,000 to 1. Seed 3.
+
+      noise  word size     ghost     knocks  per letter  at capacity  efficiency  wrong words
+        49%          8     blind  2,971,080   371385.00     17327.52        4.7%            0
+        49%          8  prompted    877,308   109663.50     17327.52       15.8%            0
+
+      Efficiency is the knocks a letter needs at capacity, over the knocks it took.
+      Repeating is the simplest code, not the best. Feedback doesn't raise capacity.
+
+      """
+  })
+}
+
+test "a seeing ghost that's asked for has its column, and no note on repeating" with scenarios {
+  with_tool(() => {
+    run = run_command("compare --noise 10 --word-size 1 --ghost seeing --seed 1")
+    expect run.exit_code == 0
+    expect run.stdout == """
+      Sittings in each row: 1,000, of one random word each.
+      Words are accepted at over 1,000 to 1. Seed 1.
+
+      noise  word size   ghost  knocks  per letter  at capacity  efficiency  wrong words
+        10%          1  seeing  15,287       15.29         9.42       61.6%            0
+
+      Efficiency is the knocks a letter needs at capacity, over the knocks it took.
+
+      """
+  })
+}
+
+test "a ghost's row is the same whichever others are asked for" with scenarios {
+  ghost = each(GhostKind.all)
+  with_tool(() => {
+    common = "compare --sittings 50 --odds 2 --noise 20 --word-size 2 --seed 5"
+    alone = run_command("{common} --ghost {ghost.name}").stdout
+    all_three = "--noise 5 --word-size 1 --ghost seeing --ghost prompted --ghost blind"
+    together = run_command("{common} {all_three}").stdout
+    expect alone.lines()[4].words().list() == together.lines()[4 + Int(ghost)].words().list()
   })
 }

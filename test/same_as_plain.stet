@@ -30,8 +30,9 @@ fn check_comparison(noise: Noise, size: WordSize, sittings: Int) {
     _ = send(truth, noise, edit rng, edit tally, (_, _) => {})
   }
 
-  expected =
-    compare.report([Row { conditions: Conditions { noise, odds }, word_size: size, tally }])
+  expected = compare.report([
+    Row { ghost: :seeing, conditions: Conditions { noise, odds }, word_size: size, tally },
+  ])
   command: Command = "{program()} compare --sittings {sittings} --noise {noise} --word-size {size} --odds {odds} --seed {seed}"
   for output in run_program(command) {
     if not output.ends_with("\n\n{expected}\n") { panic("expected\n{expected}\nbut got\n{output}") }
