@@ -1,45 +1,152 @@
 // How much a bit has to be repeated, for a whole word to beat the odds.
 import big
 import ./beliefs { Odds }
-import ./chance { Chance }
+import ./chance { Chance, beats_odds }
 import ./channel { Noise }
+import ./majority { at_most, exactly, outcomes }
+
+// A bit is right if fewer than half of its knocks are misheard.
+pub spec fn majority_beats(knocks: Int, noise: Int, bits: Int, odds: Int) -> Bool {
+  beats_odds(at_most(noise, knocks, (knocks - 1) / 2), outcomes(knocks), bits, odds)
+}
+
+pub spec fn is_least_knocks(knocks: Int, noise: Int, bits: Int, odds: Int) -> Bool {
+  knocks >= 1
+    and knocks % 2 == 1
+    and majority_beats(knocks, noise, bits, odds)
+    and every fewer in 1..knocks {
+      if fewer % 2 == 1 { not majority_beats(fewer, noise, bits, odds) }
+    }
+}
+
+// A bit is wrong with the chance p^D / (p^D + (1 - p)^D), for noise p and a lead of D.
+pub spec fn lead_beats(lead: Int, noise: Int, bits: Int, odds: Int) -> Bool {
+  all = noise.power(lead) + (100 - noise).power(lead)
+  beats_odds(all - noise.power(lead), all, bits, odds)
+}
+
+pub spec fn is_least_lead(lead: Int, noise: Int, bits: Int, odds: Int) -> Bool {
+  lead >= 1
+    and lead_beats(lead, noise, bits, odds)
+    and every less in 1..lead { not lead_beats(less, noise, bits, odds) }
+}
 
 // The fewest knocks for each bit, of an odd number, that beat the odds by a majority.
 pub fn least_knocks(noise: Noise, bits: Size, odds: Odds) -> Int {
+  claim is_least_knocks(result, noise, bits, odds)
+
   var vote = Vote(noise)
-  while not vote.right.beats(bits, odds) { vote.add_two_knocks() }
+  while not vote.beats(bits, odds) {
+    invariant vote.noise == noise
+    invariant every fewer in 1..2 * vote.spare + 1 {
+      if fewer % 2 == 1 { not majority_beats(fewer, noise, bits, odds) }
+    }
+
+    vote.add_two_knocks()
+  }
+
   2 * vote.spare + 1
 }
 
 // A majority of 2 * `spare` + 1 knocks. `right` is the chance that at most `spare` are misheard,
 // and `narrow` is the chance that just that many are.
-type Vote { noise: Noise, spare: Int, right: Chance, narrow: Chance }
+type Vote { noise: Noise, spare: Size, right: Chance, narrow: Chance }
+  claim @right.holds(at_most(@noise, 2 * @spare + 1, @spare), outcomes(2 * @spare + 1))
+  claim @narrow.holds(exactly(@noise, 2 * @spare + 1, @spare), outcomes(2 * @spare + 1))
 
 fn Vote.new(noise: Noise) -> Vote {
+  claim result.noise == noise and result.spare == 0
+
   heard_well = Chance.percent(100 - noise)
+  prove at_most(noise, 1, 0) == 100 - noise and outcomes(1) == 100
   Vote { noise, spare: 0, right: heard_well, narrow: heard_well }
+}
+
+fn Vote.beats(self, bits: Size, odds: Odds) -> Bool {
+  spec knocks = 2 * @spare + 1
+  claim result == majority_beats(knocks, @noise, bits, odds)
+
+  proof chance.bounds_decide(@right, at_most(@noise, knocks, @spare), outcomes(knocks), bits, odds)
+  @right.beats(bits, odds)
 }
 
 // Two more knocks can only overturn a vote that was won or lost by one. They rescue more than they
 // spoil.
 fn Vote.add_two_knocks(edit self) {
-  (wrong, right) = (@noise, 100 - @noise)
-  self = Vote {
-    noise: @noise,
-    spare: @spare + 1,
-    right: @right.plus(@narrow.times(wrong * (right - wrong), 10_000)),
-    narrow: @narrow.times(wrong * right * (4 * @spare + 6), 10_000 * (@spare + 2)),
+  claim @noise == old @noise and @spare == old @spare + 1
+
+  gain_factor = @noise * (100 - 2 * @noise)
+  narrow_factor = @noise * (100 - @noise) * (4 * @spare + 6)
+  gain = @narrow.times(gain_factor, 10_000)
+  narrow = @narrow.times(narrow_factor, 10_000 * (@spare + 2))
+  proof {
+    spec knocks = 2 * @spare + 1
+    spec (part, whole) = (exactly(@noise, knocks, @spare), outcomes(knocks))
+    spec next = exactly(@noise, knocks + 2, @spare + 1)
+    majority.two_more_knocks(@noise, @spare)
+    chance.times_holds(
+      @narrow,
+      gain_factor,
+      10_000,
+      gain,
+      part,
+      whole,
+      gain_factor * part,
+      10_000 * whole,
+    )
+    multiply_both_sides((@spare + 2) * next, narrow_factor * part, 10_000 * whole)
+    chance.times_holds(
+      @narrow,
+      narrow_factor,
+      10_000 * (@spare + 2),
+      narrow,
+      part,
+      whole,
+      next,
+      10_000 * whole,
+    )
   }
+
+  self = Vote { noise: @noise, spare: @spare + 1, right: @right.plus(gain), narrow }
 }
 
 // The least lead of one side over the other, for each bit, that beats the odds.
 pub fn least_lead(noise: Noise, bits: Size, odds: Odds) -> Int {
+  claim is_least_lead(result, noise, bits, odds)
+
   var lead = 1
-  while not right_by_lead(noise, lead).beats(bits, odds) { lead += 1 }
+  while not is_lead_enough(lead, noise, bits, odds) {
+    invariant lead >= 1 and every less in 1..lead { not lead_beats(less, noise, bits, odds) }
+
+    lead += 1
+  }
+
   lead
 }
 
+fn is_lead_enough(lead: Size, noise: Noise, bits: Size, odds: Odds) -> Bool {
+  claim result == lead_beats(lead, noise, bits, odds)
+
+  right = right_by_lead(noise, lead)
+  proof chance.bounds_decide(
+    right,
+    (100 - noise).power(lead),
+    noise.power(lead) + (100 - noise).power(lead),
+    bits,
+    odds,
+  )
+  right.beats(bits, odds)
+}
+
 fn right_by_lead(noise: Noise, lead: Size) -> Chance {
+  claim result.holds((100 - noise).power(lead), noise.power(lead) + (100 - noise).power(lead))
+
+  proof {
+    chance.powers_agree(noise, lead)
+    chance.powers_agree(100 - noise, lead)
+    power_grows_with_base(0, noise, lead)
+  }
+
   right = big.Integer.from_int(100 - noise).pow(lead)
   Chance.of(right, right.add(big.Integer.from_int(noise).pow(lead)))
 }

@@ -30,7 +30,7 @@ fn beats_exactly(wrong: big.Integer, all: big.Integer, bits: Size, odds: Odds) -
 }
 
 // Adds up the binomial distribution, from all of the knocks misheard down to a bare majority.
-fn majority_beats(knocks: Int, noise: Noise, bits: Size, odds: Odds) -> Bool {
+fn majority_beats_exactly(knocks: Int, noise: Noise, bits: Size, odds: Odds) -> Bool {
   var wrong = integer(0), ways = integer(1)
   for heard_well in 0..=knocks / 2 {
     chance = integer(100 - noise).pow(heard_well).mul(integer(noise).pow(knocks - heard_well))
@@ -42,7 +42,7 @@ fn majority_beats(knocks: Int, noise: Noise, bits: Size, odds: Odds) -> Bool {
   beats_exactly(wrong, integer(100).pow(knocks), bits, odds)
 }
 
-fn lead_beats(lead: Int, noise: Noise, bits: Size, odds: Odds) -> Bool {
+fn lead_beats_exactly(lead: Int, noise: Noise, bits: Size, odds: Odds) -> Bool {
   wrong = integer(noise).pow(lead)
   beats_exactly(wrong, wrong.add(integer(100 - noise).pow(lead)), bits, odds)
 }
@@ -56,8 +56,8 @@ test "the knocks are the fewest that do, by exact fractions" (
   odds: Odds,
 ) {
   knocks = least_knocks(noise, 5 * size, odds)
-  expect knocks % 2 == 1 and majority_beats(knocks, noise, 5 * size, odds)
-  expect knocks == 1 or not majority_beats(knocks - 2, noise, 5 * size, odds)
+  expect knocks % 2 == 1 and majority_beats_exactly(knocks, noise, 5 * size, odds)
+  expect knocks == 1 or not majority_beats_exactly(knocks - 2, noise, 5 * size, odds)
 }
 
 test "the lead is the least that does, by exact fractions" (
@@ -66,8 +66,8 @@ test "the lead is the least that does, by exact fractions" (
   odds: Odds,
 ) {
   lead = least_lead(noise, 5 * size, odds)
-  expect lead >= 1 and lead_beats(lead, noise, 5 * size, odds)
-  expect lead == 1 or not lead_beats(lead - 1, noise, 5 * size, odds)
+  expect lead >= 1 and lead_beats_exactly(lead, noise, 5 * size, odds)
+  expect lead == 1 or not lead_beats_exactly(lead - 1, noise, 5 * size, odds)
 }
 
 // The longest odds that the upper bound allows. `beats` panics unless the lower bound agrees, and

@@ -1,0 +1,89 @@
+// The true chances of a majority vote, for claims. Each is out of `outcomes(knocks)`.
+
+// Each knock draws one of 100 numbers.
+pub spec fn outcomes(knocks: Int) -> Int {
+  claim result >= 1
+
+  100.power(knocks)
+}
+
+// The outcomes in which at most `most` knocks are misheard. The last is either heard well or not.
+pub spec fn at_most(noise: Int, knocks: Int, most: Int) -> Int {
+  decreases knocks
+
+  if most < 0 { return 0 }
+  if knocks <= 0 { return 1 }
+  (100 - noise) * at_most(noise, knocks - 1, most) + noise * at_most(noise, knocks - 1, most - 1)
+}
+
+pub spec fn exactly(noise: Int, knocks: Int, misheard: Int) -> Int {
+  at_most(noise, knocks, misheard) - at_most(noise, knocks, misheard - 1)
+}
+
+proof fn one_more_knock(noise: Int, knocks: Int, misheard: Int) {
+  require knocks >= 0
+  claim at_most(noise, knocks + 1, misheard)
+    == (100 - noise) * at_most(noise, knocks, misheard)
+      + noise * at_most(noise, knocks, misheard - 1)
+  claim exactly(noise, knocks + 1, misheard)
+    == (100 - noise) * exactly(noise, knocks, misheard)
+      + noise * exactly(noise, knocks, misheard - 1)
+}
+
+// The ratio of neighboring terms of the binomial distribution.
+proof fn next_term(noise: Int, knocks: Int, misheard: Int) {
+  require knocks >= 0
+  decreases knocks
+  claim (misheard + 1) * (100 - noise) * exactly(noise, knocks, misheard + 1)
+    == (knocks - misheard) * noise * exactly(noise, knocks, misheard)
+
+  if knocks == 0 { return }
+  next_term(noise, knocks - 1, misheard)
+  next_term(noise, knocks - 1, misheard - 1)
+  one_more_knock(noise, knocks - 1, misheard)
+  one_more_knock(noise, knocks - 1, misheard + 1)
+  ratios_carry_over(
+    noise,
+    100 - noise,
+    knocks,
+    misheard,
+    exactly(noise, knocks - 1, misheard - 1),
+    exactly(noise, knocks - 1, misheard),
+    exactly(noise, knocks - 1, misheard + 1),
+  )
+}
+
+proof fn ratios_carry_over(p: Int, q: Int, n: Int, k: Int, below: Int, term: Int, above: Int) {
+  require (k + 1) * q * above == (n - 1 - k) * p * term, k * q * term == (n - k) * p * below
+  claim (k + 1) * q * (q * above + p * term) == (n - k) * p * (q * term + p * below)
+
+  multiply_both_sides((k + 1) * q * above, (n - 1 - k) * p * term, q)
+  multiply_both_sides(k * q * term, (n - k) * p * below, p)
+}
+
+// How a vote of 2 * `spare` + 1 knocks changes with two more.
+pub proof fn two_more_knocks(noise: Int, spare: Int) {
+  require spare >= 0
+
+  spec knocks = 2 * spare + 1
+  spec narrow = exactly(noise, knocks, spare)
+  claim outcomes(knocks + 2) == 10_000 * outcomes(knocks)
+  claim at_most(noise, knocks + 2, spare + 1)
+    == 10_000 * at_most(noise, knocks, spare) + noise * (100 - 2 * noise) * narrow
+  claim (spare + 2) * exactly(noise, knocks + 2, spare + 1)
+    == noise * (100 - noise) * (4 * spare + 6) * narrow
+
+  prove outcomes(knocks + 1) == 100 * outcomes(knocks)
+  one_more_knock(noise, knocks + 1, spare + 1)
+  one_more_knock(noise, knocks, spare + 1)
+  one_more_knock(noise, knocks, spare)
+  next_term(noise, knocks, spare)
+  next_term(noise, knocks, spare - 1)
+  spec (p, q) = (noise, 100 - noise)
+  spec above = exactly(noise, knocks, spare + 1)
+  spec below = exactly(noise, knocks, spare - 1)
+  prove q * above == p * narrow
+  multiply_both_sides(q * above, p * narrow, q)
+  multiply_both_sides(q * above, p * narrow, q * (spare + 2))
+  multiply_both_sides(spare * q * narrow, (spare + 2) * p * below, p)
+}
