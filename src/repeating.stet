@@ -14,9 +14,24 @@ pub type Code {
   pub readonly size: WordSize,
   pub readonly rule: Rule,
 }
+  // It beats the odds for a word of its own size, and nothing less would.
+  claim match @rule {
+    :knocks(knocks) =>
+      repeats.is_least_knocks(knocks, @conditions.noise, 5 * @size, @conditions.odds)
+    :lead(lead) => repeats.is_least_lead(lead, @conditions.noise, 5 * @size, @conditions.odds)
+  }
+
+pub spec fn Code.is_for(self, ghost: GhostKind, conditions: Conditions, size: Int) -> Bool {
+  @conditions == conditions and @size == size and match @rule {
+    :knocks(_) => ghost == :blind
+    :lead(_) => ghost == :prompted
+  }
+}
 
 // The seeing ghost has none, as it repeats nothing.
 pub fn code_for(ghost: GhostKind, conditions: Conditions, size: WordSize) -> Code? {
+  claim if result is some(code) { code.is_for(ghost, conditions, size) } else { ghost == :seeing }
+
   bits = bits_per_letter * size
   rule: Rule = match ghost {
     :seeing => return none
@@ -47,10 +62,48 @@ pub data Bit { number: Int, meant: Knock, count: Count, written: Int }
 // Knocks each bit of `truth`, most significant first. `observe` sees each one as it's taken.
 pub fn send(truth: Word, code: Code, edit rng: random.Rng, observe: fn(Bit)) -> Outcome {
   require truth.size == code.size
+  spec bits = 5 * truth.size
+
+  // The ghost repeats each of its word's bits in turn, by the rule that was settled.
+  claim repeat.calls.size == bits
+  claim before repeat(knock, rule, noise, _) {
+    is_bit(knock, truth.number, bits - 1 - repeat.calls.size)
+      and rule == code.rule
+      and noise == code.conditions.noise
+  }
+
+  // A blind ghost's word alone decides each of its knocks, and how many there are.
+  claim if code.rule is :knocks(each_bit) { channel.hear.calls.size == each_bit * bits }
+  claim before channel.hear(knock, _, _) {
+    if code.rule is :knocks(each_bit) {
+      is_bit(knock, truth.number, bits - 1 - channel.hear.calls.size / each_bit)
+    }
+  }
+
+  // The sitters' word comes from their counts alone, and only a mishearing can make it wrong.
+  claim result.accepted.size == truth.size and result.accepted.number == binary(majorities())
+  claim if result.tally.misheard == 0 { result.accepted == truth }
+
+  // The tally is honest.
+  claim result.tally.wrong_words == if result.accepted == truth { 0 } else { 1 }
+  claim result.tally.words == 1 and result.tally.letters == truth.size
+  claim result.tally.knocks == channel.hear.calls.size
+    and result.tally.misheard == sitting.mishearings()
 
   var written = 0, knocks = 0, misheard = 0
   for done in 0..bits_per_letter * truth.size {
+    invariant repeat.calls.size == done and written == binary(majorities())
+    invariant knocks == channel.hear.calls.size and misheard == sitting.mishearings()
+    invariant if code.rule is :knocks(each_bit) { knocks == each_bit * done }
+    invariant if misheard == 0 { written == truth.number >> (bits - done) }
+
     meant = bit_of(truth, done)
+    proof {
+      // Without these, the search takes a minute.
+      next_bit(meant, truth.number, bits - 1 - done)
+      if code.rule is :knocks(each_bit) { knocks_of_a_bit(each_bit, done) }
+    }
+
     (count, mishearings) = repeat(meant, code.rule, code.conditions.noise, edit rng)
     written = 2 * written + Int(count.taken())
     knocks += count.low + count.high
@@ -65,15 +118,69 @@ pub fn send(truth: Word, code: Code, edit rng: random.Rng, observe: fn(Bit)) -> 
   }
 }
 
+spec fn is_bit(knock: Knock, number: Int, place: Int) -> Bool {
+  place >= 0 and (knock == :high) == (number / (1 << place) % 2 == 1)
+}
+
+proof fn next_bit(knock: Knock, number: Int, place: Int) {
+  require number >= 0, place < 40, is_bit(knock, number, place)
+  claim number >> place == 2 * (number >> (place + 1)) + if knock == :high { 1 } else { 0 } by {
+    cases place
+  }
+}
+
+proof fn knocks_of_a_bit(each_bit: Int, done: Int) {
+  require each_bit >= 1, done >= 0
+  claim every knock in each_bit * done..each_bit * done + each_bit { knock / each_bit == done }
+}
+
+// For each bit so far, whether high was heard more often than low.
+spec fn majorities() -> [Bool] {
+  repeat.calls.map(call => call.result is some((count, _)) and count.high > count.low)
+}
+
+spec fn binary(digits: [Bool]) -> Int {
+  last = digits.last() else return 0
+  2 * binary(digits[..digits.size - 1]) + if last { 1 } else { 0 }
+}
+
 fn bit_of(word: Word, at: Int) -> Knock {
+  require 0 <= at < bits_per_letter * word.size
+  claim is_bit(result, word.number, 5 * word.size - 1 - at)
+
   place = bits_per_letter * word.size - 1 - at
   if (word.number >> place) % 2 == 1 { :high } else { :low }
 }
 
 // Knocks one bit. Returns what was heard, and how many of the knocks were misheard.
 fn repeat(meant: Knock, rule: Rule, noise: Noise, edit rng: random.Rng) -> (Count, Int) {
+  proved require rule is :lead(1..) or (rule is :knocks(knocks) and knocks >= 1 and knocks % 2 == 1)
+  claim before channel.hear(knock, rate, _) { knock == meant and rate == noise }
+
+  // It ends as soon as the rule is met, which is never on a tie.
+  claim before channel.hear { not is_met(rule, times_heard(:low), times_heard(:high)) }
+  claim is_met(rule, result.0.low, result.0.high) and result.0.low != result.0.high
+  claim if rule is :knocks(knocks) { channel.hear.calls.size == knocks }
+  claim before channel.hear {
+    if rule is :knocks(knocks) { channel.hear.calls.size < knocks }
+  }
+
+  // The counts are of what was heard, and the mishearings are the ones on the wrong side.
+  claim result.0.low == times_heard(:low) and result.0.high == times_heard(:high)
+  claim result.0.low + result.0.high == channel.hear.calls.size
+  claim result.1 == if meant == :low { result.0.high } else { result.0.low }
+  claim result.1 == sitting.mishearings()
+
   var low = 0, high = 0, misheard = 0
   while not Count { low, high }.is_complete(rule) {
+    invariant low == times_heard(:low) and high == times_heard(:high)
+    invariant low + high == channel.hear.calls.size and misheard == sitting.mishearings()
+    invariant misheard == if meant == :low { high } else { low }
+    invariant match rule {
+      :knocks(knocks) => low + high <= knocks
+      :lead(lead) => -lead <= low - high <= lead
+    }
+
     heard = channel.hear(meant, noise, edit rng)
     low += Int(heard == :low)
     high += Int(heard == :high)
@@ -81,4 +188,13 @@ fn repeat(meant: Knock, rule: Rule, noise: Noise, edit rng: random.Rng) -> (Coun
   }
 
   (Count { low, high }, misheard)
+}
+
+spec fn times_heard(side: Knock) -> Int { channel.hear.calls.count(call => call.result == side) }
+
+spec fn is_met(rule: Rule, low: Int, high: Int) -> Bool {
+  match rule {
+    :knocks(knocks) => low + high >= knocks
+    :lead(lead) => low >= high + lead or high >= low + lead
+  }
 }
