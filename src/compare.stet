@@ -24,13 +24,22 @@ pub fn measure(
   claim result.tally.words == sittings and result.tally.letters == sittings * word_size
   claim last add_up returned total and result.tally == total
   claim result.ghost == ghost and result.conditions == conditions and result.word_size == word_size
+  claim before repeating.code_for(kind, given, size) {
+    kind == ghost and given == conditions and size == word_size
+  }
+
+  claim repeating.code_for.calls.size == 1
 
   code = repeating.code_for(ghost, conditions, word_size)
   batch_size = best_batch_size(conditions, word_size, sittings)
   part_size = batch_size * sittings.ceil_div(batch_size).ceil_div(most_parts)
   parts = sittings.ceil_div(part_size)
   tallies = parallel.filled_by(parts, part => {
-    claim before batch.send(_, size, given) { size == word_size and given == conditions }
+    claim before batch.send(_, size, given) {
+      size == word_size and given == conditions and code is none
+    }
+
+    claim before repeating.send(_, used, _, _) { code == used }
     claim before random.stream(given, index) {
       is_next_stream(given, index, seed, part * part_size)
     }
@@ -65,10 +74,16 @@ fn run_sittings(
   seed: u64,
 ) -> Tally {
   require count >= 0, batch_size >= 1
+  require code is not some(settled)
+    or (settled.size == word_size and settled.conditions == conditions)
   claim result.words == count and result.letters == count * word_size
   claim result.knocks == channel.hear.calls.size and result.misheard == sitting.mishearings()
-  claim result.wrong_words == wrong_in_batches()
-  claim before batch.send(_, size, given) { size == word_size and given == conditions }
+  claim result.wrong_words == wrong_in_batches() + wrong_by_repeating()
+  claim before batch.send(_, size, given) {
+    size == word_size and given == conditions and code is none
+  }
+
+  claim before repeating.send(_, used, _, _) { code == used }
   claim before random.stream(given, index) { is_next_stream(given, index, seed, first) }
   claim random.stream.calls.size == count
 
@@ -89,10 +104,23 @@ fn run_sittings(
 }
 
 fn send_by_repeating(edit ghosts: [Ghost], code: Code) -> Tally {
+  claim result.words == (old ghosts).size and result.letters == (old ghosts).size * code.size
+  claim result.knocks == channel.hear.calls.size and result.misheard == sitting.mishearings()
+  claim result.wrong_words == wrong_by_repeating() and repeating.send.calls.size == result.words
+  claim before repeating.send(word, used, _, _) {
+    at = repeating.send.calls.size
+    at < (old ghosts).size and word.number == (old ghosts)[at].truth and used == code
+  }
+
   var tally = Tally {}
-  for edit ghost in ghosts {
-    truth = Word { size: code.size, number: ghost.truth }
-    tally.add(repeating.send(truth, code, edit ghost.rng, _ => {}).tally)
+  for at in 0..ghosts.size {
+    invariant at == repeating.send.calls.size == tally.words and tally.letters == at * code.size
+    invariant tally.knocks == channel.hear.calls.size and tally.misheard == sitting.mishearings()
+    invariant tally.wrong_words == wrong_by_repeating()
+    invariant every i, ghost in ghosts { ghost.truth == (old ghosts)[i].truth }
+
+    truth = Word { size: code.size, number: ghosts[at].truth }
+    tally.add(repeating.send(truth, code, edit ghosts[at].rng, _ => {}).tally)
   }
 
   tally
@@ -105,6 +133,14 @@ spec fn is_next_stream(given: i128, index: Int, seed: u64, first: Int) -> Bool {
 
 spec fn wrong_in_batches() -> Int {
   batch.send.calls.sum(call => if call.result is some(tally) { tally.wrong_words } else { 0 })
+}
+
+spec fn wrong_by_repeating() -> Int {
+  repeating.send.calls.sum(call => if call.result is some(outcome) {
+    outcome.tally.wrong_words
+  } else {
+    0
+  })
 }
 
 fn add_up(tallies: [Tally]) -> Tally {

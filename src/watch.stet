@@ -16,7 +16,14 @@ const knocks_per_passage = 600
 // Sends the words in turn, and passes each line of the transcript to `show` as it happens.
 pub fn stage(words: [Word], ghost: GhostKind, conditions: Conditions, seed: u64, show: fn([u8])) {
   require not words.is_empty()
-  claim before sitting.send(word, given, _, _) { is_next(word, words, 0) and given == conditions }
+  claim before sitting.send(word, given, _, _) {
+    is_next(word, words, 0) and given == conditions and ghost == :seeing
+  }
+
+  claim before repeating.send(word, used, _, _) {
+    is_next(word, words, 0) and used.is_for(ghost, conditions, word.size)
+  }
+
   claim Progress.conclude.calls.size == 1
   claim before Progress.conclude(progress, _, _, _) {
     progress.tally.words == words.size and has_gained_all(progress.tally, Tally {})
@@ -28,6 +35,11 @@ pub fn stage(words: [Word], ghost: GhostKind, conditions: Conditions, seed: u64,
   while progress.sent < words.size {
     invariant progress.tally.words == progress.sent <= words.size
       and has_gained_all(progress.tally, Tally {})
+    invariant if code is some(held) {
+      held.is_for(ghost, conditions, held.size)
+    } else {
+      ghost == :seeing
+    }
 
     // A short last word has a code of its own.
     size = words[progress.sent].size
@@ -83,25 +95,28 @@ type Progress { rng: random.Rng, sent: Size = 0, received: Text = "", tally: Tal
 // The words from `start.sent` up to `end`, which take this many knocks.
 type Passage { start: Progress, end: Size, knocks: Int }
 
+spec fn words_sent() -> Int { sitting.send.calls.size + repeating.send.calls.size }
+
 // Whether it's this word's turn, if `sent` words came before these calls.
 spec fn is_next(word: Word, words: [Word], sent: Int) -> Bool {
-  at = sent + sitting.send.calls.size
+  at = sent + words_sent()
   0 <= at < words.size and word == words[at]
 }
 
 // Whether a tally has gained just the tallies of the words that were sent.
 spec fn has_gained_all(tally: Tally, earlier: Tally) -> Bool {
-  sent = sitting.send.calls.map(call => if call.result is some(outcome) {
-    outcome.tally
-  } else {
-    Tally {}
-  })
+  sent = sitting.send.calls.map(call => tally_of(call.result))
+    + repeating.send.calls.map(call => tally_of(call.result))
 
-  tally.words == earlier.words + sitting.send.calls.size
+  tally.words == earlier.words + words_sent()
     and tally.wrong_words == earlier.wrong_words + sent.sum(word => word.wrong_words)
     and tally.letters == earlier.letters + sent.sum(word => word.letters)
     and tally.knocks == earlier.knocks + sent.sum(word => word.knocks)
     and tally.misheard == earlier.misheard + sent.sum(word => word.misheard)
+}
+
+spec fn tally_of(outcome: Outcome?) -> Tally {
+  if outcome is some(finished) { finished.tally } else { Tally {} }
 }
 
 fn Progress.record(edit self, outcome: Outcome) {
@@ -199,6 +214,15 @@ fn Progress.narrate(edit self, words: [Word], conditions: Conditions, show: fn([
 
 // The same, for a ghost that repeats each bit.
 fn Progress.narrate_bits(edit self, words: [Word], code: Code, show: fn([u8])) {
+  claim before repeating.send(word, used, _, _) { is_next(word, words, old @sent) and used == code }
+  claim before Progress.record(_, recorded) {
+    last repeating.send returned outcome and recorded == outcome
+  }
+
+  claim has_gained_all(@tally, old @tally)
+    and repeating.send.calls.size == 1
+    and @sent == old @sent + 1
+
   truth = words[@sent]
   show(title(words, @sent))
   match code.rule {
