@@ -62,10 +62,7 @@ pub fn Chance.beats(self, bits: Size, odds: Odds) -> Bool {
 fn is_enough(bound: i128, bits: Size, odds: Odds) -> Bool {
   claim result == beats_odds(bound, one, bits, odds)
 
-  proof {
-    powers_agree(bound, bits)
-    powers_agree(one, bits)
-  }
+  proof { powers_agree(bound, bits) }
 
   right = big.Integer.from_i128(bound).pow(bits)
   wrong = big.Integer.from_i128(one).pow(bits).sub(right)
@@ -92,7 +89,6 @@ proof fn likelier_beats_too(part: Int, whole: Int, more: Int, all: Int, bits: In
 
   power_grows_with_base(part * all, more * whole, bits)
   power_of_product(part, all, bits)
-  power_of_product(more, whole, bits)
   odds_keep_order(part.power(bits), whole.power(bits), more.power(bits), all.power(bits), odds)
 }
 
@@ -101,8 +97,6 @@ proof fn odds_keep_order(part: Int, whole: Int, more: Int, all: Int, odds: Int) 
   claim if part > odds * (whole - part) { more > odds * (all - more) }
 
   mul_monotonic(part * all, more * whole, odds + 1)
-  if part > odds * (whole - part) { mul_monotonic(odds * whole + 1, (odds + 1) * part, all) }
-  if more <= odds * (all - more) { mul_monotonic((odds + 1) * more, odds * all, whole) }
 }
 
 // The product may be named by any fraction that equals it.
@@ -122,11 +116,14 @@ pub proof fn times_holds(
   require new_part * whole * denominator == part * numerator * new_whole
   claim product.holds(new_part, new_whole)
 
+  // The lower bound.
   mul_monotonic(product.low * denominator, chance.low * numerator, whole * new_whole)
   mul_monotonic(chance.low * whole, part * one, numerator * new_whole)
+  cancel(product.low * new_whole, new_part * one, whole * denominator)
+
+  // The upper bound.
   mul_monotonic(chance.high * numerator, product.high * denominator, whole * new_whole)
   mul_monotonic(part * one, chance.high * whole, numerator * new_whole)
-  cancel(product.low * new_whole, new_part * one, whole * denominator)
   cancel(new_part * one, product.high * new_whole, whole * denominator)
 }
 

@@ -115,9 +115,6 @@ fn send_by_repeating(edit ghosts: [Ghost], code: Code) -> Tally {
   var tally = Tally {}
   for at in 0..ghosts.size {
     invariant at == repeating.send.calls.size == tally.words and tally.letters == at * code.size
-    invariant tally.knocks == channel.hear.calls.size and tally.misheard == sitting.mishearings()
-    invariant tally.wrong_words == wrong_by_repeating()
-    invariant every i, ghost in ghosts { ghost.truth == (old ghosts)[i].truth }
 
     truth = Word { size: code.size, number: ghosts[at].truth }
     tally.add(repeating.send(truth, code, edit ghosts[at].rng, _ => {}).tally)

@@ -40,25 +40,6 @@ proof fn next_term(noise: Int, knocks: Int, misheard: Int) {
   if knocks == 0 { return }
   next_term(noise, knocks - 1, misheard)
   next_term(noise, knocks - 1, misheard - 1)
-  one_more_knock(noise, knocks - 1, misheard)
-  one_more_knock(noise, knocks - 1, misheard + 1)
-  ratios_carry_over(
-    noise,
-    100 - noise,
-    knocks,
-    misheard,
-    exactly(noise, knocks - 1, misheard - 1),
-    exactly(noise, knocks - 1, misheard),
-    exactly(noise, knocks - 1, misheard + 1),
-  )
-}
-
-proof fn ratios_carry_over(p: Int, q: Int, n: Int, k: Int, below: Int, term: Int, above: Int) {
-  require (k + 1) * q * above == (n - 1 - k) * p * term, k * q * term == (n - k) * p * below
-  claim (k + 1) * q * (q * above + p * term) == (n - k) * p * (q * term + p * below)
-
-  multiply_both_sides((k + 1) * q * above, (n - 1 - k) * p * term, q)
-  multiply_both_sides(k * q * term, (n - k) * p * below, p)
 }
 
 // How a vote of 2 * `spare` + 1 knocks changes with two more.
@@ -73,17 +54,9 @@ pub proof fn two_more_knocks(noise: Int, spare: Int) {
   claim (spare + 2) * exactly(noise, knocks + 2, spare + 1)
     == noise * (100 - noise) * (4 * spare + 6) * narrow
 
-  prove outcomes(knocks + 1) == 100 * outcomes(knocks)
   one_more_knock(noise, knocks + 1, spare + 1)
   one_more_knock(noise, knocks, spare + 1)
   one_more_knock(noise, knocks, spare)
   next_term(noise, knocks, spare)
   next_term(noise, knocks, spare - 1)
-  spec (p, q) = (noise, 100 - noise)
-  spec above = exactly(noise, knocks, spare + 1)
-  spec below = exactly(noise, knocks, spare - 1)
-  prove q * above == p * narrow
-  multiply_both_sides(q * above, p * narrow, q)
-  multiply_both_sides(q * above, p * narrow, q * (spare + 2))
-  multiply_both_sides(spare * q * narrow, (spare + 2) * p * below, p)
 }

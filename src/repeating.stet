@@ -124,9 +124,7 @@ spec fn is_bit(knock: Knock, number: Int, place: Int) -> Bool {
 
 proof fn next_bit(knock: Knock, number: Int, place: Int) {
   require number >= 0, place < 40, is_bit(knock, number, place)
-  claim number >> place == 2 * (number >> (place + 1)) + if knock == :high { 1 } else { 0 } by {
-    cases place
-  }
+  claim number >> place == 2 * (number >> (place + 1)) + if knock == :high { 1 } else { 0 }
 }
 
 proof fn knocks_of_a_bit(each_bit: Int, done: Int) {

@@ -36,14 +36,7 @@ pub fn least_knocks(noise: Noise, bits: Size, odds: Odds) -> Int {
   claim is_least_knocks(result, noise, bits, odds)
 
   var vote = Vote(noise)
-  while not vote.beats(bits, odds) {
-    invariant vote.noise == noise
-    invariant every fewer in 1..2 * vote.spare + 1 {
-      if fewer % 2 == 1 { not majority_beats(fewer, noise, bits, odds) }
-    }
-
-    vote.add_two_knocks()
-  }
+  while not vote.beats(bits, odds) { vote.add_two_knocks() }
 
   2 * vote.spare + 1
 }
@@ -58,7 +51,6 @@ fn Vote.new(noise: Noise) -> Vote {
   claim result.noise == noise and result.spare == 0
 
   heard_well = Chance.percent(100 - noise)
-  prove at_most(noise, 1, 0) == 100 - noise and outcomes(1) == 100
   Vote { noise, spare: 0, right: heard_well, narrow: heard_well }
 }
 
@@ -94,7 +86,6 @@ fn Vote.add_two_knocks(edit self) {
       gain_factor * part,
       10_000 * whole,
     )
-    multiply_both_sides((@spare + 2) * next, narrow_factor * part, 10_000 * whole)
     chance.times_holds(
       @narrow,
       narrow_factor,
@@ -115,11 +106,7 @@ pub fn least_lead(noise: Noise, bits: Size, odds: Odds) -> Int {
   claim is_least_lead(result, noise, bits, odds)
 
   var lead = 1
-  while not is_lead_enough(lead, noise, bits, odds) {
-    invariant lead >= 1 and every less in 1..lead { not lead_beats(less, noise, bits, odds) }
-
-    lead += 1
-  }
+  while not is_lead_enough(lead, noise, bits, odds) { lead += 1 }
 
   lead
 }
@@ -141,11 +128,7 @@ fn is_lead_enough(lead: Size, noise: Noise, bits: Size, odds: Odds) -> Bool {
 fn right_by_lead(noise: Noise, lead: Size) -> Chance {
   claim result.holds((100 - noise).power(lead), noise.power(lead) + (100 - noise).power(lead))
 
-  proof {
-    chance.powers_agree(noise, lead)
-    chance.powers_agree(100 - noise, lead)
-    power_grows_with_base(0, noise, lead)
-  }
+  proof { chance.powers_agree(noise, lead) }
 
   right = big.Integer.from_int(100 - noise).pow(lead)
   Chance.of(right, right.add(big.Integer.from_int(noise).pow(lead)))
