@@ -42,6 +42,42 @@ noise  word size  knocks  per letter  at capacity  efficiency  wrong words
 Each row sends 1,000 random words, and longer words come closer to capacity. With `--odds 1` the
 sitters seem to beat it, until you read the last column.
 
+## See what feedback buys
+
+    tmp/seance compare --noise 10 --word-size 4 --ghost seeing --ghost prompted --ghost blind --seed 1
+
+```text
+noise  word size     ghost   knocks  per letter  at capacity  efficiency  wrong words
+  10%          4    seeing   43,850       10.96         9.42       85.9%            1
+  10%          4  prompted  125,300       31.32         9.42       30.1%            1
+  10%          4     blind  300,000       75.00         9.42       12.6%            0
+```
+
+| `--ghost` | What it learns from the sitters | How it knocks |
+|-|-|-|
+| `seeing`, the default | All of their beliefs | For the side of the median that the truth is on |
+| `prompted` | Only when to go on | Each bit, until one side has been heard D more times (5 here) |
+| `blind` | Nothing | Each bit, N times (15 here) |
+
+All three get the same words and the same luck. Repeating is the simplest code, not the best, and
+feedback doesn't raise capacity. It lets a simple scheme come close to it.
+
+The prompted and blind ghosts send five bits a letter, and their sitters take each bit as the side
+that they heard more often. `watch` then has a line for each bit, where `*` marks a wrong one:
+
+    tmp/seance watch "NO GO" --ghost blind --noise 20 --word-size 3 --odds 2 --seed 1
+
+```text
+Word 1 of 2, one of 32,768 candidates
+Knocks for each bit: 9
+bit  ghost  heard low  heard high  taken  message
+  1  low            7           2  low    [···]
+  …
+ 14  low            7           2  low    [NO·]
+ 15  low            4           5  high*  [NOA]
+The sitters accept "NOA". They are WRONG: the ghost meant "NO ".
+```
+
 ## Speed
 These are on four cores with AVX-512, and vary by 30% or more from day to day. With AVX2 alone,
 `compare` takes 30% to 70% longer.
@@ -55,12 +91,16 @@ These are on four cores with AVX-512, and vary by 30% or more from day to day. W
 | `watch`, 105,600 letters, 8 a word at 10%, to a file | 1 million | 0.3 s | 7 MB |
 | `watch`, 1,344 letters, 8 a word at 45%, to a file | 1 million | 4.5 s | 2 MB |
 | `watch`, 56 letters, 8 a word at 49%, to a file | 1 million | 70 s | 7 MB |
+| `compare --sittings 50000`, prompted and blind | 682 million | 1.2 s | 2 MB |
+| `watch`, prompted, 32,000 letters at 10%, to a file | 1 million | 0.13 s | 2 MB |
+| `watch`, blind, 8 letters at 49% and a million to 1 | 3 million | 0.11 s | 2 MB |
 
 The runs are reweighed eight at a time (src/run_stack.stet), and a long side keeps each different
 weight only once (src/pool.stet). Sittings that have heard the same knocks share their beliefs
 (src/batch.stet). None of that changes a single weight.
 
 ## How it decides
+All but the last of these are the seeing ghost's.
 - **Precision.** Weights are integers that add up to 2^62. A word has 1 to 8 letters, so there are up
   to 2^40 candidates, kept as runs of equal weight. Noise is a whole percent, from 0 to 49.
 - **Rounding.** The side that wasn't heard shrinks by Bayes' rule, rounded down but never below 1.
@@ -70,6 +110,9 @@ weight only once (src/pool.stet). Sittings that have heard the same knocks share
   even, and on a tie, to the high side.
 - **Stopping.** A word is accepted once it outweighs all the others together by more than `--odds`
   to 1. That's 1,000 by default, and at most a million.
+- **Repeats.** N, which is odd, and D are the least that make a word of that length more than
+  `--odds` times as likely to be right as wrong. The true chances are held between bounds of 96
+  bits (src/chance.stet), so rounding never decides.
 
 ## What's proved
 All of this is of the code that the program runs, vectors and pools included, for up to 2^40
@@ -90,7 +133,8 @@ The beliefs, in src/beliefs.stet:
 - Each weight behind a bar is exactly the sum of a stretch of candidates. Choosing the stretches is
   only tested.
 
-A sitting, in src/sitting.stet, and in src/batch.stet while it shares its beliefs with others:
+A seeing ghost's sitting, in src/sitting.stet, and in src/batch.stet while it shares its beliefs with
+others:
 - The ghost knocks whichever side the beliefs give for the true word. A knock is misheard exactly
   when a draw from 0 to 99 is below the noise.
 - The sitters update by the knock that they heard, with that same noise. They check after every
@@ -100,14 +144,28 @@ A sitting, in src/sitting.stet, and in src/batch.stet while it shares its belief
 - The tally has every word, letter, knock and mishearing. It counts a word as wrong exactly when the
   accepted word isn't the ghost's.
 
-The totals:
+A blind or prompted ghost's sitting, in src/repeats.stet and src/repeating.stet:
+- N and D beat the odds for the word's own length, and no smaller odd N or smaller D would. For N
+  that's by the exact chance of a majority (src/majority.stet). For D it takes as given that a bit
+  is wrong with the chance p^D / (p^D + (1-p)^D). That the bounds are close enough to tell is checked
+  on every call, and that an answer always comes is only tested.
+- The ghost knocks its word's bits in order, most significant first, at the table's noise. A bit ends
+  just when it has had N knocks, or one side leads by D, and never on a tie.
+- A blind ghost's word and N alone decide each of its knocks, and how many there are.
+- The sitters' word is made of the side that they heard more often for each bit. If no knock was
+  misheard, it's the ghost's.
+- The tally has every word, letter, knock and mishearing. It counts a word as wrong exactly when the
+  accepted word isn't the ghost's.
+
+The totals, for every ghost:
 - A row of `compare` has as many words and letters as were asked for. Its tally is the sum of its
   parts', and each part's is the sum of its batches'. Each part is run at the row's noise, odds and
   word size, and makes a differently numbered generator for each sitting. That a sitting's word and
-  mishearings come from its own generator is only tested.
-- `watch` sends each word in turn, and records the word that was accepted. The tally that it sums up
-  is the sum of its words' tallies. When it draws on all cores, that's proved of each passage, and
-  joining the passages is only tested.
+  mishearings come from its own generator is only tested. So is handing the row's ghost, with its N
+  or D, to the parts.
+- `watch` sends each word in turn by the ghost that it was given, and records the word that was
+  accepted. The tally that it sums up is the sum of its words' tallies. When it draws on all cores,
+  that's proved of each passage, and joining the passages is only tested.
 
 The proofs start after the options are read and passed on, and stop at those tallies, so nothing
 that's printed is proved. The plain version of the beliefs in src/plain, which only tests use, is
@@ -127,9 +185,14 @@ proved to keep the total, the least weight and an even split. What its update gi
 - A truth at the least weight recovers, and the longest odds are reached, among 2^40 candidates.
 - Sittings that share their beliefs have the same tally as they would one by one, and a transcript
   that's drawn on all cores is the same as one that's drawn a line at a time.
-- From 0% to 49%, `watch` takes at most 20 times the CPU that `compare` does (test/watch_speed.sh).
-  The longest cases are in slow/watch_speed.sh, which is run by hand.
-- That the draws are even, the capacity, spelling, the bars and `bits`, all that's printed, and speed.
+- Every noise, word size and odds gives an N and a D, and none is too close to call. They're also
+  checked against exact fractions: D at any noise, and N up to 40%.
+- Every ghost has the same words and the same luck, and a million knocks of a blind or prompted one
+  take seconds (test/repeating_speed.sh).
+- From 0% to 49%, the seeing ghost's `watch` takes at most 20 times the CPU that `compare` does
+  (test/watch_speed.sh). The longest cases are in slow/watch_speed.sh, which is run by hand.
+- That the draws are even, the capacity, spelling, the bars and `bits`, all that's printed, and
+  speed.
 - That a sitting ends. With noise, no number of knocks is sure to be enough.
 
 Options' ranges and a message's letters are checked at run time. So are overflows and indexes outside
