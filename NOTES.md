@@ -1,7 +1,12 @@
 # Notes
 
 ## Open questions about the spec
-None.
+- Should `--noise 50` do something? It's refused with exit code 2, as a setting that can't be run.
+  What's heard at 50 has nothing to do with what was knocked, so no weight would move (rule 2), no N
+  or D would beat the odds (rule 9), and a sitting would never end.
+- Above 50, should a blind or prompted ghost's sitters take the side that they heard less often? They
+  do, with the N or D of 100 minus the noise. The ticket only says that they know the noise, and
+  going by the side that they heard more often would break rule 9.
 
 ## Rules that must always hold
 Rules 1 to 5 are the seeing ghost's alone.
@@ -11,14 +16,19 @@ Rules 1 to 5 are the seeing ghost's alone.
 4. The ghost always knocks for the side of the median that the truth is on.
 5. The sitters accept a word when it's convincing enough and no sooner.
 6. Whichever ghost knocks, the report counts every knock and every wrong word.
-7. A million knocks take seconds, or up to about a minute if the seeing ghost is watched above 47%.
+7. A million knocks take seconds, or up to about a minute if the seeing ghost is watched at 48% to
+   52%.
 8. A blind ghost's knocks never depend on what was heard, and no sitters go by anything but what
-   they heard.
+   they heard and the noise.
 9. The blind and prompted ghosts beat the odds that were asked for, with the least number of knocks
    (N, which is odd) or the least lead (D) for each bit that does. That's by the true chances.
 10. With the same seed, noise and word size, every ghost gets the same words, and the nth knock is
     misheard for all of them or for none. In `compare`, n counts within a sitting, and in `watch`,
     through the whole message.
+11. Above 50%, the seeing ghost's sitters take a knock exactly as they would take the opposite knock
+    at 100 minus the noise, weight for weight.
+12. At any noise the ghost knocks honestly, and the transcript shows what was really heard. The
+    summary counts as misheard just the knocks that were heard otherwise than the ghost meant them.
 
 ## Other rules that a user would notice
 - A letter is one of the board's 32 signs. A message with digits or accents is refused.
@@ -27,6 +37,10 @@ Rules 1 to 5 are the seeing ghost's alone.
 - A message's last word may be short. It has fewer candidates and its own N or D, and isn't padded.
 - The sitters are given the true rate of mishearing and the message's length, and no knocks are
   charged for either. They know nothing of English.
+- For a blind or prompted ghost, `*` marks a bit that was taken wrongly, at any noise. So at 100%
+  every knock is misheard, and no line has a `*`.
+- Rows at 10% and 90% have the same draws, but those mislead the sitters at different knocks. So the
+  rows are alike, and not equal.
 - A wrong word is never sent again. Its knocks and letters count toward knocks per letter.
 - Wrong words don't change the exit code, which is 0. A bad message or option exits with 2.
 - The options and the seed decide all of the output, whatever the number of cores. Without `--seed`,
@@ -34,7 +48,7 @@ Rules 1 to 5 are the seeing ghost's alone.
 - The rows of a comparison share their seed, so a row is the same whichever others are asked for.
 - In `compare`, any `--ghost` adds the `ghost` column, even `seeing` alone, and a ghost that's named
   twice has two rows. In `watch`, the last `--ghost` counts.
-- Nobody is ruled out even with no noise. So the seeing ghost then sometimes takes a knock or two
+- Nobody is ruled out even at 0% or 100%. So the seeing ghost then sometimes takes a knock or two
   more than a long word's bits. That's very rare, except with 7 or 8 letters and very long odds.
 - From a word's 100,000th knock on, the seeing ghost's lines are a column to the right of their
   heading.
