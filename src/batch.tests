@@ -10,7 +10,7 @@ test "a batch's tally is that of its sittings one by one" (
   odds: Odds,
   seed: u16,
 ) {
-  conditions = Conditions { noise, odds }
+  conditions = Conditions { noise: each(noise, 100 - noise), odds }
   var ghosts = List<Ghost>(), expected = Tally {}
   for index in 0..=Int(extra) / 4 {
     var rng = random.stream(seed, index)

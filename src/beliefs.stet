@@ -1,5 +1,5 @@
 // What the sitters believe about the next word: a weight for each candidate, numbered from 0.
-import ./channel { Knock, Noise }
+import ./channel { ErrorRate, Knock, Noise }
 import ./runs
 import ./scaling { Factor, factor_bits }
 import ./side { Run, Side, in_order, max_candidates, total_weight }
@@ -29,10 +29,10 @@ spec fn is_balanced(low: Side, high: Side) -> Bool {
 pub spec fn Beliefs.weights(self) -> [Int] { in_order(@low.candidates(), @high.candidates()) }
 
 // What the candidates on one side of a median weigh together.
-pub spec fn weight_on(side_heard: Knock, weights: [Int], median: Int) -> Int {
+pub spec fn weight_on(knock: Knock, weights: [Int], median: Int) -> Int {
   require 0 <= median <= weights.size
 
-  if side_heard == :low { weights[..median].sum() } else { weights[median..].sum() }
+  if knock == :low { weights[..median].sum() } else { weights[median..].sum() }
 }
 
 // The candidates on one side of a median, from the furthest to the nearest.
@@ -41,29 +41,40 @@ spec fn facing(knock: Knock, weights: [Int], median: Int) -> [Int] {
   if knock == :low { weights[..median] } else { weights[median..].reversed() }
 }
 
+// How many times in a hundred a knock that was `meant` is heard as `heard`.
+spec fn likelihood(heard: Knock, meant: Knock, noise: Noise) -> Int {
+  if heard == meant { 100 - noise } else { noise }
+}
+
+// The side that better explains what was heard.
+pub spec fn favored_by(heard: Knock, noise: Noise) -> Knock {
+  if likelihood(heard, :low, noise) > likelihood(heard, :high, noise) { :low } else { :high }
+}
+
 spec fn is_updated(before: [Int], after: [Int], median: Int, heard: Knock, noise: Noise) -> Bool {
-  other: Knock = if heard == :low { :high } else { :low }
+  favored = favored_by(heard, noise)
+  other: Knock = if favored == :low { :high } else { :low }
   is_reweighted(
-    facing(heard, before, median),
+    facing(favored, before, median),
     facing(other, before, median),
-    facing(heard, after, median),
+    facing(favored, after, median),
     facing(other, after, median),
-    noise,
+    likelihood(heard, other, noise),
   )
 }
 
-// The other side shrinks by Bayes' rule, and the one that was heard grows to make up the total.
+// The other side shrinks by Bayes' rule, and the favored one grows to make up the total.
 spec fn is_reweighted(
-  heard: [Int],
+  favored: [Int],
   other: [Int],
-  new_heard: [Int],
+  new_favored: [Int],
   new_other: [Int],
-  noise: Noise,
+  errors: Int,
 ) -> Bool {
-  evidence = heard.sum() * (100 - noise) + (total_weight - heard.sum()) * noise
+  evidence = favored.sum() * (100 - errors) + (total_weight - favored.sum()) * errors
   evidence >= 1
-    and new_other == scaling.scaled(other, total_weight * noise * scaling.one / evidence)
-    and side.is_grown(heard, new_heard, total_weight - new_other.sum())
+    and new_other == scaling.scaled(other, total_weight * errors * scaling.one / evidence)
+    and side.is_grown(favored, new_favored, total_weight - new_other.sum())
 }
 
 // Neither side has sunk to where it has nothing left to lose.
@@ -137,22 +148,24 @@ proof fn median_divides_the_weight(beliefs: Beliefs, candidate: Int) {
 // Reweights the two sides by Bayes' rule, and finds the new median.
 pub simd fn Beliefs.update(edit self, heard: Knock, noise: Noise) {
   spec median = old @median()
+  spec favored = favored_by(heard, noise)
   claim @count() == old @count() and @heard == old @heard + [heard]
   claim terminates
 
   // It's just what weighing each candidate separately would give.
   claim is_updated(old @weights(), @weights(), median, heard, noise)
 
-  // The side that was heard is the one that gains, as it must until the sitters are convinced.
-  claim weight_on(heard, @weights(), median) >= weight_on(heard, old @weights(), median)
+  // The favored side is the one that gains, as it must until the sitters are convinced.
+  claim weight_on(favored, @weights(), median) >= weight_on(favored, old @weights(), median)
   claim if old @can_learn() {
-    weight_on(heard, @weights(), median) > weight_on(heard, old @weights(), median)
+    weight_on(favored, @weights(), median) > weight_on(favored, old @weights(), median)
   }
 
   proof sides_make_the_weights(@low, @high)
-  match heard {
-    :low => reweight(edit @low, edit @high, noise)
-    :high => reweight(edit @high, edit @low, noise)
+  errors = channel.error_rate(noise)
+  match channel.interpret(heard, noise) {
+    :low => reweight(edit @low, edit @high, errors)
+    :high => reweight(edit @high, edit @low, errors)
   }
 
   proof sides_make_the_weights(@low, @high)
@@ -296,48 +309,48 @@ fn entropy_in(side_runs: [Run]) -> F64 {
   bits
 }
 
-// Whatever the other side loses goes to the one that was heard, so rounding can't change the total.
-inline fn reweight(edit heard: Side, edit other: Side, noise: Noise) {
-  proved require heard.count >= 1, heard.weight + other.weight == total_weight
-  claim heard.count == old heard.count and other.count == old other.count
-  claim heard.weight + other.weight == old heard.weight + old other.weight
+// Whatever the other side loses goes to the favored one, so rounding can't change the total.
+inline fn reweight(edit favored: Side, edit other: Side, errors: ErrorRate) {
+  proved require favored.count >= 1, favored.weight + other.weight == total_weight
+  claim favored.count == old favored.count and other.count == old other.count
+  claim favored.weight + other.weight == old favored.weight + old other.weight
   claim is_reweighted(
-    old heard.candidates(),
+    old favored.candidates(),
     old other.candidates(),
-    heard.candidates(),
+    favored.candidates(),
     other.candidates(),
-    noise,
+    errors,
   )
-  claim heard.weight >= old heard.weight
-  claim if old other.weight > other.count { heard.weight > old heard.weight }
+  claim favored.weight >= old favored.weight
+  claim if old other.weight > other.count { favored.weight > old favored.weight }
 
   weight_before = other.weight
-  other.shrink(doubt_factor(heard.weight, noise))
-  heard.grow(weight_before - other.weight)
+  other.shrink(doubt_factor(favored.weight, errors))
+  favored.grow(weight_before - other.weight)
 }
 
-// Bayes' multiplier for the side that wasn't heard: the chance of mishearing, divided by the chance
-// of hearing this knock at all. It's rounded down.
-inline fn doubt_factor(heard_weight: Int, noise: Noise) -> Factor {
-  require 1 <= heard_weight <= total_weight
+// Bayes' multiplier for the side that isn't favored: the chance of being misled, divided by the
+// chance of hearing this knock at all. It's rounded down.
+inline fn doubt_factor(favored_weight: Int, errors: ErrorRate) -> Factor {
+  require 1 <= favored_weight <= total_weight
   claim result < scaling.one
   claim result
-    == total_weight * noise * scaling.one
-      / (heard_weight * (100 - noise) + (total_weight - heard_weight) * noise)
+    == total_weight * errors * scaling.one
+      / (favored_weight * (100 - errors) + (total_weight - favored_weight) * errors)
 
-  if noise == 0 { return 0 }
+  if errors == 0 { return 0 }
 
   // The divisor has 69 bits, and the machine's division takes 64. Leaving out its last five bits
   // can only make the quotient one too large, and the remainder shows whether it did.
-  lean = u64(100 - 2 * noise)
-  last_bits = (u64(heard_weight) & 31) * lean
-  divisor = (u64(noise) << 57) + (u64(heard_weight) >> 5) * lean + (last_bits >> 5)
-  (quotient, remainder) = (u64(noise) << (57 + factor_bits - 64)).div_wide(0, divisor)
+  lean = u64(100 - 2 * errors)
+  last_bits = (u64(favored_weight) & 31) * lean
+  divisor = (u64(errors) << 57) + (u64(favored_weight) >> 5) * lean + (last_bits >> 5)
+  (quotient, remainder) = (u64(errors) << (57 + factor_bits - 64)).div_wide(0, divisor)
   is_too_large = (quotient * (last_bits & 31)).ceil_div(32) > remainder
 
-  spec evidence = heard_weight * (100 - noise) + (total_weight - heard_weight) * noise
+  spec evidence = favored_weight * (100 - errors) + (total_weight - favored_weight) * errors
   proof short_division_is_close(
-    noise,
+    errors,
     evidence,
     Int(divisor),
     Int(last_bits & 31),
@@ -348,17 +361,20 @@ inline fn doubt_factor(heard_weight: Int, noise: Noise) -> Factor {
 }
 
 proof fn short_division_is_close(
-  noise: Int,
+  errors: Int,
   evidence: Int,
   divisor: Int,
   dropped: Int,
   quotient: Int,
   remainder: Int,
 ) {
-  spec top = total_weight * noise * scaling.one
+  spec top = total_weight * errors * scaling.one
 
-  require noise >= 1, evidence == 32 * divisor + dropped, 0 <= dropped < 32, divisor >= noise << 57
-  require evidence > total_weight * noise
+  require errors >= 1,
+    evidence == 32 * divisor + dropped,
+    0 <= dropped < 32,
+    divisor >= errors << 57
+  require evidence > total_weight * errors
   require quotient >= 0, 0 <= remainder < divisor, 32 * (quotient * divisor + remainder) == top
 
   claim top / evidence == quotient - Int(quotient * dropped > 32 * remainder)

@@ -57,7 +57,7 @@ test "every update agrees with the slow version" (
 }
 
 test "it still agrees over a thousand candidates, long after the sitters are sure" {
-  noise = each(0, 1, 10, 25, 49)
+  noise = each(0, 1, 10, 25, 49, 51, 90, 100)
   var beliefs = Beliefs(1024), model = Slow(1024), rng = random.new(noise)
   for _ in 0..150 {
     heard = channel.hear(beliefs.side_of(700), noise, edit rng)
@@ -100,7 +100,7 @@ test "every update agrees with the plain version, for any number of candidates" 
 }
 
 test "a whole sitting agrees with the plain version" {
-  noise = each(0, 1, 5, 10, 20, 30, 40)
+  noise = each(0, 1, 5, 10, 20, 30, 40, 70, 99, 100)
   count = each(1 << 5, 1 << 20, max_candidates)
   var beliefs = Beliefs(count), model = plain.Beliefs(count), rng = random.new(noise)
   truth = rng.below(count)
@@ -151,6 +151,20 @@ test "an update is Bayes' rule, apart from rounding" (
     beliefs.update(knock, noise)
     for i, weight in beliefs.each_weight() {
       expect (F64(weight) / F64(whole) - joint[i] / evidence).abs() < 1e-13
+    }
+  }
+}
+
+test "a liar's knock is taken as the opposite knock would be, weight for weight" (
+  bits: CountBits,
+  knocks: List<(Knock, ErrorRate, Repeats)>,
+) {
+  var trusting = Beliefs(2 << bits), wary = Beliefs(2 << bits)
+  for (knock, noise, repeats) in knocks {
+    for _ in 0..repeats {
+      trusting.update(knock, noise)
+      wary.update(if knock == :low { :high } else { :low }, 100 - noise)
+      expect wary.runs() == trusting.runs() and wary.median() == trusting.median()
     }
   }
 }

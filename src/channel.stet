@@ -5,7 +5,10 @@ import random
 pub type Knock = low | high
 
 // How many knocks in a hundred are misheard. At 50, nothing would get through.
-pub type Noise = Int where 0 <= it <= 49
+pub type Noise = Int where 0 <= it <= 100 and it != 50
+
+// How many knocks in a hundred mislead sitters who know the noise.
+pub type ErrorRate = Int where 0 <= it <= 49
 
 pub fn hear(knock: Knock, noise: Noise, edit rng: random.Rng) -> Knock {
   // One draw in a hundred decides it, whichever knock was meant.
@@ -16,10 +19,24 @@ pub fn hear(knock: Knock, noise: Noise, edit rng: random.Rng) -> Knock {
   Knock.all[Int(knock) ^ Int(is_misheard)]
 }
 
+// The knock that was more likely meant. Above 50 the table is a liar, so it's the other one.
+pub fn interpret(heard: Knock, noise: Noise) -> Knock {
+  claim (result == heard) == (noise < 50)
+
+  Knock.all[Int(heard) ^ Int(noise > 50)]
+}
+
+// A liar only misleads when it tells the truth.
+pub fn error_rate(noise: Noise) -> ErrorRate {
+  claim result == if noise < 50 { noise } else { 100 - noise }
+
+  min(noise, 100 - noise)
+}
+
 // The most bits that a knock can carry reliably, by Shannon's formula.
 pub fn capacity(noise: Noise) -> F64 {
-  if noise == 0 { return 1.0 }
-  wrong = F64(noise) / 100.0
+  if error_rate(noise) == 0 { return 1.0 }
+  wrong = F64(error_rate(noise)) / 100.0
   right = 1.0 - wrong
   1.0 + wrong * wrong.log2() + right * right.log2()
 }

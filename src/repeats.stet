@@ -2,7 +2,7 @@
 import big
 import ./beliefs { Odds }
 import ./chance { Chance, beats_odds }
-import ./channel { Noise }
+import ./channel { ErrorRate }
 import ./majority { at_most, exactly, outcomes }
 
 // A bit is right if fewer than half of its knocks are misheard.
@@ -32,7 +32,7 @@ pub spec fn is_least_lead(lead: Int, noise: Int, bits: Int, odds: Int) -> Bool {
 }
 
 // The fewest knocks for each bit, of an odd number, that beat the odds by a majority.
-pub fn least_knocks(noise: Noise, bits: Size, odds: Odds) -> Int {
+pub fn least_knocks(noise: ErrorRate, bits: Size, odds: Odds) -> Int {
   claim is_least_knocks(result, noise, bits, odds)
 
   var vote = Vote(noise)
@@ -43,11 +43,11 @@ pub fn least_knocks(noise: Noise, bits: Size, odds: Odds) -> Int {
 
 // A majority of 2 * `spare` + 1 knocks. `right` is the chance that at most `spare` are misheard,
 // and `narrow` is the chance that just that many are.
-type Vote { noise: Noise, spare: Size, right: Chance, narrow: Chance }
+type Vote { noise: ErrorRate, spare: Size, right: Chance, narrow: Chance }
   claim @right.holds(at_most(@noise, 2 * @spare + 1, @spare), outcomes(2 * @spare + 1))
   claim @narrow.holds(exactly(@noise, 2 * @spare + 1, @spare), outcomes(2 * @spare + 1))
 
-fn Vote.new(noise: Noise) -> Vote {
+fn Vote.new(noise: ErrorRate) -> Vote {
   claim result.noise == noise and result.spare == 0
 
   heard_well = Chance.percent(100 - noise)
@@ -102,7 +102,7 @@ fn Vote.add_two_knocks(edit self) {
 }
 
 // The least lead of one side over the other, for each bit, that beats the odds.
-pub fn least_lead(noise: Noise, bits: Size, odds: Odds) -> Int {
+pub fn least_lead(noise: ErrorRate, bits: Size, odds: Odds) -> Int {
   claim is_least_lead(result, noise, bits, odds)
 
   var lead = 1
@@ -111,7 +111,7 @@ pub fn least_lead(noise: Noise, bits: Size, odds: Odds) -> Int {
   lead
 }
 
-fn is_lead_enough(lead: Size, noise: Noise, bits: Size, odds: Odds) -> Bool {
+fn is_lead_enough(lead: Size, noise: ErrorRate, bits: Size, odds: Odds) -> Bool {
   claim result == lead_beats(lead, noise, bits, odds)
 
   right = right_by_lead(noise, lead)
@@ -125,7 +125,7 @@ fn is_lead_enough(lead: Size, noise: Noise, bits: Size, odds: Odds) -> Bool {
   right.beats(bits, odds)
 }
 
-fn right_by_lead(noise: Noise, lead: Size) -> Chance {
+fn right_by_lead(noise: ErrorRate, lead: Size) -> Chance {
   claim result.holds((100 - noise).power(lead), noise.power(lead) + (100 - noise).power(lead))
 
   proof { chance.powers_agree(noise, lead) }

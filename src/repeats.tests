@@ -30,7 +30,7 @@ fn beats_exactly(wrong: big.Integer, all: big.Integer, bits: Size, odds: Odds) -
 }
 
 // Adds up the binomial distribution, from all of the knocks misheard down to a bare majority.
-fn majority_beats_exactly(knocks: Int, noise: Noise, bits: Size, odds: Odds) -> Bool {
+fn majority_beats_exactly(knocks: Int, noise: ErrorRate, bits: Size, odds: Odds) -> Bool {
   var wrong = integer(0), ways = integer(1)
   for heard_well in 0..=knocks / 2 {
     chance = integer(100 - noise).pow(heard_well).mul(integer(noise).pow(knocks - heard_well))
@@ -42,7 +42,7 @@ fn majority_beats_exactly(knocks: Int, noise: Noise, bits: Size, odds: Odds) -> 
   beats_exactly(wrong, integer(100).pow(knocks), bits, odds)
 }
 
-fn lead_beats_exactly(lead: Int, noise: Noise, bits: Size, odds: Odds) -> Bool {
+fn lead_beats_exactly(lead: Int, noise: ErrorRate, bits: Size, odds: Odds) -> Bool {
   wrong = integer(noise).pow(lead)
   beats_exactly(wrong, wrong.add(integer(100 - noise).pow(lead)), bits, odds)
 }
@@ -61,7 +61,7 @@ test "the knocks are the fewest that do, by exact fractions" (
 }
 
 test "the lead is the least that does, by exact fractions" (
-  noise: Noise,
+  noise: ErrorRate,
   size: WordSize,
   odds: Odds,
 ) {

@@ -2,6 +2,15 @@ import ./plain/slow { Slow }
 
 type Letter = Int where 0 <= it < 32
 
+test "when every knock is misheard, a letter still takes five" {
+  size = each(1..=8)
+  truth = board.spell("GHOSTLY!", size)[0]
+  var rng = random.new(1)
+  outcome = send(truth, Conditions { noise: 100, odds: 1_000_000 }, edit rng, (_, _) => {})
+  expect outcome.accepted == truth
+  expect outcome.tally == Tally { words: 1, letters: size, knocks: 5 * size, misheard: 5 * size }
+}
+
 test "with no noise, a letter takes five knocks" {
   size = each(1..=8)
   truth = board.spell("GHOSTLY!", size)[0]
@@ -16,7 +25,7 @@ test "a sitting goes just as it would with the slow beliefs" (
   odds: Odds,
   seed: u16,
 ) {
-  noise = each(0, 10, 30)
+  noise = each(0, 10, 30, 70, 90, 100)
   var rng = random.new(seed), model = Slow(32), turns = List<Turn>()
   truth = Word { size: 1, number: letter }
   outcome = send(truth, Conditions { noise, odds }, edit rng, (turn, _) => {

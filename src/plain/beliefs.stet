@@ -1,6 +1,6 @@
 // The plain version of the sitters' beliefs. The program doesn't use it. Tests compare the fast
 // version with it, among more candidates than ./slow could weigh.
-import /src/channel { Knock, Noise }
+import /src/channel { ErrorRate, Knock, Noise }
 import ./side { Run, Side, factor_bits, max_candidates, total_weight }
 
 must not panic
@@ -56,9 +56,12 @@ pub fn Beliefs.side_of(self, candidate: Int) -> Knock {
 pub fn Beliefs.update(edit self, heard: Knock, noise: Noise) {
   claim @count() == old @count()
 
-  match heard {
-    :low => reweight(edit @low, edit @high, noise)
-    :high => reweight(edit @high, edit @low, noise)
+  // Above 50, a knock counts as the opposite one would at 100 minus the noise.
+  match (heard, noise < 50) {
+    (:low, true) => reweight(edit @low, edit @high, noise)
+    (:high, true) => reweight(edit @high, edit @low, noise)
+    (:low, false) => reweight(edit @high, edit @low, 100 - noise)
+    (:high, false) => reweight(edit @low, edit @high, 100 - noise)
   }
 
   balance(edit @low, edit @high)
@@ -112,25 +115,25 @@ fn entropy_in(runs: [Run]) -> F64 {
   bits
 }
 
-// Whatever the other side loses goes to the one that was heard, so rounding can't change the total.
-fn reweight(edit heard: Side, edit other: Side, noise: Noise) {
-  require heard.count >= 1, heard.weight + other.weight == total_weight
-  claim heard.count == old heard.count and other.count == old other.count
-  claim heard.weight + other.weight == total_weight and heard.weight >= old heard.weight
-  claim if old other.weight > other.count { heard.weight > old heard.weight }
+// Whatever the other side loses goes to the favored one, so rounding can't change the total.
+fn reweight(edit favored: Side, edit other: Side, errors: ErrorRate) {
+  require favored.count >= 1, favored.weight + other.weight == total_weight
+  claim favored.count == old favored.count and other.count == old other.count
+  claim favored.weight + other.weight == total_weight and favored.weight >= old favored.weight
+  claim if old other.weight > other.count { favored.weight > old favored.weight }
 
   weight_before = other.weight
-  other.shrink(doubt_factor(heard.weight, noise))
-  heard.grow(weight_before - other.weight)
+  other.shrink(doubt_factor(favored.weight, errors))
+  favored.grow(weight_before - other.weight)
 }
 
-// Bayes' multiplier for the side that wasn't heard: the chance of mishearing, divided by the chance
-// of hearing this knock at all. It's rounded down.
-fn doubt_factor(heard_weight: Int, noise: Noise) -> side.Factor {
-  require 1 <= heard_weight <= total_weight
+// Bayes' multiplier for the side that isn't favored: the chance of being misled, divided by the
+// chance of hearing this knock at all. It's rounded down.
+fn doubt_factor(favored_weight: Int, errors: ErrorRate) -> side.Factor {
+  require 1 <= favored_weight <= total_weight
 
-  evidence = i128(heard_weight) * (100 - noise) + i128(total_weight - heard_weight) * noise
-  Int(((i128(total_weight) * noise) << factor_bits) / evidence)
+  evidence = i128(favored_weight) * (100 - errors) + i128(total_weight - favored_weight) * errors
+  Int(((i128(total_weight) * errors) << factor_bits) / evidence)
 }
 
 // The exact median usually falls inside a candidate. That candidate goes whole to the side that

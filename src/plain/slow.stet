@@ -29,13 +29,16 @@ pub fn Slow.update(edit self, heard_low: Bool, noise: Int) {
   // Each side's candidates, going outward from the median.
   below = List.filled_by(median, i => median - 1 - i)
   above = List.filled_by(@weights.size - median, i => median + i)
-  (favored, doubted) = if heard_low { (below, above) } else { (above, below) }
+
+  // The percent chance of hearing this knock, if the truth is on each side.
+  (if_below, if_above) = if heard_low { (100 - noise, noise) } else { (noise, 100 - noise) }
+  (favored, doubted) = if if_below > if_above { (below, above) } else { (above, below) }
 
   var evidence = i128(0)
-  for i in favored { evidence += i128(@weights[i]) * (100 - noise) }
-  for i in doubted { evidence += i128(@weights[i]) * noise }
+  for i in below { evidence += i128(@weights[i]) * if_below }
+  for i in above { evidence += i128(@weights[i]) * if_above }
 
-  shrinkage = i128(unit) * whole * noise / evidence
+  shrinkage = i128(unit) * whole * min(if_below, if_above) / evidence
   for i in doubted { @weights[i] = max(Int(shrinkage * @weights[i] / unit), 1) }
 
   growth = i128(unit) * (whole - @weights.sum()) / favored.sum(i => @weights[i])
