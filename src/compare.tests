@@ -8,7 +8,7 @@ test "longer words come closer to capacity, and don't pass it" {
 }
 
 test "a row is the sum of its sittings, however they're batched" {
-  (noise, size, sittings) = each((10, 1, 1), (10, 1, 333), (0, 3, 50), (45, 1, 3))
+  (noise, size, sittings) = each((10, 1, 1), (10, 1, 333), (0, 3, 50), (45, 1, 3), (90, 1, 333))
   conditions = Conditions { noise, odds: 20 }
   ghost = each(GhostKind.all)
   code = repeating.code_for(ghost, conditions, size)

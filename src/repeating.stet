@@ -42,11 +42,12 @@ pub fn code_for(ghost: GhostKind, conditions: Conditions, size: WordSize) -> Cod
   Code { conditions, size, rule }
 }
 
-// How often each side has been heard for one bit. It's all that the sitters have to go by.
+// How often each side has been heard for one bit. The sitters go only by this and the noise.
 pub data Count { low: Int = 0, high: Int = 0 }
 
-pub fn Count.taken(self) -> Knock {
-  if @high > @low { :high } else { :low }
+// The side that was heard more often, or if the table is a liar, less often.
+fn Count.taken(self, noise: Noise) -> Knock {
+  channel.interpret(if @high > @low { :high } else { :low }, noise)
 }
 
 fn Count.is_complete(self, rule: Rule) -> Bool {
@@ -57,7 +58,7 @@ fn Count.is_complete(self, rule: Rule) -> Bool {
 }
 
 // A word's `number`th bit, from 1. `written` has the bits that the sitters have taken, up to this.
-pub data Bit { number: Int, meant: Knock, count: Count, written: Int }
+pub data Bit { number: Int, meant: Knock, count: Count, taken: Knock, written: Int }
 
 // Knocks each bit of `truth`, most significant first. `observe` sees each one as it's taken.
 pub fn send(truth: Word, code: Code, edit rng: random.Rng, observe: fn(Bit)) -> Outcome {
@@ -80,9 +81,13 @@ pub fn send(truth: Word, code: Code, edit rng: random.Rng, observe: fn(Bit)) -> 
     }
   }
 
-  // The sitters' word comes from their counts alone, and only a mishearing can make it wrong.
-  claim result.accepted.size == truth.size and result.accepted.number == binary(majorities())
-  claim if result.tally.misheard == 0 { result.accepted == truth }
+  // The sitters' word comes from their counts and the noise alone. Only a mishearing can make it
+  // wrong, or with a liar, only a knock that was heard well.
+  claim result.accepted.size == truth.size
+    and result.accepted.number == binary(bits_taken(code.conditions.noise))
+  claim if is_true_to_form(code.conditions.noise, result.tally.knocks, result.tally.misheard) {
+    result.accepted == truth
+  }
 
   // The tally is honest.
   claim result.tally.wrong_words == if result.accepted == truth { 0 } else { 1 }
@@ -92,10 +97,13 @@ pub fn send(truth: Word, code: Code, edit rng: random.Rng, observe: fn(Bit)) -> 
 
   var written = 0, knocks = 0, misheard = 0
   for done in 0..bits_per_letter * truth.size {
-    invariant repeat.calls.size == done and written == binary(majorities())
+    invariant repeat.calls.size == done and written == binary(bits_taken(code.conditions.noise))
     invariant knocks == channel.hear.calls.size and misheard == sitting.mishearings()
     invariant if code.rule is :knocks(each_bit) { knocks == each_bit * done }
-    invariant if misheard == 0 { written == truth.number >> (bits - done) }
+    invariant 0 <= misheard <= knocks
+    invariant if is_true_to_form(code.conditions.noise, knocks, misheard) {
+      written == truth.number >> (bits - done)
+    }
 
     meant = bit_of(truth, done)
     proof {
@@ -105,10 +113,11 @@ pub fn send(truth: Word, code: Code, edit rng: random.Rng, observe: fn(Bit)) -> 
     }
 
     (count, mishearings) = repeat(meant, code.rule, code.conditions.noise, edit rng)
-    written = 2 * written + Int(count.taken())
+    taken = count.taken(code.conditions.noise)
+    written = 2 * written + Int(taken)
     knocks += count.low + count.high
     misheard += mishearings
-    observe(Bit { number: done + 1, meant, count, written })
+    observe(Bit { number: done + 1, meant, count, taken, written })
   }
 
   wrong_words = Int(written != truth.number)
@@ -132,9 +141,17 @@ proof fn knocks_of_a_bit(each_bit: Int, done: Int) {
   claim every knock in each_bit * done..each_bit * done + each_bit { knock / each_bit == done }
 }
 
-// For each bit so far, whether high was heard more often than low.
-spec fn majorities() -> [Bool] {
-  repeat.calls.map(call => call.result is some((count, _)) and count.high > count.low)
+// For each bit so far, whether high was heard more often than low, or with a liar, less often.
+spec fn bits_taken(noise: Noise) -> [Bool] {
+  repeat.calls.map(
+    call => call.result is some((count, _))
+      and if noise < 50 { count.high > count.low } else { count.high < count.low }
+  )
+}
+
+// Whether no knock was misheard, or with a liar, every one was.
+spec fn is_true_to_form(noise: Noise, knocks: Int, misheard: Int) -> Bool {
+  misheard == if noise < 50 { 0 } else { knocks }
 }
 
 spec fn binary(digits: [Bool]) -> Int {

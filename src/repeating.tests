@@ -22,13 +22,23 @@ test "with no noise, a word is its bits, most significant first" {
   expect outcome == Outcome { accepted: truth, tally: Tally { words: 1, letters: 3, knocks: 15 } }
 }
 
+test "when every knock is misheard, each bit is the side that wasn't heard" {
+  code = settle(each(:blind, :prompted), 100, 1_000_000, 3)
+  truth = board.spell("K ?", 3)[0]
+  var rng = random.new(1), heard = ""
+  outcome = send(truth, code, edit rng, bit => heard.add("{bit.count.high}"))
+  expect heard == "10100" + "11111" + "00010" and outcome.accepted == truth
+  expect outcome.tally == Tally { words: 1, letters: 3, knocks: 15, misheard: 15 }
+}
+
 // The model takes its luck from a seeing ghost's sittings, and spells its bits out as text.
 test "a sitting goes as the rules say, with the luck that a seeing ghost has" (
   size: WordSize,
-  noise: ModerateNoise,
+  errors: ModerateNoise,
   odds: ShortOdds,
   seed: u16,
 ) {
+  noise = each(errors, 100 - errors)
   code = settle(each(:blind, :prompted), noise, odds, size)
   var rng = random.new(seed), bits = List<Bit>()
   truth = Word { size, number: rng.below(board.word_count(size)) }
@@ -51,7 +61,9 @@ test "a sitting goes as the rules say, with the luck that a seeing ghost has" (
     }
 
     expect ones != zeros and bits[at].count == Count { low: zeros, high: ones }
-    taken.add(if ones > zeros { "1" } else { "0" })
+    is_one = if noise < 50 { ones > zeros } else { ones < zeros }
+    expect (bits[at].taken == :high) == is_one
+    taken.add(if is_one { "1" } else { "0" })
   }
 
   expect outcome.accepted.number.to_radix(2, 5 * size) == taken
@@ -64,10 +76,11 @@ test "a sitting goes as the rules say, with the luck that a seeing ghost has" (
   }
 }
 
-// At 20% and 4 to 1, a letter is wrong 15.6% of the time with 7 knocks, and 7.5% with a lead of 3.
+// At 20% or 80% and 4 to 1, a letter is wrong 15.6% of the time with 7 knocks, and 7.5% with a lead
+// of 3.
 test "words are wrong as often as the true chances say, which is within the odds" {
   (ghost, expected) = each((GhostKind.blind, 1560), (GhostKind.prompted, 746))
-  code = settle(ghost, 20, 4, 1)
+  code = settle(ghost, each(20, 80), 4, 1)
   var rng = random.new(7), wrong = 0
   for _ in 0..10_000 {
     truth = Word { size: 1, number: rng.below(32) }

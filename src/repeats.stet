@@ -2,12 +2,14 @@
 import big
 import ./beliefs { Odds }
 import ./chance { Chance, beats_odds }
-import ./channel { ErrorRate }
+import ./channel { ErrorRate, Noise }
 import ./majority { at_most, exactly, outcomes }
 
-// A bit is right if fewer than half of its knocks are misheard.
+// A bit is right if fewer than half of its knocks are misheard, or with a liar, if more are.
 pub spec fn majority_beats(knocks: Int, noise: Int, bits: Int, odds: Int) -> Bool {
-  beats_odds(at_most(noise, knocks, (knocks - 1) / 2), outcomes(knocks), bits, odds)
+  mostly_true = at_most(noise, knocks, (knocks - 1) / 2)
+  right = if noise < 50 { mostly_true } else { outcomes(knocks) - mostly_true }
+  beats_odds(right, outcomes(knocks), bits, odds)
 }
 
 pub spec fn is_least_knocks(knocks: Int, noise: Int, bits: Int, odds: Int) -> Bool {
@@ -19,10 +21,11 @@ pub spec fn is_least_knocks(knocks: Int, noise: Int, bits: Int, odds: Int) -> Bo
     }
 }
 
-// A bit is wrong with the chance p^D / (p^D + (1 - p)^D), for noise p and a lead of D.
+// The side that wasn't meant leads with the chance p^D / (p^D + (1 - p)^D), for noise p and a lead
+// of D. That makes the bit wrong, or with a liar, right.
 pub spec fn lead_beats(lead: Int, noise: Int, bits: Int, odds: Int) -> Bool {
   all = noise.power(lead) + (100 - noise).power(lead)
-  beats_odds(all - noise.power(lead), all, bits, odds)
+  beats_odds(if noise < 50 { all - noise.power(lead) } else { noise.power(lead) }, all, bits, odds)
 }
 
 pub spec fn is_least_lead(lead: Int, noise: Int, bits: Int, odds: Int) -> Bool {
@@ -32,10 +35,10 @@ pub spec fn is_least_lead(lead: Int, noise: Int, bits: Int, odds: Int) -> Bool {
 }
 
 // The fewest knocks for each bit, of an odd number, that beat the odds by a majority.
-pub fn least_knocks(noise: ErrorRate, bits: Size, odds: Odds) -> Int {
+pub fn least_knocks(noise: Noise, bits: Size, odds: Odds) -> Int {
   claim is_least_knocks(result, noise, bits, odds)
 
-  var vote = Vote(noise)
+  var vote = Vote(channel.error_rate(noise))
   while not vote.beats(bits, odds) { vote.add_two_knocks() }
 
   2 * vote.spare + 1
@@ -102,7 +105,7 @@ fn Vote.add_two_knocks(edit self) {
 }
 
 // The least lead of one side over the other, for each bit, that beats the odds.
-pub fn least_lead(noise: ErrorRate, bits: Size, odds: Odds) -> Int {
+pub fn least_lead(noise: Noise, bits: Size, odds: Odds) -> Int {
   claim is_least_lead(result, noise, bits, odds)
 
   var lead = 1
@@ -111,14 +114,15 @@ pub fn least_lead(noise: ErrorRate, bits: Size, odds: Odds) -> Int {
   lead
 }
 
-fn is_lead_enough(lead: Size, noise: ErrorRate, bits: Size, odds: Odds) -> Bool {
+fn is_lead_enough(lead: Size, noise: Noise, bits: Size, odds: Odds) -> Bool {
   claim result == lead_beats(lead, noise, bits, odds)
 
-  right = right_by_lead(noise, lead)
+  errors = channel.error_rate(noise)
+  right = right_by_lead(errors, lead)
   proof chance.bounds_decide(
     right,
-    (100 - noise).power(lead),
-    noise.power(lead) + (100 - noise).power(lead),
+    (100 - errors).power(lead),
+    errors.power(lead) + (100 - errors).power(lead),
     bits,
     odds,
   )

@@ -8,6 +8,12 @@ test "with no noise, once is enough" (size: WordSize, odds: Odds) {
   expect least_knocks(0, 5 * size, odds) == 1 and least_lead(0, 5 * size, odds) == 1
 }
 
+test "a liar needs as many repeats as the table that it mirrors" {
+  expect least_knocks(90, 20, 1000) == 15 and least_lead(90, 20, 1000) == 5
+  expect least_knocks(100, 40, 1_000_000) == 1 and least_lead(100, 40, 1_000_000) == 1
+  expect least_knocks(51, 40, 1_000_000) == 74_277 and least_lead(51, 40, 1_000_000) == 438
+}
+
 test "the longest word at the longest odds gets through the worst noise" {
   expect least_knocks(49, 40, 1_000_000) == 74_277 and least_lead(49, 40, 1_000_000) == 438
 }
@@ -29,39 +35,43 @@ fn beats_exactly(wrong: big.Integer, all: big.Integer, bits: Size, odds: Odds) -
   word_right.compare(all.pow(bits).sub(word_right).mul_int(odds)) > 0
 }
 
-// Adds up the binomial distribution, from all of the knocks misheard down to a bare majority.
-fn majority_beats_exactly(knocks: Int, noise: ErrorRate, bits: Size, odds: Odds) -> Bool {
-  var wrong = integer(0), ways = integer(1)
+// Adds up the binomial distribution, from all of the knocks misheard down to a bare majority. With
+// a liar, those are the outcomes in which the bit is right.
+fn majority_beats_exactly(knocks: Int, noise: Noise, bits: Size, odds: Odds) -> Bool {
+  var mostly_false = integer(0), ways = integer(1)
   for heard_well in 0..=knocks / 2 {
     chance = integer(100 - noise).pow(heard_well).mul(integer(noise).pow(knocks - heard_well))
-    wrong = wrong.add(ways.mul(chance))
+    mostly_false = mostly_false.add(ways.mul(chance))
     ways = ways.mul_int(knocks - heard_well).div_rounded(integer(heard_well + 1), :half_even)
       else panic("the divisor is positive")
   }
 
-  beats_exactly(wrong, integer(100).pow(knocks), bits, odds)
+  all = integer(100).pow(knocks)
+  beats_exactly(if noise < 50 { mostly_false } else { all.sub(mostly_false) }, all, bits, odds)
 }
 
-fn lead_beats_exactly(lead: Int, noise: ErrorRate, bits: Size, odds: Odds) -> Bool {
-  wrong = integer(noise).pow(lead)
-  beats_exactly(wrong, wrong.add(integer(100 - noise).pow(lead)), bits, odds)
+fn lead_beats_exactly(lead: Int, noise: Noise, bits: Size, odds: Odds) -> Bool {
+  (false_lead, true_lead) = (integer(noise).pow(lead), integer(100 - noise).pow(lead))
+  wrong = if noise < 50 { false_lead } else { true_lead }
+  beats_exactly(wrong, false_lead.add(true_lead), bits, odds)
 }
 
-// Above this, the exact fractions take too long.
+// Any closer to 50, the exact fractions take too long.
 type ModerateNoise = Int where 0 <= it <= 40
 
 test "the knocks are the fewest that do, by exact fractions" (
-  noise: ModerateNoise,
+  errors: ModerateNoise,
   size: WordSize,
   odds: Odds,
 ) {
+  noise = each(errors, 100 - errors)
   knocks = least_knocks(noise, 5 * size, odds)
   expect knocks % 2 == 1 and majority_beats_exactly(knocks, noise, 5 * size, odds)
   expect knocks == 1 or not majority_beats_exactly(knocks - 2, noise, 5 * size, odds)
 }
 
 test "the lead is the least that does, by exact fractions" (
-  noise: ErrorRate,
+  noise: Noise,
   size: WordSize,
   odds: Odds,
 ) {

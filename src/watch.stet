@@ -275,7 +275,7 @@ fn bit_line(bit: Bit, size: WordSize, recent: Str) -> Text {
   number = "{bit.number}".pad_start(3)
   low = bit.count.low.with_commas().pad_start(9)
   high = bit.count.high.with_commas().pad_start(10)
-  taken = "{bit.count.taken().name}{if bit.count.taken() == bit.meant { "" } else { "*" }}"
+  taken = "{bit.taken.name}{if bit.taken == bit.meant { "" } else { "*" }}"
   message = "{recent}[{letters_so_far(bit, size)}]"
   "{number}  {bit.meant.name.pad_end(5)}  {low}  {high}  {taken.pad_end(5)}  {message}"
 }

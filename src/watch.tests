@@ -41,7 +41,7 @@ test "with no noise, a sitting is a binary search" {
 
 test "the summary owns up to each wrong word and misheard knock in the transcript" {
   message = "BEWARE THE IDES"
-  lines_text = transcript(message, 1, Conditions { noise: 20, odds: 2 }, each(1, 2, 3))
+  lines_text = transcript(message, 1, Conditions { noise: each(20, 80), odds: 2 }, each(1, 2, 3))
   lines = lines_text.lines()
   wrote = lines[lines.size - 4].split('"').get(1) else panic("the message is quoted")
   wrong = List.filled_by(message.size, i => Int(wrote[i] != message[i])).sum()
@@ -56,12 +56,14 @@ test "the summary owns up to each wrong word and misheard knock in the transcrip
 
 test "the summary owns up to each wrong word and knock that a repeating ghost's lines show" {
   message = "BEWARE THE IDES OF MARCH"
-  text = transcript(message, 1, Conditions { noise: 30, odds: 1 }, 1, each(:blind, :prompted))
+  noise = each(30, 70)
+  text = transcript(message, 1, Conditions { noise, odds: 1 }, 1, each(:blind, :prompted))
   var knocks = 0, misheard = 0
   for line in text.lines().filter(line => line.ends_with("]")) {
     [_, meant, low, high, taken, ..] = line.words().list() else panic("a bit has six columns")
     (lows, highs) = (low.to_int() else panic("a count"), high.to_int() else panic("a count"))
-    expect taken.starts_with("low") == (lows > highs) and taken.ends_with("*") == (taken != meant)
+    expect taken.starts_with("low") == if noise < 50 { lows > highs } else { lows < highs }
+    expect taken.ends_with("*") == (taken != meant)
     knocks += lows + highs
     misheard += if meant == "low" { highs } else { lows }
   }
@@ -81,6 +83,7 @@ test "every line fits in 80 columns" {
 test "a short message, or a word of very many lines, isn't printed in parallel" {
   long = board.spell("GHOST ".repeat(200), 8)
   expect suits_parallel(long, Conditions { noise: 10, odds: 1000 })
+  expect suits_parallel(long, Conditions { noise: 100, odds: 1000 })
   expect not suits_parallel(long[..3], Conditions { noise: 10, odds: 1000 })
-  expect not suits_parallel(long, Conditions { noise: 49, odds: 1000 })
+  expect not suits_parallel(long, Conditions { noise: each(49, 51), odds: 1000 })
 }
