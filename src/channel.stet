@@ -4,8 +4,9 @@ import random
 // Which side of the median the ghost means.
 pub type Knock = low | high
 
-// How many knocks in a hundred are misheard. At 50, nothing would get through.
-pub type Noise = Int where 0 <= it <= 100 and it != 50
+// How many knocks in a hundred are misheard.
+pub type Noise = Int
+  where 0 <= it <= 100, "must be 0 to 100", it != 50, "can't be 50, at which nothing gets through"
 
 // How many knocks in a hundred mislead sitters who know the noise.
 pub type ErrorRate = Int where 0 <= it <= 49

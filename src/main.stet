@@ -3,7 +3,7 @@ import parallel
 import tasks
 import ./beliefs { Odds }
 import ./board { WordSize }
-import ./channel { ErrorRate }
+import ./channel { Noise }
 import ./compare
 import ./sitting { Conditions, GhostKind }
 import ./watch
@@ -18,7 +18,7 @@ type Message = Text where not it.is_empty(), "can't be empty"
 
 data WatchOptions {
   ghost: GhostKind = :seeing,  // what the ghost learns from the sitters
-  noise: ErrorRate = 10,       // misheard knocks
+  noise: Noise = 10,           // misheard knocks (0 to 100, but not 50)
   word_size: WordSize = 4,     // letters in a word
   odds: Odds = 1000,           // accept a word at better than N to 1
   seed: u64?,                  // repeat an earlier run
@@ -28,10 +28,11 @@ data WatchOptions {
 data CompareOptions {
   ghost: List<GhostKind>,             // kinds of ghost, in place of seeing
   sittings: compare.Sittings = 1000,  // random words to send for each row
-  noise: List<ErrorRate>,             // misheard knocks, in place of 0, 5, 10, 20 and 30
-  word_size: List<WordSize>,          // letters in a word, in place of 1, 4 and 8
-  odds: Odds = 1000,                  // accept a word at better than N to 1
-  seed: u64?,                         // repeat an earlier run
+  // misheard knocks, in place of 0, 5, 10, 20 and 30 (0 to 100, but not 50)
+  noise: List<Noise>,
+  word_size: List<WordSize>,  // letters in a word, in place of 1, 4 and 8
+  odds: Odds = 1000,          // accept a word at better than N to 1
+  seed: u64?,                 // repeat an earlier run
 }
 
 Seance is cli.Cli
@@ -70,12 +71,7 @@ fn run_sitting(message: Message, options: WatchOptions) {
 
 fn run_comparison(options: CompareOptions) {
   seed = options.seed else fresh_seed()
-  noises: List<ErrorRate> = if options.noise.is_empty() {
-    [0, 5, 10, 20, 30]
-  } else {
-    options.noise
-  }
-
+  noises: List<Noise> = if options.noise.is_empty() { [0, 5, 10, 20, 30] } else { options.noise }
   sizes: List<WordSize> = if options.word_size.is_empty() { [1, 4, 8] } else { options.word_size }
   ghosts: List<GhostKind> = if options.ghost.is_empty() { [:seeing] } else { options.ghost }
 

@@ -27,8 +27,8 @@ test "compare has a row for each noise and word size" with scenarios {
 test "a number that's out of range is refused" with scenarios {
   with_tool(() => {
     for option in [
-      "--noise 50", "--noise -1", "--noise 0.1", "--word-size 0", "--word-size 9", "--odds 0",
-      "--odds 1000001", "--sittings 0",
+      "--noise 50", "--noise 101", "--noise -1", "--noise 0.1", "--word-size 0", "--word-size 9",
+      "--odds 0", "--odds 1000001", "--sittings 0",
     ] {
       run = run_command("compare {option}")
       expect run.exit_code == 2 and run.stdout == ""
@@ -49,14 +49,15 @@ test "a message gets through the noise, and its printed seed repeats the sitting
 test "a long transcript is the same on all cores as a line at a time" with scenarios {
   set_time_limit(120s)
   message = "IS THERE ANYBODY THERE? ".repeat(9) + "YES"
-  (words, conditions) = (board.spell(message, 5), Conditions { noise: 22, odds: 20 })
+  noise = each(22, 78)
+  (words, conditions) = (board.spell(message, 5), Conditions { noise, odds: 20 })
   expect watch.suits_parallel(words, conditions)
 
   var expected = ""
   watch.stage(words, :seeing, conditions, 3, line => expected.add("{line.utf8_lossy()}\n"))
   expect expected.contains("WRONG")
   with_tool(() => {
-    run = run_command("watch '{message}' --word-size 5 --noise 22 --odds 20 --seed 3")
+    run = run_command("watch '{message}' --word-size 5 --noise {noise} --odds 20 --seed 3")
     expect run.exit_code == 0 and run.stdout == expected
   })
 }
@@ -458,5 +459,225 @@ test "a ghost's row is the same whichever others are asked for" with scenarios {
     all_three = "--noise 5 --word-size 1 --ghost seeing --ghost prompted --ghost blind"
     together = run_command("{common} {all_three}").stdout
     expect alone.lines()[4].words().list() == together.lines()[4 + Int(ghost)].words().list()
+  })
+}
+
+test "a liar carries as much as the table that it mirrors" with scenarios {
+  with_tool(() => {
+    run = run_command("compare --noise 10 --noise 90 --word-size 4 --seed 1")
+    expect run.exit_code == 0
+    expect run.stdout == """
+      Sittings in each row: 1,000, of one random word each.
+      Words are accepted at over 1,000 to 1. Seed 1.
+
+      noise  word size  knocks  per letter  at capacity  efficiency  wrong words
+        10%          4  43,850       10.96         9.42       85.9%            1
+        90%          4  43,400       10.85         9.42       86.8%            0
+
+      Efficiency is the knocks a letter needs at capacity, over the knocks it took.
+
+      """
+  })
+}
+
+test "a table that always lies is as good as one that never does" with scenarios {
+  with_tool(() => {
+    run = run_command(
+      "compare --noise 0 --noise 100 --word-size 1 --word-size 8 --sittings 100 --seed 2"
+    )
+    expect run.exit_code == 0
+    expect run.stdout == """
+      Sittings in each row: 100, of one random word each.
+      Words are accepted at over 1,000 to 1. Seed 2.
+
+      noise  word size  knocks  per letter  at capacity  efficiency  wrong words
+         0%          1     500        5.00         5.00      100.0%            0
+         0%          8   4,000        5.00         5.00      100.0%            0
+       100%          1     500        5.00         5.00      100.0%            0
+       100%          8   4,000        5.00         5.00      100.0%            0
+
+      Efficiency is the knocks a letter needs at capacity, over the knocks it took.
+
+      """
+  })
+}
+
+test "at 100%, every line of the transcript has its mishearing" with scenarios {
+  with_tool(() => {
+    run = run_command("watch HI --noise 100 --word-size 2 --seed 1")
+    expect run.exit_code == 0
+    expect run.stdout == """
+      The lamp is turned down. The sitters mishear 100% of the knocks.
+      Words are accepted at over 1,000 to 1. Seed 1.
+      The bars show their belief about the letter in lower case. * marks a mishearing.
+
+      Word 1 of 1, one of 1,024 candidates
+      knock  ghost  heard  _ABCDEFGHIJKLMNOPQRSTUVWXYZ.,?!'  bits  message
+          1  low    high*  ▂▂▂▂▂▂▂▂▂▂▂▂▂▂▂▂                   9.0  [_·]
+          2  high   low*           ▃▃▃▃▃▃▃▃                   8.0  [h·]
+          3  low    high*          ▄▄▄▄                       7.0  [h·]
+          4  low    high*          ▆▆                         6.0  [h·]
+          5  low    high*  ▁▁▁▁▁▁▁▁▁▁▁▁▁▁▁▁▁▁▁▁▁▁▁▁▁▁▁▁▁▁▁▁   5.0  [H_]
+          6  low    high*  ▂▂▂▂▂▂▂▂▂▂▂▂▂▂▂▂                   4.0  [H_]
+          7  high   low*           ▃▃▃▃▃▃▃▃                   3.0  [Hh]
+          8  low    high*          ▄▄▄▄                       2.0  [Hh]
+          9  low    high*          ▆▆                         1.0  [Hh]
+         10  high   low*            █                         0.0  [Hi]
+      The sitters accept "HI".
+
+      The table falls still.
+        The ghost meant    "HI"
+        The sitters wrote  "HI"
+        Wrong words        0 of 1
+        Knocks             10, with 10 misheard
+        Knocks per letter  5.00, against 5.00 at capacity
+
+      """
+  })
+}
+
+test "a liar's transcript shows what was really heard" with scenarios {
+  with_tool(() => {
+    run = run_command("watch NO --noise 90 --word-size 1 --seed 3")
+    expect run.exit_code == 0
+    expect run.stdout == """
+      The lamp is turned down. The sitters mishear 90% of the knocks.
+      Words are accepted at over 1,000 to 1. Seed 3.
+      The bars show their belief about the letter in lower case. * marks a mishearing.
+
+      Word 1 of 2, one of 32 candidates
+      knock  ghost  heard  _ABCDEFGHIJKLMNOPQRSTUVWXYZ.,?!'  bits  message
+          1  low    high*  ▂▂▂▂▂▂▂▂▂▂▂▂▂▂▂▂▁▁▁▁▁▁▁▁▁▁▁▁▁▁▁▁   4.5  [_]
+          2  high   low*   ▁▁▁▁▁▁▁▁▁▃▃▃▃▃▃▃▁▁▁▁▁▁▁▁▁▁▁▁▁▁▁▁   4.2  [i]
+          3  high   low*            ▁▁▁▁▃▃▃▁▁▁▁▁▁▁▁▁▁▁▁▁▁▁▁   3.9  [m]
+          4  low    high*  ▁▁▁▁▁▁▁▁▁▂▂▂▂▅▅▂▁▁▁▁▁▁▁▁▁▁▁▁▁▁▁▁   2.8  [m]
+          5  high   low*            ▁▁▁▁▂▇▂▁▁▁▁▁▁▁▁▁▁▁▁▁▁▁▁   2.2  [n]
+          6  low    high*           ▁▁▁▁▂▇▁                   1.2  [n]
+          7  high   low*                ▁█▁                   0.5  [n]
+          8  low    high*               ▁█                    0.2  [n]
+          9  high   high            ▁▁▁▁▂▇                    0.9  [n]
+         10  high   low*                ▁█                    0.2  [n]
+         11  high   high            ▁▁▁▁▂▇                    0.9  [n]
+         12  high   low*                ▁█                    0.2  [n]
+         13  high   low*                 █                    0.1  [n]
+         14  low    high*                █                    0.0  [n]
+         15  high   low*                 █                    0.0  [n]
+      The sitters accept "N".
+
+      Word 2 of 2, one of 32 candidates
+      knock  ghost  heard  _ABCDEFGHIJKLMNOPQRSTUVWXYZ.,?!'  bits  message
+          1  low    high*  ▂▂▂▂▂▂▂▂▂▂▂▂▂▂▂▂▁▁▁▁▁▁▁▁▁▁▁▁▁▁▁▁   4.5  N[_]
+          2  high   low*   ▁▁▁▁▁▁▁▁▁▃▃▃▃▃▃▃▁▁▁▁▁▁▁▁▁▁▁▁▁▁▁▁   4.2  N[i]
+          3  high   low*            ▁▁▁▁▃▃▃▁▁▁▁▁▁▁▁▁▁▁▁▁▁▁▁   3.9  N[m]
+          4  high   low*            ▁▁▁▁▂▂▅▂▂▂▂▂▂▂▂▂▂▂▂▂▂▂▂   3.8  N[o]
+          5  low    high*           ▁▁▁▁▂▂▆▂▂▁▁▁▁▁▁▁▁▁▁▁▁▁▁   2.5  N[o]
+          6  low    high*           ▁▁▁▁▂▂▇▁▁                 1.5  N[o]
+          7  high   low*                ▁▁█▁▁                 0.6  N[o]
+          8  low    high*               ▁▁█                   0.3  N[o]
+          9  high   low*                  █                   0.1  N[o]
+         10  low    low                   █▁▁                 0.4  N[o]
+         11  low    low                   ▇▂▂▁▁▁▁▁▁▁▁▁▁▁▁▁▁   1.8  N[o]
+         12  low    high*                 █▁▁                 0.4  N[o]
+         13  low    low                   ▇▂▂▁▁▁▁▁▁▁▁▁▁▁▁▁▁   1.8  N[o]
+         14  low    high*                 █▁▁                 0.4  N[o]
+         15  low    high*                 █                   0.1  N[o]
+         16  low    high*                 █                   0.0  N[o]
+         17  high   low*                  █                   0.0  N[o]
+      The sitters accept "O".
+
+      The table falls still.
+        The ghost meant    "NO"
+        The sitters wrote  "NO"
+        Wrong words        0 of 2
+        Knocks             32, with 27 misheard
+        Knocks per letter  16.00, against 9.42 at capacity
+
+      """
+  })
+}
+
+test "hasty sitters' wrong words are counted at a liar's table" with scenarios {
+  with_tool(() => {
+    run = run_command(
+      "compare --noise 70 --noise 99 --word-size 2 --odds 2 --sittings 300 --ghost seeing --seed 7"
+    )
+    expect run.exit_code == 0
+    expect run.stdout == """
+      Sittings in each row: 300, of one random word each.
+      Words are accepted at over 2 to 1. Seed 7.
+
+      noise  word size   ghost  knocks  per letter  at capacity  efficiency  wrong words
+        70%          2  seeing  19,971       33.28        42.12      126.5%           91
+        99%          2  seeing   3,081        5.13         5.44      105.9%           19
+
+      Efficiency is the knocks a letter needs at capacity, over the knocks it took.
+      Over 100% doesn't beat Shannon: it comes from wrong words, or a short run's luck.
+
+      """
+  })
+}
+
+test "a word gets through a table that lies only just more often than not" with scenarios {
+  with_tool(() => {
+    run = run_command("compare --noise 55 --word-size 3 --sittings 4 --seed 5")
+    expect run.exit_code == 0
+    expect run.stdout == """
+      Sittings in each row: 4, of one random word each.
+      Words are accepted at over 1,000 to 1. Seed 5.
+
+      noise  word size  knocks  per letter  at capacity  efficiency  wrong words
+        55%          3  10,201      850.08       691.99       81.4%            0
+
+      Efficiency is the knocks a letter needs at capacity, over the knocks it took.
+
+      """
+  })
+}
+
+test "a noise that can't be run is refused before anything is printed" with scenarios {
+  command = each("watch BOO", "compare --noise 10")
+  with_tool(() => {
+    for noise in [50, 101] {
+      for ghost in GhostKind.all {
+        run = run_command("{command} --noise {noise} --ghost {ghost.name}")
+        expect run.exit_code == 2 and run.stdout == "" and run.stderr.contains("--noise")
+      }
+    }
+  })
+}
+
+test "the help gives the range of the noise" with scenarios {
+  command = each("watch", "compare")
+  with_tool(() => {
+    help = run_command("{command} --help").stdout
+    expect help.lines()
+      .any(line => line.contains("--noise") and line.contains("0 to 100, but not 50"))
+  })
+}
+
+// K is letter 11, which is 01011 in binary.
+test "at 100%, a repeating ghost's bits are all misheard, and none is wrong" with scenarios {
+  ghost = each("blind", "prompted")
+  with_tool(() => {
+    run = run_command("watch K --ghost {ghost} --noise 100 --seed 1")
+    expect run.exit_code == 0
+    expect run.stdout.ends_with("""
+       for each bit: 1
+      bit  ghost  heard low  heard high  taken  message
+        1  low            0           1  low    [·]
+        2  high           1           0  high   [·]
+        3  low            0           1  low    [·]
+        4  high           1           0  high   [·]
+        5  high           1           0  high   [K]
+      The sitters accept "K".
+
+      The table falls still.
+        The ghost meant    "K"
+        The sitters wrote  "K"
+        Wrong words        0 of 1
+        Knocks             5, with 5 misheard
+        Knocks per letter  5.00, against 5.00 at capacity
+
+      """)
   })
 }
