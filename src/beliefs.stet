@@ -53,13 +53,21 @@ pub spec fn favored_by(heard: Knock, noise: Noise) -> Knock {
 
 spec fn is_updated(before: [Int], after: [Int], median: Int, heard: Knock, noise: Noise) -> Bool {
   favored = favored_by(heard, noise)
-  other: Knock = if favored == :low { :high } else { :low }
+  is_favored(before, after, median, favored, likelihood(heard, opposite(favored), noise))
+}
+
+spec fn opposite(knock: Knock) -> Knock {
+  if knock == :low { :high } else { :low }
+}
+
+spec fn is_favored(before: [Int], after: [Int], median: Int, favored: Knock, errors: Int) -> Bool {
+  other = opposite(favored)
   is_reweighted(
     facing(favored, before, median),
     facing(other, before, median),
     facing(favored, after, median),
     facing(other, after, median),
-    likelihood(heard, other, noise),
+    errors,
   )
 }
 
@@ -146,7 +154,7 @@ proof fn median_divides_the_weight(beliefs: Beliefs, candidate: Int) {
 }
 
 // Reweights the two sides by Bayes' rule, and finds the new median.
-pub simd fn Beliefs.update(edit self, heard: Knock, noise: Noise) {
+pub inline fn Beliefs.update(edit self, heard: Knock, noise: Noise) {
   spec median = old @median()
   spec favored = favored_by(heard, noise)
   claim @count() == old @count() and @heard == old @heard + [heard]
@@ -161,16 +169,29 @@ pub simd fn Beliefs.update(edit self, heard: Knock, noise: Noise) {
     weight_on(favored, @weights(), median) > weight_on(favored, old @weights(), median)
   }
 
+  @favor(channel.interpret(heard, noise), channel.error_rate(noise))
+  @heard = proof_only(@heard + [heard])
+}
+
+// It's apart from `update`, so that a sitting can work out its error rate once.
+simd fn Beliefs.favor(edit self, favored: Knock, errors: ErrorRate) {
+  spec median = old @median()
+  claim @count() == old @count() and @heard == old @heard
+  claim terminates
+  claim is_favored(old @weights(), @weights(), median, favored, errors)
+  claim weight_on(favored, @weights(), median) >= weight_on(favored, old @weights(), median)
+  claim if old @can_learn() {
+    weight_on(favored, @weights(), median) > weight_on(favored, old @weights(), median)
+  }
+
   proof sides_make_the_weights(@low, @high)
-  errors = channel.error_rate(noise)
-  match channel.interpret(heard, noise) {
+  match favored {
     :low => reweight(edit @low, edit @high, errors)
     :high => reweight(edit @high, edit @low, errors)
   }
 
   proof sides_make_the_weights(@low, @high)
   balance(edit @low, edit @high)
-  @heard = proof_only(@heard + [heard])
 }
 
 // The candidate by the median on the heavier side, and its weight. Any stretch of candidates that

@@ -45,9 +45,8 @@ pub fn code_for(ghost: GhostKind, conditions: Conditions, size: WordSize) -> Cod
 // How often each side has been heard for one bit. The sitters go only by this and the noise.
 pub data Count { low: Int = 0, high: Int = 0 }
 
-// The side that was heard more often, or if the table is a liar, less often.
-fn Count.taken(self, noise: Noise) -> Knock {
-  channel.interpret(if @high > @low { :high } else { :low }, noise)
+fn Count.majority(self) -> Knock {
+  if @high > @low { :high } else { :low }
 }
 
 fn Count.is_complete(self, rule: Rule) -> Bool {
@@ -57,20 +56,26 @@ fn Count.is_complete(self, rule: Rule) -> Bool {
   }
 }
 
-// A word's `number`th bit, from 1. `written` has the bits that the sitters have taken, up to this.
-pub data Bit { number: Int, meant: Knock, count: Count, taken: Knock, written: Int }
+// A word's `number`th bit, from 1. `heard` has each bit's majority, up to this one.
+pub data Bit { number: Int, meant: Knock, count: Count, heard: Int }
+
+pub fn Bit.taken(self, noise: Noise) -> Knock { channel.interpret(@count.majority(), noise) }
+
+// The bits that the sitters have taken, up to this one.
+pub fn Bit.written(self, noise: Noise) -> Int { as_taken(@heard, @number, noise) }
 
 // Knocks each bit of `truth`, most significant first. `observe` sees each one as it's taken.
 pub fn send(truth: Word, code: Code, edit rng: random.Rng, observe: fn(Bit)) -> Outcome {
   require truth.size == code.size
   spec bits = 5 * truth.size
+  spec noise = code.conditions.noise
 
   // The ghost repeats each of its word's bits in turn, by the rule that was settled.
   claim repeat.calls.size == bits
-  claim before repeat(knock, rule, noise, _) {
+  claim before repeat(knock, rule, rate, _) {
     is_bit(knock, truth.number, bits - 1 - repeat.calls.size)
       and rule == code.rule
-      and noise == code.conditions.noise
+      and rate == noise
   }
 
   // A blind ghost's word alone decides each of its knocks, and how many there are.
@@ -83,9 +88,8 @@ pub fn send(truth: Word, code: Code, edit rng: random.Rng, observe: fn(Bit)) -> 
 
   // The sitters' word comes from their counts and the noise alone. Only a mishearing can make it
   // wrong, or with a liar, only a knock that was heard well.
-  claim result.accepted.size == truth.size
-    and result.accepted.number == binary(bits_taken(code.conditions.noise))
-  claim if is_true_to_form(code.conditions.noise, result.tally.knocks, result.tally.misheard) {
+  claim result.accepted.size == truth.size and result.accepted.number == binary(bits_taken(noise))
+  claim if is_true_to_form(noise, result.tally.knocks, result.tally.misheard) {
     result.accepted == truth
   }
 
@@ -95,14 +99,15 @@ pub fn send(truth: Word, code: Code, edit rng: random.Rng, observe: fn(Bit)) -> 
   claim result.tally.knocks == channel.hear.calls.size
     and result.tally.misheard == sitting.mishearings()
 
-  var written = 0, knocks = 0, misheard = 0
+  var heard = 0, knocks = 0, misheard = 0
   for done in 0..bits_per_letter * truth.size {
-    invariant repeat.calls.size == done and written == binary(bits_taken(code.conditions.noise))
+    invariant repeat.calls.size == done
+      and as_taken(heard, done, noise) == binary(bits_taken(noise))
     invariant knocks == channel.hear.calls.size and misheard == sitting.mishearings()
     invariant if code.rule is :knocks(each_bit) { knocks == each_bit * done }
     invariant 0 <= misheard <= knocks
-    invariant if is_true_to_form(code.conditions.noise, knocks, misheard) {
-      written == truth.number >> (bits - done)
+    invariant if is_true_to_form(noise, knocks, misheard) {
+      as_taken(heard, done, noise) == truth.number >> (bits - done)
     }
 
     meant = bit_of(truth, done)
@@ -113,18 +118,23 @@ pub fn send(truth: Word, code: Code, edit rng: random.Rng, observe: fn(Bit)) -> 
     }
 
     (count, mishearings) = repeat(meant, code.rule, code.conditions.noise, edit rng)
-    taken = count.taken(code.conditions.noise)
-    written = 2 * written + Int(taken)
+    heard = 2 * heard + Int(count.majority())
     knocks += count.low + count.high
     misheard += mishearings
-    observe(Bit { number: done + 1, meant, count, taken, written })
+    observe(Bit { number: done + 1, meant, count, heard })
   }
 
+  written = as_taken(heard, bits_per_letter * truth.size, code.conditions.noise)
   wrong_words = Int(written != truth.number)
   Outcome {
     accepted: Word { size: truth.size, number: written },
     tally: Tally { words: 1, wrong_words, letters: truth.size, knocks, misheard },
   }
+}
+
+// The sitters take the bits that they heard, or if the table is a liar, the opposite of each.
+fn as_taken(heard: Int, bits: Int, noise: Noise) -> Int {
+  if noise < 50 { heard } else { (1 << bits) - 1 - heard }
 }
 
 spec fn is_bit(knock: Knock, number: Int, place: Int) -> Bool {

@@ -62,7 +62,7 @@ test "a sitting goes as the rules say, with the luck that a seeing ghost has" (
 
     expect ones != zeros and bits[at].count == Count { low: zeros, high: ones }
     is_one = if noise < 50 { ones > zeros } else { ones < zeros }
-    expect (bits[at].taken == :high) == is_one
+    expect (bits[at].taken(noise) == :high) == is_one
     taken.add(if is_one { "1" } else { "0" })
   }
 

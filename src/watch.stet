@@ -233,7 +233,7 @@ fn Progress.narrate_bits(edit self, words: [Word], code: Code, show: fn([u8])) {
   show("bit  ghost  heard low  heard high  taken  message")
 
   recent = @received.last_bytes(letters_in_view - truth.size)
-  outcome = repeating.send(truth, code, edit @rng, bit => show(bit_line(bit, truth.size, recent)))
+  outcome = repeating.send(truth, code, edit @rng, bit => show(bit_line(bit, code, recent)))
   show(verdict(truth, outcome))
   @record(outcome)
 }
@@ -271,22 +271,24 @@ const turn_columns = [
   "  low    low    ", "  low    high*  ", "  high   low*   ", "  high   high   ",
 ]
 
-fn bit_line(bit: Bit, size: WordSize, recent: Str) -> Text {
+fn bit_line(bit: Bit, code: Code, recent: Str) -> Text {
   number = "{bit.number}".pad_start(3)
   low = bit.count.low.with_commas().pad_start(9)
   high = bit.count.high.with_commas().pad_start(10)
-  taken = "{bit.taken.name}{if bit.taken == bit.meant { "" } else { "*" }}"
-  message = "{recent}[{letters_so_far(bit, size)}]"
+  side = bit.taken(code.conditions.noise)
+  taken = "{side.name}{if side == bit.meant { "" } else { "*" }}"
+  message = "{recent}[{letters_so_far(bit, code)}]"
   "{number}  {bit.meant.name.pad_end(5)}  {low}  {high}  {taken.pad_end(5)}  {message}"
 }
 
 // The letters that the sitters have finished, and a dot for each of the rest.
-fn letters_so_far(bit: Bit, size: WordSize) -> Text {
+fn letters_so_far(bit: Bit, code: Code) -> Text {
   finished = bit.number / board.bits_per_letter
-  dots = "·".repeat(size - finished)
+  dots = "·".repeat(code.size - finished)
   if finished == 0 { return dots }
 
-  start = Word { size: finished, number: bit.written >> (bit.number % board.bits_per_letter) }
+  written = bit.written(code.conditions.noise)
+  start = Word { size: finished, number: written >> (bit.number % board.bits_per_letter) }
   start.text().replace(" ", "_") + dots
 }
 
