@@ -194,6 +194,16 @@ simd fn Beliefs.favor(edit self, favored: Knock, errors: ErrorRate) {
   balance(edit @low, edit @high)
 }
 
+// A liar's knock is taken as the opposite knock is at the table that it mirrors, weight for weight.
+pub fn mirrors(take wary: Beliefs, heard: Knock, noise: Noise) -> ProofOnly<Bool> {
+  claim result
+
+  var trusting = copy wary
+  wary.update(heard, noise)
+  trusting.update(if heard == :low { :high } else { :low }, 100 - noise)
+  proof_only(wary.weights() == trusting.weights())
+}
+
 // The candidate by the median on the heavier side, and its weight. Any stretch of candidates that
 // has over half of the weight includes it.
 pub inline fn Beliefs.leader(self) -> (Int, Int) {

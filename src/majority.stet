@@ -30,6 +30,18 @@ proof fn one_more_knock(noise: Int, knocks: Int, misheard: Int) {
       + noise * exactly(noise, knocks, misheard - 1)
 }
 
+// A knock is misheard at one noise as often as it's heard well at 100 minus that.
+pub proof fn mirrored(noise: Int, knocks: Int, most: Int) {
+  require knocks >= 0
+  decreases knocks
+  claim at_most(100 - noise, knocks, most)
+    == outcomes(knocks) - at_most(noise, knocks, knocks - 1 - most)
+
+  if knocks == 0 { return }
+  mirrored(noise, knocks - 1, most)
+  mirrored(noise, knocks - 1, most - 1)
+}
+
 // The ratio of neighboring terms of the binomial distribution.
 proof fn next_term(noise: Int, knocks: Int, misheard: Int) {
   require knocks >= 0

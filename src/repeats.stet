@@ -39,9 +39,26 @@ pub fn least_knocks(noise: Noise, bits: Size, odds: Odds) -> Int {
   claim is_least_knocks(result, noise, bits, odds)
 
   var vote = Vote(channel.error_rate(noise))
-  while not vote.beats(bits, odds) { vote.add_two_knocks() }
+  while not vote.beats(bits, odds) {
+    invariant vote.noise == channel.error_rate(noise)
+    invariant every fewer in 1..2 * vote.spare + 1 {
+      if fewer % 2 == 1 { not majority_beats(fewer, noise, bits, odds) }
+    }
 
+    proof error_rate_decides(noise, vote.spare, bits, odds)
+    vote.add_two_knocks()
+  }
+
+  proof error_rate_decides(noise, vote.spare, bits, odds)
   2 * vote.spare + 1
+}
+
+proof fn error_rate_decides(noise: Noise, spare: Size, bits: Size, odds: Odds) {
+  spec knocks = 2 * spare + 1
+  claim majority_beats(knocks, noise, bits, odds)
+    == majority_beats(knocks, channel.error_rate(noise), bits, odds)
+
+  majority.mirrored(noise, knocks, spare)
 }
 
 // A majority of 2 * `spare` + 1 knocks. `right` is the chance that at most `spare` are misheard,
