@@ -17,9 +17,10 @@ Failure is Shown {
 }
 
 fn main() {
-  // The default word, at the default noise and at a higher one.
+  // The default word, at the default noise, at a higher one and with a liar.
   _ = check_against_slow(1 << 20, noise: 10, most_knocks: 1000)
   _ = check_against_slow(1 << 20, noise: 25, most_knocks: 1000)
+  _ = check_against_slow(1 << 20, noise: 90, most_knocks: 1000)
 
   expect_pools(check_against_slow(1 << 15, noise: 49, most_knocks: 8000))
   expect_pools(check_against_plain(1 << 20, noise: 49))

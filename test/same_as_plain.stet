@@ -18,8 +18,12 @@ fn main() {
   check_comparison(noise: 30, size: 1, sittings: 70_000)
   check_comparison(noise: 45, size: 8, sittings: 8)
   check_comparison(noise: 49, size: 3, sittings: 2)
+  check_comparison(noise: 90, size: 4, sittings: 5000)
+  check_comparison(noise: 100, size: 8, sittings: 300)
+  check_comparison(noise: 51, size: 3, sittings: 2)
   check_transcript("IS THERE ANYBODY THERE? ".repeat(60) + "YES", noise: 10, size: 8)
   check_transcript("GHOSTLY!", noise: 45, size: 8)
+  check_transcript("IS THERE ANYBODY THERE? ".repeat(60) + "YES", noise: 90, size: 8)
 }
 
 fn check_comparison(noise: Noise, size: WordSize, sittings: Int) {

@@ -38,3 +38,7 @@ check 45 8 50
 check 47 4 30
 check 47 8 7
 check 49 1 50
+
+# A liar costs no more.
+check 55 8 50
+check 100 8 15000
