@@ -42,6 +42,30 @@ noise  word size  knocks  per letter  at capacity  efficiency  wrong words
 Each row sends 1,000 random words, and longer words come closer to capacity. With `--odds 1` the
 sitters seem to beat it, until you read the last column.
 
+## Let the table be a liar
+
+    tmp/seance compare --noise 10 --noise 90 --word-size 4 --seed 1
+
+```text
+noise  word size  knocks  per letter  at capacity  efficiency  wrong words
+  10%          4  43,850       10.96         9.42       85.9%            1
+  90%          4  43,400       10.85         9.42       86.8%            0
+```
+
+A table that garbles nine knocks in ten carries as much as one that garbles one in ten, and the rows
+differ only by luck. Above 50% the table is a *liar*. The sitters know it, so at 90% they take a knock
+just as they would take the opposite one at 10%. The transcript still has what they really heard:
+
+    tmp/seance watch NO --noise 90 --word-size 1 --seed 3
+
+```text
+knock  ghost  heard  _ABCDEFGHIJKLMNOPQRSTUVWXYZ.,?!'  bits  message
+    1  low    high*  ▂▂▂▂▂▂▂▂▂▂▂▂▂▂▂▂▁▁▁▁▁▁▁▁▁▁▁▁▁▁▁▁   4.5  [_]
+    2  high   low*   ▁▁▁▁▁▁▁▁▁▃▃▃▃▃▃▃▁▁▁▁▁▁▁▁▁▁▁▁▁▁▁▁   4.2  [i]
+```
+
+`--noise` is a whole percent from 0 to 100, but not 50. Nothing gets through at 50, so it's refused.
+
 ## See what feedback buys
 
     tmp/seance compare --noise 10 --word-size 4 --ghost seeing --ghost prompted --ghost blind --seed 1
@@ -63,7 +87,8 @@ All three get the same words and the same luck. Repeating is the simplest code, 
 feedback doesn't raise capacity. It lets a simple scheme come close to it.
 
 The prompted and blind ghosts send five bits a letter, and their sitters take each bit as the side
-that they heard more often. `watch` then has a line for each bit, where `*` marks a wrong one:
+that they heard more often, or with a liar, less often. `watch` then has a line for each bit, where
+`*` marks a wrong one:
 
     tmp/seance watch "NO GO" --ghost blind --noise 20 --word-size 3 --odds 2 --seed 1
 
@@ -80,7 +105,7 @@ The sitters accept "NOA". They are WRONG: the ghost meant "NO ".
 
 ## Speed
 These are on four cores with AVX-512, and vary by 30% or more from day to day. With AVX2 alone,
-`compare` takes 30% to 70% longer.
+`compare` takes 30% to 70% longer. A liar takes as long as the table that it mirrors.
 
 | Run | Knocks | Time | Memory |
 |-|-|-|-|
@@ -102,10 +127,11 @@ weight only once (src/pool.stet). Sittings that have heard the same knocks share
 ## How it decides
 All but the last of these are the seeing ghost's.
 - **Precision.** Weights are integers that add up to 2^62. A word has 1 to 8 letters, so there are up
-  to 2^40 candidates, kept as runs of equal weight. Noise is a whole percent, from 0 to 49.
-- **Rounding.** The side that wasn't heard shrinks by Bayes' rule, rounded down but never below 1.
-  The other side gains exactly what was lost, in proportion. What that leaves over is dealt out
-  evenly on that side, starting at the median.
+  to 2^40 candidates, kept as runs of equal weight.
+- **Rounding.** A knock favors the side that was heard, or with a liar, the opposite one. The other
+  side shrinks by Bayes' rule, rounded down but never below 1. The favored side gains exactly what
+  was lost, in proportion. What that leaves over is dealt out evenly on that side, starting at the
+  median.
 - **A median inside a candidate.** The candidate goes whole to the side that makes the split more
   even, and on a tie, to the high side.
 - **Stopping.** A word is accepted once it outweighs all the others together by more than `--odds`
@@ -125,7 +151,8 @@ The beliefs, in src/beliefs.stet:
   median by one candidate would never make the split more even, and moving it changes no weight.
 - Every update gives each candidate just the weight that the rule for rounding above gives it, when
   that's worked out a candidate at a time.
-- The side that was heard never loses weight, and gains some unless the other has none to lose. The
+- Above 50%, a knock leaves every weight just as the opposite knock would at 100 minus the noise.
+- The favored side never loses weight, and gains some unless the other has none to lose. The
   other has some for as long as the sitters aren't convinced.
 - An accepted word beats the odds, and a word that beats them is never overlooked when the sitters
   check.
@@ -146,14 +173,14 @@ others:
 
 A blind or prompted ghost's sitting, in src/repeats.stet and src/repeating.stet:
 - N and D beat the odds for the word's own length, and no smaller odd N or smaller D would. For N
-  that's by the exact chance of a majority (src/majority.stet). For D it takes as given that a bit
-  is wrong with the chance p^D / (p^D + (1-p)^D). That the bounds are close enough to tell is checked
-  on every call, and that an answer always comes is only tested.
+  that's by the exact chance of a majority (src/majority.stet). For D it takes as given that the
+  side that wasn't meant leads with the chance p^D / (p^D + (1-p)^D). That the bounds are close
+  enough to tell is checked on every call, and that an answer always comes is only tested.
 - The ghost knocks its word's bits in order, most significant first, at the table's noise. A bit ends
   just when it has had N knocks, or one side leads by D, and never on a tie.
 - A blind ghost's word and N alone decide each of its knocks, and how many there are.
-- The sitters' word is made of the side that they heard more often for each bit. If no knock was
-  misheard, it's the ghost's.
+- The sitters' word is made of the side that they heard more often for each bit, or with a liar,
+  less often. It's the ghost's if no knock was misheard, or with a liar, if every one was.
 - The tally has every word, letter, knock and mishearing. It counts a word as wrong exactly when the
   accepted word isn't the ghost's.
 
@@ -186,11 +213,11 @@ proved to keep the total, the least weight and an even split. What its update gi
 - Sittings that share their beliefs have the same tally as they would one by one, and a transcript
   that's drawn on all cores is the same as one that's drawn a line at a time.
 - Every noise, word size and odds gives an N and a D, and none is too close to call. They're also
-  checked against exact fractions: D at any noise, and N up to 40%.
+  checked against exact fractions: D at any noise, and N up to 40% and from 60%.
 - Every ghost has the same words and the same luck, and a million knocks of a blind or prompted one
   take seconds (test/repeating_speed.sh).
-- From 0% to 49%, the seeing ghost's `watch` takes at most 20 times the CPU that `compare` does
-  (test/watch_speed.sh). The longest cases are in slow/watch_speed.sh, which is run by hand.
+- From 0% to 49%, and at 55% and 100%, the seeing ghost's `watch` takes at most 20 times the CPU that
+  `compare` does (test/watch_speed.sh). The longest cases are in slow/watch_speed.sh, which is run by hand.
 - That the draws are even, the capacity, spelling, the bars and `bits`, all that's printed, and
   speed.
 - That a sitting ends. With noise, no number of knocks is sure to be enough.
