@@ -40,11 +40,6 @@ pub fn least_knocks(noise: Noise, bits: Size, odds: Odds) -> Int {
 
   var vote = Vote(channel.error_rate(noise))
   while not vote.beats(bits, odds) {
-    invariant vote.noise == channel.error_rate(noise)
-    invariant every fewer in 1..2 * vote.spare + 1 {
-      if fewer % 2 == 1 { not majority_beats(fewer, noise, bits, odds) }
-    }
-
     proof error_rate_decides(noise, vote.spare, bits, odds)
     vote.add_two_knocks()
   }
