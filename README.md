@@ -53,8 +53,8 @@ noise  word size  knocks  per letter  at capacity  efficiency  wrong words
 ```
 
 A table that garbles nine knocks in ten carries as much as one that garbles one in ten, and the rows
-differ only by luck. Above 50% the table is a *liar*. The sitters know it, so at 90% they take a knock
-just as they would take the opposite one at 10%. The transcript still has what they really heard:
+differ only by luck. Above 50% the table is a *liar*. The sitters know it, so at 90% they take a
+knock just as they would take the opposite one at 10%. The transcript has what they really heard:
 
     tmp/seance watch NO --noise 90 --word-size 1 --seed 3
 
@@ -216,8 +216,9 @@ proved to keep the total, the least weight and an even split. What its update gi
   checked against exact fractions: D at any noise, and N up to 40% and from 60%.
 - Every ghost has the same words and the same luck, and a million knocks of a blind or prompted one
   take seconds (test/repeating_speed.sh).
-- From 0% to 49%, and at 55% and 100%, the seeing ghost's `watch` takes at most 20 times the CPU that
-  `compare` does (test/watch_speed.sh). The longest cases are in slow/watch_speed.sh, which is run by hand.
+- From 0% to 49%, and at 55% and 100%, the seeing ghost's `watch` takes at most 20 times the CPU
+  that `compare` does (test/watch_speed.sh). The longest cases are in slow/watch_speed.sh, which is
+  run by hand.
 - That the draws are even, the capacity, spelling, the bars and `bits`, all that's printed, and
   speed.
 - That a sitting ends. With noise, no number of knocks is sure to be enough.
