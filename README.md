@@ -131,7 +131,7 @@ All but the last of these are the seeing ghost's.
 - **Rounding.** A knock favors the side that was heard, or with a liar, the opposite one. The other
   side shrinks by Bayes' rule, rounded down but never below 1. The favored side gains exactly what
   was lost, in proportion. What that leaves over is dealt out evenly on that side, starting at the
-  median.
+  median. Each side's multiplier is itself rounded down, to 56 binary places.
 - **A median inside a candidate.** The candidate goes whole to the side that makes the split more
   even, and on a tie, to the high side.
 - **Stopping.** A word is accepted once it outweighs all the others together by more than `--odds`
@@ -141,62 +141,62 @@ All but the last of these are the seeing ghost's.
   bits (src/chance.stet), so rounding never decides.
 
 ## What's proved
-All of this is of the code that the program runs, vectors and pools included, for up to 2^40
-candidates. The claims speak of each candidate's own weight (src/runs.stet).
+These proofs are of the code that the program runs, with all of its shortcuts for speed, for up to
+2^40 candidates. They start after the options are read and passed on, and stop at the *tally*, which
+is the count of words, wrong words, letters, knocks and mishearings. Nothing that's printed is
+proved.
 
 The beliefs, in src/beliefs.stet:
 - They start even, to within one unit.
 - The weights always add up to exactly 2^62, no candidate is dropped, and no weight is below 1.
 - A candidate is on the low side exactly when its middle comes before half of the weight. Moving the
   median by one candidate would never make the split more even, and moving it changes no weight.
-- Every update gives each candidate just the weight that the rule for rounding above gives it, when
-  that's worked out a candidate at a time.
+- Every update gives each candidate just the weight that "Rounding" above would give it, if each
+  were weighed separately.
 - Above 50%, a knock leaves every weight just as the opposite knock would at 100 minus the noise.
 - The favored side never loses weight, and gains some unless the other has none to lose. The
   other has some for as long as the sitters aren't convinced.
-- An accepted word beats the odds, and a word that beats them is never overlooked when the sitters
-  check.
+- An accepted word outweighs all the others by more than the odds, and the sitters never overlook
+  one that does. That's by their rounded weights. How often they're really wrong is only tested.
 - Making, updating and checking the beliefs always finish, and can't overflow or panic.
 - Each weight behind a bar is exactly the sum of a stretch of candidates. Choosing the stretches is
   only tested.
 
-A seeing ghost's sitting, in src/sitting.stet, and in src/batch.stet while it shares its beliefs with
-others:
+A seeing ghost's sitting, in src/sitting.stet and src/batch.stet:
 - The ghost knocks whichever side the beliefs give for the true word. A knock is misheard exactly
   when a draw from 0 to 99 is below the noise.
 - The sitters update by the knock that they heard, with that same noise. They check after every
   knock, at the sitting's odds, and go on only if they aren't convinced.
-- While sittings share their beliefs, and when they part, each one's have been updated by just the
-  knocks that it heard.
-- The tally has every word, letter, knock and mishearing. It counts a word as wrong exactly when the
-  accepted word isn't the ghost's.
+- Though sittings share their beliefs in `compare`, each goes by just the knocks that it heard. That
+  they start with every word of the right size as a candidate is only tested.
 
 A blind or prompted ghost's sitting, in src/repeats.stet and src/repeating.stet:
 - N and D beat the odds for the word's own length, and no smaller odd N or smaller D would. For N
-  that's by the exact chance of a majority (src/majority.stet). For D it takes as given that the
-  side that wasn't meant leads with the chance p^D / (p^D + (1-p)^D). That the bounds are close
-  enough to tell is checked on every call, and that an answer always comes is only tested.
+  that's by the exact chance of a majority (src/majority.stet). For D it takes as given that, at
+  noise p, the side that wasn't meant wins with the chance p^D / (p^D + (1-p)^D). That 96 bits are
+  enough to decide is checked on every call, and that an N or D is always found is only tested.
 - The ghost knocks its word's bits in order, most significant first, at the table's noise. A bit ends
   just when it has had N knocks, or one side leads by D, and never on a tie.
 - A blind ghost's word and N alone decide each of its knocks, and how many there are.
 - The sitters' word is made of the side that they heard more often for each bit, or with a liar,
   less often. It's the ghost's if no knock was misheard, or with a liar, if every one was.
-- The tally has every word, letter, knock and mishearing. It counts a word as wrong exactly when the
-  accepted word isn't the ghost's.
 
-The totals, for every ghost:
-- A row of `compare` has as many words and letters as were asked for. Its tally is the sum of its
-  parts', and each part's is the sum of its batches'. Each part is run at the row's noise, odds and
-  word size, and makes a differently numbered generator for each sitting. That a sitting's word and
-  mishearings come from its own generator is only tested. So is handing the row's ghost, with its N
-  or D, to the parts.
-- `watch` sends each word in turn by the ghost that it was given, and records the word that was
-  accepted. The tally that it sums up is the sum of its words' tallies. When it draws on all cores,
-  that's proved of each passage, and joining the passages is only tested.
+The tallies, for every ghost:
+- A sitting's tally has every letter, knock and mishearing. It counts the word as wrong exactly when
+  the accepted word isn't the ghost's.
+- A row of `compare` has as many words and letters as were asked for.
+- A row is split into parts for the cores, and each part counts all of its sittings' knocks,
+  mishearings and wrong words. That those counts reach the row's total is only tested.
+- Each part is run at the row's noise, odds and word size. That it has the row's ghost, with its N
+  or D, is only tested.
+- Each sitting in a row gets a differently numbered random generator. That its word and mishearings
+  come from that generator is only tested.
+- `watch` sends each word in turn by the ghost that it was given, records the accepted word, and
+  adds up the words' tallies. A long transcript may be drawn on all cores, a few words at a time.
+  Then this is proved of each few words, and joining them is only tested.
 
-The proofs start after the options are read and passed on, and stop at those tallies, so nothing
-that's printed is proved. The plain version of the beliefs in src/plain, which only tests use, is
-proved to keep the total, the least weight and an even split. What its update gives is only tested.
+The tests also use a plain version of the beliefs, without the shortcuts (src/plain). It's proved to
+keep the total, the least weight and an even split. What its update gives is only tested.
 
 ## What's only tested
 - Every update agrees, weight for weight, with a slow version that shares nothing with the claims
@@ -209,7 +209,9 @@ proved to keep the total, the least weight and an even split. What its update gi
 - The built program, on one core and on four, prints the rows, the knocks' lines and the totals that
   the plain version works out afresh (test/same_as_plain.stet). test/same_answers.sh also pins some
   whole outputs by their checksums, which a deliberate change to the output has to replace.
-- A truth at the least weight recovers, and the longest odds are reached, among 2^40 candidates.
+- At 10%, a truth at the least weight recovers, and the longest odds are reached, among 2^40
+  candidates. At 49% with 8 letters, that recovery is rarely needed, but can take millions of knocks
+  (REVIEWS.md).
 - Sittings that share their beliefs have the same tally as they would one by one, and a transcript
   that's drawn on all cores is the same as one that's drawn a line at a time.
 - Every noise, word size and odds gives an N and a D, and none is too close to call. They're also
@@ -223,5 +225,5 @@ proved to keep the total, the least weight and an even split. What its update gi
   speed.
 - That a sitting ends. With noise, no number of knocks is sure to be enough.
 
-Options' ranges and a message's letters are checked at run time. So are overflows and indexes outside
-the beliefs, as in the tallies and the drawing.
+Options' ranges and a message's letters are checked at run time. So are overflows and indexes in all
+code but the beliefs', such as the tallies and the drawing.
