@@ -1,5 +1,49 @@
 # Reviews
 
+## 2027-01-07, at 8404de7
+**One bug found.** It's the last review's gap, which is worse with other words than the one it tried.
+
+### Bug: rounding can lose the truth for good, and the sitters then accept a wrong word
+It takes a word of 7 or 8 letters near either end of the board, such as one that starts with three
+spaces, a noise of about 40% or more, and rare bad luck.
+
+    tmp/main watch '   BOO  ' --noise 43 --word-size 8 --seed 6329 | tail
+
+**The right answer** is `"   BOO  "`, in about 4,700 knocks. That's what the same mishearings give
+with floating-point weights. SPEC.md keeps weights above zero so that the truth can't be "lost for
+good", and README.md says only that recovery at 49% "can take millions of knocks".
+
+**The program** takes 115,688 knocks, and accepts `"   BWVZP"`. Longer odds don't save it:
+
+| Message | Options, with `--word-size 8` | The program | With floating-point weights |
+|-|-|-|-|
+| 8 spaces | `--noise 40 --odds 1000000 --seed 430121` | wrong, 71,178 knocks | right, 2,912 |
+| 8 apostrophes | `--noise 43 --odds 1000000 --seed 6329` | wrong, 124,178 | right, 4,685 |
+| 8 spaces | `--noise 45 --odds 1000000 --seed 448485` | wrong, 408,451 | right, 10,170 |
+| 7 spaces, a short last word | `--noise 45 --seed 448485` | wrong, 440,942 | not run |
+| 8 spaces | `--noise 49 --seed 814591` | wrong, 42 million, in 57 minutes | not run |
+| `A GHOST!` | `--noise 49 --seed 814591` | right, 8.2 million, in 12 minutes | not run |
+
+The spec allows some wrong words, but these come from rounding, and are more than the odds allow. At
+45% and a million to 1, 8 spaces come out wrong for at least 11 of the million seeds that the program
+chooses from: 38908, 90432, 156754, 448485, 492877, 592420, 695707, 866636, 984327, 988087 and 991656.
+With floating-point weights, all 11 are right within 13,000 knocks.
+
+I found the seeds by searching for the worst luck, so a class would seldom meet this. The summary
+does count the wrong word. In a scratch harness, words further from the ends, such as `"  HELLO "`,
+came out right but slowly. So did 8 spaces, on the four unluckiest seeds at each of 10%, 20% and 30%.
+
+### What else I tried
+- 3,200 rows of `compare`: every noise and word size, at odds of 1, 3, 1,000 and a million. None
+  failed, wrong words were in line with the odds, and the slowest took 9 CPU seconds a million knocks.
+- 64 rows of the blind and prompted ghosts against their exact chances, for knocks and wrong words.
+  Neighboring seeds give unrelated rows.
+- 72 runs with AVX2 alone, which printed just what they do with AVX-512.
+- Ctrl-C, SIGTERM and SIGHUP, stopping and resuming, a reader that stalls (at most 7 MB is held), a
+  non-blocking pipe, and closed standard streams.
+- Messages that look like commands, such as `help` and `compare`, letters that look like the board's,
+  and odd ways to write a number or a pause.
+
 ## 2027-01-07, at 79e4ebb
 **No bug found.** One gap is listed for the owner.
 
