@@ -681,3 +681,198 @@ test "at 100%, a repeating ghost's bits are all misheard, and none is wrong" wit
       """)
   })
 }
+
+test "an unlucky seed's word reaches the sitters of a prompted ghost" with scenarios {
+  with_tool(() => {
+    run = run_command("watch '   BOO  ' --ghost prompted --noise 43 --word-size 8 --seed 6329")
+    expect run.exit_code == 0
+    expect run.stdout == """
+      The lamp is turned down. The sitters mishear 43% of the knocks.
+      Words are accepted at over 1,000 to 1. Seed 6329.
+      The ghost is prompted, and repeats each bit. * marks a wrong bit.
+
+      Word 1 of 1, one of 1,099,511,627,776 candidates
+      Lead for each bit: 38
+      bit  ghost  heard low  heard high  taken  message
+        1  low          785         747  low    [········]
+        2  low          142         104  low    [········]
+        3  low          120          82  low    [········]
+        4  low          142         104  low    [········]
+        5  low           81          43  low    [_·······]
+        6  low          211         173  low    [_·······]
+        7  low          103          65  low    [_·······]
+        8  low           85          47  low    [_·······]
+        9  low          263         225  low    [_·······]
+       10  low          103          65  low    [__······]
+       11  low          119          81  low    [__······]
+       12  low           89          51  low    [__······]
+       13  low          106          68  low    [__······]
+       14  low          258         220  low    [__······]
+       15  low          110          72  low    [___·····]
+       16  low          202         164  low    [___·····]
+       17  low          181         143  low    [___·····]
+       18  low          126          88  low    [___·····]
+       19  high          85         123  high   [___·····]
+       20  low          229         191  low    [___B····]
+       21  low          132          94  low    [___B····]
+       22  high         139         177  high   [___B····]
+       23  high          96         134  high   [___B····]
+       24  high         232         270  high   [___B····]
+       25  high          90         128  high   [___BO···]
+       26  low          161         123  low    [___BO···]
+       27  high          83         121  high   [___BO···]
+       28  high         132         170  high   [___BO···]
+       29  high         232         270  high   [___BO···]
+       30  high          92         130  high   [___BOO··]
+       31  low           79          41  low    [___BOO··]
+       32  low          209         171  low    [___BOO··]
+       33  low          160         122  low    [___BOO··]
+       34  low          139         101  low    [___BOO··]
+       35  low          254         216  low    [___BOO_·]
+       36  low          269         231  low    [___BOO_·]
+       37  low           91          53  low    [___BOO_·]
+       38  low          133          95  low    [___BOO_·]
+       39  low          109          71  low    [___BOO_·]
+       40  low          157         119  low    [___BOO__]
+      The sitters accept "   BOO  ".
+
+      The table falls still.
+        The ghost meant    "   BOO  "
+        The sitters wrote  "   BOO  "
+        Wrong words        0 of 1
+        Knocks             12,222, with 5,351 misheard
+        Knocks per letter  1527.75, against 352.49 at capacity
+
+      """
+  })
+}
+
+test "an unlucky seed's word reaches the sitters of a blind ghost" with scenarios {
+  with_tool(() => {
+    run = run_command(
+      "watch \"''''''''\" --ghost blind --noise 60 --word-size 8 --odds 1000000 --seed 321045"
+    )
+    expect run.exit_code == 0
+    expect run.stdout == """
+      The lamp is turned down. The sitters mishear 60% of the knocks.
+      Words are accepted at over 1,000,000 to 1. Seed 321045.
+      The ghost is blind, and repeats each bit. * marks a wrong bit.
+
+      Word 1 of 1, one of 1,099,511,627,776 candidates
+      Knocks for each bit: 729
+      bit  ghost  heard low  heard high  taken  message
+        1  high         394         335  high   [········]
+        2  high         409         320  high   [········]
+        3  high         440         289  high   [········]
+        4  high         433         296  high   [········]
+        5  high         446         283  high   ['·······]
+        6  high         448         281  high   ['·······]
+        7  high         422         307  high   ['·······]
+        8  high         434         295  high   ['·······]
+        9  high         430         299  high   ['·······]
+       10  high         423         306  high   [''······]
+       11  high         441         288  high   [''······]
+       12  high         430         299  high   [''······]
+       13  high         435         294  high   [''······]
+       14  high         439         290  high   [''······]
+       15  high         449         280  high   ['''·····]
+       16  high         445         284  high   ['''·····]
+       17  high         427         302  high   ['''·····]
+       18  high         441         288  high   ['''·····]
+       19  high         443         286  high   ['''·····]
+       20  high         413         316  high   [''''····]
+       21  high         453         276  high   [''''····]
+       22  high         443         286  high   [''''····]
+       23  high         458         271  high   [''''····]
+       24  high         454         275  high   [''''····]
+       25  high         445         284  high   ['''''···]
+       26  high         444         285  high   ['''''···]
+       27  high         423         306  high   ['''''···]
+       28  high         446         283  high   ['''''···]
+       29  high         414         315  high   ['''''···]
+       30  high         443         286  high   [''''''··]
+       31  high         432         297  high   [''''''··]
+       32  high         441         288  high   [''''''··]
+       33  high         431         298  high   [''''''··]
+       34  high         454         275  high   [''''''··]
+       35  high         418         311  high   ['''''''·]
+       36  high         455         274  high   ['''''''·]
+       37  high         441         288  high   ['''''''·]
+       38  high         441         288  high   ['''''''·]
+       39  high         425         304  high   ['''''''·]
+       40  high         427         302  high   ['''''''']
+      The sitters accept "''''''''".
+
+      The table falls still.
+        The ghost meant    "''''''''"
+        The sitters wrote  "''''''''"
+        Wrong words        0 of 1
+        Knocks             29,160, with 17,430 misheard
+        Knocks per letter  3645.00, against 172.12 at capacity
+
+      """
+  })
+}
+
+test "an unlucky seed's rows of three letters are as Bayes' rule gives them" with scenarios {
+  with_tool(() => {
+    run = run_command("compare --noise 43 --noise 57 --word-size 3 --sittings 4 --seed 6329")
+    expect run.exit_code == 0
+    expect run.stdout == """
+      Sittings in each row: 4, of one random word each.
+      Words are accepted at over 1,000 to 1. Seed 6329.
+
+      noise  word size  knocks  per letter  at capacity  efficiency  wrong words
+        43%          3   6,805      567.08       352.49       62.2%            0
+        57%          3   5,311      442.58       352.49       79.6%            0
+
+      Efficiency is the knocks a letter needs at capacity, over the knocks it took.
+
+      """
+  })
+}
+
+test "an unlucky seed's rows at the longest odds are as Bayes' rule gives them" with scenarios {
+  with_tool(() => {
+    run = run_command(
+      "compare --noise 35 --word-size 1 --word-size 4 --odds 1000000 --sittings 10 --seed 430121"
+    )
+    expect run.exit_code == 0
+    expect run.stdout == """
+      Sittings in each row: 10, of one random word each.
+      Words are accepted at over 1,000,000 to 1. Seed 430121.
+
+      noise  word size  knocks  per letter  at capacity  efficiency  wrong words
+        35%          1   2,188      218.80        75.84       34.7%            0
+        35%          4   4,655      116.38        75.84       65.2%            0
+
+      Efficiency is the knocks a letter needs at capacity, over the knocks it took.
+
+      """
+  })
+}
+
+test "with no doubt about any knock, seven letters take five knocks each" with scenarios {
+  with_tool(() => {
+    run = run_command("compare --noise 0 --noise 100 --word-size 7 --sittings 20 --seed 448485")
+    expect run.exit_code == 0
+    expect run.stdout == """
+      Sittings in each row: 20, of one random word each.
+      Words are accepted at over 1,000 to 1. Seed 448485.
+
+      noise  word size  knocks  per letter  at capacity  efficiency  wrong words
+         0%          7     700        5.00         5.00      100.0%            0
+       100%          7     700        5.00         5.00      100.0%            0
+
+      Efficiency is the knocks a letter needs at capacity, over the knocks it took.
+
+      """
+  })
+}
+
+test "a noise of 50 is refused even after one that can be run" with scenarios {
+  with_tool(() => {
+    run = run_command("compare --noise 49 --noise 50 --word-size 8 --seed 1")
+    expect run.exit_code == 2 and run.stdout == "" and run.stderr.contains("noise")
+  })
+}
