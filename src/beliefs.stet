@@ -85,6 +85,28 @@ spec fn is_reweighted(
     and side.is_grown(favored, new_favored, total_weight - new_other.sum())
 }
 
+// Whether each candidate has all that Bayes' rule gives it, to within a trillionth of that. It says
+// nothing of how weights are rounded, and allows no more for a light one than for a heavy one.
+spec fn are_given_their_due(
+  before: [Int],
+  after: [Int],
+  median: Int,
+  heard: Knock,
+  noise: Noise,
+) -> Bool {
+  if after.size != before.size or not 0 <= median <= before.size { return false }
+  (if_low, if_high) = (likelihood(heard, :low, noise), likelihood(heard, :high, noise))
+  evidence = before[..median].sum() * if_low + before[median..].sum() * if_high
+  every at, weight in before {
+    is_nearly(
+      after[at] * evidence,
+      weight * total_weight * if at < median { if_low } else { if_high },
+    )
+  }
+}
+
+spec fn is_nearly(given: Int, due: Int) -> Bool { 1_000_000_000_000 * (due - given) <= due }
+
 // Neither side has sunk to where it has nothing left to lose.
 pub spec fn Beliefs.can_learn(self) -> Bool {
   @low.weight > @low.count and @high.weight > @high.count
@@ -162,6 +184,11 @@ pub inline fn Beliefs.update(edit self, heard: Knock, noise: Noise) {
 
   // It's just what weighing each candidate separately would give.
   claim is_updated(old @weights(), @weights(), median, heard, noise)
+
+  // Until the sitters are convinced, rounding never wears a candidate down, wherever it is.
+  claim if (old self).convincing(1_000_000) is none {
+    are_given_their_due(old @weights(), @weights(), median, heard, noise)
+  }
 
   // The favored side is the one that gains, as it must until the sitters are convinced.
   claim weight_on(favored, @weights(), median) >= weight_on(favored, old @weights(), median)

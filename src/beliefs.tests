@@ -4,6 +4,7 @@ import ./plain/slow { Slow, whole }
 
 type FewCandidates = Int where 2 <= it <= 100
 type Repeats = Int where 1 <= it <= 12
+type Spell = Int where 0 <= it <= 200
 type CountBits = Int where 0 <= it < 40
 
 fn Beliefs.each_weight(self) -> List<Int> {
@@ -18,6 +19,10 @@ fn Beliefs.find_weight(self, candidate: Int) -> Int? {
   }
 
   none
+}
+
+fn Beliefs.share_of(self, knock: Knock) -> F64 {
+  F64(if knock == :low { @low.weight } else { @high.weight }) / F64(whole)
 }
 
 fn expect_agreement(beliefs: Beliefs, model: Slow, odds: Odds) {
@@ -152,6 +157,35 @@ test "an update is Bayes' rule, apart from rounding" (
     for i, weight in beliefs.each_weight() {
       expect (F64(weight) / F64(whole) - joint[i] / evidence).abs() < 1e-13
     }
+  }
+}
+
+// A spell of misleading knocks can leave the truth very light. The sides' weights come from the
+// beliefs, but the truth's due is carried through the whole sitting and never rounded to a unit.
+test "rounding never wears the truth down, wherever it is and however bad its luck" (
+  bits: CountBits,
+  place: u64,
+  noise: Noise,
+  bad_knocks: Spell,
+  seed: u16,
+) {
+  count = max_candidates >> (bits / 2)
+  from_end = Int(place % u64(count)) >> each(0, 20, 40)
+  truth = each(from_end, count - 1 - from_end)
+  var beliefs = Beliefs(count), rng = random.new(seed), due = 1.0 / F64(count)
+  for knock in 0..bad_knocks + 50 {
+    if beliefs.convincing(1_000_000) is not none { break }
+
+    meant = beliefs.side_of(truth)
+    misleading = channel.interpret(if meant == :low { :high } else { :low }, noise)
+    heard = if knock < bad_knocks { misleading } else { channel.hear(meant, noise, edit rng) }
+    chance = F64(if heard == meant { 100 - noise } else { noise }) / 100.0
+    share = beliefs.share_of(meant)
+    due *= chance / (share * chance + (1.0 - share) * (1.0 - chance))
+
+    beliefs.update(heard, noise)
+    weight = beliefs.find_weight(truth) else panic("the truth is a candidate")
+    expect F64(weight) / F64(whole) >= due * (1.0 - 1e-6)
   }
 }
 
