@@ -1,0 +1,80 @@
+// Fixed-point multipliers for weights that are too wide for an Int.
+
+must not panic
+
+// A factor of 1, which has 64 bits after the point.
+pub const one: i128 = 1 << 64
+
+pub data Factor { whole: i128 where it >= 0, fraction: u64 }
+
+pub spec fn Factor.value(self) -> Int { @whole * one + @fraction }
+
+// A weight is scaled to the next whole unit above its exact product, so it's never 0.
+pub spec fn scaled_weight(weight: Int, factor: Int) -> Int { weight * factor / one + 1 }
+
+pub spec fn scaled(weights: [Int], factor: Int) -> [Int] {
+  weights.map(weight => scaled_weight(weight, factor))
+}
+
+// Divides and rounds down.
+pub inline fn ratio(top: i128, bottom: i128) -> Factor {
+  proved require top >= 0, 1 <= bottom < 1 << 111
+  claim result.value() == top * one / bottom
+
+  whole: i128 = if top - bottom < bottom { Int(top >= bottom) } else { top / bottom }
+  Factor { whole, fraction: fraction_of(top - whole * bottom, bottom) }
+}
+
+inline fn fraction_of(top: i128, bottom: i128) -> u64 {
+  proved require 0 <= top < bottom < 1 << 111
+  claim result == top * one / bottom
+
+  if bottom < 1 << 63 { return u64((top << 64) / bottom) }
+
+  // The shifted top wouldn't fit. So the first division leaves out the last 48 bits of both, and
+  // the second corrects it by the true remainder.
+  (short, dropped) = (bottom >> 48, bottom & ((1 << 48) - 1))
+  rough = (top << 16) / short
+  remainder = (((top << 16) - rough * short) << 48) - rough * dropped
+  prove rough * bottom + remainder == top * one
+  fraction = rough + remainder.floor_div(bottom)
+  prove fraction * bottom <= top * one < (fraction + 1) * bottom
+  u64(fraction)
+}
+
+pub spec fn can_scale(weight: Int, factor: Int) -> Bool {
+  0 <= weight < 1 << 120 and weight * factor < (1 << 120) * one
+}
+
+pub inline fn Factor.scale(self, weight: i128) -> i128 {
+  proved require can_scale(weight, @value())
+  claim result == scaled_weight(weight, @value())
+
+  prove 0 <= weight * @whole and weight * @whole * one <= weight * @value()
+  weight * @whole + (weight >> 64) * @fraction + u64.wrap(weight).mul_high(@fraction) + 1
+}
+
+// The same for a factor below 2, on a weight's high and low 64 bits, in steps that a vector can
+// take. Vectors only multiply 32 bits by 32, so this is long multiplication with digits of that
+// size.
+pub inline fn scale_halves(high: Int, low: u64, fraction: u64, is_growing: Bool) -> (Int, u64) {
+  claim if 0 <= high < 1 << 56 {
+    result.0 * one + result.1 == scaled_weight(high * one + low, Int(is_growing) * one + fraction)
+  }
+
+  (w3, w2) = digits(u64.wrap(high))
+  (w1, w0) = digits(low)
+  (f1, f0) = digits(fraction)
+
+  // What the low half's product has above the point, and the unit that rounds up.
+  a = digits(w0 * f1 + digits(w0 * f0).0)
+  b = digits(w1 * f0 + a.1)
+  carried = digits(w1 * f1 + a.0 + b.0 + 1)
+
+  c = digits(w2 * f0 + carried.1 + if is_growing { w0 } else { 0 })
+  d = digits(w2 * f1 + c.0 + carried.0)
+  e = digits(w3 * f0 + d.1 + if is_growing { w1 } else { 0 })
+  (Int.wrap(w3 * f1 + d.0 + e.0) +% if is_growing { high } else { 0 }, (e.1 << 32) + c.1)
+}
+
+inline fn digits(number: u64) -> (u64, u64) { (number >> 32, u64(u32.wrap(number))) }
