@@ -1,13 +1,11 @@
 // What the sitters believe about the next word: a weight for each candidate, numbered from 0.
 import ./channel { ErrorRate, Knock, Noise }
-import ./runs
-import ./scaling { Factor, factor_bits }
+import ./factor { Factor, one, ratio, scaled }
 import ./side { Run, Side, in_order, max_candidates, total_weight }
 
 must not panic
 
-// How many times a candidate has to outweigh all the others together. Even at the least weight, the
-// others can hold one part in four million, so much longer odds might never be reached.
+// How many times a candidate has to outweigh all the others together.
 pub type Odds = Int where 1 <= it <= 1_000_000
 
 // The median lies between the two sides. `heard` is every knock that they've been updated by.
@@ -18,7 +16,7 @@ pub type Beliefs { low: Side, high: Side, pub readonly heard: ProofOnly<List<Kno
   claim every weight in @weights() { weight >= 1 }
 
   // Each side has a candidate, and moving the median wouldn't make the split more even.
-  claim @low.count >= 1 and @high.count >= 1 and @low.count + @high.count <= max_candidates
+  claim @low.count + @high.count <= max_candidates
   claim is_balanced(@low, @high)
 
 spec fn is_balanced(low: Side, high: Side) -> Bool {
@@ -81,7 +79,7 @@ spec fn is_reweighted(
 ) -> Bool {
   evidence = favored.sum() * (100 - errors) + (total_weight - favored.sum()) * errors
   evidence >= 1
-    and new_other == scaling.scaled(other, total_weight * errors * scaling.one / evidence)
+    and new_other == scaled(other, total_weight * errors * one / evidence)
     and side.is_grown(favored, new_favored, total_weight - new_other.sum())
 }
 
@@ -107,10 +105,10 @@ spec fn are_given_their_due(
 
 spec fn is_nearly(given: Int, due: Int) -> Bool { 1_000_000_000_000 * (due - given) <= due }
 
-// Neither side has sunk to where it has nothing left to lose.
-pub spec fn Beliefs.can_learn(self) -> Bool {
-  @low.weight > @low.count and @high.weight > @high.count
-}
+// Each side has far more weight than rounding can give or take.
+pub spec fn Beliefs.can_learn(self) -> Bool { @low.weight >= ample and @high.weight >= ample }
+
+const ample = total_weight >> 21
 
 proof fn sides_make_the_weights(low: Side, high: Side) {
   spec weights = in_order(low.candidates(), high.candidates())
@@ -124,7 +122,10 @@ proof fn sides_make_the_weights(low: Side, high: Side) {
     and weights[low.count..] == high.candidates().reversed()
 }
 
-spec fn beats(weight: Int, odds: Int) -> Bool { weight > (total_weight - weight) * odds }
+// It takes about a millionth more than the odds, so that rounding can't turn a tie into a win.
+spec fn beats(weight: Int, odds: Int) -> Bool {
+  weight * (1 << 20) > (total_weight - weight) * odds * ((1 << 20) + 1)
+}
 
 // Begins with no candidate favored, by more than one unit of rounding.
 pub fn Beliefs.new(count: Int) -> Beliefs {
@@ -133,7 +134,8 @@ pub fn Beliefs.new(count: Int) -> Beliefs {
   claim every weight in result.weights() { 0 <= weight - total_weight / count <= 1 }
   claim terminates
 
-  var low = Side.even(count), high = Side.empty()
+  var low = Side.even(count)
+  var high = low.split()
   balance(edit low, edit high)
   Beliefs { low, high, heard: proof_only([]) }
 }
@@ -233,7 +235,7 @@ pub fn mirrors(take wary: Beliefs, heard: Knock, noise: Noise) -> ProofOnly<Bool
 
 // The candidate by the median on the heavier side, and its weight. Any stretch of candidates that
 // has over half of the weight includes it.
-pub inline fn Beliefs.leader(self) -> (Int, Int) {
+pub inline fn Beliefs.leader(self) -> (Int, i128) {
   claim 0 <= result.0 < @count() and result.1 == @weights()[result.0]
   claim (@low.weight - @high.weight).abs() <= result.1 <= total_weight
   claim every at, weight in @weights() { at == result.0 or 2 * weight <= total_weight }
@@ -245,7 +247,7 @@ pub inline fn Beliefs.leader(self) -> (Int, Int) {
   }
 }
 
-// Returns the candidate that has more than `odds` times the weight of all the others, if one does.
+// Returns the candidate that outweighs all the others by clearly more than `odds`, if one does.
 pub fn Beliefs.convincing(self, odds: Odds) -> Int? {
   claim if result is some(word) { 0 <= word < @count() and beats(@weights()[word], odds) }
   claim if result is none {
@@ -258,13 +260,14 @@ pub fn Beliefs.convincing(self, odds: Odds) -> Int? {
   (candidate, weight) = @leader()
   prove every other in @weights() { other == weight or not beats(other, odds) }
 
-  if weight > i128(total_weight - weight) * odds { candidate } else { none }
+  tie = (total_weight - weight) * odds
+  if weight > tie + (tie >> 20) { candidate } else { none }
 }
 
 // Finds the weights of 32 neighboring parts, of `1 << part_bits` candidates each, starting at the
 // candidate `first`, and returns their sum. They have to reach the median, so that only the runs
 // near it are visited.
-pub fn Beliefs.weigh_parts(self, first: Int, part_bits: PartBits, edit totals: [Int]) -> Int {
+pub fn Beliefs.weigh_parts(self, first: Int, part_bits: PartBits, edit totals: [i128]) -> i128 {
   require totals.size == parts
   require 0 <= first <= @median() <= first + (parts << part_bits) <= @count()
 
@@ -283,13 +286,13 @@ pub const parts = 32
 pub type PartBits = Int where 0 <= it <= 35
 
 // The weight of all the candidates before each part, and before the end of the last.
-inline fn Beliefs.weights_below(self, first: Int, span: Int) -> [Int; parts + 1] {
+inline fn Beliefs.weights_below(self, first: Int, span: Int) -> [i128; parts + 1] {
   proved require span >= 1, 0 <= first <= @median() <= first + parts * span <= @count()
   claim every k in 0..=parts { is_weight_below(result[k], @weights(), first + k * span) }
 
   // Each loop goes outward from the median, so its walk never has to turn back.
   lows = (@low.count - first) / span + 1
-  var below = [0; parts + 1], walk = @low.walk()
+  var below = [i128(0); parts + 1], walk = @low.walk()
   for k in reverse 0..lows {
     invariant @low.has_walk(walk) and first + (k - 1) * span <= walk.count
     invariant every i in k..lows { is_weight_below(below[i], @weights(), first + i * span) }
@@ -354,7 +357,7 @@ inline fn rough_term(count: F64, weight: F64) -> F64 {
     slope = slope.mul_add(x, coefficient)
   }
 
-  count * weight * (62.0 - slope.mul_add(x, exponent))
+  count * weight * (104.0 - slope.mul_add(x, exponent))
 }
 
 fn entropy_in(side_runs: [Run]) -> F64 {
@@ -369,7 +372,7 @@ fn entropy_in(side_runs: [Run]) -> F64 {
 
 // Whatever the other side loses goes to the favored one, so rounding can't change the total.
 inline fn reweight(edit favored: Side, edit other: Side, errors: ErrorRate) {
-  proved require favored.count >= 1, favored.weight + other.weight == total_weight
+  proved require favored.weight + other.weight == total_weight
   claim favored.count == old favored.count and other.count == old other.count
   claim favored.weight + other.weight == old favored.weight + old other.weight
   claim is_reweighted(
@@ -380,7 +383,9 @@ inline fn reweight(edit favored: Side, edit other: Side, errors: ErrorRate) {
     errors,
   )
   claim favored.weight >= old favored.weight
-  claim if old other.weight > other.count { favored.weight > old favored.weight }
+  claim if old favored.weight >= ample and old other.weight >= ample {
+    favored.weight > old favored.weight
+  }
 
   weight_before = other.weight
   other.shrink(doubt_factor(favored.weight, errors))
@@ -389,74 +394,30 @@ inline fn reweight(edit favored: Side, edit other: Side, errors: ErrorRate) {
 
 // Bayes' multiplier for the side that isn't favored: the chance of being misled, divided by the
 // chance of hearing this knock at all. It's rounded down.
-inline fn doubt_factor(favored_weight: Int, errors: ErrorRate) -> Factor {
+inline fn doubt_factor(favored_weight: i128, errors: ErrorRate) -> Factor {
   require 1 <= favored_weight <= total_weight
-  claim result < scaling.one
-  claim result
-    == total_weight * errors * scaling.one
+  claim result.value() < one
+  claim result.value()
+    == total_weight * errors * one
       / (favored_weight * (100 - errors) + (total_weight - favored_weight) * errors)
 
-  if errors == 0 { return 0 }
-
-  // The divisor has 69 bits, and the machine's division takes 64. Leaving out its last five bits
-  // can only make the quotient one too large, and the remainder shows whether it did.
-  lean = u64(100 - 2 * errors)
-  last_bits = (u64(favored_weight) & 31) * lean
-  divisor = (u64(errors) << 57) + (u64(favored_weight) >> 5) * lean + (last_bits >> 5)
-  (quotient, remainder) = (u64(errors) << (57 + factor_bits - 64)).div_wide(0, divisor)
-  is_too_large = (quotient * (last_bits & 31)).ceil_div(32) > remainder
-
-  spec evidence = favored_weight * (100 - errors) + (total_weight - favored_weight) * errors
-  proof short_division_is_close(
-    errors,
-    evidence,
-    Int(divisor),
-    Int(last_bits & 31),
-    Int(quotient),
-    Int(remainder),
-  )
-  Int(quotient) - Int(is_too_large)
-}
-
-proof fn short_division_is_close(
-  errors: Int,
-  evidence: Int,
-  divisor: Int,
-  dropped: Int,
-  quotient: Int,
-  remainder: Int,
-) {
-  spec top = total_weight * errors * scaling.one
-
-  require errors >= 1,
-    evidence == 32 * divisor + dropped,
-    0 <= dropped < 32,
-    divisor >= errors << 57
-  require evidence > total_weight * errors
-  require quotient >= 0, 0 <= remainder < divisor, 32 * (quotient * divisor + remainder) == top
-
-  claim top / evidence == quotient - Int(quotient * dropped > 32 * remainder)
-  claim top / evidence < scaling.one
+  evidence = favored_weight * (100 - errors) + (total_weight - favored_weight) * errors
+  ratio(total_weight * errors, evidence)
 }
 
 // The exact median usually falls inside a candidate. That candidate goes whole to the side that
 // makes the split more even, or to the high side if it makes no difference.
 inline fn balance(edit low: Side, edit high: Side) {
-  proved require 2 <= low.count + high.count <= max_candidates,
-    low.weight + high.weight == total_weight
+  proved require low.count + high.count <= max_candidates, low.weight + high.weight == total_weight
   claim in_order(low.candidates(), high.candidates())
     == in_order(old low.candidates(), old high.candidates())
   claim low.count + high.count == old low.count + old high.count
   claim low.weight + high.weight == old low.weight + old high.weight
   claim is_balanced(low, high)
-  claim low.count >= 1 and high.count >= 1
 
   if low.weight > high.weight {
     low.give_excess(edit high, on_tie: true)
   } else {
     high.give_excess(edit low, on_tie: false)
   }
-
-  proof runs.weights_fit(low.candidates())
-  proof runs.weights_fit(high.candidates())
 }

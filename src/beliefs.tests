@@ -7,11 +7,11 @@ type Repeats = Int where 1 <= it <= 12
 type Spell = Int where 0 <= it <= 200
 type CountBits = Int where 0 <= it < 40
 
-fn Beliefs.each_weight(self) -> List<Int> {
+fn Beliefs.each_weight(self) -> List<i128> {
   @runs().flat_map(run => List.filled(run.count, run.weight))
 }
 
-fn Beliefs.find_weight(self, candidate: Int) -> Int? {
+fn Beliefs.find_weight(self, candidate: Int) -> i128? {
   var end = 0
   for run in @runs() {
     end += run.count
@@ -36,7 +36,7 @@ fn expect_agreement(beliefs: Beliefs, model: Slow, odds: Odds) {
     if parts * span > weights.size { break }
     first = (median - 11 * span).clamp(0, weights.size - parts * span)
     covered = model.weights[first..first + parts * span]
-    var totals = List.filled(parts, 0)
+    var totals = List.filled(parts, i128(0))
     expect beliefs.weigh_parts(first, part_bits, edit totals) == covered.sum()
     expect totals == covered.chunks(span).map(part => part.sum())
   }
@@ -74,11 +74,11 @@ test "it still agrees over a thousand candidates, long after the sitters are sur
 
 // Each pair is a run's count and weight. Equal neighbors are joined, since the two versions needn't
 // join them at the same time.
-fn joined(pairs: [(Int, Int)]) -> List<(Int, Int)> {
+fn joined(pairs: [(Int, i128)]) -> List<(Int, i128)> {
   pairs.chunks_by(pair => pair.1).map(equal => (equal.sum(pair => pair.0), equal[0].1))
 }
 
-fn Beliefs.pairs(self) -> List<(Int, Int)> { joined(@runs().map(run => (run.count, run.weight))) }
+fn Beliefs.pairs(self) -> List<(Int, i128)> { joined(@runs().map(run => (run.count, run.weight))) }
 
 fn expect_same_weights(beliefs: Beliefs, model: plain.Beliefs) {
   expect beliefs.pairs() == joined(model.runs().map(run => (run.count, run.weight)))
@@ -204,8 +204,10 @@ test "a liar's knock is taken as the opposite knock would be, weight for weight"
 }
 
 test "a candidate that the median halves exactly goes to the high side" {
-  var beliefs = Beliefs(3)
-  for _ in 0..10 { beliefs.update(beliefs.side_of(1), 0) }
+  var low = side.side_of([(1, 1), (1, whole - 2)]), high = side.side_of([(1, 1)])
+  if each(false, true) { swap(edit low, edit high) }
+  balance(edit low, edit high)
+  beliefs = Beliefs { low, high, heard: proof_only([]) }
   expect beliefs.each_weight() == [1, whole - 2, 1]
   expect beliefs.side_of(1) == :high
 }
@@ -214,27 +216,35 @@ test "a candidate with exactly half of the weight doesn't beat even odds" {
   expect Beliefs(2).convincing(1) is none
 }
 
+// These sitters go on listening, however sure they are of a wrong word.
 test "a truth that was driven to the least weight comes back, among a trillion candidates" {
-  truth = each(0, 123_456_789_012, max_candidates - 1)
+  truth = each(0, 1, 123_456_789_012, max_candidates - 2, max_candidates - 1)
   impostor = 555_555_555_555
   var beliefs = Beliefs(max_candidates)
   while beliefs.convincing(1000) is none { beliefs.update(beliefs.side_of(impostor), 10) }
   expect beliefs.convincing(1000) == impostor
-  expect beliefs.find_weight(truth) == 1
+  while beliefs.find_weight(truth) != 1 { beliefs.update(beliefs.side_of(truth), 90) }
 
-  while beliefs.convincing(1_000_000) is none { beliefs.update(beliefs.side_of(truth), 10) }
-  expect beliefs.convincing(1_000_000) == truth
+  noise = each(10, 40)
+  var rng = random.new(truth), knocks = 0
+  while beliefs.convincing(1_000_000) != truth {
+    beliefs.update(channel.hear(beliefs.side_of(truth), noise, edit rng), noise)
+    knocks += 1
+
+    // It has 104 bits to climb, and then 20 more to win by.
+    expect F64(knocks) * channel.capacity(noise) < 2.0 * 124.0
+  }
 }
 
-// Once a whole side is at the least weight, a knock against it changes nothing. A truth that shared
-// the leader's side would then never be asked about, so the sitters must have stopped by then.
+// Rounding up props the light candidates up, which mustn't keep the sitters from being convinced.
 test "the longest odds are reached before the knocks stop having an effect" {
   leader = each(0, 1 << 39, max_candidates - 1)
+  noise = each(0, 10, 49)
   var beliefs = Beliefs(max_candidates)
-  loop {
+  while beliefs.convincing(1_000_000) is none {
     before = beliefs.pairs()
-    beliefs.update(beliefs.side_of(leader), 10)
-    if beliefs.pairs() == before { break }
+    beliefs.update(beliefs.side_of(leader), noise)
+    expect beliefs.pairs() != before
   }
 
   expect beliefs.convincing(1_000_000) == leader
@@ -250,6 +260,6 @@ test "a knock at an even split teaches just what the channel's capacity says" (n
 test "the rough logarithm is close enough for every weight" {
   for step in 0..=10_000 {
     weight = F64((1 << 40) + step * ((1 << 40) / 10_000))
-    expect (rough_term(1.0, weight) / weight - (62.0 - weight.log2())).abs() < 0.75 * entropy_error
+    expect (rough_term(1.0, weight) / weight - (104.0 - weight.log2())).abs() < 0.75 * entropy_error
   }
 }

@@ -376,7 +376,7 @@ test "each noise and word size has a row for each ghost" with scenarios {
         10%          4    seeing   43,850       10.96         9.42       85.9%            1
         10%          4  prompted  125,300       31.32         9.42       30.1%            1
         10%          4     blind  300,000       75.00         9.42       12.6%            0
-        10%          8    seeing   81,934       10.24         9.42       91.9%            1
+        10%          8    seeing   81,931       10.24         9.42       91.9%            1
         10%          8  prompted  249,866       31.23         9.42       30.1%            1
         10%          8     blind  680,000       85.00         9.42       11.1%            0
 

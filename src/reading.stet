@@ -3,10 +3,17 @@
 import ./beliefs { Beliefs, parts }
 import ./board { WordSize, bits_per_letter, letters }
 import ./line { Line }
-import ./scaling { lanes }
+import ./run_list { lanes }
 import ./side { total_weight }
 
-const likely_weight = total_weight / 10 * 9
+// A reading drops the weights' last bits, so that they fit in an Int.
+const dropped_bits = 42
+const whole = Int(total_weight >> dropped_bits)
+const likely_weight = whole / 10 * 9
+
+// Letters whose weights are this close differ only by rounding.
+const tie_margin = whole >> 40
+
 const bars: List<Text> = [" ", "▁", "▂", "▃", "▄", "▅", "▆", "▇", "█"]
 const packed_bars = bars.map(bar => line.pack(bar))
 
@@ -32,7 +39,9 @@ pub fn Reading.update(edit self, sitters: Beliefs) {
   loop {
     part_bits = bits_per_letter * (@size - 1 - @likely_letters)
     first = @leader & -(parts << part_bits)
-    weight = sitters.weigh_parts(first, part_bits, edit @next_weights)
+    var totals = [i128(0); parts]
+    weight = sitters.weigh_parts(first, part_bits, edit totals) >> dropped_bits
+    for k in 0..parts { @next_weights[k] = Int(totals[k] >> dropped_bits) }
     if weight <= likely_weight {
       @likely_letters -= 1
     } else if part_bits > 0 and @next_weights[@letter_at(@likely_letters)] > likely_weight {
@@ -71,10 +80,10 @@ pub simd fn Reading.add_chart(self, edit out: Line) {
 const least_weights = List.filled_by(bars.size - 1, below => least_weight(below + 1))
 
 fn least_weight(height: Int) -> Int {
-  var too_light = 0, enough = total_weight
+  var too_light = 0, enough = whole
   while enough - too_light > 1 {
     weight = too_light + (enough - too_light) / 2
-    exact = (F64(weight) / F64(total_weight)).sqrt() * F64(bars.size - 1)
+    exact = (F64(weight) / F64(whole)).sqrt() * F64(bars.size - 1)
     if exact.round() < F64(height) { too_light = weight } else { enough = weight }
   }
 
@@ -104,7 +113,7 @@ simd fn first_heaviest(weights: [Int; parts]) -> Int {
 
   for k in 0..lanes { most = max(most, row[k]) }
   for k in 0..parts {
-    heaviest |= if weights[k] == most { u32(1) << k } else { 0 }
+    heaviest |= if weights[k] >= most - tie_margin { u32(1) << k } else { 0 }
   }
 
   heaviest.trailing_zeros()

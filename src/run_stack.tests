@@ -1,90 +1,68 @@
 import random
 
-fn RunStack.pairs(self) -> List<(Int, Int)> { List.filled_by(@size(), at => @get(at)) }
+fn RunStack.pairs(self) -> List<(Int, i128)> { List.filled_by(@size(), at => @get(at)) }
 
-test "tidying joins equal neighbors, and no others" {
-  var stack = RunStack()
-  for (count, weight) in [(5, 1), (2, 1), (1, 4), (3, 4), (1, 50), (2, 4)] {
-    stack.push(count, weight)
-  }
-
-  stack.tidy()
-  expect stack.pairs() == [(7, 1), (4, 4), (1, 50), (2, 4)]
-  expect stack.add_to_each(0) == 7 + 16 + 50 + 8
+// Some of the weights come twice, and so share a group.
+fn long_runs() -> List<(Int, i128)> {
+  [(1, one)] + List.filled_by(1500, i => (1 + i % 3, one + i * 2 / 3 * 1000))
 }
-
-test "the runs stay few if they keep coming out equal" {
-  var stack = RunStack()
-  stack.push(1000, 1)
-  for count in 1..1000 {
-    _ = stack.grow(scaling.one)
-    stack.take_back(count)
-    expect stack.shrink(scaling.one / 2) == 1000
-    expect stack.pairs().size <= least_room + 1
-  }
-}
-
-// Every run has its own weight, so there's nothing to join.
-fn long_runs() -> List<(Int, Int)> { List.filled_by(1500, i => (1 + i % 3, (1 << 30) + i * 1000)) }
 
 fn pooled_stack() -> RunStack {
-  var stack = RunStack()
-  for (count, weight) in long_runs() { stack.push(count, weight) }
-  stack.tidy()
-  expect stack.pool is not none
+  var stack = RunStack(one)
+  for (count, weight) in long_runs()[1..] { stack.push(count, weight) }
+  expect stack.pool is not none and stack.pairs() == long_runs()
   stack
 }
 
-fn RunStack.each_weight(self) -> List<Int> { each_of(@pairs()) }
+fn RunStack.each_weight(self) -> List<i128> { each_of(@pairs()) }
 
-fn each_of(runs: [(Int, Int)]) -> List<Int> {
+fn each_of(runs: [(Int, i128)]) -> List<i128> {
   runs.flat_map(((count, weight)) => List.filled(count, weight))
 }
 
 test "a pool makes no difference, whatever reaches into it" {
   var stack = pooled_stack(), model = each_of(long_runs()), rng = random.new(each(1, 2, 3))
   for _ in 0..40 {
-    factor = scaling.one + rng.below(scaling.one / 8)
     count = 1 + rng.below(model.size >> rng.below(6))
-    match rng.below(6) {
-      0 => {
-        for edit weight in model { weight = Int(i128(weight) * (factor / 2) / scaling.one) }
-        expect stack.shrink(factor / 2) == model.sum()
-      }
-      1 => {
-        for edit weight in model { weight = Int(i128(weight) * factor / scaling.one) + 1 }
-        expect stack.grow(factor) == model.sum()
+    match rng.below(5) {
+      0 | 1 => {
+        (whole, eighths) = (rng.below(2), 1 + rng.below(7))
+        for edit weight in model { weight = weight * (8 * whole + eighths) / 8 + 1 }
+        expect stack.scale(Factor { whole, fraction: u64(eighths) << 61 }) == Int.wrap(model.sum())
       }
       2 => {
-        for edit weight in model { weight += 7 }
-        expect stack.add_to_each(7) == model.sum()
+        model[0] += 7
+        stack.add_to_first(7)
       }
-      3 => for _ in 0..min(count / 4, 200) {
+      3 => for _ in 0..count / 2 {
         expect stack.last().1 == model.pop()
         stack.remove_last(1)
       }
-      else => {
-        for edit weight in model[..count] { weight -= 1 }
-        stack.take_back(count)
+      else => for i in 0..count / 2 {
+        model.push(one + i)
+        stack.push(1, one + i)
       }
     }
 
     expect stack.each_weight() == model
-    expect stack.sum((runs_count, weight) => runs_count * weight) == F64(model.sum())
+    total = stack.sum((runs_count, weight) => runs_count * weight)
+    expect (total / F64(model.sum()) - 1.0).abs() < 1e-12
   }
+}
+
+test "a pooled stack can be emptied down to its first candidate" {
+  var stack = pooled_stack()
+  for run in reverse long_runs()[1..] {
+    expect stack.last() == run
+    stack.remove_last(run.0)
+  }
+
+  expect stack.pairs() == [(1, one)] and stack.last() == (1, one)
 }
 
 test "pooled weights can grow many times over" {
   var stack = pooled_stack(), model = each_of(long_runs())
   for edit weight in model { weight = weight * 100 + 1 }
-  expect stack.grow_greatly(100, 1) == model.sum()
-
-  stack = RunStack()
-  for i in 0..1500 {
-    stack.push(1, if i == 300 { 1 << 48 } else { 1000 + i })
-  }
-
-  stack.tidy()
-  _ = stack.grow(33 * scaling.one)
-  expect stack.get(300).1 == (33 << 48) + 1 and stack.get(301).1 == 33 * 1301 + 1
+  expect stack.scale(Factor { whole: 100, fraction: 0 }) == Int.wrap(model.sum())
+  expect stack.each_weight() == model
 }

@@ -24,18 +24,10 @@ pub spec fn are_counts(counts: [Int]) -> Bool {
   every count in counts { count >= 0 }
 }
 
-// Partway through an update, a side may hold a unit too much for each candidate.
 pub spec fn are_weights(candidates: [Int]) -> Bool {
   candidates.size <= max_candidates
-    and candidates.sum() <= total_weight + max_candidates
+    and candidates.sum() <= total_weight
     and every weight in candidates { weight >= 1 }
-}
-
-// Takes a unit from each of the first `count`.
-pub spec fn lowered(weights: [Int], count: Int) -> [Int] {
-  require 0 <= count <= weights.size
-
-  weights[..count].map(weight => weight - 1) + weights[count..]
 }
 
 // Each candidate leaves at least a unit for each of the others.
@@ -50,12 +42,6 @@ pub proof fn weights_fit(candidates: [Int]) {
 pub proof fn parts_are_weights(first: [Int], second: [Int]) {
   require are_weights(first + second)
   claim are_weights(first) and are_weights(second) and first.sum() >= 0 and second.sum() >= 0
-}
-
-pub proof fn adding_to_each(weights: [Int], units: Int) {
-  claim weights.map(weight => weight + units).sum() == weights.sum() + units * weights.size
-
-  if weights.size > 0 { adding_to_each(weights[..weights.size - 1], units) }
 }
 
 pub proof fn repeated_sum(weight: Int, count: Int) {
@@ -177,27 +163,4 @@ pub proof fn next_run_fits(weights: [Int], counts: [Int], from: Int, at: Int) {
   claim counts[at] == 0 or 1 <= weights[at] <= after.sum()
 
   split_runs(weights, counts, from, at + 1, weights.size)
-}
-
-// Taking a unit from the first candidates stops `left` into the run `at`, and splits that.
-pub proof fn lowering_splits_a_run(weights: [Int], counts: [Int], at: Int, left: Int) {
-  require 0 <= at < weights.size,
-    weights.size == counts.size,
-    are_counts(counts),
-    1 <= left <= counts[at]
-
-  spec candidates = one_by_one(weights, counts)
-  spec count = counts[..at].sum() + left
-  spec lower = weights[..at + 1].map(weight => weight - 1)
-  claim 0 <= count <= candidates.size
-    and lowered(candidates, count)
-      == one_by_one(lower, counts[..at] + [left])
-        + repeated(weights[at], counts[at] - left)
-        + one_by_one(weights[at + 1..], counts[at + 1..])
-
-  split_runs(weights, counts, 0, at + 1, weights.size)
-  runs_are_candidates(weights[..at], counts[..at])
-  prove repeated(weights[at], counts[at])
-    == repeated(weights[at], left) + repeated(weights[at], counts[at] - left)
-  change_runs(weights[..at + 1], lower, counts[..at] + [left], weight => weight - 1)
 }

@@ -2,25 +2,26 @@
 //
 // A side is a stack. Its first run is the furthest from the median and its last run touches it, so
 // both sides share this code, and moving the median only visits the runs that it passes.
+import ./factor { Factor, one, ratio, scaled }
 import ./run_stack { RunStack, runs_hold_candidates }
 import ./runs { one_by_one, repeated }
-import ./scaling { Factor, one, scaled }
 
 must not panic
 
 // Weights are fixed-point probabilities, in which this stands for 1.
-pub const total_weight = 1 << 62
+pub const total_weight: i128 = 1 << 104
 
-// This leaves 22 bits between a candidate's first weight and the least that it can have.
+// This leaves 64 bits between a candidate's first weight and the least that it can have.
 pub const max_candidates = 1 << 40
 
 // `count` neighboring candidates, each of which has this weight.
 pub data Run { count: Int where 1 <= it <= max_candidates, weight: Weight }
-type Weight = Int where 1 <= it <= total_weight
+type Weight = i128 where 1 <= it <= total_weight
 
-pub type Side { pub readonly stack: RunStack, pub readonly count: Int, pub readonly weight: Int }
+pub type Side { pub readonly stack: RunStack, pub readonly count: Int, pub readonly weight: i128 }
   claim @count == @stack.candidates().size and @weight == @stack.candidates().sum()
-  claim 0 <= @count <= max_candidates and @count <= @weight <= total_weight
+  claim 1 <= @count <= max_candidates and @count <= @weight <= total_weight
+  claim every weight in @stack.candidates() { weight >= 1 }
 
 // Each candidate's weight, from the furthest to the nearest.
 pub spec fn Side.candidates(self) -> [Int] { @stack.candidates() }
@@ -44,10 +45,11 @@ pub proof fn outer_runs(side: Side) {
 pub spec fn count_in(some_runs: [Run]) -> Int { some_runs.sum(run => run.count) }
 pub spec fn weight_in(some_runs: [Run]) -> Int { some_runs.sum(run => run.count * run.weight) }
 
-pub fn Side.empty() -> Side {
-  claim result.count == 0 and result.weight == 0
+fn Side.single(weight: i128) -> Side {
+  proved require 1 <= weight <= total_weight
+  claim result.candidates() == [weight]
 
-  Side { stack: RunStack(), count: 0, weight: 0 }
+  Side { stack: RunStack(weight), count: 1, weight }
 }
 
 // Shares the total weight among `count` candidates, as evenly as whole units allow.
@@ -56,15 +58,28 @@ pub fn Side.even(count: Int) -> Side {
   claim result.count == count and result.weight == total_weight
   claim every weight in result.candidates() { 0 <= weight - total_weight / count <= 1 }
 
-  var side = Side.empty()
-  (part, odd) = (total_weight / count, total_weight % count)
-  side.push(count - odd, part)
+  (part, odd) = (total_weight / count, Int(total_weight % count))
+  var side = Side.single(part)
+  if count - odd > 1 { side.push(count - odd - 1, part) }
   if odd > 0 { side.push(odd, part + 1) }
   side
 }
 
+// Moves the nearest candidate to a new side, which faces this one.
+pub fn Side.split(edit self) -> Side {
+  require @count >= 2
+  claim in_order(@candidates(), result.candidates()) == old @candidates()
+  claim @count + result.count == old @count and @weight + result.weight == old @weight
+
+  weight = @nearest_weight()
+  @stack.remove_last(1)
+  @count -= 1
+  @weight -= weight
+  Side.single(weight)
+}
+
 // A run's count and weight, counting from the furthest.
-pub inline fn Side.run(self, at: Int) -> (Int, Int) {
+pub inline fn Side.run(self, at: Int) -> (Int, i128) {
   proved require 0 <= at < @stack.size()
   claim result.0 >= 1 and 1 <= result.1 <= total_weight
   claim @outer(at + 1) == @outer(at) + repeated(result.1, result.0) and @outer(at).sum() >= 0
@@ -98,7 +113,7 @@ pub fn Side.runs(self) -> List<Run> {
 }
 
 // A walk outward from the median, which has this many runs and candidates left, of this weight.
-pub type Walk { runs_left: Int, pub readonly count: Int, weight: Int }
+pub type Walk { runs_left: Int, pub readonly count: Int, weight: i128 }
 
 pub spec fn Side.has_walk(self, walk: Walk) -> Bool {
   0 <= walk.runs_left <= @stack.size()
@@ -114,7 +129,7 @@ pub inline fn Side.walk(self) -> Walk {
 }
 
 // The weight of the `count` furthest candidates. The walk passes every run that has none of them.
-pub inline fn Side.outer_weight(self, count: Int, edit walk: Walk) -> Int {
+pub inline fn Side.outer_weight(self, count: Int, edit walk: Walk) -> i128 {
   proved require @has_walk(walk), 0 <= count <= walk.count
   claim @has_walk(walk) and count <= walk.count
   claim count <= @count and result == @candidates()[..count].sum()
@@ -157,112 +172,56 @@ proof fn ending_inside_a_run(before: [Int], weight: Int, count: Int, excess: Int
 }
 
 // The weight of the candidate that's next to the median.
-pub fn Side.nearest_weight(self) -> Int {
-  require @count >= 1
+pub fn Side.nearest_weight(self) -> i128 {
   claim result == @candidates()[@count - 1] and 1 <= result <= @weight - (@count - 1)
   claim every at in 0..@count - 1 { @candidates()[at] + result <= @weight }
 
   @stack.last().1
 }
 
-// Multiplies each weight by a factor below 1, and rounds it down, but never to 0.
+// Scales each weight by a factor below 1.
 pub inline fn Side.shrink(edit self, factor: Factor) {
-  require factor < one
-  claim @count == old @count
-  claim @candidates() == scaled(old @candidates(), factor) and @weight <= old @weight
-  claim if old @weight > @count { @weight < old @weight }
+  proved require factor.value() < one
+  claim @count == old @count and @weight <= old @weight
+  claim @candidates() == scaled(old @candidates(), factor.value())
+  claim @weight * one <= old @weight * factor.value() + @count * one
 
-  proof scaling.scaling_is_close(@candidates(), factor)
-  @weight = @stack.shrink(factor)
+  // Each weight comes within a unit of its exact product. So their total is close to the scaled
+  // total, and its low bits tell the rest.
+  estimate = factor.scale(@weight)
+  @weight = estimate + (@stack.scale(factor) -% Int.wrap(estimate))
 }
 
 // Adds exactly `amount` to the side, in proportion to the weights that it has.
 //
-// What rounding leaves over is dealt out in equal parts, and the odd units go one each to those
-// nearest the median. That's nearly every run, since the few outer ones have most of the
-// candidates. So each candidate gets a unit as its weight is scaled, and the outer ones give theirs
-// back.
-pub inline fn Side.grow(edit self, amount: Int) {
-  require @count >= 1, 0 <= amount <= total_weight - @weight
+// A unit is held back for each candidate, so that all of them can be rounded up. What's then left
+// over goes to the furthest, where it splits no run.
+pub inline fn Side.grow(edit self, amount: i128) {
+  require 0 <= amount <= total_weight - @weight
   claim @count == old @count and @weight == old @weight + amount
   claim is_grown(old @candidates(), @candidates(), @weight)
 
   goal = @weight + amount
-  spec exact_factor = goal * one / @weight
-  proof growth_is_close(@candidates(), goal, exact_factor)
-  var reached = match scaling.ratio(goal, @weight) {
-    some(factor) => @stack.grow(factor)
-    none => @stack.grow_greatly(goal, @weight)
-  }
-
-  prove @stack.candidates() == scaled(old @candidates(), exact_factor)
-  if reached <= goal {
-    part = (goal - reached) / @count + 1
-    prove goal < reached + part * @count <= goal + @count and 1 <= part <= total_weight
-    reached = @stack.add_to_each(part)
-  }
-
-  @stack.take_back(reached - goal)
+  left_over = Int.wrap(goal) -% @stack.scale(ratio(goal - @count, @weight))
+  @stack.add_to_first(left_over)
   @weight = goal
-  proof taking_back_deals_evenly(
-    old @candidates(),
-    @stack.candidates(),
-    goal,
-    exact_factor,
-    reached,
-  )
 }
 
-// Each weight is scaled toward `goal` and rounded down. What's left is dealt out evenly, and the
-// odd units go to the last candidates.
+// Each weight is scaled toward `goal`, less a unit for each, and the first gets what's left over.
 pub spec fn is_grown(before: [Int], after: [Int], goal: Int) -> Bool {
-  opaque
-  if before.size == 0 or after.size != before.size or before.sum() < 1 { return false }
-  factor = goal * one / before.sum()
-  left = goal - before.sum(weight => weight * factor / one)
-  every at, weight in before {
-    after[at]
-      == weight * factor / one + left / before.size + Int(at >= before.size - left % before.size)
-  }
+  if before.size == 0 or before.sum() < 1 { return false }
+  grown = scaled(before, (goal - before.size) * one / before.sum())
+  left_over = goal - grown.sum()
+  0 <= left_over <= most_left_over and after == [grown[0] + left_over] + grown[1..]
 }
 
-proof fn taking_back_deals_evenly(
-  before: [Int],
-  after: [Int],
-  goal: Int,
-  factor: Int,
-  reached: Int,
-) {
-  spec (count, total) = (before.size, scaled(before, factor).sum())
-  spec part = if total <= goal { (goal - total) / count + 1 } else { 0 }
-
-  require count >= 1, before.sum() >= 1, factor == goal * one / before.sum(), factor >= one
-  require reached == total + part * count, goal < reached <= goal + count, after.size == count
-  require every at, weight in before {
-    after[at] == weight * factor / one + 1 + part - Int(at < reached - goal)
-  }
-
-  claim is_grown(before, after, goal)
-
-  left = goal - before.sum(weight => weight * factor / one)
-  division_is_unique(left, count, part, count - (reached - goal))
-}
-
-// The factor is rounded down, so growing passes the goal by at most a unit for each candidate.
-proof fn growth_is_close(candidates: [Int], goal: Int, factor: Int) {
-  require runs.are_weights(candidates), 1 <= candidates.sum() <= goal <= total_weight
-  require factor == goal * one / candidates.sum()
-  claim factor >= one and scaling.can_scale(candidates, factor)
-  claim 1 <= scaled(candidates, factor).sum() <= goal + candidates.size
-  claim every weight in scaled(candidates, factor) { weight >= 2 }
-
-  scaling.scaling_is_close(candidates, factor)
-}
+// That's less than a millionth of any candidate's first weight.
+const most_left_over = 1 << 41
 
 // Hands candidates across the median for as long as each one brings the sides' weights closer.
 // With `on_tie`, it also hands over one that leaves them just as far apart.
 pub inline fn Side.give_excess(edit self, edit other: Side, on_tie: Bool) {
-  require @weight >= other.weight, @count >= 1
+  require @weight >= other.weight
   proved require @count + other.count <= max_candidates, @weight + other.weight <= total_weight
   claim @count + other.count == old @count + old other.count
   claim @weight + other.weight == old @weight + old other.weight
@@ -275,7 +234,7 @@ pub inline fn Side.give_excess(edit self, edit other: Side, on_tie: Bool) {
   loop {
     invariant @count + other.count == old @count + old other.count
     invariant @weight + other.weight == old @weight + old other.weight
-    invariant @weight >= other.weight and @count >= 1
+    invariant @weight >= other.weight
     invariant in_order(@candidates(), other.candidates())
       == in_order(old @candidates(), old other.candidates())
 
@@ -286,7 +245,7 @@ pub inline fn Side.give_excess(edit self, edit other: Side, on_tie: Bool) {
 
     // Each candidate that crosses narrows the gap by twice its weight.
     is_last = count * weight > gap >> 1
-    crossing = if is_last { Int(u64(gap) / u64(weight) + 1) >> 1 } else { count }
+    crossing = if is_last { Int((gap / weight + 1) >> 1) } else { count }
 
     prove 1 <= crossing <= count
         and if is_last {
@@ -343,7 +302,7 @@ pub spec fn Side.has_excess(self, other_weight: Int, on_tie: Bool) -> Bool {
   @candidates().last() is some(nearest) and (nearest < gap or (on_tie and nearest == gap))
 }
 
-inline fn Side.push(edit self, count: Int, weight: Int) {
+inline fn Side.push(edit self, count: Int, weight: i128) {
   proved require count >= 1, weight >= 1
   proved require @count + count <= max_candidates, @weight + count * weight <= total_weight
   claim @candidates() == old @candidates() + repeated(weight, count)

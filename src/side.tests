@@ -1,34 +1,33 @@
-const one_half = one / 2
+const one_half = Factor { whole: 0, fraction: 1 << 63 }
 
 // Each pair is a run's count and weight.
-fn side_of(pairs: [(Int, Int)]) -> Side {
-  require pairs.all(((count, weight)) => 1 <= count <= 100 and 1 <= weight <= 100)
-
-  var side = Side.empty()
-  for (count, weight) in pairs { side.push(count, weight) }
+pub fn side_of(pairs: [(Int, i128)]) -> Side {
+  var side = Side.single(pairs[0].1)
+  if pairs[0].0 > 1 { side.push(pairs[0].0 - 1, pairs[0].1) }
+  for (count, weight) in pairs[1..] { side.push(count, weight) }
   side
 }
 
-fn Side.pairs(self) -> List<(Int, Int)> { @runs().map(run => (run.count, run.weight)) }
+fn Side.pairs(self) -> List<(Int, i128)> { @runs().map(run => (run.count, run.weight)) }
 
 test "an even side has all of the weight, even if that doesn't divide" {
   expect Side.even(4).pairs() == [(4, total_weight / 4)]
   expect Side.even(3).pairs() == [(2, total_weight / 3), (1, total_weight / 3 + 1)]
 }
 
-test "shrinking rounds down, stops at 1, and joins equal neighbors" {
+test "shrinking takes the next unit above each product" {
   var side = side_of([(5, 1), (2, 3), (1, 8), (3, 9), (1, 100)])
   side.shrink(one_half)
-  expect side.pairs() == [(7, 1), (4, 4), (1, 50)]
-  side.shrink(0)
+  expect side.pairs() == [(5, 1), (2, 2), (4, 5), (1, 51)] and side.weight == 80
+  side.shrink(Factor { whole: 0, fraction: 0 })
   expect side.pairs() == [(12, 1)]
 }
 
-test "what rounding leaves over goes to the candidates nearest the median" {
-  // Half as much again would be 1.5 and 7.5, so four halves are left over.
+test "growing rounds up too, and what's left over goes to the furthest candidate" {
+  // Of 16 units, 4 are held back. Half as much again is 1.5 and 7.5, so four halves are left over.
   var side = side_of([(3, 1), (1, 5)])
-  side.grow(4)
-  expect side.pairs() == [(2, 1), (1, 2), (1, 8)]
+  side.grow(8)
+  expect side.pairs() == [(1, 4), (2, 2), (1, 8)]
 }
 
 test "the median passes whole runs, and splits the one that it stops in" {

@@ -20,6 +20,16 @@ test "with no noise, a letter takes five knocks" {
     == Outcome { accepted: truth, tally: Tally { words: 1, letters: size, knocks: 5 * size } }
 }
 
+// Before the last knock two words are tied, and rounding favors one that's at an end of the board.
+test "with no noise, even odds never take a word for its neighbor" {
+  size = each(1..=8)
+  last = board.word_count(size) - 1
+  truth = Word { size, number: each(0, 1, last / 2, last / 2 + 1, last - 1, last) }
+  var rng = random.new(1)
+  outcome = send(truth, Conditions { noise: 0, odds: each(1, 1_000_000) }, edit rng, (_, _) => {})
+  expect outcome.accepted == truth and outcome.tally.knocks == 5 * size
+}
+
 test "a sitting goes just as it would with the slow beliefs" (
   letter: Letter,
   odds: Odds,

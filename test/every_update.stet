@@ -55,7 +55,7 @@ fn check_against_slow(count: Size, noise: Noise, most_knocks: Int) -> Int {
   pooled_knocks
 }
 
-fn has_weights(runs: [Run], weights: [Int]) -> Bool {
+fn has_weights(runs: [Run], weights: [i128]) -> Bool {
   var at = 0
   for run in runs {
     if weights[at..at + run.count].any(weight => weight != run.weight) { return false }
@@ -91,7 +91,7 @@ fn check_against_plain(count: Size, noise: Noise) -> Int {
 
 // The two versions needn't join equal neighbors at the same time.
 fn has_runs(runs: [Run], model: plain.Beliefs) -> Bool {
-  var next = 0, left = 0, weight = 0
+  var next = 0, left = 0, weight: i128 = 0
   for expected in model.runs() {
     if left > 0 and weight != expected.weight { return false }
     while left < expected.count {

@@ -1,12 +1,11 @@
 // The plain version of the sitters' beliefs. The program doesn't use it. Tests compare the fast
 // version with it, among more candidates than ./slow could weigh.
 import /src/channel { ErrorRate, Knock, Noise }
-import ./side { Run, Side, factor_bits, max_candidates, total_weight }
+import ./side { Run, Side, max_candidates, total_weight }
 
 must not panic
 
-// How many times a candidate has to outweigh all the others together. Even at the least weight, the
-// others can hold one part in four million, so much longer odds might never be reached.
+// How many times a candidate has to outweigh all the others together.
 pub type Odds = Int where 1 <= it <= 1_000_000
 
 // The median lies between the two sides.
@@ -31,7 +30,12 @@ pub spec fn Beliefs.weight_of(self, candidate: Int) -> Int {
   }
 }
 
-spec fn beats(weight: Int, odds: Int) -> Bool { weight > (total_weight - weight) * odds }
+// It takes about a millionth more than the odds, so that rounding can't turn a tie into a win.
+spec fn beats(weight: Int, odds: Int) -> Bool {
+  weight * (1 << 20) > (total_weight - weight) * odds * ((1 << 20) + 1)
+}
+
+const ample = total_weight >> 21
 
 // Begins with no candidate favored, by more than one unit of rounding.
 pub fn Beliefs.new(count: Int) -> Beliefs {
@@ -67,15 +71,15 @@ pub fn Beliefs.update(edit self, heard: Knock, noise: Noise) {
   balance(edit @low, edit @high)
 }
 
-// Returns the candidate that has more than `odds` times the weight of all the others, if one does.
+// Returns the candidate that outweighs all the others by clearly more than `odds`, if one does.
 pub fn Beliefs.convincing(self, odds: Odds) -> Int? {
   claim if result is some(word) { 0 <= word < @count() and beats(@weight_of(word), odds) }
   claim if result is none {
     every run in @low.runs + @high.runs { not beats(run.weight, odds) }
   }
 
-  // Until the sitters are convinced, neither side has sunk to where it has nothing left to lose.
-  claim if result is none { @low.weight > @low.count and @high.weight > @high.count }
+  // Until the sitters are convinced, each side has far more than rounding can give or take.
+  claim if result is none { @low.weight >= ample and @high.weight >= ample }
 
   // It would have over half of the weight, so it can only be on the heavier side, by the median.
   (candidate, weight) = if @low.weight > @high.weight {
@@ -84,17 +88,18 @@ pub fn Beliefs.convincing(self, odds: Odds) -> Int? {
     (@low.count, @high.nearest_weight())
   }
 
-  if weight > i128(total_weight - weight) * odds { candidate } else { none }
+  tie = (total_weight - weight) * odds
+  if weight > tie + (tie >> 20) { candidate } else { none }
 }
 
 // The total weight of the candidates in `start..end`.
-pub fn Beliefs.weight_between(self, start: Int, end: Int) -> Int {
+pub fn Beliefs.weight_between(self, start: Int, end: Int) -> i128 {
   require 0 <= start <= end <= @count()
 
   @weight_below(end) - @weight_below(start)
 }
 
-fn Beliefs.weight_below(self, end: Int) -> Int {
+fn Beliefs.weight_below(self, end: Int) -> i128 {
   require 0 <= end <= @count()
   claim 0 <= result <= total_weight
 
@@ -120,7 +125,9 @@ fn reweight(edit favored: Side, edit other: Side, errors: ErrorRate) {
   require favored.count >= 1, favored.weight + other.weight == total_weight
   claim favored.count == old favored.count and other.count == old other.count
   claim favored.weight + other.weight == total_weight and favored.weight >= old favored.weight
-  claim if old other.weight > other.count { favored.weight > old favored.weight }
+  claim if old favored.weight >= ample and old other.weight >= ample {
+    favored.weight > old favored.weight
+  }
 
   weight_before = other.weight
   other.shrink(doubt_factor(favored.weight, errors))
@@ -129,11 +136,11 @@ fn reweight(edit favored: Side, edit other: Side, errors: ErrorRate) {
 
 // Bayes' multiplier for the side that isn't favored: the chance of being misled, divided by the
 // chance of hearing this knock at all. It's rounded down.
-fn doubt_factor(favored_weight: Int, errors: ErrorRate) -> side.Factor {
+fn doubt_factor(favored_weight: i128, errors: ErrorRate) -> u64 {
   require 1 <= favored_weight <= total_weight
 
-  evidence = i128(favored_weight) * (100 - errors) + i128(total_weight - favored_weight) * errors
-  Int(((i128(total_weight) * errors) << factor_bits) / evidence)
+  evidence = favored_weight * (100 - errors) + (total_weight - favored_weight) * errors
+  side.fraction_of(total_weight * errors, evidence)
 }
 
 // The exact median usually falls inside a candidate. That candidate goes whole to the side that

@@ -4,14 +4,15 @@ import /src/board { WordSize, letters }
 import ./side { total_weight }
 
 const likely_weight = total_weight / 10 * 9
+const tie_margin = total_weight >> 40
 const bars: List<Text> = [" ", "▁", "▂", "▃", "▄", "▅", "▆", "▇", "█"]
 
 const visible_letters: Text = letters.replace(" ", "_")
 
 pub type Reading {
   size: WordSize,
-  likely_start: Text,       // This never includes the word's last letter.
-  next_weights: List<Int>,  // The weight of the words that go on from there with each letter.
+  likely_start: Text,        // This never includes the word's last letter.
+  next_weights: List<i128>,  // The weight of the words that go on from there with each letter.
 }
 
 pub fn Reading.new(sitters: Beliefs, size: WordSize) -> Reading {
@@ -45,7 +46,9 @@ pub fn Reading.chart(self) -> Text {
 // Shows the likely start in capitals, the favorite for the next letter in lower case, and then
 // dots.
 pub fn Reading.guess(self) -> Text {
-  favorite = @next_weights.find_max_by(weight => weight) else panic("the board has letters")
+  most = @next_weights.max() else panic("the board has letters")
+  favorite =
+    @next_weights.find_where(weight => most - weight <= tie_margin) else panic("one has it")
   next = visible_letters[favorite..favorite + 1].lower_ascii()
   "{@likely_start}{next}{"·".repeat(@size - @likely_start.size - 1)}"
 }

@@ -6,20 +6,19 @@
 must not panic
 
 // Weights are fixed-point probabilities, in which this stands for 1.
-pub const total_weight = 1 << 62
+pub const total_weight: i128 = 1 << 104
 
-// This leaves 22 bits between a candidate's first weight and the least that it can have.
+// This leaves 64 bits between a candidate's first weight and the least that it can have.
 pub const max_candidates = 1 << 40
 
-// A factor is a fixed-point multiplier, with this many bits after the point.
-pub const factor_bits = 56
-pub type Factor = Int where 0 <= it < 1 << factor_bits
+// A fraction is a fixed-point multiplier below 1, in which this would stand for 1.
+const one: i128 = 1 << 64
 
 // `count` neighboring candidates, each of which has this weight.
 pub data Run { count: Int where 1 <= it <= max_candidates, weight: Weight }
-type Weight = Int where 1 <= it <= total_weight
+type Weight = i128 where 1 <= it <= total_weight
 
-pub type Side { pub readonly runs: List<Run>, pub readonly count: Int, pub readonly weight: Int }
+pub type Side { pub readonly runs: List<Run>, pub readonly count: Int, pub readonly weight: i128 }
   claim @count == count_in(@runs) and @weight == weight_in(@runs)
   claim 0 <= @count <= max_candidates and @count <= @weight <= total_weight
 
@@ -40,13 +39,15 @@ pub fn Side.even(count: Int) -> Side {
   require 1 <= count <= max_candidates
   claim result.count == count and result.weight == total_weight
 
-  var side = Side { runs: [Run { count, weight: 1 }], count, weight: count }
-  side.spread(total_weight - count)
+  (part, odd) = (total_weight / count, Int(total_weight % count))
+  var side = Side.empty()
+  side.push(Run { count: count - odd, weight: part })
+  if odd > 0 { side.push(Run { count: odd, weight: part + 1 }) }
   side
 }
 
 // The weight of the candidate that's next to the median.
-pub fn Side.nearest_weight(self) -> Int {
+pub fn Side.nearest_weight(self) -> i128 {
   require @count >= 1
   claim 1 <= result <= @weight - (@count - 1)
   claim every run in @runs { run.weight == result or run.weight + result <= @weight }
@@ -55,10 +56,10 @@ pub fn Side.nearest_weight(self) -> Int {
 }
 
 // The total weight of the `count` candidates that are furthest from the median.
-pub fn Side.outer_weight(self, count: Size) -> Int {
+pub fn Side.outer_weight(self, count: Size) -> i128 {
   claim 0 <= result <= @weight
 
-  var sum = 0, left: Size = count
+  var sum: i128 = 0, left: Size = count
   for at, run in @runs {
     invariant 0 <= sum and sum == weight_in(@runs[..at])
 
@@ -70,23 +71,24 @@ pub fn Side.outer_weight(self, count: Size) -> Int {
   sum
 }
 
-// Multiplies each weight by a factor below 1, and rounds it down, but never to 0. Neighbors that
-// come out equal are joined, which is what keeps the runs few.
-pub fn Side.shrink(edit self, factor: Factor) {
+// Multiplies each weight by a fraction, and takes the next whole unit above that. Neighbors that
+// come out equal are joined.
+pub fn Side.shrink(edit self, fraction: u64) {
   claim @count == old @count and @weight <= old @weight
-  claim if old @weight > @count { @weight < old @weight }
+  claim @weight * one <= old @weight * fraction + @count * one
 
-  var kept = 0, sum = 0
+  var kept = 0, sum: i128 = 0
   for at in 0..@runs.size {
     invariant 0 <= kept <= at and @runs.size == (old @runs).size
     invariant @runs[at..] == (old @runs)[at..]
     invariant count_in(@runs[..kept]) == count_in((old @runs)[..at])
     invariant sum == weight_in(@runs[..kept])
     invariant count_in((old @runs)[..at]) <= sum <= weight_in((old @runs)[..at])
-    invariant sum < weight_in((old @runs)[..at]) or sum == count_in((old @runs)[..at])
+    invariant sum * one
+      <= weight_in((old @runs)[..at]) * fraction + count_in((old @runs)[..at]) * one
 
     count = @runs[at].count
-    weight = max(scale(@runs[at].weight, factor), 1)
+    weight = scale(@runs[at].weight, fraction) + 1
     sum += count * weight
     if kept > 0 and @runs[kept - 1].weight == weight {
       @runs[kept - 1].count += count
@@ -100,62 +102,38 @@ pub fn Side.shrink(edit self, factor: Factor) {
   @weight = sum
 }
 
-// Adds exactly `amount` to the side, in proportion to the weights that it has.
-pub fn Side.grow(edit self, amount: Int) {
+// Adds exactly `amount` to the side, in proportion to the weights that it has. A unit is held back
+// for each candidate, which it gets after rounding down, and the furthest gets what's left over.
+pub fn Side.grow(edit self, amount: i128) {
   require @count >= 1, 0 <= amount <= total_weight - @weight
   claim @count == old @count and @weight == old @weight + amount
 
-  times = amount / @weight
-  fraction: Factor = Int((i128(amount % @weight) << factor_bits) / @weight)
-  var given = 0
+  goal = @weight + amount
+  shared = goal - @count
+  (times, fraction) = (shared / @weight, fraction_of(shared % @weight, @weight))
+  var given: i128 = 0
   for at, edit run in @runs {
-    invariant count_in(@runs) == @count and weight_in(@runs) == @weight + given
-    invariant 0 <= given and given * @weight <= weight_in((old @runs)[..at]) * amount
+    invariant count_in(@runs) == @count and @runs.size == (old @runs).size
+    invariant @runs[at..] == (old @runs)[at..]
+    invariant weight_in(@runs[..at]) == given + count_in((old @runs)[..at])
+    invariant 0 <= given and given * @weight <= weight_in((old @runs)[..at]) * shared
 
-    gain = run.weight * times + scale(run.weight, fraction)
-    proof gain_is_within_share(run.weight, old @weight, amount, fraction, gain)
-    prove (given + run.count * gain) * old @weight <= weight_in((old @runs)[..at + 1]) * amount
-    prove weight_in((old @runs)[..at + 1]) <= old @weight
-    prove 0 <= run.count * gain and given + run.count * gain <= amount
-    run.weight += gain
-    given += run.count * gain
+    share = run.weight * times + scale(run.weight, fraction)
+    proof share_is_within_due(run.weight, @weight, shared, fraction, share)
+    prove (given + run.count * share) * @weight <= weight_in((old @runs)[..at + 1]) * shared
+    prove weight_in((old @runs)[..at + 1]) <= @weight
+    prove 0 <= run.count * share and given + run.count * share <= shared
+    run.weight = share + 1
+    given += run.count * share
   }
 
-  @weight += given
-  @spread(amount - given)
-}
-
-// Adds exactly `amount` in equal parts. The odd units go one each to those nearest the median.
-fn Side.spread(edit self, amount: Int) {
-  require @count >= 1, 0 <= amount <= total_weight - @weight
-  claim @count == old @count and @weight == old @weight + amount
-
-  part = amount / @count
-  if part > 0 {
-    for at, edit run in @runs {
-      invariant count_in(@runs) == @count
-      invariant weight_in(@runs) == @weight + part * count_in((old @runs)[..at])
-
-      run.weight += part
-    }
+  if @runs[0].count > 1 {
+    @runs[0].count -= 1
+    @runs.insert(0, Run { count: 1, weight: @runs[0].weight })
   }
 
-  var odd = amount % @count, at = @runs.size - 1
-  while odd >= @runs[at].count {
-    invariant 0 <= at < @runs.size and 0 <= odd < count_in(@runs[..at + 1])
-    invariant count_in(@runs) == @count and weight_in(@runs) + odd == @weight + amount
-
-    odd -= @runs[at].count
-    @runs[at].weight += 1
-    at -= 1
-  }
-
-  if odd > 0 {
-    @runs[at].count -= odd
-    @runs.insert(at + 1, Run { count: odd, weight: @runs[at].weight + 1 })
-  }
-
-  @weight += amount
+  @runs[0].weight += shared - given
+  @weight = goal
 }
 
 // Hands candidates across the median for as long as each one brings the sides' weights closer.
@@ -178,7 +156,11 @@ pub fn Side.give_excess(edit self, edit other: Side, on_tie: Bool) {
     if run.weight > gap { break }
 
     // Each candidate that crosses narrows the gap by twice its weight.
-    count = if run.count * run.weight <= gap / 2 { run.count } else { (gap / run.weight + 1) / 2 }
+    count = if run.count * run.weight <= gap / 2 {
+      run.count
+    } else {
+      Int((gap / run.weight + 1) / 2)
+    }
 
     if count == run.count { @runs.truncate(last) } else { @runs[last].count -= count }
     @count -= count
@@ -208,24 +190,38 @@ fn Side.push(edit self, run: Run) {
   @weight += run.count * run.weight
 }
 
-// Multiplies and rounds down, in one machine multiplication.
-fn scale(weight: Weight, factor: Factor) -> Int {
-  claim result == weight * factor / (1 << factor_bits)
-  claim 0 <= result < weight
+// Divides by long division, 16 binary places at a time, and rounds down.
+pub fn fraction_of(top: i128, bottom: i128) -> u64 {
+  require 0 <= top < bottom <= 100 * total_weight
+  claim result == top * one / bottom
 
-  Int(u64(weight).mul_high(u64(factor) << (64 - factor_bits)))
+  var fraction: i128 = 0, rest = top
+  for _ in 0..4 {
+    fraction = (fraction << 16) + (rest << 16) / bottom
+    rest = (rest << 16) % bottom
+  }
+
+  u64(fraction)
 }
 
-// No gain is over its exact share, so `grow` never gives away more than it has.
-proof fn gain_is_within_share(weight: Int, whole: Int, amount: Int, fraction: Int, gain: Int) {
-  require weight >= 1, whole >= 1, amount >= 0
-  require fraction == (amount % whole) * (1 << factor_bits) / whole
-  require gain == weight * (amount / whole) + weight * fraction / (1 << factor_bits)
-  claim gain * whole <= weight * amount
+// Multiplies and rounds down.
+fn scale(weight: Weight, fraction: u64) -> i128 {
+  claim result == weight * fraction / one
+  claim 0 <= result < weight
+
+  weight / one * fraction + u64(weight % one).mul_high(fraction)
+}
+
+// No share is over its exact due, so `grow` never gives away more than it has.
+proof fn share_is_within_due(weight: Int, whole: Int, shared: Int, fraction: Int, share: Int) {
+  require weight >= 1, whole >= 1, shared >= 0
+  require fraction == (shared % whole) * one / whole
+  require share == weight * (shared / whole) + weight * fraction / one
+  claim share * whole <= weight * shared
 
   // The fraction is rounded down, and then so is its product with the weight.
-  prove fraction * whole <= (amount % whole) * (1 << factor_bits)
+  prove fraction * whole <= (shared % whole) * one
 
-  scaled = weight * fraction / (1 << factor_bits)
-  prove scaled * (1 << factor_bits) * whole <= weight * fraction * whole
+  scaled = weight * fraction / one
+  prove scaled * one * whole <= weight * fraction * whole
 }

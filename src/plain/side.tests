@@ -1,7 +1,7 @@
-const one_half = 1 << (factor_bits - 1)
+const one_half: u64 = 1 << 63
 
 // Each pair is a run's count and weight.
-fn side_of(pairs: [(Int, Int)]) -> Side {
+fn side_of(pairs: [(Int, i128)]) -> Side {
   var side = Side.empty()
   for (count, weight) in pairs { side.push(Run { count, weight }) }
   side
@@ -12,19 +12,19 @@ test "an even side has all of the weight, even if that doesn't divide" {
   expect Side.even(3) == side_of([(2, total_weight / 3), (1, total_weight / 3 + 1)])
 }
 
-test "shrinking rounds down, stops at 1, and joins equal neighbors" {
+test "shrinking takes the next unit above each product, and joins equal neighbors" {
   var side = side_of([(5, 1), (2, 3), (1, 8), (3, 9), (1, 100)])
   side.shrink(one_half)
-  expect side == side_of([(7, 1), (4, 4), (1, 50)])
+  expect side == side_of([(5, 1), (2, 2), (4, 5), (1, 51)])
   side.shrink(0)
   expect side == side_of([(12, 1)])
 }
 
-test "what rounding leaves over goes to the candidates nearest the median" {
-  // Half as much again would be 1.5 and 7.5, so four halves are left over.
+test "growing rounds up too, and what's left over goes to the furthest candidate" {
+  // Of 16 units, 4 are held back. Half as much again is 1.5 and 7.5, so four halves are left over.
   var side = side_of([(3, 1), (1, 5)])
-  side.grow(4)
-  expect side == side_of([(2, 1), (1, 2), (1, 8)])
+  side.grow(8)
+  expect side == side_of([(1, 4), (2, 2), (1, 8)])
 }
 
 test "the median passes whole runs, and splits the one that it stops in" {

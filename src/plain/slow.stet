@@ -1,10 +1,10 @@
 // The slow version of the sitters' beliefs, which weighs each candidate separately. It shares no
 // code and no constants with the real one.
 
-pub const whole = 4_611_686_018_427_387_904
-const unit = 72_057_594_037_927_936  // A multiplier of 1, in fixed point.
+pub const whole: i128 = 20_282_409_603_651_670_423_947_251_286_016
+const unit: i128 = 18_446_744_073_709_551_616  // A multiplier of 1, in fixed point.
 
-pub data Slow { weights: List<Int> }
+pub data Slow { weights: List<i128> }
 
 // The units that don't divide evenly go to the last candidates.
 pub fn Slow.new(count: Size) -> Slow {
@@ -13,7 +13,7 @@ pub fn Slow.new(count: Size) -> Slow {
 
 // How many candidates are below the most even split. Of two such splits, it's the lower.
 pub fn Slow.median(self) -> Int {
-  var best = 0, least_gap = whole, below = 0
+  var best = 0, least_gap = whole, below: i128 = 0
   for i, weight in @weights {
     below += weight
     gap = (below - (whole - below)).abs()
@@ -35,20 +35,31 @@ pub fn Slow.update(edit self, heard_low: Bool, noise: Int) {
   (favored, doubted) = if if_below > if_above { (below, above) } else { (above, below) }
 
   var evidence = i128(0)
-  for i in below { evidence += i128(@weights[i]) * if_below }
-  for i in above { evidence += i128(@weights[i]) * if_above }
+  for i in below { evidence += @weights[i] * if_below }
+  for i in above { evidence += @weights[i] * if_above }
 
-  shrinkage = i128(unit) * whole * min(if_below, if_above) / evidence
-  for i in doubted { @weights[i] = max(Int(shrinkage * @weights[i] / unit), 1) }
+  @multiply(doubted, whole * min(if_below, if_above), evidence)
 
-  growth = i128(unit) * (whole - @weights.sum()) / favored.sum(i => @weights[i])
-  for i in favored { @weights[i] += Int(growth * @weights[i] / unit) }
+  // The favored share all the rest, but for a unit each to round up with.
+  rest = whole - doubted.sum(i => @weights[i])
+  @multiply(favored, rest - favored.size, favored.sum(i => @weights[i]))
+  @weights[favored[favored.size - 1]] += whole - @weights.sum()
+}
 
-  // What's left is dealt out a unit at a time, like cards.
-  left = whole - @weights.sum()
-  for turn in 0..left { @weights[favored[turn % favored.size]] += 1 }
+// Multiplies by `top / bottom` in fixed point, and takes the next whole unit above each product.
+fn Slow.multiply(edit self, candidates: [Int], top: i128, bottom: i128) {
+  times = top / bottom
+  fraction = (top % bottom).mul_div(unit, bottom, :floor) else panic("it's less than a unit")
+  for i in candidates {
+    // The whole product wouldn't fit, so the weight's last 52 bits are multiplied apart.
+    (front, back) = (@weights[i] >> 52, @weights[i] % (1 << 52))
+    @weights[i] = @weights[i] * times + ((front * fraction + ((back * fraction) >> 52)) >> 12) + 1
+  }
 }
 
 pub fn Slow.convincing(self, odds: Int) -> Int? {
-  @weights.find_where(weight => i128(weight) * (odds + 1) > i128(whole) * odds)
+  @weights.find_where(weight => {
+    lead = weight - (whole - weight) * odds
+    lead > 0 and lead * 1_048_576 > (whole - weight) * odds
+  })
 }
