@@ -203,7 +203,7 @@ pub inline fn Beliefs.update(edit self, heard: Knock, noise: Noise) {
 }
 
 // It's apart from `update`, so that a sitting can work out its error rate once.
-simd fn Beliefs.favor(edit self, favored: Knock, errors: ErrorRate) {
+fn Beliefs.favor(edit self, favored: Knock, errors: ErrorRate) {
   spec median = old @median()
   claim @count() == old @count() and @heard == old @heard
   claim terminates

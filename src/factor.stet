@@ -1,4 +1,7 @@
 // Fixed-point multipliers for weights that are too wide for an Int.
+//
+// No product here wraps, as the claims show. They're written with `*%` because a guard on an i128's
+// product costs several times what the product does.
 
 must not panic
 
@@ -22,7 +25,7 @@ pub inline fn ratio(top: i128, bottom: i128) -> Factor {
   claim result.value() == top * one / bottom
 
   whole: i128 = if top - bottom < bottom { Int(top >= bottom) } else { top / bottom }
-  Factor { whole, fraction: fraction_of(top - whole * bottom, bottom) }
+  Factor { whole, fraction: fraction_of(top - whole *% bottom, bottom) }
 }
 
 inline fn fraction_of(top: i128, bottom: i128) -> u64 {
@@ -31,13 +34,13 @@ inline fn fraction_of(top: i128, bottom: i128) -> u64 {
 
   if bottom < 1 << 63 { return u64((top << 64) / bottom) }
 
-  // The shifted top wouldn't fit. So the first division leaves out the last 48 bits of both, and
-  // the second corrects it by the true remainder.
-  (short, dropped) = (bottom >> 48, bottom & ((1 << 48) - 1))
-  rough = (top << 16) / short
-  remainder = (((top << 16) - rough * short) << 48) - rough * dropped
+  // The shifted top wouldn't fit. So the first division leaves out the last 48 bits of both, which
+  // makes it a little short, and the second adds what the true remainder is worth.
+  divisor = (bottom >> 48) + 1
+  (rough, left) = u64(top >> 48).div_wide(u64.wrap(top) <<% 16, u64(divisor))
+  remainder = (i128(left) << 48) + ((divisor << 48) - bottom) *% rough
   prove rough * bottom + remainder == top * one
-  fraction = rough + remainder.floor_div(bottom)
+  fraction = rough + remainder / bottom
   prove fraction * bottom <= top * one < (fraction + 1) * bottom
   u64(fraction)
 }
@@ -51,12 +54,23 @@ pub inline fn Factor.scale(self, weight: i128) -> i128 {
   claim result == scaled_weight(weight, @value())
 
   prove 0 <= weight * @whole and weight * @whole * one <= weight * @value()
-  weight * @whole + (weight >> 64) * @fraction + u64.wrap(weight).mul_high(@fraction) + 1
+  weight *% @whole + (weight >> 64) *% @fraction + u64.wrap(weight).mul_high(@fraction) + 1
 }
 
-// The same for a factor below 2, on a weight's high and low 64 bits, in steps that a vector can
-// take. Vectors only multiply 32 bits by 32, so this is long multiplication with digits of that
-// size.
+// What some candidates weigh together once each is scaled, from their old `total` and the low 64
+// bits of the new one. Each comes within a unit of its exact product, so those bits tell the rest.
+pub inline fn Factor.new_total(self, total: i128, low_bits: Int) -> i128 {
+  proved require can_scale(total, @value())
+  claim (result - low_bits) % one == 0
+  claim -(1 << 63) <= result - scaled_weight(total, @value()) < 1 << 63
+
+  estimate = @scale(total)
+  estimate + (low_bits -% Int.wrap(estimate))
+}
+
+// The same as `scale` for a factor below 2, on a weight's high and low 64 bits, in steps that a
+// vector can take. Vectors only multiply 32 bits by 32, so this is long multiplication with digits
+// of that size.
 pub inline fn scale_halves(high: Int, low: u64, fraction: u64, is_growing: Bool) -> (Int, u64) {
   claim if 0 <= high < 1 << 56 {
     result.0 * one + result.1 == scaled_weight(high * one + low, Int(is_growing) * one + fraction)

@@ -3,16 +3,21 @@ import random
 type Bits = Int where 0 <= it <= 63
 type WeightBits = Int where 0 <= it <= 96
 
+// Fills a pool's worth with runs of the least weight.
+fn filled_out(runs: [(Int, i128)]) -> List<(Int, i128)> {
+  List.filled_by(pool_size, at => runs.get(at) else (1, i128(1)))
+}
+
 fn pool_of(runs: [(Int, i128)]) -> Pool {
   var list = RunList()
-  for (count, weight) in runs { list.push(count, weight) }
-  Pool(list, list.size)
+  for (count, weight) in filled_out(runs) { list.push(count, weight) }
+  Pool(list)
 }
 
 // Each pair is a run's count and weight. Pools them, scales them by each factor in turn, and checks
 // every weight against plain arithmetic. It stops at a factor that would make the total too large.
-fn expect_exact(take runs: List<(Int, i128)>, factors: List<i128>) {
-  var pool = pool_of(runs)
+fn expect_exact(given: List<(Int, i128)>, factors: List<i128>) {
+  var pool = pool_of(given), runs = filled_out(given)
   for factor in factors {
     var total = i128(0)
     for edit run in runs {
@@ -22,16 +27,15 @@ fn expect_exact(take runs: List<(Int, i128)>, factors: List<i128>) {
 
     if total > side.total_weight { return }
 
-    expect pool.scale(Factor { whole: factor / one, fraction: u64(factor % one) })
-      == Int.wrap(total)
-    expect List.filled_by(pool.size(), at => pool.get(at)) == runs
+    pool.scale(Factor { whole: factor / one, fraction: u64(factor % one) })
+    expect pool.weight == total and List.filled_by(pool_size, at => pool.get(at)) == runs
   }
 }
 
 test "runs of equal weight share a group" {
   pool =
     pool_of([(1, 5), (2, 5), (3, 1000), (4, 1000), (1 << 31, 1000), (6, one + 5), (7, one + 5)])
-  expect pool.members.map(member => member.group) == [0, 0, 1, 1, 1, 2, 2]
+  expect pool.members[..7].map(member => member.group) == [0, 0, 1, 1, 1, 2, 2]
   expect pool.groups.get(1) == ((1 << 31) + 7, 1000)
 }
 
@@ -64,7 +68,7 @@ test "a product that's whole, or all but whole, is rounded the right way" {
 
 test "a factor that uses all of its bits is exact" {
   factor = each(one - one / 3, one + one / 3)
-  expect_exact(List.filled_by(2000, i => (1, (one << 25) + i * (one / 7))), [factor])
+  expect_exact(List.filled_by(pool_size, i => (1, (one << 25) + i * (one / 7))), [factor])
 }
 
 test "weights sink as far as they can, and come back" {
@@ -82,6 +86,16 @@ test "light weights can grow heavy" {
 
 // Each candidate gains a sliver of a unit, or a whole one.
 test "the total is exact with as many candidates as there can be" {
-  expect_exact([(1 << 30, one / 2), (max_candidates - (1 << 30), one / 2)], [one / 2 - 1, one, 0])
-  expect_exact([(max_candidates, one / 2)], [0, one])
+  most = max_candidates - pool_size
+  expect_exact([(1 << 30, one / 2), (most - (1 << 30), one / 2)], [one / 2 - 1, one, 0])
+  expect_exact([(most, one / 2)], [0, one])
+}
+
+test "a walk back passes just the whole runs that fit" (most: u16) {
+  runs = List.filled_by(pool_size, i => (1 + i % 100, one + i / 2))
+  end = each(0, 1, 300, pool_size)
+  (start, count, weight) = pool_of(runs).pass_back(end, most)
+  expect count == runs[start..end].sum(run => run.0) and count <= most
+  expect weight == runs[start..end].sum(run => run.0 * run.1)
+  expect start == 0 or count + runs[start - 1].0 > most
 }

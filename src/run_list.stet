@@ -113,7 +113,7 @@ pub inline fn RunList.remove_last(edit self, count: Int) {
 }
 
 // Scales each weight, and returns the low 64 bits of what the candidates then weigh together.
-pub inline fn RunList.scale(edit self, factor: Factor) -> Int {
+pub simd fn RunList.scale(edit self, factor: Factor) -> Int {
   proved require every weight in @weights() { can_scale(weight, factor.value()) }
   claim @weights() == scaled(old @weights(), factor.value()) and @counts() == old @counts()
   claim (result - @candidates().sum()) % one == 0

@@ -1,6 +1,6 @@
 // Stores the candidates on one side of the median, as runs of equal weight.
 import ./factor { Factor, can_scale, one, scaled }
-import ./pool { Pool }
+import ./pool { Pool, pool_size }
 import ./run_list { RunList }
 import ./runs { one_by_one, repeated }
 import ./side { max_candidates }
@@ -11,28 +11,29 @@ must not panic
 // follow it, which seldom change but for their weights. The last runs are always loose.
 pub type RunStack {
   first: i128,
-  pool: Pool? = none,
+  pools: List<Pool> = [],
   loose: RunList,
-  most_loose: Size = least_pooled,  // Pushing more runs than this pools them again.
+  age: Int where 0 <= it < regroup_age = 0,  // Scalings since the pools were last made afresh.
 }
-  claim @pool is none or @loose.size >= 1
-  claim @candidates().size <= max_candidates
+  claim @pools.size == 0 or @loose.size >= 1
 
-// Fewer runs than this don't repay the time that it takes to pool them.
-const least_pooled = 1024
+// With more loose runs than this, the first of them are pooled. That leaves enough that the pool
+// won't soon be needed back.
+const most_loose = pool_size + 256
+
+// Weights that differ only by rounding become equal as they shrink, which a fresh pool finds.
+const regroup_age = 512
 
 // Each candidate's weight, from the first run to the last.
-pub spec fn RunStack.candidates(self) -> [Int] {
-  [@first] + (if @pool is some(pool) { pool.candidates() } else { [] }) + @loose.candidates()
-}
+pub spec fn RunStack.candidates(self) -> [Int] { one_by_one(@run_weights(), @run_counts()) }
 
 // Each run's own weight, even if it's pooled.
 pub spec fn RunStack.run_weights(self) -> [Int] {
-  [@first] + (if @pool is some(pool) { pool.weights() } else { [] }) + @loose.weights()
+  [@first] + @pools.flat_map(pool => pool.weights()) + @loose.weights()
 }
 
 pub spec fn RunStack.run_counts(self) -> [Int] {
-  [1] + (if @pool is some(pool) { pool.counts() } else { [] }) + @loose.counts()
+  [1] + @pools.flat_map(pool => pool.counts()) + @loose.counts()
 }
 
 pub proof fn runs_hold_candidates(stack: RunStack) {
@@ -49,9 +50,9 @@ pub fn RunStack.new(first: i128) -> RunStack {
 
 pub fn RunStack.size(self) -> Int { 1 + @pooled_runs() + @loose.size }
 
-fn RunStack.pooled_runs(self) -> Size { @pool?.size() else 0 }
+fn RunStack.pooled_runs(self) -> Size { pool_size * @pools.size }
 
-pub fn RunStack.has_pool(self) -> Bool { @pool is not none }
+pub fn RunStack.has_pool(self) -> Bool { not @pools.is_empty() }
 
 // A run's count and weight.
 pub inline fn RunStack.get(self, at: Int) -> (Int, i128) {
@@ -59,8 +60,21 @@ pub inline fn RunStack.get(self, at: Int) -> (Int, i128) {
   claim result.0 == @run_counts()[at] and result.1 == @run_weights()[at]
 
   if at == 0 { return (1, @first) }
-  if @pool is some(pool) and at <= pool.size() { return pool.get(at - 1) }
+  if at <= @pooled_runs() {
+    return @pools[(at - 1) / pool_size].get((at - 1) % pool_size)
+  }
+
   @loose.get(at - 1 - @pooled_runs())
+}
+
+// The same as `Pool.pass_back`, for the pool of the run before `end`. It passes no loose run.
+pub inline fn RunStack.pass_back(self, end: Int, most: Size) -> (Int, Int, i128) {
+  if not 1 < end <= 1 + @pooled_runs() { return (end, 0, 0) }
+
+  index = (end - 2) / pool_size
+  first = 1 + index * pool_size
+  (start, count, weight) = @pools[index].pass_back(end - first, most)
+  (first + start, count, weight)
 }
 
 // The last run's count and weight.
@@ -75,8 +89,9 @@ pub inline fn RunStack.last(self) -> (Int, i128) {
 // Adds up `term` of each run's count and weight, in no set order. Runs of equal weight may be taken
 // as one, and `term` also gets the padding, so it has to be in proportion to the count.
 pub inline fn RunStack.sum(self, term: fn(F64, F64) -> F64) -> F64 {
-  pooled = if @pool is some(pool) { pool.sum(term) } else { 0.0 }
-  term(1.0, F64(@first)) + pooled + @loose.sum(term)
+  var total = term(1.0, F64(@first)) + @loose.sum(term)
+  for pool in @pools { total += pool.sum(term) }
+  total
 }
 
 pub inline fn RunStack.push(edit self, count: Int, weight: i128) {
@@ -84,7 +99,7 @@ pub inline fn RunStack.push(edit self, count: Int, weight: i128) {
   claim @candidates() == old @candidates() + repeated(weight, count)
 
   @loose.push(count, weight)
-  if @loose.size > @most_loose { @pool_again() }
+  if @loose.size > most_loose { @add_pool() }
 }
 
 // Removes some or all of the last run's candidates.
@@ -93,7 +108,7 @@ pub inline fn RunStack.remove_last(edit self, count: Int) {
   claim @candidates() == (old @candidates())[..(old @candidates()).size - count]
 
   @loose.remove_last(count)
-  if @loose.size == 0 and @pool is not none { @pool_again() }
+  if @loose.size == 0 and @pools.pop() is some(pool) { @loose = pool.runs() }
 }
 
 // Scales each weight, and returns the low 64 bits of their new total.
@@ -102,9 +117,17 @@ pub inline fn RunStack.scale(edit self, factor: Factor) -> Int {
   claim @candidates() == scaled(old @candidates(), factor.value())
   claim (result - @candidates().sum()) % one == 0
 
+  @age = (@age + 1) % regroup_age
+  if @age == 0 { @regroup() }
+
   @first = factor.scale(@first)
-  pooled = if edit @pool is some(pool) { pool.scale(factor) } else { 0 }
-  Int.wrap(@first) +% pooled +% @loose.scale(factor)
+  var low_bits = Int.wrap(@first) +% @loose.scale(factor)
+  for edit pool in @pools {
+    pool.scale(factor)
+    low_bits = low_bits +% Int.wrap(pool.weight)
+  }
+
+  low_bits
 }
 
 pub inline fn RunStack.add_to_first(edit self, units: Int) {
@@ -114,28 +137,22 @@ pub inline fn RunStack.add_to_first(edit self, units: Int) {
   @first += units
 }
 
-// Pools all but the runs that are likely to be split or removed soon, if there are enough.
-fn RunStack.pool_again(edit self) {
-  claim @candidates() == old @candidates()
+fn RunStack.add_pool(edit self) {
+  proved require @loose.size > pool_size
+  claim @run_weights() == old @run_weights() and @run_counts() == old @run_counts()
 
-  var all = RunList()
-  for at in 1..@size() {
-    (count, weight) = @get(at)
-    all.push(count, weight)
+  var rest = RunList()
+  for at in pool_size..@loose.size {
+    (count, weight) = @loose.get(at)
+    rest.push(count, weight)
   }
 
-  if all.size < least_pooled {
-    (@pool, @loose, @most_loose) = (none, all, least_pooled)
-    return
-  }
+  @pools.push(Pool(@loose))
+  @loose = rest
+}
 
-  // A wider margin means pooling less often, but weighing more runs that could have been grouped.
-  margin = 8 * all.size.isqrt()
-  var loose = RunList()
-  for at in all.size - margin..all.size {
-    (count, weight) = all.get(at)
-    loose.push(count, weight)
-  }
+fn RunStack.regroup(edit self) {
+  claim @run_weights() == old @run_weights() and @run_counts() == old @run_counts()
 
-  (@pool, @loose, @most_loose) = (Pool(all, all.size - margin), loose, 2 * margin)
+  for edit pool in @pools { pool = Pool(pool.runs()) }
 }

@@ -10,7 +10,7 @@ fn long_runs() -> List<(Int, i128)> {
 fn pooled_stack() -> RunStack {
   var stack = RunStack(one)
   for (count, weight) in long_runs()[1..] { stack.push(count, weight) }
-  expect stack.pool is not none and stack.pairs() == long_runs()
+  expect stack.pools.size == 2 and stack.pairs() == long_runs()
   stack
 }
 
@@ -58,6 +58,13 @@ test "a pooled stack can be emptied down to its first candidate" {
   }
 
   expect stack.pairs() == [(1, one)] and stack.last() == (1, one)
+}
+
+test "weights that have become equal are grouped again" {
+  var stack = pooled_stack()
+  for _ in 0..regroup_age { _ = stack.scale(Factor { whole: 0, fraction: 1 << 63 }) }
+  expect stack.pairs() == long_runs().map(run => (run.0, i128(2)))
+  expect stack.pools.all(pool => pool.sum((count, _) => min(count, 1.0)) == 1.0)
 }
 
 test "pooled weights can grow many times over" {

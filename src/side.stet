@@ -139,6 +139,17 @@ pub inline fn Side.outer_weight(self, count: Int, edit walk: Walk) -> i128 {
     excess = walk.count - count
     if excess == 0 { return walk.weight }
 
+    (start, pooled, pooled_weight) = @stack.pass_back(walk.runs_left, excess)
+    if pooled > 0 {
+      walk = Walk {
+        runs_left: start,
+        count: walk.count - pooled,
+        weight: walk.weight - pooled_weight,
+      }
+
+      continue
+    }
+
     (passed, weight) = @run(walk.runs_left - 1)
     if excess < passed {
       proof ending_inside_a_run(@outer(walk.runs_left - 1), weight, passed, excess)
@@ -147,7 +158,7 @@ pub inline fn Side.outer_weight(self, count: Int, edit walk: Walk) -> i128 {
 
     walk.runs_left -= 1
     walk.count -= passed
-    walk.weight -= passed * weight
+    walk.weight -= weight *% passed
   }
 }
 
@@ -186,10 +197,7 @@ pub inline fn Side.shrink(edit self, factor: Factor) {
   claim @candidates() == scaled(old @candidates(), factor.value())
   claim @weight * one <= old @weight * factor.value() + @count * one
 
-  // Each weight comes within a unit of its exact product. So their total is close to the scaled
-  // total, and its low bits tell the rest.
-  estimate = factor.scale(@weight)
-  @weight = estimate + (@stack.scale(factor) -% Int.wrap(estimate))
+  @weight = factor.new_total(@weight, @stack.scale(factor))
 }
 
 // Adds exactly `amount` to the side, in proportion to the weights that it has.
