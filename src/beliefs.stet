@@ -1,6 +1,9 @@
 // What the sitters believe about the next word: a weight for each candidate, numbered from 0.
+part due
+
 import ./channel { ErrorRate, Knock, Noise }
-import ./factor { Factor, one, ratio, scaled }
+import ./factor { Factor, one, ratio, scaled, scaled_weight }
+import ./runs
 import ./side { Run, Side, in_order, max_candidates, total_weight }
 
 must not panic
@@ -198,7 +201,13 @@ pub inline fn Beliefs.update(edit self, heard: Knock, noise: Noise) {
     weight_on(favored, @weights(), median) > weight_on(favored, old @weights(), median)
   }
 
+  spec before = @weights()
+  proof sides_make_the_weights(@low, @high)
   @favor(channel.interpret(heard, noise), channel.error_rate(noise))
+  proof if old @can_learn() {
+    updating_gives_the_due(before, @weights(), median, heard, noise)
+  }
+
   @heard = proof_only(@heard + [heard])
 }
 
@@ -388,7 +397,15 @@ inline fn reweight(edit favored: Side, edit other: Side, errors: ErrorRate) {
   }
 
   weight_before = other.weight
-  other.shrink(doubt_factor(favored.weight, errors))
+  doubt = doubt_factor(favored.weight, errors)
+  prove if favored.weight >= ample and other.weight >= ample {
+    other.weight * doubt.value() + other.count * one < other.weight * one
+  } by {
+    prove doubt.value() <= one - (one >> 27)
+    prove other.weight * doubt.value() <= other.weight * (one - (one >> 27))
+  }
+
+  other.shrink(doubt)
   favored.grow(weight_before - other.weight)
 }
 
@@ -397,6 +414,7 @@ inline fn reweight(edit favored: Side, edit other: Side, errors: ErrorRate) {
 inline fn doubt_factor(favored_weight: i128, errors: ErrorRate) -> Factor {
   require 1 <= favored_weight <= total_weight
   claim result.value() < one
+  claim if favored_weight >= ample { result.value() <= one - (one >> 27) }
   claim result.value()
     == total_weight * errors * one
       / (favored_weight * (100 - errors) + (total_weight - favored_weight) * errors)

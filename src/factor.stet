@@ -1,7 +1,7 @@
 // Fixed-point multipliers for weights that are too wide for an Int.
 //
-// No product here wraps, as the claims show. They're written with `*%` because a guard on an i128's
-// product costs several times what the product does.
+// No weight's product wraps here, as the claims show. They're written with `*%` because a guard on
+// an i128's product costs several times what the product does, and a vector also has padding.
 
 must not panic
 
@@ -38,7 +38,9 @@ inline fn fraction_of(top: i128, bottom: i128) -> u64 {
   // makes it a little short, and the second adds what the true remainder is worth.
   divisor = (bottom >> 48) + 1
   (rough, left) = u64(top >> 48).div_wide(u64.wrap(top) <<% 16, u64(divisor))
-  remainder = (i128(left) << 48) + ((divisor << 48) - bottom) *% rough
+  added = (divisor << 48) - bottom
+  prove 0 < added <= 1 << 48 and 0 <= added * rough < 1 << 112
+  remainder = (i128(left) << 48) + added *% rough
   prove rough * bottom + remainder == top * one
   fraction = rough + remainder / bottom
   prove fraction * bottom <= top * one < (fraction + 1) * bottom
@@ -50,11 +52,15 @@ pub spec fn can_scale(weight: Int, factor: Int) -> Bool {
 }
 
 pub inline fn Factor.scale(self, weight: i128) -> i128 {
-  proved require can_scale(weight, @value())
-  claim result == scaled_weight(weight, @value())
+  claim if can_scale(weight, @value()) { result == scaled_weight(weight, @value()) }
 
-  prove 0 <= weight * @whole and weight * @whole * one <= weight * @value()
-  weight *% @whole + (weight >> 64) *% @fraction + u64.wrap(weight).mul_high(@fraction) + 1
+  prove if weight >= 0 {
+    0 <= weight * @whole and weight * @whole * one <= weight * @value()
+  }
+
+  below_one = (weight >> 64) *% @fraction +% u64.wrap(weight).mul_high(@fraction)
+  prove if can_scale(weight, @value()) { below_one == weight * @fraction / one }
+  weight *% @whole +% below_one +% 1
 }
 
 // What some candidates weigh together once each is scaled, from their old `total` and the low 64

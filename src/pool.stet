@@ -3,10 +3,10 @@
 //
 // Runs of equal weight stay equal, wherever they are in it, so each weight is kept just once,
 // as a group. A pool knows its own count and weight, so that a walk can pass it in one step.
-import ./factor { Factor, can_scale, one, scaled }
+import ./factor { Factor, scaled }
 import ./run_list { RunList }
-import ./runs { are_weights, one_by_one, repeated }
-import ./side { max_candidates, total_weight }
+import ./runs { are_weights, can_scale_all, one_by_one, repeated }
+import ./side { max_candidates }
 
 must not panic
 
@@ -34,6 +34,14 @@ pub type Pool {
 pub spec fn Pool.weights(self) -> [Int] { weights_of(@members, @groups.weights()) }
 pub spec fn Pool.counts(self) -> [Int] { counts_of(@members) }
 
+pub proof fn pool_has_runs(pool: Pool) {
+  claim pool.weights().size == pool.counts().size == pool_size
+  claim every count in pool.counts() { count >= 1 }
+}
+
+// The candidates in the first `end` runs.
+pub spec fn Pool.outer(self, end: Int) -> [Int] { runs.up_to(end, @weights(), @counts()) }
+
 pub spec fn Pool.candidates(self) -> [Int] { one_by_one(@weights(), @counts()) }
 
 spec fn weights_of(members: [Member], weights: [Int]) -> [Int] {
@@ -54,15 +62,33 @@ pub fn Pool.new(list: RunList) -> Pool {
   // The table holds the latest group for each hash. A collision only costs a second group.
   var latest = [u16(0); 1 << hash_bits]
   for at in 0..pool_size {
+    spec done = one_by_one(list.weights()[..at], list.counts()[..at])
+
+    invariant members.size == at and groups.size <= at
+    invariant every i, member in members {
+      member.group < groups.size
+        and groups.weights()[member.group] == list.weights()[i]
+        and member.count == list.counts()[i]
+    }
+
+    invariant is_permutation(done, groups.candidates())
+    invariant total_count == done.size and total == done.sum()
+
+    proof runs.next_run_fits(list.weights(), list.counts(), 0, at)
     (count, weight) = list.get(at)
+    spec grouped = groups.candidates()
     edit slot = latest[Int((u64.wrap(weight) *% 0x9e37_79b9_7f4a_7c15) >> (64 - hash_bits))]
     group = join_group(edit groups, count, weight, likely: slot)
+    proof adding_to_both(done, grouped, groups.candidates(), repeated(weight, count))
     members.push(Member { count, group })
     slot = u16.wrap(group)
     total_count += count
     total += weight *% count
   }
 
+  prove weights_of(members, groups.weights()) == list.weights()[..pool_size]
+  prove counts_of(members) == list.counts()[..pool_size]
+  proof runs.first_runs_fit(list.weights(), list.counts(), pool_size)
   Pool { members, groups, count: total_count, weight: total }
 }
 
@@ -71,16 +97,22 @@ const hash_bits = 12
 // Adds a run to the `likely` group if that has its weight, and otherwise to a new one. Returns the
 // group.
 inline fn join_group(edit groups: RunList, count: Int, weight: i128, likely: Size) -> Size {
-  proved require count >= 1, groups.candidates().size + count <= max_candidates
+  proved require count >= 1,
+    groups.size < pool_size,
+    groups.candidates().size + count <= max_candidates
   claim result < groups.size and groups.weights()[result] == weight
-  claim (old groups.weights()).is_prefix_of(groups.weights())
+  claim old groups.size <= groups.size <= old groups.size + 1
+  claim every group, was in old groups.weights() { groups.weights()[group] == was }
   claim is_permutation(groups.candidates(), old groups.candidates() + repeated(weight, count))
 
+  proof runs.runs_are_candidates(groups.weights(), groups.counts())
   if likely < groups.size and groups.get(likely).1 == weight {
+    proof joining_a_group(groups.weights(), groups.counts(), likely, count)
     groups.add_to_count(likely, count)
     return likely
   }
 
+  proof runs.adding_a_run(groups.weights(), groups.counts(), weight, count)
   groups.push(count, weight)
   groups.size - 1
 }
@@ -88,7 +120,7 @@ inline fn join_group(edit groups: RunList, count: Int, weight: i128, likely: Siz
 // A run's count and weight.
 pub inline fn Pool.get(self, at: Size) -> (Int, i128) {
   proved require at < pool_size
-  claim result.0 == @counts()[at] and result.1 == @weights()[at]
+  claim result.0 == @counts()[at] and result.1 == @weights()[at] and result.0 >= 1
 
   (@members[at].count, @groups.get(@members[at].group).1)
 }
@@ -97,11 +129,19 @@ pub inline fn Pool.get(self, at: Size) -> (Int, i128) {
 // Returns where it stopped, and those candidates' count and weight.
 pub inline fn Pool.pass_back(self, end: Size, most: Size) -> (Size, Int, i128) {
   proved require end <= pool_size
+  claim result.0 <= end and 0 <= result.1 <= most
+  claim result.1 == @outer(end).size - @outer(result.0).size
+  claim result.2 == @outer(end).sum() - @outer(result.0).sum()
 
   if end == pool_size and @count <= most { return (0, @count, @weight) }
 
+  proof runs.first_runs_fit(@weights(), @counts(), end)
   var left = most, weight: i128 = 0
   for at in reverse 0..end {
+    invariant 0 <= left <= most and most - left == @outer(end).size - @outer(at).size
+    invariant weight == @outer(end).sum() - @outer(at).sum()
+
+    proof runs.next_run_fits(@weights(), @counts(), 0, at)
     (count, each_weight) = @get(at)
     if count > left { return (at + 1, most - left, weight) }
     left -= count
@@ -116,6 +156,8 @@ pub fn Pool.runs(self) -> RunList {
 
   var list = RunList()
   for at in 0..pool_size {
+    invariant list.weights() == @weights()[..at] and list.counts() == @counts()[..at]
+
     (count, weight) = @get(at)
     list.push(count, weight)
   }
@@ -127,8 +169,47 @@ pub fn Pool.runs(self) -> RunList {
 pub inline fn Pool.sum(self, term: fn(F64, F64) -> F64) -> F64 { @groups.sum(term) }
 
 pub inline fn Pool.scale(edit self, factor: Factor) {
-  proved require @weight * factor.value() <= (total_weight - @count) * one
-  claim @weights() == scaled(old @weights(), factor.value()) and @counts() == old @counts()
+  proved require can_scale_all(@candidates(), factor.value())
+  claim @candidates() == scaled(old @candidates(), factor.value())
 
-  @weight = factor.new_total(@weight, @groups.scale(factor))
+  spec before = self
+  proof runs.scaling_fits(@candidates(), factor.value())
+  proof runs.runs_can_scale(@groups.weights(), @groups.counts(), factor.value())
+  proof runs.scaling_runs(@groups.weights(), @groups.counts(), factor.value())
+  proof runs.scaling_runs(@weights(), @counts(), factor.value())
+  proof scaling_both(@candidates(), @groups.candidates(), factor.value())
+  low_bits = @groups.scale(factor)
+  prove weights_of(@members, @groups.weights()) == scaled(before.weights(), factor.value())
+  prove (low_bits - scaled(before.candidates(), factor.value()).sum()) % (1 << 64) == 0
+  @weight = factor.new_total(@weight, low_bits)
+  prove @weight == scaled(before.candidates(), factor.value()).sum()
+}
+
+proof fn joining_a_group(weights: [Int], counts: [Int], at: Int, count: Int) {
+  require 0 <= at < weights.size, weights.size == counts.size, counts[at] >= 0, count >= 0
+
+  spec joined = counts.with_item_at(at, counts[at] + count)
+  claim is_permutation(
+    one_by_one(weights, joined),
+    one_by_one(weights, counts) + repeated(weights[at], count),
+  )
+
+  runs.split_runs(weights, counts, 0, at + 1, weights.size)
+  runs.split_runs(weights, joined, 0, at + 1, weights.size)
+  runs.next_run(weights, counts, 0, at)
+  runs.next_run(weights, joined, 0, at)
+  prove joined[..at] == counts[..at] and joined[at + 1..] == counts[at + 1..]
+  prove repeated(weights[at], joined[at])
+    == repeated(weights[at], counts[at]) + repeated(weights[at], count)
+}
+
+proof fn adding_to_both(all: [Int], grouped: [Int], grown: [Int], more: [Int]) {
+  require is_permutation(all, grouped), is_permutation(grown, grouped + more)
+  claim is_permutation(all + more, grown)
+}
+
+proof fn scaling_both(all: [Int], grouped: [Int], factor: Int) {
+  require is_permutation(all, grouped)
+  claim is_permutation(scaled(all, factor), scaled(grouped, factor))
+  claim scaled(all, factor).sum() == scaled(grouped, factor).sum()
 }

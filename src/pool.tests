@@ -1,4 +1,5 @@
 import random
+import ./factor { one }
 
 type Bits = Int where 0 <= it <= 63
 type WeightBits = Int where 0 <= it <= 96

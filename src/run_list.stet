@@ -1,6 +1,6 @@
 // A list of runs of candidates that have equal weight, laid out so that vectors can reweigh them.
 import ./factor { Factor, can_scale, one, scaled, scaled_weight }
-import ./runs { one_by_one }
+import ./runs { one_by_one, repeated }
 
 must not panic
 
@@ -18,13 +18,17 @@ pub type RunList { rows: List<Row>, pub readonly size: Size }
   }
 
 pub spec fn RunList.weights(self) -> [Int] {
+  opaque
+
   claim result.size == @size
 
   range_list(0, @size).map(at => weight_at(@rows, at))
 }
 
 pub spec fn RunList.counts(self) -> [Int] {
-  claim result.size == @size
+  opaque
+
+  claim result.size == @size and every count in result { count >= 1 }
 
   range_list(0, @size).map(at => count_at(@rows, at))
 }
@@ -46,10 +50,6 @@ spec fn Row.weight(self, lane: Int) -> Int {
   @highs[lane] * one + @lows[lane]
 }
 
-pub proof fn counts_are_positive(list: RunList) {
-  claim every count in list.counts() { count >= 1 }
-}
-
 pub fn RunList.new() -> RunList {
   claim result.size == 0
 
@@ -62,7 +62,19 @@ pub inline fn RunList.get(self, at: Size) -> (Int, i128) {
   claim result.0 == @counts()[at] and result.1 == @weights()[at] and result.0 >= 1
 
   (row, lane) = (@rows[at / lanes], at % lanes)
-  (row.counts[lane], i128(row.highs[lane]) * one + row.lows[lane])
+  (row.counts[lane], joined(row.highs[lane], row.lows[lane]))
+}
+
+inline fn joined(high: Int, low: u64) -> i128 {
+  claim result == high * one + low
+
+  i128(high) * one + low
+}
+
+inline fn halves(weight: i128) -> (Int, u64) {
+  claim result.0 * one + result.1 == weight
+
+  (Int(weight >> 64), u64.wrap(weight))
 }
 
 pub inline fn RunList.push(edit self, count: Int, weight: i128) {
@@ -73,19 +85,11 @@ pub inline fn RunList.push(edit self, count: Int, weight: i128) {
     @rows.push(Row { highs: [0; lanes], lows: [0; lanes], counts: [0; lanes] })
   }
 
-  @rows[@size / lanes].set_weight(@size % lanes, weight)
-  @rows[@size / lanes].counts[@size % lanes] = count
+  edit row = @rows[@size / lanes]
+  lane = @size % lanes
+  (row.highs[lane], row.lows[lane]) = halves(weight)
+  row.counts[lane] = count
   @size += 1
-}
-
-inline fn Row.set_weight(edit self, lane: Int, weight: i128) {
-  require 0 <= lane < lanes
-  claim @counts == old @counts
-  claim every k in 0..lanes {
-    @weight(k) == if k == lane { weight } else { (old self).weight(k) }
-  }
-
-  (@highs[lane], @lows[lane]) = (Int(weight >> 64), u64.wrap(weight))
 }
 
 pub inline fn RunList.add_to_count(edit self, at: Size, count: Int) {
@@ -100,16 +104,16 @@ pub inline fn RunList.add_to_count(edit self, at: Size, count: Int) {
 pub inline fn RunList.remove_last(edit self, count: Int) {
   spec last = old @size - 1
   proved require @size >= 1 and 1 <= count <= @counts()[@size - 1]
-  claim if count == old @counts()[last] {
-    @weights() == (old @weights())[..last] and @counts() == (old @counts())[..last]
-  } else {
-    @weights() == old @weights()
-      and @counts() == (old @counts())[..last] + [old @counts()[last] - count]
-  }
+  claim old @candidates() == @candidates() + repeated(old @weights()[last], count)
+  claim last <= @size <= old @size
 
+  spec (weights, counts) = (@weights(), @counts())
   edit left = @rows[(@size - 1) / lanes].counts[(@size - 1) % lanes]
   left -= count
   @size -= Int(left == 0)
+  prove @weights() == weights[..@size]
+  prove @counts() == counts.with_item_at(last, counts[last] - count)[..@size]
+  proof runs.shortening_the_last(weights, counts, count, @size)
 }
 
 // Scales each weight, and returns the low 64 bits of what the candidates then weigh together.
@@ -118,37 +122,53 @@ pub simd fn RunList.scale(edit self, factor: Factor) -> Int {
   claim @weights() == scaled(old @weights(), factor.value()) and @counts() == old @counts()
   claim (result - @candidates().sum()) % one == 0
 
-  used = @size.ceil_div(lanes)
-  if factor.whole == 0 {
-    return scale_rows(edit @rows[..used], factor.fraction, is_growing: false)
+  used = @used_rows()
+  low_bits = match factor.whole {
+    0 => scale_rows(edit @rows[..used], factor, :below_one)
+    1 => scale_rows(edit @rows[..used], factor, :below_two)
+    else => scale_rows(edit @rows[..used], factor, :any_size)
   }
 
-  if factor.whole == 1 {
-    return scale_rows(edit @rows[..used], factor.fraction, is_growing: true)
+  prove every at in 0..lanes * @rows.size { count_at(@rows, at) == count_at(old @rows, at) }
+  prove every at in 0..@size {
+    weight_at(@rows, at) == scaled_weight(old @weights()[at], factor.value())
   }
 
-  // Only a knock that upsets a strong favorite makes a side grow this much.
-  var sum = 0
-  for at in 0..@size {
-    (count, weight) = @get(at)
-    grown = factor.scale(weight)
-    @rows[at / lanes].set_weight(at % lanes, grown)
-    sum = sum +% count *% Int.wrap(grown)
-  }
-
-  sum
+  proof rows_add_up(@rows, used)
+  proof runs_add_up(self, lanes * used)
+  prove @candidates().sum() == total_up_to(@rows, lanes * used)
+  prove (low_bits - @rows[..used].sum(row => row.total())) % one == 0
+  low_bits
 }
 
-inline fn scale_rows(edit rows: [Row], fraction: u64, is_growing: Bool) -> Int {
-  var sums = [0; lanes]
-  for edit row in rows {
-    var highs = row.highs, lows = row.lows
-    for k in 0..lanes {
-      (highs[k], lows[k]) = factor.scale_halves(highs[k], lows[k], fraction, is_growing)
-      sums[k] = sums[k] +% row.counts[k] *% Int.wrap(lows[k])
-    }
+inline fn RunList.used_rows(self) -> Size {
+  claim result <= @rows.size and @size <= lanes * result
 
-    (row.highs, row.lows) = (highs, lows)
+  (@size + lanes - 1) / lanes
+}
+
+// Each kind of factor has a loop of its own. Only a knock that upsets a strong favorite gives one
+// that's too large for vectors.
+type FactorSize = below_one | below_two | any_size
+
+spec fn FactorSize.suits(self, factor: Factor) -> Bool {
+  self == :any_size or factor.whole == Int(self == :below_two)
+}
+
+inline fn scale_rows(edit rows: [Row], factor: Factor, size: FactorSize) -> Int {
+  proved require size.suits(factor)
+  claim rows.size == (old rows).size
+    and every at, row in rows { row.is_scaled_from((old rows)[at], factor) }
+
+  claim (result - rows.sum(row => row.total())) % one == 0
+
+  var sums = [0; lanes]
+  for at in 0..rows.size {
+    invariant rows.size == (old rows).size and rows[at..] == (old rows)[at..]
+    invariant every i in 0..at { rows[i].is_scaled_from((old rows)[i], factor) }
+    invariant (sum_of(sums) - rows[..at].sum(row => row.total())) % one == 0
+
+    rows[at].scale(factor, size, edit sums)
   }
 
   var sum = 0
@@ -156,10 +176,100 @@ inline fn scale_rows(edit rows: [Row], fraction: u64, is_growing: Bool) -> Int {
   sum
 }
 
+inline fn Row.scale(edit self, factor: Factor, size: FactorSize, edit sums: [Int; lanes]) {
+  proved require size.suits(factor)
+  claim @is_scaled_from(old self, factor)
+  claim (sum_of(sums) - sum_of(old sums) - @total()) % one == 0
+
+  var highs = @highs, lows = @lows
+  for k in 0..lanes {
+    (highs[k], lows[k]) = scale_lane(highs[k], lows[k], factor, size)
+    sums[k] = add_product(sums[k], @counts[k], highs[k], lows[k])
+  }
+
+  (@highs, @lows) = (highs, lows)
+}
+
+inline fn scale_lane(high: Int, low: u64, by: Factor, size: FactorSize) -> (Int, u64) {
+  claim if size.suits(by) and can_scale(high * one + low, by.value()) {
+    result.0 * one + result.1 == scaled_weight(high * one + low, by.value())
+  }
+
+  if size != :any_size {
+    return factor.scale_halves(high, low, by.fraction, size == :below_two)
+  }
+
+  halves(by.scale(joined(high, low)))
+}
+
+// Only the weight's low half bears on the low 64 bits of the sum.
+inline fn add_product(sum: Int, count: Int, high: Int, low: u64) -> Int {
+  claim (result - sum - count * (high * one + low)) % one == 0
+
+  sum +% count *% Int.wrap(low)
+}
+
+spec fn Row.is_scaled_from(self, before: Row, factor: Factor) -> Bool {
+  @counts == before.counts and every k in 0..lanes {
+    if can_scale(before.weight(k), factor.value()) {
+      @weight(k) == scaled_weight(before.weight(k), factor.value())
+    }
+  }
+}
+
+spec fn Row.total(self) -> Int {
+  @share(0) + @share(1) + @share(2) + @share(3) + @share(4) + @share(5) + @share(6) + @share(7)
+}
+
+spec fn Row.share(self, lane: Int) -> Int {
+  require 0 <= lane < lanes
+
+  @counts[lane] * @weight(lane)
+}
+
+spec fn sum_of(sums: [Int; lanes]) -> Int {
+  sums[0] + sums[1] + sums[2] + sums[3] + sums[4] + sums[5] + sums[6] + sums[7]
+}
+
+// What the candidates in the first `end` lanes weigh together.
+spec fn total_up_to(rows: [Row], end: Int) -> Int {
+  decreases end
+
+  if end <= 0 { return 0 }
+  total_up_to(rows, end - 1) + count_at(rows, end - 1) * weight_at(rows, end - 1)
+}
+
+proof fn rows_add_up(rows: [Row], used: Int) {
+  require 0 <= used <= rows.size
+  claim rows[..used].sum(row => row.total()) == total_up_to(rows, lanes * used)
+  decreases used
+
+  if used > 0 {
+    rows_add_up(rows, used - 1)
+    first = lanes * (used - 1)
+    prove every at in first..first + lanes {
+      total_up_to(rows, at + 1) == total_up_to(rows, at) + rows[used - 1].share(at - first)
+    }
+  }
+}
+
+proof fn runs_add_up(list: RunList, end: Int) {
+  require 0 <= end <= lanes * list.rows.size
+
+  spec runs_end = min(end, list.size)
+  claim total_up_to(list.rows, end)
+    == one_by_one(list.weights()[..runs_end], list.counts()[..runs_end]).sum()
+
+  decreases end
+
+  if end > 0 { runs_add_up(list, end - 1) }
+  if 0 < end <= list.size { runs.next_run(list.weights(), list.counts(), 0, end - 1) }
+}
+
 // Adds up `term` of each run's count and weight, and of the padding's.
 pub inline fn RunList.sum(self, term: fn(F64, F64) -> F64) -> F64 {
   var sums = [0.0; lanes]
-  for row in @rows[..@size.ceil_div(lanes)] {
+  for row in @rows[..@used_rows()] {
     for k in 0..lanes {
       sums[k] += term(F64(row.counts[k]), to_float(row.highs[k], row.lows[k]))
     }

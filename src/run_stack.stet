@@ -1,9 +1,9 @@
 // Stores the candidates on one side of the median, as runs of equal weight.
-import ./factor { Factor, can_scale, one, scaled }
-import ./pool { Pool, pool_size }
+import ./factor { Factor, one, scaled }
+import ./pool { Pool, pool_has_runs, pool_size }
 import ./run_list { RunList }
-import ./runs { one_by_one, repeated }
-import ./side { max_candidates }
+import ./runs { are_weights, can_scale_all, one_by_one, repeated }
+import ./side { max_candidates, total_weight }
 
 must not panic
 
@@ -15,7 +15,8 @@ pub type RunStack {
   loose: RunList,
   age: Int where 0 <= it < regroup_age = 0,  // Scalings since the pools were last made afresh.
 }
-  claim @pools.size == 0 or @loose.size >= 1
+  claim (@pools.size == 0 or @loose.size >= 1) and @loose.size <= most_loose
+  claim are_weights(@candidates())
 
 // With more loose runs than this, the first of them are pooled. That leaves enough that the pool
 // won't soon be needed back.
@@ -25,24 +26,101 @@ const most_loose = pool_size + 256
 const regroup_age = 512
 
 // Each candidate's weight, from the first run to the last.
-pub spec fn RunStack.candidates(self) -> [Int] { one_by_one(@run_weights(), @run_counts()) }
+pub spec fn RunStack.candidates(self) -> [Int] { [@first] + pooled(@pools) + @loose.candidates() }
 
 // Each run's own weight, even if it's pooled.
 pub spec fn RunStack.run_weights(self) -> [Int] {
-  [@first] + @pools.flat_map(pool => pool.weights()) + @loose.weights()
+  [@first] + pooled_weights(@pools) + @loose.weights()
 }
 
-pub spec fn RunStack.run_counts(self) -> [Int] {
-  [1] + @pools.flat_map(pool => pool.counts()) + @loose.counts()
+pub spec fn RunStack.run_counts(self) -> [Int] { [1] + pooled_counts(@pools) + @loose.counts() }
+
+// The candidates in the first `end` runs.
+pub spec fn RunStack.outer(self, end: Int) -> [Int] {
+  runs.up_to(end, @run_weights(), @run_counts())
 }
+
+pub spec fn RunStack.last_count(self) -> Int { @loose.counts().last() else 1 }
+
+spec fn pooled(pools: [Pool]) -> [Int] { pools.flat_map(pool => pool.candidates()) }
+spec fn pooled_weights(pools: [Pool]) -> [Int] { pools.flat_map(pool => pool.weights()) }
+spec fn pooled_counts(pools: [Pool]) -> [Int] { pools.flat_map(pool => pool.counts()) }
 
 pub proof fn runs_hold_candidates(stack: RunStack) {
   spec (weights, counts) = (stack.run_weights(), stack.run_counts())
   claim weights.size == counts.size == stack.size() and every count in counts { count >= 1 }
   claim stack.candidates() == one_by_one(weights, counts)
+
+  (middle_weights, middle_counts) = (pooled_weights(stack.pools), pooled_counts(stack.pools))
+  pools_hold_candidates(stack.pools)
+  runs.adding_a_run([], [], stack.first, 1)
+  prove one_by_one([stack.first], [1]) == [stack.first]
+  runs.join_runs([stack.first], [1], middle_weights, middle_counts)
+  runs.join_runs(
+    [stack.first] + middle_weights,
+    [1] + middle_counts,
+    stack.loose.weights(),
+    stack.loose.counts(),
+  )
+}
+
+proof fn pools_hold_candidates(pools: [Pool]) {
+  spec (weights, counts) = (pooled_weights(pools), pooled_counts(pools))
+  claim weights.size == counts.size == pool_size * pools.size
+    and every count in counts { count >= 1 }
+  claim pooled(pools) == one_by_one(weights, counts)
+
+  if pools.last() is some(last) {
+    earlier = pools[..pools.size - 1]
+    pools_hold_candidates(earlier)
+    pool_has_runs(last)
+    next_pool(pools, pools.size - 1)
+    runs.join_runs(pooled_weights(earlier), pooled_counts(earlier), last.weights(), last.counts())
+  }
+}
+
+proof fn next_pool(pools: [Pool], at: Int) {
+  require 0 <= at < pools.size
+  claim pooled(pools[..at + 1]) == pooled(pools[..at]) + pools[at].candidates()
+  claim pooled_weights(pools[..at + 1]) == pooled_weights(pools[..at]) + pools[at].weights()
+  claim pooled_counts(pools[..at + 1]) == pooled_counts(pools[..at]) + pools[at].counts()
+
+  prove pools[..at + 1] == pools[..at] + [pools[at]]
+}
+
+// Where one pool's runs are among all of the stack's.
+proof fn pool_is_in_place(stack: RunStack, index: Int) {
+  require 0 <= index < stack.pools.size
+
+  spec (pool, first) = (stack.pools[index], 1 + index * pool_size)
+  claim stack.run_weights().size == stack.run_counts().size >= first + pool_size
+  claim stack.run_weights()[first..first + pool_size] == pool.weights()
+  claim stack.run_counts()[first..first + pool_size] == pool.counts()
+
+  (before, after) = (stack.pools[..index], stack.pools[index + 1..])
+  runs_hold_candidates(stack)
+  pools_hold_candidates(before)
+  pool_has_runs(pool)
+  prove stack.pools == before + [pool] + after
+  prove pooled_weights(stack.pools)
+    == pooled_weights(before) + pool.weights() + pooled_weights(after)
+  prove pooled_counts(stack.pools) == pooled_counts(before) + pool.counts() + pooled_counts(after)
+}
+
+proof fn ending_in_a_pool(stack: RunStack, index: Int, end: Int) {
+  require 0 <= index < stack.pools.size, 0 <= end <= pool_size
+
+  spec (pool, first) = (stack.pools[index], 1 + index * pool_size)
+  claim stack.outer(first + end) == stack.outer(first) + pool.outer(end)
+
+  pool_is_in_place(stack, index)
+  runs.split_runs(stack.run_weights(), stack.run_counts(), 0, first, first + end)
+  prove stack.run_weights()[first..first + end] == pool.weights()[..end]
+  prove stack.run_counts()[first..first + end] == pool.counts()[..end]
 }
 
 pub fn RunStack.new(first: i128) -> RunStack {
+  proved require 1 <= first <= total_weight
   claim result.candidates() == [first]
 
   RunStack { first, loose: RunList() }
@@ -50,7 +128,7 @@ pub fn RunStack.new(first: i128) -> RunStack {
 
 pub fn RunStack.size(self) -> Int { 1 + @pooled_runs() + @loose.size }
 
-fn RunStack.pooled_runs(self) -> Size { pool_size * @pools.size }
+fn RunStack.pooled_runs(self) -> Int { pool_size * @pools.size }
 
 pub fn RunStack.has_pool(self) -> Bool { not @pools.is_empty() }
 
@@ -59,6 +137,8 @@ pub inline fn RunStack.get(self, at: Int) -> (Int, i128) {
   proved require 0 <= at < @size()
   claim result.0 == @run_counts()[at] and result.1 == @run_weights()[at]
 
+  proof pools_hold_candidates(@pools)
+  proof if 0 < at <= @pooled_runs() { pool_is_in_place(self, (at - 1) / pool_size) }
   if at == 0 { return (1, @first) }
   if at <= @pooled_runs() {
     return @pools[(at - 1) / pool_size].get((at - 1) % pool_size)
@@ -69,21 +149,29 @@ pub inline fn RunStack.get(self, at: Int) -> (Int, i128) {
 
 // The same as `Pool.pass_back`, for the pool of the run before `end`. It passes no loose run.
 pub inline fn RunStack.pass_back(self, end: Int, most: Size) -> (Int, Int, i128) {
+  proved require end >= 0
+  claim 0 <= result.0 <= end and 0 <= result.1 <= most
+  claim result.1 == @outer(end).size - @outer(result.0).size
+  claim result.2 == @outer(end).sum() - @outer(result.0).sum()
+
   if not 1 < end <= 1 + @pooled_runs() { return (end, 0, 0) }
 
   index = (end - 2) / pool_size
   first = 1 + index * pool_size
   (start, count, weight) = @pools[index].pass_back(end - first, most)
+  proof ending_in_a_pool(self, index, start)
+  proof ending_in_a_pool(self, index, end - first)
   (first + start, count, weight)
 }
 
 // The last run's count and weight.
 pub inline fn RunStack.last(self) -> (Int, i128) {
-  claim result.0 == @run_counts()[@size() - 1] and 1 <= result.0 <= @candidates().size
+  claim result.0 == @last_count() and 1 <= result.0 <= @candidates().size
   claim @candidates()[@candidates().size - result.0..] == repeated(result.1, result.0)
-  claim @candidates().size == 1 or result.0 < @candidates().size
 
-  if @loose.size == 0 { (1, @first) } else { @loose.get(@loose.size - 1) }
+  if @loose.size == 0 { return (1, @first) }
+  proof runs.next_run(@loose.weights(), @loose.counts(), 0, @loose.size - 1)
+  @loose.get(@loose.size - 1)
 }
 
 // Adds up `term` of each run's count and weight, in no set order. Runs of equal weight may be taken
@@ -95,64 +183,161 @@ pub inline fn RunStack.sum(self, term: fn(F64, F64) -> F64) -> F64 {
 }
 
 pub inline fn RunStack.push(edit self, count: Int, weight: i128) {
-  proved require count >= 1, @candidates().size + count <= max_candidates
+  proved require count >= 1, weight >= 1, @candidates().size + count <= max_candidates
+  proved require @candidates().sum() + count * weight <= total_weight
   claim @candidates() == old @candidates() + repeated(weight, count)
 
+  if @loose.size == most_loose { @add_pool() }
+  spec before = @candidates()
+  proof runs.adding_a_run(@loose.weights(), @loose.counts(), weight, count)
+  proof runs.repeated_sum(weight, count)
   @loose.push(count, weight)
-  if @loose.size > most_loose { @add_pool() }
+  prove [@first] + pooled(@pools) + @loose.candidates() == before + repeated(weight, count)
 }
 
 // Removes some or all of the last run's candidates.
 pub inline fn RunStack.remove_last(edit self, count: Int) {
-  proved require @candidates().size > 1, 1 <= count <= @run_counts()[@size() - 1]
+  proved require @candidates().size > 1, 1 <= count <= @last_count()
   claim @candidates() == (old @candidates())[..(old @candidates()).size - count]
 
+  spec before = @candidates()
+  prove @loose.size >= 1
+  spec gone = repeated(@loose.weights()[@loose.size - 1], count)
   @loose.remove_last(count)
-  if @loose.size == 0 and @pools.pop() is some(pool) { @loose = pool.runs() }
+  spec kept = [@first] + pooled(@pools) + @loose.candidates()
+  prove before == kept + gone
+  proof runs.parts_are_weights(kept, gone)
+  if @loose.size == 0 {
+    proof if @pools.size > 0 { next_pool(@pools, @pools.size - 1) }
+    if @pools.pop() is some(pool) {
+      proof pool_has_runs(pool)
+      @loose = pool.runs()
+    }
+  }
+
+  prove [@first] + pooled(@pools) + @loose.candidates() == kept
 }
 
 // Scales each weight, and returns the low 64 bits of their new total.
 pub inline fn RunStack.scale(edit self, factor: Factor) -> Int {
-  proved require every weight in @candidates() { can_scale(weight, factor.value()) }
+  proved require can_scale_all(@candidates(), factor.value())
   claim @candidates() == scaled(old @candidates(), factor.value())
   claim (result - @candidates().sum()) % one == 0
 
+  spec before = self
+  proof {
+    runs.scaling_fits(@candidates(), factor.value())
+    runs.parts_can_scale([@first] + pooled(@pools), @loose.candidates(), factor.value())
+    runs.parts_can_scale([@first], pooled(@pools), factor.value())
+    runs.scaling_fits([@first], factor.value())
+    runs.scaling_fits(@loose.candidates(), factor.value())
+    runs.runs_can_scale(@loose.weights(), @loose.counts(), factor.value())
+    runs.scaling_runs(@loose.weights(), @loose.counts(), factor.value())
+  }
+
   @age = (@age + 1) % regroup_age
-  if @age == 0 { @regroup() }
+  if @age == 0 { regroup(edit @pools) }
 
   @first = factor.scale(@first)
-  var low_bits = Int.wrap(@first) +% @loose.scale(factor)
-  for edit pool in @pools {
-    pool.scale(factor)
-    low_bits = low_bits +% Int.wrap(pool.weight)
+  low_bits = Int.wrap(@first) +% scale_pools(edit @pools, factor) +% @loose.scale(factor)
+  prove [@first] == scaled([before.first], factor.value())
+  prove @loose.candidates() == scaled(before.loose.candidates(), factor.value())
+  prove [@first] + pooled(@pools) + @loose.candidates()
+    == scaled(before.candidates(), factor.value())
+  prove (low_bits - @first - pooled(@pools).sum() - @loose.candidates().sum()) % one == 0
+  low_bits
+}
+
+inline fn scale_pools(edit pools: [Pool], factor: Factor) -> Int {
+  proved require can_scale_all(pooled(pools), factor.value())
+  claim pools.size == (old pools).size
+    and pooled(pools) == scaled(pooled(old pools), factor.value())
+  claim (result - pooled(pools).sum()) % one == 0
+
+  var low_bits = 0
+  for at in 0..pools.size {
+    invariant pools.size == (old pools).size and pools[at..] == (old pools)[at..]
+    invariant pooled(pools[..at]) == scaled(pooled((old pools)[..at]), factor.value())
+    invariant (low_bits - pooled(pools[..at]).sum()) % one == 0
+
+    prove pools[at] == (old pools)[at]
+    spec done = pools[..at]
+    proof pool_can_scale(old pools, at, factor.value())
+    pools[at].scale(factor)
+    low_bits = low_bits +% Int.wrap(pools[at].weight)
+    prove pools[..at] == done
+    proof next_pool(pools, at)
   }
 
   low_bits
 }
 
-pub inline fn RunStack.add_to_first(edit self, units: Int) {
-  proved require 0 <= units, @candidates()[0] + units <= i128.max_value()
-  claim @candidates() == [old @candidates()[0] + units] + (old @candidates())[1..]
+proof fn pool_can_scale(pools: [Pool], at: Int, factor: Int) {
+  require 0 <= at < pools.size, can_scale_all(pooled(pools), factor)
+  claim can_scale_all(pools[at].candidates(), factor)
+  claim scaled(pooled(pools[..at + 1]), factor)
+    == scaled(pooled(pools[..at]), factor) + scaled(pools[at].candidates(), factor)
 
+  prove pools == pools[..at + 1] + pools[at + 1..]
+  prove pooled(pools) == pooled(pools[..at + 1]) + pooled(pools[at + 1..])
+
+  runs.parts_can_scale(pooled(pools[..at + 1]), pooled(pools[at + 1..]), factor)
+  next_pool(pools, at)
+  runs.parts_can_scale(pooled(pools[..at]), pools[at].candidates(), factor)
+}
+
+pub inline fn RunStack.add_to_first(edit self, units: Int) {
+  proved require 0 <= units <= total_weight - @candidates().sum()
+  claim @candidates() == [old @candidates()[0] + units] + (old @candidates())[1..]
+  claim @candidates().sum() == (old @candidates()).sum() + units
+
+  proof runs.weights_fit(@candidates())
+  spec rest = pooled(@pools) + @loose.candidates()
+  prove @candidates() == [@first] + rest
+    and @candidates()[1..] == rest
+    and @candidates()[0] == @first
+  proof runs.parts_are_weights([@first], rest)
   @first += units
+  prove [@first] + pooled(@pools) + @loose.candidates() == [@first] + rest
 }
 
 fn RunStack.add_pool(edit self) {
-  proved require @loose.size > pool_size
-  claim @run_weights() == old @run_weights() and @run_counts() == old @run_counts()
+  proved require @loose.size == most_loose
+  claim @candidates() == old @candidates() and @loose.size < most_loose
 
   var rest = RunList()
   for at in pool_size..@loose.size {
+    invariant rest.weights() == @loose.weights()[pool_size..at]
+    invariant rest.counts() == @loose.counts()[pool_size..at]
+
     (count, weight) = @loose.get(at)
     rest.push(count, weight)
   }
 
-  @pools.push(Pool(@loose))
+  spec before = self
+  proof runs.parts_are_weights([@first] + pooled(@pools), @loose.candidates())
+  proof runs.split_runs(@loose.weights(), @loose.counts(), 0, pool_size, @loose.size)
+  pool = Pool(@loose)
+  prove @loose.candidates() == pool.candidates() + rest.candidates()
+  prove pooled(@pools + [pool]) == pooled(@pools) + pool.candidates()
+  @pools.push(pool)
   @loose = rest
+  prove [@first] + pooled(@pools) + @loose.candidates() == before.candidates()
 }
 
-fn RunStack.regroup(edit self) {
-  claim @run_weights() == old @run_weights() and @run_counts() == old @run_counts()
+fn regroup(edit pools: [Pool]) {
+  claim pools.size == (old pools).size and pooled(pools) == pooled(old pools)
 
-  for edit pool in @pools { pool = Pool(pool.runs()) }
+  for at in 0..pools.size {
+    invariant pools.size == (old pools).size and pools[at..] == (old pools)[at..]
+    invariant pooled(pools[..at]) == pooled((old pools)[..at])
+
+    prove pools[at] == (old pools)[at]
+    spec done = pools[..at]
+    proof pool_has_runs(pools[at])
+    pools[at] = Pool(pools[at].runs())
+    prove pools[..at] == done and pools[at].candidates() == (old pools)[at].candidates()
+    proof next_pool(pools, at)
+    proof next_pool(old pools, at)
+  }
 }

@@ -1,5 +1,6 @@
 // What runs of equal weight stand for. Claims speak of each candidate's own weight, so that they
 // don't depend on how the runs are split, joined, padded or pooled. None of this is compiled.
+import ./factor { can_scale, one, scaled, scaled_weight }
 import ./side { max_candidates, total_weight }
 
 // Each candidate's weight, in order, where `counts[i]` of them have `weights[i]`.
@@ -8,6 +9,12 @@ pub spec fn one_by_one(weights: [Int], counts: [Int]) -> [Int] {
   if weights.size == 0 or counts.size != weights.size { return [] }
   last = weights.size - 1
   one_by_one(weights[..last], counts[..last]) + repeated(weights[last], counts[last])
+}
+
+// The candidates in the first `end` runs.
+pub spec fn up_to(end: Int, weights: [Int], counts: [Int]) -> [Int] {
+  if not 0 <= end <= min(weights.size, counts.size) { return [] }
+  one_by_one(weights[..end], counts[..end])
 }
 
 pub spec fn repeated(weight: Int, count: Int) -> [Int] {
@@ -72,15 +79,6 @@ pub proof fn split_runs(weights: [Int], counts: [Int], from: Int, at: Int, to: I
   if to > at { split_runs(weights, counts, from, at, to - 1) }
 }
 
-pub proof fn padding_is_empty(weights: [Int], counts: [Int]) {
-  require every count in counts { count == 0 }
-  claim one_by_one(weights, counts) == []
-
-  if 0 < weights.size == counts.size {
-    padding_is_empty(weights[..weights.size - 1], counts[..weights.size - 1])
-  }
-}
-
 // There are as many candidates as the counts say, and each has the weight of a run that isn't
 // empty.
 pub proof fn runs_are_candidates(weights: [Int], counts: [Int]) {
@@ -97,15 +95,17 @@ pub proof fn runs_are_candidates(weights: [Int], counts: [Int]) {
   }
 }
 
-// Changing each run's weight changes each candidate's.
-pub proof fn change_runs(before: [Int], after: [Int], counts: [Int], change: fn(Int) -> Int) {
-  require before.size == after.size == counts.size
-  require every i in 0..counts.size { counts[i] <= 0 or after[i] == change(before[i]) }
-  claim one_by_one(after, counts) == one_by_one(before, counts).map(change)
+// Scaling each run's weight scales each candidate's.
+pub proof fn scaling_runs(weights: [Int], counts: [Int], factor: Int) {
+  require weights.size == counts.size
+  claim one_by_one(scaled(weights, factor), counts) == scaled(one_by_one(weights, counts), factor)
 
   if counts.size > 0 {
     last = counts.size - 1
-    change_runs(before[..last], after[..last], counts[..last], change)
+    scaling_runs(weights[..last], counts[..last], factor)
+    prove scaled(weights, factor)[..last] == scaled(weights[..last], factor)
+    prove scaled(repeated(weights[last], counts[last]), factor)
+      == repeated(scaled_weight(weights[last], factor), counts[last])
   }
 }
 
@@ -115,41 +115,41 @@ pub proof fn join_runs(weights: [Int], counts: [Int], more_weights: [Int], more_
     == one_by_one(weights, counts) + one_by_one(more_weights, more_counts)
 }
 
-pub proof fn single_run(weight: Int, count: Int) {
-  claim one_by_one([weight], [count]) == repeated(weight, count)
+pub proof fn adding_a_run(weights: [Int], counts: [Int], weight: Int, count: Int) {
+  require weights.size == counts.size
+  claim one_by_one(weights + [weight], counts + [count])
+    == one_by_one(weights, counts) + repeated(weight, count)
 }
 
-pub proof fn padding_is_ignored(
-  weights: [Int],
-  counts: [Int],
-  first: Int,
-  start: Int,
-  end: Int,
-  last: Int,
-) {
-  require 0 <= first <= start <= end <= last <= weights.size, last <= counts.size
-  require every at in first..last { start <= at < end or counts[at] == 0 }
-  claim one_by_one(weights[first..last], counts[first..last])
-    == one_by_one(weights[start..end], counts[start..end])
+// The run is dropped if none of its candidates is left, which leaves `size` runs.
+pub proof fn shortening_the_last(weights: [Int], counts: [Int], count: Int, size: Int) {
+  spec last = weights.size - 1
 
-  split_runs(weights, counts, first, start, last)
-  split_runs(weights, counts, start, end, last)
-  padding_is_empty(weights[first..start], counts[first..start])
+  require 1 <= weights.size == counts.size, 1 <= count <= counts[last]
+  require size == weights.size - Int(count == counts[last])
+
+  spec shortened = counts.with_item_at(last, counts[last] - count)
+  claim one_by_one(weights, counts)
+    == one_by_one(weights[..size], shortened[..size]) + repeated(weights[last], count)
+
+  next_run(weights, counts, 0, last)
+  next_run(weights, shortened, 0, last)
+  prove shortened[..last] == counts[..last]
+  prove repeated(weights[last], counts[last])
+    == repeated(weights[last], shortened[last]) + repeated(weights[last], count)
 }
 
-// The runs of a valid side are small enough to add up.
-pub proof fn runs_fit(weights: [Int], counts: [Int]) {
-  require weights.size == counts.size, are_counts(counts), are_weights(one_by_one(weights, counts))
+pub proof fn first_runs_fit(weights: [Int], counts: [Int], end: Int) {
+  require 0 <= end <= weights.size == counts.size, are_weights(one_by_one(weights, counts))
 
-  spec candidates = one_by_one(weights, counts)
-  claim counts.sum() == candidates.size and candidates.size <= candidates.sum()
-  claim every i in 0..counts.size { counts[i] <= candidates.size }
-  claim every i in 0..counts.size { counts[i] == 0 or 1 <= weights[i] <= candidates.sum() }
+  spec first = one_by_one(weights[..end], counts[..end])
+  claim are_weights(first) and first.sum() >= 0
 
-  runs_are_candidates(weights, counts)
+  split_runs(weights, counts, 0, end, weights.size)
+  parts_are_weights(first, one_by_one(weights[end..], counts[end..]))
 }
 
-// So are the runs up to any one of them.
+// The runs of a valid side are small enough to add up, as far as any one of them.
 pub proof fn next_run_fits(weights: [Int], counts: [Int], from: Int, at: Int) {
   require 0 <= from <= at < weights.size, weights.size == counts.size, counts[at] >= 0
   require are_weights(one_by_one(weights[from..], counts[from..]))
@@ -163,4 +163,57 @@ pub proof fn next_run_fits(weights: [Int], counts: [Int], from: Int, at: Int) {
   claim counts[at] == 0 or 1 <= weights[at] <= after.sum()
 
   split_runs(weights, counts, from, at + 1, weights.size)
+}
+
+// Whether these are a side's weights, both before they're scaled and after.
+pub spec fn can_scale_all(candidates: [Int], factor: Int) -> Bool {
+  factor >= 0 and are_weights(candidates) and scaled(candidates, factor).sum() <= total_weight
+}
+
+// Each weight comes within a unit of its exact product.
+pub proof fn scaling_is_close(weights: [Int], factor: Int) {
+  require factor >= 0, every weight in weights { weight >= 1 }
+
+  spec total = scaled(weights, factor).sum()
+  claim weights.sum() * factor <= total * one <= weights.sum() * factor + weights.size * one
+  claim every weight in scaled(weights, factor) { weight >= 1 }
+  claim if factor < one { total <= weights.sum() }
+
+  if weights.size > 0 {
+    (earlier, last) = (weights[..weights.size - 1], weights[weights.size - 1])
+    scaling_is_close(earlier, factor)
+    prove scaled(weights, factor) == scaled(earlier, factor) + [scaled_weight(last, factor)]
+  }
+}
+
+pub proof fn scaling_fits(candidates: [Int], factor: Int) {
+  require can_scale_all(candidates, factor)
+
+  spec total = scaled(candidates, factor).sum()
+  claim are_weights(scaled(candidates, factor)) and can_scale(candidates.sum(), factor)
+  claim every weight in candidates { can_scale(weight, factor) }
+  claim -1 <= total - scaled_weight(candidates.sum(), factor) <= max_candidates
+
+  scaling_is_close(candidates, factor)
+  weights_fit(candidates)
+  prove every weight in candidates { weight * factor <= candidates.sum() * factor }
+}
+
+pub proof fn parts_can_scale(first: [Int], second: [Int], factor: Int) {
+  require can_scale_all(first + second, factor)
+  claim can_scale_all(first, factor) and can_scale_all(second, factor)
+  claim scaled(first + second, factor) == scaled(first, factor) + scaled(second, factor)
+
+  parts_are_weights(first, second)
+  scaling_fits(first + second, factor)
+  prove scaled(first + second, factor) == scaled(first, factor) + scaled(second, factor)
+  parts_are_weights(scaled(first, factor), scaled(second, factor))
+}
+
+pub proof fn runs_can_scale(weights: [Int], counts: [Int], factor: Int) {
+  require weights.size == counts.size, every count in counts { count >= 1 }
+  require every weight in one_by_one(weights, counts) { can_scale(weight, factor) }
+  claim every weight in weights { can_scale(weight, factor) }
+
+  runs_are_candidates(weights, counts)
 }

@@ -4,7 +4,7 @@
 // both sides share this code, and moving the median only visits the runs that it passes.
 import ./factor { Factor, one, ratio, scaled }
 import ./run_stack { RunStack, runs_hold_candidates }
-import ./runs { one_by_one, repeated }
+import ./runs { repeated }
 
 must not panic
 
@@ -21,20 +21,12 @@ type Weight = i128 where 1 <= it <= total_weight
 pub type Side { pub readonly stack: RunStack, pub readonly count: Int, pub readonly weight: i128 }
   claim @count == @stack.candidates().size and @weight == @stack.candidates().sum()
   claim 1 <= @count <= max_candidates and @count <= @weight <= total_weight
-  claim every weight in @stack.candidates() { weight >= 1 }
 
 // Each candidate's weight, from the furthest to the nearest.
 pub spec fn Side.candidates(self) -> [Int] { @stack.candidates() }
 
 // The candidates in the `end` furthest runs.
-pub spec fn Side.outer(self, end: Int) -> [Int] {
-  (weights, counts) = (@stack.run_weights(), @stack.run_counts())
-  if 0 <= end <= min(weights.size, counts.size) {
-    one_by_one(weights[..end], counts[..end])
-  } else {
-    []
-  }
-}
+pub spec fn Side.outer(self, end: Int) -> [Int] { @stack.outer(end) }
 
 pub proof fn outer_runs(side: Side) {
   claim side.outer(0) == [] and side.outer(side.stack.size()) == side.candidates()
@@ -71,7 +63,10 @@ pub fn Side.split(edit self) -> Side {
   claim in_order(@candidates(), result.candidates()) == old @candidates()
   claim @count + result.count == old @count and @weight + result.weight == old @weight
 
-  weight = @nearest_weight()
+  weight = @stack.last().1
+  proof last_run_fits(@candidates(), weight, @stack.last_count())
+  proof crossing_keeps_order(@candidates(), [], weight, @stack.last_count(), 1)
+  prove repeated(weight, 1) == [weight]
   @stack.remove_last(1)
   @count -= 1
   @weight -= weight
@@ -135,12 +130,20 @@ pub inline fn Side.outer_weight(self, count: Int, edit walk: Walk) -> i128 {
   claim count <= @count and result == @candidates()[..count].sum()
 
   loop {
+    invariant @has_walk(walk) and count <= walk.count
+
     proof outer_runs_come_first(self, walk.runs_left)
     excess = walk.count - count
     if excess == 0 { return walk.weight }
 
     (start, pooled, pooled_weight) = @stack.pass_back(walk.runs_left, excess)
     if pooled > 0 {
+      proof outer_runs_come_first(self, start)
+      prove 0 <= walk.weight - pooled_weight <= total_weight by {
+        runs.weights_fit(@outer(start))
+        runs.weights_fit(@outer(walk.runs_left))
+      }
+
       walk = Walk {
         runs_left: start,
         count: walk.count - pooled,
@@ -197,6 +200,8 @@ pub inline fn Side.shrink(edit self, factor: Factor) {
   claim @candidates() == scaled(old @candidates(), factor.value())
   claim @weight * one <= old @weight * factor.value() + @count * one
 
+  proof runs.scaling_is_close(@candidates(), factor.value())
+  proof runs.scaling_fits(@candidates(), factor.value())
   @weight = factor.new_total(@weight, @stack.scale(factor))
 }
 
@@ -205,12 +210,15 @@ pub inline fn Side.shrink(edit self, factor: Factor) {
 // A unit is held back for each candidate, so that all of them can be rounded up. What's then left
 // over goes to the furthest, where it splits no run.
 pub inline fn Side.grow(edit self, amount: i128) {
-  require 0 <= amount <= total_weight - @weight
+  proved require 0 <= amount <= total_weight - @weight
   claim @count == old @count and @weight == old @weight + amount
   claim is_grown(old @candidates(), @candidates(), @weight)
 
   goal = @weight + amount
-  left_over = Int.wrap(goal) -% @stack.scale(ratio(goal - @count, @weight))
+  factor = ratio(goal - @count, @weight)
+  proof growth_is_close(@candidates(), goal, factor.value())
+  left_over = Int.wrap(goal) -% @stack.scale(factor)
+  prove left_over == goal - scaled(old @candidates(), factor.value()).sum()
   @stack.add_to_first(left_over)
   @weight = goal
 }
@@ -225,6 +233,19 @@ pub spec fn is_grown(before: [Int], after: [Int], goal: Int) -> Bool {
 
 // That's less than a millionth of any candidate's first weight.
 const most_left_over = 1 << 41
+
+// Rounding up never passes the goal, and the factor's own rounding leaves it only a little short.
+proof fn growth_is_close(candidates: [Int], goal: Int, factor: Int) {
+  require runs.are_weights(candidates), 1 <= candidates.sum() <= goal <= total_weight
+  require factor == (goal - candidates.size) * one / candidates.sum()
+  claim runs.can_scale_all(candidates, factor)
+  claim 0 <= goal - scaled(candidates, factor).sum() <= most_left_over
+
+  runs.weights_fit(candidates)
+  prove factor >= 0
+  prove 0 <= (goal - candidates.size) * one - candidates.sum() * factor < candidates.sum()
+  runs.scaling_is_close(candidates, factor)
+}
 
 // Hands candidates across the median for as long as each one brings the sides' weights closer.
 // With `on_tie`, it also hands over one that leaves them just as far apart.
@@ -250,9 +271,11 @@ pub inline fn Side.give_excess(edit self, edit other: Side, on_tie: Bool) {
     proof last_run_fits(@candidates(), weight, count)
     gap = @weight - other.weight - Int(not on_tie)
     if weight > gap { return }
+    prove @count > 1
 
     // Each candidate that crosses narrows the gap by twice its weight.
     is_last = count * weight > gap >> 1
+    prove if is_last { 0 <= gap / weight <= 2 * count }
     crossing = if is_last { Int((gap / weight + 1) >> 1) } else { count }
 
     prove 1 <= crossing <= count
@@ -279,6 +302,7 @@ proof fn last_run_fits(candidates: [Int], weight: Int, count: Int) {
   claim weight == candidates[candidates.size - 1]
     and weight >= 1
     and 0 <= count * weight <= candidates.sum()
+  claim if candidates.size == 1 { weight == candidates.sum() }
 }
 
 proof fn crossing_is_right(count: Int, weight: Int, gap: Int, crossing: Int) {

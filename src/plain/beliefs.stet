@@ -130,7 +130,9 @@ fn reweight(edit favored: Side, edit other: Side, errors: ErrorRate) {
   }
 
   weight_before = other.weight
-  other.shrink(doubt_factor(favored.weight, errors))
+  doubt = doubt_factor(favored.weight, errors)
+  prove if favored.weight >= ample { other.weight * doubt <= other.weight * nearly_one }
+  other.shrink(doubt)
   favored.grow(weight_before - other.weight)
 }
 
@@ -138,10 +140,13 @@ fn reweight(edit favored: Side, edit other: Side, errors: ErrorRate) {
 // chance of hearing this knock at all. It's rounded down.
 fn doubt_factor(favored_weight: i128, errors: ErrorRate) -> u64 {
   require 1 <= favored_weight <= total_weight
+  claim if favored_weight >= ample { result <= nearly_one }
 
   evidence = favored_weight * (100 - errors) + (total_weight - favored_weight) * errors
   side.fraction_of(total_weight * errors, evidence)
 }
+
+const nearly_one: u64 = 0xffff_ffe0_0000_0000
 
 // The exact median usually falls inside a candidate. That candidate goes whole to the side that
 // makes the split more even, or to the high side if it makes no difference.

@@ -17,8 +17,9 @@ const one: i128 = 1 << 64
 // `count` neighboring candidates, each of which has this weight.
 pub data Run { count: Int where 1 <= it <= max_candidates, weight: Weight }
 type Weight = i128 where 1 <= it <= total_weight
+type Total = i128 where 0 <= it <= total_weight
 
-pub type Side { pub readonly runs: List<Run>, pub readonly count: Int, pub readonly weight: i128 }
+pub type Side { pub readonly runs: List<Run>, pub readonly count: Int, pub readonly weight: Total }
   claim @count == count_in(@runs) and @weight == weight_in(@runs)
   claim 0 <= @count <= max_candidates and @count <= @weight <= total_weight
 
@@ -89,6 +90,10 @@ pub fn Side.shrink(edit self, fraction: u64) {
 
     count = @runs[at].count
     weight = scale(@runs[at].weight, fraction) + 1
+    prove count * weight * one <= count * @runs[at].weight * fraction + count * one
+    prove weight_in((old @runs)[..at + 1])
+      == weight_in((old @runs)[..at]) + count * @runs[at].weight
+    prove count_in((old @runs)[..at + 1]) == count_in((old @runs)[..at]) + count
     sum += count * weight
     if kept > 0 and @runs[kept - 1].weight == weight {
       @runs[kept - 1].count += count
@@ -152,6 +157,7 @@ pub fn Side.give_excess(edit self, edit other: Side, on_tie: Bool) {
 
     last = @runs.size - 1
     run = @runs[last]
+    prove run.count * run.weight <= @weight
     gap = @weight - other.weight - Int(not on_tie)
     if run.weight > gap { break }
 
@@ -176,7 +182,8 @@ pub spec fn Side.has_excess(self, other_weight: Int, on_tie: Bool) -> Bool {
 }
 
 fn Side.push(edit self, run: Run) {
-  require @count + run.count <= max_candidates, @weight + run.count * run.weight <= total_weight
+  require @count + run.count <= max_candidates
+  proved require @weight + run.count * run.weight <= total_weight
   claim @count == old @count + run.count and @weight == old @weight + run.count * run.weight
   claim @nearest_weight() == run.weight
 
