@@ -120,9 +120,6 @@ proof fn sides_make_the_weights(low: Side, high: Side) {
   claim weights.sum() == low.weight + high.weight
   claim facing(:low, weights, low.count) == low.candidates()
     and facing(:high, weights, low.count) == high.candidates()
-
-  prove weights[..low.count] == low.candidates()
-    and weights[low.count..] == high.candidates().reversed()
 }
 
 // It takes about a millionth more than the odds, so that rounding can't turn a tie into a win.
@@ -303,7 +300,6 @@ inline fn Beliefs.weights_below(self, first: Int, span: Int) -> [i128; parts + 1
   lows = (@low.count - first) / span + 1
   var below = [i128(0); parts + 1], walk = @low.walk()
   for k in reverse 0..lows {
-    invariant @low.has_walk(walk) and first + (k - 1) * span <= walk.count
     invariant every i in k..lows { is_weight_below(below[i], @weights(), first + i * span) }
 
     proof sides_give_weight_below(self, first + k * span)
@@ -313,7 +309,6 @@ inline fn Beliefs.weights_below(self, first: Int, span: Int) -> [i128; parts + 1
   walk = @high.walk()
   for k in lows..parts + 1 {
     invariant @high.has_walk(walk) and @count() - (first + k * span) <= walk.count
-    invariant every i in 0..k { is_weight_below(below[i], @weights(), first + i * span) }
 
     proof sides_give_weight_below(self, first + k * span)
     below[k] = total_weight - @high.outer_weight(@count() - (first + k * span), edit walk)
@@ -401,7 +396,6 @@ inline fn reweight(edit favored: Side, edit other: Side, errors: ErrorRate) {
   prove if favored.weight >= ample and other.weight >= ample {
     other.weight * doubt.value() + other.count * one < other.weight * one
   } by {
-    prove doubt.value() <= one - (one >> 27)
     prove other.weight * doubt.value() <= other.weight * (one - (one >> 27))
   }
 

@@ -62,27 +62,14 @@ proof fn reweighting_gives_the_due(
   claim have_due(other, new_other, errors, evidence)
   claim have_due(favored, new_favored, 100 - errors, evidence)
 
-  runs.weights_fit(other)
   doubt = total_weight * errors * one / evidence
-  prove 1 <= evidence <= 100 * total_weight and doubt >= 0
-  prove 0 <= total_weight * errors * one - doubt * evidence < evidence
-  prove is_nearly(doubt * evidence, total_weight * errors * one)
   scaling_gives_the_due(other, doubt, errors, evidence)
 
-  prove new_other == scaled(other, doubt)
   runs.scaling_is_close(other, doubt)
-  prove new_other.sum() * one <= other.sum() * doubt + max_candidates * one
   shared = total_weight - new_other.sum() - favored.size
   growth = shared * one / favored.sum()
-  prove other.sum() >= 0 and doubt * evidence <= total_weight * errors * one
-  prove (total_weight - shared - 2 * max_candidates) * one <= other.sum() * doubt
   growth_is_nearly_right(favored.sum(), other.sum(), errors, doubt, shared, evidence)
   scaling_gives_the_due(favored, growth, 100 - errors, evidence)
-  prove new_favored.size == favored.size
-  prove every at in 0..favored.size { new_favored[at] >= scaled(favored, growth)[at] }
-  prove every at in 0..favored.size {
-    new_favored[at] * evidence >= scaled(favored, growth)[at] * evidence
-  }
 }
 
 // Rounding up only adds to a weight, so it's as near to its due as the factor is.
@@ -103,7 +90,6 @@ proof fn weight_has_its_due(weight: Int, factor: Int, chance: Int, evidence: Int
   require is_nearly(factor * evidence, total_weight * chance * one)
   claim is_nearly(scaled_weight(weight, factor) * evidence, weight * total_weight * chance)
 
-  prove scaled_weight(weight, factor) * one >= weight * factor
   prove scaled_weight(weight, factor) * one * evidence >= weight * factor * evidence
   prove is_nearly(weight * factor * evidence, weight * total_weight * chance * one)
 }
@@ -129,14 +115,10 @@ proof fn growth_is_nearly_right(
   prove 1 <= evidence <= total_weight * (100 - errors) and evidence >= total_weight * errors
   prove doubt <= one
   prove other * doubt <= other * one
-  prove shared >= 0
-  prove shared * one < (growth + 1) * favored
 
   // The units that were held back are worth at most this much of the factor.
   slack = 2 * max_candidates * one / ample + 1
-  prove total_weight * one - other * doubt <= (growth + slack) * favored
   prove (total_weight * one - other * doubt) * evidence <= (growth + slack) * favored * evidence
   prove other * doubt * evidence <= other * total_weight * errors * one
   prove favored * total_weight * (100 - errors) * one <= favored * (growth + slack) * evidence
-  prove total_weight * (100 - errors) * one <= (growth + slack) * evidence
 }

@@ -43,7 +43,6 @@ inline fn fraction_of(top: i128, bottom: i128) -> u64 {
   remainder = (i128(left) << 48) + added *% rough
   prove rough * bottom + remainder == top * one
   fraction = rough + remainder / bottom
-  prove fraction * bottom <= top * one < (fraction + 1) * bottom
   u64(fraction)
 }
 

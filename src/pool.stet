@@ -156,8 +156,6 @@ pub fn Pool.runs(self) -> RunList {
 
   var list = RunList()
   for at in 0..pool_size {
-    invariant list.weights() == @weights()[..at] and list.counts() == @counts()[..at]
-
     (count, weight) = @get(at)
     list.push(count, weight)
   }
@@ -180,9 +178,7 @@ pub inline fn Pool.scale(edit self, factor: Factor) {
   proof scaling_both(@candidates(), @groups.candidates(), factor.value())
   low_bits = @groups.scale(factor)
   prove weights_of(@members, @groups.weights()) == scaled(before.weights(), factor.value())
-  prove (low_bits - scaled(before.candidates(), factor.value()).sum()) % (1 << 64) == 0
   @weight = factor.new_total(@weight, low_bits)
-  prove @weight == scaled(before.candidates(), factor.value()).sum()
 }
 
 proof fn joining_a_group(weights: [Int], counts: [Int], at: Int, count: Int) {

@@ -113,7 +113,6 @@ pub inline fn RunList.remove_last(edit self, count: Int) {
   @size -= Int(left == 0)
   prove @weights() == weights[..@size]
   prove @counts() == counts.with_item_at(last, counts[last] - count)[..@size]
-  proof runs.shortening_the_last(weights, counts, count, @size)
 }
 
 // Scales each weight, and returns the low 64 bits of what the candidates then weigh together.
@@ -164,8 +163,6 @@ inline fn scale_rows(edit rows: [Row], factor: Factor, size: FactorSize) -> Int 
 
   var sums = [0; lanes]
   for at in 0..rows.size {
-    invariant rows.size == (old rows).size and rows[at..] == (old rows)[at..]
-    invariant every i in 0..at { rows[i].is_scaled_from((old rows)[i], factor) }
     invariant (sum_of(sums) - rows[..at].sum(row => row.total())) % one == 0
 
     rows[at].scale(factor, size, edit sums)
@@ -263,7 +260,6 @@ proof fn runs_add_up(list: RunList, end: Int) {
   decreases end
 
   if end > 0 { runs_add_up(list, end - 1) }
-  if 0 < end <= list.size { runs.next_run(list.weights(), list.counts(), 0, end - 1) }
 }
 
 // Adds up `term` of each run's count and weight, and of the padding's.

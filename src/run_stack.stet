@@ -54,8 +54,6 @@ pub proof fn runs_hold_candidates(stack: RunStack) {
   (middle_weights, middle_counts) = (pooled_weights(stack.pools), pooled_counts(stack.pools))
   pools_hold_candidates(stack.pools)
   runs.adding_a_run([], [], stack.first, 1)
-  prove one_by_one([stack.first], [1]) == [stack.first]
-  runs.join_runs([stack.first], [1], middle_weights, middle_counts)
   runs.join_runs(
     [stack.first] + middle_weights,
     [1] + middle_counts,
@@ -74,7 +72,6 @@ proof fn pools_hold_candidates(pools: [Pool]) {
     earlier = pools[..pools.size - 1]
     pools_hold_candidates(earlier)
     pool_has_runs(last)
-    next_pool(pools, pools.size - 1)
     runs.join_runs(pooled_weights(earlier), pooled_counts(earlier), last.weights(), last.counts())
   }
 }
@@ -84,8 +81,6 @@ proof fn next_pool(pools: [Pool], at: Int) {
   claim pooled(pools[..at + 1]) == pooled(pools[..at]) + pools[at].candidates()
   claim pooled_weights(pools[..at + 1]) == pooled_weights(pools[..at]) + pools[at].weights()
   claim pooled_counts(pools[..at + 1]) == pooled_counts(pools[..at]) + pools[at].counts()
-
-  prove pools[..at + 1] == pools[..at] + [pools[at]]
 }
 
 // Where one pool's runs are among all of the stack's.
@@ -115,8 +110,6 @@ proof fn ending_in_a_pool(stack: RunStack, index: Int, end: Int) {
 
   pool_is_in_place(stack, index)
   runs.split_runs(stack.run_weights(), stack.run_counts(), 0, first, first + end)
-  prove stack.run_weights()[first..first + end] == pool.weights()[..end]
-  prove stack.run_counts()[first..first + end] == pool.counts()[..end]
 }
 
 pub fn RunStack.new(first: i128) -> RunStack {
@@ -201,18 +194,13 @@ pub inline fn RunStack.remove_last(edit self, count: Int) {
   claim @candidates() == (old @candidates())[..(old @candidates()).size - count]
 
   spec before = @candidates()
-  prove @loose.size >= 1
   spec gone = repeated(@loose.weights()[@loose.size - 1], count)
   @loose.remove_last(count)
   spec kept = [@first] + pooled(@pools) + @loose.candidates()
   prove before == kept + gone
-  proof runs.parts_are_weights(kept, gone)
   if @loose.size == 0 {
     proof if @pools.size > 0 { next_pool(@pools, @pools.size - 1) }
-    if @pools.pop() is some(pool) {
-      proof pool_has_runs(pool)
-      @loose = pool.runs()
-    }
+    if @pools.pop() is some(pool) { @loose = pool.runs() }
   }
 
   prove [@first] + pooled(@pools) + @loose.candidates() == kept
@@ -229,8 +217,6 @@ pub inline fn RunStack.scale(edit self, factor: Factor) -> Int {
     runs.scaling_fits(@candidates(), factor.value())
     runs.parts_can_scale([@first] + pooled(@pools), @loose.candidates(), factor.value())
     runs.parts_can_scale([@first], pooled(@pools), factor.value())
-    runs.scaling_fits([@first], factor.value())
-    runs.scaling_fits(@loose.candidates(), factor.value())
     runs.runs_can_scale(@loose.weights(), @loose.counts(), factor.value())
     runs.scaling_runs(@loose.weights(), @loose.counts(), factor.value())
   }
@@ -241,7 +227,6 @@ pub inline fn RunStack.scale(edit self, factor: Factor) -> Int {
   @first = factor.scale(@first)
   low_bits = Int.wrap(@first) +% scale_pools(edit @pools, factor) +% @loose.scale(factor)
   prove [@first] == scaled([before.first], factor.value())
-  prove @loose.candidates() == scaled(before.loose.candidates(), factor.value())
   prove [@first] + pooled(@pools) + @loose.candidates()
     == scaled(before.candidates(), factor.value())
   prove (low_bits - @first - pooled(@pools).sum() - @loose.candidates().sum()) % one == 0
@@ -278,11 +263,7 @@ proof fn pool_can_scale(pools: [Pool], at: Int, factor: Int) {
   claim scaled(pooled(pools[..at + 1]), factor)
     == scaled(pooled(pools[..at]), factor) + scaled(pools[at].candidates(), factor)
 
-  prove pools == pools[..at + 1] + pools[at + 1..]
-  prove pooled(pools) == pooled(pools[..at + 1]) + pooled(pools[at + 1..])
-
   runs.parts_can_scale(pooled(pools[..at + 1]), pooled(pools[at + 1..]), factor)
-  next_pool(pools, at)
   runs.parts_can_scale(pooled(pools[..at]), pools[at].candidates(), factor)
 }
 
@@ -314,7 +295,6 @@ fn RunStack.add_pool(edit self) {
     rest.push(count, weight)
   }
 
-  spec before = self
   proof runs.parts_are_weights([@first] + pooled(@pools), @loose.candidates())
   proof runs.split_runs(@loose.weights(), @loose.counts(), 0, pool_size, @loose.size)
   pool = Pool(@loose)
@@ -322,7 +302,6 @@ fn RunStack.add_pool(edit self) {
   prove pooled(@pools + [pool]) == pooled(@pools) + pool.candidates()
   @pools.push(pool)
   @loose = rest
-  prove [@first] + pooled(@pools) + @loose.candidates() == before.candidates()
 }
 
 fn regroup(edit pools: [Pool]) {
@@ -330,14 +309,9 @@ fn regroup(edit pools: [Pool]) {
 
   for at in 0..pools.size {
     invariant pools.size == (old pools).size and pools[at..] == (old pools)[at..]
-    invariant pooled(pools[..at]) == pooled((old pools)[..at])
 
-    prove pools[at] == (old pools)[at]
     spec done = pools[..at]
-    proof pool_has_runs(pools[at])
     pools[at] = Pool(pools[at].runs())
     prove pools[..at] == done and pools[at].candidates() == (old pools)[at].candidates()
-    proof next_pool(pools, at)
-    proof next_pool(old pools, at)
   }
 }

@@ -104,8 +104,6 @@ pub proof fn scaling_runs(weights: [Int], counts: [Int], factor: Int) {
     last = counts.size - 1
     scaling_runs(weights[..last], counts[..last], factor)
     prove scaled(weights, factor)[..last] == scaled(weights[..last], factor)
-    prove scaled(repeated(weights[last], counts[last]), factor)
-      == repeated(scaled_weight(weights[last], factor), counts[last])
   }
 }
 
@@ -121,32 +119,11 @@ pub proof fn adding_a_run(weights: [Int], counts: [Int], weight: Int, count: Int
     == one_by_one(weights, counts) + repeated(weight, count)
 }
 
-// The run is dropped if none of its candidates is left, which leaves `size` runs.
-pub proof fn shortening_the_last(weights: [Int], counts: [Int], count: Int, size: Int) {
-  spec last = weights.size - 1
-
-  require 1 <= weights.size == counts.size, 1 <= count <= counts[last]
-  require size == weights.size - Int(count == counts[last])
-
-  spec shortened = counts.with_item_at(last, counts[last] - count)
-  claim one_by_one(weights, counts)
-    == one_by_one(weights[..size], shortened[..size]) + repeated(weights[last], count)
-
-  next_run(weights, counts, 0, last)
-  next_run(weights, shortened, 0, last)
-  prove shortened[..last] == counts[..last]
-  prove repeated(weights[last], counts[last])
-    == repeated(weights[last], shortened[last]) + repeated(weights[last], count)
-}
-
 pub proof fn first_runs_fit(weights: [Int], counts: [Int], end: Int) {
   require 0 <= end <= weights.size == counts.size, are_weights(one_by_one(weights, counts))
 
   spec first = one_by_one(weights[..end], counts[..end])
   claim are_weights(first) and first.sum() >= 0
-
-  split_runs(weights, counts, 0, end, weights.size)
-  parts_are_weights(first, one_by_one(weights[end..], counts[end..]))
 }
 
 // The runs of a valid side are small enough to add up, as far as any one of them.
@@ -195,8 +172,6 @@ pub proof fn scaling_fits(candidates: [Int], factor: Int) {
   claim -1 <= total - scaled_weight(candidates.sum(), factor) <= max_candidates
 
   scaling_is_close(candidates, factor)
-  weights_fit(candidates)
-  prove every weight in candidates { weight * factor <= candidates.sum() * factor }
 }
 
 pub proof fn parts_can_scale(first: [Int], second: [Int], factor: Int) {
@@ -205,15 +180,10 @@ pub proof fn parts_can_scale(first: [Int], second: [Int], factor: Int) {
   claim scaled(first + second, factor) == scaled(first, factor) + scaled(second, factor)
 
   parts_are_weights(first, second)
-  scaling_fits(first + second, factor)
-  prove scaled(first + second, factor) == scaled(first, factor) + scaled(second, factor)
-  parts_are_weights(scaled(first, factor), scaled(second, factor))
 }
 
 pub proof fn runs_can_scale(weights: [Int], counts: [Int], factor: Int) {
   require weights.size == counts.size, every count in counts { count >= 1 }
   require every weight in one_by_one(weights, counts) { can_scale(weight, factor) }
   claim every weight in weights { can_scale(weight, factor) }
-
-  runs_are_candidates(weights, counts)
 }

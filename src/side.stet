@@ -65,8 +65,6 @@ pub fn Side.split(edit self) -> Side {
 
   weight = @stack.last().1
   proof last_run_fits(@candidates(), weight, @stack.last_count())
-  proof crossing_keeps_order(@candidates(), [], weight, @stack.last_count(), 1)
-  prove repeated(weight, 1) == [weight]
   @stack.remove_last(1)
   @count -= 1
   @weight -= weight
@@ -218,7 +216,6 @@ pub inline fn Side.grow(edit self, amount: i128) {
   factor = ratio(goal - @count, @weight)
   proof growth_is_close(@candidates(), goal, factor.value())
   left_over = Int.wrap(goal) -% @stack.scale(factor)
-  prove left_over == goal - scaled(old @candidates(), factor.value()).sum()
   @stack.add_to_first(left_over)
   @weight = goal
 }
@@ -241,9 +238,6 @@ proof fn growth_is_close(candidates: [Int], goal: Int, factor: Int) {
   claim runs.can_scale_all(candidates, factor)
   claim 0 <= goal - scaled(candidates, factor).sum() <= most_left_over
 
-  runs.weights_fit(candidates)
-  prove factor >= 0
-  prove 0 <= (goal - candidates.size) * one - candidates.sum() * factor < candidates.sum()
   runs.scaling_is_close(candidates, factor)
 }
 
