@@ -4,7 +4,7 @@ part due
 import ./channel { ErrorRate, Knock, Noise }
 import ./factor { Factor, one, ratio, scaled, scaled_weight }
 import ./runs
-import ./side { Run, Side, in_order, max_candidates, total_weight }
+import ./side { Run, Side, in_order, max_candidates, most_lent, total_weight }
 
 must not panic
 
@@ -28,6 +28,24 @@ spec fn is_balanced(low: Side, high: Side) -> Bool {
 
 // Each candidate's weight, as the runs hold it.
 pub spec fn Beliefs.weights(self) -> [Int] { in_order(@low.candidates(), @high.candidates()) }
+
+// The same, without what rounding left over from the last knock. That's lent to a candidate at one
+// end, so that the total is exact, and takes no part in the next update.
+pub spec fn Beliefs.earned(self) -> [Int] {
+  add_to_ends(@weights(), -@low.stack.loan, -@high.stack.loan)
+}
+
+spec fn add_to_ends(weights: [Int], first: Int, last: Int) -> [Int] {
+  if weights.size < 2 { return weights }
+  end = weights.size - 1
+  [weights[0] + first] + weights[1..end] + [weights[end] + last]
+}
+
+// Makes up the total at the favored end.
+spec fn with_loan(earned: [Int], favored: Knock) -> [Int] {
+  loan = total_weight - earned.sum()
+  if favored == :low { add_to_ends(earned, loan, 0) } else { add_to_ends(earned, 0, loan) }
+}
 
 // What the candidates on one side of a median weigh together.
 pub spec fn weight_on(knock: Knock, weights: [Int], median: Int) -> Int {
@@ -80,14 +98,13 @@ spec fn is_reweighted(
   new_other: [Int],
   errors: Int,
 ) -> Bool {
-  evidence = favored.sum() * (100 - errors) + (total_weight - favored.sum()) * errors
+  evidence = favored.sum() * (100 - errors) + other.sum() * errors
   evidence >= 1
-    and new_other == scaled(other, total_weight * errors * one / evidence)
-    and side.is_grown(favored, new_favored, total_weight - new_other.sum())
+    and new_other == scaled(other, (favored.sum() + other.sum()) * errors * one / evidence)
+    and new_favored == side.grown(favored, total_weight - new_other.sum())
 }
 
-// Whether each candidate has all that Bayes' rule gives it, to within a trillionth of that. It says
-// nothing of how weights are rounded, and allows no more for a light one than for a heavy one.
+// Whether each candidate has what Bayes' rule gives it. It says nothing of how weights are rounded.
 spec fn are_given_their_due(
   before: [Int],
   after: [Int],
@@ -99,17 +116,22 @@ spec fn are_given_their_due(
   (if_low, if_high) = (likelihood(heard, :low, noise), likelihood(heard, :high, noise))
   evidence = before[..median].sum() * if_low + before[median..].sum() * if_high
   every at, weight in before {
-    is_nearly(
-      after[at] * evidence,
-      weight * total_weight * if at < median { if_low } else { if_high },
-    )
+    is_due(after[at], weight, if at < median { if_low } else { if_high }, evidence)
   }
 }
 
-spec fn is_nearly(given: Int, due: Int) -> Bool { 1_000_000_000_000 * (due - given) <= due }
+// It may be out by a trillionth, however light it is. It may also be a unit over, but never under.
+spec fn is_due(given: Int, weight: Int, chance: Int, evidence: Int) -> Bool {
+  due = weight * total_weight * chance
+  is_within(due - given * evidence, due) and is_within((given - 1) * evidence - due, due)
+}
+
+spec fn is_within(error: Int, due: Int) -> Bool { 1_000_000_000_000 * error <= due }
 
 // Each side has far more weight than rounding can give or take.
-pub spec fn Beliefs.can_learn(self) -> Bool { @low.weight >= ample and @high.weight >= ample }
+pub spec fn Beliefs.can_learn(self) -> Bool {
+  @low.weight - @low.stack.loan >= ample and @high.weight - @high.stack.loan >= ample
+}
 
 const ample = total_weight >> 21
 
@@ -122,6 +144,24 @@ proof fn sides_make_the_weights(low: Side, high: Side) {
     and facing(:high, weights, low.count) == high.candidates()
 }
 
+proof fn sides_make_the_earned(low: Side, high: Side) {
+  require low.weight + high.weight <= total_weight, low.count + high.count <= max_candidates
+
+  spec weights = in_order(low.candidates(), high.candidates())
+  spec earned = add_to_ends(weights, -low.stack.loan, -high.stack.loan)
+  claim earned == in_order(low.earned(), high.earned())
+  claim facing(:low, earned, low.count) == low.earned()
+    and facing(:high, earned, low.count) == high.earned()
+  claim earned[..low.count].sum() == low.weight - low.stack.loan
+  claim earned[low.count..].sum() == high.weight - high.stack.loan
+  claim weights == add_to_ends(earned, low.stack.loan, high.stack.loan)
+  claim runs.are_weights(earned) and low.stack.loan + high.stack.loan <= 2 * most_lent
+
+  prove low.stack.loan < low.candidates()[0] and high.stack.loan < high.candidates()[0]
+  prove earned == in_order(low.earned(), high.earned())
+  prove earned[..low.count] == low.earned() and earned[low.count..] == high.earned().reversed()
+}
+
 // It takes about a millionth more than the odds, so that rounding can't turn a tie into a win.
 spec fn beats(weight: Int, odds: Int) -> Bool {
   weight * (1 << 20) > (total_weight - weight) * odds * ((1 << 20) + 1)
@@ -131,6 +171,7 @@ spec fn beats(weight: Int, odds: Int) -> Bool {
 pub fn Beliefs.new(count: Int) -> Beliefs {
   require 2 <= count <= max_candidates
   claim result.count() == count and result.heard == []
+  claim result.earned() == result.weights()
   claim every weight in result.weights() { 0 <= weight - total_weight / count <= 1 }
   claim terminates
 
@@ -185,11 +226,12 @@ pub inline fn Beliefs.update(edit self, heard: Knock, noise: Noise) {
   claim terminates
 
   // It's just what weighing each candidate separately would give.
-  claim is_updated(old @weights(), @weights(), median, heard, noise)
+  claim is_updated(old @earned(), @earned(), median, heard, noise)
+  claim @weights() == with_loan(@earned(), favored)
 
-  // Until the sitters are convinced, rounding never wears a candidate down, wherever it is.
+  // Until the sitters are convinced, rounding neither wears a candidate down nor builds it up.
   claim if (old self).convincing(1_000_000) is none {
-    are_given_their_due(old @weights(), @weights(), median, heard, noise)
+    are_given_their_due(old @earned(), @earned(), median, heard, noise)
   }
 
   // The favored side is the one that gains, as it must until the sitters are convinced.
@@ -198,11 +240,11 @@ pub inline fn Beliefs.update(edit self, heard: Knock, noise: Noise) {
     weight_on(favored, @weights(), median) > weight_on(favored, old @weights(), median)
   }
 
-  spec before = @weights()
-  proof sides_make_the_weights(@low, @high)
+  spec before = @earned()
+  proof sides_make_the_earned(@low, @high)
   @favor(channel.interpret(heard, noise), channel.error_rate(noise))
   proof if old @can_learn() {
-    updating_gives_the_due(before, @weights(), median, heard, noise)
+    updating_gives_the_due(before, @earned(), median, heard, noise)
   }
 
   @heard = proof_only(@heard + [heard])
@@ -213,19 +255,24 @@ fn Beliefs.favor(edit self, favored: Knock, errors: ErrorRate) {
   spec median = old @median()
   claim @count() == old @count() and @heard == old @heard
   claim terminates
-  claim is_favored(old @weights(), @weights(), median, favored, errors)
+  claim is_favored(old @earned(), @earned(), median, favored, errors)
+  claim @weights() == with_loan(@earned(), favored)
   claim weight_on(favored, @weights(), median) >= weight_on(favored, old @weights(), median)
   claim if old @can_learn() {
     weight_on(favored, @weights(), median) > weight_on(favored, old @weights(), median)
   }
 
   proof sides_make_the_weights(@low, @high)
+  proof sides_make_the_earned(@low, @high)
+  @low.repay()
+  @high.repay()
   match favored {
     :low => reweight(edit @low, edit @high, errors)
     :high => reweight(edit @high, edit @low, errors)
   }
 
   proof sides_make_the_weights(@low, @high)
+  proof sides_make_the_earned(@low, @high)
   balance(edit @low, edit @high)
 }
 
@@ -376,23 +423,23 @@ fn entropy_in(side_runs: [Run]) -> F64 {
 
 // Whatever the other side loses goes to the favored one, so rounding can't change the total.
 inline fn reweight(edit favored: Side, edit other: Side, errors: ErrorRate) {
-  proved require favored.weight + other.weight == total_weight
+  proved require favored.weight + other.weight <= total_weight
+  proved require favored.stack.loan == 0, other.stack.loan == 0
   claim favored.count == old favored.count and other.count == old other.count
-  claim favored.weight + other.weight == old favored.weight + old other.weight
+  claim favored.weight + other.weight == total_weight and other.stack.loan == 0
   claim is_reweighted(
     old favored.candidates(),
     old other.candidates(),
-    favored.candidates(),
-    other.candidates(),
+    favored.earned(),
+    other.earned(),
     errors,
   )
-  claim favored.weight >= old favored.weight
+  claim other.weight <= old other.weight
   claim if old favored.weight >= ample and old other.weight >= ample {
-    favored.weight > old favored.weight
+    other.weight < old other.weight
   }
 
-  weight_before = other.weight
-  doubt = doubt_factor(favored.weight, errors)
+  doubt = doubt_factor(favored.weight, other.weight, errors)
   prove if favored.weight >= ample and other.weight >= ample {
     other.weight * doubt.value() + other.count * one < other.weight * one
   } by {
@@ -400,21 +447,26 @@ inline fn reweight(edit favored: Side, edit other: Side, errors: ErrorRate) {
   }
 
   other.shrink(doubt)
-  favored.grow(weight_before - other.weight)
+  prove other.earned() == other.candidates()
+  favored.grow(total_weight - favored.weight - other.weight)
 }
 
 // Bayes' multiplier for the side that isn't favored: the chance of being misled, divided by the
 // chance of hearing this knock at all. It's rounded down.
-inline fn doubt_factor(favored_weight: i128, errors: ErrorRate) -> Factor {
-  require 1 <= favored_weight <= total_weight
+inline fn doubt_factor(favored: i128, other: i128, errors: ErrorRate) -> Factor {
+  proved require favored >= 1, other >= 1, favored + other <= total_weight
   claim result.value() < one
-  claim if favored_weight >= ample { result.value() <= one - (one >> 27) }
+  claim if favored >= ample { result.value() <= one - (one >> 27) }
   claim result.value()
-    == total_weight * errors * one
-      / (favored_weight * (100 - errors) + (total_weight - favored_weight) * errors)
+    == (favored + other) * errors * one / (favored * (100 - errors) + other * errors)
 
-  evidence = favored_weight * (100 - errors) + (total_weight - favored_weight) * errors
-  ratio(total_weight * errors, evidence)
+  evidence = favored * (100 - errors) + other * errors
+  prove evidence == (favored + other) * errors + favored * (100 - 2 * errors)
+  prove (favored + other) * errors + 2 * favored <= evidence <= 100 * total_weight
+  factor = ratio((favored + other) * errors, evidence)
+  prove factor.value() * evidence <= (favored + other) * errors * one
+  prove if favored >= ample { factor.value() * evidence <= (one - (one >> 27)) * evidence }
+  factor
 }
 
 // The exact median usually falls inside a candidate. That candidate goes whole to the side that
@@ -426,6 +478,7 @@ inline fn balance(edit low: Side, edit high: Side) {
   claim low.count + high.count == old low.count + old high.count
   claim low.weight + high.weight == old low.weight + old high.weight
   claim is_balanced(low, high)
+  claim low.stack.loan == old low.stack.loan and high.stack.loan == old high.stack.loan
 
   if low.weight > high.weight {
     low.give_excess(edit high, on_tie: true)

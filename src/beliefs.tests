@@ -145,7 +145,9 @@ test "an update is Bayes' rule, apart from rounding" (
 ) {
   var beliefs = Beliefs(count)
   for knock in knocks {
-    before = beliefs.each_weight()
+    var before = beliefs.each_weight()
+    before[0] -= beliefs.low.stack.loan
+    before[count - 1] -= beliefs.high.stack.loan
     joint = List.filled_by(count, i => {
       F64(before[i]) * F64(if beliefs.side_of(i) == knock { 100 - noise } else { noise })
     })
@@ -162,7 +164,8 @@ test "an update is Bayes' rule, apart from rounding" (
 
 // A spell of misleading knocks can leave the truth very light. The sides' weights come from the
 // beliefs, but the truth's due is carried through the whole sitting and never rounded to a unit.
-test "rounding never wears the truth down, wherever it is and however bad its luck" (
+// It may gain a unit a knock, and hold one knock's leftovers.
+test "rounding neither wears the truth down nor builds it up, wherever it is and however bad its luck" (
   bits: CountBits,
   place: u64,
   noise: Noise,
@@ -172,7 +175,8 @@ test "rounding never wears the truth down, wherever it is and however bad its lu
   count = max_candidates >> (bits / 2)
   from_end = Int(place % u64(count)) >> each(0, 20, 40)
   truth = each(from_end, count - 1 - from_end)
-  var beliefs = Beliefs(count), rng = random.new(seed), due = 1.0 / F64(count)
+  var beliefs = Beliefs(count), rng = random.new(seed)
+  var due = F64(whole) / F64(count), rounded_up = due
   for knock in 0..bad_knocks + 50 {
     if beliefs.convincing(1_000_000) is not none { break }
 
@@ -181,11 +185,12 @@ test "rounding never wears the truth down, wherever it is and however bad its lu
     heard = if knock < bad_knocks { misleading } else { channel.hear(meant, noise, edit rng) }
     chance = F64(if heard == meant { 100 - noise } else { noise }) / 100.0
     share = beliefs.share_of(meant)
-    due *= chance / (share * chance + (1.0 - share) * (1.0 - chance))
+    bayes = chance / (share * chance + (1.0 - share) * (1.0 - chance))
+    (due, rounded_up) = (due * bayes, rounded_up * bayes + 1.0)
 
     beliefs.update(heard, noise)
     weight = beliefs.find_weight(truth) else panic("the truth is a candidate")
-    expect F64(weight) / F64(whole) >= due * (1.0 - 1e-6)
+    expect due * (1.0 - 1e-6) <= F64(weight) <= rounded_up * (1.0 + 1e-6) + F64(1 << 41)
   }
 }
 

@@ -9,7 +9,7 @@ proof fn updating_gives_the_due(
   noise: Noise,
 ) {
   require 0 <= median <= before.size == after.size, runs.are_weights(before)
-  require before.sum() == total_weight,
+  require total_weight - 2 * most_lent <= before.sum(),
     before[..median].sum() >= ample,
     before[median..].sum() >= ample
   require is_updated(before, after, median, heard, noise)
@@ -30,21 +30,17 @@ proof fn updating_gives_the_due(
   evidence = before[..median].sum() * if_low + before[median..].sum() * if_high
   prove have_due(before[..median], after[..median], if_low, evidence)
   prove have_due(before[median..].reversed(), after[median..].reversed(), if_high, evidence)
-  prove every at in 0..median {
-    is_nearly(after[at] * evidence, before[at] * total_weight * if_low)
-  }
-
+  prove every at in 0..median { is_due(after[at], before[at], if_low, evidence) }
   prove every at in median..before.size {
     before[at] == before[median..].reversed()[before.size - 1 - at]
       and after[at] == after[median..].reversed()[before.size - 1 - at]
-      and is_nearly(after[at] * evidence, before[at] * total_weight * if_high)
+      and is_due(after[at], before[at], if_high, evidence)
   }
 }
 
 spec fn have_due(before: [Int], after: [Int], chance: Int, evidence: Int) -> Bool {
-  after.size == before.size and every at, weight in before {
-    is_nearly(after[at] * evidence, weight * total_weight * chance)
-  }
+  after.size == before.size
+    and every at, weight in before { is_due(after[at], weight, chance, evidence) }
 }
 
 proof fn reweighting_gives_the_due(
@@ -54,7 +50,8 @@ proof fn reweighting_gives_the_due(
   new_other: [Int],
   errors: Int,
 ) {
-  require 0 <= errors <= 49, favored.sum() >= ample, favored.sum() + other.sum() == total_weight
+  require 0 <= errors <= 49, favored.sum() >= ample
+  require total_weight - 2 * most_lent <= favored.sum() + other.sum() <= total_weight
   require runs.are_weights(favored), runs.are_weights(other)
   require is_reweighted(favored, other, new_favored, new_other, errors)
 
@@ -62,63 +59,112 @@ proof fn reweighting_gives_the_due(
   claim have_due(other, new_other, errors, evidence)
   claim have_due(favored, new_favored, 100 - errors, evidence)
 
-  doubt = total_weight * errors * one / evidence
+  runs.weights_fit(other)
+  doubt = (favored.sum() + other.sum()) * errors * one / evidence
+  doubt_is_nearly_right(favored.sum(), other.sum(), errors, evidence, doubt)
   scaling_gives_the_due(other, doubt, errors, evidence)
 
   runs.scaling_is_close(other, doubt)
   shared = total_weight - new_other.sum() - favored.size
   growth = shared * one / favored.sum()
-  growth_is_nearly_right(favored.sum(), other.sum(), errors, doubt, shared, evidence)
+  growth_is_nearly_right(favored.sum(), other.sum(), errors, evidence, doubt, shared)
   scaling_gives_the_due(favored, growth, 100 - errors, evidence)
 }
 
-// Rounding up only adds to a weight, so it's as near to its due as the factor is.
+// Whether a factor is within a trillionth of Bayes' own.
+spec fn is_nearly_right(factor: Int, chance: Int, evidence: Int) -> Bool {
+  due = total_weight * chance * one
+  factor >= 0
+    and evidence >= 1
+    and is_within(due - factor * evidence, due)
+    and is_within(factor * evidence - due, due)
+}
+
+// Rounding adds at most a unit to a weight, which is otherwise as near to its due as the factor is.
 proof fn scaling_gives_the_due(weights: [Int], factor: Int, chance: Int, evidence: Int) {
-  require runs.are_weights(weights), factor >= 0, evidence >= 1
-  require is_nearly(factor * evidence, total_weight * chance * one)
+  require runs.are_weights(weights), is_nearly_right(factor, chance, evidence)
   claim have_due(weights, scaled(weights, factor), chance, evidence)
 
   prove every weight in weights {
-    is_nearly(scaled_weight(weight, factor) * evidence, weight * total_weight * chance)
+    is_due(scaled_weight(weight, factor), weight, chance, evidence)
   } by {
     weight_has_its_due(weight, factor, chance, evidence)
   }
 }
 
 proof fn weight_has_its_due(weight: Int, factor: Int, chance: Int, evidence: Int) {
-  require weight >= 1, factor >= 0, evidence >= 1
-  require is_nearly(factor * evidence, total_weight * chance * one)
-  claim is_nearly(scaled_weight(weight, factor) * evidence, weight * total_weight * chance)
+  require weight >= 1, is_nearly_right(factor, chance, evidence)
+  claim is_due(scaled_weight(weight, factor), weight, chance, evidence)
 
-  prove scaled_weight(weight, factor) * one * evidence >= weight * factor * evidence
-  prove is_nearly(weight * factor * evidence, weight * total_weight * chance * one)
+  (given, exact) = (scaled_weight(weight, factor), weight * factor * evidence)
+  due = weight * total_weight * chance * one
+  prove exact <= given * one * evidence
+  prove (given - 1) * one * evidence <= exact
+  prove is_within(due - exact, due)
+  prove is_within(exact - due, due)
 }
 
-// The favored side shares out all of its due but for a unit for each candidate, on either side.
+spec fn is_doubt(favored: Int, other: Int, errors: Int, evidence: Int, doubt: Int) -> Bool {
+  0 <= errors <= 49
+    and favored >= ample
+    and other >= 0
+    and total_weight - 2 * most_lent <= favored + other <= total_weight
+    and evidence == favored * (100 - errors) + other * errors
+    and evidence >= 1
+    and doubt == (favored + other) * errors * one / evidence
+}
+
+proof fn doubt_is_nearly_right(favored: Int, other: Int, errors: Int, evidence: Int, doubt: Int) {
+  require is_doubt(favored, other, errors, evidence, doubt)
+  claim is_nearly_right(doubt, errors, evidence)
+  claim doubt <= one and evidence <= total_weight * (100 - errors)
+  claim doubt * evidence <= total_weight * errors * one
+  claim (total_weight - 2 * most_lent) * errors * one <= (doubt + 1) * evidence
+
+  prove (favored + other) * errors <= evidence <= total_weight * (100 - errors)
+  prove (total_weight - 2 * most_lent) * errors
+    <= (favored + other) * errors
+    <= total_weight * errors
+  prove 0 <= (favored + other) * errors * one - doubt * evidence < evidence
+}
+
+// The favored side shares out all of its due but for a unit for each candidate, on either side. It
+// also gets what the other side's factor rounds away, and what was on loan.
 proof fn growth_is_nearly_right(
   favored: Int,
   other: Int,
   errors: Int,
+  evidence: Int,
   doubt: Int,
   shared: Int,
-  evidence: Int,
 ) {
-  spec growth = shared * one / favored
-
-  require evidence == favored * (100 - errors) + other * errors
-  require 0 <= errors <= 49, favored >= ample, other >= 0, favored + other == total_weight
-  require 0 <= doubt, doubt * evidence <= total_weight * errors * one
+  require is_doubt(favored, other, errors, evidence, doubt)
   require (total_weight - shared - 2 * max_candidates) * one <= other * doubt
+  require other * doubt <= (total_weight - shared) * one
 
-  claim growth >= 0 and is_nearly(growth * evidence, total_weight * (100 - errors) * one)
+  spec growth = shared * one / favored
+  claim is_nearly_right(growth, 100 - errors, evidence)
 
-  prove 1 <= evidence <= total_weight * (100 - errors) and evidence >= total_weight * errors
-  prove doubt <= one
+  doubt_is_nearly_right(favored, other, errors, evidence, doubt)
+  due = total_weight * (100 - errors) * one
   prove other * doubt <= other * one
+  prove shared >= 0 and growth >= 0
 
   // The units that were held back are worth at most this much of the factor.
   slack = 2 * max_candidates * one / ample + 1
+  prove total_weight * one - other * doubt <= (growth + slack) * favored
   prove (total_weight * one - other * doubt) * evidence <= (growth + slack) * favored * evidence
   prove other * doubt * evidence <= other * total_weight * errors * one
-  prove favored * total_weight * (100 - errors) * one <= favored * (growth + slack) * evidence
+  prove favored * due <= favored * (growth + slack) * evidence
+  prove due <= (growth + slack) * evidence
+
+  // Each unit of the other side's weight gives up at most this much more than it should.
+  spill = 2 * most_lent * 49 * one + 100 * total_weight
+  prove growth * favored <= total_weight * one - other * doubt
+  prove growth * favored * evidence <= (total_weight * one - other * doubt) * evidence
+  prove total_weight * errors * one - spill <= doubt * evidence
+  prove other * (total_weight * errors * one - spill) <= other * doubt * evidence
+  prove favored * growth * evidence <= favored * due + other * spill
+  prove favored * growth * evidence <= favored * (due + total_weight / ample * spill)
+  prove growth * evidence <= due + total_weight / ample * spill
 }

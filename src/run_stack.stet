@@ -3,7 +3,7 @@ import ./factor { Factor, one, scaled }
 import ./pool { Pool, pool_has_runs, pool_size }
 import ./run_list { RunList }
 import ./runs { are_weights, can_scale_all, one_by_one, repeated }
-import ./side { max_candidates, total_weight }
+import ./side { max_candidates, most_lent, total_weight }
 
 must not panic
 
@@ -11,12 +11,13 @@ must not panic
 // follow it, which seldom change but for their weights. The last runs are always loose.
 pub type RunStack {
   first: i128,
+  pub readonly loan: Size = 0,  // How much of the first weight is only lent to it.
   pools: List<Pool> = [],
   loose: RunList,
   age: Int where 0 <= it < regroup_age = 0,  // Scalings since the pools were last made afresh.
 }
   claim (@pools.size == 0 or @loose.size >= 1) and @loose.size <= most_loose
-  claim are_weights(@candidates())
+  claim are_weights(@candidates()) and @loan < @first and @loan <= most_lent
 
 // With more loose runs than this, the first of them are pooled. That leaves enough that the pool
 // won't soon be needed back.
@@ -114,7 +115,7 @@ proof fn ending_in_a_pool(stack: RunStack, index: Int, end: Int) {
 
 pub fn RunStack.new(first: i128) -> RunStack {
   proved require 1 <= first <= total_weight
-  claim result.candidates() == [first]
+  claim result.candidates() == [first] and result.loan == 0
 
   RunStack { first, loose: RunList() }
 }
@@ -208,7 +209,7 @@ pub inline fn RunStack.remove_last(edit self, count: Int) {
 
 // Scales each weight, and returns the low 64 bits of their new total.
 pub inline fn RunStack.scale(edit self, factor: Factor) -> Int {
-  proved require can_scale_all(@candidates(), factor.value())
+  proved require can_scale_all(@candidates(), factor.value()), @loan == 0
   claim @candidates() == scaled(old @candidates(), factor.value())
   claim (result - @candidates().sum()) % one == 0
 
@@ -267,10 +268,13 @@ proof fn pool_can_scale(pools: [Pool], at: Int, factor: Int) {
   runs.parts_can_scale(pooled(pools[..at]), pools[at].candidates(), factor)
 }
 
-pub inline fn RunStack.add_to_first(edit self, units: Int) {
-  proved require 0 <= units <= total_weight - @candidates().sum()
-  claim @candidates() == [old @candidates()[0] + units] + (old @candidates())[1..]
-  claim @candidates().sum() == (old @candidates()).sum() + units
+// Replaces what's lent to the first candidate.
+pub inline fn RunStack.set_loan(edit self, units: Int) {
+  spec change = units - old @loan
+  proved require 0 <= units <= most_lent, units - @loan <= total_weight - @candidates().sum()
+  claim @loan == units and @candidates() == runs.add_to_first(old @candidates(), change)
+  claim @candidates().sum() == (old @candidates()).sum() + change
+  claim @candidates().size == (old @candidates()).size
 
   proof runs.weights_fit(@candidates())
   spec rest = pooled(@pools) + @loose.candidates()
@@ -278,7 +282,7 @@ pub inline fn RunStack.add_to_first(edit self, units: Int) {
     and @candidates()[1..] == rest
     and @candidates()[0] == @first
   proof runs.parts_are_weights([@first], rest)
-  @first += units
+  (@first, @loan) = (@first + (units - @loan), units)
   prove [@first] + pooled(@pools) + @loose.candidates() == [@first] + rest
 }
 

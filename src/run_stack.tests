@@ -31,8 +31,9 @@ test "a pool makes no difference, whatever reaches into it" {
         expect stack.scale(Factor { whole, fraction: u64(eighths) << 61 }) == Int.wrap(model.sum())
       }
       2 => {
-        model[0] += 7
-        stack.add_to_first(7)
+        stack.set_loan(7)
+        expect stack.get(0).1 == model[0] + 7
+        stack.set_loan(0)
       }
       3 => for _ in 0..count / 2 {
         expect stack.last().1 == model.pop()

@@ -27,6 +27,10 @@ pub spec fn repeated(weight: Int, count: Int) -> [Int] {
   if count <= 0 { [] } else { repeated(weight, count - 1) + [weight] }
 }
 
+pub spec fn add_to_first(weights: [Int], units: Int) -> [Int] {
+  if weights.size == 0 { [] } else { [weights[0] + units] + weights[1..] }
+}
+
 pub spec fn are_counts(counts: [Int]) -> Bool {
   every count in counts { count >= 0 }
 }

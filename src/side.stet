@@ -14,6 +14,9 @@ pub const total_weight: i128 = 1 << 104
 // This leaves 64 bits between a candidate's first weight and the least that it can have.
 pub const max_candidates = 1 << 40
 
+// The most that rounding can leave over in one knock.
+pub const most_lent = 1 << 41
+
 // `count` neighboring candidates, each of which has this weight.
 pub data Run { count: Int where 1 <= it <= max_candidates, weight: Weight }
 type Weight = i128 where 1 <= it <= total_weight
@@ -24,6 +27,9 @@ pub type Side { pub readonly stack: RunStack, pub readonly count: Int, pub reado
 
 // Each candidate's weight, from the furthest to the nearest.
 pub spec fn Side.candidates(self) -> [Int] { @stack.candidates() }
+
+// The same, without what's only lent to the furthest.
+pub spec fn Side.earned(self) -> [Int] { runs.add_to_first(@candidates(), -@stack.loan) }
 
 // The candidates in the `end` furthest runs.
 pub spec fn Side.outer(self, end: Int) -> [Int] { @stack.outer(end) }
@@ -39,7 +45,7 @@ pub spec fn weight_in(some_runs: [Run]) -> Int { some_runs.sum(run => run.count 
 
 fn Side.single(weight: i128) -> Side {
   proved require 1 <= weight <= total_weight
-  claim result.candidates() == [weight]
+  claim result.candidates() == [weight] and result.stack.loan == 0
 
   Side { stack: RunStack(weight), count: 1, weight }
 }
@@ -191,10 +197,19 @@ pub fn Side.nearest_weight(self) -> i128 {
   @stack.last().1
 }
 
+pub inline fn Side.repay(edit self) {
+  claim @candidates() == old @earned() and @stack.loan == 0
+  claim @count == old @count and @weight == old @weight - old @stack.loan
+
+  @weight -= @stack.loan
+  @stack.set_loan(0)
+  proof runs.weights_fit(@candidates())
+}
+
 // Scales each weight by a factor below 1.
 pub inline fn Side.shrink(edit self, factor: Factor) {
-  proved require factor.value() < one
-  claim @count == old @count and @weight <= old @weight
+  proved require factor.value() < one, @stack.loan == 0
+  claim @count == old @count and @weight <= old @weight and @stack.loan == 0
   claim @candidates() == scaled(old @candidates(), factor.value())
   claim @weight * one <= old @weight * factor.value() + @count * one
 
@@ -206,37 +221,32 @@ pub inline fn Side.shrink(edit self, factor: Factor) {
 // Adds exactly `amount` to the side, in proportion to the weights that it has.
 //
 // A unit is held back for each candidate, so that all of them can be rounded up. What's then left
-// over goes to the furthest, where it splits no run.
+// over is lent to the furthest, where it splits no run. If it were kept, it would pile up there,
+// and could swamp an unlucky word next to it.
 pub inline fn Side.grow(edit self, amount: i128) {
-  proved require 0 <= amount <= total_weight - @weight
+  proved require 0 <= amount <= total_weight - @weight, @stack.loan == 0
   claim @count == old @count and @weight == old @weight + amount
-  claim is_grown(old @candidates(), @candidates(), @weight)
+  claim @earned() == grown(old @candidates(), @weight)
 
   goal = @weight + amount
   factor = ratio(goal - @count, @weight)
   proof growth_is_close(@candidates(), goal, factor.value())
   left_over = Int.wrap(goal) -% @stack.scale(factor)
-  @stack.add_to_first(left_over)
+  @stack.set_loan(left_over)
   @weight = goal
 }
 
-// Each weight is scaled toward `goal`, less a unit for each, and the first gets what's left over.
-pub spec fn is_grown(before: [Int], after: [Int], goal: Int) -> Bool {
-  if before.size == 0 or before.sum() < 1 { return false }
-  grown = scaled(before, (goal - before.size) * one / before.sum())
-  left_over = goal - grown.sum()
-  0 <= left_over <= most_left_over and after == [grown[0] + left_over] + grown[1..]
+// Each weight is scaled toward `goal`, less a unit for each.
+pub spec fn grown(weights: [Int], goal: Int) -> [Int] {
+  if weights.sum() < 1 { [] } else { scaled(weights, (goal - weights.size) * one / weights.sum()) }
 }
-
-// That's less than a millionth of any candidate's first weight.
-const most_left_over = 1 << 41
 
 // Rounding up never passes the goal, and the factor's own rounding leaves it only a little short.
 proof fn growth_is_close(candidates: [Int], goal: Int, factor: Int) {
   require runs.are_weights(candidates), 1 <= candidates.sum() <= goal <= total_weight
   require factor == (goal - candidates.size) * one / candidates.sum()
   claim runs.can_scale_all(candidates, factor)
-  claim 0 <= goal - scaled(candidates, factor).sum() <= most_left_over
+  claim 0 <= goal - scaled(candidates, factor).sum() <= most_lent
 
   runs.scaling_is_close(candidates, factor)
 }

@@ -16,9 +16,9 @@ check() {
 message=$(yes 'IS THERE ANYBODY THERE?' | head -n 1000 | tr '\n' ' ')
 for cores in 1 4; do
   export STET_CORES=$cores
-  check '2981278753 1429' compare --sittings 5000
+  check '1679324152 1429' compare --sittings 5000
   check '2221170456 407' compare --noise 40 --noise 45 --word-size 8 --sittings 100
-  check '2938921271 405' compare --noise 49 --word-size 3 --word-size 8 --sittings 1
+  check '1304848956 405' compare --noise 49 --word-size 3 --word-size 8 --sittings 1
   check '2961886137 25591864' watch "$message" --word-size 8
   check '2867846216 871135' watch 'GHOSTLY!' --word-size 8 --noise 46
 done

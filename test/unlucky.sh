@@ -2,10 +2,11 @@
 # Bad luck only delays a word. These seeds were found by searching for the worst luck.
 set -e
 
-# `unrounded` is the knocks that the same draws take by Bayes' rule, worked to 80 digits.
+# `unrounded` is the knocks that the same draws take by Bayes' rule, worked to 80 digits. The
+# owner asked for at most four times as many, and these sittings all come within 1%.
 check() {
   message=$1 noise=$2 odds=$3 seed=$4 unrounded=$5
-  most=$((4 * unrounded))
+  most=$((unrounded + unrounded / 100))
 
   # A lost word can go on for minutes, so the transcript is cut off soon after the bound.
   "$PROGRAM" watch "$message" --word-size 8 --noise "$noise" --odds "$odds" --seed "$seed" \
@@ -32,6 +33,10 @@ check '        ' 47 1000 1535 22019
 check '        ' 60 1000 321045 2918
 check '  HELLO ' 43 1000 6329 4683
 check '   BOO  ' 57 1000 964026 5442
+
+# Rounding's leftovers go to the words at the ends, which mustn't swamp their neighbors.
+check '       A' 35 1000 10611637 1262
+check "'''''''!" 45 1000 991656 9929
 
 for case in 38908:11550 90432:11168 156754:11339 448485:10170 492877:12536 592420:10745 \
   695707:9518 866636:8350 984327:9449 988087:9643 991656:9928; do

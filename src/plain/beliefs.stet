@@ -60,6 +60,9 @@ pub fn Beliefs.side_of(self, candidate: Int) -> Knock {
 pub fn Beliefs.update(edit self, heard: Knock, noise: Noise) {
   claim @count() == old @count()
 
+  @low.repay()
+  @high.repay()
+
   // Above 50, a knock counts as the opposite one would at 100 minus the noise.
   match (heard, noise < 50) {
     (:low, true) => reweight(edit @low, edit @high, noise)
@@ -122,28 +125,29 @@ fn entropy_in(runs: [Run]) -> F64 {
 
 // Whatever the other side loses goes to the favored one, so rounding can't change the total.
 fn reweight(edit favored: Side, edit other: Side, errors: ErrorRate) {
-  require favored.count >= 1, favored.weight + other.weight == total_weight
+  require favored.count >= 1, favored.weight + other.weight <= total_weight
+  require favored.loan == 0, other.loan == 0
   claim favored.count == old favored.count and other.count == old other.count
-  claim favored.weight + other.weight == total_weight and favored.weight >= old favored.weight
+  claim favored.weight + other.weight == total_weight and other.weight <= old other.weight
   claim if old favored.weight >= ample and old other.weight >= ample {
-    favored.weight > old favored.weight
+    other.weight < old other.weight
   }
 
-  weight_before = other.weight
-  doubt = doubt_factor(favored.weight, errors)
+  doubt = doubt_factor(favored.weight, other.weight, errors)
   prove if favored.weight >= ample { other.weight * doubt <= other.weight * nearly_one }
   other.shrink(doubt)
-  favored.grow(weight_before - other.weight)
+  favored.grow(total_weight - favored.weight - other.weight)
 }
 
 // Bayes' multiplier for the side that isn't favored: the chance of being misled, divided by the
 // chance of hearing this knock at all. It's rounded down.
-fn doubt_factor(favored_weight: i128, errors: ErrorRate) -> u64 {
-  require 1 <= favored_weight <= total_weight
-  claim if favored_weight >= ample { result <= nearly_one }
+fn doubt_factor(favored: i128, other: i128, errors: ErrorRate) -> u64 {
+  proved require favored >= 1, other >= 0, favored + other <= total_weight
+  claim if favored >= ample { result <= nearly_one }
 
-  evidence = favored_weight * (100 - errors) + (total_weight - favored_weight) * errors
-  side.fraction_of(total_weight * errors, evidence)
+  evidence = favored * (100 - errors) + other * errors
+  prove (favored + other) * errors + 2 * favored <= evidence <= 100 * total_weight
+  side.fraction_of((favored + other) * errors, evidence)
 }
 
 const nearly_one: u64 = 0xffff_ffe0_0000_0000
@@ -152,6 +156,7 @@ const nearly_one: u64 = 0xffff_ffe0_0000_0000
 // makes the split more even, or to the high side if it makes no difference.
 fn balance(edit low: Side, edit high: Side) {
   require 2 <= low.count + high.count <= max_candidates, low.weight + high.weight == total_weight
+  require (low.count >= 1 and high.count >= 1) or (low.loan == 0 and high.loan == 0)
   claim low.count + high.count == old low.count + old high.count
   claim low.weight + high.weight == total_weight
   claim low.count >= 1 and high.count >= 1 and is_balanced(low, high)

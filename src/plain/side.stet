@@ -19,7 +19,13 @@ pub data Run { count: Int where 1 <= it <= max_candidates, weight: Weight }
 type Weight = i128 where 1 <= it <= total_weight
 type Total = i128 where 0 <= it <= total_weight
 
-pub type Side { pub readonly runs: List<Run>, pub readonly count: Int, pub readonly weight: Total }
+pub type Side {
+  pub readonly runs: List<Run>,
+  pub readonly count: Int,
+  pub readonly weight: Total,
+  pub readonly loan: Total = 0,  // How much of the furthest candidate's weight is only lent to it.
+}
+  claim @loan == 0 or (@runs.size >= 1 and @loan < @runs[0].weight)
   claim @count == count_in(@runs) and @weight == weight_in(@runs)
   claim 0 <= @count <= max_candidates and @count <= @weight <= total_weight
 
@@ -38,7 +44,7 @@ pub fn Side.empty() -> Side { Side { runs: [], count: 0, weight: 0 } }
 // Shares the total weight among `count` candidates, as evenly as whole units allow.
 pub fn Side.even(count: Int) -> Side {
   require 1 <= count <= max_candidates
-  claim result.count == count and result.weight == total_weight
+  claim result.count == count and result.weight == total_weight and result.loan == 0
 
   (part, odd) = (total_weight / count, Int(total_weight % count))
   var side = Side.empty()
@@ -75,6 +81,7 @@ pub fn Side.outer_weight(self, count: Size) -> i128 {
 // Multiplies each weight by a fraction, and takes the next whole unit above that. Neighbors that
 // come out equal are joined.
 pub fn Side.shrink(edit self, fraction: u64) {
+  require @loan == 0
   claim @count == old @count and @weight <= old @weight
   claim @weight * one <= old @weight * fraction + @count * one
 
@@ -108,9 +115,10 @@ pub fn Side.shrink(edit self, fraction: u64) {
 }
 
 // Adds exactly `amount` to the side, in proportion to the weights that it has. A unit is held back
-// for each candidate, which it gets after rounding down, and the furthest gets what's left over.
+// for each candidate, which it gets after rounding down, and what's left over is lent to the
+// furthest.
 pub fn Side.grow(edit self, amount: i128) {
-  require @count >= 1, 0 <= amount <= total_weight - @weight
+  require @count >= 1, @loan == 0, 0 <= amount <= total_weight - @weight
   claim @count == old @count and @weight == old @weight + amount
 
   goal = @weight + amount
@@ -132,20 +140,38 @@ pub fn Side.grow(edit self, amount: i128) {
     given += run.count * share
   }
 
-  if @runs[0].count > 1 {
-    @runs[0].count -= 1
-    @runs.insert(0, Run { count: 1, weight: @runs[0].weight })
+  (@weight, @loan) = (goal, shared - given)
+  add_to_furthest(edit @runs, @loan)
+}
+
+pub fn Side.repay(edit self) {
+  claim @count == old @count and @weight == old @weight - old @loan and @loan == 0
+
+  if @loan == 0 { return }
+  add_to_furthest(edit @runs, -@loan)
+  (@weight, @loan) = (@weight - @loan, 0)
+  prove count_in(@runs) <= weight_in(@runs)
+}
+
+fn add_to_furthest(edit runs: List<Run>, units: i128) {
+  proved require runs.size >= 1, 1 <= runs[0].weight + units <= total_weight
+  proved require count_in(runs) <= max_candidates
+  claim count_in(runs) == count_in(old runs) and weight_in(runs) == weight_in(old runs) + units
+  claim runs.size >= 1 and runs[0].weight == (old runs)[0].weight + units
+
+  if runs[0].count > 1 {
+    runs[0].count -= 1
+    runs.insert(0, Run { count: 1, weight: runs[0].weight })
   }
 
-  @runs[0].weight += shared - given
-  @weight = goal
+  runs[0].weight += units
 }
 
 // Hands candidates across the median for as long as each one brings the sides' weights closer.
 // With `on_tie`, it also hands over one that leaves them just as far apart.
 pub fn Side.give_excess(edit self, edit other: Side, on_tie: Bool) {
   require @count + other.count <= max_candidates, @weight + other.weight <= total_weight
-  require @weight >= other.weight
+  require @weight >= other.weight, other.count >= 1 or @loan == 0
   claim @count + other.count == old @count + old other.count
   claim @weight + other.weight == old @weight + old other.weight
   claim not @has_excess(other.weight, on_tie) and not other.has_excess(@weight, not on_tie)
@@ -153,7 +179,7 @@ pub fn Side.give_excess(edit self, edit other: Side, on_tie: Bool) {
   while @weight > other.weight {
     invariant @count + other.count == old @count + old other.count
     invariant @weight + other.weight == old @weight + old other.weight
-    invariant not other.has_excess(@weight, not on_tie)
+    invariant not other.has_excess(@weight, not on_tie) and (other.count >= 1 or @loan == 0)
 
     last = @runs.size - 1
     run = @runs[last]

@@ -4,7 +4,8 @@
 pub const whole: i128 = 20_282_409_603_651_670_423_947_251_286_016
 const unit: i128 = 18_446_744_073_709_551_616  // A multiplier of 1, in fixed point.
 
-pub data Slow { weights: List<i128> }
+// What rounding left over from the last knock is on loan to one candidate.
+pub data Slow { weights: List<i128>, borrower: Size = 0, loan: i128 = 0 }
 
 // The units that don't divide evenly go to the last candidates.
 pub fn Slow.new(count: Size) -> Slow {
@@ -25,6 +26,7 @@ pub fn Slow.median(self) -> Int {
 
 pub fn Slow.update(edit self, heard_low: Bool, noise: Int) {
   median = @median()
+  @weights[@borrower] -= @loan
 
   // Each side's candidates, going outward from the median.
   below = List.filled_by(median, i => median - 1 - i)
@@ -38,12 +40,13 @@ pub fn Slow.update(edit self, heard_low: Bool, noise: Int) {
   for i in below { evidence += @weights[i] * if_below }
   for i in above { evidence += @weights[i] * if_above }
 
-  @multiply(doubted, whole * min(if_below, if_above), evidence)
+  @multiply(doubted, @weights.sum() * min(if_below, if_above), evidence)
 
   // The favored share all the rest, but for a unit each to round up with.
   rest = whole - doubted.sum(i => @weights[i])
   @multiply(favored, rest - favored.size, favored.sum(i => @weights[i]))
-  @weights[favored[favored.size - 1]] += whole - @weights.sum()
+  (@borrower, @loan) = (favored[favored.size - 1], whole - @weights.sum())
+  @weights[@borrower] += @loan
 }
 
 // Multiplies by `top / bottom` in fixed point, and takes the next whole unit above each product.
