@@ -1,15 +1,15 @@
 # Notes
 
 ## Open questions about the spec
-- Should `--noise 50` do something? It's refused with exit code 2, as a setting that can't be run.
-  What's heard at 50 has nothing to do with what was knocked, so no weight would move (rule 2), no N
-  or D would beat the odds (rule 9), and a sitting would never end.
-- Above 50, should a blind or prompted ghost's sitters take the side that they heard less often? They
-  do, with the N or D of 100 minus the noise. The ticket only says that they know the noise, and
-  going by the side that they heard more often would break rule 9.
+- Should the odds hold for each word, or only for a random one? Unrounded, Bayes' rule gets a word
+  at the very end of the board wrong about one and a half times as often as the odds say. Rule 13 is
+  read as being about rounding, which adds nothing to that. A stricter stop would move every row.
+- May a row move by just over 1% where rounding used to settle ties? At `--odds 1`, 20% and one
+  letter, a word often has exactly half of the weight, which doesn't convince the sitters (rule 5).
+  Those rows take 0.7% more knocks than they did, and 1.1% for 2 of the 40 seeds that were tried.
 
 ## Rules that must always hold
-Rules 1 to 5 are the seeing ghost's alone.
+Rules 1 to 5 and 13 are the seeing ghost's alone.
 1. The sitters' beliefs always add up to exactly the same total.
 2. No candidate's weight ever falls to zero, and every knock has an effect until a word is accepted.
 3. Every update gives just what weighing each candidate separately would give.
@@ -29,6 +29,8 @@ Rules 1 to 5 are the seeing ghost's alone.
     at 100 minus the noise, weight for weight.
 12. At any noise the ghost knocks honestly, and the transcript shows what was really heard. The
     summary counts as misheard just the knocks that were heard otherwise than the ghost meant them.
+13. Rounding never loses the truth for good. Wherever a word lies on the board, it doesn't make the
+    word wrong more often than the odds allow.
 
 ## Other rules that a user would notice
 - A letter is one of the board's 32 signs. A message with digits or accents is refused.
@@ -48,8 +50,8 @@ Rules 1 to 5 are the seeing ghost's alone.
 - The rows of a comparison share their seed, so a row is the same whichever others are asked for.
 - In `compare`, any `--ghost` adds the `ghost` column, even `seeing` alone, and a ghost that's named
   twice has two rows. In `watch`, the last `--ghost` counts.
-- Nobody is ruled out even at 0% or 100%. So the seeing ghost then sometimes takes a knock or two
-  more than a long word's bits. That's very rare, except with 7 or 8 letters and very long odds.
+- Where letters are tied for the sitters' favorite, to within 2^-40 of the total, `watch` shows the
+  first of them.
 - From a word's 100,000th knock on, the seeing ghost's lines are a column to the right of their
   heading.
 - If the output can't be written, the exit code is 101, or 141 for a closed pipe.

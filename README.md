@@ -16,7 +16,7 @@ Word 1 of 5, one of 1,048,576 candidates
 knock  ghost  heard  _ABCDEFGHIJKLMNOPQRSTUVWXYZ.,?!'  bits  message
     1  low    low    ▂▂▂▂▂▂▂▂▂▂▂▂▂▂▂▂▁▁▁▁▁▁▁▁▁▁▁▁▁▁▁▁  19.5  [_···]
     2  high   high   ▁▁▁▁▁▁▁▁▁▃▃▃▃▃▃▃▁▁▁▁▁▁▁▁▁▁▁▁▁▁▁▁  19.2  [i···]
-    3  low    low    ▁▁▁▁▁▁▁▁▂▃▃▃▃▁▁▁                  18.5  [k···]
+    3  low    low    ▁▁▁▁▁▁▁▁▂▃▃▃▃▁▁▁                  18.5  [i···]
     …
     9  low    high*           ▇▃▁▁                     14.1  [i···]
    10  low    low                  ▁▁▁▂▂▂▄▅▃▁▁▁▁▁▁▁▁▁  12.9  [Iu··]
@@ -36,7 +36,7 @@ still to learn of the word, and `*` marks a misheard knock. Hasty sitters make m
 noise  word size  knocks  per letter  at capacity  efficiency  wrong words
   10%          1  15,287       15.29         9.42       61.6%            0
   10%          4  43,850       10.96         9.42       85.9%            1
-  10%          8  81,934       10.24         9.42       91.9%            1
+  10%          8  81,931       10.24         9.42       91.9%            1
 ```
 
 Each row sends 1,000 random words, and longer words come closer to capacity. With `--odds 1` the
@@ -105,40 +105,54 @@ The sitters accept "NOA". They are WRONG: the ghost meant "NO ".
 
 ## Speed
 These are on four cores with AVX-512, and vary by 30% or more from day to day. With AVX2 alone,
-`compare` takes 30% to 70% longer. A liar takes as long as the table that it mirrors.
+`compare` takes up to three times as long, and `watch` at 49% twice as long. A liar takes as long
+as the table that it mirrors.
 
 | Run | Knocks | Time | Memory |
 |-|-|-|-|
-| `compare --sittings 50000` | 61 million | 2.7 s | 3 MB |
-| `compare`, 8 letters, 650 sittings at 40% | 1 million | 0.11 s | 2 MB |
-| `compare`, 8 letters, 160 sittings at 45% | 1 million | 0.2 s | 3 MB |
-| `compare`, 8 letters, 7 sittings at 49% | 1 million | 3.5 s | 15 MB |
-| `watch`, 105,600 letters, 8 a word at 10%, to a file | 1 million | 0.3 s | 7 MB |
-| `watch`, 1,344 letters, 8 a word at 45%, to a file | 1 million | 4.5 s | 2 MB |
-| `watch`, 56 letters, 8 a word at 49%, to a file | 1 million | 70 s | 7 MB |
-| `compare --sittings 50000`, prompted and blind | 682 million | 1.2 s | 2 MB |
-| `watch`, prompted, 32,000 letters at 10%, to a file | 1 million | 0.13 s | 2 MB |
-| `watch`, blind, 8 letters at 49% and a million to 1 | 3 million | 0.11 s | 2 MB |
+| `compare --sittings 50000` | 61 million | 3 s | 2 MB |
+| `compare`, 8 letters, 650 sittings at 40% | 1 million | 0.15 s | 2 MB |
+| `compare`, 8 letters, 160 sittings at 45% | 1 million | 0.3 s | 3 MB |
+| `compare`, 8 letters, 7 sittings at 49% | 1 million | 6.5 s | 13 MB |
+| `watch`, 105,600 letters, 8 a word at 10%, to a file | 1 million | 0.3 s | 4 MB |
+| `watch`, 1,344 letters, 8 a word at 45%, to a file | 1 million | 4.3 s | 2 MB |
+| `watch`, 56 letters, 8 a word at 49%, to a file | 1 million | 45 s | 9 MB |
+| `compare --sittings 50000`, prompted and blind | 682 million | 0.4 s | 2 MB |
+| `watch`, prompted, 32,000 letters at 10%, to a file | 1 million | 0.04 s | 2 MB |
+| `watch`, blind, 8 letters at 49% and a million to 1 | 3 million | 0.04 s | 2 MB |
 
-The runs are reweighed eight at a time (src/run_stack.stet), and a long side keeps each different
-weight only once (src/pool.stet). Sittings that have heard the same knocks share their beliefs
-(src/batch.stet). None of that changes a single weight.
+The runs are reweighed eight at a time (src/run_list.stet). A long side pools them 512 at a time,
+and a pool keeps each different weight only once (src/pool.stet). Sittings that have heard the same
+knocks share their beliefs (src/batch.stet). None of that changes a single weight.
 
 ## How it decides
 All but the last of these are the seeing ghost's.
-- **Precision.** Weights are integers that add up to 2^62. A word has 1 to 8 letters, so there are up
-  to 2^40 candidates, kept as runs of equal weight.
+- **Precision.** Weights are integers that add up to 2^104. A word has 1 to 8 letters, so there are
+  up to 2^40 candidates, kept as runs of equal weight.
 - **Rounding.** A knock favors the side that was heard, or with a liar, the opposite one. The other
-  side shrinks by Bayes' rule, rounded down but never below 1. The favored side gains exactly what
-  was lost, in proportion. What that leaves over is dealt out evenly on that side, starting at the
-  median. Each side's multiplier is itself rounded down, to 56 binary places.
+  side shrinks by Bayes' rule, and the favored side shares out the rest in proportion, less a unit
+  for each of its candidates. Each side's multiplier is rounded down to 64 binary places, and every
+  weight then goes up to the next unit above its product, so none is ever worn away.
+- **Leftovers.** What that leaves of the total, at most 2^41 units, is lent to the favored side's
+  furthest candidate. It's taken back before the next knock is weighed, so it never piles up.
 - **A median inside a candidate.** The candidate goes whole to the side that makes the split more
   even, and on a tie, to the high side.
 - **Stopping.** A word is accepted once it outweighs all the others together by more than `--odds`
-  to 1. That's 1,000 by default, and at most a million.
+  to 1. That's 1,000 by default, and at most a million. It needs one part in 2^20 to spare, so that
+  rounding can't turn a tie into a win.
 - **Repeats.** N, which is odd, and D are the least that make a word of that length more than
   `--odds` times as likely to be right as wrong. The true chances are held between bounds of 96
   bits (src/chance.stet), so rounding never decides.
+
+So bad luck only delays a word. The unluckiest sittings that we know of take the same knocks as they
+would unrounded, to within a few percent, and most of them exactly. These limits are left:
+- Bayes' rule itself accepts a wrong word now and then, and the odds limit how often for a random
+  word. One at the very end of the board, such as `"       A"`, is wrong about one and a half times
+  as often as that, with or without rounding.
+- A knock can cost a candidate a trillionth of its weight. The stopping rule's spare part covers
+  that for a million knocks in one word, and the longest that we've seen took 265,000.
+- The least change in a weight can move a later median. So a long sitting may go differently than
+  it would unrounded, and be a little longer or shorter.
 
 ## What's proved
 These proofs are of the code that the program runs, with all of its shortcuts for speed, for up to
@@ -148,16 +162,19 @@ proved.
 
 The beliefs, in src/beliefs.stet:
 - They start even, to within one unit.
-- The weights always add up to exactly 2^62, no candidate is dropped, and no weight is below 1.
+- The weights always add up to exactly 2^104, no candidate is dropped, and no weight is below 1.
 - A candidate is on the low side exactly when its middle comes before half of the weight. Moving the
   median by one candidate would never make the split more even, and moving it changes no weight.
-- Every update gives each candidate just the weight that "Rounding" above would give it, if each
-  were weighed separately.
+- Every update gives each candidate just the weight that "Rounding" and "Leftovers" above would give
+  it, if each were weighed separately.
+- Until the sitters are convinced, each update gives every candidate what Bayes' rule does, to
+  within a trillionth of that, and at most one unit more. That holds however light the candidate is,
+  and leaves out the loan. What it comes to over a whole sitting is only tested.
 - Above 50%, a knock leaves every weight just as the opposite knock would at 100 minus the noise.
-- The favored side never loses weight, and gains some unless the other has none to lose. The
-  other has some for as long as the sitters aren't convinced.
-- An accepted word outweighs all the others by more than the odds, and the sitters never overlook
-  one that does. That's by their rounded weights. How often they're really wrong is only tested.
+- The favored side never loses weight, and gains some for as long as the sitters aren't convinced.
+- An accepted word outweighs all the others by more than the odds and the part to spare, and the
+  sitters never overlook one that does. That's by their rounded weights. How often they're really
+  wrong is only tested.
 - Making, updating and checking the beliefs always finish, and can't overflow or panic.
 - Each weight behind a bar is exactly the sum of a stretch of candidates. Choosing the stretches is
   only tested.
@@ -209,9 +226,11 @@ keep the total, the least weight and an even split. What its update gives is onl
 - The built program, on one core and on four, prints the rows, the knocks' lines and the totals that
   the plain version works out afresh (test/same_as_plain.stet). test/same_answers.sh also pins some
   whole outputs by their checksums, which a deliberate change to the output has to replace.
-- At 10%, a truth at the least weight recovers, and the longest odds are reached, among 2^40
-  candidates. At 49% with 8 letters, that recovery is rarely needed, but can take millions of knocks
-  (REVIEWS.md).
+- 22 of the unluckiest sittings, from 35% to 60%, accept the right word within 1% of their unrounded
+  knocks (test/unlucky.sh). So does one at 49% (slow/unlucky.sh, which is run by hand).
+- Through a spell of misleading knocks, a word anywhere on the board never falls a millionth
+  below its unrounded weight. Among 2^40 candidates, a truth at the least weight recovers at 10% and
+  40%, and the longest odds are reached.
 - Sittings that share their beliefs have the same tally as they would one by one, and a transcript
   that's drawn on all cores is the same as one that's drawn a line at a time.
 - Every noise, word size and odds gives an N and a D, and none is too close to call. They're also

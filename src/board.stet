@@ -3,7 +3,7 @@
 pub const letters = " ABCDEFGHIJKLMNOPQRSTUVWXYZ.,?!'"
 pub const bits_per_letter = 5
 
-// Eight letters make 2^40 candidates, which is as many as the weights have precision for.
+// Eight letters make 2^40 candidates, which is as many as the beliefs can hold.
 pub type WordSize = Int where 1 <= it <= 8
 
 // A stretch of the message. Its letters are the digits of `number` in base 32, so the candidates
