@@ -442,8 +442,6 @@ inline fn reweight(edit favored: Side, edit other: Side, errors: ErrorRate) {
   doubt = doubt_factor(favored.weight, other.weight, errors)
   prove if favored.weight >= ample and other.weight >= ample {
     other.weight * doubt.value() + other.count * one < other.weight * one
-  } by {
-    prove other.weight * doubt.value() <= other.weight * (one - (one >> 27))
   }
 
   other.shrink(doubt)
@@ -461,11 +459,8 @@ inline fn doubt_factor(favored: i128, other: i128, errors: ErrorRate) -> Factor 
     == (favored + other) * errors * one / (favored * (100 - errors) + other * errors)
 
   evidence = favored * (100 - errors) + other * errors
-  prove evidence == (favored + other) * errors + favored * (100 - 2 * errors)
-  prove (favored + other) * errors + 2 * favored <= evidence <= 100 * total_weight
   factor = ratio((favored + other) * errors, evidence)
   prove factor.value() * evidence <= (favored + other) * errors * one
-  prove if favored >= ample { factor.value() * evidence <= (one - (one >> 27)) * evidence }
   factor
 }
 

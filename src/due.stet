@@ -59,16 +59,16 @@ proof fn reweighting_gives_the_due(
   claim have_due(other, new_other, errors, evidence)
   claim have_due(favored, new_favored, 100 - errors, evidence)
 
-  runs.weights_fit(other)
   doubt = (favored.sum() + other.sum()) * errors * one / evidence
   doubt_is_nearly_right(favored.sum(), other.sum(), errors, evidence, doubt)
   scaling_gives_the_due(other, doubt, errors, evidence)
 
   runs.scaling_is_close(other, doubt)
   shared = total_weight - new_other.sum() - favored.size
-  growth = shared * one / favored.sum()
   growth_is_nearly_right(favored.sum(), other.sum(), errors, evidence, doubt, shared)
-  scaling_gives_the_due(favored, growth, 100 - errors, evidence)
+
+  // The favored side then goes just as the other did.
+  scaling_gives_the_due(favored, shared * one / favored.sum(), 100 - errors, evidence)
 }
 
 // Whether a factor is within a trillionth of Bayes' own.
@@ -99,9 +99,7 @@ proof fn weight_has_its_due(weight: Int, factor: Int, chance: Int, evidence: Int
   (given, exact) = (scaled_weight(weight, factor), weight * factor * evidence)
   due = weight * total_weight * chance * one
   prove exact <= given * one * evidence
-  prove (given - 1) * one * evidence <= exact
   prove is_within(due - exact, due)
-  prove is_within(exact - due, due)
 }
 
 spec fn is_doubt(favored: Int, other: Int, errors: Int, evidence: Int, doubt: Int) -> Bool {
@@ -122,9 +120,6 @@ proof fn doubt_is_nearly_right(favored: Int, other: Int, errors: Int, evidence: 
   claim (total_weight - 2 * most_lent) * errors * one <= (doubt + 1) * evidence
 
   prove (favored + other) * errors <= evidence <= total_weight * (100 - errors)
-  prove (total_weight - 2 * most_lent) * errors
-    <= (favored + other) * errors
-    <= total_weight * errors
   prove 0 <= (favored + other) * errors * one - doubt * evidence < evidence
 }
 
@@ -148,23 +143,16 @@ proof fn growth_is_nearly_right(
   doubt_is_nearly_right(favored, other, errors, evidence, doubt)
   due = total_weight * (100 - errors) * one
   prove other * doubt <= other * one
-  prove shared >= 0 and growth >= 0
 
   // The units that were held back are worth at most this much of the factor.
   slack = 2 * max_candidates * one / ample + 1
-  prove total_weight * one - other * doubt <= (growth + slack) * favored
   prove (total_weight * one - other * doubt) * evidence <= (growth + slack) * favored * evidence
-  prove other * doubt * evidence <= other * total_weight * errors * one
-  prove favored * due <= favored * (growth + slack) * evidence
   prove due <= (growth + slack) * evidence
 
   // Each unit of the other side's weight gives up at most this much more than it should.
   spill = 2 * most_lent * 49 * one + 100 * total_weight
   prove growth * favored <= total_weight * one - other * doubt
   prove growth * favored * evidence <= (total_weight * one - other * doubt) * evidence
-  prove total_weight * errors * one - spill <= doubt * evidence
   prove other * (total_weight * errors * one - spill) <= other * doubt * evidence
-  prove favored * growth * evidence <= favored * due + other * spill
   prove favored * growth * evidence <= favored * (due + total_weight / ample * spill)
-  prove growth * evidence <= due + total_weight / ample * spill
 }

@@ -227,7 +227,6 @@ pub inline fn RunStack.scale(edit self, factor: Factor) -> Int {
 
   @first = factor.scale(@first)
   low_bits = Int.wrap(@first) +% scale_pools(edit @pools, factor) +% @loose.scale(factor)
-  prove [@first] == scaled([before.first], factor.value())
   prove [@first] + pooled(@pools) + @loose.candidates()
     == scaled(before.candidates(), factor.value())
   prove (low_bits - @first - pooled(@pools).sum() - @loose.candidates().sum()) % one == 0
@@ -302,7 +301,6 @@ fn RunStack.add_pool(edit self) {
   proof runs.parts_are_weights([@first] + pooled(@pools), @loose.candidates())
   proof runs.split_runs(@loose.weights(), @loose.counts(), 0, pool_size, @loose.size)
   pool = Pool(@loose)
-  prove @loose.candidates() == pool.candidates() + rest.candidates()
   prove pooled(@pools + [pool]) == pooled(@pools) + pool.candidates()
   @pools.push(pool)
   @loose = rest
@@ -312,8 +310,6 @@ fn regroup(edit pools: [Pool]) {
   claim pools.size == (old pools).size and pooled(pools) == pooled(old pools)
 
   for at in 0..pools.size {
-    invariant pools.size == (old pools).size and pools[at..] == (old pools)[at..]
-
     spec done = pools[..at]
     pools[at] = Pool(pools[at].runs())
     prove pools[..at] == done and pools[at].candidates() == (old pools)[at].candidates()
