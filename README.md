@@ -5,6 +5,8 @@ possible next word. The ghost sees those beliefs, and knocks to say which side o
 truth is on. The sitters reweight the two sides, until one word is convincing enough. This is
 Horstein's scheme for the binary symmetric channel with feedback, staged for a class.
 
+A word is a fixed number of letters, in which a space is a letter like any other.
+
 Build it with `stet build -o tmp/seance`. Each command lists its options with `--help`.
 
 ## Watch a message emerge
@@ -88,7 +90,7 @@ feedback doesn't raise capacity. It lets a simple scheme come close to it.
 
 The prompted and blind ghosts send five bits a letter, and their sitters take each bit as the side
 that they heard more often, or with a liar, less often. `watch` then has a line for each bit, where
-`*` marks a wrong one:
+`*` marks a bit that was taken wrongly, and not a misheard knock:
 
     tmp/seance watch "NO GO" --ghost blind --noise 20 --word-size 3 --odds 2 --seed 1
 
@@ -147,8 +149,9 @@ All but the last of these are the seeing ghost's.
 So bad luck only delays a word. The unluckiest sittings that we know of take the same knocks as they
 would unrounded, to within a few percent, and most of them exactly. These limits are left:
 - Bayes' rule itself accepts a wrong word now and then, and the odds limit how often for a random
-  word. One at the very end of the board, such as `"       A"`, is wrong about one and a half times
-  as often as that, with or without rounding.
+  word. How often one at the very end of the board is wrong depends on the noise, and rounding adds
+  nothing to it. At `--odds 20`, `"       A"` was wrong 0.7 times as often as the odds allow at 10%,
+  1.5 times at 30% and 1.6 times at 45%.
 - A knock can cost a candidate a trillionth of its weight. The stopping rule's spare part covers
   that for a million knocks in one word, and the longest that we've seen took 265,000.
 - The least change in a weight can move a later median. So a long sitting may go differently than
