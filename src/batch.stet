@@ -4,7 +4,8 @@ import random
 import ./beliefs { Beliefs }
 import ./board { Word, WordSize }
 import ./channel { Knock, Noise }
-import ./sitting { Conditions, Tally, Turn, mishearings }
+import ./conditions { Conditions }
+import ./sitting { Tally, Turn, mishearings }
 
 // `heard` is how each of its knocks was heard.
 pub data Ghost { truth: Int, rng: random.Rng, heard: ProofOnly<List<Knock>> = proof_only([]) }

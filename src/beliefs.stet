@@ -2,14 +2,12 @@
 part due
 
 import ./channel { ErrorRate, Knock, Noise }
+import ./conditions { Odds }
 import ./factor { Factor, one, ratio, scaled, scaled_weight }
 import ./runs
 import ./side { Run, Side, in_order, max_candidates, most_lent, total_weight }
 
 must not panic
-
-// How many times a candidate has to outweigh all the others together.
-pub type Odds = Int where 1 <= it <= 1_000_000
 
 // The median lies between the two sides. `heard` is every knock that they've been updated by.
 pub type Beliefs { low: Side, high: Side, pub readonly heard: ProofOnly<List<Knock>> }

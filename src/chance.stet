@@ -1,7 +1,7 @@
 // A chance, held between two fixed-point bounds. The exact fractions run to half a million bits,
 // and floats can't be trusted with the closest calls, where odds are missed by one part in 10^10.
 import big
-import ./beliefs { Odds }
+import ./conditions { Odds }
 
 // This leaves room in an i128 to multiply by 2^31.
 pub const one: i128 = 1 << 96

@@ -5,8 +5,9 @@ import unicode
 import ./batch { Ghost }
 import ./board { Word, WordSize }
 import ./channel
+import ./conditions { Conditions }
 import ./repeating { Code }
-import ./sitting { Conditions, GhostKind, Tally }
+import ./sitting { GhostKind, Tally }
 
 pub type Sittings = Int where it >= 1
 

@@ -1,11 +1,11 @@
 import cli
 import parallel
 import tasks
-import ./beliefs { Odds }
 import ./board { WordSize }
 import ./channel { Noise }
 import ./compare
-import ./sitting { Conditions, GhostKind }
+import ./conditions { Conditions, Odds }
+import ./sitting { GhostKind }
 import ./watch
 
 // A ghost gets a message through misheard knocks, by always knocking for the side of the sitters'

@@ -2,8 +2,9 @@
 import random
 import ./board { Word, WordSize, bits_per_letter }
 import ./channel { Knock, Noise }
+import ./conditions { Conditions }
 import ./repeats
-import ./sitting { Conditions, GhostKind, Outcome, Tally, Turn }
+import ./sitting { GhostKind, Outcome, Tally, Turn }
 
 // A bit ends after so many knocks, or when one side has been heard so many more times.
 pub type Rule = knocks(Int) | lead(Int)

@@ -1,8 +1,8 @@
 // How much a bit has to be repeated, for a whole word to beat the odds.
 import big
-import ./beliefs { Odds }
 import ./chance { Chance, beats_odds }
 import ./channel { ErrorRate, Noise }
+import ./conditions { Odds }
 import ./majority { at_most, exactly, outcomes }
 
 // A bit is right if fewer than half of its knocks are misheard, or with a liar, if more are.

@@ -1,14 +1,13 @@
 // The ghost knocks a word across the table, and the results are counted.
 import random
-import ./beliefs { Beliefs, Odds }
+import ./beliefs { Beliefs }
 import ./board { Word }
 import ./channel { Knock, Noise }
+import ./conditions { Conditions }
 
 // What a ghost learns from the sitters: their beliefs, only when to go on, or nothing. This module
 // has the seeing ghost, and repeating.stet has the others.
 pub type GhostKind = seeing | prompted | blind
-
-pub data Conditions { noise: Noise, odds: Odds }
 
 // One knock, as the ghost meant it and as the sitters heard it.
 pub data Turn { meant: Knock, heard: Knock }

@@ -1,3 +1,4 @@
+import ./conditions { Odds }
 import ./plain/slow { Slow }
 
 type Letter = Int where 0 <= it < 32

@@ -2,10 +2,11 @@
 import cores
 import random
 import ./board { Word, WordSize }
+import ./conditions { Conditions }
 import ./line { Line }
 import ./reading { Reading }
 import ./repeating { Bit, Code }
-import ./sitting { Conditions, GhostKind, Outcome, Tally, Turn }
+import ./sitting { GhostKind, Outcome, Tally, Turn }
 
 // This many letters of the message fit on a knock's line, within 80 columns.
 const letters_in_view = 16

@@ -5,9 +5,10 @@ import random
 import /src/board { Word, WordSize }
 import /src/channel { Noise }
 import /src/compare { Row }
+import /src/conditions { Conditions }
 import /src/plain/beliefs { Beliefs }
 import /src/plain/reading { Reading }
-import /src/sitting { Conditions, Tally, Turn }
+import /src/sitting { Tally, Turn }
 
 const odds = 20  // These are low, so that some words are wrong.
 const seed = 1
