@@ -1,5 +1,8 @@
 // What the sitters believe about the next word: a weight for each candidate, numbered from 0.
-part due
+//
+// This file has the update and the stopping rule. Its parts have their specification, and the sums
+// that only `watch` needs.
+part beliefs/spec, beliefs/due, beliefs/sums
 
 import ./channel { ErrorRate, Knock, Noise }
 import ./conditions { Odds }
@@ -19,151 +22,6 @@ pub type Beliefs { low: Side, high: Side, pub readonly heard: ProofOnly<List<Kno
   // Each side has a candidate, and moving the median wouldn't make the split more even.
   claim @low.count + @high.count <= max_candidates
   claim is_balanced(@low, @high)
-
-spec fn is_balanced(low: Side, high: Side) -> Bool {
-  not low.has_excess(high.weight, on_tie: true) and not high.has_excess(low.weight, on_tie: false)
-}
-
-// Each candidate's weight, as the runs hold it.
-pub spec fn Beliefs.weights(self) -> [Int] { in_order(@low.candidates(), @high.candidates()) }
-
-// The same, without what rounding left over from the last knock. That's lent to a candidate at one
-// end, so that the total is exact, and takes no part in the next update.
-pub spec fn Beliefs.earned(self) -> [Int] {
-  add_to_ends(@weights(), -@low.stack.loan, -@high.stack.loan)
-}
-
-spec fn add_to_ends(weights: [Int], first: Int, last: Int) -> [Int] {
-  if weights.size < 2 { return weights }
-  end = weights.size - 1
-  [weights[0] + first] + weights[1..end] + [weights[end] + last]
-}
-
-// Makes up the total at the favored end.
-spec fn with_loan(earned: [Int], favored: Knock) -> [Int] {
-  loan = total_weight - earned.sum()
-  if favored == :low { add_to_ends(earned, loan, 0) } else { add_to_ends(earned, 0, loan) }
-}
-
-// What the candidates on one side of a median weigh together.
-pub spec fn weight_on(knock: Knock, weights: [Int], median: Int) -> Int {
-  require 0 <= median <= weights.size
-
-  if knock == :low { weights[..median].sum() } else { weights[median..].sum() }
-}
-
-// The candidates on one side of a median, from the furthest to the nearest.
-spec fn facing(knock: Knock, weights: [Int], median: Int) -> [Int] {
-  if not 0 <= median <= weights.size { return [] }
-  if knock == :low { weights[..median] } else { weights[median..].reversed() }
-}
-
-// How many times in a hundred a knock that was `meant` is heard as `heard`.
-spec fn likelihood(heard: Knock, meant: Knock, noise: Noise) -> Int {
-  if heard == meant { 100 - noise } else { noise }
-}
-
-// The side that better explains what was heard.
-pub spec fn favored_by(heard: Knock, noise: Noise) -> Knock {
-  if likelihood(heard, :low, noise) > likelihood(heard, :high, noise) { :low } else { :high }
-}
-
-spec fn is_updated(before: [Int], after: [Int], median: Int, heard: Knock, noise: Noise) -> Bool {
-  favored = favored_by(heard, noise)
-  is_favored(before, after, median, favored, likelihood(heard, opposite(favored), noise))
-}
-
-spec fn opposite(knock: Knock) -> Knock {
-  if knock == :low { :high } else { :low }
-}
-
-spec fn is_favored(before: [Int], after: [Int], median: Int, favored: Knock, errors: Int) -> Bool {
-  other = opposite(favored)
-  is_reweighted(
-    facing(favored, before, median),
-    facing(other, before, median),
-    facing(favored, after, median),
-    facing(other, after, median),
-    errors,
-  )
-}
-
-// The other side shrinks by Bayes' rule, and the favored one grows to make up the total.
-spec fn is_reweighted(
-  favored: [Int],
-  other: [Int],
-  new_favored: [Int],
-  new_other: [Int],
-  errors: Int,
-) -> Bool {
-  evidence = favored.sum() * (100 - errors) + other.sum() * errors
-  evidence >= 1
-    and new_other == scaled(other, (favored.sum() + other.sum()) * errors * one / evidence)
-    and new_favored == side.grown(favored, total_weight - new_other.sum())
-}
-
-// Whether each candidate has what Bayes' rule gives it. It says nothing of how weights are rounded.
-spec fn are_given_their_due(
-  before: [Int],
-  after: [Int],
-  median: Int,
-  heard: Knock,
-  noise: Noise,
-) -> Bool {
-  if after.size != before.size or not 0 <= median <= before.size { return false }
-  (if_low, if_high) = (likelihood(heard, :low, noise), likelihood(heard, :high, noise))
-  evidence = before[..median].sum() * if_low + before[median..].sum() * if_high
-  every at, weight in before {
-    is_due(after[at], weight, if at < median { if_low } else { if_high }, evidence)
-  }
-}
-
-// It may be out by a trillionth, however light it is. It may also be a unit over, but never under.
-spec fn is_due(given: Int, weight: Int, chance: Int, evidence: Int) -> Bool {
-  due = weight * total_weight * chance
-  is_within(due - given * evidence, due) and is_within((given - 1) * evidence - due, due)
-}
-
-spec fn is_within(error: Int, due: Int) -> Bool { 1_000_000_000_000 * error <= due }
-
-// Each side has far more weight than rounding can give or take.
-pub spec fn Beliefs.can_learn(self) -> Bool {
-  @low.weight - @low.stack.loan >= ample and @high.weight - @high.stack.loan >= ample
-}
-
-const ample = total_weight >> 21
-
-proof fn sides_make_the_weights(low: Side, high: Side) {
-  spec weights = in_order(low.candidates(), high.candidates())
-  claim weights.size == low.count + high.count and every weight in weights { weight >= 1 }
-  claim weights[..low.count].sum() == low.weight and weights[low.count..].sum() == high.weight
-  claim weights.sum() == low.weight + high.weight
-  claim facing(:low, weights, low.count) == low.candidates()
-    and facing(:high, weights, low.count) == high.candidates()
-}
-
-proof fn sides_make_the_earned(low: Side, high: Side) {
-  require low.weight + high.weight <= total_weight, low.count + high.count <= max_candidates
-
-  spec weights = in_order(low.candidates(), high.candidates())
-  spec earned = add_to_ends(weights, -low.stack.loan, -high.stack.loan)
-  claim earned == in_order(low.earned(), high.earned())
-  claim facing(:low, earned, low.count) == low.earned()
-    and facing(:high, earned, low.count) == high.earned()
-  claim earned[..low.count].sum() == low.weight - low.stack.loan
-  claim earned[low.count..].sum() == high.weight - high.stack.loan
-  claim weights == add_to_ends(earned, low.stack.loan, high.stack.loan)
-  claim runs.are_weights(earned) and low.stack.loan + high.stack.loan <= 2 * most_lent
-
-  prove low.stack.loan < low.candidates()[0] and high.stack.loan < high.candidates()[0]
-  prove earned == in_order(low.earned(), high.earned())
-  prove earned[..low.count] == low.earned() and earned[low.count..] == high.earned().reversed()
-}
-
-// It takes about a millionth more than the odds, so that rounding can't turn a tie into a win.
-spec fn beats(weight: Int, odds: Int) -> Bool {
-  weight * (1 << 20) > (total_weight - weight) * odds * ((1 << 20) + 1)
-}
 
 // Begins with no candidate favored, by more than one unit of rounding.
 pub fn Beliefs.new(count: Int) -> Beliefs {
@@ -204,16 +62,6 @@ pub fn Beliefs.side_of(self, candidate: Int) -> Knock {
 
   proof if 0 <= candidate < @count() { median_divides_the_weight(self, candidate) }
   if candidate < @low.count { :low } else { :high }
-}
-
-proof fn median_divides_the_weight(beliefs: Beliefs, candidate: Int) {
-  spec (weights, median) = (beliefs.weights(), beliefs.low.count)
-
-  require 0 <= candidate < weights.size
-
-  claim (candidate < median) == (2 * weights[..candidate].sum() + weights[candidate] < total_weight)
-
-  prove weights[..median].sum() == weights[..median - 1].sum() + weights[median - 1]
 }
 
 // Reweights the two sides by Bayes' rule, and finds the new median.
@@ -274,16 +122,6 @@ fn Beliefs.favor(edit self, favored: Knock, errors: ErrorRate) {
   balance(edit @low, edit @high)
 }
 
-// A liar's knock is taken as the opposite knock is at the table that it mirrors, weight for weight.
-pub fn mirrors(take wary: Beliefs, heard: Knock, noise: Noise) -> ProofOnly<Bool> {
-  claim result
-
-  var trusting = copy wary
-  wary.update(heard, noise)
-  trusting.update(if heard == :low { :high } else { :low }, 100 - noise)
-  proof_only(wary.weights() == trusting.weights())
-}
-
 // The candidate by the median on the heavier side, and its weight. Any stretch of candidates that
 // has over half of the weight includes it.
 pub inline fn Beliefs.leader(self) -> (Int, i128) {
@@ -313,110 +151,6 @@ pub fn Beliefs.convincing(self, odds: Odds) -> Int? {
 
   tie = (total_weight - weight) * odds
   if weight > tie + (tie >> 20) { candidate } else { none }
-}
-
-// Finds the weights of 32 neighboring parts, of `1 << part_bits` candidates each, starting at the
-// candidate `first`, and returns their sum. They have to reach the median, so that only the runs
-// near it are visited.
-pub fn Beliefs.weigh_parts(self, first: Int, part_bits: PartBits, edit totals: [i128]) -> i128 {
-  require totals.size == parts
-  require 0 <= first <= @median() <= first + (parts << part_bits) <= @count()
-
-  spec span = 1 << part_bits
-  claim result == @weights()[first..first + parts * span].sum()
-  claim every k in 0..parts {
-    totals[k] == @weights()[first + k * span..first + (k + 1) * span].sum()
-  }
-
-  below = @weights_below(first, 1 << part_bits)
-  for k in 0..parts { totals[k] = below[k + 1] - below[k] }
-  below[parts] - below[0]
-}
-
-pub const parts = 32
-pub type PartBits = Int where 0 <= it <= 35
-
-// The weight of all the candidates before each part, and before the end of the last.
-inline fn Beliefs.weights_below(self, first: Int, span: Int) -> [i128; parts + 1] {
-  proved require span >= 1, 0 <= first <= @median() <= first + parts * span <= @count()
-  claim every k in 0..=parts { is_weight_below(result[k], @weights(), first + k * span) }
-
-  // Each loop goes outward from the median, so its walk never has to turn back.
-  lows = (@low.count - first) / span + 1
-  var below = [i128(0); parts + 1], walk = @low.walk()
-  for k in reverse 0..lows {
-    invariant every i in k..lows { is_weight_below(below[i], @weights(), first + i * span) }
-
-    proof sides_give_weight_below(self, first + k * span)
-    below[k] = @low.outer_weight(first + k * span, edit walk)
-  }
-
-  walk = @high.walk()
-  for k in lows..parts + 1 {
-    invariant @high.has_walk(walk) and @count() - (first + k * span) <= walk.count
-
-    proof sides_give_weight_below(self, first + k * span)
-    below[k] = total_weight - @high.outer_weight(@count() - (first + k * span), edit walk)
-  }
-
-  below
-}
-
-spec fn is_weight_below(weight: Int, weights: [Int], end: Int) -> Bool {
-  0 <= end <= weights.size and weight == weights[..end].sum() and 0 <= weight <= total_weight
-}
-
-proof fn sides_give_weight_below(beliefs: Beliefs, end: Int) {
-  require 0 <= end <= beliefs.count()
-
-  spec weight = if end <= beliefs.low.count {
-    beliefs.low.candidates()[..end].sum()
-  } else {
-    total_weight - beliefs.high.candidates()[..beliefs.count() - end].sum()
-  }
-
-  claim is_weight_below(weight, beliefs.weights(), end)
-
-  prove if end <= beliefs.low.count { beliefs.weights()[..end] == beliefs.low.candidates()[..end] }
-  prove if end > beliefs.low.count {
-    beliefs.weights()[end..] == beliefs.high.candidates()[..beliefs.count() - end].reversed()
-  }
-}
-
-// How many bits the sitters have still to learn.
-pub fn Beliefs.entropy(self) -> F64 { entropy_in(@low.runs()) + entropy_in(@high.runs()) }
-
-// The entropy to within `entropy_error`, which is many times quicker.
-pub simd fn Beliefs.rough_entropy(self) -> F64 {
-  // It's worked out for every knock that's watched, so it mustn't copy the runs.
-  claim never allocates
-
-  (@low.stack.sum(rough_term) + @high.stack.sum(rough_term)) / F64(total_weight)
-}
-
-pub const entropy_error = 0.000_02
-
-// A run's share of the entropy, times the total weight. A float's exponent is the whole part of its
-// logarithm, and the polynomial gives the rest to within 0.000015.
-inline fn rough_term(count: F64, weight: F64) -> F64 {
-  exponent = F64.from_bits((weight.bits() >> 52) | F64(1 << 52).bits()) - F64((1 << 52) + 1023)
-  x = F64.from_bits((weight.bits() & ((1 << 52) - 1)) | 1.0.bits()) - 1.0
-  var slope = 0.046_384_32
-  for coefficient in [-0.196_266_49, 0.417_592_48, -0.709_661_45, 1.441_965_44] {
-    slope = slope.mul_add(x, coefficient)
-  }
-
-  count * weight * (104.0 - slope.mul_add(x, exponent))
-}
-
-fn entropy_in(side_runs: [Run]) -> F64 {
-  var bits = 0.0
-  for run in side_runs {
-    chance = F64(run.weight) / F64(total_weight)
-    bits -= F64(run.count) * chance * chance.log2()
-  }
-
-  bits
 }
 
 // Whatever the other side loses goes to the favored one, so rounding can't change the total.

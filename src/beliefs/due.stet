@@ -1,5 +1,30 @@
-// Why an update gives every candidate its due. None of this is compiled.
+// A candidate's due is what Bayes' rule gives it unrounded. This says how near an update has to
+// come to that, and why it does. None of it is compiled.
 part of beliefs
+
+// Whether each candidate has what Bayes' rule gives it. It says nothing of how weights are rounded.
+spec fn are_given_their_due(
+  before: [Int],
+  after: [Int],
+  median: Int,
+  heard: Knock,
+  noise: Noise,
+) -> Bool {
+  if after.size != before.size or not 0 <= median <= before.size { return false }
+  (if_low, if_high) = (likelihood(heard, :low, noise), likelihood(heard, :high, noise))
+  evidence = before[..median].sum() * if_low + before[median..].sum() * if_high
+  every at, weight in before {
+    is_due(after[at], weight, if at < median { if_low } else { if_high }, evidence)
+  }
+}
+
+// It may be out by a trillionth, however light it is. It may also be a unit over, but never under.
+spec fn is_due(given: Int, weight: Int, chance: Int, evidence: Int) -> Bool {
+  due = weight * total_weight * chance
+  is_within(due - given * evidence, due) and is_within((given - 1) * evidence - due, due)
+}
+
+spec fn is_within(error: Int, due: Int) -> Bool { 1_000_000_000_000 * error <= due }
 
 proof fn updating_gives_the_due(
   before: [Int],
