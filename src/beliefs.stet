@@ -8,7 +8,7 @@ import ./channel { ErrorRate, Knock, Noise }
 import ./conditions { Odds }
 import ./factor { Factor, one, ratio, scaled, scaled_weight }
 import ./runs
-import ./side { Run, Side, in_order, max_candidates, most_lent, total_weight }
+import ./side { Run, Side, in_order, max_candidates, most_lent, total_weight, weight_bits }
 
 must not panic
 
@@ -150,8 +150,12 @@ pub fn Beliefs.convincing(self, odds: Odds) -> Int? {
   prove every other in @weights() { other == weight or not beats(other, odds) }
 
   tie = (total_weight - weight) * odds
-  if weight > tie + (tie >> 20) { candidate } else { none }
+  if weight > tie + (tie >> margin_bits) { candidate } else { none }
 }
+
+// A word needs one part in 2^20 more than the odds, so that rounding can't turn a tie into a win. A
+// knock can put a weight out by a trillionth, so this covers a million knocks.
+const margin_bits = 20
 
 // Whatever the other side loses goes to the favored one, so rounding can't change the total.
 inline fn reweight(edit favored: Side, edit other: Side, errors: ErrorRate) {
@@ -186,7 +190,7 @@ inline fn reweight(edit favored: Side, edit other: Side, errors: ErrorRate) {
 inline fn doubt_factor(favored: i128, other: i128, errors: ErrorRate) -> Factor {
   proved require favored >= 1, other >= 1, favored + other <= total_weight
   claim result.value() < one
-  claim if favored >= ample { result.value() <= one - (one >> 27) }
+  claim if favored >= ample { result.value() <= one - least_loss }
   claim result.value()
     == (favored + other) * errors * one / (favored * (100 - errors) + other * errors)
 

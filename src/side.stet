@@ -9,7 +9,8 @@ import ./runs { repeated }
 must not panic
 
 // Weights are fixed-point probabilities, in which this stands for 1.
-pub const total_weight: i128 = 1 << 104
+pub const total_weight: i128 = 1 << weight_bits
+pub const weight_bits = 104
 
 // This leaves 64 bits between a candidate's first weight and the least that it can have.
 pub const max_candidates = 1 << 40

@@ -84,7 +84,7 @@ spec fn is_balanced(low: Side, high: Side) -> Bool {
   not low.has_excess(high.weight, on_tie: true) and not high.has_excess(low.weight, on_tie: false)
 }
 
-// It takes about a millionth more than the odds, so that rounding can't turn a tie into a win.
+// The stopping rule. It spells out the margin, so that a slip in `margin_bits` can't change both.
 spec fn beats(weight: Int, odds: Int) -> Bool {
   weight * (1 << 20) > (total_weight - weight) * odds * ((1 << 20) + 1)
 }
@@ -94,9 +94,17 @@ pub spec fn Beliefs.can_learn(self) -> Bool {
   @low.weight - @low.stack.loan >= ample and @high.weight - @high.stack.loan >= ample
 }
 
+// Until the longest odds are beaten, the leader's rivals have about a millionth of the weight or
+// more, and the lighter side has at least half of that. That's a little over one part in 2^21.
 const ample = total_weight >> 21
 
+// How far below 1 the doubted side's factor is, at the least, when the favored side is ample. Even
+// at 49% it's by a fiftieth of the favored side's share, and this takes a sixty-fourth.
+const least_loss = one / (total_weight / ample) / 64
+
 // A liar's knock is taken as the opposite knock is at the table that it mirrors, weight for weight.
+// Nothing calls this. It's here for its claim, which compares two updates, and it can't be a lemma
+// because an update edits the beliefs.
 pub fn mirrors(take wary: Beliefs, heard: Knock, noise: Noise) -> ProofOnly<Bool> {
   claim result
 

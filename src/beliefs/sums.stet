@@ -82,8 +82,9 @@ pub simd fn Beliefs.rough_entropy(self) -> F64 {
 
 pub const entropy_error = 0.000_02
 
-// A run's share of the entropy, times the total weight. A float's exponent is the whole part of its
-// logarithm, and the polynomial gives the rest to within 0.000015.
+// A run's share of the entropy, times the total weight, whose own logarithm is `weight_bits`. A
+// float's exponent is the whole part of its logarithm, and the polynomial gives the rest to within
+// 0.000015.
 inline fn rough_term(count: F64, weight: F64) -> F64 {
   exponent = F64.from_bits((weight.bits() >> 52) | F64(1 << 52).bits()) - F64((1 << 52) + 1023)
   x = F64.from_bits((weight.bits() & ((1 << 52) - 1)) | 1.0.bits()) - 1.0
@@ -92,7 +93,7 @@ inline fn rough_term(count: F64, weight: F64) -> F64 {
     slope = slope.mul_add(x, coefficient)
   }
 
-  count * weight * (104.0 - slope.mul_add(x, exponent))
+  count * weight * (F64(weight_bits) - slope.mul_add(x, exponent))
 }
 
 fn entropy_in(side_runs: [Run]) -> F64 {
