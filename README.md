@@ -135,8 +135,8 @@ All but the last of these are the seeing ghost's.
   side shrinks by Bayes' rule, and the favored side shares out the rest in proportion, less a unit
   for each of its candidates. Each side's multiplier is rounded down to 64 binary places, and every
   weight then goes up to the next unit above its product, so none is ever worn away.
-- **Leftovers.** What that leaves of the total, at most 2^41 units, is lent to the favored side's
-  furthest candidate. It's taken back before the next knock is weighed, so it never piles up.
+- **The loan.** What that leaves of the total, at most 2^41 units, is a loan to the favored side's
+  furthest candidate. It's repaid before the next knock is weighed, so it never piles up.
 - **A median inside a candidate.** The candidate goes whole to the side that makes the split more
   even, and on a tie, to the high side.
 - **Stopping.** A word is accepted once it outweighs all the others together by more than `--odds`
@@ -168,7 +168,7 @@ The beliefs, in src/beliefs.stet:
 - The weights always add up to exactly 2^104, no candidate is dropped, and no weight is below 1.
 - A candidate is on the low side exactly when its middle comes before half of the weight. Moving the
   median by one candidate would never make the split more even, and moving it changes no weight.
-- Every update gives each candidate just the weight that "Rounding" and "Leftovers" above would give
+- Every update gives each candidate just the weight that "Rounding" and "The loan" above would give
   it, if each were weighed separately.
 - Until the sitters are convinced, each update gives every candidate what Bayes' rule does, to
   within a trillionth of that, and at most one unit more. That holds however light the candidate is,

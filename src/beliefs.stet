@@ -8,7 +8,8 @@ import ./channel { ErrorRate, Knock, Noise }
 import ./conditions { Odds }
 import ./factor { Factor, one, ratio, scaled, scaled_weight }
 import ./runs
-import ./side { Run, Side, in_order, max_candidates, most_lent, total_weight, weight_bits }
+import ./side { Side, in_order }
+import ./weights { Run, max_candidates, max_loan, total_weight, weight_bits }
 
 must not panic
 
@@ -47,7 +48,7 @@ pub fn Beliefs.count(self) -> Int {
 pub fn Beliefs.median(self) -> Int { @low.count }
 
 // This lets a check make sure that it has met a pool.
-pub fn Beliefs.has_pool(self) -> Bool { @low.stack.has_pool() or @high.stack.has_pool() }
+pub fn Beliefs.has_pool(self) -> Bool { @low.has_pool() or @high.has_pool() }
 
 // All of the runs, in the candidates' order.
 pub fn Beliefs.runs(self) -> List<Run> { @low.runs() + @high.runs().reversed() }
@@ -160,9 +161,9 @@ const margin_bits = 20
 // Whatever the other side loses goes to the favored one, so rounding can't change the total.
 inline fn reweight(edit favored: Side, edit other: Side, errors: ErrorRate) {
   proved require favored.weight + other.weight <= total_weight
-  proved require favored.stack.loan == 0, other.stack.loan == 0
+  proved require favored.loan() == 0, other.loan() == 0
   claim favored.count == old favored.count and other.count == old other.count
-  claim favored.weight + other.weight == total_weight and other.stack.loan == 0
+  claim favored.weight + other.weight == total_weight and other.loan() == 0
   claim is_reweighted(
     old favored.candidates(),
     old other.candidates(),
@@ -209,7 +210,7 @@ inline fn balance(edit low: Side, edit high: Side) {
   claim low.count + high.count == old low.count + old high.count
   claim low.weight + high.weight == old low.weight + old high.weight
   claim is_balanced(low, high)
-  claim low.stack.loan == old low.stack.loan and high.stack.loan == old high.stack.loan
+  claim low.loan() == old low.loan() and high.loan() == old high.loan()
 
   if low.weight > high.weight {
     low.give_excess(edit high, on_tie: true)

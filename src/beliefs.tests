@@ -146,8 +146,8 @@ test "an update is Bayes' rule, apart from rounding" (
   var beliefs = Beliefs(count)
   for knock in knocks {
     var before = beliefs.each_weight()
-    before[0] -= beliefs.low.stack.loan
-    before[count - 1] -= beliefs.high.stack.loan
+    before[0] -= beliefs.low.loan()
+    before[count - 1] -= beliefs.high.loan()
     joint = List.filled_by(count, i => {
       F64(before[i]) * F64(if beliefs.side_of(i) == knock { 100 - noise } else { noise })
     })
@@ -164,7 +164,7 @@ test "an update is Bayes' rule, apart from rounding" (
 
 // A spell of misleading knocks can leave the truth very light. The sides' weights come from the
 // beliefs, but the truth's due is carried through the whole sitting and never rounded to a unit.
-// It may gain a unit a knock, and hold one knock's leftovers.
+// It may gain a unit a knock, and hold one knock's loan.
 test "rounding neither wears the truth down nor builds it up, wherever it is and however bad its luck" (
   bits: CountBits,
   place: u64,

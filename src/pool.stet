@@ -6,7 +6,7 @@
 import ./factor { Factor, scaled }
 import ./run_list { RunList }
 import ./runs { are_weights, can_scale_all, one_by_one, repeated }
-import ./side { max_candidates }
+import ./weights { max_candidates }
 
 must not panic
 

@@ -26,7 +26,7 @@ fn expect_exact(given: List<(Int, i128)>, factors: List<i128>) {
       total += run.0 * run.1
     }
 
-    if total > side.total_weight { return }
+    if total > weights.total_weight { return }
 
     pool.scale(Factor { whole: factor / one, fraction: u64(factor % one) })
     expect pool.weight == total and List.filled_by(pool_size, at => pool.get(at)) == runs

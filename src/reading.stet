@@ -4,7 +4,7 @@ import ./beliefs { Beliefs, parts }
 import ./board { WordSize, bits_per_letter, letters }
 import ./line { Line }
 import ./run_list { lanes }
-import ./side { total_weight }
+import ./weights { total_weight }
 
 // A reading drops the weights' last bits, so that they fit in an Int.
 const dropped_bits = 42

@@ -3,7 +3,7 @@ import ./factor { Factor, one, scaled }
 import ./pool { Pool, pool_has_runs, pool_size }
 import ./run_list { RunList }
 import ./runs { are_weights, can_scale_all, one_by_one, repeated }
-import ./side { max_candidates, most_lent, total_weight }
+import ./weights { max_candidates, max_loan, total_weight }
 
 must not panic
 
@@ -11,13 +11,13 @@ must not panic
 // follow it, which seldom change but for their weights. The last runs are always loose.
 pub type RunStack {
   first: i128,
-  pub readonly loan: Size = 0,  // How much of the first weight is only lent to it.
+  pub readonly loan: Size = 0,  // How much of the first weight is a loan.
   pools: List<Pool> = [],
   loose: RunList,
   age: Int where 0 <= it < regroup_age = 0,  // Scalings since the pools were last made afresh.
 }
   claim (@pools.size == 0 or @loose.size >= 1) and @loose.size <= most_loose
-  claim are_weights(@candidates()) and @loan < @first and @loan <= most_lent
+  claim are_weights(@candidates()) and @loan < @first and @loan <= max_loan
 
 // With more loose runs than this, the first of them are pooled. That leaves enough that the pool
 // won't soon be needed back.
@@ -267,10 +267,10 @@ proof fn pool_can_scale(pools: [Pool], at: Int, factor: Int) {
   runs.parts_can_scale(pooled(pools[..at]), pools[at].candidates(), factor)
 }
 
-// Replaces what's lent to the first candidate.
+// Replaces the first candidate's loan.
 pub inline fn RunStack.set_loan(edit self, units: Int) {
   spec change = units - old @loan
-  proved require 0 <= units <= most_lent, units - @loan <= total_weight - @candidates().sum()
+  proved require 0 <= units <= max_loan, units - @loan <= total_weight - @candidates().sum()
   claim @loan == units and @candidates() == runs.add_to_first(old @candidates(), change)
   claim @candidates().sum() == (old @candidates()).sum() + change
   claim @candidates().size == (old @candidates()).size

@@ -1,7 +1,7 @@
 // What runs of equal weight stand for. Claims speak of each candidate's own weight, so that they
 // don't depend on how the runs are split, joined, padded or pooled. None of this is compiled.
 import ./factor { can_scale, one, scaled, scaled_weight }
-import ./side { max_candidates, total_weight }
+import ./weights { max_candidates, total_weight }
 
 // Each candidate's weight, in order, where `counts[i]` of them have `weights[i]`.
 pub spec fn one_by_one(weights: [Int], counts: [Int]) -> [Int] {

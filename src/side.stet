@@ -5,37 +5,24 @@
 import ./factor { Factor, one, ratio, scaled }
 import ./run_stack { RunStack, runs_hold_candidates }
 import ./runs { repeated }
+import ./weights { Run, max_candidates, max_loan, total_weight }
 
 must not panic
 
-// Weights are fixed-point probabilities, in which this stands for 1.
-pub const total_weight: i128 = 1 << weight_bits
-pub const weight_bits = 104
-
-// This leaves 64 bits between a candidate's first weight and the least that it can have.
-pub const max_candidates = 1 << 40
-
-// The most that rounding can leave over in one knock.
-pub const most_lent = 1 << 41
-
-// `count` neighboring candidates, each of which has this weight.
-pub data Run { count: Int where 1 <= it <= max_candidates, weight: Weight }
-type Weight = i128 where 1 <= it <= total_weight
-
-pub type Side { pub readonly stack: RunStack, pub readonly count: Int, pub readonly weight: i128 }
+pub type Side { stack: RunStack, pub readonly count: Int, pub readonly weight: i128 }
   claim @count == @stack.candidates().size and @weight == @stack.candidates().sum()
   claim 1 <= @count <= max_candidates and @count <= @weight <= total_weight
 
 // Each candidate's weight, from the furthest to the nearest.
 pub spec fn Side.candidates(self) -> [Int] { @stack.candidates() }
 
-// The same, without what's only lent to the furthest.
-pub spec fn Side.earned(self) -> [Int] { runs.add_to_first(@candidates(), -@stack.loan) }
+// The same, without the furthest one's loan.
+pub spec fn Side.earned(self) -> [Int] { runs.add_to_first(@candidates(), -@loan()) }
 
 // The candidates in the `end` furthest runs.
-pub spec fn Side.outer(self, end: Int) -> [Int] { @stack.outer(end) }
+spec fn Side.outer(self, end: Int) -> [Int] { @stack.outer(end) }
 
-pub proof fn outer_runs(side: Side) {
+proof fn outer_runs(side: Side) {
   claim side.outer(0) == [] and side.outer(side.stack.size()) == side.candidates()
 
   runs_hold_candidates(side.stack)
@@ -46,7 +33,7 @@ pub spec fn weight_in(some_runs: [Run]) -> Int { some_runs.sum(run => run.count 
 
 fn Side.single(weight: i128) -> Side {
   proved require 1 <= weight <= total_weight
-  claim result.candidates() == [weight] and result.stack.loan == 0
+  claim result.candidates() == [weight] and result.loan() == 0
 
   Side { stack: RunStack(weight), count: 1, weight }
 }
@@ -78,8 +65,16 @@ pub fn Side.split(edit self) -> Side {
   Side.single(weight)
 }
 
+// How much of the furthest candidate's weight is a loan.
+pub inline fn Side.loan(self) -> Size { @stack.loan }
+
+pub fn Side.has_pool(self) -> Bool { @stack.has_pool() }
+
+// Adds up `term` of each run's count and weight, as `RunStack.sum` does.
+pub inline fn Side.sum(self, term: fn(F64, F64) -> F64) -> F64 { @stack.sum(term) }
+
 // A run's count and weight, counting from the furthest.
-pub inline fn Side.run(self, at: Int) -> (Int, i128) {
+inline fn Side.run(self, at: Int) -> (Int, i128) {
   proved require 0 <= at < @stack.size()
   claim result.0 >= 1 and 1 <= result.1 <= total_weight
   claim @outer(at + 1) == @outer(at) + repeated(result.1, result.0) and @outer(at).sum() >= 0
@@ -199,18 +194,18 @@ pub fn Side.nearest_weight(self) -> i128 {
 }
 
 pub inline fn Side.repay(edit self) {
-  claim @candidates() == old @earned() and @stack.loan == 0
-  claim @count == old @count and @weight == old @weight - old @stack.loan
+  claim @candidates() == old @earned() and @loan() == 0
+  claim @count == old @count and @weight == old @weight - old @loan()
 
-  @weight -= @stack.loan
+  @weight -= @loan()
   @stack.set_loan(0)
   proof runs.weights_fit(@candidates())
 }
 
 // Scales each weight by a factor below 1.
 pub inline fn Side.shrink(edit self, factor: Factor) {
-  proved require factor.value() < one, @stack.loan == 0
-  claim @count == old @count and @weight <= old @weight and @stack.loan == 0
+  proved require factor.value() < one, @loan() == 0
+  claim @count == old @count and @weight <= old @weight and @loan() == 0
   claim @candidates() == scaled(old @candidates(), factor.value())
   claim @weight * one <= old @weight * factor.value() + @count * one
 
@@ -221,19 +216,19 @@ pub inline fn Side.shrink(edit self, factor: Factor) {
 
 // Adds exactly `amount` to the side, in proportion to the weights that it has.
 //
-// A unit is held back for each candidate, so that all of them can be rounded up. What's then left
-// over is lent to the furthest, where it splits no run. If it were kept, it would pile up there,
-// and could swamp an unlucky word next to it.
+// A unit is held back for each candidate, so that all of them can be rounded up. The rest of
+// `amount` is a loan to the furthest, where it splits no run. If that weren't repaid, it would pile
+// up there, and could swamp an unlucky word next to it.
 pub inline fn Side.grow(edit self, amount: i128) {
-  proved require 0 <= amount <= total_weight - @weight, @stack.loan == 0
+  proved require 0 <= amount <= total_weight - @weight, @loan() == 0
   claim @count == old @count and @weight == old @weight + amount
   claim @earned() == grown(old @candidates(), @weight)
 
   goal = @weight + amount
   factor = ratio(goal - @count, @weight)
   proof growth_is_close(@candidates(), goal, factor.value())
-  left_over = Int.wrap(goal) -% @stack.scale(factor)
-  @stack.set_loan(left_over)
+  loan = Int.wrap(goal) -% @stack.scale(factor)
+  @stack.set_loan(loan)
   @weight = goal
 }
 
@@ -247,7 +242,7 @@ proof fn growth_is_close(candidates: [Int], goal: Int, factor: Int) {
   require runs.are_weights(candidates), 1 <= candidates.sum() <= goal <= total_weight
   require factor == (goal - candidates.size) * one / candidates.sum()
   claim runs.can_scale_all(candidates, factor)
-  claim 0 <= goal - scaled(candidates, factor).sum() <= most_lent
+  claim 0 <= goal - scaled(candidates, factor).sum() <= max_loan
 
   runs.scaling_is_close(candidates, factor)
 }

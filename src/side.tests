@@ -23,8 +23,8 @@ test "shrinking takes the next unit above each product" {
   expect side.pairs() == [(12, 1)]
 }
 
-test "growing rounds up too, and what's left over is lent to the furthest candidate" {
-  // Of 16 units, 4 are held back. Half as much again is 1.5 and 7.5, so four halves are left over.
+test "growing rounds up too, and the rest is a loan to the furthest candidate" {
+  // Of 16 units, 4 are held back. Half as much again is 1.5 and 7.5, so the loan is four halves.
   var side = side_of([(3, 1), (1, 5)])
   side.grow(8)
   expect side.pairs() == [(1, 4), (2, 2), (1, 8)]

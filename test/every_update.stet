@@ -6,7 +6,7 @@ import /src/beliefs { Beliefs }
 import /src/channel { Noise }
 import /src/plain/beliefs as plain
 import /src/plain/slow { Slow }
-import /src/side { Run }
+import /src/weights { Run }
 
 data Failure { problem: Text, count: Int, noise: Noise, knock: Int }
 

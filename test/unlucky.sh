@@ -34,7 +34,7 @@ check '        ' 60 1000 321045 2918
 check '  HELLO ' 43 1000 6329 4683
 check '   BOO  ' 57 1000 964026 5442
 
-# Rounding's leftovers go to the words at the ends, which mustn't swamp their neighbors.
+# The loan goes to the words at the ends, which mustn't swamp their neighbors.
 check '       A' 35 1000 10611637 1262
 check "'''''''!" 45 1000 991656 9929
 

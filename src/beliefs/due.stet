@@ -34,7 +34,7 @@ proof fn updating_gives_the_due(
   noise: Noise,
 ) {
   require 0 <= median <= before.size == after.size, runs.are_weights(before)
-  require total_weight - 2 * most_lent <= before.sum(),
+  require total_weight - 2 * max_loan <= before.sum(),
     before[..median].sum() >= ample,
     before[median..].sum() >= ample
   require is_updated(before, after, median, heard, noise)
@@ -76,7 +76,7 @@ proof fn reweighting_gives_the_due(
   errors: Int,
 ) {
   require 0 <= errors <= 49, favored.sum() >= ample
-  require total_weight - 2 * most_lent <= favored.sum() + other.sum() <= total_weight
+  require total_weight - 2 * max_loan <= favored.sum() + other.sum() <= total_weight
   require runs.are_weights(favored), runs.are_weights(other)
   require is_reweighted(favored, other, new_favored, new_other, errors)
 
@@ -131,7 +131,7 @@ spec fn is_doubt(favored: Int, other: Int, errors: Int, evidence: Int, doubt: In
   0 <= errors <= 49
     and favored >= ample
     and other >= 0
-    and total_weight - 2 * most_lent <= favored + other <= total_weight
+    and total_weight - 2 * max_loan <= favored + other <= total_weight
     and evidence == favored * (100 - errors) + other * errors
     and evidence >= 1
     and doubt == (favored + other) * errors * one / evidence
@@ -142,7 +142,7 @@ proof fn doubt_is_nearly_right(favored: Int, other: Int, errors: Int, evidence: 
   claim is_nearly_right(doubt, errors, evidence)
   claim doubt <= one and evidence <= total_weight * (100 - errors)
   claim doubt * evidence <= total_weight * errors * one
-  claim (total_weight - 2 * most_lent) * errors * one <= (doubt + 1) * evidence
+  claim (total_weight - 2 * max_loan) * errors * one <= (doubt + 1) * evidence
 
   prove (favored + other) * errors <= evidence <= total_weight * (100 - errors)
   prove 0 <= (favored + other) * errors * one - doubt * evidence < evidence
@@ -175,7 +175,7 @@ proof fn growth_is_nearly_right(
   prove due <= (growth + slack) * evidence
 
   // Each unit of the other side's weight gives up at most this much more than it should.
-  spill = 2 * most_lent * 49 * one + 100 * total_weight
+  spill = 2 * max_loan * 49 * one + 100 * total_weight
   prove growth * favored <= total_weight * one - other * doubt
   prove growth * favored * evidence <= (total_weight * one - other * doubt) * evidence
   prove other * (total_weight * errors * one - spill) <= other * doubt * evidence

@@ -5,11 +5,9 @@ part of beliefs
 // Each candidate's weight, as the runs hold it.
 pub spec fn Beliefs.weights(self) -> [Int] { in_order(@low.candidates(), @high.candidates()) }
 
-// The same, without what rounding left over from the last knock. That's lent to a candidate at one
-// end, so that the total is exact, and takes no part in the next update.
-pub spec fn Beliefs.earned(self) -> [Int] {
-  add_to_ends(@weights(), -@low.stack.loan, -@high.stack.loan)
-}
+// The same, without the loan that makes up the total at one end. That takes no part in the next
+// update.
+pub spec fn Beliefs.earned(self) -> [Int] { add_to_ends(@weights(), -@low.loan(), -@high.loan()) }
 
 spec fn add_to_ends(weights: [Int], first: Int, last: Int) -> [Int] {
   if weights.size < 2 { return weights }
@@ -91,7 +89,7 @@ spec fn beats(weight: Int, odds: Int) -> Bool {
 
 // Each side has far more weight than rounding can give or take.
 pub spec fn Beliefs.can_learn(self) -> Bool {
-  @low.weight - @low.stack.loan >= ample and @high.weight - @high.stack.loan >= ample
+  @low.weight - @low.loan() >= ample and @high.weight - @high.loan() >= ample
 }
 
 // Until the longest odds are beaten, the leader's rivals have about a millionth of the weight or
@@ -127,16 +125,16 @@ proof fn sides_make_the_earned(low: Side, high: Side) {
   require low.weight + high.weight <= total_weight, low.count + high.count <= max_candidates
 
   spec weights = in_order(low.candidates(), high.candidates())
-  spec earned = add_to_ends(weights, -low.stack.loan, -high.stack.loan)
+  spec earned = add_to_ends(weights, -low.loan(), -high.loan())
   claim earned == in_order(low.earned(), high.earned())
   claim facing(:low, earned, low.count) == low.earned()
     and facing(:high, earned, low.count) == high.earned()
-  claim earned[..low.count].sum() == low.weight - low.stack.loan
-  claim earned[low.count..].sum() == high.weight - high.stack.loan
-  claim weights == add_to_ends(earned, low.stack.loan, high.stack.loan)
-  claim runs.are_weights(earned) and low.stack.loan + high.stack.loan <= 2 * most_lent
+  claim earned[..low.count].sum() == low.weight - low.loan()
+  claim earned[low.count..].sum() == high.weight - high.loan()
+  claim weights == add_to_ends(earned, low.loan(), high.loan())
+  claim runs.are_weights(earned) and low.loan() + high.loan() <= 2 * max_loan
 
-  prove low.stack.loan < low.candidates()[0] and high.stack.loan < high.candidates()[0]
+  prove low.loan() < low.candidates()[0] and high.loan() < high.candidates()[0]
   prove earned == in_order(low.earned(), high.earned())
   prove earned[..low.count] == low.earned() and earned[low.count..] == high.earned().reversed()
 }

@@ -77,7 +77,7 @@ pub simd fn Beliefs.rough_entropy(self) -> F64 {
   // It's worked out for every knock that's watched, so it mustn't copy the runs.
   claim never allocates
 
-  (@low.stack.sum(rough_term) + @high.stack.sum(rough_term)) / F64(total_weight)
+  (@low.sum(rough_term) + @high.sum(rough_term)) / F64(total_weight)
 }
 
 pub const entropy_error = 0.000_02

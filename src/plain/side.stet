@@ -23,7 +23,7 @@ pub type Side {
   pub readonly runs: List<Run>,
   pub readonly count: Int,
   pub readonly weight: Total,
-  pub readonly loan: Total = 0,  // How much of the furthest candidate's weight is only lent to it.
+  pub readonly loan: Total = 0,  // How much of the furthest candidate's weight is a loan.
 }
   claim @loan == 0 or (@runs.size >= 1 and @loan < @runs[0].weight)
   claim @count == count_in(@runs) and @weight == weight_in(@runs)
@@ -115,8 +115,7 @@ pub fn Side.shrink(edit self, fraction: u64) {
 }
 
 // Adds exactly `amount` to the side, in proportion to the weights that it has. A unit is held back
-// for each candidate, which it gets after rounding down, and what's left over is lent to the
-// furthest.
+// for each candidate, which it gets after rounding down, and the rest is a loan to the furthest.
 pub fn Side.grow(edit self, amount: i128) {
   require @count >= 1, @loan == 0, 0 <= amount <= total_weight - @weight
   claim @count == old @count and @weight == old @weight + amount

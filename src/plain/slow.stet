@@ -4,7 +4,7 @@
 pub const whole: i128 = 20_282_409_603_651_670_423_947_251_286_016
 const unit: i128 = 18_446_744_073_709_551_616  // A multiplier of 1, in fixed point.
 
-// What rounding left over from the last knock is on loan to one candidate.
+// One candidate has a loan, which makes up the total after the last knock's rounding.
 pub data Slow { weights: List<i128>, borrower: Size = 0, loan: i128 = 0 }
 
 // The units that don't divide evenly go to the last candidates.
