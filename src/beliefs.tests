@@ -1,15 +1,15 @@
 import random
 import ./plain/beliefs as plain
 import ./plain/slow { Slow, whole }
+import ./side { side_with }
+import ./weights { each_weight_in, runs_of }
 
 type FewCandidates = Int where 2 <= it <= 100
 type Repeats = Int where 1 <= it <= 12
 type Spell = Int where 0 <= it <= 200
 type CountBits = Int where 0 <= it < 40
 
-fn Beliefs.each_weight(self) -> List<i128> {
-  @runs().flat_map(run => List.filled(run.count, run.weight))
-}
+fn Beliefs.each_weight(self) -> List<i128> { each_weight_in(@runs()) }
 
 fn Beliefs.find_weight(self, candidate: Int) -> i128? {
   var end = 0
@@ -209,7 +209,7 @@ test "a liar's knock is taken as the opposite knock would be, weight for weight"
 }
 
 test "a candidate that the median halves exactly goes to the high side" {
-  var low = side.side_of([(1, 1), (1, whole - 2)]), high = side.side_of([(1, 1)])
+  var low = side_with(runs_of([(1, 1), (1, whole - 2)])), high = side_with(runs_of([(1, 1)]))
   if each(false, true) { swap(edit low, edit high) }
   balance(edit low, edit high)
   beliefs = Beliefs { low, high, heard: proof_only([]) }

@@ -6,7 +6,7 @@
 import ./factor { Factor, scaled }
 import ./run_list { RunList }
 import ./runs { are_weights, can_scale_all, one_by_one, repeated }
-import ./weights { max_candidates }
+import ./weights { Run, max_candidates }
 
 must not panic
 
@@ -75,15 +75,15 @@ pub fn Pool.new(list: RunList) -> Pool {
     invariant total_count == done.size and total == done.sum()
 
     proof runs.next_run_fits(list.weights(), list.counts(), 0, at)
-    (count, weight) = list.get(at)
+    run = list.get(at)
     spec grouped = groups.candidates()
-    edit slot = latest[Int((u64.wrap(weight) *% 0x9e37_79b9_7f4a_7c15) >> (64 - hash_bits))]
-    group = join_group(edit groups, count, weight, likely: slot)
-    proof adding_to_both(done, grouped, groups.candidates(), repeated(weight, count))
-    members.push(Member { count, group })
+    edit slot = latest[Int((u64.wrap(run.weight) *% 0x9e37_79b9_7f4a_7c15) >> (64 - hash_bits))]
+    group = join_group(edit groups, run, likely: slot)
+    proof adding_to_both(done, grouped, groups.candidates(), repeated(run.weight, run.count))
+    members.push(Member { count: run.count, group })
     slot = u16.wrap(group)
-    total_count += count
-    total += weight *% count
+    total_count += run.count
+    total += run.weight *% run.count
   }
 
   prove weights_of(members, groups.weights()) == list.weights()[..pool_size]
@@ -96,33 +96,35 @@ const hash_bits = 12
 
 // Adds a run to the `likely` group if that has its weight, and otherwise to a new one. Returns the
 // group.
-inline fn join_group(edit groups: RunList, count: Int, weight: i128, likely: Size) -> Size {
-  proved require count >= 1,
+inline fn join_group(edit groups: RunList, run: Run, likely: Size) -> Size {
+  proved require run.count >= 1,
     groups.size < pool_size,
-    groups.candidates().size + count <= max_candidates
-  claim result < groups.size and groups.weights()[result] == weight
+    groups.candidates().size + run.count <= max_candidates
+  claim result < groups.size and groups.weights()[result] == run.weight
   claim old groups.size <= groups.size <= old groups.size + 1
   claim every group, was in old groups.weights() { groups.weights()[group] == was }
-  claim is_permutation(groups.candidates(), old groups.candidates() + repeated(weight, count))
+  claim is_permutation(
+    groups.candidates(),
+    old groups.candidates() + repeated(run.weight, run.count),
+  )
 
   proof runs.runs_are_candidates(groups.weights(), groups.counts())
-  if likely < groups.size and groups.get(likely).1 == weight {
-    proof joining_a_group(groups.weights(), groups.counts(), likely, count)
-    groups.add_to_count(likely, count)
+  if likely < groups.size and groups.get(likely).weight == run.weight {
+    proof joining_a_group(groups.weights(), groups.counts(), likely, run.count)
+    groups.add_to_count(likely, run.count)
     return likely
   }
 
-  proof runs.adding_a_run(groups.weights(), groups.counts(), weight, count)
-  groups.push(count, weight)
+  proof runs.adding_a_run(groups.weights(), groups.counts(), run.weight, run.count)
+  groups.push(run)
   groups.size - 1
 }
 
-// A run's count and weight.
-pub inline fn Pool.get(self, at: Size) -> (Int, i128) {
+pub inline fn Pool.get(self, at: Size) -> Run {
   proved require at < pool_size
-  claim result.0 == @counts()[at] and result.1 == @weights()[at] and result.0 >= 1
+  claim result.count == @counts()[at] and result.weight == @weights()[at] and result.count >= 1
 
-  (@members[at].count, @groups.get(@members[at].group).1)
+  Run { count: @members[at].count, weight: @groups.get(@members[at].group).weight }
 }
 
 // Goes back from the run `end` over as many whole runs as have at most `most` candidates in all.
@@ -142,10 +144,10 @@ pub inline fn Pool.pass_back(self, end: Size, most: Size) -> (Size, Int, i128) {
     invariant weight == @outer(end).sum() - @outer(at).sum()
 
     proof runs.next_run_fits(@weights(), @counts(), 0, at)
-    (count, each_weight) = @get(at)
-    if count > left { return (at + 1, most - left, weight) }
-    left -= count
-    weight = weight +% each_weight *% u64.wrap(count)
+    run = @get(at)
+    if run.count > left { return (at + 1, most - left, weight) }
+    left -= run.count
+    weight = weight +% run.weight *% u64.wrap(run.count)
   }
 
   (0, most - left, weight)
@@ -155,10 +157,7 @@ pub fn Pool.runs(self) -> RunList {
   claim result.weights() == @weights() and result.counts() == @counts()
 
   var list = RunList()
-  for at in 0..pool_size {
-    (count, weight) = @get(at)
-    list.push(count, weight)
-  }
+  for at in 0..pool_size { list.push(@get(at)) }
 
   list
 }

@@ -1,29 +1,30 @@
 import random
 import ./factor { one }
+import ./weights { runs_of }
 
 type Bits = Int where 0 <= it <= 63
 type WeightBits = Int where 0 <= it <= 96
 
 // Fills a pool's worth with runs of the least weight.
-fn filled_out(runs: [(Int, i128)]) -> List<(Int, i128)> {
-  List.filled_by(pool_size, at => runs.get(at) else (1, i128(1)))
+fn filled_out(runs: [Run]) -> List<Run> {
+  List.filled_by(pool_size, at => runs.get(at) else Run { count: 1, weight: 1 })
 }
 
-fn pool_of(runs: [(Int, i128)]) -> Pool {
+fn pool_of(runs: [Run]) -> Pool {
   var list = RunList()
-  for (count, weight) in filled_out(runs) { list.push(count, weight) }
+  for run in filled_out(runs) { list.push(run) }
   Pool(list)
 }
 
-// Each pair is a run's count and weight. Pools them, scales them by each factor in turn, and checks
-// every weight against plain arithmetic. It stops at a factor that would make the total too large.
-fn expect_exact(given: List<(Int, i128)>, factors: List<i128>) {
+// Pools the runs, scales them by each factor in turn, and checks every weight against plain
+// arithmetic. It stops at a factor that would make the total too large.
+fn expect_exact(given: List<Run>, factors: List<i128>) {
   var pool = pool_of(given), runs = filled_out(given)
   for factor in factors {
     var total = i128(0)
     for edit run in runs {
-      run.1 = (run.1.mul_div(factor, one, :floor) else panic("it fits")) + 1
-      total += run.0 * run.1
+      run.weight = (run.weight.mul_div(factor, one, :floor) else panic("it fits")) + 1
+      total += run.count * run.weight
     }
 
     if total > weights.total_weight { return }
@@ -34,10 +35,11 @@ fn expect_exact(given: List<(Int, i128)>, factors: List<i128>) {
 }
 
 test "runs of equal weight share a group" {
-  pool =
-    pool_of([(1, 5), (2, 5), (3, 1000), (4, 1000), (1 << 31, 1000), (6, one + 5), (7, one + 5)])
+  runs =
+    runs_of([(1, 5), (2, 5), (3, 1000), (4, 1000), (1 << 31, 1000), (6, one + 5), (7, one + 5)])
+  pool = pool_of(runs)
   expect pool.members[..7].map(member => member.group) == [0, 0, 1, 1, 1, 2, 2]
-  expect pool.groups.get(1) == ((1 << 31) + 7, 1000)
+  expect pool.groups.get(1) == Run { count: (1 << 31) + 7, weight: 1000 }
 }
 
 // A factor or a weight that ends in many zeros makes whole products, at the edge of rounding.
@@ -52,7 +54,7 @@ test "a pool scales any weights exactly" (
     bits = rng.below(weight_bits + 1)
     drawn = (i128(rng.below(1 << 32)) * one + rng.next()) >> (96 - bits)
     weight = max(drawn - drawn % (i128(1) << rng.below(bits + 1)), 1)
-    (1 + rng.below(1 << rng.below(min(97 - bits, 33))), weight)
+    Run { count: 1 + rng.below(1 << rng.below(min(97 - bits, 33))), weight }
   })
 
   expect_exact(runs, List.filled_by(20, _ => {
@@ -64,39 +66,42 @@ test "a pool scales any weights exactly" (
 test "a product that's whole, or all but whole, is rounded the right way" {
   factor = each(one - one / 16, one + one / 16) + each(-1, 0, 1)
   least = i128(1) << each(40, 80)
-  expect_exact(List.filled_by(64, i => (1, least + i * 8)), [factor])
+  expect_exact(List.filled_by(64, i => Run { count: 1, weight: least + i * 8 }), [factor])
 }
 
 test "a factor that uses all of its bits is exact" {
   factor = each(one - one / 3, one + one / 3)
-  expect_exact(List.filled_by(pool_size, i => (1, (one << 25) + i * (one / 7))), [factor])
+  runs = List.filled_by(pool_size, i => Run { count: 1, weight: (one << 25) + i * (one / 7) })
+  expect_exact(runs, [factor])
 }
 
 test "weights sink as far as they can, and come back" {
   falls = List<i128>.filled(100, one - one / 10)
-  expect_exact([(3, 256), (2, 1000), (1, 1 << 30)], falls + List.filled(100, one + one / 10))
+  runs = runs_of([(3, 256), (2, 1000), (1, 1 << 30)])
+  expect_exact(runs, falls + List.filled(100, one + one / 10))
 }
 
 test "a large change in the total is exact" {
-  expect_exact([((1 << 20) + 1, (one << 19) + 12_345)], [one + one / 11, one - one / 11])
+  expect_exact(runs_of([((1 << 20) + 1, (one << 19) + 12_345)]), [one + one / 11, one - one / 11])
 }
 
 test "light weights can grow heavy" {
-  expect_exact(List.filled_by(70, i => (1 + i, one / 4 + i)), [15 * one, 16 * one, one - 1])
+  runs = List.filled_by(70, i => Run { count: 1 + i, weight: one / 4 + i })
+  expect_exact(runs, [15 * one, 16 * one, one - 1])
 }
 
 // Each candidate gains a sliver of a unit, or a whole one.
 test "the total is exact with as many candidates as there can be" {
   most = max_candidates - pool_size
-  expect_exact([(1 << 30, one / 2), (most - (1 << 30), one / 2)], [one / 2 - 1, one, 0])
-  expect_exact([(most, one / 2)], [0, one])
+  expect_exact(runs_of([(1 << 30, one / 2), (most - (1 << 30), one / 2)]), [one / 2 - 1, one, 0])
+  expect_exact(runs_of([(most, one / 2)]), [0, one])
 }
 
 test "a walk back passes just the whole runs that fit" (most: u16) {
-  runs = List.filled_by(pool_size, i => (1 + i % 100, one + i / 2))
+  runs = List.filled_by(pool_size, i => Run { count: 1 + i % 100, weight: one + i / 2 })
   end = each(0, 1, 300, pool_size)
   (start, count, weight) = pool_of(runs).pass_back(end, most)
-  expect count == runs[start..end].sum(run => run.0) and count <= most
-  expect weight == runs[start..end].sum(run => run.0 * run.1)
-  expect start == 0 or count + runs[start - 1].0 > most
+  expect count == runs[start..end].sum(run => run.count) and count <= most
+  expect weight == runs[start..end].sum(run => run.count * run.weight)
+  expect start == 0 or count + runs[start - 1].count > most
 }

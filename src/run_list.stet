@@ -1,6 +1,7 @@
 // A list of runs of candidates that have equal weight, laid out so that vectors can reweigh them.
 import ./factor { Factor, can_scale, one, scaled, scaled_weight }
 import ./runs { one_by_one, repeated }
+import ./weights { Run }
 
 must not panic
 
@@ -56,13 +57,12 @@ pub fn RunList.new() -> RunList {
   RunList { rows: [], size: 0 }
 }
 
-// A run's count and weight.
-pub inline fn RunList.get(self, at: Size) -> (Int, i128) {
+pub inline fn RunList.get(self, at: Size) -> Run {
   proved require at < @size
-  claim result.0 == @counts()[at] and result.1 == @weights()[at] and result.0 >= 1
+  claim result.count == @counts()[at] and result.weight == @weights()[at] and result.count >= 1
 
   (row, lane) = (@rows[at / lanes], at % lanes)
-  (row.counts[lane], joined(row.highs[lane], row.lows[lane]))
+  Run { count: row.counts[lane], weight: joined(row.highs[lane], row.lows[lane]) }
 }
 
 inline fn joined(high: Int, low: u64) -> i128 {
@@ -77,9 +77,9 @@ inline fn halves(weight: i128) -> (Int, u64) {
   (Int(weight >> 64), u64.wrap(weight))
 }
 
-pub inline fn RunList.push(edit self, count: Int, weight: i128) {
-  proved require count >= 1, @size < 1 << 47
-  claim @weights() == old @weights() + [weight] and @counts() == old @counts() + [count]
+pub inline fn RunList.push(edit self, run: Run) {
+  proved require run.count >= 1, @size < 1 << 47
+  claim @weights() == old @weights() + [run.weight] and @counts() == old @counts() + [run.count]
 
   if @size == lanes * @rows.size {
     @rows.push(Row { highs: [0; lanes], lows: [0; lanes], counts: [0; lanes] })
@@ -87,8 +87,8 @@ pub inline fn RunList.push(edit self, count: Int, weight: i128) {
 
   edit row = @rows[@size / lanes]
   lane = @size % lanes
-  (row.highs[lane], row.lows[lane]) = halves(weight)
-  row.counts[lane] = count
+  (row.highs[lane], row.lows[lane]) = halves(run.weight)
+  row.counts[lane] = run.count
   @size += 1
 }
 

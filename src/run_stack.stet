@@ -3,7 +3,7 @@ import ./factor { Factor, one, scaled }
 import ./pool { Pool, pool_has_runs, pool_size }
 import ./run_list { RunList }
 import ./runs { are_weights, can_scale_all, one_by_one, repeated }
-import ./weights { max_candidates, max_loan, total_weight }
+import ./weights { Run, max_candidates, max_loan, total_weight }
 
 must not panic
 
@@ -126,14 +126,13 @@ fn RunStack.pooled_runs(self) -> Int { pool_size * @pools.size }
 
 pub fn RunStack.has_pool(self) -> Bool { not @pools.is_empty() }
 
-// A run's count and weight.
-pub inline fn RunStack.get(self, at: Int) -> (Int, i128) {
+pub inline fn RunStack.get(self, at: Int) -> Run {
   proved require 0 <= at < @size()
-  claim result.0 == @run_counts()[at] and result.1 == @run_weights()[at]
+  claim result.count == @run_counts()[at] and result.weight == @run_weights()[at]
 
   proof pools_hold_candidates(@pools)
   proof if 0 < at <= @pooled_runs() { pool_is_in_place(self, (at - 1) / pool_size) }
-  if at == 0 { return (1, @first) }
+  if at == 0 { return Run { count: 1, weight: @first } }
   if at <= @pooled_runs() {
     return @pools[(at - 1) / pool_size].get((at - 1) % pool_size)
   }
@@ -158,12 +157,11 @@ pub inline fn RunStack.pass_back(self, end: Int, most: Size) -> (Int, Int, i128)
   (first + start, count, weight)
 }
 
-// The last run's count and weight.
-pub inline fn RunStack.last(self) -> (Int, i128) {
-  claim result.0 == @last_count() and 1 <= result.0 <= @candidates().size
-  claim @candidates()[@candidates().size - result.0..] == repeated(result.1, result.0)
+pub inline fn RunStack.last(self) -> Run {
+  claim result.count == @last_count() and 1 <= result.count <= @candidates().size
+  claim @candidates()[@candidates().size - result.count..] == repeated(result.weight, result.count)
 
-  if @loose.size == 0 { return (1, @first) }
+  if @loose.size == 0 { return Run { count: 1, weight: @first } }
   proof runs.next_run(@loose.weights(), @loose.counts(), 0, @loose.size - 1)
   @loose.get(@loose.size - 1)
 }
@@ -176,17 +174,17 @@ pub inline fn RunStack.sum(self, term: fn(F64, F64) -> F64) -> F64 {
   total
 }
 
-pub inline fn RunStack.push(edit self, count: Int, weight: i128) {
-  proved require count >= 1, weight >= 1, @candidates().size + count <= max_candidates
-  proved require @candidates().sum() + count * weight <= total_weight
-  claim @candidates() == old @candidates() + repeated(weight, count)
+pub inline fn RunStack.push(edit self, run: Run) {
+  proved require run.count >= 1, run.weight >= 1, @candidates().size + run.count <= max_candidates
+  proved require @candidates().sum() + run.count * run.weight <= total_weight
+  claim @candidates() == old @candidates() + repeated(run.weight, run.count)
 
   if @loose.size == most_loose { @add_pool() }
   spec before = @candidates()
-  proof runs.adding_a_run(@loose.weights(), @loose.counts(), weight, count)
-  proof runs.repeated_sum(weight, count)
-  @loose.push(count, weight)
-  prove [@first] + pooled(@pools) + @loose.candidates() == before + repeated(weight, count)
+  proof runs.adding_a_run(@loose.weights(), @loose.counts(), run.weight, run.count)
+  proof runs.repeated_sum(run.weight, run.count)
+  @loose.push(run)
+  prove [@first] + pooled(@pools) + @loose.candidates() == before + repeated(run.weight, run.count)
 }
 
 // Removes some or all of the last run's candidates.
@@ -294,8 +292,7 @@ fn RunStack.add_pool(edit self) {
     invariant rest.weights() == @loose.weights()[pool_size..at]
     invariant rest.counts() == @loose.counts()[pool_size..at]
 
-    (count, weight) = @loose.get(at)
-    rest.push(count, weight)
+    rest.push(@loose.get(at))
   }
 
   proof runs.parts_are_weights([@first] + pooled(@pools), @loose.candidates())

@@ -46,8 +46,8 @@ pub fn Side.even(count: Int) -> Side {
 
   (part, odd) = (total_weight / count, Int(total_weight % count))
   var side = Side.single(part)
-  if count - odd > 1 { side.push(count - odd - 1, part) }
-  if odd > 0 { side.push(odd, part + 1) }
+  if count - odd > 1 { side.push(Run { count: count - odd - 1, weight: part }) }
+  if odd > 0 { side.push(Run { count: odd, weight: part + 1 }) }
   side
 }
 
@@ -57,7 +57,7 @@ pub fn Side.split(edit self) -> Side {
   claim in_order(@candidates(), result.candidates()) == old @candidates()
   claim @count + result.count == old @count and @weight + result.weight == old @weight
 
-  weight = @stack.last().1
+  weight = @stack.last().weight
   proof last_run_fits(@candidates(), weight, @stack.last_count())
   @stack.remove_last(1)
   @count -= 1
@@ -73,13 +73,14 @@ pub fn Side.has_pool(self) -> Bool { @stack.has_pool() }
 // Adds up `term` of each run's count and weight, as `RunStack.sum` does.
 pub inline fn Side.sum(self, term: fn(F64, F64) -> F64) -> F64 { @stack.sum(term) }
 
-// A run's count and weight, counting from the furthest.
-inline fn Side.run(self, at: Int) -> (Int, i128) {
+// The runs are counted from the furthest.
+inline fn Side.run(self, at: Int) -> Run {
   proved require 0 <= at < @stack.size()
-  claim result.0 >= 1 and 1 <= result.1 <= total_weight
-  claim @outer(at + 1) == @outer(at) + repeated(result.1, result.0) and @outer(at).sum() >= 0
-  claim @outer(at + 1).size == @outer(at).size + result.0 and @outer(at + 1).size <= @count
-  claim @outer(at + 1).sum() == @outer(at).sum() + result.0 * result.1
+  claim result.count >= 1 and 1 <= result.weight <= total_weight
+  claim @outer(at + 1) == @outer(at) + repeated(result.weight, result.count)
+    and @outer(at).sum() >= 0
+  claim @outer(at + 1).size == @outer(at).size + result.count and @outer(at + 1).size <= @count
+  claim @outer(at + 1).sum() == @outer(at).sum() + result.count * result.weight
 
   proof runs_hold_candidates(@stack)
   proof runs.next_run_fits(@stack.run_weights(), @stack.run_counts(), 0, at)
@@ -90,17 +91,20 @@ inline fn Side.run(self, at: Int) -> (Int, i128) {
 // The runs from the furthest to the nearest, with equal neighbors joined.
 pub fn Side.runs(self) -> List<Run> {
   claim count_in(result) == @count and weight_in(result) == @weight and result.size <= @count
+  claim every run in result {
+    1 <= run.count <= max_candidates and 1 <= run.weight <= total_weight
+  }
 
   proof outer_runs(self)
   var joined = List<Run>()
   for at in 0..@stack.size() {
     invariant count_in(joined) == @outer(at).size and weight_in(joined) == @outer(at).sum()
 
-    (count, weight) = @run(at)
-    if joined.last() is some(last) and last.weight == weight {
-      joined[joined.size - 1].count += count
+    run = @run(at)
+    if joined.last() is some(last) and last.weight == run.weight {
+      joined[joined.size - 1].count += run.count
     } else {
-      joined.push(Run { count, weight })
+      joined.push(run)
     }
   }
 
@@ -153,15 +157,15 @@ pub inline fn Side.outer_weight(self, count: Int, edit walk: Walk) -> i128 {
       continue
     }
 
-    (passed, weight) = @run(walk.runs_left - 1)
-    if excess < passed {
-      proof ending_inside_a_run(@outer(walk.runs_left - 1), weight, passed, excess)
-      return walk.weight - excess * weight
+    run = @run(walk.runs_left - 1)
+    if excess < run.count {
+      proof ending_inside_a_run(@outer(walk.runs_left - 1), run.weight, run.count, excess)
+      return walk.weight - excess * run.weight
     }
 
     walk.runs_left -= 1
-    walk.count -= passed
-    walk.weight -= weight *% passed
+    walk.count -= run.count
+    walk.weight -= run.weight *% run.count
   }
 }
 
@@ -190,7 +194,7 @@ pub fn Side.nearest_weight(self) -> i128 {
   claim result == @candidates()[@count - 1] and 1 <= result <= @weight - (@count - 1)
   claim every at in 0..@count - 1 { @candidates()[at] + result <= @weight }
 
-  @stack.last().1
+  @stack.last().weight
 }
 
 pub inline fn Side.repay(edit self) {
@@ -267,7 +271,7 @@ pub inline fn Side.give_excess(edit self, edit other: Side, on_tie: Bool) {
     invariant in_order(@candidates(), other.candidates())
       == in_order(old @candidates(), old other.candidates())
 
-    (count, weight) = @stack.last()
+    Run { count, weight } = @stack.last()
     proof last_run_fits(@candidates(), weight, count)
     gap = @weight - other.weight - Int(not on_tie)
     if weight > gap { return }
@@ -291,7 +295,7 @@ pub inline fn Side.give_excess(edit self, edit other: Side, on_tie: Bool) {
     @stack.remove_last(crossing)
     @count -= crossing
     @weight -= crossing * weight
-    other.push(crossing, weight)
+    other.push(Run { count: crossing, weight })
     if is_last { return }
   }
 }
@@ -334,14 +338,15 @@ pub spec fn Side.has_excess(self, other_weight: Int, on_tie: Bool) -> Bool {
   @candidates().last() is some(nearest) and (nearest < gap or (on_tie and nearest == gap))
 }
 
-inline fn Side.push(edit self, count: Int, weight: i128) {
-  proved require count >= 1, weight >= 1
-  proved require @count + count <= max_candidates, @weight + count * weight <= total_weight
-  claim @candidates() == old @candidates() + repeated(weight, count)
-  claim @count == old @count + count and @weight == old @weight + count * weight
-  claim @candidates().last() == weight
+inline fn Side.push(edit self, run: Run) {
+  proved require run.count >= 1, run.weight >= 1
+  proved require @count + run.count <= max_candidates,
+    @weight + run.count * run.weight <= total_weight
+  claim @candidates() == old @candidates() + repeated(run.weight, run.count)
+  claim @count == old @count + run.count and @weight == old @weight + run.count * run.weight
+  claim @candidates().last() == run.weight
 
-  @stack.push(count, weight)
-  @count += count
-  @weight += count * weight
+  @stack.push(run)
+  @count += run.count
+  @weight += run.count * run.weight
 }

@@ -12,5 +12,4 @@ pub const max_candidates = 1 << 40
 pub const max_loan = 1 << 41
 
 // `count` neighboring candidates, each of which has this weight.
-pub data Run { count: Int where 1 <= it <= max_candidates, weight: Weight }
-type Weight = i128 where 1 <= it <= total_weight
+pub data Run { count: Int, weight: i128 }
