@@ -62,17 +62,6 @@ pub inline fn Factor.scale(self, weight: i128) -> i128 {
   weight *% @whole +% below_one +% 1
 }
 
-// What some candidates weigh together once each is scaled, from their old `total` and the low 64
-// bits of the new one. Each comes within a unit of its exact product, so those bits tell the rest.
-pub inline fn Factor.new_total(self, total: i128, low_bits: Int) -> i128 {
-  proved require can_scale(total, @value())
-  claim (result - low_bits) % one == 0
-  claim -(1 << 63) <= result - scaled_weight(total, @value()) < 1 << 63
-
-  estimate = @scale(total)
-  estimate + (low_bits -% Int.wrap(estimate))
-}
-
 // The same as `scale` for a factor below 2, on a weight's high and low 64 bits, in steps that a
 // vector can take. Vectors only multiply 32 bits by 32, so this is long multiplication with digits
 // of that size.
@@ -97,3 +86,33 @@ pub inline fn scale_halves(high: Int, low: u64, fraction: u64, is_growing: Bool)
 }
 
 inline fn digits(number: u64) -> (u64, u64) { (number >> 32, u64(u32.wrap(number))) }
+
+// The low 64 bits of a total weight, which are all that a vector adds up. They're enough for code
+// that already knows the total to within 2^63. Their sums wrap, as the higher bits are left out.
+pub type LowBits { bits: Int }
+
+pub spec fn LowBits.are_of(self, total: Int) -> Bool { (@bits - total) % one == 0 }
+
+pub inline fn LowBits.new(total: i128) -> LowBits {
+  claim result.are_of(total)
+
+  LowBits { bits: Int.wrap(total) }
+}
+
+pub inline fn LowBits.plus(self, other: LowBits) -> LowBits {
+  LowBits { bits: @bits +% other.bits }
+}
+
+// The exact difference of two totals, so long as they're less than 2^63 apart.
+pub inline fn LowBits.minus(self, other: LowBits) -> Int { @bits -% other.bits }
+
+// What some candidates weigh together once each is scaled, from their old `total` and the low 64
+// bits of the new one. Each comes within a unit of its exact product, so those bits tell the rest.
+pub inline fn Factor.new_total(self, total: i128, low_bits: LowBits) -> i128 {
+  proved require can_scale(total, @value())
+  claim low_bits.are_of(result)
+  claim -(1 << 63) <= result - scaled_weight(total, @value()) < 1 << 63
+
+  estimate = @scale(total)
+  estimate + low_bits.minus(LowBits(estimate))
+}

@@ -32,3 +32,14 @@ test "a scaled weight is the next unit above its product" (
     expect halves.0 * one + halves.1 == product + 1
   }
 }
+
+test "the low bits of two totals tell how far apart they are" (
+  high: u64,
+  low: u64,
+  bits: Bits,
+  gap: Int,
+) {
+  total = wide(high, low, bits)
+  expect LowBits(total + gap).minus(LowBits(total)) == gap
+  expect LowBits(total).plus(LowBits(gap)) == LowBits(total + gap)
+}

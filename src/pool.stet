@@ -127,15 +127,20 @@ pub inline fn Pool.get(self, at: Size) -> Run {
   Run { count: @members[at].count, weight: @groups.get(@members[at].group).weight }
 }
 
-// Goes back from the run `end` over as many whole runs as have at most `most` candidates in all.
-// Returns where it stopped, and those candidates' count and weight.
-pub inline fn Pool.pass_back(self, end: Size, most: Size) -> (Size, Int, i128) {
-  proved require end <= pool_size
-  claim result.0 <= end and 0 <= result.1 <= most
-  claim result.1 == @outer(end).size - @outer(result.0).size
-  claim result.2 == @outer(end).sum() - @outer(result.0).sum()
+// Neighboring runs from the run `start` on, with their candidates' count and weight in all.
+pub data Stretch { start: Int, count: Int, weight: i128 }
 
-  if end == pool_size and @count <= most { return (0, @count, @weight) }
+// Goes back from the run `end` over as many whole runs as have at most `most` candidates in all,
+// and returns the stretch that it passed.
+pub inline fn Pool.pass_back(self, end: Size, most: Size) -> Stretch {
+  proved require end <= pool_size
+  claim 0 <= result.start <= end and 0 <= result.count <= most
+  claim result.count == @outer(end).size - @outer(result.start).size
+  claim result.weight == @outer(end).sum() - @outer(result.start).sum()
+
+  if end == pool_size and @count <= most {
+    return Stretch { start: 0, count: @count, weight: @weight }
+  }
 
   proof runs.first_runs_fit(@weights(), @counts(), end)
   var left = most, weight: i128 = 0
@@ -145,12 +150,12 @@ pub inline fn Pool.pass_back(self, end: Size, most: Size) -> (Size, Int, i128) {
 
     proof runs.next_run_fits(@weights(), @counts(), 0, at)
     run = @get(at)
-    if run.count > left { return (at + 1, most - left, weight) }
+    if run.count > left { return Stretch { start: at + 1, count: most - left, weight } }
     left -= run.count
     weight = weight +% run.weight *% u64.wrap(run.count)
   }
 
-  (0, most - left, weight)
+  Stretch { start: 0, count: most - left, weight }
 }
 
 pub fn Pool.runs(self) -> RunList {

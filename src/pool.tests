@@ -100,7 +100,7 @@ test "the total is exact with as many candidates as there can be" {
 test "a walk back passes just the whole runs that fit" (most: u16) {
   runs = List.filled_by(pool_size, i => Run { count: 1 + i % 100, weight: one + i / 2 })
   end = each(0, 1, 300, pool_size)
-  (start, count, weight) = pool_of(runs).pass_back(end, most)
+  Stretch { start, count, weight } = pool_of(runs).pass_back(end, most)
   expect count == runs[start..end].sum(run => run.count) and count <= most
   expect weight == runs[start..end].sum(run => run.count * run.weight)
   expect start == 0 or count + runs[start - 1].count > most

@@ -1,5 +1,5 @@
 // A list of runs of candidates that have equal weight, laid out so that vectors can reweigh them.
-import ./factor { Factor, can_scale, one, scaled, scaled_weight }
+import ./factor { Factor, LowBits, can_scale, one, scaled, scaled_weight }
 import ./runs { one_by_one, repeated }
 import ./weights { Run }
 
@@ -116,10 +116,10 @@ pub inline fn RunList.remove_last(edit self, count: Int) {
 }
 
 // Scales each weight, and returns the low 64 bits of what the candidates then weigh together.
-pub simd fn RunList.scale(edit self, factor: Factor) -> Int {
+pub simd fn RunList.scale(edit self, factor: Factor) -> LowBits {
   proved require every weight in @weights() { can_scale(weight, factor.value()) }
   claim @weights() == scaled(old @weights(), factor.value()) and @counts() == old @counts()
-  claim (result - @candidates().sum()) % one == 0
+  claim result.are_of(@candidates().sum())
 
   used = @used_rows()
   low_bits = match factor.whole {
@@ -136,7 +136,7 @@ pub simd fn RunList.scale(edit self, factor: Factor) -> Int {
   proof rows_add_up(@rows, used)
   proof runs_add_up(self, lanes * used)
   prove @candidates().sum() == total_up_to(@rows, lanes * used)
-  prove (low_bits - @rows[..used].sum(row => row.total())) % one == 0
+  prove low_bits.are_of(@rows[..used].sum(row => row.total()))
   low_bits
 }
 
@@ -154,12 +154,12 @@ spec fn FactorSize.suits(self, factor: Factor) -> Bool {
   self == :any_size or factor.whole == Int(self == :below_two)
 }
 
-inline fn scale_rows(edit rows: [Row], factor: Factor, size: FactorSize) -> Int {
+inline fn scale_rows(edit rows: [Row], factor: Factor, size: FactorSize) -> LowBits {
   proved require size.suits(factor)
   claim rows.size == (old rows).size
     and every at, row in rows { row.is_scaled_from((old rows)[at], factor) }
 
-  claim (result - rows.sum(row => row.total())) % one == 0
+  claim result.are_of(rows.sum(row => row.total()))
 
   var sums = [0; lanes]
   for at in 0..rows.size {
@@ -170,7 +170,7 @@ inline fn scale_rows(edit rows: [Row], factor: Factor, size: FactorSize) -> Int 
 
   var sum = 0
   for k in 0..lanes { sum = sum +% sums[k] }
-  sum
+  LowBits(sum)
 }
 
 inline fn Row.scale(edit self, factor: Factor, size: FactorSize, edit sums: [Int; lanes]) {

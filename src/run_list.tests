@@ -32,7 +32,7 @@ test "a list of runs goes just as a plain list would" (steps: List<Step>, seed: 
           total = total +% Int.wrap(run.count * run.weight)
         }
 
-        expect list.scale(Factor { whole, fraction }) == total
+        expect list.scale(Factor { whole, fraction }) == LowBits(total)
       }
     }
 

@@ -1,6 +1,6 @@
 // Stores the candidates on one side of the median, as runs of equal weight.
-import ./factor { Factor, one, scaled }
-import ./pool { Pool, pool_has_runs, pool_size }
+import ./factor { Factor, LowBits, scaled }
+import ./pool { Pool, Stretch, pool_has_runs, pool_size }
 import ./run_list { RunList }
 import ./runs { are_weights, can_scale_all, one_by_one, repeated }
 import ./weights { Run, max_candidates, max_loan, total_weight }
@@ -141,20 +141,20 @@ pub inline fn RunStack.get(self, at: Int) -> Run {
 }
 
 // The same as `Pool.pass_back`, for the pool of the run before `end`. It passes no loose run.
-pub inline fn RunStack.pass_back(self, end: Int, most: Size) -> (Int, Int, i128) {
+pub inline fn RunStack.pass_back(self, end: Int, most: Size) -> Stretch {
   proved require end >= 0
-  claim 0 <= result.0 <= end and 0 <= result.1 <= most
-  claim result.1 == @outer(end).size - @outer(result.0).size
-  claim result.2 == @outer(end).sum() - @outer(result.0).sum()
+  claim 0 <= result.start <= end and 0 <= result.count <= most
+  claim result.count == @outer(end).size - @outer(result.start).size
+  claim result.weight == @outer(end).sum() - @outer(result.start).sum()
 
-  if not 1 < end <= 1 + @pooled_runs() { return (end, 0, 0) }
+  if not 1 < end <= 1 + @pooled_runs() { return Stretch { start: end, count: 0, weight: 0 } }
 
   index = (end - 2) / pool_size
   first = 1 + index * pool_size
-  (start, count, weight) = @pools[index].pass_back(end - first, most)
-  proof ending_in_a_pool(self, index, start)
+  passed = @pools[index].pass_back(end - first, most)
+  proof ending_in_a_pool(self, index, passed.start)
   proof ending_in_a_pool(self, index, end - first)
-  (first + start, count, weight)
+  Stretch { ..passed, start: first + passed.start }
 }
 
 pub inline fn RunStack.last(self) -> Run {
@@ -206,10 +206,10 @@ pub inline fn RunStack.remove_last(edit self, count: Int) {
 }
 
 // Scales each weight, and returns the low 64 bits of their new total.
-pub inline fn RunStack.scale(edit self, factor: Factor) -> Int {
+pub inline fn RunStack.scale(edit self, factor: Factor) -> LowBits {
   proved require can_scale_all(@candidates(), factor.value()), @loan == 0
   claim @candidates() == scaled(old @candidates(), factor.value())
-  claim (result - @candidates().sum()) % one == 0
+  claim result.are_of(@candidates().sum())
 
   spec before = self
   proof {
@@ -224,30 +224,30 @@ pub inline fn RunStack.scale(edit self, factor: Factor) -> Int {
   if @age == 0 { regroup(edit @pools) }
 
   @first = factor.scale(@first)
-  low_bits = Int.wrap(@first) +% scale_pools(edit @pools, factor) +% @loose.scale(factor)
+  low_bits = LowBits(@first).plus(scale_pools(edit @pools, factor)).plus(@loose.scale(factor))
   prove [@first] + pooled(@pools) + @loose.candidates()
     == scaled(before.candidates(), factor.value())
-  prove (low_bits - @first - pooled(@pools).sum() - @loose.candidates().sum()) % one == 0
+  prove low_bits.are_of(@first + pooled(@pools).sum() + @loose.candidates().sum())
   low_bits
 }
 
-inline fn scale_pools(edit pools: [Pool], factor: Factor) -> Int {
+inline fn scale_pools(edit pools: [Pool], factor: Factor) -> LowBits {
   proved require can_scale_all(pooled(pools), factor.value())
   claim pools.size == (old pools).size
     and pooled(pools) == scaled(pooled(old pools), factor.value())
-  claim (result - pooled(pools).sum()) % one == 0
+  claim result.are_of(pooled(pools).sum())
 
-  var low_bits = 0
+  var low_bits = LowBits(0)
   for at in 0..pools.size {
     invariant pools.size == (old pools).size and pools[at..] == (old pools)[at..]
     invariant pooled(pools[..at]) == scaled(pooled((old pools)[..at]), factor.value())
-    invariant (low_bits - pooled(pools[..at]).sum()) % one == 0
+    invariant low_bits.are_of(pooled(pools[..at]).sum())
 
     prove pools[at] == (old pools)[at]
     spec done = pools[..at]
     proof pool_can_scale(old pools, at, factor.value())
     pools[at].scale(factor)
-    low_bits = low_bits +% Int.wrap(pools[at].weight)
+    low_bits = low_bits.plus(LowBits(pools[at].weight))
     prove pools[..at] == done
     proof next_pool(pools, at)
   }

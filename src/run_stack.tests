@@ -1,4 +1,5 @@
 import random
+import ./factor { one }
 import ./weights { each_weight_in }
 
 const first_run = Run { count: 1, weight: one }
@@ -27,7 +28,7 @@ test "a pool makes no difference, whatever reaches into it" {
       0 | 1 => {
         (whole, eighths) = (rng.below(2), 1 + rng.below(7))
         for edit weight in model { weight = weight * (8 * whole + eighths) / 8 + 1 }
-        expect stack.scale(Factor { whole, fraction: u64(eighths) << 61 }) == Int.wrap(model.sum())
+        expect stack.scale(Factor { whole, fraction: u64(eighths) << 61 }) == LowBits(model.sum())
       }
       2 => {
         stack.set_loan(7)
@@ -70,6 +71,6 @@ test "weights that have become equal are grouped again" {
 test "pooled weights can grow many times over" {
   var stack = pooled_stack(), model = each_weight_in(long_runs())
   for edit weight in model { weight = weight * 100 + 1 }
-  expect stack.scale(Factor { whole: 100, fraction: 0 }) == Int.wrap(model.sum())
+  expect stack.scale(Factor { whole: 100, fraction: 0 }) == LowBits(model.sum())
   expect stack.each_weight() == model
 }

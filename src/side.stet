@@ -2,7 +2,7 @@
 //
 // A side is a stack. Its first run is the furthest from the median and its last run touches it, so
 // both sides share this code, and moving the median only visits the runs that it passes.
-import ./factor { Factor, one, ratio, scaled }
+import ./factor { Factor, LowBits, one, ratio, scaled }
 import ./run_stack { RunStack, runs_hold_candidates }
 import ./runs { repeated }
 import ./weights { Run, max_candidates, max_loan, total_weight }
@@ -140,18 +140,18 @@ pub inline fn Side.outer_weight(self, count: Int, edit walk: Walk) -> i128 {
     excess = walk.count - count
     if excess == 0 { return walk.weight }
 
-    (start, pooled, pooled_weight) = @stack.pass_back(walk.runs_left, excess)
-    if pooled > 0 {
-      proof outer_runs_come_first(self, start)
-      prove 0 <= walk.weight - pooled_weight <= total_weight by {
-        runs.weights_fit(@outer(start))
+    passed = @stack.pass_back(walk.runs_left, excess)
+    if passed.count > 0 {
+      proof outer_runs_come_first(self, passed.start)
+      prove 0 <= walk.weight - passed.weight <= total_weight by {
+        runs.weights_fit(@outer(passed.start))
         runs.weights_fit(@outer(walk.runs_left))
       }
 
       walk = Walk {
-        runs_left: start,
-        count: walk.count - pooled,
-        weight: walk.weight - pooled_weight,
+        runs_left: passed.start,
+        count: walk.count - passed.count,
+        weight: walk.weight - passed.weight,
       }
 
       continue
@@ -231,7 +231,10 @@ pub inline fn Side.grow(edit self, amount: i128) {
   goal = @weight + amount
   factor = ratio(goal - @count, @weight)
   proof growth_is_close(@candidates(), goal, factor.value())
-  loan = Int.wrap(goal) -% @stack.scale(factor)
+
+  // The scaled weights are at most `max_loan` short of the goal, so the low bits tell just how
+  // much.
+  loan = LowBits(goal).minus(@stack.scale(factor))
   @stack.set_loan(loan)
   @weight = goal
 }
