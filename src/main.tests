@@ -64,7 +64,13 @@ test "an unknown ghost is refused" {
 }
 
 test "a message that can't be spelled is refused" {
-  (arguments, reason) = each(("watch room101", "has no 1"), ("watch ''", "empty"))
+  (arguments, reason) = each(
+    ("watch room101", "has no 1"),
+    ("watch 'ROOM 101' --seed 1", "board"),
+    ("watch ''", "empty"),
+    ("watch '' --seed 1", "empty"),
+  )
+
   expect_refusal(arguments, reason)
 }
 
