@@ -182,7 +182,7 @@ The beliefs, in src/beliefs.stet:
 - Each weight behind a bar is exactly the sum of a stretch of candidates. Choosing the stretches is
   only tested.
 
-A seeing ghost's sitting, in src/sitting.stet and src/batch.stet:
+A seeing ghost's sitting, in src/seeing.stet and src/batch.stet:
 - The ghost knocks whichever side the beliefs give for the true word. A knock is misheard exactly
   when a draw from 0 to 99 is below the noise.
 - The sitters update by the knock that they heard, with that same noise. They check after every

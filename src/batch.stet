@@ -3,16 +3,17 @@
 import random
 import ./beliefs { Beliefs }
 import ./board { Word, WordSize }
-import ./channel { Knock, Noise }
+import ./channel { Knock, Noise, Turn, mishearings }
 import ./conditions { Conditions }
-import ./sitting { Tally, Turn, mishearings }
+import ./seeing
+import ./tally { Tally }
 
 // `heard` is how each of its knocks was heard.
 pub data Ghost { truth: Int, rng: random.Rng, heard: ProofOnly<List<Knock>> = proof_only([]) }
 
 type Batch { size: WordSize, conditions: Conditions, tally: Tally = Tally {} }
 
-// Returns the sum of the tallies that `sitting.send` would give for these ghosts, in any order.
+// Returns the sum of the tallies that `seeing.send` would give for these ghosts, in any order.
 pub fn send(edit ghosts: [Ghost], size: WordSize, conditions: Conditions) -> Tally {
   require not ghosts.is_empty()
   proved require were_heard_as(ghosts, [])
@@ -28,11 +29,11 @@ pub fn send(edit ghosts: [Ghost], size: WordSize, conditions: Conditions) -> Tal
 // Each of those words has to have been judged, whether alone or together.
 spec fn counts_all(tally: Tally, earlier: Tally, words: Int, size: Int) -> Bool {
   tally.words == earlier.words + words
-    and words == sitting.resume.calls.size + judged_together()
+    and words == seeing.resume.calls.size + judged_together()
     and tally.letters == earlier.letters + words * size
     and tally.knocks == earlier.knocks + channel.hear.calls.size
     and tally.misheard == earlier.misheard + mishearings()
-    and tally.wrong_words == earlier.wrong_words + sitting.wrong_alone() + wrong_together()
+    and tally.wrong_words == earlier.wrong_words + seeing.wrong_alone() + wrong_together()
 }
 
 spec fn judged_together() -> Int {
@@ -80,12 +81,12 @@ inline fn finish_alone(
   conditions: Conditions,
 ) -> Tally {
   proved require ghost.heard == sitters.heard
-  claim before sitting.resume(held, truth, given, _, _) {
+  claim before seeing.resume(held, truth, given, _, _) {
     held.heard == old ghost.heard and truth.number == old ghost.truth and given == conditions
   }
 
   truth = Word { size, number: ghost.truth }
-  sitting.resume(take sitters, truth, conditions, edit ghost.rng, (_, _) => {}).tally
+  seeing.resume(take sitters, truth, conditions, edit ghost.rng, (_, _) => {}).tally
 }
 
 // Moves the ghosts that were heard as low to the front. Returns how many there are, and how many of
@@ -97,7 +98,7 @@ inline fn knock_together(sitters: Beliefs, edit ghosts: [Ghost], noise: Noise) -
   claim channel.hear.calls.size == ghosts.size and result.1 == mishearings()
   claim Turn.is_misheard.calls.size == ghosts.size
   claim before Turn.is_misheard(turn) {
-    sitting.is_latest(turn) and channel.hear.calls.size == Turn.is_misheard.calls.size + 1
+    channel.is_latest(turn) and channel.hear.calls.size == Turn.is_misheard.calls.size + 1
   }
 
   claim is_permutation(truths(ghosts), truths(old ghosts))
@@ -133,7 +134,7 @@ inline fn Ghost.knock(edit self, sitters: Beliefs, noise: Noise) -> Turn {
     knock == sitters.side_of(old @truth) and rate == noise
   }
 
-  claim channel.hear.calls.size == 1 and sitting.is_latest(result)
+  claim channel.hear.calls.size == 1 and channel.is_latest(result)
   claim @heard == old @heard + [result.heard] and @truth == old @truth
 
   meant = sitters.side_of(@truth)

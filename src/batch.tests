@@ -16,7 +16,7 @@ test "a batch's tally is that of its sittings one by one" (
     var rng = random.stream(seed, index)
     truth = Word { size, number: rng.below(board.word_count(size)) }
     ghosts.push(Ghost { truth: truth.number, rng })
-    expected.add(sitting.send(truth, conditions, edit rng, (_, _) => {}).tally)
+    expected.add(seeing.send(truth, conditions, edit rng, (_, _) => {}).tally)
   }
 
   expect send(edit ghosts, size, conditions) == expected

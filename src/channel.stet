@@ -20,6 +20,22 @@ pub fn hear(knock: Knock, noise: Noise, edit rng: random.Rng) -> Knock {
   Knock.all[Int(knock) ^ Int(is_misheard)]
 }
 
+// One knock, as the ghost meant it and as the sitters heard it.
+pub data Turn { meant: Knock, heard: Knock }
+
+// It's a function so that claims can count its answers.
+pub fn Turn.is_misheard(self) -> Bool {
+  claim result == (@heard != @meant)
+
+  @heard != @meant
+}
+
+pub spec fn is_latest(turn: Turn) -> Bool {
+  last hear(meant, _, _) returned heard and turn.meant == meant and turn.heard == heard
+}
+
+pub spec fn mishearings() -> Int { Turn.is_misheard.calls.count(call => call.result == true) }
+
 // The knock that was more likely meant. Above 50 the table is a liar, so it's the other one.
 pub fn interpret(heard: Knock, noise: Noise) -> Knock {
   claim (result == heard) == (noise < 50)

@@ -6,8 +6,8 @@ import ./batch { Ghost }
 import ./board { Word, WordSize }
 import ./channel
 import ./conditions { Conditions }
-import ./repeating { Code }
-import ./sitting { GhostKind, Tally }
+import ./repeating { Code, GhostKind }
+import ./tally { Tally }
 
 pub type Sittings = Int where it >= 1
 
@@ -78,7 +78,7 @@ fn run_sittings(
   require code is not some(settled)
     or (settled.size == word_size and settled.conditions == conditions)
   claim result.words == count and result.letters == count * word_size
-  claim result.knocks == channel.hear.calls.size and result.misheard == sitting.mishearings()
+  claim result.knocks == channel.hear.calls.size and result.misheard == channel.mishearings()
   claim result.wrong_words == wrong_in_batches() + wrong_by_repeating()
   claim before batch.send(_, size, given) {
     size == word_size and given == conditions and code is none
@@ -106,7 +106,7 @@ fn run_sittings(
 
 fn send_by_repeating(edit ghosts: [Ghost], code: Code) -> Tally {
   claim result.words == (old ghosts).size and result.letters == (old ghosts).size * code.size
-  claim result.knocks == channel.hear.calls.size and result.misheard == sitting.mishearings()
+  claim result.knocks == channel.hear.calls.size and result.misheard == channel.mishearings()
   claim result.wrong_words == wrong_by_repeating() and repeating.send.calls.size == result.words
   claim before repeating.send(word, used, _, _) {
     at = repeating.send.calls.size
@@ -173,7 +173,7 @@ proof fn parts_cover_the_sittings(tallies: [Tally], part_size: Int, sittings: In
 // Larger batches share more knocks, but there have to be enough of them to keep the cores busy. For
 // words that take many hundreds of knocks, the few that are shared are worth less than that.
 fn best_batch_size(conditions: Conditions, word_size: WordSize, sittings: Sittings) -> Int {
-  if sitting.knocks_at_capacity(conditions.noise) * F64(word_size) > 400.0 { return 1 }
+  if conditions.knocks_at_capacity() * F64(word_size) > 400.0 { return 1 }
   min(sittings.ceil_div(16), 4096)
 }
 
@@ -203,7 +203,7 @@ pub fn report(rows: [Row], names_ghosts: Bool = false) -> Text {
 }
 
 fn Row.efficiency(self) -> F64 {
-  sitting.knocks_at_capacity(@conditions.noise) / @tally.knocks_per_letter()
+  @conditions.knocks_at_capacity() / @tally.knocks_per_letter()
 }
 
 fn Row.cells(self) -> List<Text> {
@@ -213,7 +213,7 @@ fn Row.cells(self) -> List<Text> {
     @ghost.name,
     @tally.knocks.with_commas(),
     @tally.knocks_per_letter().to_fixed(2),
-    sitting.knocks_at_capacity(@conditions.noise).to_fixed(2),
+    @conditions.knocks_at_capacity().to_fixed(2),
     "{(100.0 * @efficiency()).to_fixed(1)}%",
     @tally.wrong_words.with_commas(),
   ]

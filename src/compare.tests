@@ -1,3 +1,5 @@
+import ./seeing
+
 const usual = Conditions { noise: 10, odds: 1000 }
 
 test "longer words come closer to capacity, and don't pass it" {
@@ -17,7 +19,7 @@ test "a row is the sum of its sittings, however they're batched" {
     var rng = random.stream(4, index)
     truth = board.Word { size, number: rng.below(board.word_count(size)) }
     match code {
-      none => tally.add(sitting.send(truth, conditions, edit rng, (_, _) => {}).tally)
+      none => tally.add(seeing.send(truth, conditions, edit rng, (_, _) => {}).tally)
       some(settled) => tally.add(repeating.send(truth, settled, edit rng, _ => {}).tally)
     }
   }

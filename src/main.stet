@@ -5,7 +5,7 @@ import ./board { WordSize }
 import ./channel { Noise }
 import ./compare
 import ./conditions { Conditions, Odds }
-import ./sitting { GhostKind }
+import ./repeating { GhostKind }
 import ./watch
 
 // A ghost gets a message through misheard knocks, by always knocking for the side of the sitters'

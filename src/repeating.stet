@@ -1,10 +1,13 @@
 // The blind and prompted ghosts send a word bit by bit, and their sitters only count knocks.
 import random
 import ./board { Word, WordSize, bits_per_letter }
-import ./channel { Knock, Noise }
+import ./channel { Knock, Noise, Turn }
 import ./conditions { Conditions }
 import ./repeats
-import ./sitting { GhostKind, Outcome, Tally, Turn }
+import ./tally { Outcome, Tally }
+
+// What a ghost learns from the sitters: their beliefs, only when to go on, or nothing.
+pub type GhostKind = seeing | prompted | blind
 
 // A bit ends after so many knocks, or when one side has been heard so many more times.
 pub type Rule = knocks(Int) | lead(Int)
@@ -98,13 +101,13 @@ pub fn send(truth: Word, code: Code, edit rng: random.Rng, observe: fn(Bit)) -> 
   claim result.tally.wrong_words == if result.accepted == truth { 0 } else { 1 }
   claim result.tally.words == 1 and result.tally.letters == truth.size
   claim result.tally.knocks == channel.hear.calls.size
-    and result.tally.misheard == sitting.mishearings()
+    and result.tally.misheard == channel.mishearings()
 
   var heard = 0, knocks = 0, misheard = 0
   for done in 0..bits_per_letter * truth.size {
     invariant repeat.calls.size == done
       and as_taken(heard, done, noise) == binary(bits_taken(noise))
-    invariant knocks == channel.hear.calls.size and misheard == sitting.mishearings()
+    invariant knocks == channel.hear.calls.size and misheard == channel.mishearings()
     invariant if code.rule is :knocks(each_bit) { knocks == each_bit * done }
     invariant 0 <= misheard <= knocks
     invariant if is_true_to_form(noise, knocks, misheard) {
@@ -195,12 +198,12 @@ fn repeat(meant: Knock, rule: Rule, noise: Noise, edit rng: random.Rng) -> (Coun
   claim result.0.low == times_heard(:low) and result.0.high == times_heard(:high)
   claim result.0.low + result.0.high == channel.hear.calls.size
   claim result.1 == if meant == :low { result.0.high } else { result.0.low }
-  claim result.1 == sitting.mishearings()
+  claim result.1 == channel.mishearings()
 
   var low = 0, high = 0, misheard = 0
   while not Count { low, high }.is_complete(rule) {
     invariant low == times_heard(:low) and high == times_heard(:high)
-    invariant low + high == channel.hear.calls.size and misheard == sitting.mishearings()
+    invariant low + high == channel.hear.calls.size and misheard == channel.mishearings()
     invariant misheard == if meant == :low { high } else { low }
     invariant match rule {
       :knocks(knocks) => low + high <= knocks

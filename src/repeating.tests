@@ -1,3 +1,5 @@
+import ./seeing
+
 type ModerateNoise = Int where 0 <= it <= 35
 type ShortOdds = Int where 1 <= it <= 20
 
@@ -45,7 +47,7 @@ test "a sitting goes as the rules say, with the luck that a seeing ghost has" (
   var seeing_rng = copy rng, luck = List<Bool>()
   outcome = send(truth, code, edit rng, bit => bits.push(bit))
   while luck.size < outcome.tally.knocks {
-    _ = sitting.send(Word { size: 1, number: 7 }, code.conditions, edit seeing_rng, (turn, _) => {
+    _ = seeing.send(Word { size: 1, number: 7 }, code.conditions, edit seeing_rng, (turn, _) => {
       luck.push(turn.heard != turn.meant)
     })
   }

@@ -2,11 +2,13 @@
 import cores
 import random
 import ./board { Word, WordSize }
+import ./channel { Turn }
 import ./conditions { Conditions }
 import ./line { Line }
 import ./reading { Reading }
-import ./repeating { Bit, Code }
-import ./sitting { GhostKind, Outcome, Tally, Turn }
+import ./repeating { Bit, Code, GhostKind }
+import ./seeing
+import ./tally { Outcome, Tally, is_sum }
 
 // This many letters of the message fit on a knock's line, within 80 columns.
 const letters_in_view = 16
@@ -17,7 +19,7 @@ const knocks_per_passage = 600
 // Sends the words in turn, and passes each line of the transcript to `show` as it happens.
 pub fn stage(words: [Word], ghost: GhostKind, conditions: Conditions, seed: u64, show: fn([u8])) {
   require not words.is_empty()
-  claim before sitting.send(word, given, _, _) {
+  claim before seeing.send(word, given, _, _) {
     is_next(word, words, 0) and given == conditions and ghost == :seeing
   }
 
@@ -62,7 +64,7 @@ pub fn stage(words: [Word], ghost: GhostKind, conditions: Conditions, seed: u64,
 pub fn suits_parallel(words: [Word], conditions: Conditions) -> Bool {
   require not words.is_empty()
 
-  knocks_per_word = sitting.knocks_at_capacity(conditions.noise) * F64(words[0].size)
+  knocks_per_word = conditions.knocks_at_capacity() * F64(words[0].size)
   knocks_per_word < 2000.0 and knocks_per_word * F64(words.size) > 4000.0
 }
 
@@ -96,7 +98,7 @@ type Progress { rng: random.Rng, sent: Size = 0, received: Text = "", tally: Tal
 // The words from `start.sent` up to `end`, which take this many knocks.
 type Passage { start: Progress, end: Size, knocks: Int }
 
-spec fn words_sent() -> Int { sitting.send.calls.size + repeating.send.calls.size }
+spec fn words_sent() -> Int { seeing.send.calls.size + repeating.send.calls.size }
 
 // Whether it's this word's turn, if `sent` words came before these calls.
 spec fn is_next(word: Word, words: [Word], sent: Int) -> Bool {
@@ -106,7 +108,7 @@ spec fn is_next(word: Word, words: [Word], sent: Int) -> Bool {
 
 // Whether a tally has gained just the tallies of the words that were sent.
 spec fn has_gained_all(tally: Tally, earlier: Tally) -> Bool {
-  sent = sitting.send.calls.map(call => tally_of(call.result))
+  sent = seeing.send.calls.map(call => tally_of(call.result))
     + repeating.send.calls.map(call => tally_of(call.result))
 
   tally.words == earlier.words + words_sent()
@@ -121,7 +123,7 @@ spec fn tally_of(outcome: Outcome?) -> Tally {
 }
 
 fn Progress.record(edit self, outcome: Outcome) {
-  claim @sent == old @sent + 1 and sitting.is_sum(@tally, old @tally, outcome.tally)
+  claim @sent == old @sent + 1 and is_sum(@tally, old @tally, outcome.tally)
   claim @received == old @received + outcome.accepted.text()
 
   @sent += 1
@@ -130,7 +132,7 @@ fn Progress.record(edit self, outcome: Outcome) {
 }
 
 fn Progress.skip_passage(edit self, words: [Word], conditions: Conditions) -> Passage? {
-  claim has_gained_all(@tally, old @tally) and @sent == old @sent + sitting.send.calls.size
+  claim has_gained_all(@tally, old @tally) and @sent == old @sent + seeing.send.calls.size
   claim (result is none) == (old @sent == words.size)
 
   // A passage starts where the last one ended, with the generator as that left it.
@@ -140,12 +142,12 @@ fn Progress.skip_passage(edit self, words: [Word], conditions: Conditions) -> Pa
       and passage.end == @sent
   }
 
-  claim before sitting.send(word, given, _, _) {
+  claim before seeing.send(word, given, _, _) {
     is_next(word, words, old @sent) and given == conditions
   }
 
   claim before Progress.record(_, recorded) {
-    last sitting.send returned outcome and recorded == outcome
+    last seeing.send returned outcome and recorded == outcome
   }
 
   if @sent == words.size { return none }
@@ -153,7 +155,7 @@ fn Progress.skip_passage(edit self, words: [Word], conditions: Conditions) -> Pa
   start = Progress { rng: @rng, sent: @sent, received: @received.last_bytes(letters_in_view) }
   knocks_before = @tally.knocks
   while @sent < words.size and @tally.knocks - knocks_before < knocks_per_passage {
-    @record(sitting.send(words[@sent], conditions, edit @rng, (_, _) => {}))
+    @record(seeing.send(words[@sent], conditions, edit @rng, (_, _) => {}))
   }
 
   Passage { start, end: @sent, knocks: @tally.knocks - knocks_before }
@@ -184,16 +186,16 @@ fn introduce(ghost: GhostKind, conditions: Conditions, seed: u64, show: fn([u8])
 
 // Sends the next word, and shows its part of the transcript.
 fn Progress.narrate(edit self, words: [Word], conditions: Conditions, show: fn([u8])) {
-  claim before sitting.send(word, given, _, _) {
+  claim before seeing.send(word, given, _, _) {
     is_next(word, words, old @sent) and given == conditions
   }
 
   claim before Progress.record(_, recorded) {
-    last sitting.send returned outcome and recorded == outcome
+    last seeing.send returned outcome and recorded == outcome
   }
 
   claim has_gained_all(@tally, old @tally)
-    and sitting.send.calls.size == 1
+    and seeing.send.calls.size == 1
     and @sent == old @sent + 1
 
   truth = words[@sent]
@@ -202,7 +204,7 @@ fn Progress.narrate(edit self, words: [Word], conditions: Conditions, show: fn([
 
   recent = @received.last_bytes(letters_in_view - truth.size)
   var knock = 0, view = Reading(truth.size), out = Line()
-  outcome = sitting.send(truth, conditions, edit @rng, (turn, sitters) => {
+  outcome = seeing.send(truth, conditions, edit @rng, (turn, sitters) => {
     knock += 1
     view.update(sitters)
     draw_knock(edit out, knock, turn, view, recent)
@@ -300,7 +302,7 @@ fn verdict(truth: Word, outcome: Outcome) -> Text {
 }
 
 fn summary(tally: Tally, conditions: Conditions) -> Text {
-  ideal = sitting.knocks_at_capacity(conditions.noise).to_fixed(2)
+  ideal = conditions.knocks_at_capacity().to_fixed(2)
   """
       Wrong words        {tally.wrong_words.with_commas()} of {tally.words.with_commas()}
       Knocks             {tally.knocks.with_commas()}, with {tally.misheard.with_commas()} misheard

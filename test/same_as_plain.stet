@@ -3,12 +3,12 @@
 import exec
 import random
 import /src/board { Word, WordSize }
-import /src/channel { Noise }
+import /src/channel { Noise, Turn }
 import /src/compare { Row }
 import /src/conditions { Conditions }
 import /src/plain/beliefs { Beliefs }
 import /src/plain/reading { Reading }
-import /src/sitting { Tally, Turn }
+import /src/tally { Tally }
 
 const odds = 20  // These are low, so that some words are wrong.
 const seed = 1

@@ -1,33 +1,10 @@
-// The ghost knocks a word across the table, and the results are counted.
+// The seeing ghost knocks a word across the table, by the sitters' median.
 import random
 import ./beliefs { Beliefs }
 import ./board { Word }
-import ./channel { Knock, Noise }
+import ./channel { Turn, is_latest, mishearings }
 import ./conditions { Conditions }
-
-// What a ghost learns from the sitters: their beliefs, only when to go on, or nothing. This module
-// has the seeing ghost, and repeating.stet has the others.
-pub type GhostKind = seeing | prompted | blind
-
-// One knock, as the ghost meant it and as the sitters heard it.
-pub data Turn { meant: Knock, heard: Knock }
-
-// It's a function so that claims can count its answers.
-pub fn Turn.is_misheard(self) -> Bool {
-  claim result == (@heard != @meant)
-
-  @heard != @meant
-}
-
-pub data Tally {
-  words: Int = 0,
-  wrong_words: Int = 0,
-  letters: Int = 0,
-  knocks: Int = 0,
-  misheard: Int = 0,
-}
-
-pub data Outcome { accepted: Word, tally: Tally }
+import ./tally { Outcome, Tally }
 
 // Knocks until the sitters accept a word, which may not be `truth`. `observe` sees each knock, and
 // the beliefs that it led to.
@@ -133,38 +110,7 @@ spec fn is_up_to_date(sitters: Beliefs, earlier: Beliefs) -> Bool {
   sitters.heard.size == earlier.heard.size + Beliefs.update.calls.size
 }
 
-pub spec fn is_latest(turn: Turn) -> Bool {
-  last channel.hear(meant, _, _) returned heard and turn.meant == meant and turn.heard == heard
-}
-
-pub spec fn mishearings() -> Int { Turn.is_misheard.calls.count(call => call.result == true) }
-
-pub spec fn is_sum(total: Tally, first: Tally, second: Tally) -> Bool {
-  total.words == first.words + second.words
-    and total.wrong_words == first.wrong_words + second.wrong_words
-    and total.letters == first.letters + second.letters
-    and total.knocks == first.knocks + second.knocks
-    and total.misheard == first.misheard + second.misheard
-}
-
 // The tally of words that the sitters settled alone, each in its own `resume`.
 pub spec fn wrong_alone() -> Int {
   resume.calls.sum(call => if call.result is some(outcome) { outcome.tally.wrong_words } else { 0 })
-}
-
-pub fn Tally.add(edit self, other: Tally) {
-  claim is_sum(self, old self, other)
-
-  @words += other.words
-  @wrong_words += other.wrong_words
-  @letters += other.letters
-  @knocks += other.knocks
-  @misheard += other.misheard
-}
-
-pub fn Tally.knocks_per_letter(self) -> F64 { F64(@knocks) / F64(@letters) }
-
-// The knocks that a letter would take at the channel's capacity.
-pub fn knocks_at_capacity(noise: Noise) -> F64 {
-  F64(board.bits_per_letter) / channel.capacity(noise)
 }
