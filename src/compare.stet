@@ -6,7 +6,8 @@ import ./batch { Ghost }
 import ./board { Word, WordSize }
 import ./channel
 import ./conditions { Conditions }
-import ./repeating { Code, GhostKind }
+import ./plan { GhostKind, Plan }
+import ./repeating { Rule }
 import ./tally { Tally }
 
 pub type Sittings = Int where it >= 1
@@ -15,76 +16,43 @@ pub data Row { ghost: GhostKind, conditions: Conditions, word_size: WordSize, ta
 
 // Each sitting sends one random word. It has its own generator, so that the result doesn't depend
 // on how the sittings are shared among the cores, and every kind of ghost has the same luck.
-pub fn measure(
-  ghost: GhostKind,
-  conditions: Conditions,
-  word_size: WordSize,
-  sittings: Sittings,
-  seed: u64,
-) -> Row {
-  claim result.tally.words == sittings and result.tally.letters == sittings * word_size
+pub fn measure(plan: Plan, sittings: Sittings, seed: u64) -> Row {
+  claim result.tally.words == sittings and result.tally.letters == sittings * plan.size
   claim last add_up returned total and result.tally == total
-  claim result.ghost == ghost and result.conditions == conditions and result.word_size == word_size
-  claim before repeating.code_for(kind, given, size) {
-    kind == ghost and given == conditions and size == word_size
-  }
+  claim result.ghost == plan.method.ghost()
+    and result.conditions == plan.conditions
+    and result.word_size == plan.size
 
-  claim repeating.code_for.calls.size == 1
-
-  code = repeating.code_for(ghost, conditions, word_size)
-  batch_size = best_batch_size(conditions, word_size, sittings)
+  batch_size = best_batch_size(plan, sittings)
   part_size = batch_size * sittings.ceil_div(batch_size).ceil_div(most_parts)
   parts = sittings.ceil_div(part_size)
   tallies = parallel.filled_by(parts, part => {
-    claim before batch.send(_, size, given) {
-      size == word_size and given == conditions and code is none
-    }
-
-    claim before repeating.send(_, used, _, _) { code == used }
+    claim before batch.send(_, size, given) { plan.is_by_median(size, given) }
+    claim before repeating.send(word, rule, given, _, _) { plan.is_by_rule(rule, word.size, given) }
     claim before random.stream(given, index) {
       is_next_stream(given, index, seed, part * part_size)
     }
 
     first = part * part_size
-    run_sittings(
-      first,
-      min(part_size, sittings - first),
-      batch_size,
-      code,
-      conditions,
-      word_size,
-      seed,
-    )
+    run_sittings(plan, seed, first, min(part_size, sittings - first), batch_size)
   })
 
-  proof parts_cover_the_sittings(tallies, part_size, sittings, word_size)
-  Row { ghost, conditions, word_size, tally: add_up(tallies) }
+  proof parts_cover_the_sittings(tallies, part_size, sittings, plan.size)
+  tally = add_up(tallies)
+  Row { ghost: plan.method.ghost(), conditions: plan.conditions, word_size: plan.size, tally }
 }
 
 // The cores share out at most this many parts of a row.
 const most_parts = 500
 
-// Runs `count` sittings, numbered from `first`. With no code, the ghosts are seeing ones.
-fn run_sittings(
-  first: Int,
-  count: Int,
-  batch_size: Int,
-  code: Code?,
-  conditions: Conditions,
-  word_size: WordSize,
-  seed: u64,
-) -> Tally {
+// Runs `count` sittings, numbered from `first`.
+fn run_sittings(plan: Plan, seed: u64, first: Int, count: Int, batch_size: Int) -> Tally {
   require count >= 0, batch_size >= 1
-  require code is not some(settled)
-    or (settled.size == word_size and settled.conditions == conditions)
-  claim result.words == count and result.letters == count * word_size
+  claim result.words == count and result.letters == count * plan.size
   claim result.knocks == channel.hear.calls.size and result.misheard == channel.mishearings()
   claim result.wrong_words == wrong_in_batches() + wrong_by_repeating()
-  claim before batch.send(_, size, given) {
-    size == word_size and given == conditions and code is none
-  }
-
-  claim before repeating.send(_, used, _, _) { code == used }
+  claim before batch.send(_, size, given) { plan.is_by_median(size, given) }
+  claim before repeating.send(word, rule, given, _, _) { plan.is_by_rule(rule, word.size, given) }
   claim before random.stream(given, index) { is_next_stream(given, index, seed, first) }
   claim random.stream.calls.size == count
 
@@ -92,33 +60,36 @@ fn run_sittings(
   while tally.words < count {
     var ghosts = List.filled_by(min(batch_size, count - tally.words), i => {
       var rng = random.stream(seed, first + tally.words + i)
-      Ghost { truth: rng.below(board.word_count(word_size)), rng }
+      Ghost { truth: rng.below(board.word_count(plan.size)), rng }
     })
 
-    match code {
-      none => tally.add(batch.send(edit ghosts, word_size, conditions))
-      some(settled) => tally.add(send_by_repeating(edit ghosts, settled))
+    match plan.method {
+      :by_median => tally.add(batch.send(edit ghosts, plan.size, plan.conditions))
+      :by_repeating(rule) => tally.add(send_by_repeating(edit ghosts, rule, plan))
     }
   }
 
   tally
 }
 
-fn send_by_repeating(edit ghosts: [Ghost], code: Code) -> Tally {
-  claim result.words == (old ghosts).size and result.letters == (old ghosts).size * code.size
+fn send_by_repeating(edit ghosts: [Ghost], rule: Rule, plan: Plan) -> Tally {
+  proved require plan.method == :by_repeating(rule)
+  claim result.words == (old ghosts).size and result.letters == (old ghosts).size * plan.size
   claim result.knocks == channel.hear.calls.size and result.misheard == channel.mishearings()
   claim result.wrong_words == wrong_by_repeating() and repeating.send.calls.size == result.words
-  claim before repeating.send(word, used, _, _) {
+  claim before repeating.send(word, used, given, _, _) {
     at = repeating.send.calls.size
-    at < (old ghosts).size and word.number == (old ghosts)[at].truth and used == code
+    at < (old ghosts).size
+      and word.number == (old ghosts)[at].truth
+      and plan.is_by_rule(used, word.size, given)
   }
 
   var tally = Tally {}
   for at in 0..ghosts.size {
-    invariant at == repeating.send.calls.size == tally.words and tally.letters == at * code.size
+    invariant at == repeating.send.calls.size == tally.words and tally.letters == at * plan.size
 
-    truth = Word { size: code.size, number: ghosts[at].truth }
-    tally.add(repeating.send(truth, code, edit ghosts[at].rng, _ => {}).tally)
+    truth = Word { size: plan.size, number: ghosts[at].truth }
+    tally.add(repeating.send(truth, rule, plan.conditions, edit ghosts[at].rng, _ => {}).tally)
   }
 
   tally
@@ -172,8 +143,8 @@ proof fn parts_cover_the_sittings(tallies: [Tally], part_size: Int, sittings: In
 
 // Larger batches share more knocks, but there have to be enough of them to keep the cores busy. For
 // words that take many hundreds of knocks, the few that are shared are worth less than that.
-fn best_batch_size(conditions: Conditions, word_size: WordSize, sittings: Sittings) -> Int {
-  if conditions.knocks_at_capacity() * F64(word_size) > 400.0 { return 1 }
+fn best_batch_size(plan: Plan, sittings: Sittings) -> Int {
+  if plan.conditions.knocks_at_capacity() * F64(plan.size) > 400.0 { return 1 }
   min(sittings.ceil_div(16), 4096)
 }
 

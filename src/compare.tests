@@ -3,8 +3,8 @@ import ./seeing
 const usual = Conditions { noise: 10, odds: 1000 }
 
 test "longer words come closer to capacity, and don't pass it" {
-  short = measure(:seeing, usual, 1, 200, seed: 1)
-  long = measure(:seeing, usual, 8, 200, seed: 1)
+  short = measure(Plan(:seeing, usual, 1), 200, seed: 1)
+  long = measure(Plan(:seeing, usual, 8), 200, seed: 1)
   expect short.efficiency() < 0.85 < long.efficiency() < 1.0
   expect long.tally.words == 200 and long.tally.letters == 1600
 }
@@ -13,23 +13,25 @@ test "a row is the sum of its sittings, however they're batched" {
   (noise, size, sittings) = each((10, 1, 1), (10, 1, 333), (0, 3, 50), (45, 1, 3), (90, 1, 333))
   conditions = Conditions { noise, odds: 20 }
   ghost = each(GhostKind.all)
-  code = repeating.code_for(ghost, conditions, size)
+  plan = Plan(ghost, conditions, size)
   var tally = Tally {}
   for index in 0..sittings {
     var rng = random.stream(4, index)
     truth = board.Word { size, number: rng.below(board.word_count(size)) }
-    match code {
-      none => tally.add(seeing.send(truth, conditions, edit rng, (_, _) => {}).tally)
-      some(settled) => tally.add(repeating.send(truth, settled, edit rng, _ => {}).tally)
+    match plan.method {
+      :by_median => tally.add(seeing.send(truth, conditions, edit rng, (_, _) => {}).tally)
+      :by_repeating(rule) =>
+        tally.add(repeating.send(truth, rule, conditions, edit rng, _ => {}).tally)
     }
   }
 
-  expect measure(ghost, conditions, size, sittings, seed: 4).tally == tally
+  expect measure(plan, sittings, seed: 4).tally == tally
 }
 
 test "a seed decides the result" {
-  expect measure(:seeing, usual, 2, 600, seed: 5) == measure(:seeing, usual, 2, 600, seed: 5)
-  expect measure(:seeing, usual, 2, 600, seed: 5) != measure(:seeing, usual, 2, 600, seed: 6)
+  plan = Plan(:seeing, usual, 2)
+  expect measure(plan, 600, seed: 5) == measure(plan, 600, seed: 5)
+  expect measure(plan, 600, seed: 5) != measure(plan, 600, seed: 6)
 }
 
 test "a row shows its tally" {
@@ -44,7 +46,7 @@ test "a row shows its tally" {
 }
 
 test "sitters who seem to beat capacity are shown to be wrong" {
-  row = measure(:seeing, Conditions { noise: 30, odds: 1 }, 1, 300, seed: 1)
+  row = measure(Plan(:seeing, Conditions { noise: 30, odds: 1 }, 1), 300, seed: 1)
   expect row.efficiency() > 1.0 and row.tally.wrong_words > 100
   expect report([row]).contains("doesn't beat Shannon")
 }

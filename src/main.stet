@@ -5,7 +5,7 @@ import ./board { WordSize }
 import ./channel { Noise }
 import ./compare
 import ./conditions { Conditions, Odds }
-import ./repeating { GhostKind }
+import ./plan { GhostKind, Plan }
 import ./watch
 
 // A ghost gets a message through misheard knocks, by always knocking for the side of the sitters'
@@ -82,7 +82,7 @@ fn run_comparison(options: CompareOptions) {
   rows = parallel.filled_by(noises.size * sizes.size * ghosts.size, at => {
     (pair, ghost) = (at / ghosts.size, ghosts[at % ghosts.size])
     conditions = Conditions { noise: noises[pair / sizes.size], odds: options.odds }
-    compare.measure(ghost, conditions, sizes[pair % sizes.size], options.sittings, seed)
+    compare.measure(Plan(ghost, conditions, sizes[pair % sizes.size]), options.sittings, seed)
   })
 
   Console.print(compare.report(rows, names_ghosts: not options.ghost.is_empty()))

@@ -6,44 +6,15 @@ import ./conditions { Conditions }
 import ./repeats
 import ./tally { Outcome, Tally }
 
-// What a ghost learns from the sitters: their beliefs, only when to go on, or nothing.
-pub type GhostKind = seeing | prompted | blind
-
 // A bit ends after so many knocks, or when one side has been heard so many more times.
 pub type Rule = knocks(Int) | lead(Int)
 
-// What the ghost and the sitters settle beforehand, for words of one size.
-pub type Code {
-  pub readonly conditions: Conditions,
-  pub readonly size: WordSize,
-  pub readonly rule: Rule,
-}
-  // It beats the odds for a word of its own size, and nothing less would.
-  claim match @rule {
-    :knocks(knocks) =>
-      repeats.is_least_knocks(knocks, @conditions.noise, 5 * @size, @conditions.odds)
-    :lead(lead) => repeats.is_least_lead(lead, @conditions.noise, 5 * @size, @conditions.odds)
+// Whether it beats the odds for a word of this size, and nothing less would.
+pub spec fn Rule.is_least(self, conditions: Conditions, size: WordSize) -> Bool {
+  match self {
+    :knocks(knocks) => repeats.is_least_knocks(knocks, conditions.noise, 5 * size, conditions.odds)
+    :lead(lead) => repeats.is_least_lead(lead, conditions.noise, 5 * size, conditions.odds)
   }
-
-pub spec fn Code.is_for(self, ghost: GhostKind, conditions: Conditions, size: Int) -> Bool {
-  @conditions == conditions and @size == size and match @rule {
-    :knocks(_) => ghost == :blind
-    :lead(_) => ghost == :prompted
-  }
-}
-
-// The seeing ghost has none, as it repeats nothing.
-pub fn code_for(ghost: GhostKind, conditions: Conditions, size: WordSize) -> Code? {
-  claim if result is some(code) { code.is_for(ghost, conditions, size) } else { ghost == :seeing }
-
-  bits = bits_per_letter * size
-  rule: Rule = match ghost {
-    :seeing => return none
-    :prompted => :lead(repeats.least_lead(conditions.noise, bits, conditions.odds))
-    :blind => :knocks(repeats.least_knocks(conditions.noise, bits, conditions.odds))
-  }
-
-  Code { conditions, size, rule }
 }
 
 // How often each side has been heard for one bit. The sitters go only by this and the noise.
@@ -69,23 +40,27 @@ pub fn Bit.taken(self, noise: Noise) -> Knock { channel.interpret(@count.majorit
 pub fn Bit.written(self, noise: Noise) -> Int { as_taken(@heard, @number, noise) }
 
 // Knocks each bit of `truth`, most significant first. `observe` sees each one as it's taken.
-pub fn send(truth: Word, code: Code, edit rng: random.Rng, observe: fn(Bit)) -> Outcome {
-  require truth.size == code.size
+pub fn send(
+  truth: Word,
+  rule: Rule,
+  conditions: Conditions,
+  edit rng: random.Rng,
+  observe: fn(Bit),
+) -> Outcome {
+  proved require rule.is_least(conditions, truth.size)
   spec bits = 5 * truth.size
-  spec noise = code.conditions.noise
+  spec noise = conditions.noise
 
   // The ghost repeats each of its word's bits in turn, by the rule that was settled.
   claim repeat.calls.size == bits
-  claim before repeat(knock, rule, rate, _) {
-    is_bit(knock, truth.number, bits - 1 - repeat.calls.size)
-      and rule == code.rule
-      and rate == noise
+  claim before repeat(knock, used, rate, _) {
+    is_bit(knock, truth.number, bits - 1 - repeat.calls.size) and used == rule and rate == noise
   }
 
   // A blind ghost's word alone decides each of its knocks, and how many there are.
-  claim if code.rule is :knocks(each_bit) { channel.hear.calls.size == each_bit * bits }
+  claim if rule is :knocks(each_bit) { channel.hear.calls.size == each_bit * bits }
   claim before channel.hear(knock, _, _) {
-    if code.rule is :knocks(each_bit) {
+    if rule is :knocks(each_bit) {
       is_bit(knock, truth.number, bits - 1 - channel.hear.calls.size / each_bit)
     }
   }
@@ -108,7 +83,7 @@ pub fn send(truth: Word, code: Code, edit rng: random.Rng, observe: fn(Bit)) -> 
     invariant repeat.calls.size == done
       and as_taken(heard, done, noise) == binary(bits_taken(noise))
     invariant knocks == channel.hear.calls.size and misheard == channel.mishearings()
-    invariant if code.rule is :knocks(each_bit) { knocks == each_bit * done }
+    invariant if rule is :knocks(each_bit) { knocks == each_bit * done }
     invariant 0 <= misheard <= knocks
     invariant if is_true_to_form(noise, knocks, misheard) {
       as_taken(heard, done, noise) == truth.number >> (bits - done)
@@ -118,17 +93,17 @@ pub fn send(truth: Word, code: Code, edit rng: random.Rng, observe: fn(Bit)) -> 
     proof {
       // Without these, the search takes a minute.
       next_bit(meant, truth.number, bits - 1 - done)
-      if code.rule is :knocks(each_bit) { knocks_of_a_bit(each_bit, done) }
+      if rule is :knocks(each_bit) { knocks_of_a_bit(each_bit, done) }
     }
 
-    (count, mishearings) = repeat(meant, code.rule, code.conditions.noise, edit rng)
+    (count, mishearings) = repeat(meant, rule, conditions.noise, edit rng)
     heard = 2 * heard + Int(count.majority())
     knocks += count.low + count.high
     misheard += mishearings
     observe(Bit { number: done + 1, meant, count, heard })
   }
 
-  written = as_taken(heard, bits_per_letter * truth.size, code.conditions.noise)
+  written = as_taken(heard, bits_per_letter * truth.size, conditions.noise)
   wrong_words = Int(written != truth.number)
   Outcome {
     accepted: Word { size: truth.size, number: written },

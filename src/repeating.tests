@@ -1,34 +1,31 @@
+import ./plan { GhostKind, Plan }
 import ./seeing
 
 type ModerateNoise = Int where 0 <= it <= 35
 type ShortOdds = Int where 1 <= it <= 20
 
-fn settle(ghost: GhostKind, noise: Noise, odds: Int, size: WordSize) -> Code {
-  code_for(ghost, Conditions { noise, odds }, size) else panic("this ghost repeats")
-}
-
-test "each ghost has its own rule, for each size of word" {
-  expect code_for(:seeing, Conditions { noise: 10, odds: 1000 }, 4) is none
-  expect settle(:prompted, 10, 1000, 4).rule == :lead(5)
-  expect settle(:blind, 10, 1000, 4).rule == :knocks(15)
-  expect settle(:blind, 10, 1000, 1).rule == :knocks(13)
+fn rule_for(ghost: GhostKind, conditions: Conditions, size: WordSize) -> Rule {
+  :by_repeating(rule) = Plan(ghost, conditions, size).method else panic("this ghost repeats")
+  rule
 }
 
 // K is letter 11, and the question mark is 29.
 test "with no noise, a word is its bits, most significant first" {
-  code = settle(each(:blind, :prompted), 0, 1_000_000, 3)
+  conditions = Conditions { noise: 0, odds: 1_000_000 }
+  rule = rule_for(each(:blind, :prompted), conditions, 3)
   truth = board.spell("K ?", 3)[0]
   var rng = random.new(1), bits = ""
-  outcome = send(truth, code, edit rng, bit => bits.add("{bit.count.high}"))
+  outcome = send(truth, rule, conditions, edit rng, bit => bits.add("{bit.count.high}"))
   expect bits == "01011" + "00000" + "11101"
   expect outcome == Outcome { accepted: truth, tally: Tally { words: 1, letters: 3, knocks: 15 } }
 }
 
 test "when every knock is misheard, each bit is the side that wasn't heard" {
-  code = settle(each(:blind, :prompted), 100, 1_000_000, 3)
+  conditions = Conditions { noise: 100, odds: 1_000_000 }
+  rule = rule_for(each(:blind, :prompted), conditions, 3)
   truth = board.spell("K ?", 3)[0]
   var rng = random.new(1), heard = ""
-  outcome = send(truth, code, edit rng, bit => heard.add("{bit.count.high}"))
+  outcome = send(truth, rule, conditions, edit rng, bit => heard.add("{bit.count.high}"))
   expect heard == "10100" + "11111" + "00010" and outcome.accepted == truth
   expect outcome.tally == Tally { words: 1, letters: 3, knocks: 15, misheard: 15 }
 }
@@ -41,13 +38,14 @@ test "a sitting goes as the rules say, with the luck that a seeing ghost has" (
   seed: u16,
 ) {
   noise = each(errors, 100 - errors)
-  code = settle(each(:blind, :prompted), noise, odds, size)
+  conditions = Conditions { noise, odds }
+  rule = rule_for(each(:blind, :prompted), conditions, size)
   var rng = random.new(seed), bits = List<Bit>()
   truth = Word { size, number: rng.below(board.word_count(size)) }
   var seeing_rng = copy rng, luck = List<Bool>()
-  outcome = send(truth, code, edit rng, bit => bits.push(bit))
+  outcome = send(truth, rule, conditions, edit rng, bit => bits.push(bit))
   while luck.size < outcome.tally.knocks {
-    _ = seeing.send(Word { size: 1, number: 7 }, code.conditions, edit seeing_rng, (turn, _) => {
+    _ = seeing.send(Word { size: 1, number: 7 }, conditions, edit seeing_rng, (turn, _) => {
       luck.push(turn.heard != turn.meant)
     })
   }
@@ -56,8 +54,7 @@ test "a sitting goes as the rules say, with the luck that a seeing ghost has" (
   var taken = "", knocks = 0
   for at, digit in meant.bytes {
     var ones = 0, zeros = 0
-    while code.rule != :knocks(ones + zeros)
-        and code.rule != :lead(max(ones, zeros) - min(ones, zeros)) {
+    while rule != :knocks(ones + zeros) and rule != :lead(max(ones, zeros) - min(ones, zeros)) {
       if (digit == '1') != luck[knocks] { ones += 1 } else { zeros += 1 }
       knocks += 1
     }
@@ -82,11 +79,12 @@ test "a sitting goes as the rules say, with the luck that a seeing ghost has" (
 // of 3.
 test "words are wrong as often as the true chances say, which is within the odds" {
   (ghost, expected) = each((GhostKind.blind, 1560), (GhostKind.prompted, 746))
-  code = settle(ghost, each(20, 80), 4, 1)
+  conditions = Conditions { noise: each(20, 80), odds: 4 }
+  rule = rule_for(ghost, conditions, 1)
   var rng = random.new(7), wrong = 0
   for _ in 0..10_000 {
     truth = Word { size: 1, number: rng.below(32) }
-    wrong += send(truth, code, edit rng, _ => {}).tally.wrong_words
+    wrong += send(truth, rule, conditions, edit rng, _ => {}).tally.wrong_words
   }
 
   // This allows four standard deviations.

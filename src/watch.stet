@@ -2,11 +2,12 @@
 import cores
 import random
 import ./board { Word, WordSize }
-import ./channel { Turn }
+import ./channel { Noise, Turn }
 import ./conditions { Conditions }
 import ./line { Line }
+import ./plan { GhostKind, Method, Plan }
 import ./reading { Reading }
-import ./repeating { Bit, Code, GhostKind }
+import ./repeating { Bit, Rule }
 import ./seeing
 import ./tally { Outcome, Tally, is_sum }
 
@@ -23,8 +24,8 @@ pub fn stage(words: [Word], ghost: GhostKind, conditions: Conditions, seed: u64,
     is_next(word, words, 0) and given == conditions and ghost == :seeing
   }
 
-  claim before repeating.send(word, used, _, _) {
-    is_next(word, words, 0) and used.is_for(ghost, conditions, word.size)
+  claim before repeating.send(word, rule, given, _, _) {
+    is_next(word, words, 0) and given == conditions and ghost == Method.by_repeating(rule).ghost()
   }
 
   claim Progress.conclude.calls.size == 1
@@ -34,26 +35,14 @@ pub fn stage(words: [Word], ghost: GhostKind, conditions: Conditions, seed: u64,
 
   introduce(ghost, conditions, seed, show)
   var progress = Progress { rng: random.new(seed) }
-  var code = repeating.code_for(ghost, conditions, words[0].size)
-  while progress.sent < words.size {
-    invariant progress.tally.words == progress.sent <= words.size
+  usual = Plan(ghost, conditions, words[0].size)
+  for at, word in words {
+    invariant progress.tally.words == progress.sent == at
       and has_gained_all(progress.tally, Tally {})
-    invariant if code is some(held) {
-      held.is_for(ghost, conditions, held.size)
-    } else {
-      ghost == :seeing
-    }
 
-    // A short last word has a code of its own.
-    size = words[progress.sent].size
-    if code is some(earlier) and earlier.size != size {
-      code = repeating.code_for(ghost, conditions, size)
-    }
-
-    match code {
-      none => progress.narrate(words, conditions, show)
-      some(settled) => progress.narrate_bits(words, settled, show)
-    }
+    // A short last word has a plan of its own.
+    plan = if word.size == usual.size { usual } else { Plan(ghost, conditions, word.size) }
+    progress.narrate(words, plan, show)
   }
 
   progress.conclude(words, conditions, show)
@@ -165,7 +154,7 @@ fn Passage.text(self, words: [Word], conditions: Conditions) -> List<u8> {
   var progress = copy @start, text = List<u8>()
   text.reserve(128 * @knocks)
   while progress.sent < @end {
-    progress.narrate(words, conditions, line => {
+    progress.narrate(words, Plan(:seeing, conditions, words[progress.sent].size), line => {
       text.extend(line)
       text.push('\n')
     })
@@ -185,60 +174,77 @@ fn introduce(ghost: GhostKind, conditions: Conditions, seed: u64, show: fn([u8])
 }
 
 // Sends the next word, and shows its part of the transcript.
-fn Progress.narrate(edit self, words: [Word], conditions: Conditions, show: fn([u8])) {
+fn Progress.narrate(edit self, words: [Word], plan: Plan, show: fn([u8])) {
+  require words[@sent].size == plan.size
   claim before seeing.send(word, given, _, _) {
-    is_next(word, words, old @sent) and given == conditions
+    is_next(word, words, old @sent) and plan.is_by_median(word.size, given)
+  }
+
+  claim before repeating.send(word, rule, given, _, _) {
+    is_next(word, words, old @sent) and plan.is_by_rule(rule, word.size, given)
   }
 
   claim before Progress.record(_, recorded) {
-    last seeing.send returned outcome and recorded == outcome
+    if plan.method == :by_median {
+      last seeing.send returned outcome and recorded == outcome
+    } else {
+      last repeating.send returned outcome and recorded == outcome
+    }
   }
 
-  claim has_gained_all(@tally, old @tally)
-    and seeing.send.calls.size == 1
-    and @sent == old @sent + 1
+  claim has_gained_all(@tally, old @tally) and words_sent() == 1 and @sent == old @sent + 1
 
   truth = words[@sent]
   show(title(words, @sent))
-  show("knock  ghost  heard  {reading.visible_letters}  bits  message")
-
   recent = @received.last_bytes(letters_in_view - truth.size)
-  var knock = 0, view = Reading(truth.size), out = Line()
-  outcome = seeing.send(truth, conditions, edit @rng, (turn, sitters) => {
-    knock += 1
-    view.update(sitters)
-    draw_knock(edit out, knock, turn, view, recent)
-    show(out.bytes())
-  })
+  outcome = match plan.method {
+    :by_median => show_knocks(truth, plan.conditions, recent, edit @rng, show)
+    :by_repeating(rule) => show_bits(truth, rule, plan.conditions, recent, edit @rng, show)
+  }
 
   show(verdict(truth, outcome))
   @record(outcome)
 }
 
-// The same, for a ghost that repeats each bit.
-fn Progress.narrate_bits(edit self, words: [Word], code: Code, show: fn([u8])) {
-  claim before repeating.send(word, used, _, _) { is_next(word, words, old @sent) and used == code }
-  claim before Progress.record(_, recorded) {
-    last repeating.send returned outcome and recorded == outcome
-  }
+// Sends a seeing ghost's word, with a line for each knock. `recent` is the message's end so far.
+fn show_knocks(
+  truth: Word,
+  conditions: Conditions,
+  recent: Str,
+  edit rng: random.Rng,
+  show: fn([u8]),
+) -> Outcome {
+  show("knock  ghost  heard  {reading.visible_letters}  bits  message")
 
-  claim has_gained_all(@tally, old @tally)
-    and repeating.send.calls.size == 1
-    and @sent == old @sent + 1
+  var knock = 0, view = Reading(truth.size), out = Line()
+  seeing.send(truth, conditions, edit rng, (turn, sitters) => {
+    knock += 1
+    view.update(sitters)
+    draw_knock(edit out, knock, turn, view, recent)
+    show(out.bytes())
+  })
+}
 
-  truth = words[@sent]
-  show(title(words, @sent))
-  match code.rule {
+// Sends a repeating ghost's word, with a line for each bit.
+fn show_bits(
+  truth: Word,
+  rule: Rule,
+  conditions: Conditions,
+  recent: Str,
+  edit rng: random.Rng,
+  show: fn([u8]),
+) -> Outcome {
+  proved require rule.is_least(conditions, truth.size)
+
+  match rule {
     :knocks(knocks) => show("Knocks for each bit: {knocks.with_commas()}")
     :lead(lead) => show("Lead for each bit: {lead.with_commas()}")
   }
 
   show("bit  ghost  heard low  heard high  taken  message")
-
-  recent = @received.last_bytes(letters_in_view - truth.size)
-  outcome = repeating.send(truth, code, edit @rng, bit => show(bit_line(bit, code, recent)))
-  show(verdict(truth, outcome))
-  @record(outcome)
+  repeating.send(truth, rule, conditions, edit rng, bit => {
+    show(bit_line(bit, truth.size, conditions.noise, recent))
+  })
 }
 
 fn title(words: [Word], at: Int) -> Text {
@@ -274,23 +280,23 @@ const turn_columns = [
   "  low    low    ", "  low    high*  ", "  high   low*   ", "  high   high   ",
 ]
 
-fn bit_line(bit: Bit, code: Code, recent: Str) -> Text {
+fn bit_line(bit: Bit, size: WordSize, noise: Noise, recent: Str) -> Text {
   number = "{bit.number}".pad_start(3)
   low = bit.count.low.with_commas().pad_start(9)
   high = bit.count.high.with_commas().pad_start(10)
-  side = bit.taken(code.conditions.noise)
+  side = bit.taken(noise)
   taken = "{side.name}{if side == bit.meant { "" } else { "*" }}"
-  message = "{recent}[{letters_so_far(bit, code)}]"
+  message = "{recent}[{letters_so_far(bit, size, noise)}]"
   "{number}  {bit.meant.name.pad_end(5)}  {low}  {high}  {taken.pad_end(5)}  {message}"
 }
 
 // The letters that the sitters have finished, and a dot for each of the rest.
-fn letters_so_far(bit: Bit, code: Code) -> Text {
+fn letters_so_far(bit: Bit, size: WordSize, noise: Noise) -> Text {
   finished = bit.number / board.bits_per_letter
-  dots = "·".repeat(code.size - finished)
+  dots = "·".repeat(size - finished)
   if finished == 0 { return dots }
 
-  written = bit.written(code.conditions.noise)
+  written = bit.written(noise)
   start = Word { size: finished, number: written >> (bit.number % board.bits_per_letter) }
   start.text().replace(" ", "_") + dots
 }
