@@ -190,7 +190,7 @@ A seeing ghost's sitting, in src/seeing.stet and src/batch.stet:
 - Though sittings share their beliefs in `compare`, each goes by just the knocks that it heard. That
   they start with every word of the right size as a candidate is only tested.
 
-A blind or prompted ghost's sitting, in src/repeats.stet and src/repeating.stet:
+A blind or prompted ghost's sitting, in src/thresholds.stet and src/repeating.stet:
 - N and D beat the odds for the word's own length, and no smaller odd N or smaller D would. For N
   that's by the exact chance of a majority (src/majority.stet). For D it takes as given that, at
   noise p, the side that wasn't meant wins with the chance p^D / (p^D + (1-p)^D). That 96 bits are

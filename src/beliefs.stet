@@ -6,7 +6,7 @@ part beliefs/spec, beliefs/due, beliefs/sums
 
 import ./channel { ErrorRate, Knock, Noise }
 import ./conditions { Odds }
-import ./factor { Factor, one, ratio, scaled, scaled_weight }
+import ./factor { Factor, factor_one, ratio, scaled, scaled_weight }
 import ./runs
 import ./side { Side, in_order }
 import ./weights { Run, max_candidates, max_loan, total_weight, weight_bits }
@@ -178,7 +178,7 @@ inline fn reweight(edit favored: Side, edit other: Side, errors: ErrorRate) {
 
   doubt = doubt_factor(favored.weight, other.weight, errors)
   prove if favored.weight >= ample and other.weight >= ample {
-    other.weight * doubt.value() + other.count * one < other.weight * one
+    other.weight * doubt.value() + other.count * factor_one < other.weight * factor_one
   }
 
   other.shrink(doubt)
@@ -190,14 +190,14 @@ inline fn reweight(edit favored: Side, edit other: Side, errors: ErrorRate) {
 // chance of hearing this knock at all. It's rounded down.
 inline fn doubt_factor(favored: i128, other: i128, errors: ErrorRate) -> Factor {
   proved require favored >= 1, other >= 1, favored + other <= total_weight
-  claim result.value() < one
-  claim if favored >= ample { result.value() <= one - least_loss }
+  claim result.value() < factor_one
+  claim if favored >= ample { result.value() <= factor_one - least_loss }
   claim result.value()
-    == (favored + other) * errors * one / (favored * (100 - errors) + other * errors)
+    == (favored + other) * errors * factor_one / (favored * (100 - errors) + other * errors)
 
   evidence = favored * (100 - errors) + other * errors
   factor = ratio((favored + other) * errors, evidence)
-  prove factor.value() * evidence <= (favored + other) * errors * one
+  prove factor.value() * evidence <= (favored + other) * errors * factor_one
   factor
 }
 

@@ -12,8 +12,15 @@ pub data Word { size: WordSize, number: Int } where 0 <= number < word_count(siz
 
 pub data NotOnBoard { character: Char }
 
+// How many bits it takes to spell a word of this size.
+pub fn bit_count(size: WordSize) -> Int {
+  claim result == 5 * size  // Other claims go by this, and so not by the constant.
+
+  bits_per_letter * size
+}
+
 // How many different words there are of this size.
-pub fn word_count(size: WordSize) -> Int { 1 << (bits_per_letter * size) }
+pub fn word_count(size: WordSize) -> Int { 1 << bit_count(size) }
 
 // Cuts a message into words of `size` letters. The last may be shorter.
 pub fn spell(message: Str, size: WordSize) -> List<Word> {

@@ -3,14 +3,14 @@
 import big
 import ./conditions { Odds }
 
-// This leaves room in an i128 to multiply by 2^31.
-pub const one: i128 = 1 << 96
+// A chance of 1. It leaves room in an i128 to multiply by 2^31.
+pub const certainty: i128 = 1 << 96
 
 pub type Chance { pub readonly low: i128, pub readonly high: i128 } where 0 <= low <= high
 
 // Whether the fraction `part` / `whole` is between the bounds.
 pub spec fn Chance.holds(self, part: Int, whole: Int) -> Bool {
-  whole >= 1 and @low * whole <= part * one <= @high * whole
+  whole >= 1 and @low * whole <= part * certainty <= @high * whole
 }
 
 // Whether a word of `bits` bits, each right with the chance `part` / `whole`, is over `odds` times
@@ -22,8 +22,8 @@ pub spec fn beats_odds(part: Int, whole: Int, bits: Int, odds: Int) -> Bool {
 pub fn Chance.of(part: big.Integer, whole: big.Integer) -> Chance {
   claim if whole.value() >= 1 { result.holds(part.value(), whole.value()) }
 
-  division =
-    part.mul(big.Integer.from_i128(one)).div_rem_floor(whole) else panic("the whole is positive")
+  division = part.mul(big.Integer.from_i128(certainty)).div_rem_floor(whole)
+    else panic("the whole is positive")
   low = division.quotient.to_i128() else panic("a chance is at most 1")
   Chance { low, high: low + 1 }
 }
@@ -31,7 +31,7 @@ pub fn Chance.of(part: big.Integer, whole: big.Integer) -> Chance {
 pub fn Chance.percent(percent: Int) -> Chance {
   claim result.holds(percent, 100)
 
-  Chance { low: one, high: one }.times(percent, 100)
+  Chance { low: certainty, high: certainty }.times(percent, 100)
 }
 
 pub fn Chance.times(self, numerator: Int, denominator: Int) -> Chance {
@@ -49,9 +49,9 @@ pub fn Chance.plus(self, other: Chance) -> Chance {
 // Answers `beats_odds` for any fraction between the bounds. It never guesses.
 pub fn Chance.beats(self, bits: Size, odds: Odds) -> Bool {
   claim if result {
-    beats_odds(@low, one, bits, odds)
+    beats_odds(@low, certainty, bits, odds)
   } else {
-    not beats_odds(@high, one, bits, odds)
+    not beats_odds(@high, certainty, bits, odds)
   }
 
   if not is_enough(@high, bits, odds) { return false }
@@ -60,12 +60,12 @@ pub fn Chance.beats(self, bits: Size, odds: Odds) -> Bool {
 }
 
 fn is_enough(bound: i128, bits: Size, odds: Odds) -> Bool {
-  claim result == beats_odds(bound, one, bits, odds)
+  claim result == beats_odds(bound, certainty, bits, odds)
 
   proof { powers_agree(bound, bits) }
 
   right = big.Integer.from_i128(bound).pow(bits)
-  wrong = big.Integer.from_i128(one).pow(bits).sub(right)
+  wrong = big.Integer.from_i128(certainty).pow(bits).sub(right)
   right.compare(wrong.mul_int(odds)) > 0
 }
 
@@ -76,11 +76,11 @@ pub proof fn powers_agree(base: Int, exponent: Int) {
 // What `beats` says of the bounds is true of any fraction between them.
 pub proof fn bounds_decide(chance: Chance, part: Int, whole: Int, bits: Size, odds: Odds) {
   require chance.holds(part, whole)
-  claim if beats_odds(chance.low, one, bits, odds) { beats_odds(part, whole, bits, odds) }
-  claim if beats_odds(part, whole, bits, odds) { beats_odds(chance.high, one, bits, odds) }
+  claim if beats_odds(chance.low, certainty, bits, odds) { beats_odds(part, whole, bits, odds) }
+  claim if beats_odds(part, whole, bits, odds) { beats_odds(chance.high, certainty, bits, odds) }
 
-  likelier_beats_too(chance.low, one, part, whole, bits, odds)
-  likelier_beats_too(part, whole, chance.high, one, bits, odds)
+  likelier_beats_too(chance.low, certainty, part, whole, bits, odds)
+  likelier_beats_too(part, whole, chance.high, certainty, bits, odds)
 }
 
 proof fn likelier_beats_too(part: Int, whole: Int, more: Int, all: Int, bits: Int, odds: Int) {
@@ -118,13 +118,13 @@ pub proof fn times_holds(
 
   // The lower bound.
   mul_monotonic(product.low * denominator, chance.low * numerator, whole * new_whole)
-  mul_monotonic(chance.low * whole, part * one, numerator * new_whole)
-  cancel(product.low * new_whole, new_part * one, whole * denominator)
+  mul_monotonic(chance.low * whole, part * certainty, numerator * new_whole)
+  cancel(product.low * new_whole, new_part * certainty, whole * denominator)
 
   // The upper bound.
   mul_monotonic(chance.high * numerator, product.high * denominator, whole * new_whole)
-  mul_monotonic(part * one, chance.high * whole, numerator * new_whole)
-  cancel(new_part * one, product.high * new_whole, whole * denominator)
+  mul_monotonic(part * certainty, chance.high * whole, numerator * new_whole)
+  cancel(new_part * certainty, product.high * new_whole, whole * denominator)
 }
 
 proof fn cancel(a: Int, b: Int, factor: Int) {

@@ -4,7 +4,7 @@ fn fraction(part: Int, whole: Int) -> Chance {
 
 test "the bounds stay on either side of a third" {
   third = each(fraction(1, 3), Chance.percent(50).times(2, 3), fraction(1, 4).plus(fraction(1, 12)))
-  expect 3 * third.low < one < 3 * third.high and third.high - third.low <= 2
+  expect 3 * third.low < certainty < 3 * third.high and third.high - third.low <= 2
 }
 
 // 0.99^5 is 0.95099, which is 19.4 to 1.

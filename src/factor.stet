@@ -5,15 +5,18 @@
 
 must not panic
 
+// What the high half of a wide number counts in.
+pub const two_to_64: i128 = 1 << 64
+
 // A factor of 1, which has 64 bits after the point.
-pub const one: i128 = 1 << 64
+pub const factor_one = two_to_64
 
 pub data Factor { whole: i128 where it >= 0, fraction: u64 }
 
-pub spec fn Factor.value(self) -> Int { @whole * one + @fraction }
+pub spec fn Factor.value(self) -> Int { @whole * factor_one + @fraction }
 
 // A weight is scaled to the next whole unit above its exact product, so it's never 0.
-pub spec fn scaled_weight(weight: Int, factor: Int) -> Int { weight * factor / one + 1 }
+pub spec fn scaled_weight(weight: Int, factor: Int) -> Int { weight * factor / factor_one + 1 }
 
 pub spec fn scaled(weights: [Int], factor: Int) -> [Int] {
   weights.map(weight => scaled_weight(weight, factor))
@@ -22,7 +25,7 @@ pub spec fn scaled(weights: [Int], factor: Int) -> [Int] {
 // Divides and rounds down.
 pub inline fn ratio(top: i128, bottom: i128) -> Factor {
   proved require top >= 0, 1 <= bottom < 1 << 111
-  claim result.value() == top * one / bottom
+  claim result.value() == top * factor_one / bottom
 
   whole: i128 = if top - bottom < bottom { Int(top >= bottom) } else { top / bottom }
   Factor { whole, fraction: fraction_of(top - whole *% bottom, bottom) }
@@ -30,7 +33,7 @@ pub inline fn ratio(top: i128, bottom: i128) -> Factor {
 
 inline fn fraction_of(top: i128, bottom: i128) -> u64 {
   proved require 0 <= top < bottom < 1 << 111
-  claim result == top * one / bottom
+  claim result == top * factor_one / bottom
 
   if bottom < 1 << 63 { return u64((top << 64) / bottom) }
 
@@ -41,24 +44,24 @@ inline fn fraction_of(top: i128, bottom: i128) -> u64 {
   added = (divisor << 48) - bottom
   prove 0 < added <= 1 << 48 and 0 <= added * rough < 1 << 112
   remainder = (i128(left) << 48) + added *% rough
-  prove rough * bottom + remainder == top * one
+  prove rough * bottom + remainder == top * factor_one
   fraction = rough + remainder / bottom
   u64(fraction)
 }
 
 pub spec fn can_scale(weight: Int, factor: Int) -> Bool {
-  0 <= weight < 1 << 120 and weight * factor < (1 << 120) * one
+  0 <= weight < 1 << 120 and weight * factor < (1 << 120) * factor_one
 }
 
 pub inline fn Factor.scale(self, weight: i128) -> i128 {
   claim if can_scale(weight, @value()) { result == scaled_weight(weight, @value()) }
 
   prove if weight >= 0 {
-    0 <= weight * @whole and weight * @whole * one <= weight * @value()
+    0 <= weight * @whole and weight * @whole * factor_one <= weight * @value()
   }
 
   below_one = (weight >> 64) *% @fraction +% u64.wrap(weight).mul_high(@fraction)
-  prove if can_scale(weight, @value()) { below_one == weight * @fraction / one }
+  prove if can_scale(weight, @value()) { below_one == weight * @fraction / factor_one }
   weight *% @whole +% below_one +% 1
 }
 
@@ -67,7 +70,8 @@ pub inline fn Factor.scale(self, weight: i128) -> i128 {
 // of that size.
 pub inline fn scale_halves(high: Int, low: u64, fraction: u64, is_growing: Bool) -> (Int, u64) {
   claim if 0 <= high < 1 << 56 {
-    result.0 * one + result.1 == scaled_weight(high * one + low, Int(is_growing) * one + fraction)
+    result.0 * two_to_64 + result.1
+      == scaled_weight(high * two_to_64 + low, Int(is_growing) * factor_one + fraction)
   }
 
   (w3, w2) = digits(u64.wrap(high))
@@ -91,7 +95,7 @@ inline fn digits(number: u64) -> (u64, u64) { (number >> 32, u64(u32.wrap(number
 // that already knows the total to within 2^63. Their sums wrap, as the higher bits are left out.
 pub type LowBits { bits: Int }
 
-pub spec fn LowBits.are_of(self, total: Int) -> Bool { (@bits - total) % one == 0 }
+pub spec fn LowBits.are_of(self, total: Int) -> Bool { (@bits - total) % two_to_64 == 0 }
 
 pub inline fn LowBits.new(total: i128) -> LowBits {
   claim result.are_of(total)

@@ -13,7 +13,7 @@ test "a ratio is rounded down to 64 binary places" (
   dividend = each(wide(top.0, top.1, top.2), divisor - 1, divisor, 2 * divisor - 1, 2 * divisor)
   factor = ratio(dividend, divisor)
   expect factor.whole == dividend / divisor
-  expect (dividend % divisor).mul_div(one, divisor, :floor) == i128(factor.fraction)
+  expect (dividend % divisor).mul_div(factor_one, divisor, :floor) == i128(factor.fraction)
 }
 
 test "a scaled weight is the next unit above its product" (
@@ -25,11 +25,11 @@ test "a scaled weight is the next unit above its product" (
   weight = each(wide(high, low, bits), (i128(1) << bits) - 1, i128(1) << bits)
   fraction = each(drawn, ~drawn, 1 << 63)
   whole = each(0, 1, 99)
-  product = weight.mul_div(whole * one + fraction, one, :floor) else panic("it fits")
+  product = weight.mul_div(whole * factor_one + fraction, factor_one, :floor) else panic("it fits")
   expect Factor { whole, fraction }.scale(weight) == product + 1
   if whole < 2 {
     halves = scale_halves(Int(weight >> 64), u64.wrap(weight), fraction, is_growing: whole == 1)
-    expect halves.0 * one + halves.1 == product + 1
+    expect halves.0 * two_to_64 + halves.1 == product + 1
   }
 }
 

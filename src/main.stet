@@ -42,18 +42,18 @@ CompareOptions is cli.Cli { ghost as "--ghost", noise as "--noise PERCENT" }
 fn main() -> u8 {
   seance = cli.read<Seance>("seance") catch e { return cli.report(e) }
   match seance {
-    :watch(message, options) => run_sitting(message, options) catch e {
+    :watch(message, options) => watch_message(message, options) catch e {
       stranger: Text = "{e.character}"
       problem: LogLine = "the board has no {stranger}, only A to Z, the space and . , ? ! '"
       return cli.report(cli.invalid("seance", problem))
     }
-    :compare(options) => run_comparison(options)
+    :compare(options) => print_comparison(options)
   }
 
   0
 }
 
-fn run_sitting(message: Message, options: WatchOptions) {
+fn watch_message(message: Message, options: WatchOptions) {
   words = board.spell(message, options.word_size)
   conditions = Conditions { noise: options.noise, odds: options.odds }
   pause = options.pause else if Terminal.is_terminal(:output) { 100ms } else { 0s }
@@ -69,7 +69,7 @@ fn run_sitting(message: Message, options: WatchOptions) {
   })
 }
 
-fn run_comparison(options: CompareOptions) {
+fn print_comparison(options: CompareOptions) {
   seed = options.seed else fresh_seed()
   noises: List<Noise> = if options.noise.is_empty() { [0, 5, 10, 20, 30] } else { options.noise }
   sizes: List<WordSize> = if options.word_size.is_empty() { [1, 4, 8] } else { options.word_size }

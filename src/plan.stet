@@ -1,8 +1,8 @@
 // The kinds of ghost, and what each settles with the sitters before it knocks.
-import ./board { WordSize, bits_per_letter }
+import ./board { WordSize, bit_count }
 import ./conditions { Conditions }
 import ./repeating { Rule }
-import ./repeats { least_knocks, least_lead }
+import ./thresholds { least_knocks, least_lead }
 
 // What a ghost learns from the sitters: their beliefs, only when to go on, or nothing.
 pub type GhostKind = seeing | prompted | blind
@@ -31,7 +31,7 @@ pub fn Method.ghost(self) -> GhostKind {
 pub fn Plan.new(ghost: GhostKind, conditions: Conditions, size: WordSize) -> Plan {
   claim result.method.ghost() == ghost and result.conditions == conditions and result.size == size
 
-  bits = bits_per_letter * size
+  bits = bit_count(size)
   method: Method = match ghost {
     :seeing => :by_median
     :prompted => :by_repeating(:lead(least_lead(conditions.noise, bits, conditions.odds)))

@@ -101,22 +101,23 @@ pub fn Reading.add_bits(self, edit out: Line) {
 // dots.
 pub fn Reading.add_guess(self, edit out: Line) {
   for place in 0..@likely_letters { out.push(visible_letters[@letter_at(place)]) }
-  out.push(small_letters[first_heaviest(@next_weights)])
+  out.push(small_letters[favorite_letter(@next_weights)])
   out.add_each(@size - @likely_letters - 1, _ => dot)
 }
 
-simd fn first_heaviest(weights: [Int; parts]) -> Int {
-  var row = [0; lanes], most = 0, heaviest: u32 = 0
+// The first letter that comes within `tie_margin` of the heaviest.
+simd fn favorite_letter(weights: [Int; parts]) -> Int {
+  var row = [0; lanes], most = 0, favorites: u32 = 0
   for start in 0..parts by lanes {
     for k in 0..lanes { row[k] = max(row[k], weights[start + k]) }
   }
 
   for k in 0..lanes { most = max(most, row[k]) }
   for k in 0..parts {
-    heaviest |= if weights[k] >= most - tie_margin { u32(1) << k } else { 0 }
+    favorites |= if weights[k] >= most - tie_margin { u32(1) << k } else { 0 }
   }
 
-  heaviest.trailing_zeros()
+  favorites.trailing_zeros()
 }
 
 const dot = line.pack("·")

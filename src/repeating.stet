@@ -1,10 +1,10 @@
 // The blind and prompted ghosts send a word bit by bit, and their sitters only count knocks.
 import random
-import ./board { Word, WordSize, bits_per_letter }
+import ./board { Word, WordSize, bit_count }
 import ./channel { Knock, Noise, Turn }
 import ./conditions { Conditions }
-import ./repeats
 import ./tally { Outcome, Tally }
+import ./thresholds
 
 // A bit ends after so many knocks, or when one side has been heard so many more times.
 pub type Rule = knocks(Int) | lead(Int)
@@ -12,8 +12,10 @@ pub type Rule = knocks(Int) | lead(Int)
 // Whether it beats the odds for a word of this size, and nothing less would.
 pub spec fn Rule.is_least(self, conditions: Conditions, size: WordSize) -> Bool {
   match self {
-    :knocks(knocks) => repeats.is_least_knocks(knocks, conditions.noise, 5 * size, conditions.odds)
-    :lead(lead) => repeats.is_least_lead(lead, conditions.noise, 5 * size, conditions.odds)
+    :knocks(knocks) =>
+      thresholds.is_least_knocks(knocks, conditions.noise, bit_count(size), conditions.odds)
+    :lead(lead) =>
+      thresholds.is_least_lead(lead, conditions.noise, bit_count(size), conditions.odds)
   }
 }
 
@@ -31,13 +33,14 @@ fn Count.is_complete(self, rule: Rule) -> Bool {
   }
 }
 
-// A word's `number`th bit, from 1. `heard` has each bit's majority, up to this one.
-pub data Bit { number: Int, meant: Knock, count: Count, heard: Int }
+// A word's `number`th bit, from 1. `majorities` has a binary digit for each bit up to this one,
+// which is the side that was heard more often.
+pub data Bit { number: Int, meant: Knock, count: Count, majorities: Int }
 
 pub fn Bit.taken(self, noise: Noise) -> Knock { channel.interpret(@count.majority(), noise) }
 
 // The bits that the sitters have taken, up to this one.
-pub fn Bit.written(self, noise: Noise) -> Int { as_taken(@heard, @number, noise) }
+pub fn Bit.written(self, noise: Noise) -> Int { as_taken(@majorities, @number, noise) }
 
 // Knocks each bit of `truth`, most significant first. `observe` sees each one as it's taken.
 pub fn send(
@@ -48,7 +51,7 @@ pub fn send(
   observe: fn(Bit),
 ) -> Outcome {
   proved require rule.is_least(conditions, truth.size)
-  spec bits = 5 * truth.size
+  spec bits = bit_count(truth.size)
   spec noise = conditions.noise
 
   // The ghost repeats each of its word's bits in turn, by the rule that was settled.
@@ -78,15 +81,15 @@ pub fn send(
   claim result.tally.knocks == channel.hear.calls.size
     and result.tally.misheard == channel.mishearings()
 
-  var heard = 0, knocks = 0, misheard = 0
-  for done in 0..bits_per_letter * truth.size {
+  var majorities = 0, knocks = 0, misheard = 0
+  for done in 0..bit_count(truth.size) {
     invariant repeat.calls.size == done
-      and as_taken(heard, done, noise) == binary(bits_taken(noise))
+      and as_taken(majorities, done, noise) == binary(bits_taken(noise))
     invariant knocks == channel.hear.calls.size and misheard == channel.mishearings()
     invariant if rule is :knocks(each_bit) { knocks == each_bit * done }
     invariant 0 <= misheard <= knocks
     invariant if is_true_to_form(noise, knocks, misheard) {
-      as_taken(heard, done, noise) == truth.number >> (bits - done)
+      as_taken(majorities, done, noise) == truth.number >> (bits - done)
     }
 
     meant = bit_of(truth, done)
@@ -97,13 +100,13 @@ pub fn send(
     }
 
     (count, mishearings) = repeat(meant, rule, conditions.noise, edit rng)
-    heard = 2 * heard + Int(count.majority())
+    majorities = 2 * majorities + Int(count.majority())
     knocks += count.low + count.high
     misheard += mishearings
-    observe(Bit { number: done + 1, meant, count, heard })
+    observe(Bit { number: done + 1, meant, count, majorities })
   }
 
-  written = as_taken(heard, bits_per_letter * truth.size, conditions.noise)
+  written = as_taken(majorities, bit_count(truth.size), conditions.noise)
   wrong_words = Int(written != truth.number)
   Outcome {
     accepted: Word { size: truth.size, number: written },
@@ -112,8 +115,8 @@ pub fn send(
 }
 
 // The sitters take the bits that they heard, or if the table is a liar, the opposite of each.
-fn as_taken(heard: Int, bits: Int, noise: Noise) -> Int {
-  if noise < 50 { heard } else { (1 << bits) - 1 - heard }
+fn as_taken(majorities: Int, bits: Int, noise: Noise) -> Int {
+  if noise < 50 { majorities } else { (1 << bits) - 1 - majorities }
 }
 
 spec fn is_bit(knock: Knock, number: Int, place: Int) -> Bool {
@@ -149,10 +152,10 @@ spec fn binary(digits: [Bool]) -> Int {
 }
 
 fn bit_of(word: Word, at: Int) -> Knock {
-  require 0 <= at < bits_per_letter * word.size
-  claim is_bit(result, word.number, 5 * word.size - 1 - at)
+  require 0 <= at < bit_count(word.size)
+  claim is_bit(result, word.number, bit_count(word.size) - 1 - at)
 
-  place = bits_per_letter * word.size - 1 - at
+  place = bit_count(word.size) - 1 - at
   if (word.number >> place) % 2 == 1 { :high } else { :low }
 }
 

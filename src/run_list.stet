@@ -1,5 +1,5 @@
 // A list of runs of candidates that have equal weight, laid out so that vectors can reweigh them.
-import ./factor { Factor, LowBits, can_scale, one, scaled, scaled_weight }
+import ./factor { Factor, LowBits, can_scale, scaled, scaled_weight, two_to_64 }
 import ./runs { one_by_one, repeated }
 import ./weights { Run }
 
@@ -48,7 +48,7 @@ spec fn count_at(rows: [Row], at: Int) -> Int {
 spec fn Row.weight(self, lane: Int) -> Int {
   require 0 <= lane < lanes
 
-  @highs[lane] * one + @lows[lane]
+  @highs[lane] * two_to_64 + @lows[lane]
 }
 
 pub fn RunList.new() -> RunList {
@@ -66,13 +66,13 @@ pub inline fn RunList.get(self, at: Size) -> Run {
 }
 
 inline fn joined(high: Int, low: u64) -> i128 {
-  claim result == high * one + low
+  claim result == high * two_to_64 + low
 
-  i128(high) * one + low
+  i128(high) * two_to_64 + low
 }
 
 inline fn halves(weight: i128) -> (Int, u64) {
-  claim result.0 * one + result.1 == weight
+  claim result.0 * two_to_64 + result.1 == weight
 
   (Int(weight >> 64), u64.wrap(weight))
 }
@@ -163,7 +163,7 @@ inline fn scale_rows(edit rows: [Row], factor: Factor, size: FactorSize) -> LowB
 
   var sums = [0; lanes]
   for at in 0..rows.size {
-    invariant (sum_of(sums) - rows[..at].sum(row => row.total())) % one == 0
+    invariant (sum_of(sums) - rows[..at].sum(row => row.total())) % two_to_64 == 0
 
     rows[at].scale(factor, size, edit sums)
   }
@@ -176,7 +176,7 @@ inline fn scale_rows(edit rows: [Row], factor: Factor, size: FactorSize) -> LowB
 inline fn Row.scale(edit self, factor: Factor, size: FactorSize, edit sums: [Int; lanes]) {
   proved require size.suits(factor)
   claim @is_scaled_from(old self, factor)
-  claim (sum_of(sums) - sum_of(old sums) - @total()) % one == 0
+  claim (sum_of(sums) - sum_of(old sums) - @total()) % two_to_64 == 0
 
   var highs = @highs, lows = @lows
   for k in 0..lanes {
@@ -188,8 +188,8 @@ inline fn Row.scale(edit self, factor: Factor, size: FactorSize, edit sums: [Int
 }
 
 inline fn scale_lane(high: Int, low: u64, by: Factor, size: FactorSize) -> (Int, u64) {
-  claim if size.suits(by) and can_scale(high * one + low, by.value()) {
-    result.0 * one + result.1 == scaled_weight(high * one + low, by.value())
+  claim if size.suits(by) and can_scale(high * two_to_64 + low, by.value()) {
+    result.0 * two_to_64 + result.1 == scaled_weight(high * two_to_64 + low, by.value())
   }
 
   if size != :any_size {
@@ -201,7 +201,7 @@ inline fn scale_lane(high: Int, low: u64, by: Factor, size: FactorSize) -> (Int,
 
 // Only the weight's low half bears on the low 64 bits of the sum.
 inline fn add_product(sum: Int, count: Int, high: Int, low: u64) -> Int {
-  claim (result - sum - count * (high * one + low)) % one == 0
+  claim (result - sum - count * (high * two_to_64 + low)) % two_to_64 == 0
 
   sum +% count *% Int.wrap(low)
 }
@@ -274,4 +274,4 @@ pub inline fn RunList.sum(self, term: fn(F64, F64) -> F64) -> F64 {
   ((sums[0] + sums[1]) + (sums[2] + sums[3])) + ((sums[4] + sums[5]) + (sums[6] + sums[7]))
 }
 
-inline fn to_float(high: Int, low: u64) -> F64 { F64(high).mul_add(F64(one), F64(low)) }
+inline fn to_float(high: Int, low: u64) -> F64 { F64(high).mul_add(F64(two_to_64), F64(low)) }

@@ -1,4 +1,5 @@
 import random
+import ./factor { factor_one }
 
 type Step = push(u16, u64) | remove(u16) | add(u16, u16) | scale(Whole, u64)
 type Whole = Int where 0 <= it <= 3
@@ -9,7 +10,7 @@ test "a list of runs goes just as a plain list would" (steps: List<Step>, seed: 
   for step in steps {
     match step {
       :push(count, low) => for _ in 0..1 + rng.below(lanes) {
-        weight = i128(rng.below(1 << rng.below(30))) * one + low
+        weight = i128(rng.below(1 << rng.below(30))) * two_to_64 + low
         run = Run { count: Int(count) + 1, weight }
         list.push(run)
         model.push(run)
@@ -27,8 +28,9 @@ test "a list of runs goes just as a plain list would" (steps: List<Step>, seed: 
         if model.any(run => run.weight > 1 << 100) { return }
         var total = 0
         for edit run in model {
-          run.weight =
-            (run.weight.mul_div(whole * one + fraction, one, :floor) else panic("it fits")) + 1
+          run.weight = (run.weight.mul_div(whole * factor_one + fraction, factor_one, :floor)
+              else panic("it fits"))
+            + 1
           total = total +% Int.wrap(run.count * run.weight)
         }
 

@@ -1,18 +1,19 @@
 import random
-import ./factor { one }
+import ./factor { two_to_64 }
 import ./weights { each_weight_in }
 
-const first_run = Run { count: 1, weight: one }
+const first_run = Run { count: 1, weight: two_to_64 }
 
 fn RunStack.runs(self) -> List<Run> { List.filled_by(@size(), at => @get(at)) }
 
 // Some of the weights come twice, and so share a group.
 fn long_runs() -> List<Run> {
-  [first_run] + List.filled_by(1500, i => Run { count: 1 + i % 3, weight: one + i * 2 / 3 * 1000 })
+  [first_run]
+    + List.filled_by(1500, i => Run { count: 1 + i % 3, weight: two_to_64 + i * 2 / 3 * 1000 })
 }
 
 fn pooled_stack() -> RunStack {
-  var stack = RunStack(one)
+  var stack = RunStack(two_to_64)
   for run in long_runs()[1..] { stack.push(run) }
   expect stack.pools.size == 2 and stack.runs() == long_runs()
   stack
@@ -40,8 +41,8 @@ test "a pool makes no difference, whatever reaches into it" {
         stack.remove_last(1)
       }
       else => for i in 0..count / 2 {
-        model.push(one + i)
-        stack.push(Run { count: 1, weight: one + i })
+        model.push(two_to_64 + i)
+        stack.push(Run { count: 1, weight: two_to_64 + i })
       }
     }
 

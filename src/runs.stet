@@ -1,6 +1,6 @@
 // What runs of equal weight stand for. Claims speak of each candidate's own weight, so that they
 // don't depend on how the runs are split, joined, padded or pooled. None of this is compiled.
-import ./factor { can_scale, one, scaled, scaled_weight }
+import ./factor { can_scale, factor_one, scaled, scaled_weight }
 import ./weights { max_candidates, total_weight }
 
 // Each candidate's weight, in order, where `counts[i]` of them have `weights[i]`.
@@ -156,9 +156,11 @@ pub proof fn scaling_is_close(weights: [Int], factor: Int) {
   require factor >= 0, every weight in weights { weight >= 1 }
 
   spec total = scaled(weights, factor).sum()
-  claim weights.sum() * factor <= total * one <= weights.sum() * factor + weights.size * one
+  claim weights.sum() * factor
+    <= total * factor_one
+    <= weights.sum() * factor + weights.size * factor_one
   claim every weight in scaled(weights, factor) { weight >= 1 }
-  claim if factor < one { total <= weights.sum() }
+  claim if factor < factor_one { total <= weights.sum() }
 
   if weights.size > 0 {
     (earlier, last) = (weights[..weights.size - 1], weights[weights.size - 1])

@@ -2,7 +2,7 @@
 //
 // A side is a stack. Its first run is the furthest from the median and its last run touches it, so
 // both sides share this code, and moving the median only visits the runs that it passes.
-import ./factor { Factor, LowBits, one, ratio, scaled }
+import ./factor { Factor, LowBits, factor_one, ratio, scaled }
 import ./run_stack { RunStack, runs_hold_candidates }
 import ./runs { repeated }
 import ./weights { Run, max_candidates, max_loan, total_weight }
@@ -208,10 +208,10 @@ pub inline fn Side.repay(edit self) {
 
 // Scales each weight by a factor below 1.
 pub inline fn Side.shrink(edit self, factor: Factor) {
-  proved require factor.value() < one, @loan() == 0
+  proved require factor.value() < factor_one, @loan() == 0
   claim @count == old @count and @weight <= old @weight and @loan() == 0
   claim @candidates() == scaled(old @candidates(), factor.value())
-  claim @weight * one <= old @weight * factor.value() + @count * one
+  claim @weight * factor_one <= old @weight * factor.value() + @count * factor_one
 
   proof runs.scaling_is_close(@candidates(), factor.value())
   proof runs.scaling_fits(@candidates(), factor.value())
@@ -241,13 +241,17 @@ pub inline fn Side.grow(edit self, amount: i128) {
 
 // Each weight is scaled toward `goal`, less a unit for each.
 pub spec fn grown(weights: [Int], goal: Int) -> [Int] {
-  if weights.sum() < 1 { [] } else { scaled(weights, (goal - weights.size) * one / weights.sum()) }
+  if weights.sum() < 1 {
+    []
+  } else {
+    scaled(weights, (goal - weights.size) * factor_one / weights.sum())
+  }
 }
 
 // Rounding up never passes the goal, and the factor's own rounding leaves it only a little short.
 proof fn growth_is_close(candidates: [Int], goal: Int, factor: Int) {
   require runs.are_weights(candidates), 1 <= candidates.sum() <= goal <= total_weight
-  require factor == (goal - candidates.size) * one / candidates.sum()
+  require factor == (goal - candidates.size) * factor_one / candidates.sum()
   claim runs.can_scale_all(candidates, factor)
   claim 0 <= goal - scaled(candidates, factor).sum() <= max_loan
 

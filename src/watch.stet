@@ -1,4 +1,5 @@
-// Stages one sitting, with a line for each knock, or for each bit if the ghost repeats them.
+// Stages a message, with a sitting for each word. The transcript has a line for each knock, or for
+// each bit if the ghost repeats them.
 import cores
 import random
 import ./board { Word, WordSize }
@@ -81,7 +82,7 @@ pub fn print_line(line: [u8]) {
   Stdout.write("\n")
 }
 
-// How far a sitting has got. `received` may be only the end of what the sitters have written.
+// How far a message has got. `received` may be only the end of what the sitters have written.
 type Progress { rng: random.Rng, sent: Size = 0, received: Text = "", tally: Tally = Tally {} }
 
 // The words from `start.sent` up to `end`, which take this many knocks.

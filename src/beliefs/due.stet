@@ -84,7 +84,7 @@ proof fn reweighting_gives_the_due(
   claim have_due(other, new_other, errors, evidence)
   claim have_due(favored, new_favored, 100 - errors, evidence)
 
-  doubt = (favored.sum() + other.sum()) * errors * one / evidence
+  doubt = (favored.sum() + other.sum()) * errors * factor_one / evidence
   doubt_is_nearly_right(favored.sum(), other.sum(), errors, evidence, doubt)
   scaling_gives_the_due(other, doubt, errors, evidence)
 
@@ -93,12 +93,12 @@ proof fn reweighting_gives_the_due(
   growth_is_nearly_right(favored.sum(), other.sum(), errors, evidence, doubt, shared)
 
   // The favored side then goes just as the other did.
-  scaling_gives_the_due(favored, shared * one / favored.sum(), 100 - errors, evidence)
+  scaling_gives_the_due(favored, shared * factor_one / favored.sum(), 100 - errors, evidence)
 }
 
 // Whether a factor is within a trillionth of Bayes' own.
 spec fn is_nearly_right(factor: Int, chance: Int, evidence: Int) -> Bool {
-  due = total_weight * chance * one
+  due = total_weight * chance * factor_one
   factor >= 0
     and evidence >= 1
     and is_within(due - factor * evidence, due)
@@ -122,8 +122,8 @@ proof fn weight_has_its_due(weight: Int, factor: Int, chance: Int, evidence: Int
   claim is_due(scaled_weight(weight, factor), weight, chance, evidence)
 
   (given, exact) = (scaled_weight(weight, factor), weight * factor * evidence)
-  due = weight * total_weight * chance * one
-  prove exact <= given * one * evidence
+  due = weight * total_weight * chance * factor_one
+  prove exact <= given * factor_one * evidence
   prove is_within(due - exact, due)
 }
 
@@ -134,18 +134,18 @@ spec fn is_doubt(favored: Int, other: Int, errors: Int, evidence: Int, doubt: In
     and total_weight - 2 * max_loan <= favored + other <= total_weight
     and evidence == favored * (100 - errors) + other * errors
     and evidence >= 1
-    and doubt == (favored + other) * errors * one / evidence
+    and doubt == (favored + other) * errors * factor_one / evidence
 }
 
 proof fn doubt_is_nearly_right(favored: Int, other: Int, errors: Int, evidence: Int, doubt: Int) {
   require is_doubt(favored, other, errors, evidence, doubt)
   claim is_nearly_right(doubt, errors, evidence)
-  claim doubt <= one and evidence <= total_weight * (100 - errors)
-  claim doubt * evidence <= total_weight * errors * one
-  claim (total_weight - 2 * max_loan) * errors * one <= (doubt + 1) * evidence
+  claim doubt <= factor_one and evidence <= total_weight * (100 - errors)
+  claim doubt * evidence <= total_weight * errors * factor_one
+  claim (total_weight - 2 * max_loan) * errors * factor_one <= (doubt + 1) * evidence
 
   prove (favored + other) * errors <= evidence <= total_weight * (100 - errors)
-  prove 0 <= (favored + other) * errors * one - doubt * evidence < evidence
+  prove 0 <= (favored + other) * errors * factor_one - doubt * evidence < evidence
 }
 
 // The favored side shares out all of its due but for a unit for each candidate, on either side. It
@@ -159,25 +159,26 @@ proof fn growth_is_nearly_right(
   shared: Int,
 ) {
   require is_doubt(favored, other, errors, evidence, doubt)
-  require (total_weight - shared - 2 * max_candidates) * one <= other * doubt
-  require other * doubt <= (total_weight - shared) * one
+  require (total_weight - shared - 2 * max_candidates) * factor_one <= other * doubt
+  require other * doubt <= (total_weight - shared) * factor_one
 
-  spec growth = shared * one / favored
+  spec growth = shared * factor_one / favored
   claim is_nearly_right(growth, 100 - errors, evidence)
 
   doubt_is_nearly_right(favored, other, errors, evidence, doubt)
-  due = total_weight * (100 - errors) * one
-  prove other * doubt <= other * one
+  due = total_weight * (100 - errors) * factor_one
+  prove other * doubt <= other * factor_one
 
   // The units that were held back are worth at most this much of the factor.
-  slack = 2 * max_candidates * one / ample + 1
-  prove (total_weight * one - other * doubt) * evidence <= (growth + slack) * favored * evidence
+  slack = 2 * max_candidates * factor_one / ample + 1
+  prove (total_weight * factor_one - other * doubt) * evidence
+    <= (growth + slack) * favored * evidence
   prove due <= (growth + slack) * evidence
 
   // Each unit of the other side's weight gives up at most this much more than it should.
-  spill = 2 * max_loan * 49 * one + 100 * total_weight
-  prove growth * favored <= total_weight * one - other * doubt
-  prove growth * favored * evidence <= (total_weight * one - other * doubt) * evidence
-  prove other * (total_weight * errors * one - spill) <= other * doubt * evidence
+  spill = 2 * max_loan * 49 * factor_one + 100 * total_weight
+  prove growth * favored <= total_weight * factor_one - other * doubt
+  prove growth * favored * evidence <= (total_weight * factor_one - other * doubt) * evidence
+  prove other * (total_weight * errors * factor_one - spill) <= other * doubt * evidence
   prove favored * growth * evidence <= favored * (due + total_weight / ample * spill)
 }

@@ -74,7 +74,7 @@ spec fn is_reweighted(
 ) -> Bool {
   evidence = favored.sum() * (100 - errors) + other.sum() * errors
   evidence >= 1
-    and new_other == scaled(other, (favored.sum() + other.sum()) * errors * one / evidence)
+    and new_other == scaled(other, (favored.sum() + other.sum()) * errors * factor_one / evidence)
     and new_favored == side.grown(favored, total_weight - new_other.sum())
 }
 
@@ -98,7 +98,7 @@ const ample = total_weight >> 21
 
 // How far below 1 the doubted side's factor is, at the least, when the favored side is ample. Even
 // at 49% it's by a fiftieth of the favored side's share, and this takes a sixty-fourth.
-const least_loss = one / (total_weight / ample) / 64
+const least_loss = factor_one / (total_weight / ample) / 64
 
 // A liar's knock is taken as the opposite knock is at the table that it mirrors, weight for weight.
 // Nothing calls this. It's here for its claim, which compares two updates, and it can't be a lemma

@@ -1,4 +1,4 @@
-// How much a bit has to be repeated, for a whole word to beat the odds.
+// Works out N and D: the knocks or the lead that each bit needs, for a whole word to beat the odds.
 import big
 import ./chance { Chance, beats_odds }
 import ./channel { ErrorRate, Noise }
@@ -56,41 +56,41 @@ proof fn error_rate_decides(noise: Noise, spare: Size, bits: Size, odds: Odds) {
   majority.mirrored(noise, knocks, spare)
 }
 
-// A majority of 2 * `spare` + 1 knocks. `right` is the chance that at most `spare` are misheard,
-// and `narrow` is the chance that just that many are.
-type Vote { noise: ErrorRate, spare: Size, right: Chance, narrow: Chance }
-  claim @right.holds(at_most(@noise, 2 * @spare + 1, @spare), outcomes(2 * @spare + 1))
-  claim @narrow.holds(exactly(@noise, 2 * @spare + 1, @spare), outcomes(2 * @spare + 1))
+// A majority of 2 * `spare` + 1 knocks. `right` is the chance that at most `spare` mislead,
+// and `narrow` is the chance that just that many do.
+type Vote { errors: ErrorRate, spare: Size, right: Chance, narrow: Chance }
+  claim @right.holds(at_most(@errors, 2 * @spare + 1, @spare), outcomes(2 * @spare + 1))
+  claim @narrow.holds(exactly(@errors, 2 * @spare + 1, @spare), outcomes(2 * @spare + 1))
 
-fn Vote.new(noise: ErrorRate) -> Vote {
-  claim result.noise == noise and result.spare == 0
+fn Vote.new(errors: ErrorRate) -> Vote {
+  claim result.errors == errors and result.spare == 0
 
-  heard_well = Chance.percent(100 - noise)
-  Vote { noise, spare: 0, right: heard_well, narrow: heard_well }
+  heard_well = Chance.percent(100 - errors)
+  Vote { errors, spare: 0, right: heard_well, narrow: heard_well }
 }
 
 fn Vote.beats(self, bits: Size, odds: Odds) -> Bool {
   spec knocks = 2 * @spare + 1
-  claim result == majority_beats(knocks, @noise, bits, odds)
+  claim result == majority_beats(knocks, @errors, bits, odds)
 
-  proof chance.bounds_decide(@right, at_most(@noise, knocks, @spare), outcomes(knocks), bits, odds)
+  proof chance.bounds_decide(@right, at_most(@errors, knocks, @spare), outcomes(knocks), bits, odds)
   @right.beats(bits, odds)
 }
 
 // Two more knocks can only overturn a vote that was won or lost by one. They rescue more than they
 // spoil.
 fn Vote.add_two_knocks(edit self) {
-  claim @noise == old @noise and @spare == old @spare + 1
+  claim @errors == old @errors and @spare == old @spare + 1
 
-  gain_factor = @noise * (100 - 2 * @noise)
-  narrow_factor = @noise * (100 - @noise) * (4 * @spare + 6)
+  gain_factor = @errors * (100 - 2 * @errors)
+  narrow_factor = @errors * (100 - @errors) * (4 * @spare + 6)
   gain = @narrow.times(gain_factor, 10_000)
   narrow = @narrow.times(narrow_factor, 10_000 * (@spare + 2))
   proof {
     spec knocks = 2 * @spare + 1
-    spec (part, whole) = (exactly(@noise, knocks, @spare), outcomes(knocks))
-    spec next = exactly(@noise, knocks + 2, @spare + 1)
-    majority.two_more_knocks(@noise, @spare)
+    spec (part, whole) = (exactly(@errors, knocks, @spare), outcomes(knocks))
+    spec next = exactly(@errors, knocks + 2, @spare + 1)
+    majority.two_more_knocks(@errors, @spare)
     chance.times_holds(
       @narrow,
       gain_factor,
@@ -113,7 +113,7 @@ fn Vote.add_two_knocks(edit self) {
     )
   }
 
-  self = Vote { noise: @noise, spare: @spare + 1, right: @right.plus(gain), narrow }
+  self = Vote { errors: @errors, spare: @spare + 1, right: @right.plus(gain), narrow }
 }
 
 // The least lead of one side over the other, for each bit, that beats the odds.
@@ -141,11 +141,11 @@ fn is_lead_enough(lead: Size, noise: Noise, bits: Size, odds: Odds) -> Bool {
   right.beats(bits, odds)
 }
 
-fn right_by_lead(noise: ErrorRate, lead: Size) -> Chance {
-  claim result.holds((100 - noise).power(lead), noise.power(lead) + (100 - noise).power(lead))
+fn right_by_lead(errors: ErrorRate, lead: Size) -> Chance {
+  claim result.holds((100 - errors).power(lead), errors.power(lead) + (100 - errors).power(lead))
 
-  proof { chance.powers_agree(noise, lead) }
+  proof { chance.powers_agree(errors, lead) }
 
-  right = big.Integer.from_int(100 - noise).pow(lead)
-  Chance.of(right, right.add(big.Integer.from_int(noise).pow(lead)))
+  right = big.Integer.from_int(100 - errors).pow(lead)
+  Chance.of(right, right.add(big.Integer.from_int(errors).pow(lead)))
 }

@@ -83,13 +83,13 @@ test "the lead is the least that does, by exact fractions" (
 // The longest odds that the upper bound allows. `beats` panics unless the lower bound agrees, and
 // then it agrees for all shorter odds too.
 fn longest_odds_beaten(right: Chance, bits: Size) -> Int {
-  if right.high >= chance.one {
+  if right.high >= chance.certainty {
     expect right.beats(bits, 1_000_000)
     return 1_000_000
   }
 
   word_right = big.Integer.from_i128(right.high).pow(bits)
-  word_wrong = big.Integer.from_i128(chance.one).pow(bits).sub(word_right)
+  word_wrong = big.Integer.from_i128(chance.certainty).pow(bits).sub(word_right)
   division = word_right.div_rem_floor(word_wrong) else panic("the word may be wrong")
   odds = min(division.quotient.to_int() else panic("the search stops long before"), 1_000_000)
   expect odds == 0 or right.beats(bits, odds)
@@ -98,8 +98,8 @@ fn longest_odds_beaten(right: Chance, bits: Size) -> Int {
 
 test "no noise, word size and odds are too close to call" {
   set_time_limit(120s)
-  (noise, bits) = (each(0..=49), 5 * each(1..=8))
-  var vote = Vote(noise), lead = 1
+  (errors, bits) = (each(0..=49), 5 * each(1..=8))
+  var vote = Vote(errors), lead = 1
   while longest_odds_beaten(vote.right, bits) < 1_000_000 { vote.add_two_knocks() }
-  while longest_odds_beaten(right_by_lead(noise, lead), bits) < 1_000_000 { lead += 1 }
+  while longest_odds_beaten(right_by_lead(errors, lead), bits) < 1_000_000 { lead += 1 }
 }
