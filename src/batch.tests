@@ -1,5 +1,5 @@
 type LowNoise = Int where 0 <= it <= 20
-type Odds = Int where 1 <= it <= 50
+type ShortOdds = Int where 1 <= it <= 50
 type FewLetters = Int where 1 <= it <= 2
 
 // Short words and low odds make sittings that end together, and often on a wrong word.
@@ -7,7 +7,7 @@ test "a batch's tally is that of its sittings one by one" (
   extra: u8,
   size: FewLetters,
   noise: LowNoise,
-  odds: Odds,
+  odds: ShortOdds,
   seed: u16,
 ) {
   conditions = Conditions { noise: each(noise, 100 - noise), odds }

@@ -1,4 +1,5 @@
 import random
+import ./plain/agreement { runs_agree }
 import ./plain/beliefs as plain
 import ./plain/slow { Slow, whole }
 import ./side { side_with }
@@ -72,18 +73,6 @@ test "it still agrees over a thousand candidates, long after the sitters are sur
   }
 }
 
-// Each pair is a run's count and weight. Equal neighbors are joined, since the two versions needn't
-// join them at the same time.
-fn joined(pairs: [(Int, i128)]) -> List<(Int, i128)> {
-  pairs.chunks_by(pair => pair.1).map(equal => (equal.sum(pair => pair.0), equal[0].1))
-}
-
-fn Beliefs.pairs(self) -> List<(Int, i128)> { joined(@runs().map(run => (run.count, run.weight))) }
-
-fn expect_same_weights(beliefs: Beliefs, model: plain.Beliefs) {
-  expect beliefs.pairs() == joined(model.runs().map(run => (run.count, run.weight)))
-}
-
 test "every update agrees with the plain version, for any number of candidates" (
   bits: CountBits,
   extra: u8,
@@ -96,7 +85,7 @@ test "every update agrees with the plain version, for any number of candidates" 
     for _ in 0..repeats {
       beliefs.update(knock, noise)
       model.update(knock, noise)
-      expect_same_weights(beliefs, model)
+      expect runs_agree(beliefs.runs(), model.runs())
       expect beliefs.convincing(odds) == model.convincing(odds)
       expect (beliefs.entropy() - model.entropy()).abs() < 1e-12
       expect (beliefs.rough_entropy() - model.entropy()).abs() < entropy_error
@@ -116,7 +105,7 @@ test "a whole sitting agrees with the plain version" {
     model.update(heard, noise)
   }
 
-  expect_same_weights(beliefs, model)
+  expect runs_agree(beliefs.runs(), model.runs())
   expect beliefs.convincing(1000) == model.convincing(1000)
 }
 
@@ -131,7 +120,7 @@ test "a long sitting near pure noise agrees with the plain version" {
     beliefs.update(heard, noise)
     model.update(heard, noise)
     if knock % 250 == 0 {
-      expect_same_weights(beliefs, model)
+      expect runs_agree(beliefs.runs(), model.runs())
       expect (beliefs.rough_entropy() - model.entropy()).abs() < entropy_error
     }
   }
@@ -199,10 +188,10 @@ test "a liar's knock is taken as the opposite knock would be, weight for weight"
   knocks: List<(Knock, ErrorRate, Repeats)>,
 ) {
   var trusting = Beliefs(2 << bits), wary = Beliefs(2 << bits)
-  for (knock, noise, repeats) in knocks {
+  for (knock, errors, repeats) in knocks {
     for _ in 0..repeats {
-      trusting.update(knock, noise)
-      wary.update(if knock == :low { :high } else { :low }, 100 - noise)
+      trusting.update(knock, errors)
+      wary.update(if knock == :low { :high } else { :low }, 100 - errors)
       expect wary.runs() == trusting.runs() and wary.median() == trusting.median()
     }
   }
@@ -247,9 +236,9 @@ test "the longest odds are reached before the knocks stop having an effect" {
   noise = each(0, 10, 49)
   var beliefs = Beliefs(max_candidates)
   while beliefs.convincing(1_000_000) is none {
-    before = beliefs.pairs()
+    before = beliefs.runs()
     beliefs.update(beliefs.side_of(leader), noise)
-    expect beliefs.pairs() != before
+    expect beliefs.runs() != before
   }
 
   expect beliefs.convincing(1_000_000) == leader

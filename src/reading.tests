@@ -3,7 +3,7 @@ import ./channel
 import ./plain/beliefs as plain_beliefs
 import ./plain/reading as plain
 
-type Noise = Int where 0 <= it <= 30
+type LowNoise = Int where 0 <= it <= 30
 
 fn reading_after(message: Str, knocks: Int) -> Reading {
   truth = board.spell(message, 8)[0]
@@ -37,7 +37,7 @@ test "the chart has a bar under each letter that's still possible" {
   expect reading_after("WE", 8).chart() == reading_after("E", 3).chart()
 }
 
-test "every reading agrees with the plain version" (size: WordSize, noise: Noise, seed: u16) {
+test "every reading agrees with the plain version" (size: WordSize, noise: LowNoise, seed: u16) {
   count = board.word_count(size)
   var sitters = Beliefs(count), model = plain_beliefs.Beliefs(count), view = Reading(size)
   var rng = random.new(seed)

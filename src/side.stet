@@ -232,8 +232,7 @@ pub inline fn Side.grow(edit self, amount: i128) {
   factor = ratio(goal - @count, @weight)
   proof growth_is_close(@candidates(), goal, factor.value())
 
-  // The scaled weights are at most `max_loan` short of the goal, so the low bits tell just how
-  // much.
+  // The scaled weights are at most `max_loan` short of the goal, so low bits give the exact gap.
   loan = LowBits(goal).minus(@stack.scale(factor))
   @stack.set_loan(loan)
   @weight = goal

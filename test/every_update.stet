@@ -4,6 +4,7 @@
 import random
 import /src/beliefs { Beliefs }
 import /src/channel { Noise }
+import /src/plain/agreement { runs_agree }
 import /src/plain/beliefs as plain
 import /src/plain/slow { Slow }
 import /src/weights { Run }
@@ -79,7 +80,7 @@ fn check_against_plain(count: Size, noise: Noise) -> Int {
     runs = sitters.runs()
     pooled_knocks += Int(sitters.has_pool())
     median = sitters.median()
-    if not has_runs(runs, model)
+    if not runs_agree(runs, model.runs())
         or (model.side_of(median - 1), model.side_of(median)) != (:low, :high)
         or sitters.convincing(1000) != model.convincing(1000) {
       fail Failure { problem: "differs from the plain version", count, noise, knock }
@@ -87,21 +88,4 @@ fn check_against_plain(count: Size, noise: Noise) -> Int {
   }
 
   pooled_knocks
-}
-
-// The two versions needn't join equal neighbors at the same time.
-fn has_runs(runs: [Run], model: plain.Beliefs) -> Bool {
-  var next = 0, left = 0, weight: i128 = 0
-  for expected in model.runs() {
-    if left > 0 and weight != expected.weight { return false }
-    while left < expected.count {
-      run = runs.get(next) else return false
-      if run.weight != expected.weight { return false }
-      (next, left, weight) = (next + 1, left + run.count, run.weight)
-    }
-
-    left -= expected.count
-  }
-
-  next == runs.size and left == 0
 }

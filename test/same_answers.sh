@@ -1,6 +1,6 @@
 #!/bin/sh
-# The built program's vector code, pools and threads print just what they did before. A change that's
-# only for speed leaves these checksums alone.
+# Pins long outputs of the built program by their checksums, so that its vector code, pools and
+# threads can't change a byte. Replace a checksum only when the output is meant to change.
 set -e
 
 check() {

@@ -2,8 +2,8 @@
 # Bad luck only delays a word. These seeds were found by searching for the worst luck.
 set -e
 
-# `unrounded` is the knocks that the same draws take by Bayes' rule, worked to 80 digits. The
-# owner asked for at most four times as many, and these sittings all come within 1%.
+# `unrounded` is the knocks that the same draws take by Bayes' rule, worked to 80 digits. A
+# sitting has to accept the right word, and may take 1% more knocks than that.
 check() {
   message=$1 noise=$2 odds=$3 seed=$4 unrounded=$5
   most=$((unrounded + unrounded / 100))
