@@ -96,6 +96,7 @@ proof fn odds_keep_order(part: Int, whole: Int, more: Int, all: Int, odds: Int) 
   require whole >= 1, all >= 1, odds >= 0, part * all <= more * whole
   claim if part > odds * (whole - part) { more > odds * (all - more) }
 
+  // Each test is whether a fraction, times `odds + 1`, is over `odds`.
   mul_monotonic(part * all, more * whole, odds + 1)
 }
 
@@ -118,13 +119,13 @@ pub proof fn times_holds(
 
   // The lower bound.
   mul_monotonic(product.low * denominator, chance.low * numerator, whole * new_whole)
-  mul_monotonic(chance.low * whole, part * certainty, numerator * new_whole)
+  mul_monotonic(chance.low * whole, part * certainty, numerator * new_whole)  // It held before.
   cancel(product.low * new_whole, new_part * certainty, whole * denominator)
 
   // The upper bound.
   mul_monotonic(chance.high * numerator, product.high * denominator, whole * new_whole)
   mul_monotonic(part * certainty, chance.high * whole, numerator * new_whole)
-  cancel(new_part * certainty, product.high * new_whole, whole * denominator)
+  cancel(new_part * certainty, product.high * new_whole, whole * denominator)  // As above.
 }
 
 proof fn cancel(a: Int, b: Int, factor: Int) {

@@ -85,6 +85,8 @@ proof fn reweighting_gives_the_due(
   claim have_due(favored, new_favored, 100 - errors, evidence)
 
   doubt = (favored.sum() + other.sum()) * errors * factor_one / evidence
+
+  // The other side's factor is nearly right, and so each of its weights is too.
   doubt_is_nearly_right(favored.sum(), other.sum(), errors, evidence, doubt)
   scaling_gives_the_due(other, doubt, errors, evidence)
 
