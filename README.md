@@ -176,13 +176,13 @@ These proofs are of the code that the program runs, with all of its shortcuts fo
 is the count of words, wrong words, letters, knocks and mishearings. Nothing that's printed is
 proved.
 
-**The seeing ghost is honest, and the sitters go only by what they hear.**
+**The seeing ghost is honest, and its sitters go only by what they hear.**
 - The ghost knocks for the side of the median that the beliefs give for the true word. A knock is
   misheard exactly when a draw from 0 to 99 is below the noise.
 - The sitters update by the knock that they heard, with that same noise. Though sittings share their
   beliefs in `compare`, each goes by just the knocks that it heard.
 
-**The sitters follow Bayes' rule, and no word is ever ruled out.**
+**Its sitters follow Bayes' rule, and no word is ever ruled out.**
 - The beliefs start even, to within one unit. The weights always add up to exactly 2^104, no
   candidate is dropped, and no weight is below 1.
 - Until the sitters are convinced, each single update gives every candidate what Bayes' rule does,
